@@ -1,0 +1,14 @@
+# Notes
+
+## Open questions
+- **Which end is the top?** The spec doesn't say. Here a smaller number outranks a larger one.
+- **What is handing over?** Here a combiner gives up its role, its call returns, and any caller may take the role, including that one on its next call. Forcing the role onto another thread would stall the queue whenever that thread isn't running.
+
+## Rules that must always hold
+1. Every answer agrees with some one-at-a-time order of the calls, in which a call that had finished comes before any that began later.
+2. No item is lost, and none is handed out twice.
+3. An insert goes straight to a remover only when nothing in the heap outranks it.
+4. A handle changes its own item and no other, and does nothing once that item has left.
+5. Nobody is kept serving others: a combiner gives up its role after a bounded number of batches.
+6. Nobody is left waiting: a posted request gets its answer, even if no other call ever comes.
+7. The statistics count every request and every batch exactly once.

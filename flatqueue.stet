@@ -1,0 +1,3 @@
+// A priority queue that many threads share by flat combining.
+
+pub module
