@@ -38,6 +38,17 @@ pub fn IndexedHeap.top(self) -> Item? {
   Item { priority: node.priority, value: @cells[node.cell].value }
 }
 
+// Whether some item outranks one with this priority.
+pub fn IndexedHeap.outranks(self, priority: Int) -> Bool {
+  @nodes.size > 0 and @nodes[0].priority < priority
+}
+
+// Returns a ticket for an item that never enters the heap.
+pub fn IndexedHeap.spent_ticket(edit self) -> Ticket {
+  @last_serial += 1
+  Ticket { cell: 0, serial: @last_serial }
+}
+
 pub fn IndexedHeap.push(edit self, item: Item) -> Ticket {
   ticket = @fill_cell(item.value)
   node = Node { priority: item.priority, cell: ticket.cell }
@@ -53,6 +64,17 @@ pub fn IndexedHeap.drop_top(edit self) {
   last = @nodes[@nodes.size - 1]
   @nodes.truncate(@nodes.size - 1)
   if @nodes.size > 0 { sift_down(edit @nodes, edit @positions, 0, last) }
+}
+
+// Drops the top item and adds another, with one sift in place of two.
+pub fn IndexedHeap.replace_top(edit self, item: Item) -> Ticket {
+  require @nodes.size > 0
+
+  cell = @nodes[0].cell
+  @last_serial += 1
+  @cells[cell] = Cell { serial: @last_serial, value: item.value }
+  sift_down(edit @nodes, edit @positions, 0, Node { priority: item.priority, cell })
+  Ticket { cell, serial: @last_serial }
 }
 
 // Returns false, and changes nothing, if the ticket's item has left.
