@@ -2,13 +2,13 @@
 //
 // Every caller in a batch is still waiting, so the requests may take effect in any order. The order
 // here is all the inserts, then the removals, and then the changes of priority.
-import ./heap { IndexedHeap, Item, Ticket }
+import ./heap { IndexedHeap, Item, Ticket, is_worth_rebuilding }
 
 pub type Request = insert(Item) | remove | change(Ticket, Int)
 pub type Answer = inserted(Ticket) | removed(Item?) | changed(Bool)
 
 // What it took to serve a batch. `matched` counts the inserts that went straight to a remover.
-pub data Work { matched: Size }
+pub data Work { matched: Size, has_rebuilt: Bool }
 
 type Insert { slot: Int, item: Item }
 type Change { slot: Int, ticket: Ticket, priority: Int }
@@ -31,15 +31,29 @@ pub fn Batch.add(edit self, slot: Int, request: Request) {
 // Applies the requests to the heap, and calls `reply` once for each, with its slot and its answer.
 pub fn Batch.serve(edit self, edit heap: IndexedHeap, reply: fn(Int, Answer)) -> Work {
   matched = @serve_removers(edit heap, reply)
-  for insert in @inserts[matched..] { reply(insert.slot, :inserted(heap.push(insert.item))) }
-  for change in @changes {
-    reply(change.slot, :changed(heap.change(change.ticket, change.priority)))
+  unmatched = @inserts[matched..]
+  has_rebuilt = is_worth_rebuilding(unmatched.size + @changes.size, heap.size() + unmatched.size)
+  if has_rebuilt {
+    for insert in unmatched {
+      reply(insert.slot, :inserted(heap.push_unordered(insert.item)))
+    }
+
+    for change in @changes {
+      reply(change.slot, :changed(heap.change_unordered(change.ticket, change.priority)))
+    }
+
+    heap.rebuild()
+  } else {
+    for insert in unmatched { reply(insert.slot, :inserted(heap.push(insert.item))) }
+    for change in @changes {
+      reply(change.slot, :changed(heap.change(change.ticket, change.priority)))
+    }
   }
 
   @inserts.clear()
   @removers.clear()
   @changes.clear()
-  Work { matched }
+  Work { matched, has_rebuilt }
 }
 
 // Gives each remover the best item that's left, whether that's in the heap or among the inserts.

@@ -48,6 +48,24 @@ test "the ticket of a matched insert changes nothing" {
   expect queue.top() == item(5)
 }
 
+test "the same inserts rebuild a small heap, and are sifted into a large one" {
+  size = each(10, 1000)
+  var queue = heap_of(List.filled_by(size, n => n))
+  (_, work) = serve_all(edit queue, List.filled_by(32, n => Request.insert(item(-n))))
+  expect work.has_rebuilt == (size == 10)
+  expect is_sound(queue) and queue.top() == item(-31) and queue.size() == size + 32
+}
+
+test "many changes rebuild the heap, and one whose item was just removed is refused" {
+  var queue = IndexedHeap.new()
+  changes = List.filled_by(20, n => Request.change(queue.push(item(n, n)), -n))
+  (answers, work) = serve_all(edit queue, changes + [:remove])
+  expect answers
+    == [Answer.changed(false)] + List.filled(19, Answer.changed(true)) + [:removed(item(0, 0))]
+  expect work.has_rebuilt and is_sound(queue)
+  expect contents(queue) == List.filled_by(19, n => item(-n - 1, n + 1))
+}
+
 // A change's number picks one of the tickets from earlier batches.
 type Step = insert(i8) | remove | change(u8, i8)
 

@@ -90,6 +90,34 @@ pub fn IndexedHeap.change(edit self, ticket: Ticket, priority: Int) -> Bool {
   true
 }
 
+// Like `push`, but the heap is out of order until `rebuild` is called.
+pub fn IndexedHeap.push_unordered(edit self, item: Item) -> Ticket {
+  ticket = @fill_cell(item.value)
+  @positions[ticket.cell] = @nodes.size
+  @nodes.push(Node { priority: item.priority, cell: ticket.cell })
+  ticket
+}
+
+// Like `change`, but the heap is out of order until `rebuild` is called.
+pub fn IndexedHeap.change_unordered(edit self, ticket: Ticket, priority: Int) -> Bool {
+  at = @position_of(ticket) else return false
+  @nodes[at].priority = priority
+  true
+}
+
+// Puts all the nodes in order, in time that's linear in their number.
+pub fn IndexedHeap.rebuild(edit self) {
+  parents = (@nodes.size + arity - 2) / arity
+  for at in reverse 0..parents { sift_down(edit @nodes, edit @positions, at, @nodes[at]) }
+}
+
+// Whether to rebuild a heap of `size` items, of which `edits` are new or changed. A sift may cross
+// every level, and a rebuild costs about as much as crossing one level for each item.
+pub fn is_worth_rebuilding(edits: Size, size: Size) -> Bool {
+  levels_below_top = size.bit_width() / 2
+  edits > 1 and edits * levels_below_top > size
+}
+
 fn IndexedHeap.position_of(self, ticket: Ticket) -> Int? {
   cell = try @cells.get(ticket.cell)
   if cell.serial == ticket.serial { @positions[ticket.cell] } else { none }

@@ -70,3 +70,22 @@ test "an old ticket doesn't reach the item that reuses its cell" {
   expect not heap.change(gone, 0)
   expect heap.top() == Item { priority: 2, value: 20 }
 }
+
+test "a rebuild puts any nodes in order" (priorities: List<Int>) {
+  var heap = IndexedHeap.new()
+  items = List.filled_by(priorities.size, value => Item { priority: priorities[value], value })
+  for item in items { _ = heap.push_unordered(item) }
+  heap.rebuild()
+  expect is_sound(heap) and contents(heap) == items
+}
+
+test is_worth_rebuilding {
+  0, 0           => false
+  1, 1           => false
+  2, 100         => false
+  32, 32         => true
+  32, 64         => true
+  32, 1000       => false
+  256, 1000      => true
+  256, 1_000_000 => false
+}
