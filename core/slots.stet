@@ -1,0 +1,122 @@
+// The memory that callers share without a lock: a slot for each, and a word for the role.
+//
+// A slot holds a request, and then the answer to it. Its first word says which kind, and is written
+// last. So the rest belongs to the combiner while that word names a request, and to the caller
+// otherwise.
+import shared_memory { Words }
+import ./batch { Answer, Request }
+import ./heap { Item, Ticket }
+
+// Slots are 128 bytes apart, because processors fetch cache lines in pairs.
+const stride = 16
+
+const role_word = 0
+const role_is_free: u64 = 0
+const role_is_taken: u64 = 1
+
+// What a slot's first word may be. The requests come last, so that one comparison finds them.
+const blank: u64 = 0
+const was_inserted: u64 = 1
+const was_removed: u64 = 2
+const was_empty: u64 = 3
+const was_changed: u64 = 4
+const was_gone: u64 = 5
+const to_insert: u64 = 6
+const to_remove: u64 = 7
+const to_change: u64 = 8
+
+pub type Slots { words: Words }
+
+// Returns none if `new_words` does, or if it returns too few.
+pub fn Slots.new(count: Size, new_words: fn(Size) -> Words?) -> Slots? {
+  size = try Size.of(try (count + 1).checked_mul(stride))
+  words = try new_words(size)
+  if words.size < size { return none }
+  words.set(role_word, role_is_free)
+  Slots { words }
+}
+
+// Returns false if another caller has the role.
+pub fn Slots.take_role(self) -> Bool {
+  // A read leaves the cache line with everyone who has it, and a failed swap doesn't.
+  @words.get(role_word) == role_is_free
+    and @words.compare_swap(role_word, role_is_free, role_is_taken)
+}
+
+pub fn Slots.give_up_role(self) { @words.set_soon(role_word, role_is_free) }
+
+pub fn Slots.clear(self, slot: Int) { @words.set_soon(start_of(slot), blank) }
+
+pub fn Slots.has_request(self, slot: Int) -> Bool { @words.get(start_of(slot)) >= to_insert }
+
+pub inline fn Slots.post(self, slot: Int, request: Request) {
+  at = start_of(slot)
+  match request {
+    :insert(item) => {
+      @write_item(at, item)
+      @words.set_soon(at, to_insert)
+    }
+    :remove => @words.set_soon(at, to_remove)
+    :change(ticket, priority) => {
+      @write_ticket(at, ticket)
+      @write(at + 3, priority)
+      @words.set_soon(at, to_change)
+    }
+  }
+}
+
+pub inline fn Slots.request_in(self, slot: Int) -> Request? {
+  at = start_of(slot)
+  kind = @words.get(at)
+  if kind < to_insert { return none }
+  if kind == to_insert { return :insert(@read_item(at)) }
+  if kind == to_remove { :remove } else { :change(@read_ticket(at), @read(at + 3)) }
+}
+
+pub inline fn Slots.reply(self, slot: Int, answer: Answer) {
+  at = start_of(slot)
+  match answer {
+    :inserted(ticket) => {
+      @write_ticket(at, ticket)
+      @words.set_soon(at, was_inserted)
+    }
+    :removed(some(item)) => {
+      @write_item(at, item)
+      @words.set_soon(at, was_removed)
+    }
+    :removed(none) => @words.set_soon(at, was_empty)
+    :changed(was_found) => @words.set_soon(at, if was_found { was_changed } else { was_gone })
+  }
+}
+
+pub inline fn Slots.answer_in(self, slot: Int) -> Answer? {
+  at = start_of(slot)
+  kind = @words.get(at)
+  if kind == was_inserted { return :inserted(@read_ticket(at)) }
+  if kind == was_removed { return :removed(@read_item(at)) }
+  if kind == was_empty { return :removed(none) }
+  if kind == was_changed or kind == was_gone { :changed(kind == was_changed) } else { none }
+}
+
+// The role has the first stride to itself.
+fn start_of(slot: Int) -> Int { (slot + 1) * stride }
+
+fn Slots.write_item(self, at: Int, item: Item) {
+  @write(at + 1, item.priority)
+  @write(at + 2, item.value)
+}
+
+fn Slots.read_item(self, at: Int) -> Item { Item { priority: @read(at + 1), value: @read(at + 2) } }
+
+fn Slots.write_ticket(self, at: Int, ticket: Ticket) {
+  @write(at + 1, ticket.cell)
+  @write(at + 2, ticket.serial)
+}
+
+fn Slots.read_ticket(self, at: Int) -> Ticket {
+  Ticket { cell: @read(at + 1), serial: @read(at + 2) }
+}
+
+// A word holds an Int's 64 bits, so these two lose nothing.
+fn Slots.write(self, at: Int, number: Int) { @words.set_soon(at, u64.wrap(number)) }
+fn Slots.read(self, at: Int) -> Int { Int.wrap(@words.get(at)) }

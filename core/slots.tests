@@ -1,0 +1,56 @@
+import cores
+import shared_memory { FakeWords }
+
+with SharedWords = FakeWords.new()
+
+pub fn new_slots(count: Size) -> Slots {
+  Slots.new(count, shared_memory.new_words) else panic("the fake refused to make words")
+}
+
+test "a slot gives back what was put in it, and leaves its neighbors alone" (
+  request: Request,
+  answer: Answer,
+) {
+  slots = new_slots(3)
+  slots.post(1, request)
+  expect slots.has_request(1) and slots.request_in(1) == request and slots.answer_in(1) is none
+  slots.reply(1, answer)
+  expect not slots.has_request(1) and slots.request_in(1) is none and slots.answer_in(1) == answer
+  slots.clear(1)
+  for slot in 0..3 {
+    expect slots.request_in(slot) is none and slots.answer_in(slot) is none
+  }
+
+  expect slots.take_role()
+}
+
+test "a request or an answer is never seen half written" {
+  slots = new_slots(1)
+  request = Request.change(Ticket { cell: 1, serial: 2 }, 3)
+  answer = Answer.removed(Item { priority: Int.min_value(), value: Int.max_value() })
+  simulate(only: [], () => cores.each(2, core => {
+    if core == 0 {
+      slots.post(0, request)
+      while slots.has_request(0) { shared_memory.pause() }
+      expect slots.answer_in(0) == answer
+    } else {
+      while not slots.has_request(0) { shared_memory.pause() }
+      expect slots.request_in(0) == request
+      slots.reply(0, answer)
+    }
+  }))
+}
+
+test "one of three callers gets the role, which is free again once it's given up" {
+  slots = new_slots(3)
+  wins = simulate(only: [], () => cores.map([0, 1, 2], _ => slots.take_role()))
+  expect wins.count(has_won => has_won) == 1
+  slots.give_up_role()
+  expect slots.take_role()
+}
+
+test "there are no slots without enough words" {
+  expect Slots.new(2, _ => none) is none
+  expect Slots.new(2, size => shared_memory.new_words(size / 2)) is none
+  expect Slots.new(Size.largest(), shared_memory.new_words) is none
+}
