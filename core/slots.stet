@@ -25,15 +25,17 @@ const to_insert: u64 = 6
 const to_remove: u64 = 7
 const to_change: u64 = 8
 
-pub type Slots { words: Words }
+// A view of the words that `allocate` returned.
+pub data Slots { words: read Words }
 
-// Returns none if `new_words` does, or if it returns too few.
-pub fn Slots.new(count: Size, new_words: fn(Size) -> Words?) -> Slots? {
-  size = try Size.of(try (count + 1).checked_mul(stride))
+// Returns the memory for `count` slots, or none if `new_words` doesn't give enough.
+pub fn allocate(count: Int, new_words: fn(Size) -> Words?) -> Words? {
+  strides = try count.checked_add(1)
+  size = try Size.of(try strides.checked_mul(stride))
   words = try new_words(size)
   if words.size < size { return none }
   words.set(role_word, role_is_free)
-  Slots { words }
+  words
 }
 
 // Returns false if another caller has the role.

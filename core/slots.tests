@@ -3,15 +3,16 @@ import shared_memory { FakeWords }
 
 with SharedWords = FakeWords.new()
 
-pub fn new_slots(count: Size) -> Slots {
-  Slots.new(count, shared_memory.new_words) else panic("the fake refused to make words")
+pub fn words_for(count: Size) -> Words {
+  allocate(count, shared_memory.new_words) else panic("the fake refused to make words")
 }
 
 test "a slot gives back what was put in it, and leaves its neighbors alone" (
   request: Request,
   answer: Answer,
 ) {
-  slots = new_slots(3)
+  words = words_for(3)
+  slots = Slots { words }
   slots.post(1, request)
   expect slots.has_request(1) and slots.request_in(1) == request and slots.answer_in(1) is none
   slots.reply(1, answer)
@@ -25,7 +26,8 @@ test "a slot gives back what was put in it, and leaves its neighbors alone" (
 }
 
 test "a request or an answer is never seen half written" {
-  slots = new_slots(1)
+  words = words_for(1)
+  slots = Slots { words }
   request = Request.change(Ticket { cell: 1, serial: 2 }, 3)
   answer = Answer.removed(Item { priority: Int.min_value(), value: Int.max_value() })
   simulate(only: [], () => cores.each(2, core => {
@@ -42,7 +44,8 @@ test "a request or an answer is never seen half written" {
 }
 
 test "one of three callers gets the role, which is free again once it's given up" {
-  slots = new_slots(3)
+  words = words_for(3)
+  slots = Slots { words }
   wins = simulate(only: [], () => cores.map([0, 1, 2], _ => slots.take_role()))
   expect wins.count(has_won => has_won) == 1
   slots.give_up_role()
@@ -50,7 +53,7 @@ test "one of three callers gets the role, which is free again once it's given up
 }
 
 test "there are no slots without enough words" {
-  expect Slots.new(2, _ => none) is none
-  expect Slots.new(2, size => shared_memory.new_words(size / 2)) is none
-  expect Slots.new(Size.largest(), shared_memory.new_words) is none
+  expect allocate(2, _ => none) is none
+  expect allocate(2, size => shared_memory.new_words(size / 2)) is none
+  expect allocate(Size.largest(), shared_memory.new_words) is none
 }

@@ -2,7 +2,7 @@ import cores
 import shared_memory { FakeWords }
 import ./batch { Answer, Request }
 import ./heap { Item }
-import ./slots { new_slots }
+import ./slots { words_for }
 
 with SharedWords = FakeWords.new()
 
@@ -11,7 +11,8 @@ fn joined(edit state: Store, board: Slots) -> Int {
 }
 
 test "one batch answers everyone who has posted" {
-  board = new_slots(4)
+  words = words_for(4)
+  board = Slots { words }
   var state = Store.new(4, 8)
   for _ in 0..4 { _ = joined(edit state, board) }
   board.post(0, :remove)
@@ -25,7 +26,8 @@ test "one batch answers everyone who has posted" {
 }
 
 test "no two callers have the same slot" (steps: List<u8?>) {
-  board = new_slots(3)
+  words = words_for(3)
+  board = Slots { words }
   var state = Store.new(3, 1), held = List<Int>()
   for step in steps {
     if step is some(pick) and held.size > 0 {
@@ -40,7 +42,8 @@ test "no two callers have the same slot" (steps: List<u8?>) {
 }
 
 test "a request that a stopped caller left behind is never served" {
-  board = new_slots(1)
+  words = words_for(1)
+  board = Slots { words }
   var state = Store.new(1, 8)
   slot = joined(edit state, board)
   board.post(slot, :insert(Item { priority: 1, value: 1 }))
@@ -53,7 +56,8 @@ test "a request that a stopped caller left behind is never served" {
 // post and read in the middle of a turn.
 test "turns stay short and lose nothing while callers keep posting" {
   max_batches = each(1, 2)
-  board = new_slots(2)
+  words = words_for(2)
+  board = Slots { words }
   var start = Store.new(2, max_batches)
   for _ in 0..2 { _ = joined(edit start, board) }
   finished = shared_memory.new_words(1) else panic("the fake refused to make words")

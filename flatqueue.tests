@@ -1,0 +1,69 @@
+import shared_memory { FakeWords }
+
+with SharedWords = FakeWords.new(), Heaps = new_heaps()
+
+fn new_queue(options: Options = Options {}) -> Queue { Queue.new(shared_memory.new_words, options) }
+
+test "items come out best first, at the priorities that they have by then" {
+  queue = new_queue()
+  var caller = queue.join()
+  late = caller.insert(Int.max_value(), -1)
+  caller.insert(0, 2)
+  early = caller.insert(-5, 3)
+  expect caller.change_priority(late, Int.min_value()) and caller.change_priority(early, 5)
+  expect queue.size() == 3
+  expect caller.remove() == Item { priority: Int.min_value(), value: -1 }
+  expect caller.remove() == Item { priority: 0, value: 2 }
+  expect caller.remove() == Item { priority: 5, value: 3 }
+  expect caller.remove() is none and queue.size() == 0
+  expect not caller.change_priority(late, 1)
+}
+
+test "queues keep their items and handles apart, even when they share a lock" {
+  queues = List.filled_by(shelf_count + 1, _ => new_queue(Options { max_callers: 1 }))
+  expect queues[0].shelf == queues[shelf_count].shelf and queues[0].shelf != queues[1].shelf
+  var first = queues[0].join(), last = queues[shelf_count].join()
+  handle = first.insert(1, 10)
+  last.insert(2, 20)
+  expect not last.change_priority(handle, 0)
+  expect last.remove() == Item { priority: 2, value: 20 } and last.remove() is none
+  expect first.remove() == Item { priority: 1, value: 10 }
+}
+
+fn insert_as_new_caller(queue: Queue, value: Int) {
+  var caller = queue.join()
+  caller.insert(0, value)
+}
+
+test "a caller is refused only while every slot is taken" {
+  queue = new_queue(Options { max_callers: 2 })
+  var first = queue.join()
+  for value in 0..5 { insert_as_new_caller(queue, value) }
+  var second = queue.join()
+  expect queue.join() fails NoFreeSlot { max_callers: 2 }
+  expect first.remove() is not none and second.remove() is not none and queue.size() == 3
+}
+
+test "a queue isn't made without memory for its slots" {
+  expect Queue.new(_ => none) fails NoMemory { max_callers: 256 }
+  expect new_queue(Options { max_callers: Int.max_value() }) fails NoMemory { .. }
+}
+
+fn place_of_dropped_queue() -> (Int, Key) {
+  queue = new_queue()
+  insert_as_new_caller(queue, 1)
+  (queue.shelf, queue.key)
+}
+
+test "dropping a queue frees its heap" {
+  (number, key) = place_of_dropped_queue()
+  expect Heaps.size(number, key) is none
+}
+
+test "a caller gets its answer even if the role's holder never comes back" {
+  queue = new_queue()
+  var caller = queue.join()
+  expect Slots { words: queue.words }.take_role()
+  caller.insert(1, 10)
+  expect queue.size() == 1 and Slots { words: queue.words }.take_role()
+}
