@@ -12,10 +12,13 @@ import tasks
 import ./core/batch { Answer, Request }
 import ./core/heap { Ticket }
 import ./core/slots { Slots }
+import ./core/stats
 import ./core/store { Store }
 
 // A smaller priority outranks a larger one. The value is the caller's own, such as an id.
 pub type Item = heap.Item
+
+pub type Stats = stats.Stats
 
 // An Int that's at least 1.
 pub type Limit = store.Limit
@@ -83,6 +86,10 @@ pub fn Queue.join(self) -> Caller fails NoFreeSlot uses Heaps {
 
 // Returns the number of items. It takes the queue's lock, so keep it out of a busy loop.
 pub fn Queue.size(self) -> Size uses Heaps { found(Heaps.size(@shelf, @key)) }
+
+// Returns the counts since the queue was made, as they stood between two turns. It takes the
+// queue's lock too.
+pub fn Queue.stats(self) -> Stats uses Heaps { found(Heaps.stats(@shelf, @key)) }
 
 pub fn Caller.insert(edit self, priority: Int, value: Int) -> ignorable Handle
     uses Heaps, SharedWords, tasks {

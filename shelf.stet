@@ -47,3 +47,5 @@ internal fn Shelf.combine(edit self, _shelf: Int, key: Key, words: Words, slot: 
 }
 
 internal fn Shelf.size(self, _shelf: Int, key: Key) -> Size? { (try @stores.get(key)).size() }
+
+internal fn Shelf.stats(self, _shelf: Int, key: Key) -> Stats? { (try @stores.get(key)).stats }

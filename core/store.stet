@@ -2,12 +2,14 @@
 import ./batch { Batch }
 import ./heap { IndexedHeap }
 import ./slots { Slots }
+import ./stats { Stats, count_batch, count_turn }
 
 pub type Limit = Int where it >= 1
 
 pub type Store {
   heap: IndexedHeap,
   batch: Batch,
+  pub readonly stats: Stats,
   max_callers: Limit,
   max_batches: Limit,
   // A batch is gathered from these slots alone, so spare ones cost no time.
@@ -19,6 +21,7 @@ pub fn Store.new(max_callers: Limit, max_batches: Limit) -> Store {
   Store {
     heap: IndexedHeap.new(),
     batch: Batch.new(),
+    stats: Stats {},
     max_callers,
     max_batches,
     slots_in_use: [],
@@ -56,10 +59,13 @@ pub fn Store.take_turn(edit self, slots: Slots) -> Size {
       if slots.request_in(slot) is some(request) { @batch.add(slot, request) }
     }
 
-    if @batch.size() == 0 { break }
-    _ = @batch.serve(edit @heap, (slot, answer) => slots.reply(slot, answer))
+    size = @batch.size()
+    if size == 0 { break }
+    work = @batch.serve(edit @heap, (slot, answer) => slots.reply(slot, answer))
+    count_batch(edit @stats, size, work.matched, work.has_rebuilt)
     batches += 1
   }
 
+  if batches > 0 { count_turn(edit @stats, batches) }
   batches
 }

@@ -23,6 +23,19 @@ test "one batch answers everyone who has posted" {
   expect board.answer_in(0) == Answer.removed(Item { priority: 3, value: 30 })
   expect board.answer_in(1) is some(:inserted(_)) and board.answer_in(3) is some(:inserted(_))
   expect board.answer_in(2) is none and state.take_turn(board) == 0
+  expect state.stats == Stats { batch_sizes: [0, 0, 0, 1], matched: 1, turns: 1, longest_turn: 1 }
+}
+
+test "a batch that rebuilds the heap is counted as one" {
+  words = words_for(16)
+  board = Slots { words }
+  var state = Store.new(16, 8)
+  for n in 0..16 {
+    board.post(joined(edit state, board), :insert(Item { priority: -n, value: n }))
+  }
+
+  expect state.take_turn(board) == 1
+  expect state.stats.rebuilds == 1 and state.stats.largest_batch() == 16
 }
 
 test "no two callers have the same slot" (steps: List<u8?>) {

@@ -1,0 +1,51 @@
+// Counts what a queue's combiners have done.
+
+pub data Stats {
+  // `batch_sizes[n]` is the number of batches that had n requests. It ends at the largest.
+  batch_sizes: List<Size> = [0],
+  // How many inserts went straight to a remover, without entering the heap.
+  matched: Size = 0,
+  // How many batches rebuilt the heap.
+  rebuilds: Size = 0,
+  // How many times a caller was the combiner, and the most batches that one served in a turn.
+  turns: Size = 0,
+  longest_turn: Size = 0,
+}
+
+pub fn Stats.batches(self) -> Int { @batch_sizes.sum() }
+
+pub fn Stats.requests(self) -> Int {
+  var total = 0
+  for size, batches in @batch_sizes { total += size * batches }
+  total
+}
+
+// Returns 0 before the first batch.
+pub fn Stats.largest_batch(self) -> Int {
+  @batch_sizes.find_last_where(batches => batches > 0) else 0
+}
+
+// Returns 0 before the first batch.
+pub fn Stats.mean_batch(self) -> F64 {
+  if @batches() == 0 { 0.0 } else { F64(@requests()) / F64(@batches()) }
+}
+
+pub Stats is Shown {
+  fn text(self) -> Text {
+    "{@requests()} requests in {@batches()} batches (mean {@mean_batch().to_fixed(2)}, "
+      + "largest {@largest_batch()}), {@matched} matched, {@rebuilds} rebuilds, "
+      + "{@turns} turns (longest {@longest_turn})"
+  }
+}
+
+pub fn count_batch(edit stats: Stats, size: Size, matched: Size, has_rebuilt: Bool) {
+  if size >= stats.batch_sizes.size { stats.batch_sizes.grow_to(size + 1, 0) }
+  stats.batch_sizes[size] += 1
+  stats.matched += matched
+  stats.rebuilds += Int(has_rebuilt)
+}
+
+pub fn count_turn(edit stats: Stats, batches: Size) {
+  stats.turns += 1
+  stats.longest_turn = max(stats.longest_turn, batches)
+}
