@@ -1,0 +1,126 @@
+// Several threads call one queue at once, in many simulated orders.
+import concurrency_check { Call, Timing }
+import cores
+import flatqueue { Caller, Handle, Heaps, Item, Options, Queue }
+import shared_memory { FakeWords }
+
+with SharedWords = FakeWords.new(), Heaps = flatqueue.new_heaps()
+
+// With few priorities there are many ties.
+type Priority = Int where 0 <= it <= 3
+
+// The queue starts with two items, whose values are 0 and 1. A change names one of them.
+type Target = Int where 0 <= it <= 1
+type Step = insert(Priority) | remove | change(Target, Priority)
+type Steps = List<Step> where it.size <= 4
+type Outcome = inserted(Item) | removed(Item?) | changed(Bool)
+
+const first_items: List<Item> = [Item { priority: 1, value: 0 }, Item { priority: 2, value: 1 }]
+
+// The model: whether a queue that takes one call at a time could have given this call's outcome.
+fn fits(edit items: List<Item>, call: Call<Step, Outcome>) -> Bool {
+  match (call.request, call.result) {
+    (:insert(_), some(:inserted(item))) => {
+      items.push(item)
+      items.sort_by(held => held.value)
+      true
+    }
+    (:remove, some(:removed(none))) => items.is_empty()
+    (:remove, some(:removed(some(item)))) => {
+      at = items.find(item) else return false
+      _ = items.remove(at)
+      items.all(held => held.priority >= item.priority)
+    }
+    (:change(value, priority), some(:changed(was_found))) => {
+      at = items.find_where(held => held.value == value) else return not was_found
+      items[at].priority = priority
+      was_found
+    }
+    else => false
+  }
+}
+
+fn joined(queue: Queue) -> Caller {
+  queue.join() catch _ { panic("no slot is free") }
+}
+
+fn perform(queue: Queue, handles: [Handle], step: Step, value: Int) -> Call<Step, Outcome> {
+  concurrency_check.call(step, Timing {}, _ => {
+    var caller = joined(queue)
+    match step {
+      :insert(priority) => {
+        caller.insert(priority, value)
+        Outcome.inserted(Item { priority, value })
+      }
+      :remove => :removed(caller.remove())
+      :change(target, priority) => :changed(caller.change_priority(handles[target], priority))
+    }
+  })
+}
+
+fn insert_first_items(queue: Queue) -> List<Handle> {
+  var caller = joined(queue)
+  first_items.map(item => caller.insert(item.priority, item.value))
+}
+
+// Runs each list of steps on a thread of its own, and then empties the queue. Returns whether some
+// one-at-a-time order explains all the outcomes.
+fn is_explained(threads: [List<Step>], options: Options) -> Bool {
+  queue = Queue.new(shared_memory.new_words, options)
+  handles = insert_first_items(queue)
+  var calls = simulate(only: [], () => cores.map(List.filled_by(threads.size, n => n), thread => {
+    steps = threads[thread]
+    List.filled_by(steps.size, n => perform(queue, handles, steps[n], 100 * (thread + 1) + n))
+  }))
+
+  calls.push(List.filled_by(queue.size() + 1, _ => perform(queue, handles, :remove, 0)))
+  history = concurrency_check.merge(calls)
+  stats = queue.stats()
+  expect stats.requests() == first_items.size + history.size
+  expect stats.longest_turn <= options.max_batches and stats.largest_batch() <= threads.size
+  expect history.all(call => call.result is not none)
+  concurrency_check.find_violation(first_items, history, fits) is none
+}
+
+// With no spins, every caller that misses the role goes for the lock. With a few, some do.
+test "a mix of calls agrees with some one-at-a-time order" {
+  options = Options { max_callers: 3, max_batches: each(1, 8), max_spins: each(0, 2, 20) }
+  threads: List<List<Step>> = [
+    [:insert(0), :remove, :change(1, 3)],
+    [:remove, :insert(3), :remove],
+    [:change(1, 0), :insert(1), :remove],
+  ]
+
+  expect is_explained(threads, options)
+}
+
+test "generated calls agree with some one-at-a-time order" (
+  threads: [Steps; 4],
+  max_spins: u8,
+  has_short_turns: Bool,
+) {
+  max_batches = if has_short_turns { 1 } else { 8 }
+  options = Options { max_callers: 4, max_batches, max_spins: max_spins % 20 }
+  expect is_explained(threads.map(steps => copy steps), options)
+}
+
+test "the model refuses a remover that passes over an item whose insert had finished" {
+  queue = Queue.new(shared_memory.new_words)
+  _ = insert_first_items(queue)
+  other = Queue.new(shared_memory.new_words)
+  calls = [perform(other, [], :insert(0), 7), perform(queue, [], :remove, 0)]
+  expect concurrency_check.find_violation(first_items, calls, fits) is not none
+}
+
+test "callers that keep their slots get every item once, however long they spin" {
+  queue = Queue.new(shared_memory.new_words, Options { max_batches: 1, max_spins: Size.largest() })
+  received = simulate(only: [], () => cores.map([0, 10, 20], first => {
+    var caller = joined(queue)
+    List.filled_by(2, n => {
+      caller.insert(n, first + n)
+      caller.remove()?.value else panic("the queue can't be empty")
+    })
+  }))
+
+  expect received.flatten().sorted() == [0, 1, 10, 11, 20, 21]
+}
