@@ -11,7 +11,7 @@ import shared_memory { Words }
 import tasks
 import ./core/batch { Answer, Request }
 import ./core/heap { Ticket }
-import ./core/slots { Slots }
+import ./core/slots { Role, Slots }
 import ./core/stats
 import ./core/store { Store }
 
@@ -27,9 +27,9 @@ pub data Options {
   // How many callers may have joined at once. Each takes 128 bytes.
   max_callers: Limit = 256,
   // How many batches a combiner may serve before it gives up its role.
-  max_batches: Limit = 8,
+  max_batches: Limit = 2,
   // How many times a caller looks for its answer, about 25 ns apart, before it blocks.
-  max_spins: Size = 256,
+  max_spins: Size = 1024,
 }
 
 // Holds the heaps. One `with Heaps = new_heaps()` around all the threads serves any number of
@@ -42,8 +42,14 @@ pub unique type Queue { shelf: Int, key: Key, words: Words, options: Options }
   cleanup Heaps.close(shelf, key)
 
 // One thread's or task's way in to a queue. Dropping it frees its slot.
-pub unique type Caller { queue: read Queue, shelf: Int, key: Key, slot: Int }
-  cleanup Heaps.leave(shelf, key, slot)
+pub unique type Caller {
+  queue: read Queue,
+  shelf: Int,
+  key: Key,
+  slot: Int,
+  // False if another caller served this one's last request.
+  served_itself: Bool,
+} cleanup Heaps.leave(shelf, key, slot)
 
 // Names an inserted item. Any caller of the same queue may use it.
 pub type Handle { queue: Key, ticket: Ticket }
@@ -81,7 +87,7 @@ pub fn Queue.join(self) -> Caller fails NoFreeSlot uses Heaps {
   :admitted(slot) = found(Heaps.join(@shelf, @key, @words))
     else fail NoFreeSlot { max_callers: @options.max_callers }
 
-  Caller { queue: self, shelf: @shelf, key: @key, slot }
+  Caller { queue: self, shelf: @shelf, key: @key, slot, served_itself: true }
 }
 
 // Returns the number of items. It takes the queue's lock, so keep it out of a busy loop.
@@ -115,27 +121,34 @@ pub fn Caller.change_priority(edit self, handle: Handle, priority: Int) -> Bool
 
 const wrong_answer = "a slot doesn't hold the answer to its request"
 
-// A waiting caller tries for the role only this often, because each try takes the role's cache line
+// A waiting caller looks at the role only this often, because each look takes the role's cache line
 // from the combiner.
-const spins_per_try = 8
+const spins_per_look = 32
 
 // Posts a request, and returns once this caller or another has served it.
 inline fn Caller.call(edit self, request: Request) -> Answer {
   board = Slots { words: @queue.words }
   board.post(@slot, request)
 
-  var has_role = board.take_role(), spins = 0
+  // The heap is in the last combiner's cache, and moving it costs more than serving a request. So
+  // that caller takes the role at once, and others only when it has gone unused between two looks.
+  var has_role = @served_itself and board.take_role(board.role()), spins = 0, seen: Role? = none
+  @served_itself = false
   while not has_role and spins < @queue.options.max_spins {
     shared_memory.pause()
     if board.answer_in(@slot) is some(answer) { return answer }
     spins += 1
-    has_role = spins % spins_per_try == 0 and board.take_role()
+    if spins % spins_per_look == 0 {
+      has_role = seen is some(role) and board.take_role(role)
+      seen = board.role()
+    }
   }
 
   // It's the lock that keeps two combiners apart, and the role only saves callers from queueing for
   // it. So one that's tired of spinning can go ahead without the role, and sleep until the lock is
   // free. If it then serves a batch, it frees the role too, in case the holder has been stopped.
   has_served = found(Heaps.combine(@shelf, @key, @queue.words, @slot))
+  @served_itself = has_served
   if has_role or has_served { board.give_up_role() }
   board.answer_in(@slot) else panic(wrong_answer)
 }

@@ -64,7 +64,16 @@ test "dropping a queue frees its heap" {
 test "a caller gets its answer even if the role's holder never comes back" {
   queue = new_queue()
   var caller = queue.join()
-  expect Slots { words: queue.words }.take_role()
+  board = Slots { words: queue.words }
+  expect board.take_role(board.role())
   caller.insert(1, 10)
-  expect queue.size() == 1 and Slots { words: queue.words }.take_role()
+  expect queue.size() == 1 and board.take_role(board.role())
+}
+
+test "a caller that was served by another takes the role once it's idle, and gives it up" {
+  queue = new_queue(Options { max_spins: Size.largest() })
+  var caller = queue.join()
+  caller.served_itself = false
+  caller.insert(1, 10)
+  expect caller.served_itself and Slots { words: queue.words }.role() == 2
 }

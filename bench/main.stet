@@ -8,13 +8,15 @@ import random
 import shared_memory
 import ../core/heap { IndexedHeap, Item }
 
-const calls_per_run = 2_000_000
+const calls_per_run = 1_000_000
+const runs = 5
 const thread_counts = [1, 2, 4, 8, 32, 64]
 
 // With `hold`, an insert comes a random time after the thread's latest removal, as in an event
 // simulation, so the heap stays hard to sift. With `uniform`, good items leave and bad ones pile
-// up, so most inserts soon outrank the whole heap.
-type Workload = hold | uniform
+// up, so most inserts soon outrank the whole heap. `light` is `hold` with little contention, since
+// a thread spends about a microsecond between its calls.
+type Workload = hold | uniform | light
 
 locked port Locked = LockedHeap { insert, remove, change }
 
@@ -49,7 +51,10 @@ inline fn run_thread(thread: Int, threads: Int, workload: Workload, perform: fn(
       :change(priority)
     }
 
-    if perform(step) is some(item) and workload is :hold { now = item.priority }
+    if perform(step) is some(item) and workload is not :uniform { now = item.priority }
+    if workload is :light {
+      for _ in 0..40 { shared_memory.pause() }
+    }
   }
 }
 
@@ -58,11 +63,16 @@ fn first_priorities(size: Size) -> List<Int> {
   List.filled_by(size, _ => rng.below(1 << 30))
 }
 
-// Returns millions of calls a second.
+// Returns millions of calls a second, in the median run.
 fn rate_of<E>(run: fn() fails E) -> Text fails E {
-  start = Clock.monotonic()
-  run()
-  (F64(calls_per_run) / (Clock.monotonic() - start).float_seconds() / 1e6).to_fixed(1)
+  var times = List<Duration>()
+  for _ in 0..runs {
+    start = Clock.monotonic()
+    run()
+    times.push(Clock.monotonic() - start)
+  }
+
+  (F64(calls_per_run) / times.sorted()[runs / 2].float_seconds() / 1e6).to_fixed(1)
 }
 
 fn time_lock(threads: Int, workload: Workload, size: Size) -> Text {

@@ -11,8 +11,9 @@ import ./heap { Item, Ticket }
 const stride = 16
 
 const role_word = 0
-const role_is_free: u64 = 0
-const role_is_taken: u64 = 1
+
+// Goes up when the role is taken and when it's given up, so it's even while the role is free.
+pub type Role = u64
 
 // What a slot's first word may be. The requests come last, so that one comparison finds them.
 const blank: u64 = 0
@@ -34,18 +35,19 @@ pub fn allocate(count: Int, new_words: fn(Size) -> Words?) -> Words? {
   size = try Size.of(try strides.checked_mul(stride))
   words = try new_words(size)
   if words.size < size { return none }
-  words.set(role_word, role_is_free)
+  words.set(role_word, 0)
   words
 }
 
-// Returns false if another caller has the role.
-pub fn Slots.take_role(self) -> Bool {
+pub fn Slots.role(self) -> Role { @words.get(role_word) }
+
+// Takes the role if it was free when it was `seen`, and nobody has had it since.
+pub fn Slots.take_role(self, seen: Role) -> Bool {
   // A read leaves the cache line with everyone who has it, and a failed swap doesn't.
-  @words.get(role_word) == role_is_free
-    and @words.compare_swap(role_word, role_is_free, role_is_taken)
+  seen % 2 == 0 and @role() == seen and @words.compare_swap(role_word, seen, seen + 1)
 }
 
-pub fn Slots.give_up_role(self) { @words.set_soon(role_word, role_is_free) }
+pub fn Slots.give_up_role(self) { @words.set_soon(role_word, (@role() | 1) +% 1) }
 
 pub fn Slots.clear(self, slot: Int) { @words.set_soon(start_of(slot), blank) }
 

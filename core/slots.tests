@@ -22,7 +22,7 @@ test "a slot gives back what was put in it, and leaves its neighbors alone" (
     expect slots.request_in(slot) is none and slots.answer_in(slot) is none
   }
 
-  expect slots.take_role()
+  expect slots.take_role(0)
 }
 
 test "a request or an answer is never seen half written" {
@@ -46,10 +46,28 @@ test "a request or an answer is never seen half written" {
 test "one of three callers gets the role, which is free again once it's given up" {
   words = words_for(3)
   slots = Slots { words }
-  wins = simulate(only: [], () => cores.map([0, 1, 2], _ => slots.take_role()))
+  wins = simulate(only: [], () => cores.map([0, 1, 2], _ => slots.take_role(slots.role())))
   expect wins.count(has_won => has_won) == 1
   slots.give_up_role()
-  expect slots.take_role()
+  expect slots.take_role(slots.role())
+}
+
+test "the role isn't taken if it has been used since it was seen" {
+  words = words_for(1)
+  slots = Slots { words }
+  seen = slots.role()
+  expect slots.take_role(seen) and not slots.take_role(slots.role())
+  slots.give_up_role()
+  expect not slots.take_role(seen)
+}
+
+test "giving up the role twice leaves it free" {
+  words = words_for(1)
+  slots = Slots { words }
+  expect slots.take_role(slots.role())
+  slots.give_up_role()
+  slots.give_up_role()
+  expect slots.take_role(slots.role())
 }
 
 test "there are no slots without enough words" {

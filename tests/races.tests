@@ -84,7 +84,7 @@ fn is_explained(threads: [List<Step>], options: Options) -> Bool {
 
 // With no spins, every caller that misses the role goes for the lock. With a few, some do.
 test "a mix of calls agrees with some one-at-a-time order" {
-  options = Options { max_callers: 3, max_batches: each(1, 8), max_spins: each(0, 2, 20) }
+  options = Options { max_callers: 3, max_batches: each(1, 8), max_spins: each(0, 2, 20, 100) }
   threads: List<List<Step>> = [
     [:insert(0), :remove, :change(1, 3)],
     [:remove, :insert(3), :remove],
@@ -100,7 +100,7 @@ test "generated calls agree with some one-at-a-time order" (
   has_short_turns: Bool,
 ) {
   max_batches = if has_short_turns { 1 } else { 8 }
-  options = Options { max_callers: 4, max_batches, max_spins: max_spins % 20 }
+  options = Options { max_callers: 4, max_batches, max_spins }
   expect is_explained(threads.map(steps => copy steps), options)
 }
 
