@@ -63,7 +63,7 @@ pub fn IndexedHeap.drop_top(edit self) {
   @vacate_cell(@nodes[0].cell)
   last = @nodes[@nodes.size - 1]
   @nodes.truncate(@nodes.size - 1)
-  if @nodes.size > 0 { sift_down(edit @nodes, edit @positions, 0, last) }
+  if @nodes.size > 0 { @sift_from_top(last) }
 }
 
 // Drops the top item and adds another, with one sift in place of two.
@@ -73,7 +73,7 @@ pub fn IndexedHeap.replace_top(edit self, item: Item) -> Ticket {
   cell = @nodes[0].cell
   @last_serial += 1
   @cells[cell] = Cell { serial: @last_serial, value: item.value }
-  sift_down(edit @nodes, edit @positions, 0, Node { priority: item.priority, cell })
+  @sift_from_top(Node { priority: item.priority, cell })
   Ticket { cell, serial: @last_serial }
 }
 
@@ -118,6 +118,11 @@ pub fn is_worth_rebuilding(edits: Size, size: Size) -> Bool {
   edits > 1 and edits * levels_below_top > size
 }
 
+fn IndexedHeap.sift_from_top(edit self, node: Node) {
+  sift_down(edit @nodes, edit @positions, 0, node)
+  @cells.prefetch(@nodes[0].cell)  // The next remover will want it.
+}
+
 fn IndexedHeap.position_of(self, ticket: Ticket) -> Int? {
   cell = try @cells.get(ticket.cell)
   if cell.serial == ticket.serial { @positions[ticket.cell] } else { none }
@@ -158,7 +163,13 @@ fn sift_up(edit nodes: [Node], edit positions: [Int], start: Size, node: Node) {
 fn sift_down(edit nodes: [Node], edit positions: [Int], start: Size, node: Node) {
   var at = start
   while at * arity + 1 < nodes.size {
-    child = best_child(nodes, at * arity + 1)
+    first = at * arity + 1
+
+    // Loads the grandchildren while the children are compared. They may span five cache lines.
+    for sibling in first..first + arity { nodes.prefetch(sibling * arity + 1) }
+    nodes.prefetch((first + arity) * arity)
+
+    child = best_child(nodes, first)
     if node.priority <= nodes[child].priority { break }
     place(edit nodes, edit positions, at, nodes[child])
     at = child
