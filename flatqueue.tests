@@ -1,4 +1,5 @@
 import shared_memory { FakeWords }
+import sim
 
 with SharedWords = FakeWords.new(), Heaps = new_heaps()
 
@@ -77,3 +78,19 @@ test "a caller that was served by another takes the role once it's idle, and giv
   caller.insert(1, 10)
   expect caller.served_itself and Slots { words: queue.words }.role() == 2
 }
+
+test "a caller that's stopped by a panic gives back its slot" {
+  sim.allow_panics(1)
+  queue = new_queue(Options { max_callers: 1 })
+  tasks.isolated(() => {
+    var doomed = queue.join()
+    doomed.insert(1, 10)
+    if queue.size() == 1 { panic("on purpose") }
+  }) catch tasks.StopReport(_) {}
+
+  var caller = queue.join()
+  expect sim.panic_count() == 1 and caller.remove() == Item { priority: 1, value: 10 }
+}
+
+expect "{NoFreeSlot { max_callers: 2 }}" == "the queue has no free slot, as its max_callers is 2"
+expect "{NoMemory { max_callers: 2 }}" == "there's no memory for a queue whose max_callers is 2"

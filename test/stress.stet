@@ -1,0 +1,178 @@
+// Runs real threads against one queue, and checks their history afterward. A simulation can't show
+// what the processor and the scheduler do, such as pausing a combiner in the middle of a batch.
+import cores
+import flatqueue { Caller, Handle, Heaps, Item, Options, Queue }
+import random
+import shared_memory { Words }
+import tasks
+
+// When a call began and ended, by a counter that all the threads share.
+data Span { start: u64, end: u64 }
+
+// What an item's inserter knows about it.
+data Life {
+  inserted: Span,
+  // Its priority after the last change that succeeded, and the worst that it ever had.
+  priority: Int,
+  worst_priority: Int,
+  // When the first change that failed had ended.
+  found_gone: u64? = none,
+}
+
+data Removal { span: Span, item: Item? }
+
+// Each item has a value of its own, which is its key in `lives`.
+data History { lives: Map<Int, Life> = Map(), removals: List<Removal> = [], calls: Int = 0 }
+
+fn check(holds: Bool, rule: Str) {
+  if not holds { panic("broken: {rule}") }
+}
+
+fn tick(clock: Words) -> u64 { clock.add(0, 1) }
+
+fn History.remove(edit self, edit caller: Caller, clock: Words) {
+  start = tick(clock)
+  item = caller.remove()
+  @removals.push(Removal { span: Span { start, end: tick(clock) }, item })
+  @calls += 1
+}
+
+// A thread changes only its own items, so it knows what priority each must leave with.
+fn run_thread(queue: Queue, clock: Words, thread: Int, calls: Int) -> History {
+  var caller = queue.join(), rng = random.new(u64(thread)), history = History {}
+  var handles = List<(Int, Handle)>()
+  for call in 0..calls {
+    priority = rng.below(1000) - 500
+
+    // Inserts lead for a while and then removals do, so the heap grows and runs dry.
+    inserts_in_ten = if call / 500 % 2 == 0 { 6 } else { 2 }
+    kind = rng.below(10)
+    if kind < inserts_in_ten or handles.is_empty() {
+      value = thread * calls + call
+      start = tick(clock)
+      handles.push((value, caller.insert(priority, value)))
+      inserted = Span { start, end: tick(clock) }
+      history.lives[value] = Life { inserted, priority, worst_priority: priority }
+      history.calls += 1
+    } else if kind < 8 {
+      history.remove(edit caller, clock)
+    } else {
+      (value, handle) = handles[handles.size - 1 - rng.below(min(handles.size, 50))]
+      edit life = history.lives.get(value) else panic("every handle has a life")
+      if caller.change_priority(handle, priority) {
+        check(life.found_gone is none, "an item that has left doesn't come back")
+        life.priority = priority
+        life.worst_priority = max(life.worst_priority, priority)
+      } else if life.found_gone is none {
+        life.found_gone = tick(clock)
+      }
+
+      history.calls += 1
+    }
+  }
+
+  history
+}
+
+// An item was certainly in the queue between these two times, at this priority or a better one.
+data Stay { from: u64, to: u64, priority: Int }
+
+fn check_each_item_left_once(history: History) -> List<Stay> {
+  var stays = List<Stay>(), removed = Set<Int>()
+  for removal in history.removals {
+    item = removal.item else continue
+    life = history.lives.get(item.value) else panic("broken: only inserted items come out")
+    check(not removed.has(item.value), "no item is handed out twice")
+    check(life.inserted.start < removal.span.end, "no item leaves before its insert begins")
+    check(item.priority == life.priority, "an item leaves with its latest priority")
+    if life.found_gone is some(time) {
+      check(removal.span.start < time, "a change fails only if its item has left")
+    }
+
+    removed.add(item.value)
+    stays.push(Stay {
+      from: life.inserted.end,
+      to: removal.span.start,
+      priority: life.worst_priority,
+    })
+  }
+
+  check(removed.size == history.lives.size, "no item is lost")
+  stays
+}
+
+fn outranks(a: Stay, b: Stay) -> Bool { a.priority < b.priority }
+
+// No removal may pass over an item that was in the queue from before it began until after it ended.
+fn check_none_passed_over(removals: [Removal], stays: [Stay]) {
+  var to_come = stays.sorted_by(stay => stay.from).reversed(), present = Heap<Stay>()
+  for removal in removals.sorted_by(each => each.span.start) {
+    while to_come.last() is some(stay) and stay.from < removal.span.start {
+      present.push(stay, outranks)
+      _ = to_come.pop()
+    }
+
+    got = removal.item?.priority else Int.max_value()
+    var overlapping = List<Stay>()
+    while present.peek() is some(top)
+        and top.priority < got
+        and present.pop(outranks) is some(stay) {
+      check(stay.to < removal.span.end, "a remover gets the best item")
+      if stay.to > removal.span.start { overlapping.push(stay) }
+    }
+
+    for stay in overlapping { present.push(stay, outranks) }
+  }
+}
+
+locked port Histories = Merged { add, take_all }
+
+type Merged { all: History }
+
+fn Merged.add(edit self, take history: History) {
+  for value, life in history.lives { @all.lives[value] = life }
+  @all.removals.extend(history.removals)
+  @all.calls += history.calls
+}
+
+fn Merged.take_all(edit self) -> History { replace(edit @all, History {}) }
+
+fn stress(threads: Int, options: Options) {
+  queue = Queue.new(shared_memory.new_words, options)
+  clock = shared_memory.new_words(1) else panic("there's no memory for the clock")
+  var history = with Histories = Merged { all: History {} } {
+    cores.each(threads, thread => {
+      calls = 1_000_000 / threads
+
+      // Half of the threads call from a unit of work, as a server's request would.
+      Histories.add(
+        if thread % 2 == 0 {
+          run_thread(queue, clock, thread, calls)
+        } else {
+          tasks.isolated(() => run_thread(queue, clock, thread, calls))
+        }
+      )
+    })
+
+    Histories.take_all()
+  }
+
+  var caller = queue.join()
+  for _ in 0..=queue.size() { history.remove(edit caller, clock) }
+  check_none_passed_over(history.removals, check_each_item_left_once(history))
+
+  stats = queue.stats()
+  check(stats.requests() == history.calls, "each request is counted once")
+  check(stats.longest_turn <= options.max_batches, "no turn is too long")
+  Console.print("{threads} threads: {stats}")
+}
+
+fn main() {
+  with Heaps = flatqueue.new_heaps() {
+    stress(4, Options {})
+    stress(32, Options {})
+    stress(32, Options { max_spins: 0, max_batches: 1 })
+    stress(32, Options { max_spins: 70, max_batches: 16 })
+    stress(256, Options {})
+  }
+}
