@@ -28,7 +28,7 @@ pub data Options {
   max_callers: Limit = 256,
   // How many batches a combiner may serve before it gives up its role.
   max_batches: Limit = 2,
-  // How many times a caller looks for its answer, about 25 ns apart, before it blocks.
+  // How many times a caller looks for its answer, about 25 ns apart, before it naps.
   max_spins: Size = 1024,
 }
 
@@ -125,32 +125,56 @@ const wrong_answer = "a slot doesn't hold the answer to its request"
 // from the combiner.
 const spins_per_look = 32
 
+// A nap is this long for each caller that's napping. Otherwise a crowd would wake so often that
+// the combiner never got a core.
+const nap_per_caller = 100us
+
+// After naps of this long in all, a caller stops waiting for the role.
+const patience = 100ms
+
 // Posts a request, and returns once this caller or another has served it.
 inline fn Caller.call(edit self, request: Request) -> Answer {
   board = Slots { words: @queue.words }
   board.post(@slot, request)
 
   // The heap is in the last combiner's cache, and moving it costs more than serving a request. So
-  // that caller takes the role at once, and others only when it has gone unused between two looks.
-  var has_role = @served_itself and board.take_role(board.role()), spins = 0, seen: Role? = none
-  @served_itself = false
-  while not has_role and spins < @queue.options.max_spins {
+  // only a caller that served itself last time goes straight for the role.
+  has_role = @served_itself and board.take_role(board.role())
+  is_served = not has_role and wait_to_be_served(board, @slot, @queue.options.max_spins)
+  @served_itself = not is_served and found(Heaps.combine(@shelf, @key, @queue.words, @slot))
+  board.answer_in(@slot) else panic(wrong_answer)
+}
+
+// Returns true once the request in `slot` has been answered, or false if the caller has to combine.
+//
+// By then the caller usually has the role. But it's the lock that keeps combiners apart, and the
+// role only saves them from queueing for it. So a caller goes ahead without the role if it's
+// canceled, or if it has waited so long that the holder may have been stopped.
+inline fn wait_to_be_served(board: Slots, slot: Int, max_spins: Size) -> Bool {
+  // The role is left to the last combiner unless it goes unused between two looks.
+  var seen: Role? = none
+  for spins in 1..=max_spins {
     shared_memory.pause()
-    if board.answer_in(@slot) is some(answer) { return answer }
-    spins += 1
+    if not board.has_request(slot) { return true }
     if spins % spins_per_look == 0 {
-      has_role = seen is some(role) and board.take_role(role)
+      if seen is some(role) and board.take_role(role) { return false }
       seen = board.role()
     }
   }
 
-  // It's the lock that keeps two combiners apart, and the role only saves callers from queueing for
-  // it. So one that's tired of spinning can go ahead without the role, and sleep until the lock is
-  // free. If it then serves a batch, it frees the role too, in case the holder has been stopped.
-  has_served = found(Heaps.combine(@shelf, @key, @queue.words, @slot))
-  @served_itself = has_served
-  if has_role or has_served { board.give_up_role() }
-  board.answer_in(@slot) else panic(wrong_answer)
+  // The combiner is probably waiting for a core. Sleeping on the lock would free this one too, but
+  // hundreds of threads that do so form a convoy, which is 30 times slower and doesn't clear.
+  var napped = 0s
+  while napped < patience and not board.take_role(board.role()) {
+    nap = nap_per_caller * board.begin_nap()
+    end = tasks.sleep(nap)
+    board.end_nap()
+    if not board.has_request(slot) { return true }
+    if end is not :woke { break }
+    napped += nap
+  }
+
+  false
 }
 
 fn found<T: Owned>(take result: T?) -> T {

@@ -71,6 +71,17 @@ test "a caller gets its answer even if the role's holder never comes back" {
   expect queue.size() == 1 and board.take_role(board.role())
 }
 
+test "a caller that's past its deadline still gets its answer, and doesn't nap for it" {
+  queue = new_queue()
+  var caller = queue.join()
+  caller.insert(1, 10)
+  board = Slots { words: queue.words }
+  expect board.take_role(board.role())
+  start = Clock.monotonic()
+  expect tasks.limit_waits(0s, () => caller.remove()) == Item { priority: 1, value: 10 }
+  expect Clock.monotonic() - start < patience
+}
+
 test "a caller that was served by another takes the role once it's idle, and gives it up" {
   queue = new_queue(Options { max_spins: Size.largest() })
   var caller = queue.join()

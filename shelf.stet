@@ -37,13 +37,18 @@ internal fn Shelf.leave(edit self, _shelf: Int, key: Key, slot: Int) {
   if edit @stores.get(key) is some(store) { store.leave(slot) }
 }
 
-// Takes a turn as the combiner, unless the request in `slot` has been answered by now. Returns
-// whether it took one.
+// Takes a turn as the combiner, unless the request in `slot` has been answered by now, and
+// then frees the role. Returns whether it took a turn.
 internal fn Shelf.combine(edit self, _shelf: Int, key: Key, words: Words, slot: Int) -> Bool?
     uses SharedWords, tasks {
   edit store = try @stores.get(key)
   board = Slots { words }
-  board.has_request(slot) and store.take_turn(board) > 0
+  has_served = board.has_request(slot) and store.take_turn(board) > 0
+
+  // Whoever has the lock frees the role, even another's, since its holder may be asleep or stopped.
+  // That can't be left until after the unlock, which may wake a thread that takes this one's core.
+  board.give_up_role()
+  has_served
 }
 
 internal fn Shelf.size(self, _shelf: Int, key: Key) -> Size? { (try @stores.get(key)).size() }

@@ -11,6 +11,7 @@ import ./heap { Item, Ticket }
 const stride = 16
 
 const role_word = 0
+const nappers_word = 8
 
 // Goes up when the role is taken and when it's given up, so it's even while the role is free.
 pub type Role = u64
@@ -36,6 +37,7 @@ pub fn allocate(count: Int, new_words: fn(Size) -> Words?) -> Words? {
   words = try new_words(size)
   if words.size < size { return none }
   words.set(role_word, 0)
+  words.set(nappers_word, 0)
   words
 }
 
@@ -48,6 +50,11 @@ pub fn Slots.take_role(self, seen: Role) -> Bool {
 }
 
 pub fn Slots.give_up_role(self) { @words.set_soon(role_word, (@role() | 1) +% 1) }
+
+// Returns how many callers are napping, including this one.
+pub fn Slots.begin_nap(self) -> Int { Int(@words.add(nappers_word, 1)) + 1 }
+
+pub fn Slots.end_nap(self) { _ = @words.add(nappers_word, u64.wrap(-1)) }
 
 pub fn Slots.clear(self, slot: Int) { @words.set_soon(start_of(slot), blank) }
 
@@ -102,7 +109,7 @@ pub inline fn Slots.answer_in(self, slot: Int) -> Answer? {
   if kind == was_changed or kind == was_gone { :changed(kind == was_changed) } else { none }
 }
 
-// The role has the first stride to itself.
+// The first stride is for the role and the count of nappers.
 fn start_of(slot: Int) -> Int { (slot + 1) * stride }
 
 fn Slots.write_item(self, at: Int, item: Item) {

@@ -70,6 +70,14 @@ test "giving up the role twice leaves it free" {
   expect slots.take_role(slots.role())
 }
 
+test "nappers are counted while they nap" {
+  words = words_for(1)
+  slots = Slots { words }
+  expect slots.begin_nap() == 1 and slots.begin_nap() == 2
+  slots.end_nap()
+  expect slots.begin_nap() == 2 and slots.role() == 0 and not slots.has_request(0)
+}
+
 test "there are no slots without enough words" {
   expect allocate(2, _ => none) is none
   expect allocate(2, size => shared_memory.new_words(size / 2)) is none

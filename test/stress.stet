@@ -25,7 +25,11 @@ data Removal { span: Span, item: Item? }
 data History { lives: Map<Int, Life> = Map(), removals: List<Removal> = [], calls: Int = 0 }
 
 fn check(holds: Bool, rule: Str) {
-  if not holds { panic("broken: {rule}") }
+  if holds { return }
+
+  // An optimized build doesn't print the values in a panic's message.
+  Log.line("broken: {rule}")
+  panic("a rule was broken")
 }
 
 fn tick(clock: Words) -> u64 { clock.add(0, 1) }

@@ -3,6 +3,7 @@ import concurrency_check { Call, Timing }
 import cores
 import flatqueue { Caller, Handle, Heaps, Item, Options, Queue }
 import shared_memory { FakeWords }
+import tasks
 
 with SharedWords = FakeWords.new(), Heaps = flatqueue.new_heaps()
 
@@ -82,7 +83,7 @@ fn is_explained(threads: [List<Step>], options: Options) -> Bool {
   concurrency_check.find_violation(first_items, history, fits) is none
 }
 
-// With no spins, every caller that misses the role goes for the lock. With a few, some do.
+// With no spins, every caller that misses the role naps. With a few, some do.
 test "a mix of calls agrees with some one-at-a-time order" {
   options = Options { max_callers: 3, max_batches: each(1, 8), max_spins: each(0, 2, 20, 100) }
   threads: List<List<Step>> = [
@@ -115,12 +116,27 @@ test "the model refuses a remover that passes over an item whose insert had fini
 test "callers that keep their slots get every item once, however long they spin" {
   queue = Queue.new(shared_memory.new_words, Options { max_batches: 1, max_spins: Size.largest() })
   received = simulate(only: [], () => cores.map([0, 10, 20], first => {
-    var caller = joined(queue)
-    List.filled_by(2, n => {
-      caller.insert(n, first + n)
-      caller.remove()?.value else panic("the queue can't be empty")
-    })
+    insert_and_remove_twice(queue, first)
   }))
 
   expect received.flatten().sorted() == [0, 1, 10, 11, 20, 21]
+}
+
+// These callers can't nap, so one that misses the role goes for the lock without it.
+test "callers that are past their deadlines get every item once" {
+  queue = Queue.new(shared_memory.new_words, Options { max_spins: each(0, 2) })
+  received = simulate(only: [], () => cores.map([0, 10, 20], first => {
+    tasks.limit_waits(0s, () => insert_and_remove_twice(queue, first))
+  }))
+
+  expect received.flatten().sorted() == [0, 1, 10, 11, 20, 21]
+}
+
+// Returns the values that were removed.
+fn insert_and_remove_twice(queue: Queue, first_value: Int) -> List<Int> {
+  var caller = joined(queue)
+  List.filled_by(2, n => {
+    caller.insert(n, first_value + n)
+    caller.remove()?.value else panic("the queue can't be empty")
+  })
 }
