@@ -43,7 +43,7 @@ internal fn Shelf.combine(edit self, _shelf: Int, key: Key, words: Words, slot: 
     uses SharedWords, tasks {
   edit store = try @stores.get(key)
   board = Slots { words }
-  has_served = board.has_request(slot) and store.take_turn(board) > 0
+  has_served = board.has_request(slot) and store.take_turn(board, slot) > 0
 
   // Whoever has the lock frees the role, even another's, since its holder may be asleep or stopped.
   // That can't be left until after the unlock, which may wake a thread that takes this one's core.

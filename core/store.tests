@@ -19,10 +19,10 @@ test "one batch answers everyone who has posted" {
   board.post(1, :insert(Item { priority: 7, value: 70 }))
   board.post(3, :insert(Item { priority: 3, value: 30 }))
 
-  expect state.take_turn(board) == 1 and state.size() == 1
+  expect state.take_turn(board, 0) == 1 and state.size() == 1
   expect board.answer_in(0) == Answer.removed(Item { priority: 3, value: 30 })
   expect board.answer_in(1) is some(:inserted(_)) and board.answer_in(3) is some(:inserted(_))
-  expect board.answer_in(2) is none and state.take_turn(board) == 0
+  expect board.answer_in(2) is none and state.take_turn(board, 0) == 0
   expect state.stats == Stats { batch_sizes: [0, 0, 0, 1], matched: 1, turns: 1, longest_turn: 1 }
 }
 
@@ -34,7 +34,7 @@ test "a batch that rebuilds the heap is counted as one" {
     board.post(joined(edit state, board), :insert(Item { priority: -n, value: n }))
   }
 
-  expect state.take_turn(board) == 1
+  expect state.take_turn(board, 0) == 1
   expect state.stats.rebuilds == 1 and state.stats.largest_batch() == 16
 }
 
@@ -61,8 +61,8 @@ test "a request that a stopped caller left behind is never served" {
   slot = joined(edit state, board)
   board.post(slot, :insert(Item { priority: 1, value: 1 }))
   state.leave(slot)
-  expect state.take_turn(board) == 0
-  expect joined(edit state, board) == slot and state.take_turn(board) == 0
+  expect state.take_turn(board, 0) == 0
+  expect joined(edit state, board) == slot and state.take_turn(board, 0) == 0
 }
 
 // A simulation never switches threads while a lock is held. Here there's no lock, so callers also
@@ -84,7 +84,7 @@ test "turns stay short and lose nothing while callers keep posting" {
 
     var state = copy start
     while finished.get(0) < 2 {
-      expect state.take_turn(board) <= max_batches
+      expect state.take_turn(board, 0) <= max_batches
       shared_memory.pause()
     }
 
