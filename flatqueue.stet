@@ -26,8 +26,9 @@ pub type Limit = store.Limit
 pub data Options {
   // How many callers may have joined at once. Each takes 128 bytes.
   max_callers: Limit = 256,
-  // How many batches a combiner may serve before it gives up its role.
-  max_batches: Limit = 2,
+  // How many batches a combiner may serve before it gives up its role. One was fastest on 4
+  // cores, as the combiner's next request then joins the next batch.
+  max_batches: Limit = 1,
   // How many times a caller looks for its answer, about 25 ns apart, before it naps.
   max_spins: Size = 1024,
 }

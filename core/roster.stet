@@ -46,6 +46,9 @@ pub fn Roster.leave(edit self, slot: Int) {
 // Adds posted requests to the batch. They always include the one in the combiner's own slot, and no
 // other is passed over more than `size / swept_per_gathering` times.
 pub fn Roster.gather(edit self, slots: Slots, own_slot: Int, edit batch: Batch) {
+  // Each request is in another core's cache, so this has them all on their way at once.
+  for slot in @watched { slots.prefetch(slot) }
+
   @gatherings_since_sweep += 1
   is_sweep_due = @gatherings_since_sweep * swept_per_gathering >= @in_use.size
   if is_sweep_due or @attention[own_slot] is :ignored { return @sweep(slots, edit batch) }

@@ -58,6 +58,8 @@ pub fn Slots.end_nap(self) { _ = @words.add(nappers_word, u64.wrap(-1)) }
 
 pub fn Slots.clear(self, slot: Int) { @words.set_soon(start_of(slot), blank) }
 
+pub fn Slots.prefetch(self, slot: Int) { @words.prefetch(start_of(slot)) }
+
 pub fn Slots.has_request(self, slot: Int) -> Bool { @words.get(start_of(slot)) >= to_insert }
 
 pub inline fn Slots.post(self, slot: Int, request: Request) {
