@@ -1,0 +1,36 @@
+fn next_batch(edit desk: Desk) -> List<Int> {
+  var slots = List<Int>()
+  desk.begin_batch(edit slots)
+  slots
+}
+
+test "only the combiner can free the role" {
+  var desk = Desk.new()
+  expect desk.take_role(1) and not desk.take_role(2)
+  desk.give_up_role(2)
+  expect not desk.take_role(2)
+  desk.give_up_role(1)
+  expect desk.take_role(2) and desk.turns == 2
+}
+
+test "a slot that's announced during a batch is in the next one" {
+  var desk = Desk.new()
+  desk.announce(5)
+  desk.announce(3)
+  expect desk.take_role(1) and next_batch(edit desk) == [5, 3]
+  desk.announce(4)
+  desk.end_batch()
+  expect next_batch(edit desk) == [4]
+  desk.end_batch()
+  expect desk.waiting_count() == 0
+}
+
+test "a batch that its combiner never ended goes to the next one" {
+  var desk = Desk.new()
+  desk.announce(5)
+  expect desk.take_role(1) and next_batch(edit desk) == [5]
+  desk.give_up_role(1)
+  expect desk.take_role(2)
+  desk.end_batch()
+  expect next_batch(edit desk) == [5]
+}
