@@ -5,13 +5,12 @@
 
 pub module
 
-part shelf
+part combining, pool
 
-import shared_memory { Words }
 import tasks
 import ./core/batch { Answer, Request }
+import ./core/desk { Desk }
 import ./core/heap { Ticket }
-import ./core/slots { Role, Slots }
 import ./core/stats
 import ./core/store { Store }
 
@@ -20,164 +19,111 @@ pub type Item = heap.Item
 
 pub type Stats = stats.Stats
 
-// An Int that's at least 1.
-pub type Limit = store.Limit
+pub type Limit = Int where it >= 1
 
 pub data Options {
-  // How many callers may have joined at once. Each takes 128 bytes.
-  max_callers: Limit = 256,
-  // How many batches a combiner may serve before it gives up its role. One was fastest on 4
-  // cores, as the combiner's next request then joins the next batch.
+  // How many batches a combiner may serve before it gives up its role.
   max_batches: Limit = 1,
-  // How many times a caller looks for its answer, about 25 ns apart, before it naps.
-  max_spins: Size = 1024,
+  // How many times a caller looks for its answer, about 200 ns apart, before it naps.
+  max_polls: Size = 128,
 }
 
-// Holds the heaps. One `with Heaps = new_heaps()` around all the threads serves any number of
-// queues, and each has to be used under the `with` that it was made in.
-pub locked port Heaps = Shelf
+// Holds what the threads share. One `with Pool = new_pool()` around all of them serves any number
+// of queues, and each has to be used under the `with` that it was made in.
+pub locked port Pool = Locker
 
-pub fn new_heaps() -> List<Shelf> { List.filled_by(shelf_count, _ => Shelf.new()) }
+// A queue takes two of the pool's places, and a caller takes one.
+pub fn new_pool(places: Size = 512) -> List<Locker> {
+  // The lowest numbers go first, since only the first 128 lockers are sure not to share a lock.
+  vacancies = List.filled_by(places, n => places - n)
+  var lockers = List.filled_by(places + 1, _ => Locker.new(:vacant))
+  lockers[directory] = Locker.new(:vacancies(vacancies))
+  lockers
+}
 
-pub unique type Queue { shelf: Int, key: Key, words: Words, options: Options }
-  cleanup Heaps.close(shelf, key)
+pub unique type Queue { key: Key, desk: Int, store: Int, options: Options }
+  cleanup close_queue(key, desk, store)
 
 // One thread's or task's way in to a queue. Dropping it frees its slot.
 pub unique type Caller {
   queue: read Queue,
-  shelf: Int,
   key: Key,
+  desk: Int,
   slot: Int,
   // False if another caller served this one's last request.
-  served_itself: Bool,
-} cleanup Heaps.leave(shelf, key, slot)
+  was_combiner: Bool = true,
+  scratch: Scratch = Scratch {},
+  // What `pause` computes. It's kept so that the compiler doesn't skip the work.
+  noise: u64 = 3,
+} cleanup leave_queue(key, desk, slot)
 
 // Names an inserted item. Any caller of the same queue may use it.
 pub type Handle { queue: Key, ticket: Ticket }
 
 pub Handle is Equal
 
-pub data NoMemory { max_callers: Int }
-pub data NoFreeSlot { max_callers: Int }
+pub data PoolFull {}
 
-pub NoMemory is Shown {
-  fn text(self) -> Text {
-    "there's no memory for a queue whose max_callers is {@max_callers}"
-  }
+pub PoolFull is Shown {
+  fn text(self) -> Text { "the pool is full, so give new_pool more places" }
 }
 
-pub NoFreeSlot is Shown {
-  fn text(self) -> Text {
-    "the queue has no free slot, as its max_callers is {@max_callers}"
-  }
-}
-
-// Returns an empty queue. Pass `shared_memory.new_words`, which a package may not call by itself.
-pub fn Queue.new(new_words: fn(Size) -> Words?, options: Options = Options {}) -> Queue
-    fails NoMemory uses Heaps, SharedWords, tasks {
-  Options { max_callers, max_batches, .. } = options
-  words = slots.allocate(max_callers, new_words) else fail NoMemory { max_callers }
-  shelf = Heaps.pick_shelf(0)
+pub fn Queue.new(options: Options = Options {}) -> Queue fails PoolFull uses Pool, tasks {
   key = tasks.Notify.new()
-  Heaps.open(shelf, key, max_callers, max_batches)
-  Queue { shelf, key, words, options }
+  desk_number = rent_locker(key, :desk)
+  store_number = rent_locker(key, :store) catch full {
+    return_locker(desk_number, key)
+    fail full
+  }
+
+  Queue { key, desk: desk_number, store: store_number, options }
 }
 
-// Takes the queue's lock, so keep a Caller for as long as the thread has calls to make.
-pub fn Queue.join(self) -> Caller fails NoFreeSlot uses Heaps {
-  :admitted(slot) = found(Heaps.join(@shelf, @key, @words))
-    else fail NoFreeSlot { max_callers: @options.max_callers }
-
-  Caller { queue: self, shelf: @shelf, key: @key, slot, served_itself: true }
+fn close_queue(key: Key, desk_number: Int, store_number: Int) {
+  return_locker(store_number, key)
+  return_locker(desk_number, key)
 }
 
-// Returns the number of items. It takes the queue's lock, so keep it out of a busy loop.
-pub fn Queue.size(self) -> Size uses Heaps { found(Heaps.size(@shelf, @key)) }
+// Keep a Caller for as long as the thread has calls to make, since joining costs several calls.
+pub fn Queue.join(self) -> Caller fails PoolFull uses Pool {
+  if not Pool.belongs_to(@desk, @key) { panic(wrong_pool) }
+  Caller { queue: self, key: @key, desk: @desk, slot: rent_locker(@key, :slot) }
+}
 
-// Returns the counts since the queue was made, as they stood between two turns. It takes the
-// queue's lock too.
-pub fn Queue.stats(self) -> Stats uses Heaps { found(Heaps.stats(@shelf, @key)) }
+fn leave_queue(key: Key, desk_number: Int, slot: Int) {
+  // The caller still has the role if it was stopped in a turn, as by a limit on its CPU time.
+  Pool.give_up_role(desk_number, key, slot)
+  return_locker(slot, key)
+}
 
-pub fn Caller.insert(edit self, priority: Int, value: Int) -> ignorable Handle
-    uses Heaps, SharedWords, tasks {
+// Returns the number of items. It holds up the combiner, so keep it out of a busy loop.
+pub fn Queue.size(self) -> Size uses Pool { in_pool(Pool.size(@store, @key)) }
+
+// Returns the counts since the queue was made, as they stood between two batches. It holds up the
+// combiner too.
+pub fn Queue.stats(self) -> Stats uses Pool { in_pool(Pool.stats(@store, @key)) }
+
+pub fn Caller.insert(edit self, priority: Int, value: Int) -> ignorable Handle uses Pool, tasks {
   :inserted(ticket) = @call(:insert(Item { priority, value })) else panic(wrong_answer)
   Handle { queue: @key, ticket }
 }
 
 // Removes an item that no other outranks. If the queue is empty, it returns none without waiting
 // for one.
-pub fn Caller.remove(edit self) -> Item? uses Heaps, SharedWords, tasks {
+pub fn Caller.remove(edit self) -> Item? uses Pool, tasks {
   :removed(item) = @call(:remove) else panic(wrong_answer)
   item
 }
 
 // Raises or lowers an item's priority. Returns false, and changes nothing, if the item isn't in
 // this queue.
-pub fn Caller.change_priority(edit self, handle: Handle, priority: Int) -> Bool
-    uses Heaps, SharedWords, tasks {
+pub fn Caller.change_priority(edit self, handle: Handle, priority: Int) -> Bool uses Pool, tasks {
   if handle.queue != @key { return false }
   :changed(was_found) = @call(:change(handle.ticket, priority)) else panic(wrong_answer)
   was_found
 }
 
-const wrong_answer = "a slot doesn't hold the answer to its request"
+const wrong_answer = "a request got another kind of answer"
+const wrong_pool = "a queue was used outside the `with Pool` that it was made in"
 
-// A waiting caller looks at the role only this often, because each look takes the role's cache line
-// from the combiner.
-const spins_per_look = 32
-
-// A nap is this long for each caller that's napping. Otherwise a crowd would wake so often that
-// the combiner never got a core.
-const nap_per_caller = 100us
-
-// After naps of this long in all, a caller stops waiting for the role.
-const patience = 100ms
-
-// Posts a request, and returns once this caller or another has served it.
-inline fn Caller.call(edit self, request: Request) -> Answer {
-  board = Slots { words: @queue.words }
-  board.post(@slot, request)
-
-  // The heap is in the last combiner's cache, and moving it costs more than serving a request. So
-  // only a caller that served itself last time goes straight for the role.
-  has_role = @served_itself and board.take_role(board.role())
-  is_served = not has_role and wait_to_be_served(board, @slot, @queue.options.max_spins)
-  @served_itself = not is_served and found(Heaps.combine(@shelf, @key, @queue.words, @slot))
-  board.answer_in(@slot) else panic(wrong_answer)
-}
-
-// Returns true once the request in `slot` has been answered, or false if the caller has to combine.
-//
-// By then the caller usually has the role. But it's the lock that keeps combiners apart, and the
-// role only saves them from queueing for it. So a caller goes ahead without the role if it's
-// canceled, or if it has waited so long that the holder may have been stopped.
-inline fn wait_to_be_served(board: Slots, slot: Int, max_spins: Size) -> Bool {
-  // The role is left to the last combiner unless it goes unused between two looks.
-  var seen: Role? = none
-  for spins in 1..=max_spins {
-    shared_memory.pause()
-    if not board.has_request(slot) { return true }
-    if spins % spins_per_look == 0 {
-      if seen is some(role) and board.take_role(role) { return false }
-      seen = board.role()
-    }
-  }
-
-  // The combiner is probably waiting for a core. Sleeping on the lock would free this one too, but
-  // hundreds of threads that do so form a convoy, which is 30 times slower and doesn't clear.
-  var napped = 0s
-  while napped < patience and not board.take_role(board.role()) {
-    nap = nap_per_caller * board.begin_nap()
-    end = tasks.sleep(nap)
-    board.end_nap()
-    if not board.has_request(slot) { return true }
-    if end is not :woke { break }
-    napped += nap
-  }
-
-  false
-}
-
-fn found<T: Owned>(take result: T?) -> T {
-  result else panic("a queue was used outside the `with Heaps` that it was made in")
-}
+fn in_pool<T: Owned>(take result: T?) -> T { result else panic(wrong_pool) }

@@ -1,12 +1,9 @@
-import shared_memory { FakeWords }
 import sim
 
-with SharedWords = FakeWords.new(), Heaps = new_heaps()
-
-fn new_queue(options: Options = Options {}) -> Queue { Queue.new(shared_memory.new_words, options) }
+with Pool = new_pool()
 
 test "items come out best first, at the priorities that they have by then" {
-  queue = new_queue()
+  queue = Queue.new()
   var caller = queue.join()
   late = caller.insert(Int.max_value(), -1)
   caller.insert(0, 2)
@@ -21,14 +18,13 @@ test "items come out best first, at the priorities that they have by then" {
   expect queue.stats() == Stats { batch_sizes: [0, 10], turns: 10, longest_turn: 1 }
 }
 
-test "queues keep their items and handles apart, even when they share a lock" {
-  queues = List.filled_by(shelf_count + 1, _ => new_queue(Options { max_callers: 1 }))
-  expect queues[0].shelf == queues[shelf_count].shelf and queues[0].shelf != queues[1].shelf
-  var first = queues[0].join(), last = queues[shelf_count].join()
+test "queues keep their items and handles apart" {
+  (one, other) = (Queue.new(), Queue.new())
+  var first = one.join(), second = other.join()
   handle = first.insert(1, 10)
-  last.insert(2, 20)
-  expect not last.change_priority(handle, 0)
-  expect last.remove() == Item { priority: 2, value: 20 } and last.remove() is none
+  second.insert(2, 20)
+  expect not second.change_priority(handle, 0)
+  expect second.remove() == Item { priority: 2, value: 20 } and second.remove() is none
   expect first.remove() == Item { priority: 1, value: 10 }
 }
 
@@ -37,71 +33,140 @@ fn insert_as_new_caller(queue: Queue, value: Int) {
   caller.insert(0, value)
 }
 
-test "a caller is refused only while every slot is taken" {
-  queue = new_queue(Options { max_callers: 2 })
+test "a caller is refused only while every place is taken" with Pool = new_pool(4) {
+  queue = Queue.new()
   var first = queue.join()
   for value in 0..5 { insert_as_new_caller(queue, value) }
   var second = queue.join()
-  expect queue.join() fails NoFreeSlot { max_callers: 2 }
+  expect queue.join() fails PoolFull {}
   expect first.remove() is not none and second.remove() is not none and queue.size() == 3
 }
 
-test "a queue isn't made without memory for its slots" {
-  expect Queue.new(_ => none) fails NoMemory { max_callers: 256 }
-  expect new_queue(Options { max_callers: Int.max_value() }) fails NoMemory { .. }
+test "a queue that doesn't fit takes no place" with Pool = new_pool(3) {
+  queue = Queue.new()
+  expect Queue.new() fails PoolFull {}
+  expect queue.join() succeeds
 }
 
-fn place_of_dropped_queue() -> (Int, Key) {
-  queue = new_queue()
+fn size_of_new_queue_after_insert() -> Size {
+  queue = Queue.new()
   insert_as_new_caller(queue, 1)
-  (queue.shelf, queue.key)
+  queue.size()
 }
 
-test "dropping a queue frees its heap" {
-  (number, key) = place_of_dropped_queue()
-  expect Heaps.size(number, key) is none
+test "dropping a queue frees its places and its items" with Pool = new_pool(3) {
+  for _ in 0..3 { expect size_of_new_queue_after_insert() == 1 }
 }
 
-test "a caller gets its answer even if the role's holder never comes back" {
-  queue = new_queue()
-  var caller = queue.join()
-  board = Slots { words: queue.words }
-  expect board.take_role(board.role())
-  caller.insert(1, 10)
-  expect queue.size() == 1 and board.take_role(board.role())
-}
-
-test "a caller that's past its deadline still gets its answer, and doesn't nap for it" {
-  queue = new_queue()
-  var caller = queue.join()
-  caller.insert(1, 10)
-  board = Slots { words: queue.words }
-  expect board.take_role(board.role())
-  start = Clock.monotonic()
-  expect tasks.limit_waits(0s, () => caller.remove()) == Item { priority: 1, value: 10 }
-  expect Clock.monotonic() - start < patience
-}
-
-test "a caller that was served by another takes the role once it's idle, and gives it up" {
-  queue = new_queue(Options { max_spins: Size.largest() })
-  var caller = queue.join()
-  caller.served_itself = false
-  caller.insert(1, 10)
-  expect caller.served_itself and Slots { words: queue.words }.role() == 2
-}
-
-test "a caller that's stopped by a panic gives back its slot" {
+test "a queue can't reach into another pool" {
   sim.allow_panics(1)
-  queue = new_queue(Options { max_callers: 1 })
+  queue = Queue.new()
+  with Pool = new_pool() {
+    other = Queue.new()
+    expect tasks.isolated(() => insert_as_new_caller(queue, 1)) fails tasks.StopReport { .. }
+    expect other.desk == queue.desk and other.size() == 0
+  }
+}
+
+// Posts and announces a request as a waiting caller does, without waiting.
+fn Caller.post(self, request: Request) {
+  _ = Pool.post(@slot, @key, Posting { slot: @slot, request })
+  _ = Pool.announce(@desk, @slot)
+}
+
+fn Caller.seize_role(edit self) -> Bool {
+  Pool.start_turn(@desk, @key, @slot, edit @scratch.lockers) == true
+}
+
+test "one batch answers everyone who has posted, even with more callers than locks" {
+  queue = Queue.new()
+  removers = List.filled_by(150, _ => queue.join())
+  inserters = List.filled_by(150, _ => queue.join())
+  for remover in removers { remover.post(:remove) }
+  for n, inserter in inserters { inserter.post(:insert(Item { priority: -n, value: n })) }
+
+  var combiner = queue.join()
+  combiner.insert(1, 1)
+  for n, remover in removers {
+    expect Pool.reply(remover.slot)?.answer
+      == Answer.removed(Item { priority: n - 149, value: 149 - n })
+  }
+
+  stats = queue.stats()
+  expect stats.batches() == 1 and stats.requests() == 301 and stats.matched == 150
+}
+
+fn post_and_leave(queue: Queue) { queue.join().post(:insert(Item { priority: 1, value: 1 })) }
+
+test "a request that a stopped caller left behind is never served" {
+  (queue, other) = (Queue.new(), Queue.new())
+  var caller = queue.join()
+  post_and_leave(queue)
+
+  // This caller gets the same locker, and its request is for the other queue.
+  successor = other.join()
+  successor.post(:insert(Item { priority: 2, value: 2 }))
+  expect caller.remove() is none and Pool.reply(successor.slot) is none
+}
+
+test "a slot that's announced twice is served once" {
+  queue = Queue.new()
+  var caller = queue.join()
+  post_and_leave(queue)
+  successor = queue.join()
+  successor.post(:insert(Item { priority: 2, value: 2 }))
+  expect caller.remove() == Item { priority: 2, value: 2 } and caller.remove() is none
+}
+
+test "a combiner that's stopped gives back its role and its slot" with Pool = new_pool(4) {
+  sim.allow_panics(1)
+  queue = Queue.new()
+  waiter = queue.join()
+  waiter.post(:insert(Item { priority: 1, value: 10 }))
   tasks.isolated(() => {
     var doomed = queue.join()
-    doomed.insert(1, 10)
-    if queue.size() == 1 { panic("on purpose") }
+    if doomed.seize_role() { panic("on purpose") }
   }) catch tasks.StopReport(_) {}
 
   var caller = queue.join()
   expect sim.panic_count() == 1 and caller.remove() == Item { priority: 1, value: 10 }
+  expect Pool.reply(waiter.slot) is not none
 }
 
-expect "{NoFreeSlot { max_callers: 2 }}" == "the queue has no free slot, as its max_callers is 2"
-expect "{NoMemory { max_callers: 2 }}" == "there's no memory for a queue whose max_callers is 2"
+fn hold_role(queue: Queue, time: Duration) {
+  var holder = queue.join()
+  if holder.seize_role() { _ = tasks.sleep(time) }
+}
+
+test "a caller naps until the role is free, and then serves itself" {
+  queue = Queue.new()
+  start = Clock.monotonic()
+  _ = tasks.all(
+    () => hold_role(queue, 20ms),
+    () => {
+      _ = tasks.sleep(1ms)
+      insert_as_new_caller(queue, 1)
+      expect Clock.monotonic() - start >= 20ms
+    },
+  )
+
+  expect queue.size() == 1
+}
+
+test "a caller that was served by another takes the role once it's idle, and gives it up" {
+  queue = Queue.new(Options { max_polls: Size.largest() })
+  var caller = queue.join(), other = queue.join()
+  caller.was_combiner = false
+  caller.insert(1, 10)
+  expect caller.was_combiner and other.seize_role()
+}
+
+test "a caller that's past its deadline still gets its answer" {
+  queue = Queue.new(Options { max_polls: 0 })
+  var caller = queue.join()
+  caller.insert(1, 10)
+  caller.was_combiner = false
+  expect tasks.limit_waits(0s, () => caller.remove()) == Item { priority: 1, value: 10 }
+}
+
+expect "{PoolFull {}}" == "the pool is full, so give new_pool more places"

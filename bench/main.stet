@@ -3,9 +3,8 @@
 // Each thread inserts and removes at random, in equal measure. One call in eight changes the
 // priority of that thread's latest insert instead.
 import cores
-import flatqueue { Heaps, Queue }
+import flatqueue { Pool, Queue }
 import random
-import shared_memory
 import ../core/heap { IndexedHeap, Item }
 
 const calls_per_run = 1_000_000
@@ -38,7 +37,7 @@ type Step = insert(Int) | remove | change(Int)
 
 // Makes one thread's share of the calls. `perform` returns the item, if it removed one.
 inline fn run_thread(thread: Int, threads: Int, workload: Workload, perform: fn(Step) -> Item?) {
-  var rng = random.new(u64(thread)), now = 0
+  var rng = random.new(u64(thread)), now = 0, noise: u64 = 3
   for _ in 0..calls_per_run / threads {
     bits = rng.below(1 << 34)
     priority = now + (bits >> 4)
@@ -53,9 +52,12 @@ inline fn run_thread(thread: Int, threads: Int, workload: Workload, perform: fn(
 
     if perform(step) is some(item) and workload is not :uniform { now = item.priority }
     if workload is :light {
-      for _ in 0..40 { shared_memory.pause() }
+      for _ in 0..600 { noise = noise *% noise +% 1 }
     }
   }
+
+  // Using the noise keeps the compiler from skipping the work.
+  if noise == 0 { Log.line("the noise has died") }
 }
 
 fn first_priorities(size: Size) -> List<Int> {
@@ -101,7 +103,7 @@ fn fill(queue: Queue, size: Size) {
 
 // Returns the rate, and a description of the batches.
 fn time_queue(threads: Int, workload: Workload, size: Size) -> (Text, Text) {
-  queue = Queue.new(shared_memory.new_words)
+  queue = Queue.new()
   fill(queue, size)
   rate = rate_of(() => cores.each(threads, thread => {
     var caller = queue.join()
@@ -124,7 +126,7 @@ fn time_queue(threads: Int, workload: Workload, size: Size) -> (Text, Text) {
 
 fn main() {
   Console.print("Millions of calls a second, on {cores.count()} cores")
-  with Heaps = flatqueue.new_heaps() {
+  with Pool = flatqueue.new_pool() {
     for workload in Workload.all {
       for size in [10_000, 1_000_000] {
         Console.print("\n{workload.name}, {size.with_commas()} items")

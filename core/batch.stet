@@ -70,7 +70,6 @@ fn Batch.serve_removers(edit self, edit heap: IndexedHeap, reply: fn(Int, Answer
       continue
     }
 
-    // The answer goes out before the sift, so that the remover works while the combiner does.
     reply(remover, :removed(heap.top()))
     if heap.size() == 0 { continue }
 

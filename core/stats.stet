@@ -1,4 +1,5 @@
 // Counts what a queue's combiners have done.
+import ./batch { Work }
 
 pub data Stats {
   // `batch_sizes[n]` is the number of batches that had n requests. It ends at the largest.
@@ -38,14 +39,12 @@ pub Stats is Shown {
   }
 }
 
-pub fn count_batch(edit stats: Stats, size: Size, matched: Size, has_rebuilt: Bool) {
+// `number_in_turn` is 1 for the first batch of a turn.
+pub fn count_batch(edit stats: Stats, size: Size, work: Work, number_in_turn: Size) {
   if size >= stats.batch_sizes.size { stats.batch_sizes.grow_to(size + 1, 0) }
   stats.batch_sizes[size] += 1
-  stats.matched += matched
-  stats.rebuilds += Int(has_rebuilt)
-}
-
-pub fn count_turn(edit stats: Stats, batches: Size) {
-  stats.turns += 1
-  stats.longest_turn = max(stats.longest_turn, batches)
+  stats.matched += work.matched
+  stats.rebuilds += Int(work.has_rebuilt)
+  stats.turns += Int(number_in_turn == 1)
+  stats.longest_turn = max(stats.longest_turn, number_in_turn)
 }

@@ -3,11 +3,9 @@ expect "{Stats {}}"
 
 test "the totals are those of the batches and turns that were counted" {
   var stats = Stats {}
-  count_batch(edit stats, 4, 2, false)
-  count_batch(edit stats, 1, 0, false)
-  count_turn(edit stats, 2)
-  count_batch(edit stats, 4, 1, true)
-  count_turn(edit stats, 1)
+  count_batch(edit stats, 4, Work { matched: 2, has_rebuilt: false }, 1)
+  count_batch(edit stats, 1, Work { matched: 0, has_rebuilt: false }, 2)
+  count_batch(edit stats, 4, Work { matched: 1, has_rebuilt: true }, 1)
   expect stats.batch_sizes == [0, 1, 0, 0, 2]
   expect "{stats}"
     == "9 requests in 3 batches (mean 3.00, largest 4), 3 matched, 1 rebuilds, 2 turns (longest 2)"

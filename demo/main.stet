@@ -1,7 +1,6 @@
 // Eight threads submit jobs, one job is moved to the front, and then eight threads do them all.
 import cores
-import flatqueue { Heaps, Queue }
-import shared_memory
+import flatqueue { Pool, Queue }
 
 const threads = 8
 const jobs_per_thread = 1000
@@ -23,8 +22,8 @@ fn do_jobs(queue: Queue) -> Int {
 }
 
 fn main() {
-  with Heaps = flatqueue.new_heaps() {
-    queue = Queue.new(shared_memory.new_words)
+  with Pool = flatqueue.new_pool() {
+    queue = Queue.new()
     var manager = queue.join()
     audit = manager.insert(priority: 5000, value: audit_job)
 

@@ -1,7 +1,6 @@
-import shared_memory { FakeWords }
 import system { FakeLog, FakeStdout }
 
-test "the audit jumps the queue, and every job is done" with SharedWords = FakeWords.new() {
+test "the audit jumps the queue, and every job is done" {
   var stdout = FakeStdout.new()
   code = with Console = edit stdout, Log = FakeLog.new() { main() }
   expect code == 0

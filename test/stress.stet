@@ -1,13 +1,12 @@
 // Runs real threads against one queue, and checks their history afterward. A simulation can't show
 // what the processor and the scheduler do, such as pausing a combiner in the middle of a batch.
 import cores
-import flatqueue { Caller, Handle, Heaps, Item, Options, Queue }
+import flatqueue { Caller, Handle, Pool, Item, Options, Queue }
 import random
-import shared_memory { Words }
 import tasks
 
 // When a call began and ended, by a counter that all the threads share.
-data Span { start: u64, end: u64 }
+data Span { start: Int, end: Int }
 
 // What an item's inserter knows about it.
 data Life {
@@ -16,7 +15,7 @@ data Life {
   priority: Int,
   worst_priority: Int,
   // When the first change that failed had ended.
-  found_gone: u64? = none,
+  found_gone: Int? = none,
 }
 
 data Removal { span: Span, item: Item? }
@@ -32,17 +31,21 @@ fn check(holds: Bool, rule: Str) {
   panic("a rule was broken")
 }
 
-fn tick(clock: Words) -> u64 { clock.add(0, 1) }
+locked port Ticks = Counter { next }
 
-fn History.remove(edit self, edit caller: Caller, clock: Words) {
-  start = tick(clock)
+type Counter { count: Int = 0 }
+
+fn Counter.next(edit self) -> Int { replace(edit @count, @count + 1) }
+
+fn History.remove(edit self, edit caller: Caller) {
+  start = Ticks.next()
   item = caller.remove()
-  @removals.push(Removal { span: Span { start, end: tick(clock) }, item })
+  @removals.push(Removal { span: Span { start, end: Ticks.next() }, item })
   @calls += 1
 }
 
 // A thread changes only its own items, so it knows what priority each must leave with.
-fn run_thread(queue: Queue, clock: Words, thread: Int, calls: Int) -> History {
+fn run_thread(queue: Queue, thread: Int, calls: Int) -> History {
   var caller = queue.join(), rng = random.new(u64(thread)), history = History {}
   var handles = List<(Int, Handle)>()
   for call in 0..calls {
@@ -53,13 +56,13 @@ fn run_thread(queue: Queue, clock: Words, thread: Int, calls: Int) -> History {
     kind = rng.below(10)
     if kind < inserts_in_ten or handles.is_empty() {
       value = thread * calls + call
-      start = tick(clock)
+      start = Ticks.next()
       handles.push((value, caller.insert(priority, value)))
-      inserted = Span { start, end: tick(clock) }
+      inserted = Span { start, end: Ticks.next() }
       history.lives[value] = Life { inserted, priority, worst_priority: priority }
       history.calls += 1
     } else if kind < 8 {
-      history.remove(edit caller, clock)
+      history.remove(edit caller)
     } else {
       (value, handle) = handles[handles.size - 1 - rng.below(min(handles.size, 50))]
       edit life = history.lives.get(value) else panic("every handle has a life")
@@ -68,7 +71,7 @@ fn run_thread(queue: Queue, clock: Words, thread: Int, calls: Int) -> History {
         life.priority = priority
         life.worst_priority = max(life.worst_priority, priority)
       } else if life.found_gone is none {
-        life.found_gone = tick(clock)
+        life.found_gone = Ticks.next()
       }
 
       history.calls += 1
@@ -79,7 +82,7 @@ fn run_thread(queue: Queue, clock: Words, thread: Int, calls: Int) -> History {
 }
 
 // An item was certainly in the queue between these two times, at this priority or a better one.
-data Stay { from: u64, to: u64, priority: Int }
+data Stay { from: Int, to: Int, priority: Int }
 
 fn check_each_item_left_once(history: History) -> List<Stay> {
   var stays = List<Stay>(), removed = Set<Int>()
@@ -142,8 +145,7 @@ fn Merged.add(edit self, take history: History) {
 fn Merged.take_all(edit self) -> History { replace(edit @all, History {}) }
 
 fn stress(threads: Int, options: Options) {
-  queue = Queue.new(shared_memory.new_words, options)
-  clock = shared_memory.new_words(1) else panic("there's no memory for the clock")
+  queue = Queue.new(options)
   var history = with Histories = Merged { all: History {} } {
     cores.each(threads, thread => {
       calls = 1_000_000 / threads
@@ -151,9 +153,9 @@ fn stress(threads: Int, options: Options) {
       // Half of the threads call from a unit of work, as a server's request would.
       Histories.add(
         if thread % 2 == 0 {
-          run_thread(queue, clock, thread, calls)
+          run_thread(queue, thread, calls)
         } else {
-          tasks.isolated(() => run_thread(queue, clock, thread, calls))
+          tasks.isolated(() => run_thread(queue, thread, calls))
         }
       )
     })
@@ -162,7 +164,7 @@ fn stress(threads: Int, options: Options) {
   }
 
   var caller = queue.join()
-  for _ in 0..=queue.size() { history.remove(edit caller, clock) }
+  for _ in 0..=queue.size() { history.remove(edit caller) }
   check_none_passed_over(history.removals, check_each_item_left_once(history))
 
   stats = queue.stats()
@@ -172,11 +174,11 @@ fn stress(threads: Int, options: Options) {
 }
 
 fn main() {
-  with Heaps = flatqueue.new_heaps() {
+  with Pool = flatqueue.new_pool(), Ticks = Counter {} {
     stress(4, Options {})
     stress(32, Options {})
-    stress(32, Options { max_spins: 0, max_batches: 1 })
-    stress(32, Options { max_spins: 70, max_batches: 16 })
+    stress(32, Options { max_polls: 0, max_batches: 1 })
+    stress(32, Options { max_polls: 10, max_batches: 16 })
     stress(256, Options {})
   }
 }

@@ -1,11 +1,10 @@
 // Several threads call one queue at once, in many simulated orders.
 import concurrency_check { Call, Timing }
 import cores
-import flatqueue { Caller, Handle, Heaps, Item, Options, Queue }
-import shared_memory { FakeWords }
+import flatqueue { Caller, Handle, Pool, Item, Options, Queue }
 import tasks
 
-with SharedWords = FakeWords.new(), Heaps = flatqueue.new_heaps()
+with Pool = flatqueue.new_pool()
 
 // With few priorities there are many ties.
 type Priority = Int where 0 <= it <= 3
@@ -67,7 +66,7 @@ fn insert_first_items(queue: Queue) -> List<Handle> {
 // Runs each list of steps on a thread of its own, and then empties the queue. Returns whether some
 // one-at-a-time order explains all the outcomes.
 fn is_explained(threads: [List<Step>], options: Options) -> Bool {
-  queue = Queue.new(shared_memory.new_words, options)
+  queue = Queue.new(options)
   handles = insert_first_items(queue)
   var calls = simulate(only: [], () => cores.map(List.filled_by(threads.size, n => n), thread => {
     steps = threads[thread]
@@ -83,9 +82,9 @@ fn is_explained(threads: [List<Step>], options: Options) -> Bool {
   concurrency_check.find_violation(first_items, history, fits) is none
 }
 
-// With no spins, every caller that misses the role naps. With a few, some do.
+// With no polls, every caller that misses the role naps. With a few, some do.
 test "a mix of calls agrees with some one-at-a-time order" {
-  options = Options { max_callers: 3, max_batches: each(1, 8), max_spins: each(0, 2, 20, 100) }
+  options = Options { max_batches: each(1, 8), max_polls: each(0, 2, 20, 100) }
   threads: List<List<Step>> = [
     [:insert(0), :remove, :change(1, 3)],
     [:remove, :insert(3), :remove],
@@ -97,24 +96,24 @@ test "a mix of calls agrees with some one-at-a-time order" {
 
 test "generated calls agree with some one-at-a-time order" (
   threads: [Steps; 4],
-  max_spins: u8,
+  max_polls: u8,
   has_short_turns: Bool,
 ) {
   max_batches = if has_short_turns { 1 } else { 8 }
-  options = Options { max_callers: 4, max_batches, max_spins }
+  options = Options { max_batches, max_polls }
   expect is_explained(threads.map(steps => copy steps), options)
 }
 
 test "the model refuses a remover that passes over an item whose insert had finished" {
-  queue = Queue.new(shared_memory.new_words)
+  queue = Queue.new()
   _ = insert_first_items(queue)
-  other = Queue.new(shared_memory.new_words)
+  other = Queue.new()
   calls = [perform(other, [], :insert(0), 7), perform(queue, [], :remove, 0)]
   expect concurrency_check.find_violation(first_items, calls, fits) is not none
 }
 
-test "callers that keep their slots get every item once, however long they spin" {
-  queue = Queue.new(shared_memory.new_words, Options { max_batches: 1, max_spins: Size.largest() })
+test "callers that keep their slots get every item once, however long they poll" {
+  queue = Queue.new(Options { max_batches: 1, max_polls: Size.largest() })
   received = simulate(only: [], () => cores.map([0, 10, 20], first => {
     insert_and_remove_twice(queue, first)
   }))
@@ -122,9 +121,8 @@ test "callers that keep their slots get every item once, however long they spin"
   expect received.flatten().sorted() == [0, 1, 10, 11, 20, 21]
 }
 
-// These callers can't nap, so one that misses the role goes for the lock without it.
 test "callers that are past their deadlines get every item once" {
-  queue = Queue.new(shared_memory.new_words, Options { max_spins: each(0, 2) })
+  queue = Queue.new(Options { max_polls: each(0, 2) })
   received = simulate(only: [], () => cores.map([0, 10, 20], first => {
     tasks.limit_waits(0s, () => insert_and_remove_twice(queue, first))
   }))

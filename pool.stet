@@ -1,0 +1,184 @@
+// Threads can share only what's behind a lock. So each slot has a lock of its own, and so do a
+// queue's desk and its store. They're all *lockers* in one list, because a batch holds several at
+// once, and an `atomic` block can span only one port.
+//
+// Every method takes its locker's number first, since that's what picks one from the list.
+
+part of flatqueue
+
+// A Notify is never waited on here. It's a key that no other queue can have, in any pool.
+type Key = tasks.Notify
+
+// The locker that lists the vacant ones.
+const directory = 0
+
+internal type Role = desk | store | slot
+
+type Contents =
+  | vacant
+  | vacancies(List<Int>)
+  | desk(Desk)
+  | store(Box<Store>)
+  | empty_slot
+  | posted(Request)
+  | answered(Answer)
+
+pub port type Locker { owner: Key?, contents: Contents, padding: [u8; 64] }
+
+// A request or an answer, and the slot that it belongs to.
+internal type Posting { slot: Int, request: Request }
+internal type Reply { slot: Int, answer: Answer }
+
+// The padding keeps two threads' slots out of one cache line.
+fn Locker.new(take contents: Contents) -> Locker {
+  Locker { owner: none, contents, padding: [0; 64] }
+}
+
+// Returns the number of a locker that's now the queue's, or fails if none is vacant.
+fn rent_locker(key: Key, role: Role) -> Int fails PoolFull {
+  number = Pool.take_vacancy(directory) else fail PoolFull {}
+  Pool.occupy(number, key, role)
+  number
+}
+
+fn return_locker(number: Int, key: Key) {
+  if Pool.vacate(number, key) { Pool.add_vacancy(directory, number) }
+}
+
+internal fn Locker.take_vacancy(edit self, _number: Int) -> Int? { @vacancies().pop() }
+
+internal fn Locker.add_vacancy(edit self, _number: Int, vacant: Int) { @vacancies().push(vacant) }
+
+internal fn Locker.occupy(edit self, _number: Int, key: Key, role: Role) {
+  @owner = key
+  @contents = match role {
+    :desk => :desk(Desk.new())
+    :store => :store(Box.of(Store.new()))
+    :slot => :empty_slot
+  }
+}
+
+internal fn Locker.vacate(edit self, _number: Int, key: Key) -> Bool {
+  if @owner != key { return false }
+  @owner = none
+  @contents = :vacant
+  true
+}
+
+internal fn Locker.belongs_to(self, _number: Int, key: Key) -> Bool { @owner == key }
+
+// A panic in a locker would end the process. So the methods that can begin a call take the queue's
+// key, and return none if this is another pool. Those that follow can rely on the contents.
+
+internal fn Locker.post(edit self, _number: Int, key: Key, posting: Posting) -> Bool? {
+  if @owner != key { return none }
+  @contents = :posted(posting.request)
+  true
+}
+
+// Takes the request out of a slot. The caller that announced the slot may have left since, so the
+// locker could hold anything.
+internal fn Locker.collect(edit self, number: Int, key: Key) -> Posting? {
+  :posted(request) = @contents else return none
+  if @owner != key { return none }
+  posting = Posting { slot: number, request }
+  @contents = :empty_slot
+  posting
+}
+
+internal fn Locker.deliver(edit self, _number: Int, reply: Reply) {
+  @contents = :answered(reply.answer)
+}
+
+internal fn Locker.reply(self, number: Int) -> Reply? {
+  if @contents is :answered(answer) { Reply { slot: number, answer } } else { none }
+}
+
+// Takes the role if it's free, and then adds the first batch's slots to `slots`.
+internal fn Locker.start_turn(
+  edit self,
+  _number: Int,
+  key: Key,
+  slot: Int,
+  edit slots: List<Int>,
+) -> Bool? {
+  if @owner != key { return none }
+  edit desk = @desk()
+  has_role = desk.take_role(slot)
+  if has_role { desk.begin_batch(edit slots) }
+  has_role
+}
+
+// What a waiting caller saw at the desk.
+internal type Sighting { has_role: Bool, turns: Size, waiting: Size }
+
+internal fn Locker.announce(edit self, _number: Int, slot: Int) -> Size {
+  edit desk = @desk()
+  desk.announce(slot)
+  desk.turns
+}
+
+// Like `start_turn`, but only if no turn has begun since the caller saw `turns`.
+internal fn Locker.look(
+  edit self,
+  _number: Int,
+  slot: Int,
+  turns: Size,
+  edit slots: List<Int>,
+) -> Sighting {
+  edit desk = @desk()
+  has_role = desk.turns == turns and desk.take_role(slot)
+  if has_role { desk.begin_batch(edit slots) }
+  Sighting { has_role, turns: desk.turns, waiting: desk.waiting_count() }
+}
+
+// Ends a batch. Then it begins another and returns true, or else it frees the role.
+internal fn Locker.end_batch(
+  edit self,
+  _number: Int,
+  slot: Int,
+  may_go_on: Bool,
+  edit slots: List<Int>,
+) -> Bool {
+  edit desk = @desk()
+  desk.end_batch()
+  goes_on = may_go_on and desk.waiting_count() > 0
+  if goes_on { desk.begin_batch(edit slots) } else { desk.give_up_role(slot) }
+  goes_on
+}
+
+internal fn Locker.give_up_role(edit self, _number: Int, key: Key, slot: Int) {
+  if @owner == key { @desk().give_up_role(slot) }
+}
+
+internal fn Locker.serve(
+  edit self,
+  _number: Int,
+  number_in_turn: Size,
+  postings: [Posting],
+  edit replies: List<Reply>,
+) {
+  edit store = @store()
+  for posting in postings { store.add(posting.slot, posting.request) }
+  store.serve(number_in_turn, (slot, answer) => replies.push(Reply { slot, answer }))
+}
+
+internal fn Locker.size(self, _number: Int, key: Key) -> Size? {
+  if @owner == key { @store().size() } else { none }
+}
+
+internal fn Locker.stats(self, _number: Int, key: Key) -> Stats? {
+  if @owner == key { @store().stats } else { none }
+}
+
+fn Locker.vacancies(self) -> edit List<Int> {
+  if edit @contents is :vacancies(numbers) { numbers } else { panic("this isn't the directory") }
+}
+
+fn Locker.desk(self) -> edit Desk {
+  if edit @contents is :desk(desk) { desk } else { panic("this locker has no desk") }
+}
+
+fn Locker.store(self) -> edit Store {
+  if edit @contents is :store(store) { store } else { panic("this locker has no store") }
+}
