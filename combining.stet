@@ -5,8 +5,11 @@ part of flatqueue
 // The lists that a combiner works in. A caller keeps them, so that its turns don't allocate.
 type Scratch { lockers: List<Int> = [], postings: List<Posting> = [], replies: List<Reply> = [] }
 
-// A waiting caller looks at the desk only this often, because each look holds up the combiner.
-const polls_per_look = 8
+// A waiting caller looks at the store only this often, because each look holds up the combiner.
+const polls_per_look = 16
+
+// If this many requests are served between two looks, waiting is cheaper than moving the heap.
+const busy_requests = 4
 
 // A nap is this long for each caller that's waiting. Otherwise a crowd would wake so often that the
 // combiner never got a core.
@@ -16,19 +19,34 @@ fn Caller.call(edit self, request: Request) -> Answer {
   own = Posting { slot: @slot, request }
 
   // The heap is in the last combiner's cache, and moving it costs more than serving a request. So
-  // only that caller goes straight for the role. If it gets it, its request needs no slot.
-  if @was_combiner and in_pool(Pool.start_turn(@desk, @key, @slot, edit @scratch.lockers)) {
-    @scratch.postings.push(own)
-    return @take_turn() else panic("a combiner didn't answer its own request")
-  }
+  // only that caller serves itself without waiting, and then its request needs no slot.
+  if @was_combiner and @serve_at_once(own) is some(answer) { return answer }
 
   _ = in_pool(Pool.post(@slot, @key, own))
-  @wait_for_answer(Pool.announce(@desk, @slot))
+  Pool.announce(@desk, @slot)
+  @wait_for_answer()
 }
 
-// `turns_seen` is the desk's count of turns when the slot was announced.
-fn Caller.wait_for_answer(edit self, turns_seen: Size) -> Answer {
-  var turns = turns_seen, polls = 0
+// Fetching requests from other cores costs as much as serving dozens. So the last combiner serves
+// a run of its own calls alone, while the next batch fills up, and only then takes another turn.
+// Returns none if another caller has taken over.
+fn Caller.serve_at_once(edit self, own: Posting) -> Answer? {
+  if @solo_calls_left > 0 {
+    @solo_calls_left -= 1
+    return Pool.serve_solo(@store, @key, own)?.answer
+  }
+
+  if not @start_turn() { return none }
+  @scratch.postings.push(own)
+  @take_turn() else panic("a combiner didn't answer its own request")
+}
+
+fn Caller.start_turn(edit self) -> Bool {
+  in_pool(Pool.start_turn(@desk, @key, @slot, edit @scratch.lockers))
+}
+
+fn Caller.wait_for_answer(edit self) -> Answer {
+  var polls = 0
   loop {
     @pause()
     if Pool.reply(@slot) is some(reply) {
@@ -40,17 +58,19 @@ fn Caller.wait_for_answer(edit self, turns_seen: Size) -> Answer {
     is_tired = polls > @queue.options.max_polls
     if polls % polls_per_look != 0 and not is_tired { continue }
 
-    // The role is left to the last combiner, unless it has gone unused since the last look.
-    sighting = Pool.look(@desk, @slot, turns, edit @scratch.lockers)
-    if sighting.has_role {
+    if not @is_queue_busy() and @start_turn() {
       @was_combiner = true
       if @take_turn() is some(answer) { return answer }
     } else if is_tired {
-      nap(nap_per_caller * sighting.waiting)
+      nap(nap_per_caller * Pool.waiting_count(@desk))
     }
-
-    turns = sighting.turns
   }
+}
+
+// A queue can't stay busy and pass a caller over, since a run of solo calls ends in a turn.
+fn Caller.is_queue_busy(edit self) -> Bool {
+  before = replace(edit @served_seen, Pool.served(@store))
+  @served_seen - before >= busy_requests
 }
 
 // Frees this core, since the combiner is probably waiting for one. A canceled caller naps too: its
@@ -85,13 +105,14 @@ fn Caller.take_turn(edit self) -> Answer? {
     if not Pool.end_batch(@desk, @slot, batch < max_batches, edit @scratch.lockers) { break }
   }
 
+  @solo_calls_left = @queue.options.max_solo_calls
   own_answer
 }
 
 // The batch's slots and the store are held throughout, and a thread can't be stopped while it holds
 // them. So a request is always either posted or answered, and never half served.
 fn Caller.serve_batch(edit self, number_in_turn: Size) {
-  (key, own_slot, store) = (@key, @slot, @queue.store)
+  (key, own_slot, store) = (@key, @slot, @store)
   edit scratch = @scratch
   slot_count = scratch.lockers.size
   scratch.lockers.push(store)
@@ -101,7 +122,7 @@ fn Caller.serve_batch(edit self, number_in_turn: Size) {
     }
 
     if scratch.postings.size > 0 {
-      Pool.serve(store, number_in_turn, scratch.postings, edit scratch.replies)
+      Pool.serve(store, own_slot, number_in_turn, scratch.postings, edit scratch.replies)
     }
 
     for reply in scratch.replies {

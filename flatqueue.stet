@@ -24,8 +24,11 @@ pub type Limit = Int where it >= 1
 pub data Options {
   // How many batches a combiner may serve before it gives up its role.
   max_batches: Limit = 1,
+  // How many of its own calls the last combiner may serve alone before it serves the others again.
+  // With 0, every call serves all that are posted, which is fairer and several times slower.
+  max_solo_calls: Size = 256,
   // How many times a caller looks for its answer, about 200 ns apart, before it naps.
-  max_polls: Size = 128,
+  max_polls: Size = 32,
 }
 
 // Holds what the threads share. One `with Pool = new_pool()` around all of them serves any number
@@ -49,9 +52,13 @@ pub unique type Caller {
   queue: read Queue,
   key: Key,
   desk: Int,
+  store: Int,
   slot: Int,
   // False if another caller served this one's last request.
   was_combiner: Bool = true,
+  solo_calls_left: Size = 0,
+  // How many requests the store had served when this caller last looked.
+  served_seen: Size = 0,
   scratch: Scratch = Scratch {},
   // What `pause` computes. It's kept so that the compiler doesn't skip the work.
   noise: u64 = 3,
@@ -87,7 +94,7 @@ fn close_queue(key: Key, desk_number: Int, store_number: Int) {
 // Keep a Caller for as long as the thread has calls to make, since joining costs several calls.
 pub fn Queue.join(self) -> Caller fails PoolFull uses Pool {
   if not Pool.belongs_to(@desk, @key) { panic(wrong_pool) }
-  Caller { queue: self, key: @key, desk: @desk, slot: rent_locker(@key, :slot) }
+  Caller { queue: self, key: @key, desk: @desk, store: @store, slot: rent_locker(@key, :slot) }
 }
 
 fn leave_queue(key: Key, desk_number: Int, slot: Int) {

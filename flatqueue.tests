@@ -68,14 +68,26 @@ test "a queue can't reach into another pool" {
   }
 }
 
+test "a caller in a run of solo calls can't reach into another pool either" {
+  queue = Queue.new()
+  var caller = queue.join()
+  caller.insert(1, 1)
+  with Pool = new_pool() {
+    other = Queue.new()
+    insert_as_new_caller(other, 2)
+    expect Pool.serve_solo(caller.store, caller.key, Posting {
+      slot: caller.slot,
+      request: :remove,
+    }) is none
+
+    expect other.store == caller.store and other.size() == 1
+  }
+}
+
 // Posts and announces a request as a waiting caller does, without waiting.
 fn Caller.post(self, request: Request) {
   _ = Pool.post(@slot, @key, Posting { slot: @slot, request })
-  _ = Pool.announce(@desk, @slot)
-}
-
-fn Caller.seize_role(edit self) -> Bool {
-  Pool.start_turn(@desk, @key, @slot, edit @scratch.lockers) == true
+  Pool.announce(@desk, @slot)
 }
 
 test "one batch answers everyone who has posted, even with more callers than locks" {
@@ -94,6 +106,39 @@ test "one batch answers everyone who has posted, even with more callers than loc
 
   stats = queue.stats()
   expect stats.batches() == 1 and stats.requests() == 301 and stats.matched == 150
+}
+
+test "a caller that keeps calling passes a posted request over only so many times" {
+  max_solo_calls = each(0, 1, 5)
+  queue = Queue.new(Options { max_solo_calls })
+  var busy = queue.join()
+  waiter = queue.join()
+  busy.insert(1, 1)
+  for _ in 0..3 {
+    waiter.post(:insert(Item { priority: 0, value: 0 }))
+    for _ in 0..max_solo_calls { busy.insert(1, 1) }
+    expect Pool.reply(waiter.slot) is none
+    busy.insert(1, 1)
+    expect Pool.reply(waiter.slot) is not none
+  }
+}
+
+test "a run of solo calls ends when another caller takes a turn" {
+  queue = Queue.new()
+  var first = queue.join(), second = queue.join()
+  waiter = queue.join()
+  first.insert(3, 30)
+  second.insert(2, 20)
+  waiter.post(:insert(Item { priority: 1, value: 10 }))
+  expect first.remove() == Item { priority: 1, value: 10 }
+}
+
+test "a caller that saw a busy queue still serves itself once the others stop" {
+  queue = Queue.new(Options { max_polls: each(0, 100) })
+  var first = queue.join(), second = queue.join()
+  first.insert(0, 0)
+  for n in 1..100 { second.insert(n, n) }
+  expect first.remove() == Item { priority: 0, value: 0 }
 }
 
 fn post_and_leave(queue: Queue) { queue.join().post(:insert(Item { priority: 1, value: 1 })) }
@@ -125,7 +170,7 @@ test "a combiner that's stopped gives back its role and its slot" with Pool = ne
   waiter.post(:insert(Item { priority: 1, value: 10 }))
   tasks.isolated(() => {
     var doomed = queue.join()
-    if doomed.seize_role() { panic("on purpose") }
+    if doomed.start_turn() { panic("on purpose") }
   }) catch tasks.StopReport(_) {}
 
   var caller = queue.join()
@@ -135,7 +180,7 @@ test "a combiner that's stopped gives back its role and its slot" with Pool = ne
 
 fn hold_role(queue: Queue, time: Duration) {
   var holder = queue.join()
-  if holder.seize_role() { _ = tasks.sleep(time) }
+  if holder.start_turn() { _ = tasks.sleep(time) }
 }
 
 test "a caller naps until the role is free, and then serves itself" {
@@ -158,7 +203,7 @@ test "a caller that was served by another takes the role once it's idle, and giv
   var caller = queue.join(), other = queue.join()
   caller.was_combiner = false
   caller.insert(1, 10)
-  expect caller.was_combiner and other.seize_role()
+  expect caller.was_combiner and other.start_turn()
 }
 
 test "a caller that's past its deadline still gets its answer" {

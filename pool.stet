@@ -109,28 +109,9 @@ internal fn Locker.start_turn(
   has_role
 }
 
-// What a waiting caller saw at the desk.
-internal type Sighting { has_role: Bool, turns: Size, waiting: Size }
+internal fn Locker.announce(edit self, _number: Int, slot: Int) { @desk().announce(slot) }
 
-internal fn Locker.announce(edit self, _number: Int, slot: Int) -> Size {
-  edit desk = @desk()
-  desk.announce(slot)
-  desk.turns
-}
-
-// Like `start_turn`, but only if no turn has begun since the caller saw `turns`.
-internal fn Locker.look(
-  edit self,
-  _number: Int,
-  slot: Int,
-  turns: Size,
-  edit slots: List<Int>,
-) -> Sighting {
-  edit desk = @desk()
-  has_role = desk.turns == turns and desk.take_role(slot)
-  if has_role { desk.begin_batch(edit slots) }
-  Sighting { has_role, turns: desk.turns, waiting: desk.waiting_count() }
-}
+internal fn Locker.waiting_count(self, _number: Int) -> Size { @desk().waiting_count() }
 
 // Ends a batch. Then it begins another and returns true, or else it frees the role.
 internal fn Locker.end_batch(
@@ -154,14 +135,29 @@ internal fn Locker.give_up_role(edit self, _number: Int, key: Key, slot: Int) {
 internal fn Locker.serve(
   edit self,
   _number: Int,
+  combiner: Int,
   number_in_turn: Size,
   postings: [Posting],
   edit replies: List<Reply>,
 ) {
   edit store = @store()
   for posting in postings { store.add(posting.slot, posting.request) }
-  store.serve(number_in_turn, (slot, answer) => replies.push(Reply { slot, answer }))
+  store.serve(combiner, number_in_turn, (slot, answer) => replies.push(Reply { slot, answer }))
 }
+
+// Serves one request as a batch of its own, unless another caller has been the combiner since.
+internal fn Locker.serve_solo(edit self, _number: Int, key: Key, own: Posting) -> Reply? {
+  if @owner != key { return none }
+  edit store = @store()
+  if store.last_combiner != own.slot { return none }
+
+  var reply: Reply? = none
+  store.add(own.slot, own.request)
+  store.serve(own.slot, 1, (slot, answer) => reply = Reply { slot, answer })
+  reply
+}
+
+internal fn Locker.served(self, _number: Int) -> Size { @store().served }
 
 internal fn Locker.size(self, _number: Int, key: Key) -> Size? {
   if @owner == key { @store().size() } else { none }

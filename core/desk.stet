@@ -7,10 +7,9 @@ pub type Desk {
   waiting: List<Int>,
   // How many of those are in the combiner's batch.
   in_batch: Size,
-  pub readonly turns: Size,
 } where in_batch <= waiting.size
 
-pub fn Desk.new() -> Desk { Desk { combiner: none, waiting: [], in_batch: 0, turns: 0 } }
+pub fn Desk.new() -> Desk { Desk { combiner: none, waiting: [], in_batch: 0 } }
 
 pub fn Desk.waiting_count(self) -> Size { @waiting.size }
 
@@ -25,7 +24,6 @@ pub fn Desk.take_role(edit self, slot: Int) -> Bool {
 
   if @combiner is not none { return false }
   @combiner = slot
-  @turns += 1
   true
 }
 

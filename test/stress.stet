@@ -177,8 +177,8 @@ fn main() {
   with Pool = flatqueue.new_pool(), Ticks = Counter {} {
     stress(4, Options {})
     stress(32, Options {})
-    stress(32, Options { max_polls: 0, max_batches: 1 })
-    stress(32, Options { max_polls: 10, max_batches: 16 })
+    stress(32, Options { max_polls: 0, max_solo_calls: 3 })
+    stress(32, Options { max_polls: 10, max_solo_calls: 0, max_batches: 16 })
     stress(256, Options {})
   }
 }

@@ -19,7 +19,11 @@ const first_items: List<Item> = [Item { priority: 1, value: 0 }, Item { priority
 
 // The model: whether a queue that takes one call at a time could have given this call's outcome.
 fn fits(edit items: List<Item>, call: Call<Step, Outcome>) -> Bool {
-  match (call.request, call.result) {
+  could_give(edit items, call.request, call.result)
+}
+
+fn could_give(edit items: List<Item>, step: Step, outcome: Outcome?) -> Bool {
+  match (step, outcome) {
     (:insert(_), some(:inserted(item))) => {
       items.push(item)
       items.sort_by(held => held.value)
@@ -47,15 +51,19 @@ fn joined(queue: Queue) -> Caller {
 fn perform(queue: Queue, handles: [Handle], step: Step, value: Int) -> Call<Step, Outcome> {
   concurrency_check.call(step, Timing {}, _ => {
     var caller = joined(queue)
-    match step {
-      :insert(priority) => {
-        caller.insert(priority, value)
-        Outcome.inserted(Item { priority, value })
-      }
-      :remove => :removed(caller.remove())
-      :change(target, priority) => :changed(caller.change_priority(handles[target], priority))
-    }
+    outcome_of(edit caller, handles, step, value)
   })
+}
+
+fn outcome_of(edit caller: Caller, handles: [Handle], step: Step, value: Int) -> Outcome {
+  match step {
+    :insert(priority) => {
+      caller.insert(priority, value)
+      :inserted(Item { priority, value })
+    }
+    :remove => :removed(caller.remove())
+    :change(target, priority) => :changed(caller.change_priority(handles[target], priority))
+  }
 }
 
 fn insert_first_items(queue: Queue) -> List<Handle> {
@@ -110,6 +118,79 @@ test "the model refuses a remover that passes over an item whose insert had fini
   other = Queue.new()
   calls = [perform(other, [], :insert(0), 7), perform(queue, [], :remove, 0)]
   expect concurrency_check.find_violation(first_items, calls, fits) is not none
+}
+
+// Only a caller that keeps its slot makes solo calls, and `concurrency_check.call` can't borrow
+// one. So these calls are timed by a counter, and have a search of their own.
+locked port Ticks = Counter { next }
+
+type Counter { count: Int = 0 }
+
+fn Counter.next(edit self) -> Int { replace(edit @count, @count + 1) }
+
+type ShortRun = Int where 0 <= it <= 3
+
+data TimedCall { step: Step, outcome: Outcome, start: Int, end: Int }
+
+fn timed_calls(
+  queue: Queue,
+  handles: [Handle],
+  steps: [Step],
+  first_value: Int,
+) -> List<TimedCall> {
+  var caller = joined(queue)
+  List.filled_by(steps.size, n => {
+    start = Ticks.next()
+    outcome = outcome_of(edit caller, handles, steps[n], first_value + n)
+    TimedCall { step: steps[n], outcome, start, end: Ticks.next() }
+  })
+}
+
+// Tries each call as the first, if no other had ended before it began.
+fn has_order(items: List<Item>, calls: List<TimedCall>) -> Bool {
+  for at, call in calls {
+    if calls.any(other => other.end < call.start) { continue }
+    var after = copy items, rest = copy calls
+    _ = rest.remove(at)
+    if could_give(edit after, call.step, call.outcome) and has_order(after, rest) { return true }
+  }
+
+  calls.is_empty()
+}
+
+test "runs of solo calls agree with some one-at-a-time order" (
+  threads: [Steps; 3],
+  max_polls: u8,
+  max_solo_calls: ShortRun,
+) with Ticks = Counter {} {
+  queue = Queue.new(Options { max_solo_calls, max_polls })
+  handles = insert_first_items(queue)
+  var calls = simulate(only: [], () => cores.map([0, 1, 2], thread => {
+    timed_calls(queue, handles, threads[thread], 100 * (thread + 1))
+  }))
+
+  calls.push(timed_calls(queue, handles, List.filled(queue.size() + 1, :remove), 0))
+  history = calls.flatten()
+  expect queue.stats().requests() == first_items.size + history.size
+  expect has_order(first_items, history)
+}
+
+test "the search lets a remover miss an insert only if their calls overlap" {
+  insert = TimedCall {
+    step: :insert(0),
+    outcome: :inserted(Item { priority: 0, value: 7 }),
+    start: 0,
+    end: 2,
+  }
+
+  expect has_order(
+    [],
+    [insert, TimedCall { step: :remove, outcome: :removed(none), start: 1, end: 3 }],
+  )
+  expect not has_order(
+    [],
+    [insert, TimedCall { step: :remove, outcome: :removed(none), start: 3, end: 4 }],
+  )
 }
 
 test "callers that keep their slots get every item once, however long they poll" {
