@@ -2,9 +2,6 @@
 
 part of flatqueue
 
-// The lists that a combiner works in. A caller keeps them, so that its turns don't allocate.
-type Scratch { lockers: List<Int> = [], postings: List<Posting> = [], replies: List<Reply> = [] }
-
 // A waiting caller looks at the store only this often, because each look holds up the combiner.
 const polls_per_look = 16
 
@@ -36,14 +33,11 @@ fn Caller.serve_at_once(edit self, own: Posting) -> Answer? {
     return Pool.serve_solo(@store, @key, own)?.answer
   }
 
-  if not @start_turn() { return none }
-  @scratch.postings.push(own)
-  @take_turn() else panic("a combiner didn't answer its own request")
+  slots = try @start_turn()
+  @take_turn(slots, own) else panic("a combiner didn't answer its own request")
 }
 
-fn Caller.start_turn(edit self) -> Bool {
-  in_pool(Pool.start_turn(@desk, @key, @slot, edit @scratch.lockers))
-}
+fn Caller.start_turn(self) -> List<Int>? { Pool.start_turn(@desk, @key, @slot) }
 
 fn Caller.wait_for_answer(edit self) -> Answer {
   var polls = 0
@@ -58,9 +52,9 @@ fn Caller.wait_for_answer(edit self) -> Answer {
     is_tired = polls > @queue.options.max_polls
     if polls % polls_per_look != 0 and not is_tired { continue }
 
-    if not @is_queue_busy() and @start_turn() {
+    if not @is_queue_busy() and @start_turn() is some(slots) {
       @was_combiner = true
-      if @take_turn() is some(answer) { return answer }
+      if @take_turn(slots, none) is some(answer) { return answer }
     } else if is_tired {
       nap(nap_per_caller * Pool.waiting_count(@desk))
     }
@@ -85,24 +79,22 @@ fn Caller.pause(edit self) {
   for _ in 0..128 { @noise = @noise *% @noise +% 1 }
 }
 
-// Serves the batch that the desk has begun, and any that follow, and gives up the role. Returns
-// this caller's answer, unless an earlier combiner has delivered it.
-fn Caller.take_turn(edit self) -> Answer? {
+// Serves the batch that the desk has begun, and any that follow, and gives up the role. `unposted`
+// is this caller's request, if it's in no slot. Returns this caller's answer, unless an earlier
+// combiner has delivered it.
+fn Caller.take_turn(edit self, take first_slots: List<Int>, unposted: Posting?) -> Answer? {
   claim Pool.end_batch.calls.size <= old @queue.options.max_batches
 
   max_batches = @queue.options.max_batches
-  var own_answer: Answer? = none, served: Size = 0
+  var slots = first_slots, own_answer: Answer? = none, served: Size = 0
   for batch in 1..=max_batches {
-    @serve_batch(served + 1)
-    served += Int(@scratch.replies.size > 0)
-    for reply in @scratch.replies {
+    replies = @serve_batch(slots, if batch == 1 { unposted } else { none }, served + 1)
+    served += Int(replies.size > 0)
+    for reply in replies {
       if reply.slot == @slot { own_answer = reply.answer }
     }
 
-    @scratch.lockers.clear()
-    @scratch.postings.clear()
-    @scratch.replies.clear()
-    if not Pool.end_batch(@desk, @slot, batch < max_batches, edit @scratch.lockers) { break }
+    slots = Pool.end_batch(@desk, @slot, batch < max_batches) else break
   }
 
   @solo_calls_left = @queue.options.max_solo_calls
@@ -111,22 +103,24 @@ fn Caller.take_turn(edit self) -> Answer? {
 
 // The batch's slots and the store are held throughout, and a thread can't be stopped while it holds
 // them. So a request is always either posted or answered, and never half served.
-fn Caller.serve_batch(edit self, number_in_turn: Size) {
+fn Caller.serve_batch(self, slots: [Int], unposted: Posting?, number_in_turn: Size) -> List<Reply> {
   (key, own_slot, store) = (@key, @slot, @store)
-  edit scratch = @scratch
-  slot_count = scratch.lockers.size
-  scratch.lockers.push(store)
-  atomic Pool[..scratch.lockers] {
-    for slot in scratch.lockers[..slot_count] {
-      if Pool.collect(slot, key) is some(posting) { scratch.postings.push(posting) }
+  var lockers: List<Int> = [store], postings = List<Posting>(), replies = List<Reply>()
+  lockers.extend(slots)
+  if unposted is some(posting) { postings.push(posting) }
+  atomic Pool[..lockers] {
+    for slot in slots {
+      if Pool.collect(slot, key) is some(posting) { postings.push(posting) }
     }
 
-    if scratch.postings.size > 0 {
-      Pool.serve(store, own_slot, number_in_turn, scratch.postings, edit scratch.replies)
+    if postings.size > 0 {
+      replies = Pool.serve(store, own_slot, number_in_turn, postings)
     }
 
-    for reply in scratch.replies {
+    for reply in replies {
       if reply.slot != own_slot { Pool.deliver(reply.slot, reply) }
     }
   }
+
+  replies
 }

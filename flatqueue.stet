@@ -59,7 +59,6 @@ pub unique type Caller {
   solo_calls_left: Size = 0,
   // How many requests the store had served when this caller last looked.
   served_seen: Size = 0,
-  scratch: Scratch = Scratch {},
   // What `pause` computes. It's kept so that the compiler doesn't skip the work.
   noise: u64 = 3,
 } cleanup leave_queue(key, desk, slot)

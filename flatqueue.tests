@@ -170,7 +170,7 @@ test "a combiner that's stopped gives back its role and its slot" with Pool = ne
   waiter.post(:insert(Item { priority: 1, value: 10 }))
   tasks.isolated(() => {
     var doomed = queue.join()
-    if doomed.start_turn() { panic("on purpose") }
+    if doomed.start_turn() is not none { panic("on purpose") }
   }) catch tasks.StopReport(_) {}
 
   var caller = queue.join()
@@ -180,7 +180,7 @@ test "a combiner that's stopped gives back its role and its slot" with Pool = ne
 
 fn hold_role(queue: Queue, time: Duration) {
   var holder = queue.join()
-  if holder.start_turn() { _ = tasks.sleep(time) }
+  if holder.start_turn() is not none { _ = tasks.sleep(time) }
 }
 
 test "a caller naps until the role is free, and then serves itself" {
@@ -203,7 +203,7 @@ test "a caller that was served by another takes the role once it's idle, and giv
   var caller = queue.join(), other = queue.join()
   caller.was_combiner = false
   caller.insert(1, 10)
-  expect caller.was_combiner and other.start_turn()
+  expect caller.was_combiner and other.start_turn() is not none
 }
 
 test "a caller that's past its deadline still gets its answer" {

@@ -94,38 +94,24 @@ internal fn Locker.reply(self, number: Int) -> Reply? {
   if @contents is :answered(answer) { Reply { slot: number, answer } } else { none }
 }
 
-// Takes the role if it's free, and then adds the first batch's slots to `slots`.
-internal fn Locker.start_turn(
-  edit self,
-  _number: Int,
-  key: Key,
-  slot: Int,
-  edit slots: List<Int>,
-) -> Bool? {
+// Takes the role if it's free, and returns the first batch's slots.
+internal fn Locker.start_turn(edit self, _number: Int, key: Key, slot: Int) -> List<Int>? {
   if @owner != key { return none }
   edit desk = @desk()
-  has_role = desk.take_role(slot)
-  if has_role { desk.begin_batch(edit slots) }
-  has_role
+  if desk.take_role(slot) { desk.begin_batch() } else { none }
 }
 
 internal fn Locker.announce(edit self, _number: Int, slot: Int) { @desk().announce(slot) }
 
 internal fn Locker.waiting_count(self, _number: Int) -> Size { @desk().waiting_count() }
 
-// Ends a batch. Then it begins another and returns true, or else it frees the role.
-internal fn Locker.end_batch(
-  edit self,
-  _number: Int,
-  slot: Int,
-  may_go_on: Bool,
-  edit slots: List<Int>,
-) -> Bool {
+// Ends a batch. Then it returns the slots of another, or else it frees the role.
+internal fn Locker.end_batch(edit self, _number: Int, slot: Int, may_go_on: Bool) -> List<Int>? {
   edit desk = @desk()
   desk.end_batch()
-  goes_on = may_go_on and desk.waiting_count() > 0
-  if goes_on { desk.begin_batch(edit slots) } else { desk.give_up_role(slot) }
-  goes_on
+  if may_go_on and desk.waiting_count() > 0 { return desk.begin_batch() }
+  desk.give_up_role(slot)
+  none
 }
 
 internal fn Locker.give_up_role(edit self, _number: Int, key: Key, slot: Int) {
@@ -138,11 +124,12 @@ internal fn Locker.serve(
   combiner: Int,
   number_in_turn: Size,
   postings: [Posting],
-  edit replies: List<Reply>,
-) {
+) -> List<Reply> {
   edit store = @store()
+  var replies = List<Reply>()
   for posting in postings { store.add(posting.slot, posting.request) }
   store.serve(combiner, number_in_turn, (slot, answer) => replies.push(Reply { slot, answer }))
+  replies
 }
 
 // Serves one request as a batch of its own, unless another caller has been the combiner since.

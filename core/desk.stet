@@ -27,10 +27,13 @@ pub fn Desk.take_role(edit self, slot: Int) -> Bool {
   true
 }
 
-// Begins a batch of all the slots that are waiting, and adds them to `slots`.
-pub fn Desk.begin_batch(edit self, edit slots: List<Int>) {
+// Begins a batch of all the slots that are waiting, and returns them.
+pub fn Desk.begin_batch(edit self) -> List<Int> {
+  claim result == old @waiting
+  claim @waiting == old @waiting and @in_batch == result.size
+
   @in_batch = @waiting.size
-  slots.extend(@waiting)
+  copy @waiting
 }
 
 // Forgets the slots that the batch has served.

@@ -1,9 +1,3 @@
-fn next_batch(edit desk: Desk) -> List<Int> {
-  var slots = List<Int>()
-  desk.begin_batch(edit slots)
-  slots
-}
-
 test "only the combiner can free the role" {
   var desk = Desk.new()
   expect desk.take_role(1) and not desk.take_role(2)
@@ -17,10 +11,10 @@ test "a slot that's announced during a batch is in the next one" {
   var desk = Desk.new()
   desk.announce(5)
   desk.announce(3)
-  expect desk.take_role(1) and next_batch(edit desk) == [5, 3]
+  expect desk.take_role(1) and desk.begin_batch() == [5, 3]
   desk.announce(4)
   desk.end_batch()
-  expect next_batch(edit desk) == [4]
+  expect desk.begin_batch() == [4]
   desk.end_batch()
   expect desk.waiting_count() == 0
 }
@@ -28,9 +22,9 @@ test "a slot that's announced during a batch is in the next one" {
 test "a batch that its combiner never ended goes to the next one" {
   var desk = Desk.new()
   desk.announce(5)
-  expect desk.take_role(1) and next_batch(edit desk) == [5]
+  expect desk.take_role(1) and desk.begin_batch() == [5]
   desk.give_up_role(1)
   expect desk.take_role(2)
   desk.end_batch()
-  expect next_batch(edit desk) == [5]
+  expect desk.begin_batch() == [5]
 }
