@@ -2,11 +2,12 @@
 
 part of flatqueue
 
-// A waiting caller looks at the store only this often, because each look holds up the combiner.
+// A waiting caller looks at the desk only this often, because each look holds up the combiner.
 const polls_per_look = 16
 
-// If this many requests are served between two looks, waiting is cheaper than moving the heap.
-const busy_requests = 4
+// A run of solo calls beats at the desk this often. If there's a beat between two looks, then
+// waiting is cheaper than moving the heap.
+const solo_calls_per_beat = 8
 
 // A nap is this long for each caller that's waiting. Otherwise a crowd would wake so often that the
 // combiner never got a core.
@@ -20,8 +21,7 @@ fn Caller.call(edit self, request: Request) -> Answer {
   if @was_combiner and @serve_at_once(own) is some(answer) { return answer }
 
   _ = in_pool(Pool.post(@slot, @key, own))
-  Pool.announce(@desk, @slot)
-  @wait_for_answer()
+  @wait_for_answer(Pool.announce(@desk, @slot))
 }
 
 // Fetching requests from other cores costs as much as serving dozens. So the last combiner serves
@@ -30,7 +30,9 @@ fn Caller.call(edit self, request: Request) -> Answer {
 fn Caller.serve_at_once(edit self, own: Posting) -> Answer? {
   if @solo_calls_left > 0 {
     @solo_calls_left -= 1
-    return Pool.serve_solo(@store, @key, own)?.answer
+    reply = try Pool.serve_solo(@store, @key, own)
+    if @solo_calls_left % solo_calls_per_beat == 0 { Pool.beat(@desk) }
+    return reply.answer
   }
 
   slots = try @start_turn()
@@ -39,9 +41,12 @@ fn Caller.serve_at_once(edit self, own: Posting) -> Answer? {
 
 fn Caller.start_turn(self) -> List<Int>? { Pool.start_turn(@desk, @key, @slot) }
 
-fn Caller.wait_for_answer(edit self) -> Answer {
-  var polls = 0
+// `first_sighting` is what the desk showed when the slot was announced.
+fn Caller.wait_for_answer(edit self, first_sighting: Sighting) -> Answer {
+  var sighting = first_sighting, polls = 0
   loop {
+    is_tired = polls >= @queue.options.max_polls
+    if is_tired { nap(nap_per_caller * sighting.waiting) }
     @pause()
     if Pool.reply(@slot) is some(reply) {
       @was_combiner = false
@@ -49,22 +54,15 @@ fn Caller.wait_for_answer(edit self) -> Answer {
     }
 
     polls += 1
-    is_tired = polls > @queue.options.max_polls
     if polls % polls_per_look != 0 and not is_tired { continue }
 
-    if not @is_queue_busy() and @start_turn() is some(slots) {
+    // A busy queue gets to this request by itself, since a run of solo calls ends in a turn.
+    before = replace(edit sighting, Pool.look(@desk))
+    if sighting.beats == before.beats and @start_turn() is some(slots) {
       @was_combiner = true
       if @take_turn(slots, none) is some(answer) { return answer }
-    } else if is_tired {
-      nap(nap_per_caller * Pool.waiting_count(@desk))
     }
   }
-}
-
-// A queue can't stay busy and pass a caller over, since a run of solo calls ends in a turn.
-fn Caller.is_queue_busy(edit self) -> Bool {
-  before = replace(edit @served_seen, Pool.served(@store))
-  @served_seen - before >= busy_requests
 }
 
 // Frees this core, since the combiner is probably waiting for one. A canceled caller naps too: its

@@ -57,8 +57,6 @@ pub unique type Caller {
   // False if another caller served this one's last request.
   was_combiner: Bool = true,
   solo_calls_left: Size = 0,
-  // How many requests the store had served when this caller last looked.
-  served_seen: Size = 0,
   // What `pause` computes. It's kept so that the compiler doesn't skip the work.
   noise: u64 = 3,
 } cleanup leave_queue(key, desk, slot)

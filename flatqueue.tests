@@ -87,7 +87,7 @@ test "a caller in a run of solo calls can't reach into another pool either" {
 // Posts and announces a request as a waiting caller does, without waiting.
 fn Caller.post(self, request: Request) {
   _ = Pool.post(@slot, @key, Posting { slot: @slot, request })
-  Pool.announce(@desk, @slot)
+  _ = Pool.announce(@desk, @slot)
 }
 
 test "one batch answers everyone who has posted, even with more callers than locks" {
@@ -133,7 +133,16 @@ test "a run of solo calls ends when another caller takes a turn" {
   expect first.remove() == Item { priority: 1, value: 10 }
 }
 
-test "a caller that saw a busy queue still serves itself once the others stop" {
+test "a run of solo calls shows at the desk that the queue is busy" {
+  queue = Queue.new()
+  var caller = queue.join()
+  caller.insert(0, 0)
+  before = Pool.look(queue.desk)
+  for n in 0..solo_calls_per_beat { caller.insert(n, n) }
+  expect Pool.look(queue.desk).beats == before.beats + 1
+}
+
+test "a caller serves itself if another stops partway through a run of solo calls" {
   queue = Queue.new(Options { max_polls: each(0, 100) })
   var first = queue.join(), second = queue.join()
   first.insert(0, 0)

@@ -101,9 +101,19 @@ internal fn Locker.start_turn(edit self, _number: Int, key: Key, slot: Int) -> L
   if desk.take_role(slot) { desk.begin_batch() } else { none }
 }
 
-internal fn Locker.announce(edit self, _number: Int, slot: Int) { @desk().announce(slot) }
+// What a waiting caller saw at the desk.
+internal type Sighting { beats: Size, waiting: Size }
 
-internal fn Locker.waiting_count(self, _number: Int) -> Size { @desk().waiting_count() }
+internal fn Locker.announce(edit self, number: Int, slot: Int) -> Sighting {
+  @desk().announce(slot)
+  @look(number)
+}
+
+internal fn Locker.look(self, _number: Int) -> Sighting {
+  Sighting { beats: @desk().beats, waiting: @desk().waiting_count() }
+}
+
+internal fn Locker.beat(edit self, _number: Int) { @desk().beat() }
 
 // Ends a batch. Then it returns the slots of another, or else it frees the role.
 internal fn Locker.end_batch(edit self, _number: Int, slot: Int, may_go_on: Bool) -> List<Int>? {
@@ -143,8 +153,6 @@ internal fn Locker.serve_solo(edit self, _number: Int, key: Key, own: Posting) -
   store.serve(own.slot, 1, (slot, answer) => reply = Reply { slot, answer })
   reply
 }
-
-internal fn Locker.served(self, _number: Int) -> Size { @store().served }
 
 internal fn Locker.size(self, _number: Int, key: Key) -> Size? {
   if @owner == key { @store().size() } else { none }

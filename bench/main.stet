@@ -9,7 +9,7 @@ import ../core/heap { IndexedHeap, Item }
 
 const calls_per_run = 1_000_000
 const runs = 5
-const thread_counts = [1, 4, 32, 64]
+const thread_counts = [1, 4, 32, 256]
 
 // With `hold`, an insert comes a random time after the thread's latest removal, as in an event
 // simulation, so the heap stays hard to sift. With `uniform`, good items leave and bad ones pile

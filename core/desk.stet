@@ -7,11 +7,15 @@ pub type Desk {
   waiting: List<Int>,
   // How many of those are in the combiner's batch.
   in_batch: Size,
+  // Goes up while the queue is busy. Waiting callers watch this, and stay away from the store.
+  pub readonly beats: Size,
 } where in_batch <= waiting.size
 
-pub fn Desk.new() -> Desk { Desk { combiner: none, waiting: [], in_batch: 0 } }
+pub fn Desk.new() -> Desk { Desk { combiner: none, waiting: [], in_batch: 0, beats: 0 } }
 
 pub fn Desk.waiting_count(self) -> Size { @waiting.size }
+
+pub fn Desk.beat(edit self) { @beats += 1 }
 
 // Says that a request has been posted in this slot.
 pub fn Desk.announce(edit self, slot: Int) { @waiting.push(slot) }
@@ -24,6 +28,7 @@ pub fn Desk.take_role(edit self, slot: Int) -> Bool {
 
   if @combiner is not none { return false }
   @combiner = slot
+  @beats += 1
   true
 }
 

@@ -7,20 +7,12 @@ pub type Store {
   heap: IndexedHeap,
   batch: Batch,
   pub readonly stats: Stats,
-  // The same as `stats.requests()`, but quick to read.
-  pub readonly served: Size,
   // The slot of whoever served the latest batch.
   pub readonly last_combiner: Int?,
 }
 
 pub fn Store.new() -> Store {
-  Store {
-    heap: IndexedHeap.new(),
-    batch: Batch.new(),
-    stats: Stats {},
-    served: 0,
-    last_combiner: none,
-  }
+  Store { heap: IndexedHeap.new(), batch: Batch.new(), stats: Stats {}, last_combiner: none }
 }
 
 pub fn Store.size(self) -> Size { @heap.size() }
@@ -32,6 +24,5 @@ pub fn Store.serve(edit self, combiner: Int, number_in_turn: Size, reply: fn(Int
   @last_combiner = combiner
   size = @batch.size()
   work = @batch.serve(edit @heap, reply)
-  @served += size
   count_batch(edit @stats, size, work, number_in_turn)
 }

@@ -8,7 +8,7 @@ test "one batch answers every request, and is counted" {
   state.serve(3, 1, (slot, answer) => { answers[slot] = answer })
 
   expect answers.size == 3 and state.size() == 1
-  expect state.served == 3 and state.last_combiner == 3
+  expect state.last_combiner == 3
   expect answers.get(0) == Answer.removed(Item { priority: 3, value: 30 })
   expect answers.get(1) is some(:inserted(_)) and answers.get(3) is some(:inserted(_))
   expect state.stats == Stats { batch_sizes: [0, 0, 0, 1], matched: 1, turns: 1, longest_turn: 1 }
