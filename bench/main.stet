@@ -1,13 +1,12 @@
 // Times the queue against the same heap behind a plain lock, for several numbers of threads.
 //
 // Each thread inserts and removes at random, in equal measure. One call in eight changes the
-// priority of that thread's latest insert instead.
+// priority of that thread's latest insert instead. Name workloads as arguments to run only those.
 import cores
 import flatqueue { Pool, Queue }
 import random
 import ../core/heap { IndexedHeap, Item }
 
-const calls_per_run = 1_000_000
 const runs = 5
 const thread_counts = [1, 4, 32, 256]
 
@@ -15,7 +14,11 @@ const thread_counts = [1, 4, 32, 256]
 // simulation, so the heap stays hard to sift. With `uniform`, good items leave and bad ones pile
 // up, so most inserts soon outrank the whole heap. `light` is `hold` with little contention, since
 // a thread spends about a microsecond between its calls.
-type Workload = hold | uniform | light
+table Workload | calls_per_run: Int {
+  hold         | 1_000_000
+  uniform      | 1_000_000
+  light        | 200_000
+}
 
 locked port Locked = LockedHeap { insert, remove, change }
 
@@ -38,7 +41,7 @@ type Step = insert(Int) | remove | change(Int)
 // Makes one thread's share of the calls. `perform` returns the item, if it removed one.
 inline fn run_thread(thread: Int, threads: Int, workload: Workload, perform: fn(Step) -> Item?) {
   var rng = random.new(u64(thread)), now = 0, noise: u64 = 3
-  for _ in 0..calls_per_run / threads {
+  for _ in 0..workload.calls_per_run / threads {
     bits = rng.below(1 << 34)
     priority = now + (bits >> 4)
     kind = bits % 16
@@ -66,7 +69,7 @@ fn first_priorities(size: Size) -> List<Int> {
 }
 
 // Returns millions of calls a second, in the median run.
-fn rate_of<E>(run: fn() fails E) -> Text fails E {
+fn rate_of<E>(workload: Workload, run: fn() fails E) -> Text fails E {
   var times = List<Duration>()
   for _ in 0..runs {
     start = Clock.monotonic()
@@ -74,14 +77,14 @@ fn rate_of<E>(run: fn() fails E) -> Text fails E {
     times.push(Clock.monotonic() - start)
   }
 
-  (F64(calls_per_run) / times.sorted()[runs / 2].float_seconds() / 1e6).to_fixed(1)
+  (F64(workload.calls_per_run) / times.sorted()[runs / 2].float_seconds() / 1e6).to_fixed(1)
 }
 
 fn time_lock(threads: Int, workload: Workload, size: Size) -> Text {
   var items = IndexedHeap.new()
   for priority in first_priorities(size) { _ = items.push(Item { priority, value: 0 }) }
   with Locked = LockedHeap { items } {
-    rate_of(() => cores.each(threads, thread => {
+    rate_of(workload, () => cores.each(threads, thread => {
       var latest = Locked.insert(Item { priority: 0, value: 0 })
       run_thread(thread, threads, workload, step => {
         match step {
@@ -105,7 +108,7 @@ fn fill(queue: Queue, size: Size) {
 fn time_queue(threads: Int, workload: Workload, size: Size) -> (Text, Text) {
   queue = Queue.new()
   fill(queue, size)
-  rate = rate_of(() => cores.each(threads, thread => {
+  rate = rate_of(workload, () => cores.each(threads, thread => {
     var caller = queue.join()
     var latest = caller.insert(0, 0)
     run_thread(thread, threads, workload, step => {
@@ -124,10 +127,20 @@ fn time_queue(threads: Int, workload: Workload, size: Size) -> (Text, Text) {
   (rate, "mean {stats.mean_batch().to_fixed(1)}, largest {stats.largest_batch()}")
 }
 
+fn workload_named(name: Str) -> Workload { Workload.from_name(name) else fail UnknownWorkload {} }
+
+data UnknownWorkload {}
+
+UnknownWorkload is Shown {
+  fn text(self) -> Text { "the workloads are hold, uniform and light" }
+}
+
 fn main() {
+  named = Env.args().map(arg => workload_named(arg.utf8_lossy()))
   Console.print("Millions of calls a second, on {cores.count()} cores")
   with Pool = flatqueue.new_pool() {
     for workload in Workload.all {
+      if not named.is_empty() and not named.has(workload) { continue }
       for size in [10_000, 1_000_000] {
         Console.print("\n{workload.name}, {size.with_commas()} items")
         Console.print("threads   lock  queue  batches")
