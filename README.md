@@ -1,7 +1,7 @@
 # flatqueue
 A priority queue that many threads share by flat combining. Each thread posts requests in its own slot. One of them answers the whole batch, matches inserts with removals, and sifts or rebuilds the heap.
 
-Add it with `stet add PATH SCOPE/flatqueue`. It uses `atomic`, so a program has to add it as `trusted`. demo/main.stet is a whole program to start from.
+Add it with `stet add PATH SCOPE/flatqueue`. It needs the grant `may use tasks`, since a waiting caller naps. demo/main.stet is a whole program to start from.
 
 - Run your threads under one `with Pool = flatqueue.new_pool()`, and make a `Queue.new()` there.
 - Each thread calls `queue.join()` once. Its caller has `insert(priority, value)`, which returns a handle, `remove()` and `change_priority(handle, priority)`.

@@ -14,29 +14,31 @@ const solo_calls_per_beat = 8
 const nap_per_caller = 100us
 
 fn Caller.call(edit self, request: Request) -> Answer {
-  own = Posting { slot: @slot, request }
+  if @was_combiner and @serve_solo(request) is some(answer) { return answer }
+
+  _ = in_pool(Pool.post(@slot, @key, request))
+  sighting = Pool.announce(@desk, @slot)
 
   // The heap is in the last combiner's cache, and moving it costs more than serving a request. So
-  // only that caller serves itself without waiting, and then its request needs no slot.
-  if @was_combiner and @serve_at_once(own) is some(answer) { return answer }
-
-  _ = in_pool(Pool.post(@slot, @key, own))
-  @wait_for_answer(Pool.announce(@desk, @slot))
+  // only that caller takes the role without waiting.
+  if @was_combiner and @start_turn() is some(slots) { return @take_turn(slots) }
+  @wait_for_answer(sighting)
 }
 
 // Fetching requests from other cores costs as much as serving dozens. So the last combiner serves
 // a run of its own calls alone, while the next batch fills up, and only then takes another turn.
-// Returns none if another caller has taken over.
-fn Caller.serve_at_once(edit self, own: Posting) -> Answer? {
-  if @solo_calls_left > 0 {
-    @solo_calls_left -= 1
-    reply = try Pool.serve_solo(@store, @key, own)
-    if @solo_calls_left % solo_calls_per_beat == 0 { Pool.beat(@desk) }
-    return reply.answer
+// Returns none if the run is over.
+fn Caller.serve_solo(edit self, request: Request) -> Answer? {
+  if @solo_calls_left == 0 { return none }
+  @solo_calls_left -= 1
+  answer = Pool.serve_solo(@store, @key, @slot, request)
+  if answer is none {
+    @was_combiner = false
+  } else if @solo_calls_left % solo_calls_per_beat == 0 {
+    Pool.beat(@desk)
   }
 
-  slots = try @start_turn()
-  @take_turn(slots, own) else panic("a combiner didn't answer its own request")
+  answer
 }
 
 fn Caller.start_turn(self) -> List<Int>? { Pool.start_turn(@desk, @key, @slot) }
@@ -48,9 +50,9 @@ fn Caller.wait_for_answer(edit self, first_sighting: Sighting) -> Answer {
     is_tired = polls >= @queue.options.max_polls
     if is_tired { nap(nap_per_caller * sighting.waiting) }
     @pause()
-    if Pool.reply(@slot) is some(reply) {
+    if Pool.answer(@slot) is some(answer) {
       @was_combiner = false
-      return reply.answer
+      return answer
     }
 
     polls += 1
@@ -60,7 +62,7 @@ fn Caller.wait_for_answer(edit self, first_sighting: Sighting) -> Answer {
     before = replace(edit sighting, Pool.look(@desk))
     if sighting.beats == before.beats and @start_turn() is some(slots) {
       @was_combiner = true
-      if @take_turn(slots, none) is some(answer) { return answer }
+      return @take_turn(slots)
     }
   }
 }
@@ -77,48 +79,27 @@ fn Caller.pause(edit self) {
   for _ in 0..128 { @noise = @noise *% @noise +% 1 }
 }
 
-// Serves the batch that the desk has begun, and any that follow, and gives up the role. `unposted`
-// is this caller's request, if it's in no slot. Returns this caller's answer, unless an earlier
-// combiner has delivered it.
-fn Caller.take_turn(edit self, take first_slots: List<Int>, unposted: Posting?) -> Answer? {
+// Serves the batch that the desk has begun, and any that follow, and gives up the role. Returns
+// this caller's own answer.
+fn Caller.take_turn(edit self, take first_slots: List<Int>) -> Answer {
   claim Pool.end_batch.calls.size <= old @queue.options.max_batches
 
   max_batches = @queue.options.max_batches
-  var slots = first_slots, own_answer: Answer? = none, served: Size = 0
+  var slots = first_slots
   for batch in 1..=max_batches {
-    replies = @serve_batch(slots, if batch == 1 { unposted } else { none }, served + 1)
-    served += Int(replies.size > 0)
-    for reply in replies {
-      if reply.slot == @slot { own_answer = reply.answer }
-    }
-
+    @serve_batch(slots, batch)
     slots = Pool.end_batch(@desk, @slot, batch < max_batches) else break
   }
 
   @solo_calls_left = @queue.options.max_solo_calls
-  own_answer
+  Pool.answer(@slot) else panic("a combiner's request is in its batch, or in an earlier one")
 }
 
-// The batch's slots and the store are held throughout, and a thread can't be stopped while it holds
-// them. So a request is always either posted or answered, and never half served.
-fn Caller.serve_batch(self, slots: [Int], unposted: Posting?, number_in_turn: Size) -> List<Reply> {
-  (key, own_slot, store) = (@key, @slot, @store)
-  var lockers: List<Int> = [store], postings = List<Posting>(), replies = List<Reply>()
-  lockers.extend(slots)
-  if unposted is some(posting) { postings.push(posting) }
-  atomic Pool[..lockers] {
-    for slot in slots {
-      if Pool.collect(slot, key) is some(posting) { postings.push(posting) }
-    }
-
-    if postings.size > 0 {
-      replies = Pool.serve(store, own_slot, number_in_turn, postings)
-    }
-
-    for reply in replies {
-      if reply.slot != own_slot { Pool.deliver(reply.slot, reply) }
-    }
+// A caller can be stopped between any two of these steps, as by a limit on its CPU time. Then the
+// next combiner repeats them all, which does no harm.
+fn Caller.serve_batch(self, slots: [Int], number_in_turn: Size) {
+  postings = slots.filter_map(slot => Pool.posting(slot, @key))
+  for reply in Pool.serve(@store, @slot, number_in_turn, postings) {
+    Pool.deliver(reply.slot, reply)
   }
-
-  replies
 }

@@ -8,9 +8,9 @@ pub module
 part combining, pool
 
 import tasks
-import ./core/batch { Answer, Request }
+import ./core/batch
 import ./core/desk { Desk }
-import ./core/heap { Ticket }
+import ./core/heap
 import ./core/stats
 import ./core/store { Store }
 

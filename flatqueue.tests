@@ -75,18 +75,14 @@ test "a caller in a run of solo calls can't reach into another pool either" {
   with Pool = new_pool() {
     other = Queue.new()
     insert_as_new_caller(other, 2)
-    expect Pool.serve_solo(caller.store, caller.key, Posting {
-      slot: caller.slot,
-      request: :remove,
-    }) is none
-
+    expect Pool.serve_solo(caller.store, caller.key, caller.slot, :remove) is none
     expect other.store == caller.store and other.size() == 1
   }
 }
 
 // Posts and announces a request as a waiting caller does, without waiting.
 fn Caller.post(self, request: Request) {
-  _ = Pool.post(@slot, @key, Posting { slot: @slot, request })
+  _ = Pool.post(@slot, @key, request)
   _ = Pool.announce(@desk, @slot)
 }
 
@@ -100,8 +96,7 @@ test "one batch answers everyone who has posted, even with more callers than loc
   var combiner = queue.join()
   combiner.insert(1, 1)
   for n, remover in removers {
-    expect Pool.reply(remover.slot)?.answer
-      == Answer.removed(Item { priority: n - 149, value: 149 - n })
+    expect Pool.answer(remover.slot) == Answer.removed(Item { priority: n - 149, value: 149 - n })
   }
 
   stats = queue.stats()
@@ -117,9 +112,9 @@ test "a caller that keeps calling passes a posted request over only so many time
   for _ in 0..3 {
     waiter.post(:insert(Item { priority: 0, value: 0 }))
     for _ in 0..max_solo_calls { busy.insert(1, 1) }
-    expect Pool.reply(waiter.slot) is none
+    expect Pool.answer(waiter.slot) is none
     busy.insert(1, 1)
-    expect Pool.reply(waiter.slot) is not none
+    expect Pool.answer(waiter.slot) is not none
   }
 }
 
@@ -160,7 +155,7 @@ test "a request that a stopped caller left behind is never served" {
   // This caller gets the same locker, and its request is for the other queue.
   successor = other.join()
   successor.post(:insert(Item { priority: 2, value: 2 }))
-  expect caller.remove() is none and Pool.reply(successor.slot) is none
+  expect caller.remove() is none and Pool.answer(successor.slot) is none
 }
 
 test "a slot that's announced twice is served once" {
@@ -184,7 +179,47 @@ test "a combiner that's stopped gives back its role and its slot" with Pool = ne
 
   var caller = queue.join()
   expect sim.panic_count() == 1 and caller.remove() == Item { priority: 1, value: 10 }
-  expect Pool.reply(waiter.slot) is not none
+  expect Pool.answer(waiter.slot) is not none
+}
+
+test "a batch takes effect once, wherever its combiner is stopped" {
+  sim.allow_panics(1)
+  queue = Queue.new()
+  for value in 1..=3 { insert_as_new_caller(queue, value) }
+  (first, second) = (queue.join(), queue.join())
+  first.post(:remove)
+  second.post(:remove)
+  deliveries = each(0, 1, 2)
+  tasks.isolated(() => {
+    doomed = queue.join()
+    slots = doomed.start_turn() else return
+    postings = slots.filter_map(slot => Pool.posting(slot, queue.key))
+    replies = Pool.serve(queue.store, doomed.slot, 1, postings)
+    for reply in replies[..deliveries] { Pool.deliver(reply.slot, reply) }
+    panic("on purpose")
+  }) catch tasks.StopReport(_) {}
+
+  var caller = queue.join()
+  last = caller.remove()
+  expect sim.panic_count() == 1 and queue.stats().requests() == 6
+  expect Pool.answer(first.slot) is some(:removed(one))
+    and Pool.answer(second.slot) is some(:removed(other))
+    and [one, other, last].filter_map(item => item?.value).sorted() == [1, 2, 3]
+}
+
+fn posting_of_caller_that_leaves(queue: Queue) -> Posting {
+  caller = queue.join()
+  caller.post(:remove)
+  Pool.posting(caller.slot, queue.key) else panic("it has just been posted")
+}
+
+test "a reply to a caller that has left doesn't reach the next one in its slot" {
+  queue = Queue.new()
+  posting = posting_of_caller_that_leaves(queue)
+  successor = queue.join()
+  successor.post(:insert(Item { priority: 2, value: 2 }))
+  for reply in Pool.serve(queue.store, 0, 1, [posting]) { Pool.deliver(reply.slot, reply) }
+  expect successor.slot == posting.slot and Pool.answer(successor.slot) is none
 }
 
 fn hold_role(queue: Queue, time: Duration) {

@@ -1,10 +1,17 @@
 // Threads can share only what's behind a lock. So each slot has a lock of its own, and so do a
-// queue's desk and its store. They're all *lockers* in one list, because a batch holds several at
-// once, and an `atomic` block can span only one port.
+// queue's desk and its store. They're all *lockers* in one list, so that a program needs only one
+// `with`. Nobody holds two of the locks at once.
 //
 // Every method takes its locker's number first, since that's what picks one from the list.
 
 part of flatqueue
+
+// Pool is public, so the types that its operations pass have to be. A program has no use for them.
+pub type Ticket = heap.Ticket
+pub type Request = batch.Request
+pub type Answer = batch.Answer
+pub type Posting = store.Posting
+pub type Reply = store.Reply
 
 // A Notify is never waited on here. It's a key that no other queue can have, in any pool.
 type Key = tasks.Notify
@@ -23,15 +30,12 @@ type Contents =
   | posted(Request)
   | answered(Answer)
 
-pub port type Locker { owner: Key?, contents: Contents, padding: [u8; 64] }
-
-// A request or an answer, and the slot that it belongs to.
-internal type Posting { slot: Int, request: Request }
-internal type Reply { slot: Int, answer: Answer }
+// `posts` counts the requests of all the locker's owners, so a serial number is never used twice.
+pub port type Locker { owner: Key?, contents: Contents, posts: Int, padding: [u8; 64] }
 
 // The padding keeps two threads' slots out of one cache line.
 fn Locker.new(take contents: Contents) -> Locker {
-  Locker { owner: none, contents, padding: [0; 64] }
+  Locker { owner: none, contents, posts: 0, padding: [0; 64] }
 }
 
 // Returns the number of a locker that's now the queue's, or fails if none is vacant.
@@ -70,28 +74,27 @@ internal fn Locker.belongs_to(self, _number: Int, key: Key) -> Bool { @owner == 
 // A panic in a locker would end the process. So the methods that can begin a call take the queue's
 // key, and return none if this is another pool. Those that follow can rely on the contents.
 
-internal fn Locker.post(edit self, _number: Int, key: Key, posting: Posting) -> Bool? {
+internal fn Locker.post(edit self, _number: Int, key: Key, request: Request) -> Bool? {
   if @owner != key { return none }
-  @contents = :posted(posting.request)
+  @posts += 1
+  @contents = :posted(request)
   true
 }
 
-// Takes the request out of a slot. The caller that announced the slot may have left since, so the
-// locker could hold anything.
-internal fn Locker.collect(edit self, number: Int, key: Key) -> Posting? {
+// Reads the request in a slot, where it stays until it's answered. The caller that announced the
+// slot may have left since, so the locker could hold anything.
+internal fn Locker.posting(self, number: Int, key: Key) -> Posting? {
   :posted(request) = @contents else return none
-  if @owner != key { return none }
-  posting = Posting { slot: number, request }
-  @contents = :empty_slot
-  posting
+  if @owner == key { Posting { slot: number, serial: @posts, request } } else { none }
 }
 
+// Does nothing if the request's caller has left.
 internal fn Locker.deliver(edit self, _number: Int, reply: Reply) {
-  @contents = :answered(reply.answer)
+  if @contents is :posted(_) and @posts == reply.serial { @contents = :answered(reply.answer) }
 }
 
-internal fn Locker.reply(self, number: Int) -> Reply? {
-  if @contents is :answered(answer) { Reply { slot: number, answer } } else { none }
+internal fn Locker.answer(self, _number: Int) -> Answer? {
+  if @contents is :answered(answer) { answer } else { none }
 }
 
 // Takes the role if it's free, and returns the first batch's slots.
@@ -135,23 +138,20 @@ internal fn Locker.serve(
   number_in_turn: Size,
   postings: [Posting],
 ) -> List<Reply> {
-  edit store = @store()
-  var replies = List<Reply>()
-  for posting in postings { store.add(posting.slot, posting.request) }
-  store.serve(combiner, number_in_turn, (slot, answer) => replies.push(Reply { slot, answer }))
-  replies
+  @store().serve(combiner, number_in_turn, postings)
 }
 
 // Serves one request as a batch of its own, unless another caller has been the combiner since.
-internal fn Locker.serve_solo(edit self, _number: Int, key: Key, own: Posting) -> Reply? {
+internal fn Locker.serve_solo(
+  edit self,
+  _number: Int,
+  key: Key,
+  slot: Int,
+  request: Request,
+) -> Answer? {
   if @owner != key { return none }
   edit store = @store()
-  if store.last_combiner != own.slot { return none }
-
-  var reply: Reply? = none
-  store.add(own.slot, own.request)
-  store.serve(own.slot, 1, (slot, answer) => reply = Reply { slot, answer })
-  reply
+  if store.last_combiner == slot { store.serve_solo(request) } else { none }
 }
 
 internal fn Locker.size(self, _number: Int, key: Key) -> Size? {

@@ -1,22 +1,41 @@
 import ./heap { Item }
 
-test "one batch answers every request, and is counted" {
-  var state = Store.new(), answers = Map<Int, Answer>()
-  state.add(0, :remove)
-  state.add(1, :insert(Item { priority: 7, value: 70 }))
-  state.add(3, :insert(Item { priority: 3, value: 30 }))
-  state.serve(3, 1, (slot, answer) => { answers[slot] = answer })
+fn insert(slot: Int, serial: Int, priority: Int) -> Posting {
+  Posting { slot, serial, request: :insert(Item { priority, value: priority * 10 }) }
+}
 
-  expect answers.size == 3 and state.size() == 1
+fn remove(slot: Int, serial: Int) -> Posting { Posting { slot, serial, request: :remove } }
+
+test "one batch answers every request, and is counted" {
+  var state = Store.new()
+  replies = state.serve(3, 1, [remove(0, 1), insert(1, 1, 7), insert(3, 1, 3)])
+  expect replies.map(reply => reply.slot) == [0, 1, 3] and state.size() == 1
   expect state.last_combiner == 3
-  expect answers.get(0) == Answer.removed(Item { priority: 3, value: 30 })
-  expect answers.get(1) is some(:inserted(_)) and answers.get(3) is some(:inserted(_))
+  expect replies[0].answer == :removed(Item { priority: 3, value: 30 })
+  expect replies[1].answer is :inserted(_) and replies[2].answer is :inserted(_)
   expect state.stats == Stats { batch_sizes: [0, 0, 0, 1], matched: 1, turns: 1, longest_turn: 1 }
 }
 
 test "a batch that rebuilds the heap is counted as one" {
   var state = Store.new()
-  for n in 0..16 { state.add(n, :insert(Item { priority: -n, value: n })) }
-  state.serve(0, 1, (_, _) => {})
+  _ = state.serve(0, 1, List.filled_by(16, n => insert(n, 1, -n)))
   expect state.stats.rebuilds == 1 and state.stats.largest_batch() == 16
+}
+
+test "a posting that's brought again gets the same reply, and takes effect once" {
+  var state = Store.new()
+  postings = [insert(0, 1, 1), insert(1, 1, 2), remove(2, 1), remove(2, 1)]
+  replies = state.serve(0, 1, postings)
+  expect replies[2] == replies[3] and state.serve(0, 1, postings) == replies
+  expect state.size() == 1 and state.stats.batch_sizes == [0, 0, 0, 1]
+}
+
+test "two postings from one slot both take effect, and only the later is answered" {
+  var state = Store.new()
+  replies = state.serve(0, 1, [insert(0, 1, 1), insert(1, 1, 2), remove(1, 2)])
+  expect replies[1..].all(reply => {
+    reply == Reply { slot: 1, serial: 2, answer: :removed(Item { priority: 1, value: 10 }) }
+  })
+
+  expect state.size() == 1
 }
