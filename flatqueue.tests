@@ -15,7 +15,7 @@ test "items come out best first, at the priorities that they have by then" {
   expect caller.remove() == Item { priority: 5, value: 3 }
   expect caller.remove() is none and queue.size() == 0
   expect not caller.change_priority(late, 1)
-  expect queue.stats() == Stats { batch_sizes: [0, 10], turns: 10, longest_turn: 1 }
+  expect queue.stats() == Stats { batch_sizes: [0, 1], solo_calls: 9, turns: 1, longest_turn: 1 }
 }
 
 test "queues keep their items and handles apart" {

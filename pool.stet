@@ -141,7 +141,7 @@ internal fn Locker.serve(
   @store().serve(combiner, number_in_turn, postings)
 }
 
-// Serves one request as a batch of its own, unless another caller has been the combiner since.
+// Serves one request alone, unless another caller has been the combiner since.
 internal fn Locker.serve_solo(
   edit self,
   _number: Int,

@@ -3,7 +3,7 @@
 // Each thread inserts and removes at random, in equal measure. One call in eight changes the
 // priority of that thread's latest insert instead. Name workloads as arguments to run only those.
 import cores
-import flatqueue { Pool, Queue }
+import flatqueue { Pool, Queue, Stats }
 import random
 import ../core/heap { IndexedHeap, Item }
 
@@ -122,9 +122,14 @@ fn time_queue(threads: Int, workload: Workload, size: Size) -> (Text, Text) {
     })
   }))
 
-  var stats = queue.stats()
-  stats.batch_sizes[1] -= size  // These batches filled the queue.
-  (rate, "mean {stats.mean_batch().to_fixed(1)}, largest {stats.largest_batch()}")
+  (rate, describe_batches(queue.stats(), size))
+}
+
+// The first `size` calls filled the queue.
+fn describe_batches(stats: Stats, size: Size) -> Text {
+  share = 100.0 * F64(stats.batched_requests()) / F64(stats.requests() - size)
+  "{share.to_fixed(1)}% of calls, mean {stats.mean_batch().to_fixed(1)}, "
+    + "largest {stats.largest_batch()}"
 }
 
 fn workload_named(name: Str) -> Workload { Workload.from_name(name) else fail UnknownWorkload {} }

@@ -7,6 +7,19 @@ import ./heap { IndexedHeap, Item, Ticket, is_worth_rebuilding }
 pub type Request = insert(Item) | remove | change(Ticket, Int)
 pub type Answer = inserted(Ticket) | removed(Item?) | changed(Bool)
 
+// Answers one request, without the cost of sorting it into a batch.
+pub fn serve_one(edit heap: IndexedHeap, request: Request) -> Answer {
+  match request {
+    :insert(item) => :inserted(heap.push(item))
+    :remove => {
+      top = heap.top()
+      if top is not none { heap.drop_top() }
+      :removed(top)
+    }
+    :change(ticket, priority) => :changed(heap.change(ticket, priority))
+  }
+}
+
 // What it took to serve a batch. `matched` counts the inserts that went straight to a remover.
 pub data Work { matched: Size, has_rebuilt: Bool }
 

@@ -66,6 +66,21 @@ test "many changes rebuild the heap, and one whose item was just removed is refu
   expect contents(queue) == List.filled_by(19, n => item(-n - 1, n + 1))
 }
 
+test "a request that's served alone does what a batch of one would" (start: List<i8>, step: Step) {
+  var alone = IndexedHeap.new()
+  tickets = [alone.spent_ticket()] + start.map(priority => alone.push(item(priority, priority)))
+  request: Request = match step {
+    :insert(priority) => :insert(item(priority))
+    :remove => :remove
+    :change(pick, priority) => :change(tickets[Int(pick) % tickets.size], priority)
+  }
+
+  var batched = copy alone
+  (answers, _) = serve_all(edit batched, [request])
+  expect answers == [serve_one(edit alone, request)]
+  expect is_sound(alone) and contents(alone) == contents(batched)
+}
+
 // A change's number picks one of the tickets from earlier batches.
 type Step = insert(i8) | remove | change(u8, i8)
 

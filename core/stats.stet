@@ -4,6 +4,8 @@ import ./batch { Work }
 pub data Stats {
   // `batch_sizes[n]` is the number of batches that had n requests. It ends at the largest.
   batch_sizes: List<Size> = [0],
+  // How many calls were in no batch, since their callers served them alone.
+  solo_calls: Size = 0,
   // How many inserts went straight to a remover, without entering the heap.
   matched: Size = 0,
   // How many batches rebuilt the heap.
@@ -15,7 +17,9 @@ pub data Stats {
 
 pub fn Stats.batches(self) -> Int { @batch_sizes.sum() }
 
-pub fn Stats.requests(self) -> Int {
+pub fn Stats.requests(self) -> Int { @solo_calls + @batched_requests() }
+
+pub fn Stats.batched_requests(self) -> Int {
   var total = 0
   for size, batches in @batch_sizes { total += size * batches }
   total
@@ -28,14 +32,14 @@ pub fn Stats.largest_batch(self) -> Int {
 
 // Returns 0 before the first batch.
 pub fn Stats.mean_batch(self) -> F64 {
-  if @batches() == 0 { 0.0 } else { F64(@requests()) / F64(@batches()) }
+  if @batches() == 0 { 0.0 } else { F64(@batched_requests()) / F64(@batches()) }
 }
 
 pub Stats is Shown {
   fn text(self) -> Text {
-    "{@requests()} requests in {@batches()} batches (mean {@mean_batch().to_fixed(2)}, "
-      + "largest {@largest_batch()}), {@matched} matched, {@rebuilds} rebuilds, "
-      + "{@turns} turns (longest {@longest_turn})"
+    "{@solo_calls} solo calls, {@batched_requests()} requests in {@batches()} batches "
+      + "(mean {@mean_batch().to_fixed(2)}, largest {@largest_batch()}), {@matched} matched, "
+      + "{@rebuilds} rebuilds, {@turns} turns (longest {@longest_turn})"
   }
 }
 

@@ -1,5 +1,5 @@
 // A queue's heap, and the record of what has been done to it.
-import ./batch { Answer, Batch, Request }
+import ./batch { Answer, Batch, Request, serve_one }
 import ./heap { IndexedHeap }
 import ./stats { Stats, count_batch }
 
@@ -34,13 +34,10 @@ pub fn Store.new() -> Store {
 
 pub fn Store.size(self) -> Size { @heap.size() }
 
-// Serves a request that's in no slot, as a batch of its own.
+// Serves a request that's in no slot.
 pub fn Store.serve_solo(edit self, request: Request) -> Answer {
-  var own: Answer? = none
-  @batch.add(0, request)
-  work = @batch.serve(edit @heap, (_, answer) => own = answer)
-  count_batch(edit @stats, 1, work, 1)
-  own else panic("a batch answers every request")
+  @stats.solo_calls += 1
+  serve_one(edit @heap, request)
 }
 
 // Serves the postings as the given batch of a turn, counting from 1. One that has been served
