@@ -2,8 +2,8 @@
 
 ## Open questions
 - **Which end is the top?** The spec doesn't say. Here a smaller number outranks a larger one.
-- **What is handing over?** Here a combiner gives up its role, its call returns, and any caller may take the role, including that one on its next call. Forcing the role onto another thread would stall the queue whenever that thread isn't running.
-- **Must a combiner serve everyone on every call?** The spec puts throughput first, so here it needn't. Between turns the last combiner serves up to 256 of its own calls alone, without holding the role. That's several times faster, but it's less fair, and most calls are in no batch. The statistics count those apart. `max_solo_calls: 0` gives the textbook behavior.
+- **What is handing over?** Here a combiner keeps its role from call to call, for up to 64 batches. Then, if anyone is waiting, it has to wait like the rest, and the first to look takes the role. It takes the role back only if nobody has after a nap, since otherwise a thread that isn't running would stall the queue.
+- **Must a combiner serve everyone on every call?** The spec puts throughput first, so here it needn't. Between two batches it serves up to 256 of its own calls alone. That's several times faster, but it's less fair, and most calls are in no batch. The statistics count those apart. `max_solo_calls: 0` gives the textbook behavior.
 
 ## Rules that must always hold
 1. Every answer agrees with some one-at-a-time order of the calls, in which a call that had finished comes before any that began later.

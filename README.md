@@ -21,7 +21,7 @@ Millions of calls a second from bench/main.stet, with 10,000 items on 4 cores, b
 That's the queue's best workload. In most of the benchmark's other cases the lock is faster.
 
 ## What's checked
-**Proved:** a turn has at most `max_batches` batches. The desk gives out the combiner's role only when it's free, frees it only for its holder, and drops only the ended batch from its waiting list.
+**Proved:** a call serves at most one batch. The desk, which gives out the combiner's role, allows one batch at a time, and hands the role over after `max_batches` of them if another caller is waiting.
 
 **Only tested:** that answers agree with a one-at-a-time order, that no item is lost or repeated, matching, handles, the limit on solo calls, that waiters get answers, and the statistics. The tests use plain models, simulated races and real threads.
 

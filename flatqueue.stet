@@ -9,7 +9,7 @@ part combining, pool
 
 import tasks
 import ./core/batch
-import ./core/desk { Desk }
+import ./core/desk { Desk, Duty }
 import ./core/heap
 import ./core/stats
 import ./core/store { Store }
@@ -19,15 +19,16 @@ pub type Item = heap.Item
 
 pub type Stats = stats.Stats
 
-pub type Limit = Int where it >= 1
+pub type Limit = desk.Limit
 
 pub data Options {
-  // How many batches a combiner may serve before it gives up its role.
-  max_batches: Limit = 1,
-  // How many of its own calls the last combiner may serve alone before it serves the others again.
-  // With 0, every call serves all that are posted, which is fairer and several times slower.
+  // How many batches a combiner may serve before it hands over its role. A call serves at most one.
+  max_batches: Limit = 64,
+  // How many of its own calls the combiner may serve alone between two batches. With 0, each call
+  // serves all that are posted, which is fairer and several times slower.
   max_solo_calls: Size = 256,
-  // How many times a caller looks for its answer, about 200 ns apart, before it naps.
+  // How many times a caller looks for its answer, about 200 ns apart, before it naps. It's rounded
+  // up to a multiple of 16.
   max_polls: Size = 32,
 }
 
@@ -54,8 +55,8 @@ pub unique type Caller {
   desk: Int,
   store: Int,
   slot: Int,
-  // False if another caller served this one's last request.
-  was_combiner: Bool = true,
+  // Whether this caller served its own last request. If not, it needn't ask for solo calls.
+  was_combiner: Bool = false,
   solo_calls_left: Size = 0,
   // What `pause` computes. It's kept so that the compiler doesn't skip the work.
   noise: u64 = 3,
@@ -74,7 +75,7 @@ pub PoolFull is Shown {
 
 pub fn Queue.new(options: Options = Options {}) -> Queue fails PoolFull uses Pool, tasks {
   key = tasks.Notify.new()
-  desk_number = rent_locker(key, :desk)
+  desk_number = rent_locker(key, :desk(options))
   store_number = rent_locker(key, :store) catch full {
     return_locker(desk_number, key)
     fail full
@@ -95,8 +96,7 @@ pub fn Queue.join(self) -> Caller fails PoolFull uses Pool {
 }
 
 fn leave_queue(key: Key, desk_number: Int, slot: Int) {
-  // The caller still has the role if it was stopped in a turn, as by a limit on its CPU time.
-  Pool.give_up_role(desk_number, key, slot)
+  Pool.leave(desk_number, key, slot)
   return_locker(slot, key)
 }
 

@@ -68,14 +68,15 @@ test "a queue can't reach into another pool" {
   }
 }
 
-test "a caller in a run of solo calls can't reach into another pool either" {
+test "a combiner can't reach into another pool either" {
   queue = Queue.new()
   var caller = queue.join()
   caller.insert(1, 1)
   with Pool = new_pool() {
     other = Queue.new()
     insert_as_new_caller(other, 2)
-    expect Pool.serve_solo(caller.store, caller.key, caller.slot, :remove) is none
+    expect Pool.allow_solo_calls(caller.desk, caller.key, caller.slot) is none
+    expect Pool.serve_solo(caller.store, caller.key, :remove) is none
     expect other.store == caller.store and other.size() == 1
   }
 }
@@ -83,8 +84,11 @@ test "a caller in a run of solo calls can't reach into another pool either" {
 // Posts and announces a request as a waiting caller does, without waiting.
 fn Caller.post(self, request: Request) {
   _ = Pool.post(@slot, @key, request)
-  _ = Pool.announce(@desk, @slot)
+  Pool.announce(@desk, @slot)
 }
+
+// Begins a batch if the role is vacant or this caller's.
+fn Caller.begin_batch(self) -> Duty? { Pool.look(@desk, @slot, 0, :none_yet).duty }
 
 test "one batch answers everyone who has posted, even with more callers than locks" {
   queue = Queue.new()
@@ -104,7 +108,7 @@ test "one batch answers everyone who has posted, even with more callers than loc
 }
 
 test "a caller that keeps calling passes a posted request over only so many times" {
-  max_solo_calls = each(0, 1, 5)
+  max_solo_calls = each(0, 1, 5, 20)
   queue = Queue.new(Options { max_solo_calls })
   var busy = queue.join()
   waiter = queue.join()
@@ -118,23 +122,57 @@ test "a caller that keeps calling passes a posted request over only so many time
   }
 }
 
-test "a run of solo calls ends when another caller takes a turn" {
+test "a run of solo calls ends within a beat when another caller takes over" {
   queue = Queue.new()
   var first = queue.join(), second = queue.join()
   waiter = queue.join()
-  first.insert(3, 30)
+  for _ in 0..2 { first.insert(3, 30) }
   second.insert(2, 20)
   waiter.post(:insert(Item { priority: 1, value: 10 }))
+  for _ in 1..desk.solo_calls_per_beat { first.insert(3, 30) }
   expect first.remove() == Item { priority: 1, value: 10 }
+}
+
+test "a busy combiner hands its role to a caller that's waiting, once its turn is up" {
+  queue = Queue.new(Options { max_batches: 2, max_solo_calls: each(0, 3), max_polls: 0 })
+  var busy = queue.join()
+  waiter = queue.join()
+  busy.insert(5, 50)
+  waiter.post(:insert(Item { priority: 1, value: 10 }))
+  while Pool.answer(waiter.slot) is none { busy.insert(5, 50) }
+  for _ in 0..queue.options.max_solo_calls { busy.insert(5, 50) }
+
+  waiter.post(:remove)
+  _ = tasks.all(() => busy.insert(5, 50), () => wake_and_serve(waiter))
+  expect Pool.answer(waiter.slot) == Answer.removed(Item { priority: 1, value: 10 })
+  expect not busy.was_combiner and queue.stats().turns == 2 and queue.stats().longest_turn == 2
+}
+
+// Acts as a waiting caller does after a nap that ends sooner than the old combiner's.
+fn wake_and_serve(caller: Caller) {
+  _ = tasks.sleep(1us)
+  if caller.begin_batch() is some(duty) { caller.serve_batch(duty) }
+}
+
+test "a combiner takes its role back if the caller that's waiting never runs" {
+  max_polls = each(0, 32, Size.largest())
+  queue = Queue.new(Options { max_batches: 1, max_solo_calls: 0, max_polls })
+  var busy = queue.join()
+  waiter = queue.join()
+  busy.insert(1, 10)
+  waiter.post(:remove)
+  busy.insert(2, 20)
+  expect Pool.answer(waiter.slot) == Answer.removed(Item { priority: 1, value: 10 })
 }
 
 test "a run of solo calls shows at the desk that the queue is busy" {
   queue = Queue.new()
   var caller = queue.join()
+  watcher = queue.join()
   caller.insert(0, 0)
-  before = Pool.look(queue.desk)
-  for n in 0..solo_calls_per_beat { caller.insert(n, n) }
-  expect Pool.look(queue.desk).beats == before.beats + 1
+  before = Pool.look(queue.desk, watcher.slot, 0, :none_yet).beats
+  for n in 0..desk.solo_calls_per_beat { caller.insert(n, n) }
+  expect Pool.look(queue.desk, watcher.slot, 0, :none_yet).beats == before + 1
 }
 
 test "a caller serves itself if another stops partway through a run of solo calls" {
@@ -174,7 +212,7 @@ test "a combiner that's stopped gives back its role and its slot" with Pool = ne
   waiter.post(:insert(Item { priority: 1, value: 10 }))
   tasks.isolated(() => {
     var doomed = queue.join()
-    if doomed.start_turn() is not none { panic("on purpose") }
+    if doomed.begin_batch() is not none { panic("on purpose") }
   }) catch tasks.StopReport(_) {}
 
   var caller = queue.join()
@@ -192,9 +230,9 @@ test "a batch takes effect once, wherever its combiner is stopped" {
   deliveries = each(0, 1, 2)
   tasks.isolated(() => {
     doomed = queue.join()
-    slots = doomed.start_turn() else return
+    slots = doomed.begin_batch()?.slots else return
     postings = slots.filter_map(slot => Pool.posting(slot, queue.key))
-    replies = Pool.serve(queue.store, doomed.slot, 1, postings)
+    replies = Pool.serve(queue.store, 1, postings)
     for reply in replies[..deliveries] { Pool.deliver(reply.slot, reply) }
     panic("on purpose")
   }) catch tasks.StopReport(_) {}
@@ -218,13 +256,13 @@ test "a reply to a caller that has left doesn't reach the next one in its slot" 
   posting = posting_of_caller_that_leaves(queue)
   successor = queue.join()
   successor.post(:insert(Item { priority: 2, value: 2 }))
-  for reply in Pool.serve(queue.store, 0, 1, [posting]) { Pool.deliver(reply.slot, reply) }
+  for reply in Pool.serve(queue.store, 1, [posting]) { Pool.deliver(reply.slot, reply) }
   expect successor.slot == posting.slot and Pool.answer(successor.slot) is none
 }
 
 fn hold_role(queue: Queue, time: Duration) {
   var holder = queue.join()
-  if holder.start_turn() is not none { _ = tasks.sleep(time) }
+  if holder.begin_batch() is not none { _ = tasks.sleep(time) }
 }
 
 test "a caller naps until the role is free, and then serves itself" {
@@ -242,20 +280,20 @@ test "a caller naps until the role is free, and then serves itself" {
   expect queue.size() == 1
 }
 
-test "a caller that was served by another takes the role once it's idle, and gives it up" {
+test "a caller that never naps takes the role from an idle combiner" {
   queue = Queue.new(Options { max_polls: Size.largest() })
-  var caller = queue.join(), other = queue.join()
-  caller.was_combiner = false
+  var idle = queue.join(), caller = queue.join()
+  idle.insert(2, 20)
   caller.insert(1, 10)
-  expect caller.was_combiner and other.start_turn() is not none
+  expect caller.was_combiner and idle.remove() == Item { priority: 1, value: 10 }
 }
 
 test "a caller that's past its deadline still gets its answer" {
   queue = Queue.new(Options { max_polls: 0 })
-  var caller = queue.join()
-  caller.insert(1, 10)
-  caller.was_combiner = false
+  var idle = queue.join(), caller = queue.join()
+  idle.insert(1, 10)
   expect tasks.limit_waits(0s, () => caller.remove()) == Item { priority: 1, value: 10 }
+  expect idle.remove() is none
 }
 
 expect "{PoolFull {}}" == "the pool is full, so give new_pool more places"

@@ -12,6 +12,7 @@ pub type Request = batch.Request
 pub type Answer = batch.Answer
 pub type Posting = store.Posting
 pub type Reply = store.Reply
+pub type Wait = desk.Wait
 
 // A Notify is never waited on here. It's a key that no other queue can have, in any pool.
 type Key = tasks.Notify
@@ -19,7 +20,7 @@ type Key = tasks.Notify
 // The locker that lists the vacant ones.
 const directory = 0
 
-internal type Role = desk | store | slot
+internal type Purpose = desk(Options) | store | slot
 
 type Contents =
   | vacant
@@ -39,9 +40,9 @@ fn Locker.new(take contents: Contents) -> Locker {
 }
 
 // Returns the number of a locker that's now the queue's, or fails if none is vacant.
-fn rent_locker(key: Key, role: Role) -> Int fails PoolFull {
+fn rent_locker(key: Key, purpose: Purpose) -> Int fails PoolFull {
   number = Pool.take_vacancy(directory) else fail PoolFull {}
-  Pool.occupy(number, key, role)
+  Pool.occupy(number, key, purpose)
   number
 }
 
@@ -53,10 +54,10 @@ internal fn Locker.take_vacancy(edit self, _number: Int) -> Int? { @vacancies().
 
 internal fn Locker.add_vacancy(edit self, _number: Int, vacant: Int) { @vacancies().push(vacant) }
 
-internal fn Locker.occupy(edit self, _number: Int, key: Key, role: Role) {
+internal fn Locker.occupy(edit self, _number: Int, key: Key, purpose: Purpose) {
   @owner = key
-  @contents = match role {
-    :desk => :desk(Desk.new())
+  @contents = match purpose {
+    :desk(options) => :desk(Desk.new(options.max_batches, options.max_solo_calls))
     :store => :store(Box.of(Store.new()))
     :slot => :empty_slot
   }
@@ -97,61 +98,45 @@ internal fn Locker.answer(self, _number: Int) -> Answer? {
   if @contents is :answered(answer) { answer } else { none }
 }
 
-// Takes the role if it's free, and returns the first batch's slots.
-internal fn Locker.start_turn(edit self, _number: Int, key: Key, slot: Int) -> List<Int>? {
-  if @owner != key { return none }
+internal fn Locker.allow_solo_calls(edit self, _number: Int, key: Key, slot: Int) -> Size? {
+  if @owner == key { @desk().allow_solo_calls(slot) } else { none }
+}
+
+internal fn Locker.announce(edit self, _number: Int, slot: Int) { @desk().announce(slot) }
+
+// What a waiting caller saw at the desk, and the batch that it has to serve, if it got the role.
+internal type Sighting { beats: Size, waiting: Size, duty: Duty? }
+
+// `wait` is the time since this caller saw `beats_seen`.
+internal fn Locker.look(
+  edit self,
+  _number: Int,
+  slot: Int,
+  beats_seen: Size,
+  wait: Wait,
+) -> Sighting {
   edit desk = @desk()
-  if desk.take_role(slot) { desk.begin_batch() } else { none }
+  duty = desk.begin_batch(slot, if desk.beats == beats_seen { wait } else { :none_yet })
+  Sighting { beats: desk.beats, waiting: desk.waiting_count(), duty }
 }
 
-// What a waiting caller saw at the desk.
-internal type Sighting { beats: Size, waiting: Size }
+internal fn Locker.end_batch(edit self, _number: Int, slot: Int) { @desk().end_batch(slot) }
 
-internal fn Locker.announce(edit self, number: Int, slot: Int) -> Sighting {
-  @desk().announce(slot)
-  @look(number)
-}
-
-internal fn Locker.look(self, _number: Int) -> Sighting {
-  Sighting { beats: @desk().beats, waiting: @desk().waiting_count() }
-}
-
-internal fn Locker.beat(edit self, _number: Int) { @desk().beat() }
-
-// Ends a batch. Then it returns the slots of another, or else it frees the role.
-internal fn Locker.end_batch(edit self, _number: Int, slot: Int, may_go_on: Bool) -> List<Int>? {
-  edit desk = @desk()
-  desk.end_batch()
-  if may_go_on and desk.waiting_count() > 0 { return desk.begin_batch() }
-  desk.give_up_role(slot)
-  none
-}
-
-internal fn Locker.give_up_role(edit self, _number: Int, key: Key, slot: Int) {
-  if @owner == key { @desk().give_up_role(slot) }
+internal fn Locker.leave(edit self, _number: Int, key: Key, slot: Int) {
+  if @owner == key { @desk().leave(slot) }
 }
 
 internal fn Locker.serve(
   edit self,
   _number: Int,
-  combiner: Int,
   number_in_turn: Size,
   postings: [Posting],
 ) -> List<Reply> {
-  @store().serve(combiner, number_in_turn, postings)
+  @store().serve(number_in_turn, postings)
 }
 
-// Serves one request alone, unless another caller has been the combiner since.
-internal fn Locker.serve_solo(
-  edit self,
-  _number: Int,
-  key: Key,
-  slot: Int,
-  request: Request,
-) -> Answer? {
-  if @owner != key { return none }
-  edit store = @store()
-  if store.last_combiner == slot { store.serve_solo(request) } else { none }
+internal fn Locker.serve_solo(edit self, _number: Int, key: Key, request: Request) -> Answer? {
+  if @owner == key { @store().serve_solo(request) } else { none }
 }
 
 internal fn Locker.size(self, _number: Int, key: Key) -> Size? {

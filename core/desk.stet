@@ -1,60 +1,158 @@
-// Records who the combiner is, and which slots are waiting for it. A caller is named by its slot.
+// Decides who the combiner is, and when it has to serve the slots that are waiting. A caller is
+// named by its slot.
+//
+// A combiner keeps its role from one call to the next, since the heap is in its core's cache. That
+// time is its *turn*. It may never call again, so anyone can take over if the queue goes quiet.
+
+pub type Limit = Int where it >= 1
+
+// A combiner comes back to the desk after this many solo calls, which shows that it's still busy.
+pub const solo_calls_per_beat = 8
+
+type Role =
+  | vacant
+  // Vacant too, but this caller has just had a whole turn, and someone else should have the next.
+  | handed_over(Int)
+  | between_batches(Int)
+  | in_batch(Int)
 
 pub type Desk {
-  combiner: Int?,
+  max_batches: Limit,
+  max_solo_calls: Size,
+  role: Role,
   // The slots that have been announced, oldest first. They stay here until their batch is over, so
   // none is forgotten if the combiner is stopped.
   waiting: List<Int>,
   // How many of those are in the combiner's batch.
   in_batch: Size,
+  batches_in_turn: Size,
+  // How many more solo calls the combiner may be allowed before its next batch.
+  solo_calls_left: Size,
   // Goes up while the queue is busy. Waiting callers watch this, and stay away from the store.
   pub readonly beats: Size,
 } where in_batch <= waiting.size
+  claim @batches_in_turn <= @max_batches
 
-pub fn Desk.new() -> Desk { Desk { combiner: none, waiting: [], in_batch: 0, beats: 0 } }
+// How long a caller has waited, without a beat, for the role.
+pub type Wait = none_yet | short | long
+
+// A batch to serve. `number` is its place in the turn, counting from 1.
+pub data Duty { slots: List<Int>, number: Size }
+
+pub fn Desk.new(max_batches: Limit, max_solo_calls: Size) -> Desk {
+  Desk {
+    max_batches,
+    max_solo_calls,
+    role: :vacant,
+    waiting: [],
+    in_batch: 0,
+    batches_in_turn: 0,
+    solo_calls_left: 0,
+    beats: 0,
+  }
+}
 
 pub fn Desk.waiting_count(self) -> Size { @waiting.size }
-
-pub fn Desk.beat(edit self) { @beats += 1 }
 
 // Says that a request has been posted in this slot.
 pub fn Desk.announce(edit self, slot: Int) { @waiting.push(slot) }
 
-// Makes this caller the combiner, unless there is one.
-pub fn Desk.take_role(edit self, slot: Int) -> Bool {
-  claim result == (old @combiner is none)
-  claim @combiner == if result { slot } else { old @combiner }
-  claim @waiting == old @waiting
+// Returns how many calls this caller may serve alone before it asks again. That's 0 if it isn't the
+// combiner, or if a batch is due.
+pub fn Desk.allow_solo_calls(edit self, slot: Int) -> Size {
+  claim @role == old @role and @waiting == old @waiting and @batches_in_turn == old @batches_in_turn
 
-  if @combiner is not none { return false }
-  @combiner = slot
   @beats += 1
-  true
+  if @role != :between_batches(slot) { return 0 }
+  if @solo_calls_left == 0 and @waiting.is_empty() { @solo_calls_left = max(@max_solo_calls, 1) }
+
+  allowed = min(@solo_calls_left, solo_calls_per_beat)
+  @solo_calls_left -= allowed
+  allowed
 }
 
-// Begins a batch of all the slots that are waiting, and returns them.
-pub fn Desk.begin_batch(edit self) -> List<Int> {
-  claim result == old @waiting
-  claim @waiting == old @waiting and @in_batch == result.size
+// Begins a batch of all the slots that are waiting, if this caller is the combiner or may take
+// over. A combiner whose turn is up hands over its role instead.
+pub fn Desk.begin_batch(edit self, slot: Int, wait: Wait) -> Duty? {
+  spec was_combiner = old @role == :between_batches(slot)
 
+  // Nobody is forgotten, and there's one batch at a time.
+  claim @waiting == old @waiting and @max_batches == old @max_batches
+  claim if result is some(duty) {
+    old @role is not :in_batch(_)
+      and @role == :in_batch(slot)
+      and duty.slots == @waiting
+      and @in_batch == @waiting.size
+  }
+
+  // A turn is counted, and is handed over at its limit.
+  claim if result is none { @batches_in_turn == old @batches_in_turn }
+  claim if was_combiner and old @batches_in_turn < @max_batches {
+    result is not none and @batches_in_turn == old @batches_in_turn + 1
+  }
+
+  claim if was_combiner and old @batches_in_turn == @max_batches {
+    @waiting.all(other => other == slot) or (result is none and @role == :handed_over(slot))
+  }
+
+  claim if old @role == :handed_over(slot) and wait is not :long { result is none }
+  claim if not was_combiner and result is none { @role == old @role }
+
+  // Only a batch can keep a caller from the role for long.
+  claim if wait is :long and not was_combiner and old @role is not :in_batch(_) {
+    result is not none
+  }
+
+  if not may_serve(@role, slot, wait) { return none }
+
+  is_same_turn = @role == :between_batches(slot)
+  has_batches_left = is_same_turn and @batches_in_turn < @max_batches
+  if is_same_turn and not has_batches_left and @waiting.any(other => other != slot) {
+    @role = :handed_over(slot)
+    return none
+  }
+
+  @role = :in_batch(slot)
+  @batches_in_turn = if has_batches_left { @batches_in_turn + 1 } else { 1 }
   @in_batch = @waiting.size
-  copy @waiting
+  @beats += 1
+  Duty { slots: copy @waiting, number: @batches_in_turn }
 }
 
-// Forgets the slots that the batch has served.
-pub fn Desk.end_batch(edit self) {
+fn may_serve(role: Role, slot: Int, wait: Wait) -> Bool {
+  match role {
+    :vacant => true
+    // The others may all be waiting for a core. They mustn't hold up the queue for long.
+    :handed_over(last) => slot != last or wait is :long
+    :between_batches(combiner) => slot == combiner or wait is not :none_yet
+    :in_batch(_) => false
+  }
+}
+
+// Forgets the slots that this caller's batch has served.
+pub fn Desk.end_batch(edit self, slot: Int) {
   claim @waiting == (old @waiting)[old @in_batch..]
+  claim @role == :between_batches(slot) and @batches_in_turn == old @batches_in_turn
 
   served = replace(edit @in_batch, 0)
   @waiting.remove_range(0, served)
+  @role = :between_batches(slot)
+  @solo_calls_left = @max_solo_calls
+  @beats += 1
 }
 
 // Frees the role if this caller has it. The slots of a batch that it didn't end are still waiting.
-pub fn Desk.give_up_role(edit self, slot: Int) {
-  claim @combiner == if old @combiner == slot { none } else { old @combiner }
+pub fn Desk.leave(edit self, slot: Int) {
   claim @waiting == old @waiting
+  claim if old @role is :in_batch(combiner) {
+    @role == if combiner == slot { :vacant } else { old @role }
+  }
 
-  if @combiner != slot { return }
-  @combiner = none
-  @in_batch = 0
+  match @role {
+    :vacant => {}
+    :handed_over(caller) | :between_batches(caller) | :in_batch(caller) => if caller == slot {
+      @role = :vacant
+      @in_batch = 0
+    }
+  }
 }

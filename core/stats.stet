@@ -43,12 +43,15 @@ pub Stats is Shown {
   }
 }
 
-// `number_in_turn` is 1 for the first batch of a turn.
-pub fn count_batch(edit stats: Stats, size: Size, work: Work, number_in_turn: Size) {
+pub fn count_batch(edit stats: Stats, size: Size, work: Work) {
   if size >= stats.batch_sizes.size { stats.batch_sizes.grow_to(size + 1, 0) }
   stats.batch_sizes[size] += 1
   stats.matched += work.matched
   stats.rebuilds += Int(work.has_rebuilt)
+}
+
+// Called for each batch of a turn, even one that turns out to be empty. The first is number 1.
+pub fn count_turn(edit stats: Stats, number_in_turn: Size) {
   stats.turns += Int(number_in_turn == 1)
   stats.longest_turn = max(stats.longest_turn, number_in_turn)
 }

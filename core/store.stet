@@ -1,7 +1,7 @@
 // A queue's heap, and the record of what has been done to it.
 import ./batch { Answer, Batch, Request, serve_one }
 import ./heap { IndexedHeap }
-import ./stats { Stats, count_batch }
+import ./stats { Stats, count_batch, count_turn }
 
 // A request, and the slot that it's in. Each post to a slot has a higher serial number than the
 // last, starting from 1.
@@ -18,18 +18,10 @@ pub type Store {
   // next one brings the same requests again.
   receipts: List<Receipt>,
   pub readonly stats: Stats,
-  // The slot of whoever served the latest batch.
-  pub readonly last_combiner: Int?,
 }
 
 pub fn Store.new() -> Store {
-  Store {
-    heap: IndexedHeap.new(),
-    batch: Batch.new(),
-    receipts: [],
-    stats: Stats {},
-    last_combiner: none,
-  }
+  Store { heap: IndexedHeap.new(), batch: Batch.new(), receipts: [], stats: Stats {} }
 }
 
 pub fn Store.size(self) -> Size { @heap.size() }
@@ -42,13 +34,8 @@ pub fn Store.serve_solo(edit self, request: Request) -> Answer {
 
 // Serves the postings as the given batch of a turn, counting from 1. One that has been served
 // before gets the same reply again, and changes nothing.
-pub fn Store.serve(
-  edit self,
-  combiner: Int,
-  number_in_turn: Size,
-  postings: [Posting],
-) -> List<Reply> {
-  @last_combiner = combiner
+pub fn Store.serve(edit self, number_in_turn: Size, postings: [Posting]) -> List<Reply> {
+  count_turn(edit @stats, number_in_turn)
   for at, posting in postings {
     if posting.slot >= @receipts.size { @receipts.grow_to(posting.slot + 1, Receipt {}) }
     if posting.serial <= @receipts[posting.slot].serial { continue }
@@ -64,7 +51,7 @@ pub fn Store.serve(
       if receipt.serial == postings[at].serial { receipt.answer = answer }
     })
 
-    count_batch(edit @stats, size, work, number_in_turn)
+    count_batch(edit @stats, size, work)
   }
 
   postings.map(posting => @latest_reply(posting.slot))

@@ -8,9 +8,8 @@ fn remove(slot: Int, serial: Int) -> Posting { Posting { slot, serial, request: 
 
 test "one batch answers every request, and is counted" {
   var state = Store.new()
-  replies = state.serve(3, 1, [remove(0, 1), insert(1, 1, 7), insert(3, 1, 3)])
+  replies = state.serve(1, [remove(0, 1), insert(1, 1, 7), insert(3, 1, 3)])
   expect replies.map(reply => reply.slot) == [0, 1, 3] and state.size() == 1
-  expect state.last_combiner == 3
   expect replies[0].answer == :removed(Item { priority: 3, value: 30 })
   expect replies[1].answer is :inserted(_) and replies[2].answer is :inserted(_)
   expect state.stats == Stats { batch_sizes: [0, 0, 0, 1], matched: 1, turns: 1, longest_turn: 1 }
@@ -18,21 +17,21 @@ test "one batch answers every request, and is counted" {
 
 test "a batch that rebuilds the heap is counted as one" {
   var state = Store.new()
-  _ = state.serve(0, 1, List.filled_by(16, n => insert(n, 1, -n)))
+  _ = state.serve(1, List.filled_by(16, n => insert(n, 1, -n)))
   expect state.stats.rebuilds == 1 and state.stats.largest_batch() == 16
 }
 
 test "a posting that's brought again gets the same reply, and takes effect once" {
   var state = Store.new()
   postings = [insert(0, 1, 1), insert(1, 1, 2), remove(2, 1), remove(2, 1)]
-  replies = state.serve(0, 1, postings)
-  expect replies[2] == replies[3] and state.serve(0, 1, postings) == replies
+  replies = state.serve(1, postings)
+  expect replies[2] == replies[3] and state.serve(1, postings) == replies
   expect state.size() == 1 and state.stats.batch_sizes == [0, 0, 0, 1]
 }
 
 test "two postings from one slot both take effect, and only the later is answered" {
   var state = Store.new()
-  replies = state.serve(0, 1, [insert(0, 1, 1), insert(1, 1, 2), remove(1, 2)])
+  replies = state.serve(1, [insert(0, 1, 1), insert(1, 1, 2), remove(1, 2)])
   expect replies[1..].all(reply => {
     reply == Reply { slot: 1, serial: 2, answer: :removed(Item { priority: 1, value: 10 }) }
   })

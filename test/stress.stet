@@ -177,7 +177,7 @@ fn main() {
   with Pool = flatqueue.new_pool(), Ticks = Counter {} {
     stress(4, Options {})
     stress(32, Options {})
-    stress(32, Options { max_polls: 0, max_solo_calls: 3 })
+    stress(32, Options { max_polls: 0, max_solo_calls: 3, max_batches: 1 })
     stress(32, Options { max_polls: 10, max_solo_calls: 0, max_batches: 16 })
     stress(256, Options {})
   }

@@ -162,8 +162,10 @@ test "runs of solo calls agree with some one-at-a-time order" (
   threads: [Steps; 3],
   max_polls: u8,
   max_solo_calls: ShortRun,
+  has_short_turns: Bool,
 ) with Ticks = Counter {} {
-  queue = Queue.new(Options { max_solo_calls, max_polls })
+  max_batches = if has_short_turns { 1 } else { 8 }
+  queue = Queue.new(Options { max_batches, max_solo_calls, max_polls })
   handles = insert_first_items(queue)
   var calls = simulate(only: [], () => cores.map([0, 1, 2], thread => {
     timed_calls(queue, handles, threads[thread], 100 * (thread + 1))
