@@ -9,7 +9,7 @@ const polls_per_look = 16
 // This many polls take about as long as a short nap.
 const polls_per_long_wait = 1024
 
-// A nap is this long for each caller that's waiting. Otherwise a crowd would wake so often that the
+// A nap is this long for each caller that's napping. Otherwise a crowd would wake so often that the
 // combiner never got a core.
 const nap_per_caller = 100us
 
@@ -51,7 +51,7 @@ fn Caller.await_answer_or_duty(edit self) -> Outcome {
     if sighting.duty is some(duty) { return :duty(duty) }
 
     is_tired = polls >= @queue.options.max_polls
-    if is_tired { nap(nap_per_caller * sighting.waiting) }
+    if is_tired { @nap() }
     if @poll(if is_tired { 1 } else { polls_per_look }) is some(answer) { return :answer(answer) }
 
     polls = if is_tired { 0 } else { polls + polls_per_look }
@@ -71,8 +71,10 @@ fn Caller.poll(edit self, times: Size) -> Answer? {
 
 // Frees this core, since the combiner is probably waiting for one. A canceled caller naps too: its
 // request may take effect at any moment, so it has to stay for the answer.
-fn nap(time: Duration) {
+fn Caller.nap(self) {
+  time = nap_per_caller * Pool.begin_nap(@desk, @slot)
   as_cleanup(() => if tasks.may_wait() { _ = tasks.sleep(time) })
+  Pool.end_nap(@desk, @slot)
 }
 
 // Passes about 200 ns without touching shared memory. A poll takes the slot's lock, so polling

@@ -105,7 +105,7 @@ internal fn Locker.allow_solo_calls(edit self, _number: Int, key: Key, slot: Int
 internal fn Locker.announce(edit self, _number: Int, slot: Int) { @desk().announce(slot) }
 
 // What a waiting caller saw at the desk, and the batch that it has to serve, if it got the role.
-internal type Sighting { beats: Size, waiting: Size, duty: Duty? }
+internal type Sighting { beats: Size, duty: Duty? }
 
 // `wait` is the time since this caller saw `beats_seen`.
 internal fn Locker.look(
@@ -117,8 +117,12 @@ internal fn Locker.look(
 ) -> Sighting {
   edit desk = @desk()
   duty = desk.begin_batch(slot, if desk.beats == beats_seen { wait } else { :none_yet })
-  Sighting { beats: desk.beats, waiting: desk.waiting_count(), duty }
+  Sighting { beats: desk.beats, duty }
 }
+
+internal fn Locker.begin_nap(edit self, _number: Int, slot: Int) -> Size { @desk().begin_nap(slot) }
+
+internal fn Locker.end_nap(edit self, _number: Int, slot: Int) { @desk().end_nap(slot) }
 
 internal fn Locker.end_batch(edit self, _number: Int, slot: Int) { @desk().end_batch(slot) }
 

@@ -28,6 +28,7 @@ pub type Desk {
   batches_in_turn: Size,
   // How many more solo calls the combiner may be allowed before its next batch.
   solo_calls_left: Size,
+  napping: Set<Int>,
   // Goes up while the queue is busy. Waiting callers watch this, and stay away from the store.
   pub readonly beats: Size,
 } where in_batch <= waiting.size
@@ -48,11 +49,18 @@ pub fn Desk.new(max_batches: Limit, max_solo_calls: Size) -> Desk {
     in_batch: 0,
     batches_in_turn: 0,
     solo_calls_left: 0,
+    napping: Set(),
     beats: 0,
   }
 }
 
-pub fn Desk.waiting_count(self) -> Size { @waiting.size }
+// Returns how many callers are napping, including this one.
+pub fn Desk.begin_nap(edit self, slot: Int) -> Size {
+  @napping.add(slot)
+  @napping.size
+}
+
+pub fn Desk.end_nap(edit self, slot: Int) { _ = @napping.swap_remove(slot) }
 
 // Says that a request has been posted in this slot.
 pub fn Desk.announce(edit self, slot: Int) { @waiting.push(slot) }
@@ -148,6 +156,7 @@ pub fn Desk.leave(edit self, slot: Int) {
     @role == if combiner == slot { :vacant } else { old @role }
   }
 
+  @end_nap(slot)
   match @role {
     :vacant => {}
     :handed_over(caller) | :between_batches(caller) | :in_batch(caller) => if caller == slot {

@@ -25,7 +25,7 @@ test "a slot that's announced during a batch is in the next one" {
   desk.end_batch(1)
   expect desk.begin_batch(1, :none_yet) == Duty { slots: [4], number: 2 }
   desk.end_batch(1)
-  expect desk.waiting_count() == 0
+  expect desk.waiting.is_empty()
 }
 
 test "a batch that its combiner never ended goes to the next one" {
@@ -63,4 +63,12 @@ test "a combiner has nobody to hand over to if it's alone" {
   var desk = Desk.new(1, each(0, 5))
   for _ in 0..3 { expect desk.try_batch(1) == Duty { slots: [1], number: 1 } }
   for _ in 0..3 { expect desk.allow_solo_calls(1) > 0 }
+}
+
+test "a caller counts as napping until it wakes or leaves" {
+  var desk = Desk.new(1, 0)
+  expect desk.begin_nap(1) == 1 and desk.begin_nap(2) == 2 and desk.begin_nap(3) == 3
+  desk.end_nap(1)
+  desk.leave(2)
+  expect desk.begin_nap(4) == 2
 }
