@@ -39,28 +39,29 @@ pub locked port Pool = Locker
 // A queue takes two of the pool's places, and a caller takes one.
 pub fn new_pool(places: Size = 512) -> List<Locker> {
   // The lowest numbers go first, since only the first 128 lockers are sure not to share a lock.
-  vacancies = List.filled_by(places, n => places - n)
+  vacant = List.filled_by(places, n => places - n)
   var lockers = List.filled_by(places + 1, _ => Locker.new(:vacant))
-  lockers[directory] = Locker.new(:vacancies(vacancies))
+  lockers[directory] = Locker.new(:listing(Listing { vacant, leased: Map() }))
   lockers
 }
 
-pub unique type Queue { key: Key, desk: Int, store: Int, options: Options }
-  cleanup close_queue(key, desk, store)
+pub unique type Queue { key: Key, desk: Int, store: Int, options: Options, leases: [Lease; 2] }
 
-// One thread's or task's way in to a queue. Dropping it frees its slot.
+// One thread's or task's way in to a queue. Dropping it frees its slot, and its role if it's the
+// combiner.
 pub unique type Caller {
   queue: read Queue,
   key: Key,
   desk: Int,
   store: Int,
   slot: Int,
+  lease: Lease,
   // Whether this caller served its own last request. If not, it needn't ask for solo calls.
   was_combiner: Bool = false,
   solo_calls_left: Size = 0,
   // What `pause` computes. It's kept so that the compiler doesn't skip the work.
   noise: u64 = 3,
-} cleanup leave_queue(key, desk, slot)
+} cleanup Pool.leave(desk, key, slot)
 
 // Names an inserted item. Any caller of the same queue may use it.
 pub type Handle { queue: Key, ticket: Ticket }
@@ -75,29 +76,16 @@ pub PoolFull is Shown {
 
 pub fn Queue.new(options: Options = Options {}) -> Queue fails PoolFull uses Pool, tasks {
   key = tasks.Notify.new()
-  desk_number = rent_locker(key, :desk(options))
-  store_number = rent_locker(key, :store) catch full {
-    return_locker(desk_number, key)
-    fail full
-  }
-
-  Queue { key, desk: desk_number, store: store_number, options }
-}
-
-fn close_queue(key: Key, desk_number: Int, store_number: Int) {
-  return_locker(store_number, key)
-  return_locker(desk_number, key)
+  (desk_lease, desk_number) = rent_locker(key, :desk(options))
+  (store_lease, store_number) = rent_locker(key, :store)
+  Queue { key, desk: desk_number, store: store_number, options, leases: [desk_lease, store_lease] }
 }
 
 // Keep a Caller for as long as the thread has calls to make, since joining costs several calls.
-pub fn Queue.join(self) -> Caller fails PoolFull uses Pool {
+pub fn Queue.join(self) -> Caller fails PoolFull uses Pool, tasks {
   if not Pool.belongs_to(@desk, @key) { panic(wrong_pool) }
-  Caller { queue: self, key: @key, desk: @desk, store: @store, slot: rent_locker(@key, :slot) }
-}
-
-fn leave_queue(key: Key, desk_number: Int, slot: Int) {
-  Pool.leave(desk_number, key, slot)
-  return_locker(slot, key)
+  (lease, slot) = rent_locker(@key, :slot)
+  Caller { queue: self, key: @key, desk: @desk, store: @store, slot, lease }
 }
 
 // Returns the number of items. It holds up the combiner, so keep it out of a busy loop.

@@ -58,6 +58,18 @@ test "dropping a queue frees its places and its items" with Pool = new_pool(3) {
   for _ in 0..3 { expect size_of_new_queue_after_insert() == 1 }
 }
 
+fn lease_of_caller_that_leaves(queue: Queue) -> Key { queue.join().lease.id }
+
+test "a cleanup that's repeated leaves the slot's next caller alone" with Pool = new_pool(3) {
+  queue = Queue.new()
+  ended = lease_of_caller_that_leaves(queue)
+  var successor = queue.join()
+  return_locker(ended)
+  expect queue.join() fails PoolFull {}
+  successor.insert(1, 10)
+  expect successor.remove() == Item { priority: 1, value: 10 }
+}
+
 test "a queue can't reach into another pool" {
   sim.allow_panics(1)
   queue = Queue.new()

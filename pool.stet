@@ -14,17 +14,19 @@ pub type Posting = store.Posting
 pub type Reply = store.Reply
 pub type Wait = desk.Wait
 
-// A Notify is never waited on here. It's a key that no other queue can have, in any pool.
+// A Notify is never waited on here. It's a key that no other queue or lease can have, in any pool.
 type Key = tasks.Notify
 
-// The locker that lists the vacant ones.
+// The locker that lists the others.
 const directory = 0
+
+type Listing { vacant: List<Int>, leased: Map<Key, Int> }
 
 internal type Purpose = desk(Options) | store | slot
 
 type Contents =
   | vacant
-  | vacancies(List<Int>)
+  | listing(Listing)
   | desk(Desk)
   | store(Box<Store>)
   | empty_slot
@@ -39,20 +41,41 @@ fn Locker.new(take contents: Contents) -> Locker {
   Locker { owner: none, contents, posts: 0, padding: [0; 64] }
 }
 
-// Returns the number of a locker that's now the queue's, or fails if none is vacant.
-fn rent_locker(key: Key, purpose: Purpose) -> Int fails PoolFull {
-  number = Pool.take_vacancy(directory) else fail PoolFull {}
+// The right to one locker, which goes back to the pool when this is dropped. It's made before the
+// locker is taken, so a caller that's stopped in between loses no place.
+unique type Lease { id: Key } cleanup return_locker(id)
+
+// Returns a locker that's now the queue's, and its number. Fails if none is vacant.
+fn rent_locker(key: Key, purpose: Purpose) -> (Lease, Int) fails PoolFull {
+  lease = Lease { id: tasks.Notify.new() }
+  number = Pool.begin_lease(directory, lease.id) else fail PoolFull {}
   Pool.occupy(number, key, purpose)
+  (lease, number)
+}
+
+// A cleanup that's stopped runs again, and by then the locker may be someone else's. So this goes
+// by the lease, and not by the locker's number.
+fn return_locker(lease_id: Key) {
+  number = Pool.leased_number(directory, lease_id) else return
+  Pool.vacate(number)
+  Pool.end_lease(directory, lease_id)
+}
+
+internal fn Locker.begin_lease(edit self, _number: Int, lease_id: Key) -> Int? {
+  edit listing = @listing()
+  number = try listing.vacant.pop()
+  listing.leased[lease_id] = number
   number
 }
 
-fn return_locker(number: Int, key: Key) {
-  if Pool.vacate(number, key) { Pool.add_vacancy(directory, number) }
+internal fn Locker.leased_number(self, _number: Int, lease_id: Key) -> Int? {
+  @listing().leased.get(lease_id)
 }
 
-internal fn Locker.take_vacancy(edit self, _number: Int) -> Int? { @vacancies().pop() }
-
-internal fn Locker.add_vacancy(edit self, _number: Int, vacant: Int) { @vacancies().push(vacant) }
+internal fn Locker.end_lease(edit self, _number: Int, lease_id: Key) {
+  edit listing = @listing()
+  if listing.leased.swap_remove(lease_id) is some(number) { listing.vacant.push(number) }
+}
 
 internal fn Locker.occupy(edit self, _number: Int, key: Key, purpose: Purpose) {
   @owner = key
@@ -63,11 +86,9 @@ internal fn Locker.occupy(edit self, _number: Int, key: Key, purpose: Purpose) {
   }
 }
 
-internal fn Locker.vacate(edit self, _number: Int, key: Key) -> Bool {
-  if @owner != key { return false }
+internal fn Locker.vacate(edit self, _number: Int) {
   @owner = none
   @contents = :vacant
-  true
 }
 
 internal fn Locker.belongs_to(self, _number: Int, key: Key) -> Bool { @owner == key }
@@ -151,8 +172,8 @@ internal fn Locker.stats(self, _number: Int, key: Key) -> Stats? {
   if @owner == key { @store().stats } else { none }
 }
 
-fn Locker.vacancies(self) -> edit List<Int> {
-  if edit @contents is :vacancies(numbers) { numbers } else { panic("this isn't the directory") }
+fn Locker.listing(self) -> edit Listing {
+  if edit @contents is :listing(listing) { listing } else { panic("this isn't the directory") }
 }
 
 fn Locker.desk(self) -> edit Desk {

@@ -176,6 +176,7 @@ fn stress(threads: Int, options: Options) {
 fn main() {
   with Pool = flatqueue.new_pool(), Ticks = Counter {} {
     stress(4, Options {})
+    stress(4, Options { max_polls: 1024, max_solo_calls: 0 })
     stress(32, Options {})
     stress(32, Options { max_polls: 0, max_solo_calls: 3, max_batches: 1 })
     stress(32, Options { max_polls: 10, max_solo_calls: 0, max_batches: 16 })

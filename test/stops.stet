@@ -1,0 +1,63 @@
+// Stops real callers at arbitrary points, by a limit on their CPU time, while others keep calling.
+// A stopped call may or may not take effect, but it can't take effect twice or hold up the rest.
+import cores
+import flatqueue { Options, Pool, Queue }
+import tasks
+
+const threads = 4
+const stops_per_thread = 200
+
+// Each item has a value of its own.
+locked port Ledger = Counts { next_value, count_removal, totals }
+
+type Counts { times_removed: List<Int> = [] }
+
+fn Counts.next_value(edit self) -> Int {
+  @times_removed.push(0)
+  @times_removed.size - 1
+}
+
+fn Counts.count_removal(edit self, value: Int) { @times_removed[value] += 1 }
+
+// Returns how many items never came out, and how many came out more than once.
+fn Counts.totals(self) -> (Int, Int) {
+  (@times_removed.count(times => times == 0), @times_removed.count(times => times > 1))
+}
+
+fn call_until_stopped(queue: Queue, rounds_per_join: Int) {
+  loop {
+    var caller = queue.join()
+    for _ in 0..rounds_per_join {
+      value = Ledger.next_value()
+      caller.insert(value * 7919 % 1000, value)
+      if caller.remove() is some(item) { Ledger.count_removal(item.value) }
+    }
+  }
+}
+
+data Broken { rule: Text }
+
+fn main() {
+  with Pool = flatqueue.new_pool(threads + 3), Ledger = Counts {} {
+    // The pool has no room to spare, so it fills up if a stopped caller keeps its place.
+    // These options put most calls in batches, so many of the stops hit a combiner.
+    queue = Queue.new(Options { max_solo_calls: 0, max_polls: 1024 })
+    cores.each(threads, _ => {
+      for stop in 0..stops_per_thread {
+        tasks.isolated(
+          tasks.Limits { cpu: :total(1ms) },
+          f: () => call_until_stopped(queue, stop % 4 * 10),
+        ) catch tasks.StopReport(report) {
+          if report.reason is not :cpu { fail Broken { rule: "no caller panics" } }
+        }
+      }
+    })
+
+    var caller = queue.join()
+    while caller.remove() is some(item) { Ledger.count_removal(item.value) }
+    (lost, repeated) = Ledger.totals()
+    Console.print("{lost} items went with stopped callers; {queue.stats()}")
+    if repeated > 0 { fail Broken { rule: "no item is handed out twice" } }
+    if lost > threads * stops_per_thread { fail Broken { rule: "a stop loses at most one item" } }
+  }
+}
