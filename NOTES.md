@@ -13,3 +13,9 @@
 5. Nobody is kept serving others: a combiner gives up its role after a bounded number of batches.
 6. Nobody is left waiting: a posted request gets its answer, even if no other call ever comes.
 7. The statistics count every request and every batch exactly once.
+
+## Other rules
+- A call that's canceled or past its deadline still waits for its answer.
+- A call whose task is stopped, as by a limit on its CPU time, may or may not take effect. If it was a removal, its item may go with it. No other call is affected.
+- A combiner that has been replaced may finish up to 7 calls of its own alone.
+- A handle from another queue changes nothing.
