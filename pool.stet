@@ -6,6 +6,10 @@
 
 part of flatqueue
 
+import ./core/cells
+
+pub type Tag = cells.Tag
+
 // Pool is public, so the types that its operations pass have to be. A program has no use for them.
 pub type Ticket = heap.Ticket
 pub type Request = batch.Request

@@ -1,18 +1,25 @@
-// Whether the nodes are in heap order, and each cell is either vacant or has its node's position.
-pub fn is_sound(heap: IndexedHeap) -> Bool {
-  for at, node in heap.nodes {
-    if at > 0 and node.priority < heap.nodes[(at - 1) / arity].priority { return false }
-    if heap.positions[node.cell] != at or heap.cells[node.cell].serial == no_serial { return false }
-  }
+import random
+import ./cells { counts }
+import ./plain_heap { PlainHeap }
+import ./sifting { is_in_order }
 
-  heap.vacant_cells.all(cell => heap.cells[cell].serial == no_serial)
-    and Set.of(heap.vacant_cells).size + heap.nodes.size == heap.cells.size
+// Whether the entries are in order, the top one is live, and the cells are those of the entries.
+pub fn is_sound(heap: IndexedHeap) -> Bool {
+  entries = heap.entries()
+  is_in_order(heap.near)
+    and heap.near.first_items(1).all(entry => heap.cells.is_live(entry.cell))
+    and Set.of(entries.map(entry => entry.cell)).size == entries.size
+    and entries.count(entry => heap.cells.is_live(entry.cell)) == heap.size()
+    and counts(heap.cells) == (heap.size(), entries.size - heap.size())
 }
+
+fn IndexedHeap.entries(self) -> List<Entry> { @near }
 
 // Returns the items, in the order of their values.
 pub fn contents(heap: IndexedHeap) -> List<Item> {
-  heap.nodes
-    .map(node => Item { priority: node.priority, value: heap.cells[node.cell].value })
+  heap.entries()
+    .filter(entry => heap.cells.is_live(entry.cell))
+    .map(item_of)
     .sorted_by(item => item.value)
 }
 
@@ -66,9 +73,69 @@ test "an old ticket doesn't reach the item that reuses its cell" {
   var heap = IndexedHeap.new()
   gone = heap.push(Item { priority: 1, value: 10 })
   heap.drop_top()
-  expect heap.push(Item { priority: 2, value: 20 }).cell == gone.cell
+  while heap.push(Item { priority: 2, value: 20 }).tag.cell != gone.tag.cell { heap.drop_top() }
   expect not heap.change(gone, 0)
   expect heap.top() == Item { priority: 2, value: 20 }
+}
+
+// How a run of calls picks its priorities.
+type Pattern = simulation | uniform | ties | falling | extremes | any_scale
+
+fn pick_priority(pattern: Pattern, edit rng: random.Rng, call: Int, latest: Int) -> Int {
+  match pattern {
+    :simulation => latest + rng.below(1 << 30)
+    :uniform => rng.below(1 << 20) - (1 << 19)
+    :ties => rng.below(3)
+    :falling => -call
+    :extremes => [Int.min_value(), -2, Int.max_value() - 3][rng.below(3)] + rng.below(4)
+    :any_scale => rng.below(1 << rng.below(63)) * (rng.below(2) * 2 - 1)
+  }
+}
+
+// Fills both heaps, makes a mix of calls, and then empties them.
+fn compare_with_plain_heap(pattern: Pattern, size: Size, changes_in_16: Int, seed: u64) {
+  var heap = IndexedHeap.new(), plain = PlainHeap.new(), rng = random.new(seed)
+  var tickets = List<(Ticket, plain_heap.Ticket)>(), call = 0, latest = 0
+  while call < 4 * size or plain.size() > 0 {
+    priority = pick_priority(pattern, edit rng, call, latest)
+    if size <= call < 4 * size and rng.below(16) < changes_in_16 {
+      (ticket, plain_ticket) = tickets[rng.below(tickets.size)]
+      expect heap.change(ticket, priority) == plain.change(plain_ticket, priority)
+    } else if call < size or (call < 4 * size and rng.below(2) == 0) {
+      item = Item { priority, value: tickets.size }
+      tickets.push((heap.push(item), plain.push(item)))
+    } else if heap.top() is some(top) {
+      heap.drop_top()
+      expect plain.remove(tickets[top.value].1) == top
+      latest = top.priority
+    }
+
+    expect heap.size() == plain.size() and heap.top()?.priority == plain.top()?.priority
+    call += 1
+    if call % size == 0 { expect is_sound(heap) }
+  }
+
+  expect is_sound(heap)
+}
+
+test "a large heap agrees with the plain one" {
+  compare_with_plain_heap(each(Pattern.all), 3000, each(2, 14), 1)
+}
+
+test "generated calls agree with the plain heap" (
+  pattern: Pattern,
+  size: u8,
+  changes: u8,
+  seed: u64,
+) {
+  compare_with_plain_heap(pattern, 2 * Int(size), changes % 16, seed)
+}
+
+test "changing the same items for ever takes no more room" {
+  var heap = IndexedHeap.new()
+  tickets = List.filled_by(300, value => heap.push(Item { priority: value, value }))
+  for n in 0..10_000 { expect heap.change(tickets[1 + n % 299], 1_000_000 - n) }
+  expect is_sound(heap) and heap.entries().size <= 600
 }
 
 test "a rebuild puts any nodes in order" (priorities: List<Int>) {

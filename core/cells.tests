@@ -1,0 +1,31 @@
+// Returns how many of the cells that were given out are live, and how many are stale.
+pub fn counts(cells: Cells) -> (Int, Int) {
+  unissued = (-cells.next.cell).floor_mod(cells_per_page)
+  live = cells.pages.sum(page => page.live.count_ones())
+  (live - unissued, cells.pages.sum(page => page.stale.count_ones()))
+}
+
+test "an item is found by its first tag through any number of moves, until it leaves" {
+  var cells = Cells.new()
+  first = cells.issue()
+  var cell = first.cell
+  for _ in 0..each(0, 1, 200) {
+    moved = cells.move(first, cell)
+    expect not cells.keep_if_live(cell) and cells.find(first) == moved
+    cell = moved
+  }
+
+  cells.release(cell)
+  expect cells.find(first) is none and counts(cells) == (0, 0)
+}
+
+test "items that come, change and go leave nothing behind" {
+  var cells = Cells.new()
+  for _ in 0..10_000 {
+    tag = cells.issue()
+    cells.release(cells.move(tag, tag.cell))
+    cells.release(tag.cell)
+  }
+
+  expect cells.pages.size == 1 and cells.moves.size < 100
+}
