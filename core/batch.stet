@@ -75,7 +75,7 @@ fn Batch.serve_removers(edit self, edit heap: IndexedHeap, reply: fn(Int, Answer
   if @removers.size > 0 and @inserts.size > 1 { @inserts.sort_by(insert => insert.item.priority) }
 
   var matched: Size = 0
-  for served, remover in @removers {
+  for remover in @removers {
     if @inserts.get(matched) is some(best) and not heap.outranks(best.item.priority) {
       reply(remover, :removed(best.item))
       reply(best.slot, :inserted(heap.spent_ticket()))
@@ -84,16 +84,7 @@ fn Batch.serve_removers(edit self, edit heap: IndexedHeap, reply: fn(Int, Answer
     }
 
     reply(remover, :removed(heap.top()))
-    if heap.size() == 0 { continue }
-
-    // If the later removers can't use up the inserts, the worst one may as well take the top's
-    // place.
-    later_removers = @removers.size - served - 1
-    if @inserts.size - matched > later_removers and @inserts.pop() is some(worst) {
-      reply(worst.slot, :inserted(heap.replace_top(worst.item)))
-    } else {
-      heap.drop_top()
-    }
+    if heap.size() > 0 { heap.drop_top() }
   }
 
   matched

@@ -22,6 +22,7 @@ const run_index_bits = 9
 type Bucket { end: Size = 0, size: Size = 0 }
 
 pub type Buckets {
+  // It goes back to the largest Int when the last entry leaves.
   pub readonly base: Int = Int.max_value(),
   pub readonly size: Size = 0,
   buckets: List<Bucket> = [],
@@ -64,8 +65,7 @@ pub fn Buckets.lower_base(edit self, base: Int) {
   while @next_occupied(0) is some(number) and number < first_unaffected { @redistribute(number) }
 }
 
-// Removes some of the best entries, and adds those that `keep` accepts to `run`, best first. If
-// that leaves none, the base goes back to the largest Int.
+// Removes some of the best entries, and adds those that `keep` accepts to `run`, best first.
 pub fn Buckets.take_run(edit self, edit run: List<Entry>, keep: fn(Entry) -> Bool) {
   @unsorted.clear()
   while @unsorted.size < short_run and @next_occupied(0) is some(number) {
@@ -101,6 +101,8 @@ pub fn Buckets.retain(edit self, keep: fn(Entry) -> Bool) {
     @redistribute_where(number, keep)
     from = number + 1
   }
+
+  if @size == 0 { @base = Int.max_value() }
 }
 
 fn Buckets.next_occupied(self, from: Size) -> Size? {

@@ -10,11 +10,12 @@ pub const cells_per_page = 64
 // Names one use of a cell. Cells are reused, but serial numbers never are.
 pub data Tag { cell: Size, serial: Int }
 
-// A cell has one bit in each mask. It's live from when its page is opened.
-type Page { first_serial: Int, live: u64, stale: u64 = 0 }
-
+// The first three lists have an item for each page. They're apart because only `live` is busy.
 pub type Cells {
-  pages: List<Page> = [],
+  // A bit for each cell. It's set from when the page is opened.
+  live: List<u64> = [],
+  stale_counts: List<u8> = [],
+  first_serials: List<Int> = [],
   vacant_pages: List<Size> = [],
   next_serial: Int = 1,
   // The tag that `issue` returns next, unless it would be the first of a page.
@@ -34,25 +35,20 @@ pub fn Cells.issue(edit self) -> Tag {
   tag
 }
 
-pub fn Cells.is_live(self, cell: Size) -> Bool {
-  (@pages[cell / cells_per_page].live & bit_of(cell)) != 0
-}
+pub fn Cells.is_live(self, cell: Size) -> Bool { (@live[page_of(cell)] & bit_of(cell)) != 0 }
 
-// Frees the cell of an entry that has left the heap, whether it was live or stale.
+// Frees the cell of a live entry that has left the heap.
 pub fn Cells.release(edit self, cell: Size) {
-  edit page = @pages[cell / cells_per_page]
-  if (page.stale & bit_of(cell)) != 0 {
-    page.stale &= ~bit_of(cell)
-    @stale_count -= 1
-  }
-
-  page.live &= ~bit_of(cell)
-  if (page.live | page.stale) == 0 { @vacant_pages.push(cell / cells_per_page) }
+  page = page_of(cell)
+  @live[page] &= ~bit_of(cell)
+  if @live[page] == 0 and @stale_counts[page] == 0 { @vacant_pages.push(page) }
 }
 
 // Returns whether an entry is worth keeping, and frees its cell if it isn't.
 pub fn Cells.keep_if_live(edit self, cell: Size) -> Bool {
   if @is_live(cell) { return true }
+  @stale_counts[page_of(cell)] -= 1
+  @stale_count -= 1
   @release(cell)
   false
 }
@@ -66,9 +62,8 @@ pub fn Cells.find(self, first: Tag) -> Size? {
 
 // Makes the cell that `find` returned for an item stale, and returns a new one for it.
 pub fn Cells.move(edit self, first: Tag, cell: Size) -> Size {
-  edit page = @pages[cell / cells_per_page]
-  page.live &= ~bit_of(cell)
-  page.stale |= bit_of(cell)
+  @live[page_of(cell)] &= ~bit_of(cell)
+  @stale_counts[page_of(cell)] += 1
   @stale_count += 1
 
   // A removal doesn't look at the moves, so those of items that have left are swept out here.
@@ -85,17 +80,23 @@ pub fn Cells.move(edit self, first: Tag, cell: Size) -> Size {
 }
 
 fn Cells.is_current(self, tag: Tag) -> Bool {
-  @pages[tag.cell / cells_per_page].first_serial + tag.cell % cells_per_page == tag.serial
-    and @is_live(tag.cell)
+  @first_serials[page_of(tag.cell)] + tag.cell % cells_per_page == tag.serial and @is_live(tag.cell)
 }
 
 // Returns the tag of the page's first cell. The other cells and their serial numbers follow it.
 fn Cells.open_page(edit self) -> Tag {
-  page = Page { first_serial: @next_serial, live: u64.max_value() }
-  @next_serial += cells_per_page
-  number = @vacant_pages.pop() else @pages.size
-  if number == @pages.size { @pages.push(page) } else { @pages[number] = page }
-  Tag { cell: number * cells_per_page, serial: page.first_serial }
+  page = @vacant_pages.pop() else @live.size
+  if page == @live.size {
+    @live.push(0)
+    @stale_counts.push(0)
+    @first_serials.push(0)
+  }
+
+  @live[page] = u64.max_value()
+  @first_serials[page] = replace(edit @next_serial, @next_serial + cells_per_page)
+  Tag { cell: page * cells_per_page, serial: @first_serials[page] }
 }
+
+fn page_of(cell: Size) -> Size { cell / cells_per_page }
 
 fn bit_of(cell: Size) -> u64 { u64(1) << (cell % cells_per_page) }

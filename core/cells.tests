@@ -1,8 +1,8 @@
 // Returns how many of the cells that were given out are live, and how many are stale.
 pub fn counts(cells: Cells) -> (Int, Int) {
   unissued = (-cells.next.cell).floor_mod(cells_per_page)
-  live = cells.pages.sum(page => page.live.count_ones())
-  (live - unissued, cells.pages.sum(page => page.stale.count_ones()))
+  live = cells.live.sum(page => page.count_ones())
+  (live - unissued, cells.stale_counts.sum(count => Int(count)))
 }
 
 test "an item is found by its first tag through any number of moves, until it leaves" {
@@ -24,8 +24,8 @@ test "items that come, change and go leave nothing behind" {
   for _ in 0..10_000 {
     tag = cells.issue()
     cells.release(cells.move(tag, tag.cell))
-    cells.release(tag.cell)
+    expect not cells.keep_if_live(tag.cell)
   }
 
-  expect cells.pages.size == 1 and cells.moves.size < 100
+  expect cells.live.size == 1 and cells.moves.size < 100
 }

@@ -1,6 +1,15 @@
-// A heap whose items can be changed by a ticket. One thread uses it at a time.
+// A priority queue whose items can be changed by a ticket. One thread uses it at a time.
+//
+// Sifting a large heap misses the cache at every level. So once there are many items, most of them
+// wait unsorted in buckets, from which they come out in short sorted *runs*. The heap proper, which
+// is `near`, has only those that arrived too late for the buckets.
+import hint
+import ./buckets { Buckets }
 import ./cells { Cells, Tag }
 import ./sifting { Entry }
+
+// Up to this size, sifting is as cheap as the buckets are.
+const small_heap = 256
 
 // A smaller priority outranks a larger one.
 pub data Item { priority: Int, value: Int }
@@ -8,15 +17,31 @@ pub data Item { priority: Int, value: Int }
 // Names one insert. It has the item's value so that a change needn't find the item's entry.
 pub data Ticket { tag: Tag, value: Int }
 
-// The first entry is never stale.
-pub type IndexedHeap { near: List<Entry>, cells: Cells }
+// Nothing in the buckets outranks an entry in the run, which is used up only if they're empty. The
+// next entry of the run isn't stale, and nor is the first of `near`, so one of those is the top.
+pub type IndexedHeap {
+  // How many of the run's entries have left. It's all that most removals write to.
+  taken: Size = 0,
+  // The run's entries are known to be live from `taken` up to here.
+  live_until: Size = 0,
+  run: List<Entry> = [],
+  near: List<Entry> = [],
+  // How many of those that have left have had their cells freed.
+  released: Size = 0,
+  far: Buckets,
+  cells: Cells,
+}
 
-pub fn IndexedHeap.new() -> IndexedHeap { IndexedHeap { near: [], cells: Cells.new() } }
+pub fn IndexedHeap.new() -> IndexedHeap { IndexedHeap { far: Buckets.new(), cells: Cells.new() } }
 
-pub fn IndexedHeap.size(self) -> Size { @near.size - @cells.stale_count }
+pub fn IndexedHeap.size(self) -> Size {
+  @run.size - @taken + @near.size + @far.size - @cells.stale_count
+}
 
 // Returns an item that no other outranks.
-pub fn IndexedHeap.top(self) -> Item? { item_of(try @near.first()) }
+pub fn IndexedHeap.top(self) -> Item? {
+  item_of(if @is_top_in_run() { @run[@taken] } else { try @near.first() })
+}
 
 // Whether some item outranks one with this priority.
 pub fn IndexedHeap.outranks(self, priority: Int) -> Bool {
@@ -32,48 +57,43 @@ pub fn IndexedHeap.spent_ticket(edit self) -> Ticket {
 
 pub fn IndexedHeap.push(edit self, item: Item) -> Ticket {
   tag = @cells.issue()
-  sifting.push(edit @near, entry_of(item, tag.cell))
+  @add(entry_of(item, tag.cell))
   Ticket { tag, value: item.value }
 }
 
 pub fn IndexedHeap.drop_top(edit self) {
-  @cells.release(@near[0].cell)
-  sifting.drop_first(edit @near)
-  @drop_stale_tops()
-}
-
-// Drops the top item and adds another.
-pub fn IndexedHeap.replace_top(edit self, item: Item) -> Ticket {
-  @drop_top()
-  @push(item)
+  if @is_top_in_run() {
+    @taken += 1
+    if @taken == @live_until { @advance_run() }
+  } else {
+    @drop_nearest()
+  }
 }
 
 // Returns false, and changes nothing, if the ticket's item has left.
 pub fn IndexedHeap.change(edit self, ticket: Ticket, priority: Int) -> Bool {
-  entry = @supersede(ticket, priority) else return false
-  sifting.push(edit @near, entry)
-  @tidy()
+  @add(@supersede(ticket, priority) else return false)
+  @drop_stale_entries()
   true
 }
 
 // Like `push`, but the heap is out of order until `rebuild` is called.
 pub fn IndexedHeap.push_unordered(edit self, item: Item) -> Ticket {
   tag = @cells.issue()
-  @near.push(entry_of(item, tag.cell))
+  @add_unordered(entry_of(item, tag.cell))
   Ticket { tag, value: item.value }
 }
 
 // Like `change`, but the heap is out of order until `rebuild` is called.
 pub fn IndexedHeap.change_unordered(edit self, ticket: Ticket, priority: Int) -> Bool {
-  entry = @supersede(ticket, priority) else return false
-  @near.push(entry)
+  @add_unordered(@supersede(ticket, priority) else return false)
   true
 }
 
 // Puts the heap in order, in time that's linear in its size.
 pub fn IndexedHeap.rebuild(edit self) {
-  @near.retain(entry => @cells.keep_if_live(entry.cell))
   sifting.rebuild(edit @near)
+  @drop_stale_entries()
 }
 
 // Whether to rebuild a heap of `size` items, of which `edits` are new or changed. A sift may cross
@@ -83,19 +103,85 @@ pub fn is_worth_rebuilding(edits: Size, size: Size) -> Bool {
   edits > 1 and edits * levels_below_top > size
 }
 
+fn IndexedHeap.is_top_in_run(self) -> Bool {
+  @taken < @run.size and (@near.is_empty() or @run[@taken].priority <= @near[0].priority)
+}
+
+inline fn IndexedHeap.add(edit self, entry: Entry) {
+  if entry.priority > @far.base { @far.add(entry) } else { @add_near(entry) }
+}
+
+fn IndexedHeap.add_unordered(edit self, entry: Entry) {
+  if entry.priority > @far.base { @far.add(entry) } else { @near.push(entry) }
+}
+
+fn IndexedHeap.add_near(edit self, entry: Entry) {
+  sifting.push(edit @near, entry)
+
+  // Lowering the base may move every entry, so there have to be enough new ones to pay for that.
+  if @near.size > max(small_heap, @far.size / 8) { @move_all_to_buckets() }
+}
+
+fn IndexedHeap.move_all_to_buckets(edit self) {
+  hint.no_inline()
+  top = @top() else return
+  @far.lower_base(top.priority)
+  for entry in @near.take() { @far.add(entry) }
+  for entry in @run.split_off(@taken) { @far.add(entry) }
+  @advance_run()
+}
+
+fn IndexedHeap.drop_nearest(edit self) {
+  @cells.release(@near[0].cell)
+  sifting.drop_first(edit @near)
+  @skip_stale_near()
+}
+
+fn IndexedHeap.skip_stale_near(edit self) {
+  while @near.size > 0 and not @cells.keep_if_live(@near[0].cell) { sifting.drop_first(edit @near) }
+}
+
+// Moves on to the run's next live entry, or else begins a new run.
+fn IndexedHeap.advance_run(edit self) {
+  hint.no_inline()
+  @release_taken()
+  while @taken < @run.size and not @cells.keep_if_live(@run[@taken].cell) { @taken += 1 }
+  @live_until = @taken + 1
+  if @taken == @run.size {
+    @run.clear()
+    while @run.is_empty() and @far.size > 0 {
+      @far.take_run(edit @run, entry => @cells.keep_if_live(entry.cell))
+    }
+
+    @taken = 0
+    @live_until = @run.size
+  }
+
+  @released = @taken
+}
+
+fn IndexedHeap.release_taken(edit self) {
+  for entry in @run[@released..@taken] { @cells.release(entry.cell) }
+  @released = @taken
+}
+
 // Makes an item's entry stale, and returns the entry to add in its place.
 fn IndexedHeap.supersede(edit self, ticket: Ticket, priority: Int) -> Entry? {
+  @release_taken()
   cell = try @cells.find(ticket.tag)
   Entry { priority, value: ticket.value, cell: @cells.move(ticket.tag, cell) }
 }
 
 // Keeps stale entries off the top, and from outnumbering the items.
-fn IndexedHeap.tidy(edit self) {
-  if @cells.stale_count > @size() { @rebuild() } else { @drop_stale_tops() }
-}
+fn IndexedHeap.drop_stale_entries(edit self) {
+  if @cells.stale_count > @size() / 2 + @run.size {
+    @far.retain(entry => @cells.keep_if_live(entry.cell))
+    @near.retain(entry => @cells.keep_if_live(entry.cell))
+    sifting.rebuild(edit @near)
+  }
 
-fn IndexedHeap.drop_stale_tops(edit self) {
-  while @near.size > 0 and not @cells.keep_if_live(@near[0].cell) { sifting.drop_first(edit @near) }
+  @skip_stale_near()
+  @advance_run()
 }
 
 fn item_of(entry: Entry) -> Item { Item { priority: entry.priority, value: entry.value } }

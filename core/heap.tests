@@ -1,4 +1,5 @@
 import random
+import ./buckets { entries_of, is_well_filed }
 import ./cells { counts }
 import ./plain_heap { PlainHeap }
 import ./sifting { is_in_order }
@@ -6,14 +7,21 @@ import ./sifting { is_in_order }
 // Whether the entries are in order, the top one is live, and the cells are those of the entries.
 pub fn is_sound(heap: IndexedHeap) -> Bool {
   entries = heap.entries()
+  run = heap.run[heap.taken..]
   is_in_order(heap.near)
     and heap.near.first_items(1).all(entry => heap.cells.is_live(entry.cell))
+    and is_well_filed(heap.far)
+    and run.is_sorted_by(entry => entry.priority)
+    and (heap.near + run.list()).all(entry => entry.priority <= heap.far.base)
+    and (run.size > 0 or heap.far.size == 0)
+    and run.first_items(max(heap.live_until - heap.taken, 1))
+      .all(entry => heap.cells.is_live(entry.cell))
     and Set.of(entries.map(entry => entry.cell)).size == entries.size
     and entries.count(entry => heap.cells.is_live(entry.cell)) == heap.size()
-    and counts(heap.cells) == (heap.size(), entries.size - heap.size())
+    and counts(heap.cells) == (heap.size() + heap.taken - heap.released, entries.size - heap.size())
 }
 
-fn IndexedHeap.entries(self) -> List<Entry> { @near }
+fn IndexedHeap.entries(self) -> List<Entry> { @near + @run[@taken..].list() + entries_of(@far) }
 
 // Returns the items, in the order of their values.
 pub fn contents(heap: IndexedHeap) -> List<Item> {
