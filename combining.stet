@@ -13,20 +13,38 @@ const polls_per_long_wait = 1024
 // combiner never got a core.
 const nap_per_caller = 100us
 
-fn Caller.call(edit self, request: Request) -> Answer {
-  claim Pool.serve.calls.size <= 1
+// A function that may wait costs more to call, so this one is inlined, and only its rare half
+// waits.
+inline fn Caller.call(edit self, request: Request) -> Answer {
+  tested claim Pool.serve.calls.size <= 1
 
-  // Fetching requests from other cores costs as much as serving dozens. So the combiner serves a
-  // run of its own calls alone, while the next batch fills up.
-  if @solo_calls_left == 0 and @was_combiner {
+  if @solo_calls_left == 0 and not @ask_for_solo_calls() { return @post_and_wait(request) }
+  @solo_calls_left -= 1
+  match request {
+    :insert(item) => if @hold(item) is some(ticket) { return :inserted(ticket) }
+    :change(ticket, priority) => if @change_held(ticket, priority) { return :changed(true) }
+    :remove => {}
+  }
+
+  Pool.serve_solo(@store, @key, request) else @serve_solo_in_recall(request)
+}
+
+// Fetching requests from other cores costs as much as serving dozens. So the combiner serves a run
+// of its own calls alone, while the next batch fills up.
+fn Caller.ask_for_solo_calls(edit self) -> Bool {
+  if @was_combiner {
     @solo_calls_left = in_pool(Pool.allow_solo_calls(@desk, @key, @slot))
   }
 
-  if @solo_calls_left > 0 {
-    @solo_calls_left -= 1
-    return in_pool(Pool.serve_solo(@store, @key, request))
-  }
+  @solo_calls_left > 0
+}
 
+fn Caller.serve_solo_in_recall(self, request: Request) -> Answer {
+  hint.no_inline()
+  with_trays_recalled(@store, @key, () => Pool.serve_solo(@store, @key, request))
+}
+
+fn Caller.post_and_wait(edit self, request: Request) -> Answer {
   _ = in_pool(Pool.post(@slot, @key, request))
   Pool.announce(@desk, @slot)
   match @await_answer_or_duty() {
@@ -87,6 +105,7 @@ fn Caller.pause(edit self) {
 // next combiner repeats them all, which does no harm.
 fn Caller.serve_batch(self, duty: Duty) {
   postings = duty.slots.filter_map(slot => Pool.posting(slot, @key))
-  for reply in Pool.serve(@store, duty.number, postings) { Pool.deliver(reply.slot, reply) }
+  replies = with_trays_recalled(@store, @key, () => some(Pool.serve(@store, duty.number, postings)))
+  for reply in replies { Pool.deliver(reply.slot, reply) }
   Pool.end_batch(@desk, @slot)
 }

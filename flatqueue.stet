@@ -5,14 +5,16 @@
 
 pub module
 
-part combining, pool
+part combining, holding, pool
 
+import hint
 import tasks
 import ./core/batch
 import ./core/desk { Desk, Duty }
 import ./core/heap
 import ./core/stats
 import ./core/store { Store }
+import ./core/tray { Tray }
 
 // A smaller priority outranks a larger one. The value is the caller's own, such as an id.
 pub type Item = heap.Item
@@ -30,6 +32,9 @@ pub data Options {
   // How many times a caller looks for its answer, about 200 ns apart, before it naps. It's rounded
   // up to a multiple of 16.
   max_polls: Size = 32,
+  // How many solo inserts a caller may leave in its own slot, to be added to the heap in bulk. They
+  // count as in the queue at once. With 0, each goes straight to the heap.
+  max_held_inserts: Size = 1024,
 }
 
 // Holds what the threads share. One `with Pool = new_pool()` around all of them serves any number
@@ -59,9 +64,15 @@ pub unique type Caller {
   // Whether this caller served its own last request. If not, it needn't ask for solo calls.
   was_combiner: Bool = false,
   solo_calls_left: Size = 0,
+  // Its tray may have been closed since.
+  permit: Permit? = none,
+  // While there's a permit, this counts only the inserts that were held.
+  inserts_since_permit: Size = 0,
+  // The count at which to ask for the next permit.
+  renew_at: Size,
   // What `pause` computes. It's kept so that the compiler doesn't skip the work.
   noise: u64 = 3,
-} cleanup Pool.leave(desk, key, slot)
+} cleanup leave(desk, store, key, slot)
 
 // Names an inserted item. Any caller of the same queue may use it.
 pub type Handle { queue: Key, ticket: Ticket }
@@ -85,31 +96,38 @@ pub fn Queue.new(options: Options = Options {}) -> Queue fails PoolFull uses Poo
 pub fn Queue.join(self) -> Caller fails PoolFull uses Pool, tasks {
   if not Pool.belongs_to(@desk, @key) { panic(wrong_pool) }
   (lease, slot) = rent_locker(@key, :slot)
-  Caller { queue: self, key: @key, desk: @desk, store: @store, slot, lease }
+  renew_at = inserts_per_permit(@options)
+  Caller { queue: self, key: @key, desk: @desk, store: @store, slot, lease, renew_at }
 }
 
 // Returns the number of items. It holds up the combiner, so keep it out of a busy loop.
-pub fn Queue.size(self) -> Size uses Pool { in_pool(Pool.size(@store, @key)) }
+pub fn Queue.size(self) -> Size uses Pool {
+  Pool.size(@store, @key) else with_trays_recalled(@store, @key, () => Pool.size(@store, @key))
+}
 
 // Returns the counts since the queue was made, as they stood between two batches. It holds up the
 // combiner too.
-pub fn Queue.stats(self) -> Stats uses Pool { in_pool(Pool.stats(@store, @key)) }
+pub fn Queue.stats(self) -> Stats uses Pool {
+  Pool.stats(@store, @key) else with_trays_recalled(@store, @key, () => Pool.stats(@store, @key))
+}
 
-pub fn Caller.insert(edit self, priority: Int, value: Int) -> ignorable Handle uses Pool, tasks {
+pub inline fn Caller.insert(edit self, priority: Int, value: Int) -> ignorable Handle
+    uses Pool, tasks {
   :inserted(ticket) = @call(:insert(Item { priority, value })) else panic(wrong_answer)
   Handle { queue: @key, ticket }
 }
 
 // Removes an item that no other outranks. If the queue is empty, it returns none without waiting
 // for one.
-pub fn Caller.remove(edit self) -> Item? uses Pool, tasks {
+pub inline fn Caller.remove(edit self) -> Item? uses Pool, tasks {
   :removed(item) = @call(:remove) else panic(wrong_answer)
   item
 }
 
 // Raises or lowers an item's priority. Returns false, and changes nothing, if the item isn't in
 // this queue.
-pub fn Caller.change_priority(edit self, handle: Handle, priority: Int) -> Bool uses Pool, tasks {
+pub inline fn Caller.change_priority(edit self, handle: Handle, priority: Int) -> Bool
+    uses Pool, tasks {
   if handle.queue != @key { return false }
   :changed(was_found) = @call(:change(handle.ticket, priority)) else panic(wrong_answer)
   was_found

@@ -308,4 +308,109 @@ test "a caller that's past its deadline still gets its answer" {
   expect idle.remove() is none
 }
 
+// Returns a caller whose tray holds an item of priority 20, behind one of 10 that's in the heap.
+fn holder(queue: Queue) -> (Caller, Handle) {
+  var caller = queue.join()
+  caller.insert(10, 1)
+  handle = caller.insert(20, 2)
+  expect caller.permit?.floor == 10 and caller.inserts_since_permit == 1
+  (caller, handle)
+}
+
+const small_trays = Options { max_held_inserts: 4 }
+const held_item = Item { priority: 20, value: 2 }
+
+test "a held insert is in the queue, though its caller never calls again" {
+  queue = Queue.new(small_trays)
+
+  // This caller has solo calls left, so it reaches the store without a batch.
+  var other = queue.join()
+  for _ in 0..2 { expect other.remove() is none }
+  (_idle, handle) = holder(queue)
+  match each(0..4) {
+    0 => expect queue.size() == 2
+    1 => expect queue.stats().requests() == 4
+    2 => expect other.remove()?.value == 1 and other.remove() == held_item
+    else => expect other.change_priority(handle, 5) and other.remove()?.value == 2
+  }
+
+  expect queue.stats().batches() == 2
+}
+
+test "a held insert can be changed to either side of the floor, whether or not it's recalled" {
+  queue = Queue.new(small_trays)
+  var (caller, handle) = holder(queue)
+  if each(false, true) { expect queue.size() == 2 }
+  priority = each(9, 11)
+  expect caller.change_priority(handle, priority)
+  expect caller.remove()?.priority == min(priority, 10)
+  expect caller.remove()?.priority == max(priority, 10)
+  expect not caller.change_priority(handle, 30) and caller.remove() is none
+}
+
+test "a held insert comes out once, wherever its caller is stopped in a recall" {
+  sim.allow_panics(1)
+  queue = Queue.new(small_trays)
+  steps = each(0..4)
+  tasks.isolated(() => {
+    (doomed, _) = holder(queue)
+    number = doomed.permit?.cells.first_serial else return
+    recall = Recall { store: queue.store, id: in_pool(Pool.new_recall_id(queue.store, queue.key)) }
+    if steps > 0 { _ = Pool.begin_recall(queue.store, recall.id) }
+    if steps > 1 { _ = Pool.close_tray(doomed.slot, queue.key, number) }
+    if steps > 2 { collect_tray(queue.store, queue.key, doomed.slot, number) }
+    panic("on purpose")
+  }) catch tasks.StopReport(_) {}
+
+  var caller = queue.join()
+  expect sim.panic_count() == 1 and caller.remove()?.value == 1
+  expect caller.remove() == held_item and caller.remove() is none
+
+  // The recall has ended, so there are permits again.
+  _ = holder(queue)
+}
+
+// A change's number picks one of the latest inserts, by any caller.
+type Step = insert(i8) | remove | change(u8, i8) | rejoin | size
+
+test "callers that take turns agree with a plain list" (steps: List<(Bool, Step)>, capacity: u8) {
+  queue = Queue.new(Options { max_held_inserts: capacity % 20, max_polls: 0 })
+  var callers = List.filled_by(2, _ => queue.join()), calls = 0
+
+  // An item's value is the position of its handle.
+  var model = List<Item>(), handles = List<Handle>()
+  for (is_second, step) in steps {
+    edit caller = callers[Int(is_second)]
+    calls += Int(step is not :rejoin | :size)
+    match step {
+      :insert(priority) => {
+        model.push(Item { priority, value: handles.size })
+        handles.push(caller.insert(priority, handles.size))
+      }
+      :remove => {
+        got = caller.remove()
+        expect got?.priority == model.map(item => item.priority).min()
+        if got is some(item) {
+          model.remove(model.find(item) else panic("it isn't in the model"))
+        }
+      }
+      :change(pick, priority) => {
+        value = handles.size - 1 - Int(pick) % 8
+        if value < 0 {
+          calls -= 1
+          continue
+        }
+
+        found = model.find_where(item => item.value == value)
+        expect caller.change_priority(handles[value], priority) == (found is not none)
+        if found is some(at) { model[at].priority = priority }
+      }
+      :rejoin => caller = queue.join()
+      :size => expect queue.size() == model.size
+    }
+  }
+
+  expect queue.stats().requests() == calls and queue.size() == model.size
+}
+
 expect "{PoolFull {}}" == "the pool is full, so give new_pool more places"

@@ -16,6 +16,9 @@ pub type Request = batch.Request
 pub type Answer = batch.Answer
 pub type Posting = store.Posting
 pub type Reply = store.Reply
+pub type Reservation = cells.Reservation
+pub type Permit = tray.Permit
+pub type Bundle = tray.Bundle
 pub type Wait = desk.Wait
 
 // A Notify is never waited on here. It's a key that no other queue or lease can have, in any pool.
@@ -28,14 +31,10 @@ type Listing { vacant: List<Int>, leased: Map<Key, Int> }
 
 internal type Purpose = desk(Options) | store | slot
 
-type Contents =
-  | vacant
-  | listing(Listing)
-  | desk(Desk)
-  | store(Box<Store>)
-  | empty_slot
-  | posted(Request)
-  | answered(Answer)
+type Contents = vacant | listing(Listing) | desk(Desk) | store(Box<Store>) | slot(Slot)
+
+type Mail = empty | posted(Request) | answered(Answer)
+type Slot { tray: Tray, mail: Mail }
 
 // `posts` counts the requests of all the locker's owners, so a serial number is never used twice.
 pub port type Locker { owner: Key?, contents: Contents, posts: Int, padding: [u8; 64] }
@@ -86,7 +85,7 @@ internal fn Locker.occupy(edit self, _number: Int, key: Key, purpose: Purpose) {
   @contents = match purpose {
     :desk(options) => :desk(Desk.new(options.max_batches, options.max_solo_calls))
     :store => :store(Box.of(Store.new()))
-    :slot => :empty_slot
+    :slot => :slot(Slot { tray: Tray.new(), mail: :empty })
   }
 }
 
@@ -103,24 +102,42 @@ internal fn Locker.belongs_to(self, _number: Int, key: Key) -> Bool { @owner == 
 internal fn Locker.post(edit self, _number: Int, key: Key, request: Request) -> Bool? {
   if @owner != key { return none }
   @posts += 1
-  @contents = :posted(request)
+  @slot().mail = :posted(request)
   true
 }
 
 // Reads the request in a slot, where it stays until it's answered. The caller that announced the
 // slot may have left since, so the locker could hold anything.
 internal fn Locker.posting(self, number: Int, key: Key) -> Posting? {
-  :posted(request) = @contents else return none
+  :slot(slot) = @contents else return none
+  :posted(request) = slot.mail else return none
   if @owner == key { Posting { slot: number, serial: @posts, request } } else { none }
 }
 
 // Does nothing if the request's caller has left.
 internal fn Locker.deliver(edit self, _number: Int, reply: Reply) {
-  if @contents is :posted(_) and @posts == reply.serial { @contents = :answered(reply.answer) }
+  if @posts == reply.serial and edit @contents is :slot(slot) and slot.mail is :posted(_) {
+    slot.mail = :answered(reply.answer)
+  }
 }
 
 internal fn Locker.answer(self, _number: Int) -> Answer? {
-  if @contents is :answered(answer) { answer } else { none }
+  if @slot().mail is :answered(answer) { answer } else { none }
+}
+
+internal fn Locker.open_tray(edit self, _number: Int, permit: Int) { @slot().tray.open(permit) }
+
+internal fn Locker.hold(edit self, _number: Int, key: Key, item: Item) -> Bool {
+  @owner == key and @slot().tray.hold(item)
+}
+
+internal fn Locker.change_held(edit self, _number: Int, key: Key, at: Size, priority: Int) -> Bool {
+  @owner == key and @slot().tray.change(at, priority)
+}
+
+// The tray's caller may have left, as with `posting`.
+internal fn Locker.close_tray(edit self, _number: Int, key: Key, permit: Int) -> Bundle? {
+  if @owner == key and edit @contents is :slot(slot) { slot.tray.close(permit) } else { none }
 }
 
 internal fn Locker.allow_solo_calls(edit self, _number: Int, key: Key, slot: Int) -> Size? {
@@ -168,12 +185,40 @@ internal fn Locker.serve_solo(edit self, _number: Int, key: Key, request: Reques
   if @owner == key { @store().serve_solo(request) } else { none }
 }
 
+internal fn Locker.grant_permit(
+  edit self,
+  _number: Int,
+  key: Key,
+  slot: Int,
+  capacity: Size,
+) -> Permit? {
+  if @owner == key { @store().grant_permit(slot, capacity) } else { none }
+}
+
+internal fn Locker.permit_number(self, _number: Int, key: Key, slot: Int) -> Int? {
+  if @owner == key { @store().permit_number(slot) } else { none }
+}
+
+internal fn Locker.accept(edit self, _number: Int, slot: Int, bundle: Bundle) {
+  @store().accept(slot, bundle)
+}
+
+internal fn Locker.new_recall_id(edit self, _number: Int, key: Key) -> Int? {
+  if @owner == key { @store().new_recall_id() } else { none }
+}
+
+internal fn Locker.begin_recall(edit self, _number: Int, id: Int) -> List<(Int, Int)> {
+  @store().begin_recall(id)
+}
+
+internal fn Locker.end_recall(edit self, _number: Int, id: Int) { @store().end_recall(id) }
+
 internal fn Locker.size(self, _number: Int, key: Key) -> Size? {
   if @owner == key { @store().size() } else { none }
 }
 
 internal fn Locker.stats(self, _number: Int, key: Key) -> Stats? {
-  if @owner == key { @store().stats } else { none }
+  if @owner == key { @store().counts() } else { none }
 }
 
 fn Locker.listing(self) -> edit Listing {
@@ -186,4 +231,8 @@ fn Locker.desk(self) -> edit Desk {
 
 fn Locker.store(self) -> edit Store {
   if edit @contents is :store(store) { store } else { panic("this locker has no store") }
+}
+
+fn Locker.slot(self) -> edit Slot {
+  if edit @contents is :slot(slot) { slot } else { panic("this locker isn't a slot") }
 }

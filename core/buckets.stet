@@ -105,6 +105,23 @@ pub fn Buckets.retain(edit self, keep: fn(Entry) -> Bool) {
   if @size == 0 { @base = Int.max_value() }
 }
 
+// Estimates the priority that this many entries outrank. Returns none if there aren't more.
+pub fn Buckets.priority_at_rank(self, rank: Size) -> Int? {
+  var from: Size = 0, left = rank
+  while @next_occupied(from) is some(number) {
+    size = @buckets[number].size
+    if left < size {
+      width = 1 << (number / 256 * 8)
+      return lowest_in(number, @base) + Int(i128(width) * i128(left) / i128(size))
+    }
+
+    left -= size
+    from = number + 1
+  }
+
+  none
+}
+
 fn Buckets.next_occupied(self, from: Size) -> Size? {
   for at in from / 64..@occupied.size {
     word = @occupied[at] & (u64.max_value() <<% (if at == from / 64 { from % 64 } else { 0 }))

@@ -10,6 +10,19 @@ pub const cells_per_page = 64
 // Names one use of a cell. Cells are reused, but serial numbers never are.
 pub data Tag { cell: Size, serial: Int }
 
+// Cells that are set aside for inserts that the heap hasn't seen yet.
+pub data Reservation { first_serial: Int, pages: List<Size> }
+
+pub fn Reservation.tag(self, index: Size) -> Tag {
+  cell = @pages[index / cells_per_page] * cells_per_page + index % cells_per_page
+  Tag { cell, serial: @first_serial + index }
+}
+
+pub fn Reservation.index_of(self, tag: Tag) -> Size? {
+  index = tag.serial - @first_serial
+  if 0 <= index < @pages.size * cells_per_page { index } else { none }
+}
+
 // The first three lists have an item for each page. They're apart because only `live` is busy.
 pub type Cells {
   // A bit for each cell. It's set from when the page is opened.
@@ -33,6 +46,21 @@ pub fn Cells.issue(edit self) -> Tag {
   tag = if @next.cell % cells_per_page == 0 { @open_page() } else { @next }
   @next = Tag { cell: tag.cell + 1, serial: tag.serial + 1 }
   tag
+}
+
+pub fn Cells.reserve(edit self, count: Size) -> Reservation {
+  first_serial = @next_serial
+  pages = List.filled_by(count.ceil_div(cells_per_page), _ => page_of(@open_page().cell))
+  Reservation { first_serial, pages }
+}
+
+// Frees all but the first `used` cells of a reservation.
+pub fn Cells.release_unused(edit self, reservation: Reservation, used: Size) {
+  for at in used / cells_per_page..reservation.pages.size {
+    page = reservation.pages[at]
+    @live[page] = if at == used / cells_per_page { bit_of(used) - 1 } else { 0 }
+    if @live[page] == 0 { @vacant_pages.push(page) }
+  }
 }
 
 pub fn Cells.is_live(self, cell: Size) -> Bool { (@live[page_of(cell)] & bit_of(cell)) != 0 }

@@ -29,3 +29,15 @@ test "items that come, change and go leave nothing behind" {
 
   expect cells.live.size == 1 and cells.moves.size < 100
 }
+
+test "a reservation keeps just the cells that were used" {
+  var cells = Cells.new()
+  reservation = cells.reserve(192)
+  used = each(0, 1, 63, 64, 65, 192)
+  cells.release_unused(reservation, used)
+  for index in 0..192 {
+    expect (cells.find(reservation.tag(index)) is not none) == (index < used)
+  }
+
+  expect cells.vacant_pages.size == 3 - used.ceil_div(cells_per_page)
+}

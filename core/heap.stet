@@ -5,7 +5,7 @@
 // is `near`, has only those that arrived too late for the buckets.
 import hint
 import ./buckets { Buckets }
-import ./cells { Cells, Tag }
+import ./cells { Cells, Reservation, Tag }
 import ./sifting { Entry }
 
 // Up to this size, sifting is as cheap as the buckets are.
@@ -59,6 +59,21 @@ pub fn IndexedHeap.push(edit self, item: Item) -> Ticket {
   tag = @cells.issue()
   @add(entry_of(item, tag.cell))
   Ticket { tag, value: item.value }
+}
+
+// Sets aside tags, from which someone else can make the tickets for up to `count` inserts.
+pub fn IndexedHeap.reserve(edit self, count: Size) -> Reservation { @cells.reserve(count) }
+
+// Ends a reservation, and adds the items that got its first tags. Until then, `change` mustn't be
+// given their tickets.
+pub fn IndexedHeap.push_reserved(edit self, reservation: Reservation, items: [Item]) {
+  @cells.release_unused(reservation, items.size)
+  for index, item in items { @add(entry_of(item, reservation.tag(index).cell)) }
+}
+
+// Estimates the priority that this many items outrank. For a small heap it's just the top one's.
+pub fn IndexedHeap.priority_at_rank(self, rank: Size) -> Int? {
+  @far.priority_at_rank(rank) else @top()?.priority
 }
 
 pub fn IndexedHeap.drop_top(edit self) {

@@ -1,7 +1,14 @@
 // A queue's heap, and the record of what has been done to it.
 import ./batch { Answer, Batch, Request, serve_one }
+import ./cells { Reservation }
 import ./heap { IndexedHeap }
 import ./stats { Stats, count_batch, count_turn }
+import ./tray { Bundle, Permit }
+
+// The floor is put this many trays' worth of items from the top, or this fraction of the heap if
+// that's less. Nearer, removals would soon reach it, and further, more inserts would fall below it.
+const trays_above_floor = 8
+const heap_fraction_above_floor = 4
 
 // A request, and the slot that it's in. Each post to a slot has a higher serial number than the
 // last, starting from 1.
@@ -12,29 +19,93 @@ pub data Reply { slot: Int, serial: Int, answer: Answer }
 type Receipt { serial: Int = 0, answer: Answer? = none }
 
 pub type Store {
+  // No item in a tray outranks this. It's none if there are no permits.
+  floor: Int? = none,
   heap: IndexedHeap,
+  // The cells of each slot's permit, until its tray has been accepted.
+  permits: Map<Int, Reservation> = Map(),
+  recalls: Set<Int> = Set(),
+  last_recall_id: Int = 0,
   batch: Batch,
   // One for each slot. A combiner may be stopped before it has delivered its replies, and then the
   // next one brings the same requests again.
   receipts: List<Receipt>,
-  pub readonly stats: Stats,
+  stats: Stats,
 }
 
 pub fn Store.new() -> Store {
   Store { heap: IndexedHeap.new(), batch: Batch.new(), receipts: [], stats: Stats {} }
 }
 
-pub fn Store.size(self) -> Size { @heap.size() }
+// These two return none until the trays have been recalled.
+pub fn Store.size(self) -> Size? {
+  if @permits.is_empty() { @heap.size() } else { none }
+}
 
-// Serves a request that's in no slot.
-pub fn Store.serve_solo(edit self, request: Request) -> Answer {
+pub fn Store.counts(self) -> Stats? {
+  if @permits.is_empty() { @stats } else { none }
+}
+
+// Serves a request that's in no slot. Returns none, and changes nothing, if the answer could depend
+// on what's in a tray.
+pub fn Store.serve_solo(edit self, request: Request) -> Answer? {
+  if @needs_trays(request) { return none }
   @stats.solo_calls += 1
   serve_one(edit @heap, request)
 }
 
+fn Store.needs_trays(self, request: Request) -> Bool {
+  floor = @floor else return false
+  match request {
+    :insert(_) => false
+    :remove => not (@heap.top() is some(top) and top.priority <= floor)
+    :change(ticket, _) => @permits.any((_, cells) => cells.index_of(ticket.tag) is not none)
+  }
+}
+
+// Lets a slot that has no permit hold up to `capacity` inserts, unless there's a recall.
+pub fn Store.grant_permit(edit self, slot: Int, capacity: Size) -> Permit? {
+  require capacity > 0, not @permits.has(slot)
+
+  if not @recalls.is_empty() { return none }
+  rank = min(capacity * trays_above_floor, @heap.size() / heap_fraction_above_floor)
+  floor = @floor else @heap.priority_at_rank(rank) else Int.min_value()
+  cells = @heap.reserve(capacity)
+  @floor = floor
+  @permits[slot] = cells
+  Permit { floor, cells }
+}
+
+pub fn Store.permit_number(self, slot: Int) -> Int? { @permits.get(slot)?.first_serial }
+
+// Adds a closed tray's items to the heap, and ends its permit. Does nothing if that has been done.
+pub fn Store.accept(edit self, slot: Int, bundle: Bundle) {
+  if @permit_number(slot) != bundle.number { return }
+  cells = @permits.swap_remove(slot) else panic("the slot has a permit")
+  @heap.push_reserved(cells, bundle.items)
+  @stats.solo_calls += bundle.items.size + bundle.changes
+  if @permits.is_empty() { @floor = none }
+}
+
+// This is a step of its own so that a caller can arrange to end its recall before beginning it.
+pub fn Store.new_recall_id(edit self) -> Int {
+  @last_recall_id += 1
+  @last_recall_id
+}
+
+// Grants no more permits until the recall ends. Returns the slot and number of each that's out.
+pub fn Store.begin_recall(edit self, id: Int) -> List<(Int, Int)> {
+  @recalls.add(id)
+  @permits.map((slot, cells) => (slot, cells.first_serial))
+}
+
+pub fn Store.end_recall(edit self, id: Int) { _ = @recalls.swap_remove(id) }
+
 // Serves the postings as the given batch of a turn, counting from 1. One that has been served
 // before gets the same reply again, and changes nothing.
 pub fn Store.serve(edit self, number_in_turn: Size, postings: [Posting]) -> List<Reply> {
+  require @permits.is_empty()
+
   count_turn(edit @stats, number_in_turn)
   for at, posting in postings {
     if posting.slot >= @receipts.size { @receipts.grow_to(posting.slot + 1, Receipt {}) }

@@ -12,7 +12,8 @@ test "one batch answers every request, and is counted" {
   expect replies.map(reply => reply.slot) == [0, 1, 3] and state.size() == 1
   expect replies[0].answer == :removed(Item { priority: 3, value: 30 })
   expect replies[1].answer is :inserted(_) and replies[2].answer is :inserted(_)
-  expect state.stats == Stats { batch_sizes: [0, 0, 0, 1], matched: 1, turns: 1, longest_turn: 1 }
+  expect state.counts()
+    == Stats { batch_sizes: [0, 0, 0, 1], matched: 1, turns: 1, longest_turn: 1 }
 }
 
 test "a batch that rebuilds the heap is counted as one" {
@@ -37,4 +38,31 @@ test "two postings from one slot both take effect, and only the later is answere
   })
 
   expect state.size() == 1
+}
+
+test "a removal is refused once the heap has nothing up to the floor" {
+  var state = Store.new()
+  _ = state.serve(1, [insert(0, 1, 1), insert(1, 1, 3)])
+  permit = state.grant_permit(7, 4) else panic("there's no recall")
+  expect permit.floor == 1 and state.serve_solo(:remove) is not none
+  expect state.serve_solo(:remove) is none and state.size() is none
+
+  held = Item { priority: 2, value: 20 }
+  for _ in 0..2 {
+    state.accept(7, Bundle { number: permit.cells.first_serial, items: [held] })
+  }
+
+  expect state.serve_solo(:remove) == Answer.removed(held) and state.size() == 1
+}
+
+test "there are no permits until every recall has ended" {
+  var state = Store.new()
+  ids = [state.new_recall_id(), state.new_recall_id()]
+  for id in ids { expect state.begin_recall(id).is_empty() }
+  for id in ids {
+    expect state.grant_permit(7, 4) is none
+    state.end_recall(id)
+  }
+
+  expect state.grant_permit(7, 4) is not none
 }

@@ -37,11 +37,10 @@ fn call_until_stopped(queue: Queue, rounds_per_join: Int) {
 
 data Broken { rule: Text }
 
-fn main() {
+fn run(options: Options) {
   with Pool = flatqueue.new_pool(threads + 3), Ledger = Counts {} {
     // The pool has no room to spare, so it fills up if a stopped caller keeps its place.
-    // These options put most calls in batches, so many of the stops hit a combiner.
-    queue = Queue.new(Options { max_solo_calls: 0, max_polls: 1024 })
+    queue = Queue.new(options)
     cores.each(threads, _ => {
       for stop in 0..stops_per_thread {
         tasks.isolated(
@@ -60,4 +59,12 @@ fn main() {
     if repeated > 0 { fail Broken { rule: "no item is handed out twice" } }
     if lost > threads * stops_per_thread { fail Broken { rule: "a stop loses at most one item" } }
   }
+}
+
+fn main() {
+  // These options put most calls in batches, so many of the stops hit a combiner.
+  run(Options { max_solo_calls: 0, max_polls: 1024 })
+
+  // With these, many hit a caller that's opening or recalling a tray.
+  run(Options { max_held_inserts: 4 })
 }

@@ -180,6 +180,8 @@ fn main() {
     stress(32, Options {})
     stress(32, Options { max_polls: 0, max_solo_calls: 3, max_batches: 1 })
     stress(32, Options { max_polls: 10, max_solo_calls: 0, max_batches: 16 })
+    stress(4, Options { max_held_inserts: 7 })
+    stress(32, Options { max_held_inserts: 40 })
     stress(256, Options {})
   }
 }

@@ -162,10 +162,26 @@ test "runs of solo calls agree with some one-at-a-time order" (
   threads: [Steps; 3],
   max_polls: u8,
   max_solo_calls: ShortRun,
+  max_held_inserts: ShortRun,
   has_short_turns: Bool,
 ) with Ticks = Counter {} {
   max_batches = if has_short_turns { 1 } else { 8 }
-  queue = Queue.new(Options { max_batches, max_solo_calls, max_polls })
+  options = Options { max_batches, max_solo_calls, max_polls, max_held_inserts }
+  check_runs(threads.map(steps => copy steps), options)
+}
+
+test "held inserts agree with some one-at-a-time order" with Ticks = Counter {} {
+  threads: List<List<Step>> = [
+    [:remove, :insert(3), :insert(2), :remove, :remove],
+    [:insert(1), :insert(2), :remove, :remove, :insert(3)],
+    [:remove, :remove, :insert(2), :remove],
+  ]
+
+  check_runs(threads, Options { max_held_inserts: each(1, 4), max_polls: each(0, 16) })
+}
+
+fn check_runs(threads: [List<Step>], options: Options) {
+  queue = Queue.new(options)
   handles = insert_first_items(queue)
   var calls = simulate(only: [], () => cores.map([0, 1, 2], thread => {
     timed_calls(queue, handles, threads[thread], 100 * (thread + 1))

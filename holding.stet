@@ -1,0 +1,87 @@
+// How inserts are left in a caller's tray, and how they get from there to the heap.
+
+part of flatqueue
+
+// A permit costs several calls, and may be recalled at once. So between two permits, a caller has
+// to make enough inserts to fill this fraction of a tray.
+const tray_fraction_per_permit = 8
+
+// Returns none if the item has to go to the store.
+inline fn Caller.hold(edit self, item: Item) -> Ticket? {
+  if @inserts_since_permit >= @renew_at { @renew_permit() }
+  permit = @permit else {
+    @inserts_since_permit += 1
+    return none
+  }
+
+  if item.priority < permit.floor { return none }
+  tag = permit.cells.tag(@inserts_since_permit)
+  if not Pool.hold(@slot, @key, item) {
+    @forget_permit()
+    return none
+  }
+
+  @inserts_since_permit += 1
+  Ticket { tag, value: item.value }
+}
+
+// Returns false if the change has to go to the store.
+inline fn Caller.change_held(edit self, ticket: Ticket, priority: Int) -> Bool {
+  permit = @permit else return false
+  at = permit.cells.index_of(ticket.tag) else return false
+  if priority >= permit.floor and Pool.change_held(@slot, @key, at, priority) { return true }
+
+  // Otherwise the store would have everyone's trays recalled.
+  @hand_in_tray()
+  false
+}
+
+fn Caller.renew_permit(edit self) {
+  hint.no_inline()
+  @hand_in_tray()
+  @inserts_since_permit = 0
+  capacity = @queue.options.max_held_inserts
+  if capacity == 0 { return }
+  permit = Pool.grant_permit(@store, @key, @slot, capacity) else return
+  Pool.open_tray(@slot, permit.cells.first_serial)
+  @permit = permit
+  @renew_at = capacity
+}
+
+fn Caller.hand_in_tray(edit self) {
+  hint.no_inline()
+  if @permit is some(permit) { collect_tray(@store, @key, @slot, permit.cells.first_serial) }
+  @forget_permit()
+}
+
+fn Caller.forget_permit(edit self) {
+  @permit = none
+  @renew_at = inserts_per_permit(@queue.options)
+}
+
+fn inserts_per_permit(options: Options) -> Size {
+  options.max_held_inserts / tray_fraction_per_permit
+}
+
+// Anyone may do this, any number of times, and the store takes the items once.
+fn collect_tray(store: Int, key: Key, slot: Int, number: Int) {
+  if Pool.close_tray(slot, key, number) is some(bundle) { Pool.accept(store, slot, bundle) }
+}
+
+// While one of these lasts, the store grants no permits.
+unique type Recall { store: Int, id: Int } cleanup Pool.end_recall(store, id)
+
+// Runs `f` at a time when every item is in the heap, so the store won't refuse it.
+fn with_trays_recalled<T: Owned>(store: Int, key: Key, f: fn() -> T?) -> T {
+  recall = Recall { store, id: in_pool(Pool.new_recall_id(store, key)) }
+  for (slot, number) in Pool.begin_recall(store, recall.id) {
+    collect_tray(store, key, slot, number)
+  }
+
+  f() else panic("the store refused a call during a recall")
+}
+
+fn leave(desk: Int, store: Int, key: Key, slot: Int) {
+  if Pool.permit_number(store, key, slot) is some(number) { collect_tray(store, key, slot, number) }
+  Pool.leave(desk, key, slot)
+}
