@@ -370,6 +370,15 @@ test "a held insert comes out once, wherever its caller is stopped in a recall" 
   _ = holder(queue)
 }
 
+test "a tray that was closed and never accepted isn't replaced" {
+  queue = Queue.new(small_trays)
+  var (caller, _) = holder(queue)
+  number = caller.permit?.cells.first_serial else panic("it has a permit")
+  _ = Pool.close_tray(caller.slot, queue.key, number)
+  for value in 3..=5 { caller.insert(10 * value, value) }
+  for value in 1..=5 { expect caller.remove()?.value == value }
+}
+
 // A change's number picks one of the latest inserts, by any caller.
 type Step = insert(i8) | remove | change(u8, i8) | rejoin | size
 

@@ -63,11 +63,12 @@ fn Store.needs_trays(self, request: Request) -> Bool {
   }
 }
 
-// Lets a slot that has no permit hold up to `capacity` inserts, unless there's a recall.
+// Lets a slot hold up to `capacity` inserts, unless there's a recall, or its last tray is still on
+// its way here.
 pub fn Store.grant_permit(edit self, slot: Int, capacity: Size) -> Permit? {
-  require capacity > 0, not @permits.has(slot)
+  require capacity > 0
 
-  if not @recalls.is_empty() { return none }
+  if not @recalls.is_empty() or @permits.has(slot) { return none }
   rank = min(capacity * trays_above_floor, @heap.size() / heap_fraction_above_floor)
   floor = @floor else @heap.priority_at_rank(rank) else Int.min_value()
   cells = @heap.reserve(capacity)
