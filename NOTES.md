@@ -17,5 +17,5 @@
 ## Other rules
 - A call that's canceled or past its deadline still waits for its answer.
 - A call whose task is stopped, as by a limit on its CPU time, may or may not take effect. If it was a removal, its item may go with it. No other call is affected.
-- A combiner that has been replaced may finish up to 7 calls of its own alone.
+- Once someone is waiting, a combiner that has been replaced may finish up to 31 calls of its own alone. While nobody is, it may go on for about 4,096 calls after its last batch.
 - A handle from another queue changes nothing.

@@ -13,6 +13,10 @@ const polls_per_long_wait = 1024
 // combiner never got a core.
 const nap_per_caller = 100us
 
+// A combiner is replaced when its calls are far apart, and such callers seldom get in each other's
+// way. So while nobody is waiting, it may make this many solo calls before it posts one again.
+const spare_calls = 4096
+
 // A function that may wait costs more to call, so this one is inlined, and only its rare half
 // waits.
 inline fn Caller.call(edit self, request: Request) -> Answer {
@@ -32,10 +36,10 @@ inline fn Caller.call(edit self, request: Request) -> Answer {
 // Fetching requests from other cores costs as much as serving dozens. So the combiner serves a run
 // of its own calls alone, while the next batch fills up.
 fn Caller.ask_for_solo_calls(edit self) -> Bool {
-  if @was_combiner {
-    @solo_calls_left = in_pool(Pool.allow_solo_calls(@desk, @key, @slot))
-  }
-
+  if not @was_combiner { return false }
+  has_spare_calls = @solo_calls_allowed < spare_calls
+  @solo_calls_left = in_pool(Pool.allow_solo_calls(@desk, @key, @slot, has_spare_calls))
+  @solo_calls_allowed += @solo_calls_left
   @solo_calls_left > 0
 }
 
@@ -54,6 +58,7 @@ fn Caller.post_and_wait(edit self, request: Request) -> Answer {
     }
     :duty(duty) => {
       @was_combiner = true
+      @solo_calls_allowed = 0
       @serve_batch(duty)
       Pool.answer(@slot) else panic("a combiner's request is in its batch, or in an earlier one")
     }
@@ -64,7 +69,7 @@ type Outcome = answer(Answer) | duty(Duty)
 
 // Polls and naps by turns, and looks at the desk in between.
 fn Caller.await_answer_or_duty(edit self) -> Outcome {
-  var sighting = Pool.look(@desk, @slot, 0, :none_yet), polls = 0
+  var sighting = Pool.look(@desk, @slot, 0, :none_yet), polls = 0, is_quiet = false
   loop {
     if sighting.duty is some(duty) { return :duty(duty) }
 
@@ -73,8 +78,20 @@ fn Caller.await_answer_or_duty(edit self) -> Outcome {
     if @poll(if is_tired { 1 } else { polls_per_look }) is some(answer) { return :answer(answer) }
 
     polls = if is_tired { 0 } else { polls + polls_per_look }
-    wait: Wait = if is_tired or polls >= polls_per_long_wait { :long } else { :short }
-    sighting = Pool.look(@desk, @slot, sighting.beats, wait)
+    wait: Wait = if is_tired or polls >= polls_per_long_wait {
+      :long
+    } else if is_quiet {
+      :short
+    } else {
+      :none_yet
+    }
+
+    beats_before = sighting.beats
+    sighting = Pool.look(@desk, @slot, beats_before, wait)
+    is_quiet = sighting.beats == beats_before
+
+    // The combiner may only be in a long call of the store, so this waits for the store's lock.
+    if is_quiet { _ = Pool.belongs_to(@store, @key) }
   }
 }
 

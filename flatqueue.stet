@@ -64,6 +64,8 @@ pub unique type Caller {
   // Whether this caller served its own last request. If not, it needn't ask for solo calls.
   was_combiner: Bool = false,
   solo_calls_left: Size = 0,
+  // How many it has been allowed since the last batch that it served.
+  solo_calls_allowed: Size = 0,
   // Its tray may have been closed since.
   permit: Permit? = none,
   // While there's a permit, this counts only the inserts that were held.

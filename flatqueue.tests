@@ -87,7 +87,7 @@ test "a combiner can't reach into another pool either" {
   with Pool = new_pool() {
     other = Queue.new()
     insert_as_new_caller(other, 2)
-    expect Pool.allow_solo_calls(caller.desk, caller.key, caller.slot) is none
+    expect Pool.allow_solo_calls(caller.desk, caller.key, caller.slot, true) is none
     expect Pool.serve_solo(caller.store, caller.key, :remove) is none
     expect other.store == caller.store and other.size() == 1
   }

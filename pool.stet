@@ -140,8 +140,14 @@ internal fn Locker.close_tray(edit self, _number: Int, key: Key, permit: Int) ->
   if @owner == key and edit @contents is :slot(slot) { slot.tray.close(permit) } else { none }
 }
 
-internal fn Locker.allow_solo_calls(edit self, _number: Int, key: Key, slot: Int) -> Size? {
-  if @owner == key { @desk().allow_solo_calls(slot) } else { none }
+internal fn Locker.allow_solo_calls(
+  edit self,
+  _number: Int,
+  key: Key,
+  slot: Int,
+  has_spare_calls: Bool,
+) -> Size? {
+  if @owner == key { @desk().allow_solo_calls(slot, has_spare_calls) } else { none }
 }
 
 internal fn Locker.announce(edit self, _number: Int, slot: Int) { @desk().announce(slot) }

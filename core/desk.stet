@@ -7,7 +7,7 @@
 pub type Limit = Int where it >= 1
 
 // A combiner comes back to the desk after this many solo calls, which shows that it's still busy.
-pub const solo_calls_per_beat = 8
+pub const solo_calls_per_beat = 32
 
 type Role =
   | vacant
@@ -29,7 +29,7 @@ pub type Desk {
   // How many more solo calls the combiner may be allowed before its next batch.
   solo_calls_left: Size,
   napping: Set<Int>,
-  // Goes up while the queue is busy. Waiting callers watch this, and stay away from the store.
+  // Goes up while the combiner is busy. Waiting callers watch this, and stay away from the store.
   pub readonly beats: Size,
 } where in_batch <= waiting.size
   claim @batches_in_turn <= @max_batches
@@ -65,13 +65,20 @@ pub fn Desk.end_nap(edit self, slot: Int) { _ = @napping.swap_remove(slot) }
 // Says that a request has been posted in this slot.
 pub fn Desk.announce(edit self, slot: Int) { @waiting.push(slot) }
 
-// Returns how many calls this caller may serve alone before it asks again. That's 0 if it isn't the
-// combiner, or if a batch is due.
-pub fn Desk.allow_solo_calls(edit self, slot: Int) -> Size {
+// Returns how many calls this caller may serve alone before it asks again. For the combiner, that's
+// 0 if a batch is due. Anyone else needs spare calls, and gets 0 if someone is waiting.
+pub fn Desk.allow_solo_calls(edit self, slot: Int, has_spare_calls: Bool = false) -> Size {
   claim @role == old @role and @waiting == old @waiting and @batches_in_turn == old @batches_in_turn
 
+  if @role != :between_batches(slot) {
+    return if has_spare_calls and @waiting.is_empty() {
+      min(@max_solo_calls, solo_calls_per_beat)
+    } else {
+      0
+    }
+  }
+
   @beats += 1
-  if @role != :between_batches(slot) { return 0 }
   if @solo_calls_left == 0 and @waiting.is_empty() { @solo_calls_left = max(@max_solo_calls, 1) }
 
   allowed = min(@solo_calls_left, solo_calls_per_beat)

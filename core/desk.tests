@@ -72,3 +72,13 @@ test "a caller counts as napping until it wakes or leaves" {
   desk.leave(2)
   expect desk.begin_nap(4) == 2
 }
+
+test "a replaced combiner's spare calls wait for everyone else, and make no beats" {
+  max_solo_calls = each(0, 4)
+  var desk = Desk.new(8, max_solo_calls)
+  expect desk.try_batch(1) is not none and desk.try_batch(2, :short) is not none
+  beats = desk.beats
+  expect desk.allow_solo_calls(1, has_spare_calls: true) == max_solo_calls and desk.beats == beats
+  desk.announce(3)
+  expect desk.allow_solo_calls(1, has_spare_calls: true) == 0
+}
