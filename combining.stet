@@ -20,7 +20,8 @@ const spare_calls = 4096
 // A function that may wait costs more to call, so this one is inlined, and only its rare half
 // waits.
 inline fn Caller.call(edit self, request: Request) -> Answer {
-  tested claim Pool.serve.calls.size <= 1
+  // It serves at most one batch, though the store may refuse that one first.
+  tested claim before Pool.serve { Pool.serve never returned some(_) }
 
   if @solo_calls_left == 0 and not @ask_for_solo_calls() { return @post_and_wait(request) }
   @solo_calls_left -= 1
@@ -122,7 +123,8 @@ fn Caller.pause(edit self) {
 // next combiner repeats them all, which does no harm.
 fn Caller.serve_batch(self, duty: Duty) {
   postings = duty.slots.filter_map(slot => Pool.posting(slot, @key))
-  replies = with_trays_recalled(@store, @key, () => some(Pool.serve(@store, duty.number, postings)))
+  replies = Pool.serve(@store, duty.number, postings)
+    else with_trays_recalled(@store, @key, () => Pool.serve(@store, duty.number, postings))
   for reply in replies { Pool.deliver(reply.slot, reply) }
   Pool.end_batch(@desk, @slot)
 }

@@ -244,7 +244,7 @@ test "a batch takes effect once, wherever its combiner is stopped" {
     doomed = queue.join()
     slots = doomed.begin_batch()?.slots else return
     postings = slots.filter_map(slot => Pool.posting(slot, queue.key))
-    replies = Pool.serve(queue.store, 1, postings)
+    replies = in_pool(Pool.serve(queue.store, 1, postings))
     for reply in replies[..deliveries] { Pool.deliver(reply.slot, reply) }
     panic("on purpose")
   }) catch tasks.StopReport(_) {}
@@ -268,7 +268,7 @@ test "a reply to a caller that has left doesn't reach the next one in its slot" 
   posting = posting_of_caller_that_leaves(queue)
   successor = queue.join()
   successor.post(:insert(Item { priority: 2, value: 2 }))
-  for reply in Pool.serve(queue.store, 1, [posting]) { Pool.deliver(reply.slot, reply) }
+  for reply in in_pool(Pool.serve(queue.store, 1, [posting])) { Pool.deliver(reply.slot, reply) }
   expect successor.slot == posting.slot and Pool.answer(successor.slot) is none
 }
 

@@ -183,7 +183,7 @@ internal fn Locker.serve(
   _number: Int,
   number_in_turn: Size,
   postings: [Posting],
-) -> List<Reply> {
+) -> List<Reply>? {
   @store().serve(number_in_turn, postings)
 }
 

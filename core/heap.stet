@@ -48,6 +48,15 @@ pub fn IndexedHeap.outranks(self, priority: Int) -> Bool {
   @top() is some(top) and top.priority < priority
 }
 
+// Whether at least `count` items have this priority or a better one. For more than one, it looks
+// only at the run, and so may wrongly return false.
+pub fn IndexedHeap.surely_has(self, count: Size, priority: Int) -> Bool {
+  require count > 0
+
+  if count == 1 { return @top() is some(top) and top.priority <= priority }
+  @taken + count <= @live_until and @run[@taken + count - 1].priority <= priority
+}
+
 // Returns a ticket for an item that never enters the heap.
 pub fn IndexedHeap.spent_ticket(edit self) -> Ticket {
   tag = @cells.issue()

@@ -120,7 +120,13 @@ fn compare_with_plain_heap(pattern: Pattern, size: Size, changes_in_16: Int, see
 
     expect heap.size() == plain.size() and heap.top()?.priority == plain.top()?.priority
     call += 1
-    if call % size == 0 { expect is_sound(heap) }
+    if call % size == 0 {
+      expect is_sound(heap)
+      best = contents(heap).map(item => item.priority).sorted()
+      for rank, held in best.first_items(100) {
+        expect held == Int.min_value() or not heap.surely_has(rank + 1, held - 1)
+      }
+    }
   }
 
   expect is_sound(heap)

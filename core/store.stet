@@ -49,16 +49,17 @@ pub fn Store.counts(self) -> Stats? {
 // Serves a request that's in no slot. Returns none, and changes nothing, if the answer could depend
 // on what's in a tray.
 pub fn Store.serve_solo(edit self, request: Request) -> Answer? {
-  if @needs_trays(request) { return none }
+  if @needs_trays(request, 0) { return none }
   @stats.solo_calls += 1
   serve_one(edit @heap, request)
 }
 
-fn Store.needs_trays(self, request: Request) -> Bool {
+// `earlier_removals` counts those that come before this request in its batch.
+fn Store.needs_trays(self, request: Request, earlier_removals: Size) -> Bool {
   floor = @floor else return false
   match request {
     :insert(_) => false
-    :remove => not (@heap.top() is some(top) and top.priority <= floor)
+    :remove => not @heap.surely_has(earlier_removals + 1, floor)
     :change(ticket, _) => @permits.any((_, cells) => cells.index_of(ticket.tag) is not none)
   }
 }
@@ -103,9 +104,13 @@ pub fn Store.begin_recall(edit self, id: Int) -> List<(Int, Int)> {
 pub fn Store.end_recall(edit self, id: Int) { _ = @recalls.swap_remove(id) }
 
 // Serves the postings as the given batch of a turn, counting from 1. One that has been served
-// before gets the same reply again, and changes nothing.
-pub fn Store.serve(edit self, number_in_turn: Size, postings: [Posting]) -> List<Reply> {
-  require @permits.is_empty()
+// before gets the same reply again, and changes nothing. It may refuse, as `serve_solo` does.
+pub fn Store.serve(edit self, number_in_turn: Size, postings: [Posting]) -> List<Reply>? {
+  var removals: Size = 0
+  for posting in postings {
+    if @needs_trays(posting.request, removals) { return none }
+    removals += Int(posting.request is :remove)
+  }
 
   count_turn(edit @stats, number_in_turn)
   for at, posting in postings {

@@ -6,9 +6,13 @@ fn insert(slot: Int, serial: Int, priority: Int) -> Posting {
 
 fn remove(slot: Int, serial: Int) -> Posting { Posting { slot, serial, request: :remove } }
 
+fn Store.must_serve(edit self, number_in_turn: Size, postings: [Posting]) -> List<Reply> {
+  @serve(number_in_turn, postings) else panic("the batch was refused")
+}
+
 test "one batch answers every request, and is counted" {
   var state = Store.new()
-  replies = state.serve(1, [remove(0, 1), insert(1, 1, 7), insert(3, 1, 3)])
+  replies = state.must_serve(1, [remove(0, 1), insert(1, 1, 7), insert(3, 1, 3)])
   expect replies.map(reply => reply.slot) == [0, 1, 3] and state.size() == 1
   expect replies[0].answer == :removed(Item { priority: 3, value: 30 })
   expect replies[1].answer is :inserted(_) and replies[2].answer is :inserted(_)
@@ -25,14 +29,14 @@ test "a batch that rebuilds the heap is counted as one" {
 test "a posting that's brought again gets the same reply, and takes effect once" {
   var state = Store.new()
   postings = [insert(0, 1, 1), insert(1, 1, 2), remove(2, 1), remove(2, 1)]
-  replies = state.serve(1, postings)
+  replies = state.must_serve(1, postings)
   expect replies[2] == replies[3] and state.serve(1, postings) == replies
   expect state.size() == 1 and state.stats.batch_sizes == [0, 0, 0, 1]
 }
 
 test "two postings from one slot both take effect, and only the later is answered" {
   var state = Store.new()
-  replies = state.serve(1, [insert(0, 1, 1), insert(1, 1, 2), remove(1, 2)])
+  replies = state.must_serve(1, [insert(0, 1, 1), insert(1, 1, 2), remove(1, 2)])
   expect replies[1..].all(reply => {
     reply == Reply { slot: 1, serial: 2, answer: :removed(Item { priority: 1, value: 10 }) }
   })
@@ -65,4 +69,12 @@ test "there are no permits until every recall has ended" {
   }
 
   expect state.grant_permit(7, 4) is not none
+}
+
+test "a batch is refused if a held item could outrank an insert that it would match" {
+  var state = Store.new()
+  _ = state.serve(1, [insert(0, 1, 1)])
+  expect state.grant_permit(7, 4)?.floor == 1
+  expect state.serve(2, [remove(1, 1), remove(2, 1), insert(3, 1, 9)]) is none
+  expect state.serve(2, [remove(1, 1), insert(3, 1, 9)]) is not none
 }
