@@ -28,7 +28,7 @@ inline fn Caller.call(edit self, request: Request) -> Answer {
   match request {
     :insert(item) => if @hold(item) is some(ticket) { return :inserted(ticket) }
     :change(ticket, priority) => if @change_held(ticket, priority) { return :changed(true) }
-    :remove => {}
+    :remove => if Pool.remove_solo(@store, @key) is some(item) { return :removed(item) }
   }
 
   Pool.serve_solo(@store, @key, request) else @serve_solo_in_recall(request)

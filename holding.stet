@@ -4,7 +4,7 @@ part of flatqueue
 
 // A permit costs several calls, and may be recalled at once. So between two permits, a caller has
 // to make enough inserts to fill this fraction of a tray.
-const tray_fraction_per_permit = 8
+const tray_fraction_per_permit = 32
 
 // Returns none if the item has to go to the store.
 inline fn Caller.hold(edit self, item: Item) -> Ticket? {

@@ -187,6 +187,10 @@ internal fn Locker.serve(
   @store().serve(number_in_turn, postings)
 }
 
+internal fn Locker.remove_solo(edit self, _number: Int, key: Key) -> Item? {
+  if @owner == key { @store().remove_solo() } else { none }
+}
+
 internal fn Locker.serve_solo(edit self, _number: Int, key: Key, request: Request) -> Answer? {
   if @owner == key { @store().serve_solo(request) } else { none }
 }

@@ -65,8 +65,9 @@ pub fn Buckets.lower_base(edit self, base: Int) {
   while @next_occupied(0) is some(number) and number < first_unaffected { @redistribute(number) }
 }
 
-// Removes some of the best entries, and adds those that `keep` accepts to `run`, best first.
-pub fn Buckets.take_run(edit self, edit run: List<Entry>, keep: fn(Entry) -> Bool) {
+// Removes some of the best entries, and adds them to `run`, best first. It shows each to
+// `preview` before it sorts them, which is a good time to prefetch.
+pub fn Buckets.take_run(edit self, edit run: List<Entry>, preview: fn(Entry)) {
   @unsorted.clear()
   while @unsorted.size < short_run and @next_occupied(0) is some(number) {
     if @buckets[number].size <= longest_bucket_in_run {
@@ -82,13 +83,13 @@ pub fn Buckets.take_run(edit self, edit run: List<Entry>, keep: fn(Entry) -> Boo
 
   var lowest = Int.max_value(), highest = @base
   for entry in @unsorted {
+    preview(entry)
     lowest = min(lowest, entry.priority)
     highest = max(highest, entry.priority)
   }
 
   // The base can't pass an entry that's left, and those in a bucket that was partly taken equal it.
   @base = if @size > 0 { highest } else { Int.max_value() }
-  @unsorted.retain(keep)
   if @unsorted.size > 0 {
     sort_into(edit run, @unsorted, lowest, highest, edit @sort_keys)
   }

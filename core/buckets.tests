@@ -48,7 +48,7 @@ fn Buckets.drain(edit self) -> List<Int> {
   while @size > 0 {
     expect is_well_filed(self)
     var run = List<Entry>()
-    @take_run(edit run, _ => true)
+    @take_run(edit run, _ => {})
     priorities.append(run.map(entry => entry.priority))
   }
 

@@ -72,14 +72,20 @@ pub fn Cells.release(edit self, cell: Size) {
   if @live[page] == 0 and @stale_counts[page] == 0 { @vacant_pages.push(page) }
 }
 
-// Returns whether an entry is worth keeping, and frees its cell if it isn't.
-pub fn Cells.keep_if_live(edit self, cell: Size) -> Bool {
-  if @is_live(cell) { return true }
+pub fn Cells.release_stale(edit self, cell: Size) {
   @stale_counts[page_of(cell)] -= 1
   @stale_count -= 1
   @release(cell)
+}
+
+// Returns whether an entry is worth keeping, and frees its cell if it isn't.
+pub fn Cells.keep_if_live(edit self, cell: Size) -> Bool {
+  if @is_live(cell) { return true }
+  @release_stale(cell)
   false
 }
+
+pub fn Cells.prefetch(self, cell: Size) { @live.prefetch(page_of(cell)) }
 
 // Returns the cell that an item has now, given its first tag, or none if the item has left.
 pub fn Cells.find(self, first: Tag) -> Size? {

@@ -18,12 +18,10 @@ pub data Item { priority: Int, value: Int }
 pub data Ticket { tag: Tag, value: Int }
 
 // Nothing in the buckets outranks an entry in the run, which is used up only if they're empty. The
-// next entry of the run isn't stale, and nor is the first of `near`, so one of those is the top.
+// run has no stale entries, and the first of `near` isn't one, so the top is in one of two places.
 pub type IndexedHeap {
   // How many of the run's entries have left. It's all that most removals write to.
   taken: Size = 0,
-  // The run's entries are known to be live from `taken` up to here.
-  live_until: Size = 0,
   run: List<Entry> = [],
   near: List<Entry> = [],
   // How many of those that have left have had their cells freed.
@@ -54,7 +52,7 @@ pub fn IndexedHeap.surely_has(self, count: Size, priority: Int) -> Bool {
   require count > 0
 
   if count == 1 { return @top() is some(top) and top.priority <= priority }
-  @taken + count <= @live_until and @run[@taken + count - 1].priority <= priority
+  @taken + count <= @run.size and @run[@taken + count - 1].priority <= priority
 }
 
 // Returns a ticket for an item that never enters the heap.
@@ -85,10 +83,20 @@ pub fn IndexedHeap.priority_at_rank(self, rank: Size) -> Int? {
   @far.priority_at_rank(rank) else @top()?.priority
 }
 
-pub fn IndexedHeap.drop_top(edit self) {
+// Removes the top item, if it has this priority or a better one.
+pub inline fn IndexedHeap.pop_up_to(edit self, priority: Int) -> Item? {
+  top = try @top()
+  if top.priority > priority { return none }
+  @drop_top()
+  top
+}
+
+pub inline fn IndexedHeap.drop_top(edit self) {
   if @is_top_in_run() {
     @taken += 1
-    if @taken == @live_until { @advance_run() }
+    @run.prefetch(@taken + 6)
+    @run.prefetch(@taken + 9)
+    if @taken == @run.size { @begin_run() }
   } else {
     @drop_nearest()
   }
@@ -151,8 +159,8 @@ fn IndexedHeap.move_all_to_buckets(edit self) {
   top = @top() else return
   @far.lower_base(top.priority)
   for entry in @near.take() { @far.add(entry) }
-  for entry in @run.split_off(@taken) { @far.add(entry) }
-  @advance_run()
+  for entry in @run[@taken..] { @far.add(entry) }
+  @begin_run()
 }
 
 fn IndexedHeap.drop_nearest(edit self) {
@@ -165,23 +173,18 @@ fn IndexedHeap.skip_stale_near(edit self) {
   while @near.size > 0 and not @cells.keep_if_live(@near[0].cell) { sifting.drop_first(edit @near) }
 }
 
-// Moves on to the run's next live entry, or else begins a new run.
-fn IndexedHeap.advance_run(edit self) {
+fn IndexedHeap.begin_run(edit self) {
   hint.no_inline()
   @release_taken()
-  while @taken < @run.size and not @cells.keep_if_live(@run[@taken].cell) { @taken += 1 }
-  @live_until = @taken + 1
-  if @taken == @run.size {
-    @run.clear()
-    while @run.is_empty() and @far.size > 0 {
-      @far.take_run(edit @run, entry => @cells.keep_if_live(entry.cell))
+  @run.clear()
+  @taken = 0
+  @released = 0
+  while @run.is_empty() and @far.size > 0 {
+    @far.take_run(edit @run, entry => @cells.prefetch(entry.cell))
+    if not @run.all(entry => @cells.is_live(entry.cell)) {
+      @run.retain(entry => @cells.keep_if_live(entry.cell))
     }
-
-    @taken = 0
-    @live_until = @run.size
   }
-
-  @released = @taken
 }
 
 fn IndexedHeap.release_taken(edit self) {
@@ -189,23 +192,29 @@ fn IndexedHeap.release_taken(edit self) {
   @released = @taken
 }
 
-// Makes an item's entry stale, and returns the entry to add in its place.
+// Drops an item's entry or makes it stale, and returns the entry to add in its place.
 fn IndexedHeap.supersede(edit self, ticket: Ticket, priority: Int) -> Entry? {
   @release_taken()
-  cell = try @cells.find(ticket.tag)
-  Entry { priority, value: ticket.value, cell: @cells.move(ticket.tag, cell) }
+  old_cell = try @cells.find(ticket.tag)
+  cell = @cells.move(ticket.tag, old_cell)
+  if @run[@taken..].find_where(entry => entry.cell == old_cell) is some(at) {
+    @run.remove(@taken + at)
+    @cells.release_stale(old_cell)
+  }
+
+  Entry { priority, value: ticket.value, cell }
 }
 
 // Keeps stale entries off the top, and from outnumbering the items.
 fn IndexedHeap.drop_stale_entries(edit self) {
-  if @cells.stale_count > @size() / 2 + @run.size {
+  if @cells.stale_count > @size() / 2 {
     @far.retain(entry => @cells.keep_if_live(entry.cell))
     @near.retain(entry => @cells.keep_if_live(entry.cell))
     sifting.rebuild(edit @near)
   }
 
   @skip_stale_near()
-  @advance_run()
+  if @taken == @run.size { @begin_run() }
 }
 
 fn item_of(entry: Entry) -> Item { Item { priority: entry.priority, value: entry.value } }

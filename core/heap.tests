@@ -14,8 +14,7 @@ pub fn is_sound(heap: IndexedHeap) -> Bool {
     and run.is_sorted_by(entry => entry.priority)
     and (heap.near + run.list()).all(entry => entry.priority <= heap.far.base)
     and (run.size > 0 or heap.far.size == 0)
-    and run.first_items(max(heap.live_until - heap.taken, 1))
-      .all(entry => heap.cells.is_live(entry.cell))
+    and run.all(entry => heap.cells.is_live(entry.cell))
     and Set.of(entries.map(entry => entry.cell)).size == entries.size
     and entries.count(entry => heap.cells.is_live(entry.cell)) == heap.size()
     and counts(heap.cells) == (heap.size() + heap.taken - heap.released, entries.size - heap.size())

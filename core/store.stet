@@ -1,7 +1,7 @@
 // A queue's heap, and the record of what has been done to it.
 import ./batch { Answer, Batch, Request, serve_one }
 import ./cells { Reservation }
-import ./heap { IndexedHeap }
+import ./heap { IndexedHeap, Item }
 import ./stats { Stats, count_batch, count_turn }
 import ./tray { Bundle, Permit }
 
@@ -21,6 +21,8 @@ type Receipt { serial: Int = 0, answer: Answer? = none }
 pub type Store {
   // No item in a tray outranks this. It's none if there are no permits.
   floor: Int? = none,
+  // This is apart from `stats` so that a removal writes to only one cache line.
+  solo_calls: Size = 0,
   heap: IndexedHeap,
   // The cells of each slot's permit, until its tray has been accepted.
   permits: Map<Int, Reservation> = Map(),
@@ -43,15 +45,22 @@ pub fn Store.size(self) -> Size? {
 }
 
 pub fn Store.counts(self) -> Stats? {
-  if @permits.is_empty() { @stats } else { none }
+  if @permits.is_empty() { Stats { ..@stats, solo_calls: @solo_calls } } else { none }
 }
 
 // Serves a request that's in no slot. Returns none, and changes nothing, if the answer could depend
 // on what's in a tray.
 pub fn Store.serve_solo(edit self, request: Request) -> Answer? {
   if @needs_trays(request, 0) { return none }
-  @stats.solo_calls += 1
+  @solo_calls += 1
   serve_one(edit @heap, request)
+}
+
+// Serves the usual solo removal more quickly. Returns none, and changes nothing, for any other.
+pub inline fn Store.remove_solo(edit self) -> Item? {
+  item = try @heap.pop_up_to(@floor else Int.max_value())
+  @solo_calls += 1
+  item
 }
 
 // `earlier_removals` counts those that come before this request in its batch.
@@ -85,7 +94,7 @@ pub fn Store.accept(edit self, slot: Int, bundle: Bundle) {
   if @permit_number(slot) != bundle.number { return }
   cells = @permits.swap_remove(slot) else panic("the slot has a permit")
   @heap.push_reserved(cells, bundle.items)
-  @stats.solo_calls += bundle.items.size + bundle.changes
+  @solo_calls += bundle.items.size + bundle.changes
   if @permits.is_empty() { @floor = none }
 }
 
