@@ -46,10 +46,11 @@ fn Caller.ask_for_solo_calls(edit self) -> Bool {
 
 fn Caller.serve_solo_in_recall(self, request: Request) -> Answer {
   hint.no_inline()
-  with_trays_recalled(@store, @key, () => Pool.serve_solo(@store, @key, request))
+  retry_with_trays(@store, @key, () => Pool.serve_solo(@store, @key, request))
 }
 
 fn Caller.post_and_wait(edit self, request: Request) -> Answer {
+  if request is :change(ticket, _) and @place_in_tray(ticket) is not none { @hand_in_tray() }
   _ = in_pool(Pool.post(@slot, @key, request))
   Pool.announce(@desk, @slot)
   match @await_answer_or_duty() {
@@ -124,7 +125,7 @@ fn Caller.pause(edit self) {
 fn Caller.serve_batch(self, duty: Duty) {
   postings = duty.slots.filter_map(slot => Pool.posting(slot, @key))
   replies = Pool.serve(@store, duty.number, postings)
-    else with_trays_recalled(@store, @key, () => Pool.serve(@store, duty.number, postings))
+    else retry_with_trays(@store, @key, () => Pool.serve(@store, duty.number, postings))
   for reply in replies { Pool.deliver(reply.slot, reply) }
   Pool.end_batch(@desk, @slot)
 }

@@ -104,13 +104,13 @@ pub fn Queue.join(self) -> Caller fails PoolFull uses Pool, tasks {
 
 // Returns the number of items. It holds up the combiner, so keep it out of a busy loop.
 pub fn Queue.size(self) -> Size uses Pool {
-  Pool.size(@store, @key) else with_trays_recalled(@store, @key, () => Pool.size(@store, @key))
+  Pool.size(@store, @key) else retry_with_trays(@store, @key, () => Pool.size(@store, @key))
 }
 
 // Returns the counts since the queue was made, as they stood between two batches. It holds up the
 // combiner too.
 pub fn Queue.stats(self) -> Stats uses Pool {
-  Pool.stats(@store, @key) else with_trays_recalled(@store, @key, () => Pool.stats(@store, @key))
+  Pool.stats(@store, @key) else retry_with_trays(@store, @key, () => Pool.stats(@store, @key))
 }
 
 pub inline fn Caller.insert(edit self, priority: Int, value: Int) -> ignorable Handle

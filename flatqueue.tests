@@ -355,7 +355,7 @@ test "a held insert comes out once, wherever its caller is stopped in a recall" 
   tasks.isolated(() => {
     (doomed, _) = holder(queue)
     number = doomed.permit?.cells.first_serial else return
-    recall = Recall { store: queue.store, id: in_pool(Pool.new_recall_id(queue.store, queue.key)) }
+    recall = Recall { store: queue.store, id: Pool.new_recall_id(queue.store) }
     if steps > 0 { _ = Pool.begin_recall(queue.store, recall.id) }
     if steps > 1 { _ = Pool.close_tray(doomed.slot, queue.key, number) }
     if steps > 2 { collect_tray(queue.store, queue.key, doomed.slot, number) }

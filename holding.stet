@@ -17,7 +17,7 @@ inline fn Caller.hold(edit self, item: Item) -> Ticket? {
   if item.priority < permit.floor { return none }
   tag = permit.cells.tag(@inserts_since_permit)
   if not Pool.hold(@slot, @key, item) {
-    @forget_permit()
+    @hand_in_tray()
     return none
   }
 
@@ -27,14 +27,16 @@ inline fn Caller.hold(edit self, item: Item) -> Ticket? {
 
 // Returns false if the change has to go to the store.
 inline fn Caller.change_held(edit self, ticket: Ticket, priority: Int) -> Bool {
-  permit = @permit else return false
-  at = permit.cells.index_of(ticket.tag) else return false
-  if priority >= permit.floor and Pool.change_held(@slot, @key, at, priority) { return true }
+  at = @place_in_tray(ticket) else return false
+  may_stay = @permit is some(permit) and priority >= permit.floor
+  if may_stay and Pool.change_held(@slot, @key, at, priority) { return true }
 
   // Otherwise the store would have everyone's trays recalled.
   @hand_in_tray()
   false
 }
+
+fn Caller.place_in_tray(self, ticket: Ticket) -> Size? { (try @permit).cells.index_of(ticket.tag) }
 
 fn Caller.renew_permit(edit self) {
   hint.no_inline()
@@ -50,11 +52,7 @@ fn Caller.renew_permit(edit self) {
 
 fn Caller.hand_in_tray(edit self) {
   hint.no_inline()
-  if @permit is some(permit) { collect_tray(@store, @key, @slot, permit.cells.first_serial) }
-  @forget_permit()
-}
-
-fn Caller.forget_permit(edit self) {
+  if @permit is not none { collect_own_tray(@store, @key, @slot) }
   @permit = none
   @renew_at = inserts_per_permit(@queue.options)
 }
@@ -68,20 +66,31 @@ fn collect_tray(store: Int, key: Key, slot: Int, number: Int) {
   if Pool.close_tray(slot, key, number) is some(bundle) { Pool.accept(store, slot, bundle) }
 }
 
+fn collect_own_tray(store: Int, key: Key, slot: Int) {
+  if Pool.permit_number(store, key, slot) is some(number) { collect_tray(store, key, slot, number) }
+}
+
 // While one of these lasts, the store grants no permits.
 unique type Recall { store: Int, id: Int } cleanup Pool.end_recall(store, id)
 
-// Runs `f` at a time when every item is in the heap, so the store won't refuse it.
-fn with_trays_recalled<T: Owned>(store: Int, key: Key, f: fn() -> T?) -> T {
-  recall = Recall { store, id: in_pool(Pool.new_recall_id(store, key)) }
+// Makes a call that the store has just refused.
+fn retry_with_trays<T: Owned>(store: Int, key: Key, call: fn() -> T?) -> T {
+  for (slot, number) in in_pool(Pool.overdue_permits(store, key)) {
+    collect_tray(store, key, slot, number)
+  }
+
+  if call() is some(result) { return result }
+
+  // That's usually enough. This always is, but it holds up every caller's inserts.
+  recall = Recall { store, id: Pool.new_recall_id(store) }
   for (slot, number) in Pool.begin_recall(store, recall.id) {
     collect_tray(store, key, slot, number)
   }
 
-  f() else panic("the store refused a call during a recall")
+  call() else panic("the store refused a call during a recall")
 }
 
 fn leave(desk: Int, store: Int, key: Key, slot: Int) {
-  if Pool.permit_number(store, key, slot) is some(number) { collect_tray(store, key, slot, number) }
+  collect_own_tray(store, key, slot)
   Pool.leave(desk, key, slot)
 }

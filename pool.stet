@@ -213,9 +213,11 @@ internal fn Locker.accept(edit self, _number: Int, slot: Int, bundle: Bundle) {
   @store().accept(slot, bundle)
 }
 
-internal fn Locker.new_recall_id(edit self, _number: Int, key: Key) -> Int? {
-  if @owner == key { @store().new_recall_id() } else { none }
+internal fn Locker.overdue_permits(self, _number: Int, key: Key) -> List<(Int, Int)>? {
+  if @owner == key { @store().overdue_permits() } else { none }
 }
+
+internal fn Locker.new_recall_id(edit self, _number: Int) -> Int { @store().new_recall_id() }
 
 internal fn Locker.begin_recall(edit self, _number: Int, id: Int) -> List<(Int, Int)> {
   @store().begin_recall(id)

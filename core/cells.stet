@@ -23,12 +23,13 @@ pub fn Reservation.index_of(self, tag: Tag) -> Size? {
   if 0 <= index < @pages.size * cells_per_page { index } else { none }
 }
 
-// The first three lists have an item for each page. They're apart because only `live` is busy.
+// The first four lists have an item for each page. They're apart because only `live` is busy.
 pub type Cells {
   // A bit for each cell. It's set from when the page is opened.
   live: List<u64> = [],
   stale_counts: List<u8> = [],
   first_serials: List<Int> = [],
+  reserved: List<Bool> = [],
   vacant_pages: List<Size> = [],
   next_serial: Int = 1,
   // The tag that `issue` returns next, unless it would be the first of a page.
@@ -51,11 +52,17 @@ pub fn Cells.issue(edit self) -> Tag {
 pub fn Cells.reserve(edit self, count: Size) -> Reservation {
   first_serial = @next_serial
   pages = List.filled_by(count.ceil_div(cells_per_page), _ => page_of(@open_page().cell))
+  for page in pages { @reserved[page] = true }
   Reservation { first_serial, pages }
 }
 
-// Frees all but the first `used` cells of a reservation.
+pub fn Cells.is_reserved(self, tag: Tag) -> Bool {
+  @reserved[page_of(tag.cell)] and @is_current(tag)
+}
+
+// Ends a reservation, and frees all but the first `used` of its cells.
 pub fn Cells.release_unused(edit self, reservation: Reservation, used: Size) {
+  for page in reservation.pages { @reserved[page] = false }
   for at in used / cells_per_page..reservation.pages.size {
     page = reservation.pages[at]
     @live[page] = if at == used / cells_per_page { bit_of(used) - 1 } else { 0 }
@@ -124,6 +131,7 @@ fn Cells.open_page(edit self) -> Tag {
     @live.push(0)
     @stale_counts.push(0)
     @first_serials.push(0)
+    @reserved.push(false)
   }
 
   @live[page] = u64.max_value()

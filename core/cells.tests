@@ -34,7 +34,9 @@ test "a reservation keeps just the cells that were used" {
   var cells = Cells.new()
   reservation = cells.reserve(192)
   used = each(0, 1, 63, 64, 65, 192)
+  expect cells.is_reserved(reservation.tag(0)) and cells.is_reserved(reservation.tag(191))
   cells.release_unused(reservation, used)
+  expect not cells.reserved.has(true)
   for index in 0..192 {
     expect (cells.find(reservation.tag(index)) is not none) == (index < used)
   }

@@ -71,6 +71,8 @@ pub fn IndexedHeap.push(edit self, item: Item) -> Ticket {
 // Sets aside tags, from which someone else can make the tickets for up to `count` inserts.
 pub fn IndexedHeap.reserve(edit self, count: Size) -> Reservation { @cells.reserve(count) }
 
+pub fn IndexedHeap.is_reserved(self, ticket: Ticket) -> Bool { @cells.is_reserved(ticket.tag) }
+
 // Ends a reservation, and adds the items that got its first tags. Until then, `change` mustn't be
 // given their tickets.
 pub fn IndexedHeap.push_reserved(edit self, reservation: Reservation, items: [Item]) {

@@ -1,6 +1,5 @@
 // A queue's heap, and the record of what has been done to it.
 import ./batch { Answer, Batch, Request, serve_one }
-import ./cells { Reservation }
 import ./heap { IndexedHeap, Item }
 import ./stats { Stats, count_batch, count_turn }
 import ./tray { Bundle, Permit }
@@ -19,13 +18,13 @@ pub data Reply { slot: Int, serial: Int, answer: Answer }
 type Receipt { serial: Int = 0, answer: Answer? = none }
 
 pub type Store {
-  // No item in a tray outranks this. It's none if there are no permits.
+  // The lowest floor of any permit, so no item in a tray outranks it.
   floor: Int? = none,
   // This is apart from `stats` so that a removal writes to only one cache line.
   solo_calls: Size = 0,
   heap: IndexedHeap,
-  // The cells of each slot's permit, until its tray has been accepted.
-  permits: Map<Int, Reservation> = Map(),
+  // Each slot's permit, until its tray has been accepted.
+  permits: Map<Int, Permit> = Map(),
   recalls: Set<Int> = Set(),
   last_recall_id: Int = 0,
   batch: Batch,
@@ -69,7 +68,7 @@ fn Store.needs_trays(self, request: Request, earlier_removals: Size) -> Bool {
   match request {
     :insert(_) => false
     :remove => not @heap.surely_has(earlier_removals + 1, floor)
-    :change(ticket, _) => @permits.any((_, cells) => cells.index_of(ticket.tag) is not none)
+    :change(ticket, _) => @heap.is_reserved(ticket)
   }
 }
 
@@ -80,22 +79,31 @@ pub fn Store.grant_permit(edit self, slot: Int, capacity: Size) -> Permit? {
 
   if not @recalls.is_empty() or @permits.has(slot) { return none }
   rank = min(capacity * trays_above_floor, @heap.size() / heap_fraction_above_floor)
-  floor = @floor else @heap.priority_at_rank(rank) else Int.min_value()
-  cells = @heap.reserve(capacity)
-  @floor = floor
-  @permits[slot] = cells
-  Permit { floor, cells }
+  floor = @heap.priority_at_rank(rank) else Int.min_value()
+  permit = Permit { floor, cells: @heap.reserve(capacity) }
+  @permits[slot] = permit
+  @floor = min(@floor else floor, floor)
+  permit
 }
 
-pub fn Store.permit_number(self, slot: Int) -> Int? { @permits.get(slot)?.first_serial }
+pub fn Store.permit_number(self, slot: Int) -> Int? { @permits.get(slot)?.cells.first_serial }
 
 // Adds a closed tray's items to the heap, and ends its permit. Does nothing if that has been done.
 pub fn Store.accept(edit self, slot: Int, bundle: Bundle) {
   if @permit_number(slot) != bundle.number { return }
-  cells = @permits.swap_remove(slot) else panic("the slot has a permit")
-  @heap.push_reserved(cells, bundle.items)
+  permit = @permits.swap_remove(slot) else panic("the slot has a permit")
+  @heap.push_reserved(permit.cells, bundle.items)
   @solo_calls += bundle.items.size + bundle.changes
-  if @permits.is_empty() { @floor = none }
+  if @permits.all((_, other) => other.floor > permit.floor) {
+    @floor = @permits.map((_, other) => other.floor).min()
+  }
+}
+
+// Returns the slot and number of each permit whose floor the removals have reached.
+pub fn Store.overdue_permits(self) -> List<(Int, Int)> {
+  @permits.filter_map((slot, permit) => {
+    if @heap.surely_has(1, permit.floor) { none } else { (slot, permit.cells.first_serial) }
+  })
 }
 
 // This is a step of its own so that a caller can arrange to end its recall before beginning it.
@@ -107,7 +115,7 @@ pub fn Store.new_recall_id(edit self) -> Int {
 // Grants no more permits until the recall ends. Returns the slot and number of each that's out.
 pub fn Store.begin_recall(edit self, id: Int) -> List<(Int, Int)> {
   @recalls.add(id)
-  @permits.map((slot, cells) => (slot, cells.first_serial))
+  @permits.map((slot, permit) => (slot, permit.cells.first_serial))
 }
 
 pub fn Store.end_recall(edit self, id: Int) { _ = @recalls.swap_remove(id) }

@@ -78,3 +78,13 @@ test "a batch is refused if a held item could outrank an insert that it would ma
   expect state.serve(2, [remove(1, 1), remove(2, 1), insert(3, 1, 9)]) is none
   expect state.serve(2, [remove(1, 1), insert(3, 1, 9)]) is not none
 }
+
+test "only the permits whose floors have been reached are overdue" {
+  var state = Store.new()
+  _ = state.serve(1, [insert(0, 1, 1), insert(1, 1, 3)])
+  number = state.grant_permit(7, 4)?.cells.first_serial else panic("there's no recall")
+  expect state.serve_solo(:remove) is not none and state.grant_permit(8, 4)?.floor == 3
+  expect state.overdue_permits() == [(7, number)] and state.remove_solo() is none
+  state.accept(7, Bundle { number })
+  expect state.remove_solo()?.priority == 3
+}
