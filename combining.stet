@@ -20,7 +20,7 @@ const spare_calls = 4096
 // A function that may wait costs more to call, so this one is inlined, and only its rare half
 // waits.
 inline fn Caller.call(edit self, request: Request) -> Answer {
-  // It serves at most one batch, though the store may refuse that one first.
+  // It serves at most one batch, though the store may refuse that one at first.
   tested claim before Pool.serve { Pool.serve never returned some(_) }
 
   if @solo_calls_left == 0 and not @ask_for_solo_calls() { return @post_and_wait(request) }

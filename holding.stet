@@ -6,6 +6,9 @@ part of flatqueue
 // to make enough inserts to fill this fraction of a tray.
 const tray_fraction_per_permit = 32
 
+// Other callers' removals may reach the next floor while one tray is being collected.
+const tries_before_recall = 3
+
 // Returns none if the item has to go to the store.
 inline fn Caller.hold(edit self, item: Item) -> Ticket? {
   if @inserts_since_permit >= @renew_at { @renew_permit() }
@@ -45,7 +48,7 @@ fn Caller.renew_permit(edit self) {
   capacity = @queue.options.max_held_inserts
   if capacity == 0 { return }
   permit = Pool.grant_permit(@store, @key, @slot, capacity) else return
-  Pool.open_tray(@slot, permit.cells.first_serial)
+  Pool.open_tray(@slot, permit.cells.first_serial, capacity)
   @permit = permit
   @renew_at = capacity
 }
@@ -75,11 +78,13 @@ unique type Recall { store: Int, id: Int } cleanup Pool.end_recall(store, id)
 
 // Makes a call that the store has just refused.
 fn retry_with_trays<T: Owned>(store: Int, key: Key, call: fn() -> T?) -> T {
-  for (slot, number) in in_pool(Pool.overdue_permits(store, key)) {
-    collect_tray(store, key, slot, number)
-  }
+  for _ in 0..tries_before_recall {
+    for (slot, number) in in_pool(Pool.overdue_permits(store, key)) {
+      collect_tray(store, key, slot, number)
+    }
 
-  if call() is some(result) { return result }
+    if call() is some(result) { return result }
+  }
 
   // That's usually enough. This always is, but it holds up every caller's inserts.
   recall = Recall { store, id: Pool.new_recall_id(store) }

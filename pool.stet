@@ -125,7 +125,9 @@ internal fn Locker.answer(self, _number: Int) -> Answer? {
   if @slot().mail is :answered(answer) { answer } else { none }
 }
 
-internal fn Locker.open_tray(edit self, _number: Int, permit: Int) { @slot().tray.open(permit) }
+internal fn Locker.open_tray(edit self, _number: Int, permit: Int, capacity: Size) {
+  @slot().tray.open(permit, capacity)
+}
 
 internal fn Locker.hold(edit self, _number: Int, key: Key, item: Item) -> Bool {
   @owner == key and @slot().tray.hold(item)

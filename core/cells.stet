@@ -7,6 +7,8 @@
 // Cells are given out and reused a page at a time.
 pub const cells_per_page = 64
 
+const moves_swept_per_move = 3
+
 // Names one use of a cell. Cells are reused, but serial numbers never are.
 pub data Tag { cell: Size, serial: Int }
 
@@ -36,7 +38,7 @@ pub type Cells {
   next: Tag = Tag { cell: 0, serial: 0 },
   // The latest tag of each item that has changed, by the serial number of its first.
   moves: Map<Int, Tag> = Map(),
-  moves_at_last_sweep: Size = 0,
+  next_to_sweep: Size = 0,
   pub readonly stale_count: Size = 0,
 }
 
@@ -107,17 +109,23 @@ pub fn Cells.move(edit self, first: Tag, cell: Size) -> Size {
   @stale_counts[page_of(cell)] += 1
   @stale_count += 1
 
-  // A removal doesn't look at the moves, so those of items that have left are swept out here.
-  if @moves.size > 2 * @moves_at_last_sweep + cells_per_page {
-    var moves = replace(edit @moves, Map())
-    moves.retain((_, latest) => @is_current(latest))
-    @moves_at_last_sweep = moves.size
-    @moves = moves
-  }
-
+  @sweep_moves()
   tag = @issue()
   @moves[first.serial] = tag
   tag.cell
+}
+
+// A removal doesn't look at the moves, so each new one pays for a look at a few old ones. Sweeping
+// them all with `retain` would allocate a new map each time, in whichever thread was serving.
+fn Cells.sweep_moves(edit self) {
+  for _ in 0..min(moves_swept_per_move, @moves.size) {
+    if @next_to_sweep >= @moves.size { @next_to_sweep = 0 }
+    if @is_current(@moves.value_at(@next_to_sweep)) {
+      @next_to_sweep += 1
+    } else {
+      @moves.swap_remove(@moves.key_at(@next_to_sweep))
+    }
+  }
 }
 
 fn Cells.is_current(self, tag: Tag) -> Bool {

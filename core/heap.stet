@@ -207,9 +207,9 @@ fn IndexedHeap.supersede(edit self, ticket: Ticket, priority: Int) -> Entry? {
   Entry { priority, value: ticket.value, cell }
 }
 
-// Keeps stale entries off the top, and from outnumbering the items.
+// Keeps stale entries off the top, and from piling up.
 fn IndexedHeap.drop_stale_entries(edit self) {
-  if @cells.stale_count > @size() / 2 {
+  if @cells.stale_count > max(@size(), small_heap) / 2 {
     @far.retain(entry => @cells.keep_if_live(entry.cell))
     @near.retain(entry => @cells.keep_if_live(entry.cell))
     sifting.rebuild(edit @near)

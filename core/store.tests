@@ -53,7 +53,7 @@ test "a removal is refused once the heap has nothing up to the floor" {
 
   held = Item { priority: 2, value: 20 }
   for _ in 0..2 {
-    state.accept(7, Bundle { number: permit.cells.first_serial, items: [held] })
+    state.accept(7, Bundle { number: permit.cells.first_serial, items: Frozen.of([held]) })
   }
 
   expect state.serve_solo(:remove) == Answer.removed(held) and state.size() == 1
@@ -85,6 +85,6 @@ test "only the permits whose floors have been reached are overdue" {
   number = state.grant_permit(7, 4)?.cells.first_serial else panic("there's no recall")
   expect state.serve_solo(:remove) is not none and state.grant_permit(8, 4)?.floor == 3
   expect state.overdue_permits() == [(7, number)] and state.remove_solo() is none
-  state.accept(7, Bundle { number })
+  state.accept(7, Bundle { number, items: Frozen.of([]) })
   expect state.remove_solo()?.priority == 3
 }

@@ -12,40 +12,48 @@ pub data Permit { floor: Int, cells: Reservation }
 
 // What a tray had when it was closed. `changes` counts the changes of priority that were made
 // there.
-pub data Bundle { number: Int, items: List<Item> = [], changes: Size = 0 }
+pub data Bundle { number: Int, items: Frozen<List<Item>>, changes: Size = 0 }
 
-pub type Tray { is_open: Bool, bundle: Bundle }
-
-pub fn Tray.new() -> Tray { Tray { is_open: false, bundle: Bundle { number: 0 } } }
-
-// Does nothing if this permit's tray has already been closed.
-pub fn Tray.open(edit self, number: Int) {
-  if number <= @bundle.number { return }
-  @is_open = true
-  @bundle.number = number
-  @bundle.items.clear()
-  @bundle.changes = 0
+pub type Tray {
+  number: Int,
+  items: List<Item> = [],
+  changes: Size = 0,
+  // Closing the tray moves the items here. They stay, since whoever collects them may be stopped on
+  // the way to the store.
+  closed: Frozen<List<Item>>? = none,
 }
 
-// Returns false, and changes nothing, if the tray is closed.
+pub fn Tray.new() -> Tray { Tray { number: 0 } }
+
+// Does nothing if this permit's tray has already been closed.
+pub fn Tray.open(edit self, number: Int, capacity: Size) {
+  if number <= @number { return }
+  self = Tray { number }
+
+  // Each size of block that a thread allocates costs it a pool of them, so there's only one.
+  @items.reserve_exact(capacity)
+}
+
+// Call `open` first. Returns false, and changes nothing, if the tray is closed.
 pub fn Tray.hold(edit self, item: Item) -> Bool {
-  if @is_open { @bundle.items.push(item) }
-  @is_open
+  if @closed is not none { return false }
+  @items.push(item)
+  true
 }
 
 // Returns false, and changes nothing, if the tray is closed.
 pub fn Tray.change(edit self, at: Size, priority: Int) -> Bool {
-  if not @is_open { return false }
-  @bundle.items[at].priority = priority
-  @bundle.changes += 1
+  if @closed is not none { return false }
+  @items[at].priority = priority
+  @changes += 1
   true
 }
 
 // Closes a permit's tray, even if it's yet to be opened. Returns none if a later one has replaced
-// it. The items stay here too, since whoever takes them may be stopped on the way to the store.
+// it.
 pub fn Tray.close(edit self, number: Int) -> Bundle? {
-  @open(number)
-  if number != @bundle.number { return none }
-  @is_open = false
-  @bundle
+  @open(number, 0)
+  if number != @number { return none }
+  if @closed is none { @closed = Frozen.of(@items.take()) }
+  Bundle { number, items: try @closed, changes: @changes }
 }
