@@ -21,7 +21,7 @@ const spare_calls = 4096
 // waits.
 inline fn Caller.call(edit self, request: Request) -> Answer {
   // It serves at most one batch, though the store may refuse that one at first.
-  tested claim before Pool.serve { Pool.serve never returned some(_) }
+  claim before Pool.serve { Pool.serve never returned some(_) }
 
   if @solo_calls_left == 0 and not @ask_for_solo_calls() { return @post_and_wait(request) }
   @solo_calls_left -= 1
@@ -31,7 +31,7 @@ inline fn Caller.call(edit self, request: Request) -> Answer {
     :remove => if Pool.remove_solo(@store, @key) is some(item) { return :removed(item) }
   }
 
-  Pool.serve_solo(@store, @key, request) else @serve_solo_in_recall(request)
+  Pool.serve_solo(@store, @key, request) else @retry_solo(request)
 }
 
 // Fetching requests from other cores costs as much as serving dozens. So the combiner serves a run
@@ -44,7 +44,7 @@ fn Caller.ask_for_solo_calls(edit self) -> Bool {
   @solo_calls_left > 0
 }
 
-fn Caller.serve_solo_in_recall(self, request: Request) -> Answer {
+fn Caller.retry_solo(self, request: Request) -> Answer {
   hint.no_inline()
   retry_with_trays(@store, @key, () => Pool.serve_solo(@store, @key, request))
 }

@@ -1,7 +1,8 @@
 // A priority queue that many threads share by flat combining.
 //
 // Each thread joins the queue, and gets a slot in which to post its requests. Whichever one takes
-// the combiner's role answers all that are posted, while the others watch their own slots.
+// the combiner's role answers all that are posted, while the others watch their own slots. An
+// insert that nobody will want soon may be left in the slot, with no wait for an answer.
 
 pub module
 
@@ -10,6 +11,7 @@ part combining, holding, pool
 import hint
 import tasks
 import ./core/batch
+import ./core/cells
 import ./core/desk { Desk, Duty }
 import ./core/heap
 import ./core/stats
@@ -34,7 +36,7 @@ pub data Options {
   max_polls: Size = 32,
   // How many solo inserts a caller may leave in its own slot, to be added to the heap in bulk. They
   // count as in the queue at once. With 0, each goes straight to the heap.
-  max_held_inserts: Size = 1024,
+  max_held_inserts: u16 = 1024,
 }
 
 // Holds what the threads share. One `with Pool = new_pool()` around all of them serves any number

@@ -6,11 +6,8 @@
 
 part of flatqueue
 
-import ./core/cells
-
-pub type Tag = cells.Tag
-
 // Pool is public, so the types that its operations pass have to be. A program has no use for them.
+pub type Tag = cells.Tag
 pub type Ticket = heap.Ticket
 pub type Request = batch.Request
 pub type Answer = batch.Answer
@@ -97,7 +94,8 @@ internal fn Locker.vacate(edit self, _number: Int) {
 internal fn Locker.belongs_to(self, _number: Int, key: Key) -> Bool { @owner == key }
 
 // A panic in a locker would end the process. So the methods that can begin a call take the queue's
-// key, and return none if this is another pool. Those that follow can rely on the contents.
+// key, and return none if this is another pool. Those that follow can rely on the contents. The
+// store also returns none if it needs the trays first, and `retry_with_trays` tells the two apart.
 
 internal fn Locker.post(edit self, _number: Int, key: Key, request: Request) -> Bool? {
   if @owner != key { return none }

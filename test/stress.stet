@@ -45,14 +45,14 @@ fn History.remove(edit self, edit caller: Caller) {
 }
 
 // A thread changes only its own items, so it knows what priority each must leave with.
-fn run_thread(queue: Queue, thread: Int, calls: Int) -> History {
+fn run_thread(queue: Queue, thread: Int, calls: Int, tide: Int) -> History {
   var caller = queue.join(), rng = random.new(u64(thread)), history = History {}
   var handles = List<(Int, Handle)>()
   for call in 0..calls {
     priority = rng.below(1000) - 500
 
-    // Inserts lead for a while and then removals do, so the heap grows and runs dry.
-    inserts_in_ten = if call / 500 % 2 == 0 { 6 } else { 2 }
+    // Inserts lead for `tide` calls and then removals do, so the heap grows and runs dry.
+    inserts_in_ten = if call / tide % 2 == 0 { 6 } else { 2 }
     kind = rng.below(10)
     if kind < inserts_in_ten or handles.is_empty() {
       value = thread * calls + call
@@ -144,7 +144,7 @@ fn Merged.add(edit self, take history: History) {
 
 fn Merged.take_all(edit self) -> History { replace(edit @all, History {}) }
 
-fn stress(threads: Int, options: Options) {
+fn stress(threads: Int, options: Options, tide: Int = 500) {
   queue = Queue.new(options)
   var history = with Histories = Merged { all: History {} } {
     cores.each(threads, thread => {
@@ -153,9 +153,9 @@ fn stress(threads: Int, options: Options) {
       // Half of the threads call from a unit of work, as a server's request would.
       Histories.add(
         if thread % 2 == 0 {
-          run_thread(queue, thread, calls)
+          run_thread(queue, thread, calls, tide)
         } else {
-          tasks.isolated(() => run_thread(queue, thread, calls))
+          tasks.isolated(() => run_thread(queue, thread, calls, tide))
         }
       )
     })
@@ -183,5 +183,8 @@ fn main() {
     stress(4, Options { max_held_inserts: 7 })
     stress(32, Options { max_held_inserts: 40 })
     stress(256, Options {})
+
+    // This queue gets large enough to keep most of its items in buckets.
+    stress(8, Options {}, tide: 60_000)
   }
 }

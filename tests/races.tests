@@ -166,7 +166,13 @@ test "runs of solo calls agree with some one-at-a-time order" (
   has_short_turns: Bool,
 ) with Ticks = Counter {} {
   max_batches = if has_short_turns { 1 } else { 8 }
-  options = Options { max_batches, max_solo_calls, max_polls, max_held_inserts }
+  options = Options {
+    max_batches,
+    max_solo_calls,
+    max_polls,
+    max_held_inserts: u16(max_held_inserts),
+  }
+
   check_runs(threads.map(steps => copy steps), options)
 }
 
