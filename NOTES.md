@@ -4,6 +4,7 @@
 - **Which end is the top?** The spec doesn't say. Here a smaller number outranks a larger one.
 - **What is handing over?** Here a combiner keeps its role from call to call, for up to 64 batches. Then, if anyone is waiting, it has to wait like the rest, and the first to look takes the role. It takes the role back only if nobody has after a nap, since otherwise a thread that isn't running would stall the queue.
 - **Must a combiner serve everyone on every call?** The spec puts throughput first, so here it needn't. Between two batches it serves up to 256 of its own calls alone. That's several times faster, but it's less fair, and most calls are in no batch. The statistics count those apart. `max_solo_calls: 0` gives the textbook behavior.
+- **Must every item be in the heap?** Here only those of a small queue, or that arrive near the top of a large one, are sifted or rebuilt. The rest wait in buckets or in their callers' slots, which changes no answer.
 
 ## Rules that must always hold
 1. Every answer agrees with some one-at-a-time order of the calls, in which a call that had finished comes before any that began later.
@@ -18,4 +19,5 @@
 - A call that's canceled or past its deadline still waits for its answer.
 - A call whose task is stopped, as by a limit on its CPU time, may or may not take effect. If it was a removal, its item may go with it. No other call is affected.
 - Once someone is waiting, a combiner that has been replaced may finish up to 31 calls of its own alone. While nobody is, it may go on for about 4,096 calls after its last batch.
+- An insert that's held in its caller's slot counts as a solo call, and so does a change that's made to it there.
 - A handle from another queue changes nothing.
