@@ -50,7 +50,7 @@ bench/main.stet gives millions of calls a second, for the queue and, in brackets
 
 Changing an item that has left its caller's slot costs two or three times what other calls do, and that item then takes about three times the memory.
 
-`Queue.new(Options { max_solo_calls: 0, max_polls: 1024 })` is the textbook algorithm. Most contended calls are then in a batch, but on 4 cores it makes about 0.5 million a second.
+`Queue.new(Options { max_solo_calls: 0, max_polls: 1024 })` is the textbook algorithm. Most contended calls are then in a batch, but on 4 cores it makes under a million a second.
 
 ## What's checked
 **Proved:** a call serves at most one batch. When the desk, which gives out the combiner's role, is asked for a batch, it refuses if one is under way, and otherwise includes every slot that's waiting. If the combiner has served `max_batches` and another caller is waiting, it hands the role over instead.

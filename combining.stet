@@ -45,7 +45,6 @@ fn Caller.ask_for_solo_calls(edit self) -> Bool {
 }
 
 fn Caller.retry_solo(self, request: Request) -> Answer {
-  hint.no_inline()
   retry_with_trays(@store, @key, () => Pool.serve_solo(@store, @key, request))
 }
 

@@ -8,7 +8,6 @@ pub module
 
 part combining, holding, pool
 
-import hint
 import tasks
 import ./core/batch
 import ./core/cells

@@ -42,7 +42,6 @@ inline fn Caller.change_held(edit self, ticket: Ticket, priority: Int) -> Bool {
 fn Caller.place_in_tray(self, ticket: Ticket) -> Size? { (try @permit).cells.index_of(ticket.tag) }
 
 fn Caller.renew_permit(edit self) {
-  hint.no_inline()
   @hand_in_tray()
   @inserts_since_permit = 0
   capacity = @queue.options.max_held_inserts
@@ -54,7 +53,6 @@ fn Caller.renew_permit(edit self) {
 }
 
 fn Caller.hand_in_tray(edit self) {
-  hint.no_inline()
   if @permit is not none { collect_own_tray(@store, @key, @slot) }
   @permit = none
   @renew_at = inserts_per_permit(@queue.options)

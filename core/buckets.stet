@@ -4,7 +4,6 @@
 // its priority differs from the base, and by its value for that byte. So every entry in a bucket
 // outranks those in later ones, and adding one takes no comparisons. An entry moves at most once
 // for each byte as the base rises.
-import hint
 import sorted/numbers
 import ./sifting { Entry }
 
@@ -133,7 +132,6 @@ fn Buckets.next_occupied(self, from: Size) -> Size? {
 }
 
 fn Buckets.add_block(edit self, number: Size) {
-  hint.no_inline()
   block = @vacant_blocks.pop() else @earlier_ends.size
   @blocks.grow_to((block + 1) * block_size, Entry { priority: 0, value: 0, cell: 0 })
   @earlier_ends.grow_to(block + 1, 0)

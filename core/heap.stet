@@ -3,7 +3,6 @@
 // Sifting a large heap misses the cache at every level. So once there are many items, most of them
 // wait unsorted in buckets, from which they come out in short sorted *runs*. The heap proper, which
 // is `near`, has only those that arrived too late for the buckets.
-import hint
 import ./buckets { Buckets }
 import ./cells { Cells, Reservation, Tag }
 import ./sifting { Entry }
@@ -157,7 +156,6 @@ fn IndexedHeap.add_near(edit self, entry: Entry) {
 }
 
 fn IndexedHeap.move_all_to_buckets(edit self) {
-  hint.no_inline()
   top = @top() else return
   @far.lower_base(top.priority)
   for entry in @near.take() { @far.add(entry) }
@@ -176,7 +174,6 @@ fn IndexedHeap.skip_stale_near(edit self) {
 }
 
 fn IndexedHeap.begin_run(edit self) {
-  hint.no_inline()
   @release_taken()
   @run.clear()
   @taken = 0
