@@ -134,15 +134,63 @@ test "a caller that keeps calling passes a posted request over only so many time
   }
 }
 
-test "a run of solo calls ends within a beat when another caller takes over" {
+// These tests write out the limits that NOTES.md gives, so that they can't follow the code's own.
+test "a replaced combiner passes a waiting request 31 times at most" {
   queue = Queue.new()
   var first = queue.join(), second = queue.join()
   waiter = queue.join()
   for _ in 0..2 { first.insert(3, 30) }
   second.insert(2, 20)
   waiter.post(:insert(Item { priority: 1, value: 10 }))
-  for _ in 1..desk.solo_calls_per_beat { first.insert(3, 30) }
+  for _ in 0..31 { first.insert(3, 30) }
   expect first.remove() == Item { priority: 1, value: 10 }
+}
+
+test "that holds wherever it is in its spare calls" {
+  queue = Queue.new()
+  var first = queue.join(), second = queue.join()
+  waiter = queue.join()
+  first.insert(3, 30)
+  second.insert(2, 20)
+  for _ in 0..each(0..66) { first.insert(3, 30) }
+  waiter.post(:remove)
+  for _ in 0..=31 { first.insert(3, 30) }
+  expect Pool.answer(waiter.slot) is not none
+}
+
+test "while nobody waits, a replaced combiner goes on for about 4,096 calls" {
+  queue = Queue.new(Options { max_solo_calls: each(1, 7, 256) })
+  var caller = queue.join()
+  caller.insert(1, 10)
+
+  // The count starts again at each of its batches.
+  for _ in 0..2 {
+    insert_as_new_caller(queue, 2)
+    batches = queue.stats().batches()
+    for _ in 0..4096 - 32 { caller.insert(1, 10) }
+    expect queue.stats().batches() == batches
+    for _ in 0..2 * 32 {
+      if queue.stats().batches() == batches { caller.insert(1, 10) }
+    }
+
+    expect queue.stats().batches() == batches + 1
+  }
+}
+
+test "by default a combiner serves 256 calls between batches, and 64 batches in a turn" {
+  queue = Queue.new()
+  var busy = queue.join()
+  waiter = queue.join()
+  busy.insert(1, 10)
+  for _ in 0..64 {
+    waiter.post(:remove)
+    for _ in 0..256 { busy.insert(1, 10) }
+    expect Pool.answer(waiter.slot) is none and queue.stats().turns == 1
+    busy.insert(1, 10)
+    expect Pool.answer(waiter.slot) is not none
+  }
+
+  expect queue.stats().turns == 2 and queue.stats().longest_turn == 64
 }
 
 test "a busy combiner hands its role to a caller that's waiting, once its turn is up" {
@@ -183,7 +231,7 @@ test "a run of solo calls shows at the desk that the queue is busy" {
   watcher = queue.join()
   caller.insert(0, 0)
   before = Pool.look(queue.desk, watcher.slot, 0, :none_yet).beats
-  for n in 0..desk.solo_calls_per_beat { caller.insert(n, n) }
+  for n in 0..32 { caller.insert(n, n) }
   expect Pool.look(queue.desk, watcher.slot, 0, :none_yet).beats == before + 1
 }
 
