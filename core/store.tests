@@ -1,4 +1,5 @@
-import ./heap { Item }
+import random
+import ./heap { Item, Ticket }
 
 fn insert(slot: Int, serial: Int, priority: Int) -> Posting {
   Posting { slot, serial, request: :insert(Item { priority, value: priority * 10 }) }
@@ -87,4 +88,140 @@ test "only the permits whose floors have been reached are overdue" {
   expect state.overdue_permits() == [(7, number)] and state.remove_solo() is none
   state.accept(7, Bundle { number, items: Frozen.of([]) })
   expect state.remove_solo()?.priority == 3
+}
+
+// Returns a store with the priorities up to `size`, whose removals have come within `left` items of
+// the floor of slot 7's permit. There are enough items for the best of them to be in a run.
+fn store_near_floor(size: Size, left: Size) -> Store {
+  var state = Store.new()
+  for priority in 0..size { _ = state.serve_solo(:insert(Item { priority, value: 0 })) }
+  floor = state.grant_permit(7, 4)?.floor else panic("there's no recall")
+  for _ in 0..floor + 1 - left { expect state.remove_solo() is not none }
+  state
+}
+
+test "a batch is served only if each of its removers can have an item up to the floor" {
+  (left, removers) = (each(0..6), each(1..7))
+  var state = store_near_floor(300, left)
+  replies = state.serve(1, List.filled_by(removers, slot => remove(slot, 1)))
+  expect (replies is not none) == (removers <= left)
+}
+
+test "the floor is that of the lowest permit that's still out" {
+  var state = Store.new()
+  _ = state.serve_solo(:insert(Item { priority: 4, value: 0 }))
+
+  // Each slot's floor is its own number.
+  for slot in [3, 2, 1] {
+    _ = state.serve_solo(:insert(Item { priority: slot, value: 0 }))
+    expect state.grant_permit(slot, 4)?.floor == slot
+  }
+
+  (slot, lowest_left) = each((3, 1), (2, 1), (1, 2))
+  number = state.permit_number(slot) else panic("it has a permit")
+  state.accept(slot, Bundle { number, items: Frozen.of([]) })
+  for priority in 1..=lowest_left { expect state.remove_solo()?.priority == priority }
+  expect state.remove_solo() is none and state.serve_solo(:remove) is none
+}
+
+type Held { permit: Permit, items: List<Item> }
+
+// A store, the trays of its permits, and a plain list of the items in all of them. An item's value
+// is the position of its ticket.
+type Trial {
+  state: Store,
+  trays: Map<Int, Held> = Map(),
+  items: List<Item> = [],
+  tickets: List<Ticket> = [],
+  batches: Int = 0,
+  requests: Int = 0,
+}
+
+// Held items are at the floor or just behind it, where a removal is likeliest to pass them over.
+fn Trial.hold(edit self, slot: Int, behind_floor: Int) {
+  if @state.grant_permit(slot, 64) is some(permit) { @trays[slot] = Held { permit, items: [] } }
+  edit tray = @trays.get(slot) else panic("a permit is refused only if there's one out")
+  if tray.items.size == 64 { return }
+  item = Item { priority: max(tray.permit.floor, 0) + behind_floor, value: @tickets.size }
+  @tickets.push(Ticket { tag: tray.permit.cells.tag(tray.items.size), value: item.value })
+  tray.items.push(item)
+  @items.push(item)
+  @requests += 1
+}
+
+fn Trial.collect(edit self, slot: Int) {
+  Held { permit, items } = @trays.swap_remove(slot) else return
+  @state.accept(slot, Bundle { number: permit.cells.first_serial, items: Frozen.of(items) })
+}
+
+fn Trial.try_batch(edit self, requests: [Request]) -> List<Answer>? {
+  @batches += 1
+  postings = List.filled_by(requests.size, slot => {
+    Posting { slot, serial: @batches, request: requests[slot] }
+  })
+
+  (try @state.serve(1, postings)).map(reply => reply.answer)
+}
+
+// Collects one tray at a time, until the store serves the batch. Then it checks the answers.
+fn Trial.serve(edit self, requests: [Request], edit rng: random.Rng) {
+  var served = @try_batch(requests)
+  while served is none {
+    @collect(rng.choice(@trays.keys()) else panic("a batch was refused with no tray out"))
+    served = @try_batch(requests)
+  }
+
+  answers = served else return
+  @requests += requests.size
+  for at, request in requests {
+    if (request, answers[at]) is (:insert(item), :inserted(ticket)) {
+      @items.push(item)
+      @tickets.push(ticket)
+    }
+  }
+
+  for answer in answers {
+    :removed(got) = answer else continue
+    expect got?.priority == @items.min_by(item => item.priority)?.priority
+    if got is some(item) {
+      @items.remove(@items.find(item) else panic("it isn't in the list"))
+    }
+  }
+
+  for at, request in requests {
+    :change(ticket, priority) = request else continue
+    value = @tickets.find(ticket)
+    found = @items.find_where(item => item.value == value)
+    expect answers[at] == :changed(found is not none)
+    if found is some(index) { @items[index].priority = priority }
+  }
+}
+
+test "batches agree with a plain list that has the held items too" (seed: u64, is_large: Bool) {
+  var trial = Trial { state: Store.new() }, rng = random.new(seed)
+  start = List.filled_by(if is_large { 400 } else { 20 }, value => {
+    Request.insert(Item { priority: 4 * rng.below(400), value })
+  })
+
+  trial.serve(start, edit rng)
+  for _ in 0..100 {
+    trial.hold(rng.below(4), rng.below(3))
+    if rng.below(16) == 0 { trial.collect(rng.below(4)) }
+
+    var requests = List.filled(rng.below(7), Request.remove)
+    for n in 0..rng.below(3) {
+      requests.push(:insert(Item { priority: rng.below(1600), value: trial.tickets.size + n }))
+    }
+
+    if rng.below(8) == 0 {
+      ticket = trial.tickets[trial.tickets.size - 1 - rng.below(20)]
+      requests.push(:change(ticket, rng.below(1600)))
+    }
+
+    trial.serve(requests, edit rng)
+  }
+
+  for slot in 0..4 { trial.collect(slot) }
+  expect trial.state.size() == trial.items.size
+  expect trial.state.counts()?.requests() == trial.requests
 }
