@@ -38,6 +38,11 @@ pub fn is_well_filed(buckets: Buckets) -> Bool {
     and blocks_in_use + Set.of(buckets.vacant_blocks).size == buckets.earlier_ends.size
 }
 
+// Returns how many items the lists that can grow have.
+pub fn room_of_buckets(buckets: Buckets) -> Int {
+  buckets.blocks.size + buckets.vacant_blocks.size + buckets.unsorted.size + buckets.sort_keys.size
+}
+
 fn Buckets.add_priority(edit self, priority: Int) {
   if @size == 0 or priority < @base { @lower_base(priority) }
   @add(Entry { priority, value: 0, cell: 0 })

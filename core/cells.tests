@@ -1,8 +1,15 @@
+import random
+
 // Returns how many of the cells that were given out are live, and how many are stale.
 pub fn counts(cells: Cells) -> (Int, Int) {
   unissued = (-cells.next.cell).floor_mod(cells_per_page)
   live = cells.live.sum(page => page.count_ones())
   (live - unissued, cells.stale_counts.sum(count => Int(count)))
+}
+
+// Returns how many items all of the lists and the map have.
+pub fn room_of_cells(cells: Cells) -> Int {
+  4 * cells.live.size + cells.vacant_pages.size + cells.moves.size
 }
 
 test "an item is found by its first tag through any number of moves, until it leaves" {
@@ -42,4 +49,18 @@ test "a reservation keeps just the cells that were used" {
   }
 
   expect cells.vacant_pages.size == 3 - used.ceil_div(cells_per_page)
+}
+
+test "there are never many more moves than there are items" (seed: u64) {
+  var cells = Cells.new(), rng = random.new(seed)
+  size = each(1, 50, 3000)
+  var tags = List.filled_by(size, _ => cells.issue())
+  for _ in 0..8 * max(size, 100) {
+    // An item leaves, and a new one takes its place and is changed.
+    at = rng.below(size)
+    cells.release(cells.find(tags[at]) else panic("it hasn't left"))
+    tags[at] = cells.issue()
+    _ = cells.move(tags[at], tags[at].cell)
+    expect not cells.keep_if_live(tags[at].cell) and cells.moves.size <= 2 * size
+  }
 }

@@ -1,6 +1,6 @@
 import random
-import ./buckets { entries_of, is_well_filed }
-import ./cells { counts }
+import ./buckets { entries_of, is_well_filed, room_of_buckets }
+import ./cells { counts, room_of_cells }
 import ./plain_heap { PlainHeap }
 import ./sifting { is_in_order }
 
@@ -149,6 +149,32 @@ test "changing the same items for ever takes no more room" {
   tickets = List.filled_by(300, value => heap.push(Item { priority: value, value }))
   for n in 0..10_000 { expect heap.change(tickets[1 + n % 299], 1_000_000 - n) }
   expect is_sound(heap) and heap.entries().size <= 600
+}
+
+// Removes the top item and inserts one that's due later. Then it changes that one twice.
+fn IndexedHeap.turn_over(edit self, times: Size, edit rng: random.Rng) {
+  for _ in 0..times {
+    now = @top()?.priority else panic("it has as many items as it began with")
+    @drop_top()
+    ticket = @push(Item { priority: now + rng.below(1 << 20), value: 0 })
+    for _ in 0..2 { _ = @change(ticket, now + rng.below(1 << 20)) }
+  }
+}
+
+test "a heap whose items come, change and go takes room only for those that it has" {
+  var heap = IndexedHeap.new(), rng = random.new(1)
+  size = each(10, 2000)
+  for _ in 0..size {
+    _ = heap.push(Item { priority: rng.below(1 << 20), value: 0 })
+  }
+
+  for _ in 0..40 {
+    heap.turn_over(2000, edit rng)
+    expect heap.near.size + heap.run.size + room_of_cells(heap.cells) <= 2 * size + 300
+
+    // Just after a bucket is split, up to 256 others each have a block that's mostly empty.
+    expect room_of_buckets(heap.far) <= 2 * size + 256 * 64
+  }
 }
 
 test "a rebuild puts any nodes in order" (priorities: List<Int>) {
