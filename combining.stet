@@ -23,6 +23,42 @@ inline fn Caller.call(edit self, request: Request) -> Answer {
   // It serves at most one batch, though the store may refuse that one at first.
   claim before Pool.serve { Pool.serve never returned some(_) }
 
+  // That's the batch that its own desk has just given it, so the desk's count of a turn is true.
+  claim before Pool.serve(store, number, _) {
+    store == old @store
+      and Pool.end_batch never called
+      and last Pool.look(old @desk, old @slot, _, _) returned sighting
+      and sighting.duty?.number == number
+  }
+
+  // If it's given a batch, it serves that and ends it before it asks for another or returns.
+  claim before Pool.look { not was_given_duty() }
+  claim before Pool.end_batch(desk, slot) {
+    desk == old @desk and slot == old @slot and Pool.serve returned some(_)
+  }
+
+  claim not was_given_duty() or Pool.end_batch called
+
+  // It skips the batch only if the desk has allowed a solo call, and then it uses that one up.
+  claim before Pool.allow_solo_calls(desk, _, slot, has_spare_calls) {
+    desk == old @desk
+      and slot == old @slot
+      and old @solo_calls_left == 0
+      and has_spare_calls == (old @solo_calls_allowed < 4096)
+  }
+
+  claim if old @solo_calls_left > 0 {
+    @solo_calls_left == old @solo_calls_left - 1 and @solo_calls_allowed == old @solo_calls_allowed
+  } else if Pool.post called {
+    @solo_calls_left == 0
+  } else {
+    last Pool.allow_solo_calls returned some(allowed)
+      and @solo_calls_left == allowed - 1
+      and @solo_calls_allowed == old @solo_calls_allowed + allowed
+  }
+
+  claim @solo_calls_allowed >= old @solo_calls_allowed or was_given_duty()
+
   if @solo_calls_left == 0 and not @ask_for_solo_calls() { return @post_and_wait(request) }
   @solo_calls_left -= 1
   match request {
@@ -32,6 +68,10 @@ inline fn Caller.call(edit self, request: Request) -> Answer {
   }
 
   Pool.serve_solo(@store, @key, request) else @retry_solo(request)
+}
+
+spec fn was_given_duty() -> Bool {
+  any Pool.look returned sighting { sighting.duty is not none }
 }
 
 // Fetching requests from other cores costs as much as serving dozens. So the combiner serves a run
@@ -70,8 +110,12 @@ type Outcome = answer(Answer) | duty(Duty)
 
 // Polls and naps by turns, and looks at the desk in between.
 fn Caller.await_answer_or_duty(edit self) -> Outcome {
+  claim (result is :duty(_)) == was_given_duty()
+
   var sighting = Pool.look(@desk, @slot, 0, :none_yet), polls = 0, is_quiet = false
   loop {
+    invariant (sighting.duty is not none) == was_given_duty()
+
     if sighting.duty is some(duty) { return :duty(duty) }
 
     is_tired = polls >= @queue.options.max_polls

@@ -17,6 +17,13 @@ import ./core/stats
 import ./core/store { Store }
 import ./core/tray { Tray }
 
+// So the claims on `Caller.call` cover every request and every batch.
+claim never uses Pool.serve except [Caller.call]
+claim never uses Pool.serve_solo except [Caller.call]
+claim never uses Pool.remove_solo except [Caller.call]
+claim never uses Pool.hold except [Caller.call]
+claim never uses Pool.change_held except [Caller.call]
+
 // A smaller priority outranks a larger one. The value is the caller's own, such as an id.
 pub type Item = heap.Item
 

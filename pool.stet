@@ -147,6 +147,10 @@ internal fn Locker.allow_solo_calls(
   slot: Int,
   has_spare_calls: Bool,
 ) -> Size? {
+  claim if result is some(allowed) {
+    allowed <= 32 and Desk.allow_solo_calls(_, slot, has_spare_calls) returned allowed
+  }
+
   if @owner == key { @desk().allow_solo_calls(slot, has_spare_calls) } else { none }
 }
 
@@ -163,6 +167,9 @@ internal fn Locker.look(
   beats_seen: Size,
   wait: Wait,
 ) -> Sighting {
+  claim Desk.begin_batch.calls.size == 1
+  claim any Desk.begin_batch(_, asker, _) returned duty { asker == slot and duty == result.duty }
+
   edit desk = @desk()
   duty = desk.begin_batch(slot, if desk.beats == beats_seen { wait } else { :none_yet })
   Sighting { beats: desk.beats, duty }

@@ -33,6 +33,13 @@ pub type Desk {
   pub readonly beats: Size,
 } where in_batch <= waiting.size
   claim @batches_in_turn <= @max_batches
+  claim @solo_calls_left <= max(@max_solo_calls, 1)
+  claim every method {
+    @max_batches == old @max_batches and @max_solo_calls == old @max_solo_calls
+  }
+  // Nothing else restarts the count of a turn, or drops a waiting slot.
+  claim every method except [begin_batch] { @batches_in_turn == old @batches_in_turn }
+  claim every method except [end_batch] { (old @waiting).is_prefix_of(@waiting) }
 
 // How long a caller has waited, without a beat, for the role.
 pub type Wait = none_yet | short | long
@@ -63,12 +70,25 @@ pub fn Desk.begin_nap(edit self, slot: Int) -> Size {
 pub fn Desk.end_nap(edit self, slot: Int) { _ = @napping.swap_remove(slot) }
 
 // Says that a request has been posted in this slot.
-pub fn Desk.announce(edit self, slot: Int) { @waiting.push(slot) }
+pub fn Desk.announce(edit self, slot: Int) {
+  claim @waiting == old @waiting + [slot]
+
+  @waiting.push(slot)
+}
 
 // Returns how many calls this caller may serve alone before it asks again. For the combiner, that's
 // 0 if a batch is due. Anyone else needs spare calls, and gets 0 if someone is waiting.
 pub fn Desk.allow_solo_calls(edit self, slot: Int, has_spare_calls: Bool = false) -> Size {
   claim @role == old @role and @waiting == old @waiting and @batches_in_turn == old @batches_in_turn
+
+  // A caller that's replaced just after this makes one call, and then the 31 that NOTES.md allows.
+  claim result <= 32
+  claim if @role != :between_batches(slot) and result > 0 {
+    has_spare_calls and @waiting.is_empty()
+  }
+
+  // While someone is waiting, the combiner's solo calls come out of what its last batch earned.
+  claim if not @waiting.is_empty() { @solo_calls_left == old @solo_calls_left - result }
 
   if @role != :between_batches(slot) {
     return if has_spare_calls and @waiting.is_empty() {
@@ -98,6 +118,8 @@ pub fn Desk.begin_batch(edit self, slot: Int, wait: Wait) -> Duty? {
       and @role == :in_batch(slot)
       and duty.slots == @waiting
       and @in_batch == @waiting.size
+      and duty.number == @batches_in_turn
+      and 1 <= duty.number <= @max_batches
   }
 
   // A turn is counted, and is handed over at its limit.
@@ -148,6 +170,7 @@ fn may_serve(role: Role, slot: Int, wait: Wait) -> Bool {
 pub fn Desk.end_batch(edit self, slot: Int) {
   claim @waiting == (old @waiting)[old @in_batch..]
   claim @role == :between_batches(slot) and @batches_in_turn == old @batches_in_turn
+  claim @solo_calls_left == @max_solo_calls
 
   served = replace(edit @in_batch, 0)
   @waiting.remove_range(0, served)
