@@ -59,6 +59,25 @@ inline fn Caller.call(edit self, request: Request) -> Answer {
 
   claim @solo_calls_allowed >= old @solo_calls_allowed or was_given_duty()
 
+  // The request is handed in as it was given, and never again once it has been accepted.
+  claim before Pool.hold(_, _, item) { request == :insert(item) and not was_accepted() }
+  claim before Pool.change_held(_, _, _, priority) {
+    request is :change(_, asked) and asked == priority and not was_accepted()
+  }
+
+  claim before Pool.remove_solo { request is :remove and not was_accepted() }
+  claim before Pool.serve_solo(_, _, asked) { asked == request and not was_accepted() }
+  claim before Pool.post(_, _, asked) { asked == request and not was_accepted() }
+
+  // The answer is the one that it was given there.
+  claim match result {
+    :inserted(_) => Pool.hold returned true
+    :removed(item) => item is not none and Pool.remove_solo returned item
+    :changed(was_found) => was_found and Pool.change_held returned true
+  }
+    or Pool.serve_solo returned some(result)
+    or Pool.answer(old @slot) returned some(result)
+
   if @solo_calls_left == 0 and not @ask_for_solo_calls() { return @post_and_wait(request) }
   @solo_calls_left -= 1
   match request {
@@ -72,6 +91,14 @@ inline fn Caller.call(edit self, request: Request) -> Answer {
 
 spec fn was_given_duty() -> Bool {
   any Pool.look returned sighting { sighting.duty is not none }
+}
+
+spec fn was_accepted() -> Bool {
+  Pool.hold returned true
+    or Pool.change_held returned true
+    or Pool.remove_solo returned some(_)
+    or Pool.serve_solo returned some(_)
+    or Pool.post called
 }
 
 // Fetching requests from other cores costs as much as serving dozens. So the combiner serves a run
@@ -166,6 +193,19 @@ fn Caller.pause(edit self) {
 // A caller can be stopped between any two of these steps, as by a limit on its CPU time. Then the
 // next combiner repeats them all, which does no harm.
 fn Caller.serve_batch(self, duty: Duty) {
+  // Every slot in the batch is read, and every reply is delivered, before the desk forgets them.
+  claim before Pool.serve(_, _, postings) {
+    Pool.posting.calls.map(call => call.args.number) == duty.slots
+      and every Pool.posting returned found {
+        if found is some(posting) { postings.has(posting) }
+      }
+  }
+
+  claim before Pool.end_batch {
+    last Pool.serve returned some(replies)
+      and every reply in replies { Pool.deliver(reply.slot, reply) called }
+  }
+
   postings = duty.slots.filter_map(slot => Pool.posting(slot, @key))
   replies = Pool.serve(@store, duty.number, postings)
     else retry_with_trays(@store, @key, () => Pool.serve(@store, duty.number, postings))

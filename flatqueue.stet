@@ -21,8 +21,8 @@ import ./core/tray { Tray }
 claim never uses Pool.serve except [Caller.call]
 claim never uses Pool.serve_solo except [Caller.call]
 claim never uses Pool.remove_solo except [Caller.call]
-claim never uses Pool.hold except [Caller.call]
-claim never uses Pool.change_held except [Caller.call]
+claim never uses Pool.hold except [Caller.hold]
+claim never uses Pool.change_held except [Caller.change_held]
 
 // A smaller priority outranks a larger one. The value is the caller's own, such as an id.
 pub type Item = heap.Item
@@ -138,6 +138,12 @@ pub inline fn Caller.remove(edit self) -> Item? uses Pool, tasks {
 // this queue.
 pub inline fn Caller.change_priority(edit self, handle: Handle, priority: Int) -> Bool
     uses Pool, tasks {
+  claim before Caller.call(_, request) {
+    handle.queue == old @key and request == :change(handle.ticket, priority)
+  }
+
+  claim if handle.queue != old @key { not result }
+
   if handle.queue != @key { return false }
   :changed(was_found) = @call(:change(handle.ticket, priority)) else panic(wrong_answer)
   was_found

@@ -11,6 +11,17 @@ const tries_before_recall = 3
 
 // Returns none if the item has to go to the store.
 inline fn Caller.hold(edit self, item: Item) -> Ticket? {
+  // No held item outranks the floor of the caller's latest permit.
+  claim before Pool.hold(slot, _, held) {
+    slot == old @slot
+      and held == item
+      and if Pool.grant_permit called {
+        last Pool.grant_permit returned some(permit) and item.priority >= permit.floor
+      } else {
+        old @permit is some(permit) and item.priority >= permit.floor
+      }
+  }
+
   if @inserts_since_permit >= @renew_at { @renew_permit() }
   permit = @permit else {
     @inserts_since_permit += 1
@@ -30,6 +41,10 @@ inline fn Caller.hold(edit self, item: Item) -> Ticket? {
 
 // Returns false if the change has to go to the store.
 inline fn Caller.change_held(edit self, ticket: Ticket, priority: Int) -> Bool {
+  claim before Pool.change_held(_, _, _, changed) {
+    old @permit is some(permit) and changed >= permit.floor
+  }
+
   at = @place_in_tray(ticket) else return false
   may_stay = @permit is some(permit) and priority >= permit.floor
   if may_stay and Pool.change_held(@slot, @key, at, priority) { return true }
@@ -64,6 +79,12 @@ fn inserts_per_permit(options: Options) -> Size {
 
 // Anyone may do this, any number of times, and the store takes the items once.
 fn collect_tray(store: Int, key: Key, slot: Int, number: Int) {
+  claim before Pool.accept(to, from, bundle) {
+    to == store and from == slot and Pool.close_tray(slot, key, number) returned some(bundle)
+  }
+
+  claim not Pool.close_tray returned some(_) or Pool.accept called
+
   if Pool.close_tray(slot, key, number) is some(bundle) { Pool.accept(store, slot, bundle) }
 }
 

@@ -35,6 +35,7 @@ type Slot { tray: Tray, mail: Mail }
 
 // `posts` counts the requests of all the locker's owners, so a serial number is never used twice.
 pub port type Locker { owner: Key?, contents: Contents, posts: Int, padding: [u8; 64] }
+  claim every method except [post, listing, desk, store, slot] { @posts == old @posts }
 
 // The padding keeps two threads' slots out of one cache line.
 fn Locker.new(take contents: Contents) -> Locker {
@@ -98,6 +99,9 @@ internal fn Locker.belongs_to(self, _number: Int, key: Key) -> Bool { @owner == 
 // store also returns none if it needs the trays first, and `retry_with_trays` tells the two apart.
 
 internal fn Locker.post(edit self, _number: Int, key: Key, request: Request) -> Bool? {
+  claim @posts == old @posts + Int(result is not none)
+  claim if result is not none { @contents is :slot(slot) and slot.mail == :posted(request) }
+
   if @owner != key { return none }
   @posts += 1
   @slot().mail = :posted(request)
@@ -114,6 +118,12 @@ internal fn Locker.posting(self, number: Int, key: Key) -> Posting? {
 
 // Does nothing if the request's caller has left.
 internal fn Locker.deliver(edit self, _number: Int, reply: Reply) {
+  // A reply reaches only the request that it's for.
+  claim if old @contents is :slot(before) and @contents is :slot(after) {
+    is_awaited = old @posts == reply.serial and before.mail is :posted(_)
+    after.mail == if is_awaited { :answered(reply.answer) } else { before.mail }
+  }
+
   if @posts == reply.serial and edit @contents is :slot(slot) and slot.mail is :posted(_) {
     slot.mail = :answered(reply.answer)
   }

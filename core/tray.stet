@@ -22,11 +22,23 @@ pub type Tray {
   // the way to the store.
   closed: Frozen<List<Item>>? = none,
 }
+  claim @closed is none or @items.is_empty()
+  // A tray that's closed stays as it is, until a later permit's replaces it.
+  claim every method {
+    @number > old @number or (@number == old @number and (old @closed is none or self == old self))
+  }
+
+// The items that have been held under the current permit, whether or not the tray is closed.
+spec fn Tray.held(self) -> [Item] {
+  if @closed is some(items) { items[..] } else { @items }
+}
 
 pub fn Tray.new() -> Tray { Tray { number: 0 } }
 
 // Does nothing if this permit's tray has already been closed.
 pub fn Tray.open(edit self, number: Int, capacity: Size) {
+  claim if number <= old @number { self == old self } else { self == Tray { number } }
+
   if number <= @number { return }
   self = Tray { number }
 
@@ -36,6 +48,11 @@ pub fn Tray.open(edit self, number: Int, capacity: Size) {
 
 // Call `open` first. Returns false, and changes nothing, if the tray is closed.
 pub fn Tray.hold(edit self, item: Item) -> Bool {
+  claim result == (old @closed is none)
+  claim if result {
+    self == Tray { ..old self, items: @items } and @items == old @items + [item]
+  }
+
   if @closed is not none { return false }
   @items.push(item)
   true
@@ -43,6 +60,12 @@ pub fn Tray.hold(edit self, item: Item) -> Bool {
 
 // Returns false, and changes nothing, if the tray is closed.
 pub fn Tray.change(edit self, at: Size, priority: Int) -> Bool {
+  claim result == (old @closed is none) and @number == old @number and @closed == old @closed
+  claim if result {
+    @items == (old @items).with_item_at(at, Item { priority, value: (old @items)[at].value })
+      and @changes == old @changes + 1
+  }
+
   if @closed is not none { return false }
   @items[at].priority = priority
   @changes += 1
@@ -52,6 +75,20 @@ pub fn Tray.change(edit self, at: Size, priority: Int) -> Bool {
 // Closes a permit's tray, even if it's yet to be opened. Returns none if a later one has replaced
 // it.
 pub fn Tray.close(edit self, number: Int) -> Bundle? {
+  claim (result is none) == (number < old @number)
+  claim if result is some(bundle) {
+    bundle.number == number
+      and @number == number
+      and @closed is not none
+      and bundle.items[..] == @held()
+      and bundle.changes == @changes
+  } else {
+    self == old self
+  }
+
+  claim if number == old @number { @held() == (old self).held() and @changes == old @changes }
+  claim if number > old @number { @held().is_empty() and @changes == 0 }
+
   @open(number, 0)
   if number != @number { return none }
   if @closed is none { @closed = Frozen.of(@items.take()) }
