@@ -5,10 +5,54 @@ const arity = 4
 
 pub data Entry { priority: Int, value: Int, cell: Size }
 
+// No entry outranks its parent.
+pub spec fn is_heap(entries: [Entry]) -> Bool { is_heap_from(entries, 0) }
+
+// The same, of just the parents from `start` on.
+spec fn is_heap_from(entries: [Entry], start: Int) -> Bool {
+  every child in 1..entries.size {
+    if parent_of(child) >= start {
+      entries[parent_of(child)].priority <= entries[child].priority
+    }
+  }
+}
+
+spec fn parent_of(child: Int) -> Int { (child - 1) / arity }
+
+pub proof fn first_is_best(entries: [Entry], at: Int) {
+  require is_heap(entries), 0 <= at < entries.size
+  decreases at
+  claim entries[0].priority <= entries[at].priority
+
+  if at > 0 { first_is_best(entries, parent_of(at)) }
+}
+
 pub fn push(edit entries: List<Entry>, entry: Entry) {
+  claim entries.size == old entries.size + 1
+  claim every other: Entry {
+    entries.count_of(other) == (old entries).count_of(other) + Int(other == entry)
+  }
+
+  claim if is_heap(old entries) { is_heap(entries) }
+  claim entries[0] == entry or (old entries).first() == entries[0]
+
   var at = entries.size
   entries.push(entry)
   while at > 0 {
+    invariant at < entries.size and entries.size == old entries.size + 1
+    invariant entries.size == 1 or entries[0] == (old entries)[0]
+    invariant every other: Entry {
+      entries.count_of(other) - Int(other == entries[at]) == (old entries).count_of(other)
+    }
+
+    invariant entry.priority <= entries[at].priority
+    invariant if is_heap(old entries) {
+      every child in 1..entries.size {
+        entries[parent_of(child)].priority <= entries[child].priority
+          or (child == at and at == entries.size - 1)
+      }
+    }
+
     parent = (at - 1) / arity
     if entries[parent].priority <= entry.priority { break }
     entries[at] = entries[parent]
@@ -19,19 +63,55 @@ pub fn push(edit entries: List<Entry>, entry: Entry) {
 }
 
 pub fn drop_first(edit entries: List<Entry>) {
+  claim entries.size == max(old entries.size - 1, 0)
+  claim every other: Entry {
+    entries.count_of(other) == (old entries).count_of(other) - Int((old entries).first() == other)
+  }
+
+  claim if is_heap(old entries) { is_heap(entries) }
+
   if entries.pop() is some(last) and entries.size > 0 { sift_down(edit entries, 0, last) }
 }
 
 // Puts any entries in heap order, in time that's linear in their number.
 pub fn rebuild(edit entries: [Entry]) {
+  claim is_heap(entries)
+  claim every other: Entry { entries.count_of(other) == (old entries).count_of(other) }
+
   parents = (entries.size + arity - 2) / arity
-  for at in reverse 0..parents { sift_down(edit entries, at, entries[at]) }
+  for at in reverse 0..parents {
+    invariant is_heap_from(entries, at)
+    invariant every other: Entry { entries.count_of(other) == (old entries).count_of(other) }
+
+    sift_down(edit entries, at, entries[at])
+  }
 }
 
 // Puts `entry` at `start` or below it, in place of the entry that was at `start`.
 fn sift_down(edit entries: [Entry], start: Size, entry: Entry) {
+  proved require start < entries.size
+  claim every other: Entry {
+    entries.count_of(other) + Int(other == (old entries)[start])
+      == (old entries).count_of(other) + Int(other == entry)
+  }
+
+  claim if is_heap_from(old entries, start + 1) { is_heap_from(entries, start) }
+
   var at = start
   while at * arity + 1 < entries.size {
+    invariant start <= at < entries.size
+    invariant every other: Entry {
+      entries.count_of(other) + Int(other == (old entries)[start])
+        == (old entries).count_of(other) + Int(other == entries[at])
+    }
+
+    invariant if is_heap_from(old entries, start + 1) {
+      is_heap_from(entries, if at == start { start + 1 } else { start })
+    }
+
+    invariant at == start
+      or (parent_of(at) >= start and entries[parent_of(at)].priority <= entry.priority)
+
     child = best_child(entries, at * arity + 1)
     if entry.priority <= entries[child].priority { break }
     entries[at] = entries[child]
@@ -43,6 +123,12 @@ fn sift_down(edit entries: [Entry], start: Size, entry: Entry) {
 
 // Returns the position of the best of the siblings that begin at `first`.
 inline fn best_child(entries: [Entry], first: Size) -> Size {
+  proved require first < entries.size
+  claim first <= result < min(first + arity, entries.size)
+  claim every sibling in first..min(first + arity, entries.size) {
+    entries[result].priority <= entries[sibling].priority
+  }
+
   if first + arity <= entries.size {
     // No processor can predict which child wins, so this uses arithmetic in place of branches.
     left = first + Int(entries[first + 1].priority < entries[first].priority)
