@@ -4,6 +4,12 @@
 // Nothing records where an entry is. To change an item's priority, the heap adds a second entry and
 // marks the first one's cell as *stale*. It drops a stale entry when it next comes across it.
 
+part proofs/cells
+
+import ./heap { Item, Ticket }
+import ./model { Model }
+import ./sifting { Entry }
+
 // Cells are given out and reused a page at a time.
 pub const cells_per_page = 64
 
@@ -40,55 +46,270 @@ pub type Cells {
   moves: Map<Int, Tag> = Map(),
   next_to_sweep: Size = 0,
   pub readonly stale_count: Size = 0,
+  // The rest are only for proofs.
+  pub readonly model: ProofOnly<Model> = proof_only(Model {}),
+  // Those that haven't ended, by their first serial numbers.
+  pub readonly reservations: ProofOnly<SpecMap<Int, Reservation>> = proof_only(SpecMap()),
+  // The tags that have been given out, and are waiting for their entries.
+  pub readonly blanks: ProofOnly<List<Tag>> = proof_only([]),
+  uses: ProofOnly<SpecMap<Size, Use>> = proof_only(SpecMap()),
+  stale_cells: ProofOnly<List<SpecSet<Size>>> = proof_only([]),
+  // The serial numbers of the cells whose entries have left or gone stale.
+  retired: ProofOnly<SpecSet<Int>> = proof_only(SpecSet()),
 }
 
-pub fn Cells.new() -> Cells { Cells {} }
+pub fn Cells.new() -> Cells {
+  claim result.is_sound() and result.blanks.is_empty() and result.reservations.is_empty()
+  claim identical(result.model, Model {}) and result.stale_count == 0
+  claim every entry: Entry { result.state_of(entry) is none }
+
+  Cells {}
+}
 
 // Returns the tag of a live cell that nothing else has.
 pub fn Cells.issue(edit self) -> Tag {
+  proved require @is_sound() and @blanks.is_empty()
+  claim @is_sound() and @blanks == [result]
+  claim every serial: Int {
+    if (old self).is_spent(serial) { @is_spent(serial) }
+  }
+
   tag = if @next.cell % cells_per_page == 0 { @open_page() } else { @next }
   @next = Tag { cell: tag.cell + 1, serial: tag.serial + 1 }
+  @blanks = proof_only([tag])
   tag
 }
 
+// Tells the proofs which item the first blank tag is for.
+pub inline fn Cells.note_insert(edit self, item: ProofOnly<Item>) {
+  proved require @is_sound() and not @blanks.is_empty()
+  spec ticket = Ticket { tag: (old @blanks)[0], value: item.value }
+  spec entry = Entry { priority: item.priority, value: item.value, cell: ticket.tag.cell }
+  claim @is_sound() and @blanks == (old @blanks)[1..]
+  claim not (old @model).has_issued(ticket)
+  claim identical(@model, (old @model).with_item(ticket, item.priority))
+  claim (old self).state_of(entry) is none and @differs_only_in(old self, entry, :queued)
+  claim @ticket_at(entry.cell) == ticket
+
+  @uses = proof_only(
+    @uses.with_entry(entry.cell, Use { ticket, priority: item.priority, state: :queued })
+  )
+  @model = proof_only(@model.with_item(ticket, item.priority))
+  @blanks = proof_only(@blanks[1..])
+  prove every first: Tag { @cell_of(first) == (old self).cell_of(first) }
+  prove @has_sound_pages()
+  prove @has_sound_serials()
+  prove @has_sound_uses()
+  prove @has_sound_spares()
+  prove @has_sound_reservations()
+  prove @has_sound_moves()
+  prove @matches_model()
+}
+
+// Tells the proofs that an entry's item has left. Its cell may be released later.
+pub inline fn Cells.note_removal(edit self, entry: ProofOnly<Entry>) {
+  proved require @is_sound() and @state_of(entry) == :queued
+  claim @is_sound() and @differs_only_in(old self, entry, :taken)
+  claim (old self).ticket_at(entry.cell) is some(ticket)
+    and (old @model).holds(ticket, Item { priority: entry.priority, value: entry.value })
+    and identical(@model, (old @model).without(ticket))
+
+  spec use = @uses[entry.cell]
+  @uses = proof_only(@uses.with_entry(entry.cell, Use { ..use, state: :taken }))
+  @model = proof_only(@model.without(use.ticket))
+}
+
 pub fn Cells.reserve(edit self, count: Size) -> Reservation {
-  first_serial = @next_serial
-  pages = List.filled_by(count.ceil_div(cells_per_page), _ => page_of(@open_page().cell))
-  for page in pages { @reserved[page] = true }
-  Reservation { first_serial, pages }
+  require count > 0
+  proved require @is_sound()
+  claim @is_sound() and not (old @reservations).has(result.first_serial)
+  claim identical(@reservations, (old @reservations).with_entry(result.first_serial, result))
+  claim result.pages.size * cells_per_page >= count
+
+  var reservation = Reservation { first_serial: @next_serial, pages: [] }
+  reservation.pages.reserve_exact(count.ceil_div(cells_per_page))
+  for at in 0..count.ceil_div(cells_per_page) {
+    invariant @is_sound() and @has_pages_for(reservation) and reservation.pages.size == at
+    invariant reservation.first_serial == old @next_serial and reservation.end() == @next_serial
+
+    reservation.pages.push(@reserve_page())
+  }
+
+  @reservations = proof_only(@reservations.with_entry(reservation.first_serial, reservation))
+  reservation
+}
+
+fn Cells.reserve_page(edit self) -> Size {
+  proved require @is_sound()
+  claim @is_sound() and @next_serial == old @next_serial + cells_per_page
+  claim @reserved.get(result) == true and @first_serials.get(result) == old @next_serial
+  claim every page: Size {
+    if (old @reserved).get(page) == true {
+      @reserved.get(page) == true and @first_serials.get(page) == (old @first_serials).get(page)
+    }
+  }
+
+  page = page_of(@open_page().cell)
+  @reserved[page] = true
+  page
 }
 
 pub fn Cells.is_reserved(self, tag: Tag) -> Bool {
+  proved require @is_sound()
+  claim every _, reservation in @reservations {
+    if reservation.has(tag) { result }
+  }
+
   @reserved[page_of(tag.cell)] and @is_current(tag)
 }
 
 // Ends a reservation, and frees all but the first `used` of its cells.
 pub fn Cells.release_unused(edit self, reservation: Reservation, used: Size) {
-  for page in reservation.pages { @reserved[page] = false }
-  for at in used / cells_per_page..reservation.pages.size {
-    page = reservation.pages[at]
-    @live[page] = if at == used / cells_per_page { bit_of(used) - 1 } else { 0 }
-    if @live[page] == 0 { @vacant_pages.push(page) }
+  require used <= reservation.pages.size * cells_per_page
+  proved require @is_sound() and @blanks.is_empty()
+  proved require @reservations.get(reservation.first_serial) == reservation
+  claim @is_sound() and @blanks.size == used
+  claim every index, tag in @blanks {
+    tag.serial == reservation.first_serial + index and reservation.has(tag)
+  }
+
+  claim identical(@reservations, (old @reservations).without(reservation.first_serial))
+
+  @reservations = proof_only(@reservations.without(reservation.first_serial))
+  for at, page in reservation.pages {
+    invariant @is_sound() and @blanks.size == min(used, at * cells_per_page)
+    invariant every later in at..reservation.pages.size {
+      @reserved.get(reservation.pages[later]) == true
+    }
+
+    invariant every index, tag in @blanks {
+      tag.serial == reservation.first_serial + index and reservation.has(tag)
+    }
+
+    @release_page(page, (used - at * cells_per_page).clamp(0, cells_per_page))
   }
 }
 
-pub fn Cells.is_live(self, cell: Size) -> Bool { (@live[page_of(cell)] & bit_of(cell)) != 0 }
+fn Cells.release_page(edit self, page: Size, used: Size) {
+  proved require @is_sound() and @reserved.get(page) == true and used <= cells_per_page
+  proved require every _, reservation in @reservations { not reservation.pages.has(page) }
+  proved require used == 0
+    or @blanks.is_empty()
+    or @blanks[0].serial + @blanks.size == @first_serials[page]
+  claim @is_sound() and @reserved == (old @reserved).with_item_at(page, false)
+  claim @blanks.size == old @blanks.size + used and (old @blanks).is_prefix_of(@blanks)
+  claim every at in old @blanks.size..@blanks.size {
+    @blanks[at].cell == page * cells_per_page + at - old @blanks.size
+      and @blanks[at].serial == @first_serials[page] + at - old @blanks.size
+  }
+
+  @reserved[page] = false
+  @live[page] = lowest_bits(used)
+  if used == 0 { @vacant_pages.push(page) }
+  @blanks = proof_only(
+    @blanks + range_list(0, used).map(index => {
+      Tag { cell: page * cells_per_page + index, serial: @first_serials[page] + index }
+    })
+  )
+  prove every cell: Size {
+    @is_set(cell)
+      == if cell / cells_per_page == page {
+        cell % cells_per_page < used
+      } else {
+        (old self).is_set(cell)
+      }
+  }
+
+  prove every cell: Size {
+    if cell / cells_per_page == page { (old self).is_set(cell) and not @uses.has(cell) }
+  }
+
+  prove @has_sound_pages()
+  prove @has_sound_serials()
+  prove @has_sound_uses()
+  prove @has_sound_spares()
+  prove @has_sound_reservations()
+  prove @has_sound_moves()
+  prove @matches_model()
+}
+
+pub fn Cells.is_live(self, cell: Size) -> Bool {
+  claim result == @is_set(cell)
+
+  (@live[page_of(cell)] & bit_of(cell)) != 0
+}
 
 // Frees the cell of a live entry that has left the heap.
 pub fn Cells.release(edit self, cell: Size) {
-  page = page_of(cell)
-  @live[page] &= ~bit_of(cell)
-  if @live[page] == 0 and @stale_counts[page] == 0 { @vacant_pages.push(page) }
+  proved require @is_sound() and @entry_at(cell) is some(entry) and @state_of(entry) == :taken
+  claim @is_sound()
+  claim (old self).entry_at(cell) is some(entry) and @differs_only_in(old self, entry, none)
+
+  @retire(cell)
+  @free(cell)
+  prove every first: Tag {
+    @cell_of(first)
+      == if (old self).cell_of(first) == cell { none } else { (old self).cell_of(first) }
+  }
+
+  prove every first: Tag {
+    if (old self).cell_of(first) == cell or (old self).is_spent(first.serial) {
+      @is_spent(first.serial)
+    }
+  }
+
+  prove @has_sound_pages()
+  prove @has_sound_serials()
+  prove @has_sound_uses()
+  prove @has_sound_spares()
+  prove @has_sound_reservations()
+  prove @has_sound_moves()
+  prove @matches_model()
 }
 
 pub fn Cells.release_stale(edit self, cell: Size) {
-  @stale_counts[page_of(cell)] -= 1
+  proved require @is_sound() and @entry_at(cell) is some(entry) and @state_of(entry) == :stale
+  claim @is_sound() and @stale_count == old @stale_count - 1
+  claim (old self).entry_at(cell) is some(entry) and @differs_only_in(old self, entry, none)
+
+  page = page_of(cell)
+  @stale_counts[page] -= 1
   @stale_count -= 1
-  @release(cell)
+  @stale_cells = proof_only(@stale_cells.with_item_at(page, @stale_cells[page].without(cell)))
+  @free(cell)
+}
+
+inline fn Cells.retire(edit self, cell: Size) {
+  proved require @is_sound() and @uses.has(cell)
+  claim @live.size == old @live.size and cell / cells_per_page < @live.size
+  claim every other: Size {
+    @is_set(other) == ((old self).is_set(other) and other != cell)
+  }
+
+  claim every page in 0..@live.size {
+    page == cell / cells_per_page or @live[page] == (old @live)[page]
+  }
+
+  claim identical(@retired, (old @retired).with_key(@serial_of(cell)))
+
+  @live[page_of(cell)] &= ~bit_of(cell)
+  @retired = proof_only(@retired.with_key(@serial_of(cell)))
+}
+
+inline fn Cells.free(edit self, cell: Size) {
+  page = page_of(cell)
+  if @live[page] == 0 and @stale_counts[page] == 0 { @vacant_pages.push(page) }
+  @uses = proof_only(@uses.without(cell))
 }
 
 // Returns whether an entry is worth keeping, and frees its cell if it isn't.
 pub fn Cells.keep_if_live(edit self, cell: Size) -> Bool {
+  proved require @is_sound() and @entry_at(cell) is some(entry) and @count_of(entry) == 1
+  claim @is_sound() and @stale_count == old @stale_count - Int(not result)
+  claim (old self).entry_at(cell) is some(entry)
+    and result == ((old self).state_of(entry) == :queued)
+    and @differs_only_in(old self, entry, if result { :queued } else { none })
+
   if @is_live(cell) { return true }
   @release_stale(cell)
   false
@@ -98,27 +319,151 @@ pub fn Cells.prefetch(self, cell: Size) { @live.prefetch(page_of(cell)) }
 
 // Returns the cell that an item has now, given its first tag, or none if the item has left.
 pub fn Cells.find(self, first: Tag) -> Size? {
+  claim result == @cell_of(first)
+
   if @is_current(first) { return first.cell }
   latest = try @moves.get(first.serial)
   if @is_current(latest) { latest.cell } else { none }
 }
 
 // Makes the cell that `find` returned for an item stale, and returns a new one for it.
-pub fn Cells.move(edit self, first: Tag, cell: Size) -> Size {
-  @live[page_of(cell)] &= ~bit_of(cell)
-  @stale_counts[page_of(cell)] += 1
-  @stale_count += 1
+pub fn Cells.move(edit self, ticket: Ticket, cell: Size, priority: ProofOnly<Int>) -> Size {
+  // The ticket isn't that of an item that the heap has yet to see.
+  require not @is_unissued(cell) and not @reserved[page_of(cell)]
+  proved require @is_sound() and @blanks.is_empty() and @cell_of(ticket.tag) == cell
+  proved require every entry: Entry { @state_of(entry) != :taken }
+  spec added = Entry { priority, value: ticket.value, cell: result }
+  claim @is_sound() and @blanks.is_empty() and @stale_count == old @stale_count + 1
+  claim (old self).entry_at(cell) is some(replaced)
+    and (old self).state_of(replaced) == :queued
+    and (old self).state_of(added) is none
+    and every other: Entry {
+      @state_of(other)
+        == if other == added {
+          :queued
+        } else if other == replaced {
+          :stale
+        } else {
+          (old self).state_of(other)
+        }
+    }
 
+  claim @model.priorities.size() == (old @model).priorities.size()
+  claim if (old @model).has_issued(ticket) {
+    identical(@model, (old @model).with_item(ticket, priority))
+  }
+
+  prove @is_set(cell)
+  prove @uses.has(cell)
+  spec replaced_use = @uses[cell]
+  prove @state_of(Entry { priority: replaced_use.priority, value: replaced_use.ticket.value, cell })
+    == replaced_use.state
+  prove replaced_use.state is :queued
+  prove @model.priorities.has(replaced_use.ticket)
+  prove if @model.has_issued(ticket) { replaced_use.ticket == ticket }
+  @make_stale(cell)
   @sweep_moves()
   tag = @issue()
-  @moves[first.serial] = tag
+  @redirect(ticket, tag, priority)
   tag.cell
+}
+
+inline fn Cells.make_stale(edit self, cell: Size) {
+  proved require @is_sound() and @uses.get(cell)?.state == :queued
+  spec use = (old @uses)[cell]
+  claim @is_sound() and @stale_count == old @stale_count + 1
+  claim identical(@uses, (old @uses).with_entry(cell, Use { ..use, state: :stale }))
+  claim identical(@model, Model {
+    ..old @model,
+    priorities: (old @model).priorities.without(use.ticket),
+  })
+
+  claim every first: Tag {
+    if (old self).cell_of(first) == cell {
+      @is_spent(first.serial) and every ticket: Ticket {
+        if @model.gone.has(ticket) { ticket.tag.serial != first.serial }
+      }
+    }
+  }
+
+  page = page_of(cell)
+  @retire(cell)
+  @stale_counts[page] += 1
+  @stale_count += 1
+  @stale_cells = proof_only(@stale_cells.with_item_at(page, @stale_cells[page].with_key(cell)))
+  @uses = proof_only(@uses.with_entry(cell, Use { ..use, state: :stale }))
+  @model = proof_only(Model { ..@model, priorities: @model.priorities.without(use.ticket) })
+  prove every first: Tag {
+    @cell_of(first)
+      == if (old self).cell_of(first) == cell { none } else { (old self).cell_of(first) }
+  }
+
+  prove every first: Tag {
+    if (old self).cell_of(first) == cell or (old self).is_spent(first.serial) {
+      @is_spent(first.serial)
+    }
+  }
+
+  prove @has_sound_pages()
+  prove @has_sound_serials()
+  prove @has_sound_uses()
+  prove @has_sound_spares()
+  prove @has_sound_reservations()
+  prove @has_sound_moves()
+  prove @matches_model()
+}
+
+// Has the ticket of an item whose entry is stale lead to a blank cell.
+inline fn Cells.redirect(edit self, ticket: Ticket, tag: Tag, priority: ProofOnly<Int>) {
+  proved require @is_sound() and @blanks == [tag] and @is_spent(ticket.tag.serial)
+  proved require every other: Ticket {
+    if @model.gone.has(other) { other.tag.serial != ticket.tag.serial }
+  }
+
+  claim @is_sound() and @blanks.is_empty()
+  claim not (old @uses).has(tag.cell) and not (old @model).priorities.has(ticket)
+  claim identical(@uses, (old @uses).with_entry(tag.cell, Use { ticket, priority, state: :queued }))
+  claim identical(@model, (old @model).with_item(ticket, priority))
+
+  @moves[ticket.tag.serial] = tag
+  @blanks = proof_only([])
+  @uses = proof_only(@uses.with_entry(tag.cell, Use { ticket, priority, state: :queued }))
+  @model = proof_only(@model.with_item(ticket, priority))
+  prove every first: Tag {
+    @cell_of(first)
+      == if first.serial == ticket.tag.serial { tag.cell } else { (old self).cell_of(first) }
+  }
+
+  prove every first: Tag {
+    if first.serial == ticket.tag.serial { (old self).cell_of(first) is none }
+  }
+
+  prove @has_sound_pages()
+  prove @has_sound_serials()
+  prove @has_sound_uses()
+  prove @has_sound_spares()
+  prove @has_sound_reservations()
+  prove @has_sound_moves()
+  prove @matches_model()
 }
 
 // A removal doesn't look at the moves, so each new one pays for a look at a few old ones. Sweeping
 // them all with `retain` would allocate a new map each time, in whichever thread was serving.
 fn Cells.sweep_moves(edit self) {
+  proved require @is_sound()
+  claim @is_sound()
+  claim every serial: Int {
+    if (old self).is_spent(serial) { @is_spent(serial) }
+  }
+
   for _ in 0..min(moves_swept_per_move, @moves.size) {
+    invariant every serial: Int {
+      @moves.get(serial) == (old @moves).get(serial)
+        or (not @moves.has(serial)
+          and (old @moves).get(serial) is some(tag)
+          and not @is_set_for(tag))
+    }
+
     if @next_to_sweep >= @moves.size { @next_to_sweep = 0 }
     if @is_current(@moves.value_at(@next_to_sweep)) {
       @next_to_sweep += 1
@@ -128,7 +473,13 @@ fn Cells.sweep_moves(edit self) {
   }
 }
 
+fn Cells.is_unissued(self, cell: Size) -> Bool {
+  @next.cell % cells_per_page != 0 and page_of(cell) == page_of(@next.cell) and cell >= @next.cell
+}
+
 fn Cells.is_current(self, tag: Tag) -> Bool {
+  claim result == @is_set_for(tag)
+
   @first_serials[page_of(tag.cell)] + tag.cell % cells_per_page == tag.serial and @is_live(tag.cell)
 }
 
@@ -140,6 +491,7 @@ fn Cells.open_page(edit self) -> Tag {
     @stale_counts.push(0)
     @first_serials.push(0)
     @reserved.push(false)
+    @stale_cells = proof_only(@stale_cells + [SpecSet<Size>()])
   }
 
   @live[page] = u64.max_value()
@@ -150,3 +502,11 @@ fn Cells.open_page(edit self) -> Tag {
 fn page_of(cell: Size) -> Size { cell / cells_per_page }
 
 fn bit_of(cell: Size) -> u64 { u64(1) << (cell % cells_per_page) }
+
+fn lowest_bits(count: Size) -> u64 {
+  require count <= cells_per_page
+  claim every bit in 0..64 { has_bit(result, bit) == (bit < count) }
+  claim (result == 0) == (count == 0)
+
+  if count == cells_per_page { u64.max_value() } else { bit_of(count) - 1 }
+}

@@ -12,12 +12,16 @@ pub fn room_of_cells(cells: Cells) -> Int {
   4 * cells.live.size + cells.vacant_pages.size + cells.moves.size
 }
 
+fn Cells.move_tag(edit self, first: Tag, cell: Size) -> Size {
+  @move(Ticket { tag: first, value: 0 }, cell, proof_only(0))
+}
+
 test "an item is found by its first tag through any number of moves, until it leaves" {
   var cells = Cells.new()
   first = cells.issue()
   var cell = first.cell
   for _ in 0..each(0, 1, 200) {
-    moved = cells.move(first, cell)
+    moved = cells.move_tag(first, cell)
     expect not cells.keep_if_live(cell) and cells.find(first) == moved
     cell = moved
   }
@@ -30,7 +34,7 @@ test "items that come, change and go leave nothing behind" {
   var cells = Cells.new()
   for _ in 0..10_000 {
     tag = cells.issue()
-    cells.release(cells.move(tag, tag.cell))
+    cells.release(cells.move_tag(tag, tag.cell))
     expect not cells.keep_if_live(tag.cell)
   }
 
@@ -60,7 +64,7 @@ test "there are never many more moves than there are items" (seed: u64) {
     at = rng.below(size)
     cells.release(cells.find(tags[at]) else panic("it hasn't left"))
     tags[at] = cells.issue()
-    _ = cells.move(tags[at], tags[at].cell)
+    _ = cells.move_tag(tags[at], tags[at].cell)
     expect not cells.keep_if_live(tags[at].cell) and cells.moves.size <= 2 * size
   }
 }

@@ -195,7 +195,7 @@ fn IndexedHeap.release_taken(edit self) {
 fn IndexedHeap.supersede(edit self, ticket: Ticket, priority: Int) -> Entry? {
   @release_taken()
   old_cell = try @cells.find(ticket.tag)
-  cell = @cells.move(ticket.tag, old_cell)
+  cell = @cells.move(ticket, old_cell, proof_only(priority))
   if @run[@taken..].find_where(entry => entry.cell == old_cell) is some(at) {
     @run.remove(@taken + at)
     @cells.release_stale(old_cell)
