@@ -4,7 +4,11 @@
 // its priority differs from the base, and by its value for that byte. So every entry in a bucket
 // outranks those in later ones, and adding one takes no comparisons. An entry moves at most once
 // for each byte as the base rises.
+
+part proofs/buckets
+
 import sorted/numbers
+import ./cells { Cells }
 import ./sifting { Entry }
 
 const bucket_count = 8 * 256
@@ -18,7 +22,13 @@ const longest_bucket_in_run = 448
 const run_index_bits = 9
 
 // `end` is just after the bucket's newest entry. Only the block that has that one is partly full.
-type Bucket { end: Size = 0, size: Size = 0 }
+type Bucket {
+  end: Size = 0,
+  size: Size = 0,
+  // Its blocks and its entries, oldest first.
+  chain: ProofOnly<List<Size>> = proof_only([]),
+  entries: ProofOnly<List<Entry>> = proof_only([]),
+}
 
 pub type Buckets {
   // It goes back to the largest Int when the last entry leaves.
@@ -34,79 +44,258 @@ pub type Buckets {
   // Scratch space for `take_run`.
   unsorted: List<Entry> = [],
   sort_keys: List<u32> = [],
+  // What's left of a bucket that has been taken out to be emptied.
+  loose: Bucket = Bucket {},
+  places: ProofOnly<List<Place>> = proof_only([]),
 }
 
 // Call `lower_base` before adding anything. Until then this takes no memory.
-pub fn Buckets.new() -> Buckets { Buckets {} }
+pub fn Buckets.new() -> Buckets {
+  claim result.is_sound() and result.size == 0 and result.base == Int.max_value()
+
+  Buckets {}
+}
 
 pub inline fn Buckets.add(edit self, entry: Entry) {
   require entry.priority >= @base
+  proved require @is_intact()
+  claim @is_intact() and @is_as_well_filed(old self) and @size == old @size + 1
+  claim every other: Entry {
+    @count_of(other) == (old self).count_of(other) + Int(other == entry)
+  }
 
-  number = bucket_of(entry.priority, @base)
+  @append(bucket_of(entry.priority, @base), entry)
+}
+
+inline fn Buckets.append(edit self, number: Size, entry: Entry) {
+  proved require @is_intact()
+  claim @is_intact() and @size == old @size + 1
+  claim @differs_only_in(old self, number, (old @buckets)[number].entries + [entry])
+  claim every other: Entry {
+    @count_of(other) == (old self).count_of(other) + Int(other == entry)
+  }
+
   if @buckets[number].size % block_size == 0 { @add_block(number) }
   edit bucket = @buckets[number]
   @blocks[bucket.end] = entry
   @blocks.prefetch(bucket.end + 5)
   bucket.end += 1
   bucket.size += 1
+  bucket.entries = proof_only(bucket.entries + [entry])
   @size += 1
+
+  spec added = @buckets[number]
+  prove added.end - 1 == added.position_of(added.size - 1)
+  prove @places.get((added.end - 1) / block_size)
+    == Place { owner: number, depth: (added.size - 1) / block_size }
+  prove @stores(added, number)
+  prove @stores(@loose, loose_owner)
+  prove every other, kept in @buckets { other == number or @stores(kept, other) }
+  prove every other, kept in @buckets { @is_marked(other) == (kept.size > 0) }
 }
 
 pub fn Buckets.lower_base(edit self, base: Int) {
   require base <= @base
+  proved require @is_sound()
+  claim @is_sound() and @base == base and @size == old @size
+  claim every entry: Entry { @count_of(entry) == (old self).count_of(entry) }
 
-  @buckets.grow_to(bucket_count, Bucket {})
-  @occupied.grow_to(bucket_count / 64, 0)
+  @make_buckets()
+  spec before = self
 
   // Only the buckets for lower bytes than the highest that changes are affected.
   first_unaffected = bucket_of(@base, base) / 256 * 256
   @base = base
-  while @next_occupied(0) is some(number) and number < first_unaffected { @redistribute(number) }
+  prove every number in first_unaffected..@buckets.size { @is_filed(number) } by {
+    before.counts_are_true()
+    prove every entry in @buckets[number].entries {
+      bucket_for(entry.priority, base) == number
+    } by {
+      lowering_moves_nothing(base, before.base, entry.priority)
+    }
+  }
+
+  while @next_occupied(0) is some(number) and number < first_unaffected {
+    invariant @is_intact() and @loose.size == 0 and @size == old @size
+    invariant every entry: Entry { @count_of(entry) == (old self).count_of(entry) }
+    invariant every later in first_unaffected..@buckets.size { @is_filed(later) }
+
+    @redistribute(number)
+  }
+
+  proof @sizes_are_true()
+}
+
+fn Buckets.make_buckets(edit self) {
+  proved require @is_sound()
+  claim @is_sound() and every entry: Entry { @count_of(entry) == (old self).count_of(entry) }
+
+  if @buckets.is_empty() {
+    @buckets = List.filled(bucket_count, Bucket {})
+    @occupied = List.filled(bucket_count / 64, 0)
+  }
 }
 
 // Removes some of the best entries, and adds them to `run`, best first. It shows each to
 // `preview` before it sorts them, which is a good time to prefetch.
 pub fn Buckets.take_run(edit self, edit run: List<Entry>, preview: fn(Entry)) {
+  proved require @is_sound() and run.is_empty()
+  claim @is_sound() and @base >= old @base and @size + run.size == old @size
+  claim every entry: Entry {
+    @count_of(entry) + run.count_of(entry) == (old self).count_of(entry)
+  }
+
+  claim is_sorted(run) and every entry in run { entry.priority <= @base }
+
   @unsorted.clear()
   while @unsorted.size < short_run and @next_occupied(0) is some(number) {
+    invariant @is_sound() and @base >= old @base and @size + @unsorted.size == old @size
+    invariant every entry: Entry {
+      @count_of(entry) + @unsorted.count_of(entry) == (old self).count_of(entry)
+    }
+
+    invariant every entry in @unsorted { @may_rise_to(entry.priority) }
+
     if @buckets[number].size <= longest_bucket_in_run {
-      while @buckets[number].size > 0 { @take_block(number) }
+      @take_bucket(number)
     } else if number < 256 {
       // These all have the same priority, so any of them will do.
+      proof @sizes_are_true()
       @take_block(number)
+      proof @sizes_are_true()
     } else {
-      @base = lowest_in(number, @base)
-      @redistribute(number)
+      @split(number)
     }
   }
 
   var lowest = Int.max_value(), highest = @base
-  for entry in @unsorted {
+  for at, entry in @unsorted {
+    invariant highest >= @base and @may_rise_to(highest)
+    invariant every seen in @unsorted[..at] { lowest <= seen.priority <= highest }
+
     preview(entry)
     lowest = min(lowest, entry.priority)
     highest = max(highest, entry.priority)
   }
 
   // The base can't pass an entry that's left, and those in a bucket that was partly taken equal it.
-  @base = if @size > 0 { highest } else { Int.max_value() }
+  @raise_base(highest)
   if @unsorted.size > 0 {
     sort_into(edit run, @unsorted, lowest, highest, edit @sort_keys)
   }
 }
 
-// Drops the entries that `keep` doesn't accept.
-pub fn Buckets.retain(edit self, keep: fn(Entry) -> Bool) {
+// If there are no entries, the base goes all the way up.
+fn Buckets.raise_base(edit self, base: Int) {
+  proved require @is_sound() and base >= @base and @may_rise_to(base)
+  claim @is_sound() and @base >= base
+
+  @base = if @size > 0 { base } else { Int.max_value() }
+
+  proof {
+    (old self).sizes_are_true()
+    (old self).counts_are_true()
+    prove every number, bucket in @buckets {
+      every entry in bucket.entries {
+        entry.priority >= @base and bucket_for(entry.priority, @base) == number
+      }
+    } by {
+      prove (old self).is_filed(number)
+      if base > old @base {
+        if entry.priority < base { buckets_are_in_order(old @base, entry.priority, base) }
+        raising_moves_nothing(old @base, base, entry.priority)
+      }
+    }
+  }
+}
+
+// Raises the base to where the first bucket begins, which spreads its entries over earlier ones.
+fn Buckets.split(edit self, number: Size) {
+  proved require @is_sound() and 256 <= number < @buckets.size and @buckets[number].size > 0
+  proved require every earlier in 0..number { @buckets[earlier].size == 0 }
+  claim @is_sound() and @base >= old @base and @size == old @size
+  claim every entry: Entry { @count_of(entry) == (old self).count_of(entry) }
+  claim every priority: Int {
+    if (old self).may_rise_to(priority) { priority <= @base }
+  }
+
+  @base = lowest_in(number, @base)
+  proof {
+    (old self).sizes_are_true()
+    (old self).counts_are_true()
+    prove (old self).is_filed(number)
+    lowest_is_lowest(old @base, @buckets[number].entries[0].priority)
+    prove @base >= old @base and bucket_for(@base, old @base) == number
+    prove every priority: Int {
+      if (old self).may_rise_to(priority) { priority <= @base }
+    } by {
+      if priority > @base { buckets_are_in_order(old @base, @base, priority) }
+    }
+
+    prove every other, bucket in @buckets {
+      every entry in bucket.entries {
+        entry.priority >= @base and (other == number or bucket_for(entry.priority, @base) == other)
+      }
+    } by {
+      prove (old self).is_filed(other)
+      lowest_is_lowest(old @base, entry.priority)
+      if other > number {
+        if entry.priority < @base { buckets_are_in_order(old @base, entry.priority, @base) }
+        raising_moves_nothing(old @base, @base, entry.priority)
+      }
+    }
+
+    prove @has_none_below_base()
+    prove every other in 0..@buckets.size { other == number or @is_filed(other) }
+  }
+
+  @redistribute(number)
+}
+
+// Drops the entries whose cells are stale, and frees those cells.
+pub fn Buckets.drop_stale(edit self, edit cells: Cells) {
+  proved require @is_sound() and cells.is_sound()
+  proved require every entry: Entry { @count_of(entry) <= cells.count_of(entry) }
+  claim @is_sound() and @base >= old @base and cells.has_only_lost_stale(old cells)
+  claim @size - cells.stale_count == old @size - old cells.stale_count
+  claim every entry: Entry {
+    @count_of(entry) - cells.count_of(entry)
+      == (old self).count_of(entry) - (old cells).count_of(entry)
+  }
+
   var from: Size = 0
   while @next_occupied(from) is some(number) {
-    @redistribute_where(number, keep)
+    invariant @is_sound() and cells.has_only_lost_stale(old cells)
+    invariant @size - cells.stale_count == old @size - old cells.stale_count
+    invariant every entry: Entry {
+      @count_of(entry) - cells.count_of(entry)
+        == (old self).count_of(entry) - (old cells).count_of(entry)
+    }
+
+    @loosen(number)
+    while @loose.size > 0 {
+      invariant @is_intact() and cells.has_only_lost_stale(old cells)
+      invariant every other in 0..@buckets.size { @is_filed(other) }
+      invariant @size - cells.stale_count == old @size - old cells.stale_count
+      invariant every entry: Entry {
+        @count_with_loose(entry) - cells.count_of(entry)
+          == (old self).count_of(entry) - (old cells).count_of(entry)
+      }
+
+      @refile_live_in_block(edit cells)
+    }
+
+    proof @sizes_are_true()
     from = number + 1
   }
 
-  if @size == 0 { @base = Int.max_value() }
+  @raise_base(@base)
 }
 
 // Estimates the priority that this many entries outrank. Returns none if there aren't more.
 pub fn Buckets.priority_at_rank(self, rank: Size) -> Int? {
+  proved require @is_sound()
+
   var from: Size = 0, left = rank
   while @next_occupied(from) is some(number) {
     size = @buckets[number].size
@@ -123,12 +312,30 @@ pub fn Buckets.priority_at_rank(self, rank: Size) -> Int? {
 }
 
 fn Buckets.next_occupied(self, from: Size) -> Size? {
+  proved require @is_intact()
+  claim if result is some(number) { from <= number < @buckets.size and @buckets[number].size > 0 }
+  claim every number in from..(result else @buckets.size) { @buckets[number].size == 0 }
+
   for at in from / 64..@occupied.size {
-    word = @occupied[at] & (u64.max_value() <<% (if at == from / 64 { from % 64 } else { 0 }))
-    if word != 0 { return at * 64 + word.trailing_zeros() }
+    invariant every number in from..at * 64 { not @is_marked(number) }
+
+    if first_bit_from(@occupied[at], if at == from / 64 { from % 64 } else { 0 }) is some(bit) {
+      return at * 64 + bit
+    }
   }
 
   none
+}
+
+inline fn first_bit_from(word: u64, from: Size) -> Size? {
+  proved require from < 64
+  claim if result is some(bit) { from <= bit < 64 and has_bit(word, bit) }
+  claim every bit in 0..64 {
+    if from <= bit < (result else 64) { not has_bit(word, bit) }
+  }
+
+  rest = word & (u64.max_value() <<% from)
+  if rest != 0 { rest.trailing_zeros() } else { none }
 }
 
 fn Buckets.add_block(edit self, number: Size) {
@@ -136,58 +343,273 @@ fn Buckets.add_block(edit self, number: Size) {
   @blocks.grow_to((block + 1) * block_size, Entry { priority: 0, value: 0, cell: 0 })
   @earlier_ends.grow_to(block + 1, 0)
   @earlier_ends[block] = replace(edit @buckets[number].end, block * block_size)
-  @occupied[number / 64] |= u64(1) << (number % 64)
+  @mark(number, true)
+
+  spec place = Place { owner: number, depth: @buckets[number].chain.size }
+  @places = proof_only(
+    if block < @places.size { @places.with_item_at(block, place) } else { @places + [place] }
+  )
+  @buckets[number].chain = proof_only(@buckets[number].chain + [block])
+}
+
+// Moves all of the first bucket's entries to `unsorted`.
+fn Buckets.take_bucket(edit self, number: Size) {
+  proved require @is_sound() and number < @buckets.size
+  proved require every earlier in 0..number { @buckets[earlier].size == 0 }
+  proved require every entry in @unsorted { @may_rise_to(entry.priority) }
+  claim @is_sound() and @size + @unsorted.size == old @size + old @unsorted.size
+  claim every entry: Entry {
+    @count_of(entry) + @unsorted.count_of(entry)
+      == (old self).count_of(entry) + (old @unsorted).count_of(entry)
+  }
+
+  claim every entry in @unsorted { @may_rise_to(entry.priority) }
+
+  while @buckets[number].size > 0 {
+    invariant @is_sound() and @size + @unsorted.size == old @size + old @unsorted.size
+    invariant @buckets.size == old @buckets.size
+    invariant every other in 0..@buckets.size {
+      other == number or @buckets[other].size == (old @buckets)[other].size
+    }
+
+    invariant every entry: Entry {
+      @count_of(entry) + @unsorted.count_of(entry)
+        == (old self).count_of(entry) + (old @unsorted).count_of(entry)
+    }
+
+    invariant every entry in @unsorted {
+      (old self).may_rise_to(entry.priority) or bucket_for(entry.priority, @base) == number
+    }
+
+    @take_block(number)
+  }
 }
 
 // Moves the entries in a bucket's newest block to `unsorted`.
 fn Buckets.take_block(edit self, number: Size) {
+  proved require @is_sound() and number < @buckets.size and @buckets[number].size > 0
+  claim @is_sound() and @size + @unsorted.size == old @size + old @unsorted.size
+  claim @buckets.size == old @buckets.size
+  claim every other in 0..@buckets.size {
+    other == number or @buckets[other].size == (old @buckets)[other].size
+  }
+
+  claim every entry: Entry {
+    @count_of(entry) + @unsorted.count_of(entry)
+      == (old self).count_of(entry) + (old @unsorted).count_of(entry)
+  }
+
+  claim every entry in @unsorted {
+    (old @unsorted).has(entry) or bucket_for(entry.priority, @base) == number
+  }
+
   bucket = @buckets[number]
+  proof @newest_block_is_stored(bucket, number)
+  prove @is_filed(number)
   @unsorted.extend(@blocks[bucket.block_start()..bucket.end])
-  @set_bucket(number, @free_newest_block(bucket))
+  @shorten(number)
+  prove bucket.entries
+    == bucket.entries[..bucket.older_size()] + bucket.entries[bucket.older_size()..]
+  prove every other in 0..@buckets.size { (old self).is_filed(other) and @is_filed(other) }
 }
 
-fn Buckets.redistribute(edit self, number: Size) { @redistribute_where(number, _ => true) }
+// Frees a bucket's newest block.
+inline fn Buckets.shorten(edit self, number: Size) {
+  proved require @is_intact() and number < @buckets.size and @buckets[number].size > 0
+  spec before = (old @buckets)[number]
+  claim @is_intact() and @size == old @size - before.size + before.older_size()
+  claim @differs_only_in(old self, number, before.entries[..before.older_size()])
+  claim every other in 0..@buckets.size {
+    other == number or @buckets[other].size == (old @buckets)[other].size
+  }
 
-// Empties a bucket, and adds the entries that `keep` accepts again.
-fn Buckets.redistribute_where(edit self, number: Size, keep: fn(Entry) -> Bool) {
-  var bucket = @buckets[number]
-  @set_bucket(number, Bucket {})
-  while bucket.size > 0 {
-    start = bucket.block_start()
-    next_start = @earlier_ends[start / block_size] - block_size
-    for at in start..bucket.end {
-      @blocks.prefetch(next_start + at - start)
-      entry = @blocks[at]
-      if keep(entry) { @add(entry) }
+  claim every entry: Entry {
+    @count_of(entry)
+      == (old self).count_of(entry) - before.entries[before.older_size()..].count_of(entry)
+  }
+
+  rest = @free_newest_block(@buckets[number], proof_only(number))
+  @buckets[number] = rest
+  @mark(number, rest.size > 0)
+  prove before.entries == rest.entries + before.entries[before.older_size()..]
+}
+
+// Empties a bucket, and adds its entries again.
+fn Buckets.redistribute(edit self, number: Size) {
+  proved require @is_intact() and @loose.size == 0
+  claim @is_intact() and @loose.size == 0 and @size == old @size
+  claim @is_as_well_filed(old self) and @is_filed(number)
+  claim every entry: Entry { @count_of(entry) == (old self).count_of(entry) }
+
+  @loosen(number)
+  while @loose.size > 0 {
+    invariant @is_intact() and @size == old @size
+    invariant @is_as_well_filed(old self) and @is_filed(number)
+    invariant every entry: Entry { @count_with_loose(entry) == (old self).count_of(entry) }
+
+    @refile_block()
+  }
+
+  proof @sizes_are_true()
+}
+
+// Makes a bucket the loose one, and leaves an empty one in its place.
+fn Buckets.loosen(edit self, number: Size) {
+  proved require @is_intact() and @loose.size == 0
+  claim @is_intact() and @is_as_well_filed(old self) and @is_filed(number)
+  claim every entry: Entry { @count_with_loose(entry) == (old self).count_of(entry) }
+
+  @loose = replace(edit @buckets[number], Bucket {})
+  @mark(number, false)
+  @places = proof_only(
+    @places.map(place => {
+      if place.owner == number { Place { ..place, owner: loose_owner } } else { place }
+    })
+  )
+
+  prove (old self).stores(@loose, number)
+  prove @stores(@loose, loose_owner)
+  prove every other, kept in @buckets { other == number or @stores(kept, other) }
+}
+
+// Adds the entries of the loose bucket's newest block again, and frees it.
+inline fn Buckets.refile_block(edit self) {
+  proved require @is_intact() and @loose.size > 0
+  claim @is_intact() and @is_as_well_filed(old self) and @size == old @size
+  claim every entry: Entry {
+    @count_with_loose(entry) == (old self).count_with_loose(entry)
+  }
+
+  start = @loose.block_start()
+  spec block = @loose.entries[@loose.older_size()..]
+  proof @newest_block_is_stored(@loose, loose_owner)
+  next_start = @earlier_ends[start / block_size] - block_size
+  for at in start..@loose.end {
+    invariant @is_intact() and @is_as_well_filed(old self) and @size == old @size + at - start
+    invariant every entry: Entry {
+      @count_of(entry) == (old self).count_of(entry) + block[..at - start].count_of(entry)
     }
 
-    bucket = @free_newest_block(bucket)
+    @blocks.prefetch(next_start + at - start)
+    proof @newest_block_is_stored(@loose, loose_owner)
+    prove @blocks[at] == block[at - start]
+    @add(@blocks[at])
   }
+
+  @shorten_loose()
+}
+
+// The same, but it drops the entries whose cells are stale.
+inline fn Buckets.refile_live_in_block(edit self, edit cells: Cells) {
+  proved require @is_intact() and @loose.size > 0 and cells.is_sound()
+  proved require every entry: Entry { @count_with_loose(entry) <= cells.count_of(entry) }
+  claim @is_intact() and @is_as_well_filed(old self) and cells.has_only_lost_stale(old cells)
+  claim @size - cells.stale_count == old @size - old cells.stale_count
+  claim every entry: Entry {
+    @count_with_loose(entry) - cells.count_of(entry)
+      == (old self).count_with_loose(entry) - (old cells).count_of(entry)
+  }
+
+  start = @loose.block_start()
+  spec block = @loose.entries[@loose.older_size()..]
+  proof @newest_block_is_stored(@loose, loose_owner)
+  prove @loose.entries == @loose.entries[..@loose.older_size()] + block
+  next_start = @earlier_ends[start / block_size] - block_size
+  for at in start..@loose.end {
+    invariant @is_intact() and @is_as_well_filed(old self) and cells.has_only_lost_stale(old cells)
+    invariant @size - cells.stale_count == old @size - old cells.stale_count + at - start
+    invariant every entry: Entry {
+      @count_of(entry) - cells.count_of(entry)
+        == (old self).count_of(entry)
+          - (old cells).count_of(entry)
+          + block[..at - start].count_of(entry)
+    }
+
+    @blocks.prefetch(next_start + at - start)
+    proof @newest_block_is_stored(@loose, loose_owner)
+    entry = @blocks[at]
+    prove entry == block[at - start]
+    prove block[..at - start].count_of(entry) < block.count_of(entry)
+    prove cells.count_of(entry) == 1
+    if cells.keep_if_live(entry.cell) { @add(entry) }
+  }
+
+  @shorten_loose()
+}
+
+inline fn Buckets.shorten_loose(edit self) {
+  proved require @is_intact() and @loose.size > 0
+  spec before = old @loose
+  claim @is_intact() and @size == old @size - before.size + before.older_size()
+  claim every entry: Entry {
+    @loose.entries.count_of(entry)
+      == before.entries.count_of(entry) - before.entries[before.older_size()..].count_of(entry)
+  }
+
+  @loose = @free_newest_block(@loose, proof_only(loose_owner))
+  prove before.entries == @loose.entries + before.entries[before.older_size()..]
 }
 
 // Returns the rest of the bucket.
-fn Buckets.free_newest_block(edit self, bucket: Bucket) -> Bucket {
+fn Buckets.free_newest_block(edit self, bucket: Bucket, owner: ProofOnly<Int>) -> Bucket {
+  proved require @is_intact()
+    and @stores(bucket, owner)
+    and bucket.size > 0
+    and owner != vacant_owner
+  claim @stores(result, owner) and result.entries == bucket.entries[..bucket.older_size()]
+  claim @size == old @size - bucket.size + result.size and @places.size == old @places.size
+  claim owner == loose_owner or @stores(@loose, loose_owner)
+  claim every other, kept in @buckets { other == owner or @stores(kept, other) }
+  claim every depth, block in @vacant_blocks {
+    @places.get(block) == Place { owner: vacant_owner, depth }
+  }
+
+  proof @newest_block_is_stored(bucket, owner)
   start = bucket.block_start()
+  @places = proof_only(
+    @places.with_item_at(start / block_size, Place {
+      owner: vacant_owner,
+      depth: @vacant_blocks.size,
+    })
+  )
   @vacant_blocks.push(start / block_size)
   @size -= bucket.end - start
-  Bucket { end: @earlier_ends[start / block_size], size: bucket.size - (bucket.end - start) }
+  Bucket {
+    end: @earlier_ends[start / block_size],
+    size: bucket.size - (bucket.end - start),
+    chain: proof_only(bucket.chain[..bucket.chain.size - 1]),
+    entries: proof_only(bucket.entries[..bucket.older_size()]),
+  }
 }
 
-fn Buckets.set_bucket(edit self, number: Size, bucket: Bucket) {
-  @buckets[number] = bucket
-  if bucket.size == 0 { @occupied[number / 64] &= ~(u64(1) << (number % 64)) }
+inline fn Buckets.mark(edit self, number: Size, is_occupied: Bool) {
+  claim @occupied.size == old @occupied.size
+  claim every other in 0..@occupied.size * 64 {
+    @is_marked(other) == if other == number { is_occupied } else { (old self).is_marked(other) }
+  }
+
+  bit = u64(1) << (number % 64)
+  if is_occupied { @occupied[number / 64] |= bit } else { @occupied[number / 64] &= ~bit }
 }
 
 fn Bucket.block_start(self) -> Size { (@end - 1) / block_size * block_size }
 
 // Maps priorities to unsigned numbers in the same order.
-fn key_of(priority: Int) -> u64 { u64.wrap(priority) ^ (1 << 63) }
+fn key_of(priority: Int) -> u64 {
+  claim result == priority - Int.min_value()
+
+  u64.wrap(priority) ^ (1 << 63)
+}
 
 fn priority_of(key: u64) -> Int { Int.wrap(key ^ (1 << 63)) }
 
 fn bucket_of(priority: Int, base: Int) -> Size {
-  byte = ((u64.wrap(priority ^ base) | 1).bit_width() - 1) / 8
+  byte = highest_differing_byte(priority, base)
   byte * 256 + Int(u8.wrap(key_of(priority) >> (8 * byte)))
+}
+
+inline fn highest_differing_byte(priority: Int, base: Int) -> Size {
+  ((u64.wrap(priority ^ base) | 1).bit_width() - 1) / 8
 }
 
 // Returns the lowest priority that belongs in a bucket.
@@ -206,17 +628,50 @@ fn sort_into(
   edit keys: List<u32>,
 ) {
   require entries.size <= 1 << run_index_bits
+  proved require run.is_empty() and every entry in entries { lowest <= entry.priority <= highest }
+  claim is_sorted(run) and is_permutation(run, entries)
 
   dropped_bits = max((key_of(highest) - key_of(lowest)).bit_width() - (32 - run_index_bits), 0)
   keys.clear()
   for at, entry in entries {
-    leading = u32((key_of(entry.priority) - key_of(lowest)) >> dropped_bits)
-    keys.push((leading << run_index_bits) | u32(at))
+    invariant keys.size == at
+    invariant every index, key in keys {
+      key % 512 == index and (dropped_bits > 0 or key / 512 == entries[index].priority - lowest)
+    }
+
+    keys.push(sort_key(entry.priority, lowest, highest, dropped_bits, at))
   }
 
+  spec in_place = keys
   numbers.sort_u32s(edit keys)
-  for key in keys { run.push(entries[Int(key) % (1 << run_index_bits)]) }
+  prove every key in keys {
+    key % 512 < entries.size
+      and (dropped_bits > 0 or key / 512 == entries[key % 512].priority - lowest)
+  }
+
+  for at, key in keys {
+    invariant run.size == at and every index in 0..at { run[index] == entries[keys[index] % 512] }
+
+    run.push(entries[Int(key) % (1 << run_index_bits)])
+  }
+
+  proof permutation_map(keys, in_place, key => entries.get(key % 512)
+    else Entry { priority: 0, value: 0, cell: 0 })
+  prove in_place.map(key => entries.get(key % 512) else Entry { priority: 0, value: 0, cell: 0 })
+    == entries
+  prove keys.map(key => entries.get(key % 512) else Entry { priority: 0, value: 0, cell: 0 }) == run
+  prove is_permutation(run, entries)
   if dropped_bits > 0 and not run.is_sorted_by(entry => entry.priority) {
     run.sort_by(entry => entry.priority)
   }
+}
+
+inline fn sort_key(priority: Int, lowest: Int, highest: Int, dropped_bits: Size, at: Size) -> u32 {
+  proved require lowest <= priority <= highest and at < 1 << run_index_bits
+  proved require dropped_bits > 0
+    or (key_of(highest) - key_of(lowest)).bit_width() <= 32 - run_index_bits
+  claim result % 512 == at and (dropped_bits > 0 or result / 512 == priority - lowest)
+
+  leading = u32((key_of(priority) - key_of(lowest)) >> dropped_bits)
+  (leading << run_index_bits) | u32(at)
 }

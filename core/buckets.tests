@@ -1,4 +1,5 @@
 import random
+import ./heap { Ticket }
 
 fn Buckets.entries_in(self, number: Size) -> List<Entry> {
   var entries = List<Entry>(), end = @buckets[number].end
@@ -43,9 +44,9 @@ pub fn room_of_buckets(buckets: Buckets) -> Int {
   buckets.blocks.size + buckets.vacant_blocks.size + buckets.unsorted.size + buckets.sort_keys.size
 }
 
-fn Buckets.add_priority(edit self, priority: Int) {
+fn Buckets.add_priority(edit self, priority: Int, cell: Size = 0) {
   if @size == 0 or priority < @base { @lower_base(priority) }
-  @add(Entry { priority, value: 0, cell: 0 })
+  @add(Entry { priority, value: 0, cell })
 }
 
 fn Buckets.drain(edit self) -> List<Int> {
@@ -76,10 +77,18 @@ test "crowded buckets are split, wherever their priorities lie" {
   expect buckets.drain() == priorities.sorted()
 }
 
-test "retain drops just the entries that it's told to" (priorities: List<Int>) {
-  var buckets = Buckets.new()
+test "just the stale entries are dropped" (priorities: List<Int>) {
+  var buckets = Buckets.new(), cells = Cells.new()
   all = priorities + List.filled_by(200, n => 1000 + n)
-  for priority in all { buckets.add_priority(priority) }
-  buckets.retain(entry => entry.priority % 2 == 0)
+  for priority in all {
+    tag = cells.issue()
+    buckets.add_priority(priority, tag.cell)
+    if priority % 2 != 0 {
+      _ = cells.move(Ticket { tag, value: 0 }, tag.cell, proof_only(0))
+    }
+  }
+
+  buckets.drop_stale(edit cells)
+  expect cells.stale_count == 0
   expect buckets.drain() == all.filter(priority => priority % 2 == 0).sorted()
 }

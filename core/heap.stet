@@ -207,7 +207,7 @@ fn IndexedHeap.supersede(edit self, ticket: Ticket, priority: Int) -> Entry? {
 // Keeps stale entries off the top, and from piling up.
 fn IndexedHeap.drop_stale_entries(edit self) {
   if @cells.stale_count > max(@size(), small_heap) / 2 {
-    @far.retain(entry => @cells.keep_if_live(entry.cell))
+    @far.drop_stale(edit @cells)
     @near.retain(entry => @cells.keep_if_live(entry.cell))
     sifting.rebuild(edit @near)
   }

@@ -26,7 +26,13 @@ pub spec fn Cells.differs_only_in(self, before: Cells, entry: Entry, state: Stat
   }
 }
 
-pub spec fn Cells.has_same_entries(self, before: Cells) -> Bool { identical(@uses, before.uses) }
+// Whether the cells are still sound, and nothing has happened but that stale ones were freed.
+pub spec fn Cells.has_only_lost_stale(self, before: Cells) -> Bool {
+  @is_sound() and every entry: Entry {
+    @state_of(entry) == before.state_of(entry)
+      or (before.state_of(entry) == :stale and @state_of(entry) is none)
+  }
+}
 
 pub spec fn Cells.ticket_at(self, cell: Size) -> Ticket? { @uses.get(cell)?.ticket }
 
