@@ -23,6 +23,7 @@ table Workload | calls_per_run: Int {
 locked port Locked = LockedHeap { insert, remove, change }
 
 type LockedHeap { items: IndexedHeap }
+  claim @items.is_sound()
 
 fn LockedHeap.insert(edit self, item: Item) -> heap.Ticket { @items.push(item) }
 

@@ -78,7 +78,7 @@ fn Batch.serve_removers(edit self, edit heap: IndexedHeap, reply: fn(Int, Answer
   for remover in @removers {
     if @inserts.get(matched) is some(best) and not heap.outranks(best.item.priority) {
       reply(remover, :removed(best.item))
-      reply(best.slot, :inserted(heap.spent_ticket()))
+      reply(best.slot, :inserted(heap.spent_ticket(best.item)))
       matched += 1
       continue
     }

@@ -68,7 +68,8 @@ test "many changes rebuild the heap, and one whose item was just removed is refu
 
 test "a request that's served alone does what a batch of one would" (start: List<i8>, step: Step) {
   var alone = IndexedHeap.new()
-  tickets = [alone.spent_ticket()] + start.map(priority => alone.push(item(priority, priority)))
+  tickets =
+    [alone.spent_ticket(item(0))] + start.map(priority => alone.push(item(priority, priority)))
   request: Request = match step {
     :insert(priority) => :insert(item(priority))
     :remove => :remove

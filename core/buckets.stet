@@ -67,6 +67,23 @@ pub inline fn Buckets.add(edit self, entry: Entry) {
   @append(bucket_of(entry.priority, @base), entry)
 }
 
+pub fn Buckets.add_all(edit self, entries: [Entry]) {
+  proved require @is_sound()
+  claim @is_sound() and @size == old @size + entries.size
+  claim every entry: Entry {
+    @count_of(entry) == (old self).count_of(entry) + entries.count_of(entry)
+  }
+
+  for at, entry in entries {
+    invariant @is_sound() and @size == old @size + at
+    invariant every other: Entry {
+      @count_of(other) == (old self).count_of(other) + entries[..at].count_of(other)
+    }
+
+    @add(entry)
+  }
+}
+
 inline fn Buckets.append(edit self, number: Size, entry: Entry) {
   proved require @is_intact()
   claim @is_intact() and @size == old @size + 1
@@ -141,6 +158,7 @@ fn Buckets.make_buckets(edit self) {
 pub fn Buckets.take_run(edit self, edit run: List<Entry>, preview: fn(Entry)) {
   proved require @is_sound() and run.is_empty()
   claim @is_sound() and @base >= old @base and @size + run.size == old @size
+  claim @size > 0 or @base == Int.max_value()
   claim every entry: Entry {
     @count_of(entry) + run.count_of(entry) == (old self).count_of(entry)
   }
@@ -188,7 +206,7 @@ pub fn Buckets.take_run(edit self, edit run: List<Entry>, preview: fn(Entry)) {
 // If there are no entries, the base goes all the way up.
 fn Buckets.raise_base(edit self, base: Int) {
   proved require @is_sound() and base >= @base and @may_rise_to(base)
-  claim @is_sound() and @base >= base
+  claim @is_sound() and @base >= base and (@size > 0 or @base == Int.max_value())
 
   @base = if @size > 0 { base } else { Int.max_value() }
 
@@ -257,6 +275,7 @@ pub fn Buckets.drop_stale(edit self, edit cells: Cells) {
   proved require @is_sound() and cells.is_sound()
   proved require every entry: Entry { @count_of(entry) <= cells.count_of(entry) }
   claim @is_sound() and @base >= old @base and cells.has_only_lost_stale(old cells)
+  claim @size > 0 or @base == Int.max_value()
   claim @size - cells.stale_count == old @size - old cells.stale_count
   claim every entry: Entry {
     @count_of(entry) - cells.count_of(entry)

@@ -22,6 +22,8 @@ pub data Tag { cell: Size, serial: Int }
 pub data Reservation { first_serial: Int, pages: List<Size> }
 
 pub fn Reservation.tag(self, index: Size) -> Tag {
+  claim @has(result) and result.serial == @first_serial + index
+
   cell = @pages[index / cells_per_page] * cells_per_page + index % cells_per_page
   Tag { cell, serial: @first_serial + index }
 }
@@ -235,6 +237,7 @@ fn Cells.release_page(edit self, page: Size, used: Size) {
 
 pub fn Cells.is_live(self, cell: Size) -> Bool {
   claim result == @is_set(cell)
+  claim if @is_sound() and @uses.get(cell) is some(use) { result == (use.state is not :stale) }
 
   (@live[page_of(cell)] & bit_of(cell)) != 0
 }
@@ -313,6 +316,43 @@ pub fn Cells.keep_if_live(edit self, cell: Size) -> Bool {
   if @is_live(cell) { return true }
   @release_stale(cell)
   false
+}
+
+// Drops the stale entries from a list, and frees their cells.
+pub fn Cells.drop_stale(edit self, edit entries: List<Entry>) {
+  proved require @is_sound() and every entry: Entry { entries.count_of(entry) <= @count_of(entry) }
+  claim @has_only_lost_stale(old self)
+  claim entries == (old entries).filter(entry => (old self).state_of(entry) == :queued)
+  claim entries.size - @stale_count == old entries.size - old @stale_count
+  claim every entry: Entry {
+    entries.count_of(entry) - @count_of(entry)
+      == (old entries).count_of(entry) - (old self).count_of(entry)
+  }
+
+  var kept: Size = 0
+  for at in 0..entries.size {
+    spec seen = (old entries)[..at]
+
+    invariant kept <= at
+      and entries.size == old entries.size
+      and entries[at..] == (old entries)[at..]
+    invariant @has_only_lost_stale(old self) and kept - @stale_count == at - old @stale_count
+    invariant entries[..kept] == seen.filter(entry => (old self).state_of(entry) == :queued)
+    invariant every entry: Entry {
+      entries[..kept].count_of(entry) - @count_of(entry)
+        == seen.count_of(entry) - (old self).count_of(entry)
+    }
+
+    entry = entries[at]
+    prove entry == (old entries)[at] and seen.count_of(entry) < (old entries).count_of(entry)
+    prove @count_of(entry) == 1
+    if @keep_if_live(entry.cell) {
+      entries[kept] = entry
+      kept += 1
+    }
+  }
+
+  entries.truncate(kept)
 }
 
 pub fn Cells.prefetch(self, cell: Size) { @live.prefetch(page_of(cell)) }

@@ -1,5 +1,6 @@
 // What a priority queue that takes one call at a time may do. The claims on the heap, the batches
 // and the store are in these terms, and none of this is compiled.
+import ./cells { Reservation }
 import ./heap { Item, Ticket }
 
 // Each insert has a ticket of its own, which tells its item from any that's equal to it.
@@ -8,6 +9,55 @@ pub spec data Model {
   priorities: SpecMap<Ticket, Int> = SpecMap(),
   // The tickets of the items that have left.
   gone: SpecSet<Ticket> = SpecSet(),
+}
+
+// An insert adds its item, under a ticket that no other has had.
+pub spec fn Model.may_insert(self, item: Item, ticket: Ticket, after: Model) -> Bool {
+  not @has_issued(ticket)
+    and ticket.value == item.value
+    and identical(after, @with_item(ticket, item.priority))
+}
+
+// A removal takes out one item that no other outranks. It gets none only if there aren't any.
+pub spec fn Model.may_remove(self, removed: Item?, after: Model) -> Bool {
+  item = removed else return @priorities.is_empty() and identical(after, self)
+  @has_none_above(item.priority)
+    and any ticket: Ticket { @holds(ticket, item) and identical(after, @without(ticket)) }
+}
+
+// A change moves its own item and no other, and does nothing once that has left. This says nothing
+// about a ticket that no insert returned.
+pub spec fn Model.may_change(
+  self,
+  ticket: Ticket,
+  priority: Int,
+  was_found: Bool,
+  after: Model,
+) -> Bool {
+  if @has_issued(ticket) {
+    was_found == @priorities.has(ticket)
+      and identical(after, if was_found { @with_item(ticket, priority) } else { self })
+  }
+}
+
+// Adding a tray's items is like inserting each, under the ticket that its caller made for it.
+pub spec fn Model.may_insert_held(
+  self,
+  reservation: Reservation,
+  items: [Item],
+  after: Model,
+) -> Bool {
+  identical(after.gone, @gone)
+    and after.priorities.size() == @priorities.size() + items.size
+    and every ticket: Ticket {
+      if reservation.has(ticket.tag)
+          and items.get(ticket.tag.serial - reservation.first_serial) is some(item)
+          and item.value == ticket.value {
+        not @has_issued(ticket) and after.holds(ticket, item)
+      } else {
+        after.priorities.get(ticket) == @priorities.get(ticket)
+      }
+    }
 }
 
 pub spec fn Model.has_issued(self, ticket: Ticket) -> Bool {
