@@ -1,7 +1,9 @@
 // Answers several requests at once.
 //
 // Every caller in a batch is still waiting, so the requests may take effect in any order. The order
-// here is all the inserts, then the removals, and then the changes of priority.
+// here is the removals, each just after any insert that it's matched with, then the other inserts,
+// and then the changes of priority.
+import ./answers { Answers }
 import ./heap { IndexedHeap, Item, Ticket, is_worth_rebuilding }
 
 pub type Request = insert(Item) | remove | change(Ticket, Int)
@@ -9,6 +11,10 @@ pub type Answer = inserted(Ticket) | removed(Item?) | changed(Bool)
 
 // Answers one request, without the cost of sorting it into a batch.
 pub fn serve_one(edit heap: IndexedHeap, request: Request) -> Answer {
+  proved require heap.is_sound()
+  claim heap.is_sound() and (old heap).model().may_answer(request, result, heap.model())
+  claim if request is :remove { result == :removed((old heap).top()) }
+
   match request {
     :insert(item) => :inserted(heap.push(item))
     :remove => {
@@ -27,13 +33,57 @@ type Insert { slot: Int, item: Item }
 type Change { slot: Int, ticket: Ticket, priority: Int }
 
 // Serving a batch empties it and keeps its memory, so one can be used again without allocating.
-pub type Batch { inserts: List<Insert>, removers: List<Int>, changes: List<Change> }
+pub type Batch {
+  inserts: List<Insert> = [],
+  removers: List<Int> = [],
+  changes: List<Change> = [],
+  // The request in each slot.
+  pub readonly requests: ProofOnly<SpecMap<Int, Request>> = proof_only(SpecMap()),
+}
+  claim @inserts.size + @removers.size + @changes.size == @requests.size()
+  claim are_inserts(@inserts, @requests) and are_removers(@removers, @requests)
+  claim are_changes(@changes, @requests)
+  claim every slot: Int {
+    @inserts.count(insert => insert.slot == slot)
+        + @removers.count_of(slot)
+        + @changes.count(change => change.slot == slot)
+      == Int(@requests.has(slot))
+  }
 
-pub fn Batch.new() -> Batch { Batch { inserts: [], removers: [], changes: [] } }
+spec fn are_inserts(inserts: [Insert], requests: SpecMap<Int, Request>) -> Bool {
+  every insert in inserts { requests.get(insert.slot) == Request.insert(insert.item) }
+}
 
-pub fn Batch.size(self) -> Int { @inserts.size + @removers.size + @changes.size }
+spec fn are_removers(removers: [Int], requests: SpecMap<Int, Request>) -> Bool {
+  every slot in removers { requests.get(slot) == Request.remove }
+}
+
+spec fn are_changes(changes: [Change], requests: SpecMap<Int, Request>) -> Bool {
+  every change in changes {
+    requests.get(change.slot) == Request.change(change.ticket, change.priority)
+  }
+}
+
+pub spec fn Batch.removals(self) -> Int { @removers.size }
+
+pub fn Batch.new() -> Batch {
+  claim result.requests.is_empty()
+
+  Batch {}
+}
+
+pub fn Batch.size(self) -> Int {
+  claim result == @requests.size()
+
+  @inserts.size + @removers.size + @changes.size
+}
 
 pub fn Batch.add(edit self, slot: Int, request: Request) {
+  proved require not @requests.has(slot)
+  claim identical(@requests, (old @requests).with_entry(slot, request))
+  claim @removals() == (old self).removals() + Int(request is :remove)
+
+  @requests = proof_only(@requests.with_entry(slot, request))
   match request {
     :insert(item) => @inserts.push(Insert { slot, item })
     :remove => @removers.push(slot)
@@ -41,51 +91,207 @@ pub fn Batch.add(edit self, slot: Int, request: Request) {
   }
 }
 
-// Applies the requests to the heap, and calls `reply` once for each, with its slot and its answer.
-pub fn Batch.serve(edit self, edit heap: IndexedHeap, reply: fn(Int, Answer)) -> Work {
-  matched = @serve_removers(edit heap, reply)
-  unmatched = @inserts[matched..]
-  has_rebuilt = is_worth_rebuilding(unmatched.size + @changes.size, heap.size() + unmatched.size)
-  if has_rebuilt {
-    for insert in unmatched {
-      reply(insert.slot, :inserted(heap.push_unordered(insert.item)))
-    }
+// Applies the requests to the heap, and replaces `answers` with theirs.
+pub fn Batch.serve(edit self, edit heap: IndexedHeap, edit answers: Answers) -> Work {
+  proved require heap.is_sound()
+  claim heap.is_sound() and @requests.is_empty()
 
-    for change in @changes {
-      reply(change.slot, :changed(heap.change_unordered(change.ticket, change.priority)))
-    }
-
-    heap.rebuild()
-  } else {
-    for insert in unmatched { reply(insert.slot, :inserted(heap.push(insert.item))) }
-    for change in @changes {
-      reply(change.slot, :changed(heap.change(change.ticket, change.priority)))
-    }
+  // Each request is answered once, and between them they make all of the change to the heap.
+  claim identical(answers.requests, old @requests) and answers.is_complete()
+  claim identical(answers.start, (old heap).model()) and identical(answers.end(), heap.model())
+  claim every floor: Int {
+    if (old heap).can_give((old self).removals(), floor) { answers.removed_only_up_to(floor) }
   }
+
+  answers.begin(proof_only(heap.model()), @requests)
+  if @removers.size > 0 and @inserts.size > 1 { @inserts.sort_by(insert => insert.item.priority) }
+  matched = serve_removers(@removers, @inserts, edit heap, edit answers)
+  unmatched = @inserts[matched..]
+  prove @inserts == @inserts[..matched] + unmatched
+  has_rebuilt = is_worth_rebuilding(unmatched.size + @changes.size, heap.size() + unmatched.size)
+  serve_inserts(unmatched, has_rebuilt, edit heap, edit answers)
+  serve_changes(@changes, has_rebuilt, edit heap, edit answers)
+  if has_rebuilt { heap.rebuild() }
 
   @inserts.clear()
   @removers.clear()
   @changes.clear()
+  @requests = proof_only(SpecMap())
   Work { matched, has_rebuilt }
 }
 
 // Gives each remover the best item that's left, whether that's in the heap or among the inserts.
 // Returns the number that came from the inserts. Those after that many are still to be answered.
-fn Batch.serve_removers(edit self, edit heap: IndexedHeap, reply: fn(Int, Answer)) -> Size {
-  if @removers.size > 0 and @inserts.size > 1 { @inserts.sort_by(insert => insert.item.priority) }
+fn serve_removers(
+  removers: [Int],
+  inserts: [Insert],
+  edit heap: IndexedHeap,
+  edit answers: Answers,
+) -> Size {
+  proved require heap.is_sound()
+    and identical(answers.end(), heap.model())
+    and answers.list.is_empty()
+  proved require are_removers(removers, answers.requests) and are_inserts(inserts, answers.requests)
+  claim heap.is_sound() and identical(answers.end(), heap.model()) and result <= inserts.size
+  claim every slot: Int {
+    answers.count_for(slot)
+      == removers.count_of(slot) + inserts[..result].count(insert => insert.slot == slot)
+  }
+
+  claim every floor: Int {
+    if (old heap).can_give(removers.size, floor) { answers.removed_only_up_to(floor) }
+  }
 
   var matched: Size = 0
-  for remover in @removers {
-    if @inserts.get(matched) is some(best) and not heap.outranks(best.item.priority) {
-      reply(remover, :removed(best.item))
-      reply(best.slot, :inserted(heap.spent_ticket(best.item)))
-      matched += 1
-      continue
+  for at, remover in removers {
+    invariant heap.is_sound() and identical(answers.end(), heap.model()) and matched <= inserts.size
+    invariant every slot: Int {
+      answers.count_for(slot)
+        == removers[..at].count_of(slot) + inserts[..matched].count(insert => insert.slot == slot)
     }
 
-    reply(remover, :removed(heap.top()))
-    if heap.size() > 0 { heap.drop_top() }
+    invariant every floor: Int {
+      if (old heap).can_give(removers.size, floor) {
+        answers.removed_only_up_to(floor) and heap.can_give(removers.size - at, floor)
+      }
+    }
+
+    if inserts.get(matched) is some(best) and not heap.outranks(best.item.priority) {
+      hand_over(best, remover, edit heap, edit answers)
+      matched += 1
+    } else {
+      serve_from_heap(remover, edit heap, edit answers)
+    }
   }
 
   matched
+}
+
+// Gives an insert's item straight to a remover.
+fn hand_over(insert: Insert, remover: Int, edit heap: IndexedHeap, edit answers: Answers) {
+  // This is the spec's rule for matching.
+  proved require heap.model().has_none_above(insert.item.priority)
+  proved require heap.is_sound() and identical(answers.end(), heap.model())
+  proved require are_inserts([insert], answers.requests)
+    and are_removers([remover], answers.requests)
+  claim heap.is_sound() and identical(answers.end(), heap.model())
+  claim every slot: Int {
+    answers.count_for(slot)
+      == (old answers).count_for(slot) + Int(slot == remover) + Int(slot == insert.slot)
+  }
+
+  claim keeps_to_floors(old heap, old answers, heap, answers)
+
+  proof heap.removals_are_in_order(insert.item.priority)
+  spec before = heap.model()
+  ticket = heap.spent_ticket(insert.item)
+  spec between = before.with_item(ticket, insert.item.priority)
+  answers.add(insert.slot, :inserted(ticket), proof_only(between))
+  prove between.holds(ticket, insert.item) and between.has_none_above(insert.item.priority)
+  answers.add(remover, :removed(insert.item), proof_only(heap.model()))
+}
+
+fn serve_from_heap(remover: Int, edit heap: IndexedHeap, edit answers: Answers) {
+  proved require heap.is_sound() and identical(answers.end(), heap.model())
+  proved require are_removers([remover], answers.requests)
+  claim heap.is_sound() and identical(answers.end(), heap.model())
+  claim every slot: Int {
+    answers.count_for(slot) == (old answers).count_for(slot) + Int(slot == remover)
+  }
+
+  claim keeps_to_floors(old heap, old answers, heap, answers)
+
+  top = heap.top()
+  proof heap.removals_are_in_order(top?.priority else Int.max_value())
+  if top is not none { heap.drop_top() }
+  answers.add(remover, :removed(top), proof_only(heap.model()))
+}
+
+// Whether one more removal has kept to each floor that the heap had enough items for.
+spec fn keeps_to_floors(
+  heap_before: IndexedHeap,
+  answers_before: Answers,
+  heap: IndexedHeap,
+  answers: Answers,
+) -> Bool {
+  every count: Size {
+    every floor: Int {
+      if count > 0
+          and heap_before.can_give(count, floor)
+          and answers_before.removed_only_up_to(floor) {
+        heap.can_give(count - 1, floor) and answers.removed_only_up_to(floor)
+      }
+    }
+  }
+}
+
+// Whether the heap and the answers agree, and no removal has been answered since `before`.
+spec fn has_only_edited(
+  heap: IndexedHeap,
+  will_rebuild: Bool,
+  before: Answers,
+  answers: Answers,
+) -> Bool {
+  (if will_rebuild { heap.is_complete() } else { heap.is_sound() })
+    and identical(answers.end(), heap.model())
+    and every floor: Int {
+      if before.removed_only_up_to(floor) { answers.removed_only_up_to(floor) }
+    }
+}
+
+fn serve_inserts(
+  inserts: [Insert],
+  will_rebuild: Bool,
+  edit heap: IndexedHeap,
+  edit answers: Answers,
+) {
+  proved require has_only_edited(heap, will_rebuild, answers, answers)
+  proved require are_inserts(inserts, answers.requests)
+  claim has_only_edited(heap, will_rebuild, old answers, answers)
+  claim every slot: Int {
+    answers.count_for(slot)
+      == (old answers).count_for(slot) + inserts.count(insert => insert.slot == slot)
+  }
+
+  for at, insert in inserts {
+    invariant has_only_edited(heap, will_rebuild, old answers, answers)
+    invariant every slot: Int {
+      answers.count_for(slot)
+        == (old answers).count_for(slot) + inserts[..at].count(each => each.slot == slot)
+    }
+
+    ticket = if will_rebuild { heap.push_unordered(insert.item) } else { heap.push(insert.item) }
+    answers.add(insert.slot, :inserted(ticket), proof_only(heap.model()))
+  }
+}
+
+fn serve_changes(
+  changes: [Change],
+  will_rebuild: Bool,
+  edit heap: IndexedHeap,
+  edit answers: Answers,
+) {
+  proved require has_only_edited(heap, will_rebuild, answers, answers)
+  proved require are_changes(changes, answers.requests)
+  claim has_only_edited(heap, will_rebuild, old answers, answers)
+  claim every slot: Int {
+    answers.count_for(slot)
+      == (old answers).count_for(slot) + changes.count(change => change.slot == slot)
+  }
+
+  for at, change in changes {
+    invariant has_only_edited(heap, will_rebuild, old answers, answers)
+    invariant every slot: Int {
+      answers.count_for(slot)
+        == (old answers).count_for(slot) + changes[..at].count(each => each.slot == slot)
+    }
+
+    was_found = if will_rebuild {
+      heap.change_unordered(change.ticket, change.priority)
+    } else {
+      heap.change(change.ticket, change.priority)
+    }
+
+    answers.add(change.slot, :changed(was_found), proof_only(heap.model()))
+  }
 }

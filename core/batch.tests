@@ -4,10 +4,12 @@ import ./heap { contents, is_sound }
 fn serve_all(edit queue: IndexedHeap, requests: [Request]) -> (List<Answer>, Work) {
   var batch = Batch.new(), answers = List<Answer?>.filled(requests.size, none)
   for slot, request in requests { batch.add(slot, request) }
-  work = batch.serve(edit queue, (slot, answer) => {
-    if answers[slot] is not none { panic("a request was answered twice") }
-    answers[slot] = answer
-  })
+  var served = Answers.new()
+  work = batch.serve(edit queue, edit served)
+  for answered in served.list {
+    if answers[answered.slot] is not none { panic("a request was answered twice") }
+    answers[answered.slot] = answered.answer
+  }
 
   if batch.size() > 0 { panic("a request was left in the batch") }
   (answers.map(answer => answer else panic("a request wasn't answered")), work)

@@ -1,5 +1,6 @@
 // What a priority queue that takes one call at a time may do. The claims on the heap, the batches
 // and the store are in these terms, and none of this is compiled.
+import ./batch { Answer, Request }
 import ./cells { Reservation }
 import ./heap { Item, Ticket }
 
@@ -9,6 +10,18 @@ pub spec data Model {
   priorities: SpecMap<Ticket, Int> = SpecMap(),
   // The tickets of the items that have left.
   gone: SpecSet<Ticket> = SpecSet(),
+}
+
+// Whether this queue could give this answer to this request, and be left as `after`.
+pub spec fn Model.may_answer(self, request: Request, answer: Answer, after: Model) -> Bool {
+  opaque
+  match (request, answer) {
+    (:insert(item), :inserted(ticket)) => @may_insert(item, ticket, after)
+    (:remove, :removed(item)) => @may_remove(item, after)
+    (:change(ticket, priority), :changed(was_found)) =>
+      @may_change(ticket, priority, was_found, after)
+    else => false
+  }
 }
 
 // An insert adds its item, under a ticket that no other has had.

@@ -1,4 +1,5 @@
 // A queue's heap, and the record of what has been done to it.
+import ./answers { Answers }
 import ./batch { Answer, Batch, Request, serve_one }
 import ./heap { IndexedHeap, Item }
 import ./stats { Stats, count_batch, count_turn }
@@ -28,6 +29,8 @@ pub type Store {
   recalls: Set<Int> = Set(),
   last_recall_id: Int = 0,
   batch: Batch,
+  // What the latest batch did.
+  answers: Answers,
   // One for each slot. A combiner may be stopped before it has delivered its replies, and then the
   // next one brings the same requests again.
   receipts: List<Receipt>,
@@ -35,7 +38,13 @@ pub type Store {
 }
 
 pub fn Store.new() -> Store {
-  Store { heap: IndexedHeap.new(), batch: Batch.new(), receipts: [], stats: Stats {} }
+  Store {
+    heap: IndexedHeap.new(),
+    batch: Batch.new(),
+    answers: Answers.new(),
+    receipts: [],
+    stats: Stats {},
+  }
 }
 
 // These two return none until the trays have been recalled.
@@ -139,11 +148,13 @@ pub fn Store.serve(edit self, number_in_turn: Size, postings: [Posting]) -> List
 
   size = @batch.size()
   if size > 0 {
-    work = @batch.serve(edit @heap, (at, answer) => {
+    work = @batch.serve(edit @heap, edit @answers)
+    for answered in @answers.list {
       // A stopped caller's request can share a batch with the next one in its slot.
-      edit receipt = @receipts[postings[at].slot]
-      if receipt.serial == postings[at].serial { receipt.answer = answer }
-    })
+      posting = postings[answered.slot]
+      edit receipt = @receipts[posting.slot]
+      if receipt.serial == posting.serial { receipt.answer = answered.answer }
+    }
 
     count_batch(edit @stats, size, work)
   }

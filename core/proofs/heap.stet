@@ -91,3 +91,18 @@ proof fn IndexedHeap.top_is_best(self) {
     @cells.model_is_queued()
   }
 }
+
+// If the heap can give some removals items up to a floor, it can do so for fewer, and an item that
+// none of its own outranks is also up to that floor.
+pub proof fn IndexedHeap.removals_are_in_order(self, best: Int) {
+  require @is_sound(), @model().has_none_above(best)
+  claim every count: Size {
+    every floor: Int {
+      if count > 0 and @can_give(count, floor) {
+        best <= floor and @can_give(count - 1, floor) and not @model().priorities.is_empty()
+      }
+    }
+  }
+
+  @top_is_best()
+}
