@@ -201,6 +201,9 @@ internal fn Locker.serve(
   number_in_turn: Size,
   postings: [Posting],
 ) -> List<Reply>? {
+  // `Caller.call` counts on a refused batch changing nothing.
+  claim if result is none { identical(self, old self) }
+
   @store().serve(number_in_turn, postings)
 }
 

@@ -71,3 +71,19 @@ pub fn Answers.add(edit self, slot: Int, answer: Answer, after: ProofOnly<Model>
   @list.push(Answered { slot, answer })
   @models = proof_only(@models + [after])
 }
+
+pub proof fn Answers.are_of_the_right_kinds(self) {
+  claim every each in @list {
+    @requests.get(each.slot) is some(request)
+      and (request is :remove) == (each.answer is :removed(_))
+  }
+}
+
+pub proof fn Answers.has_no_repeats(self, at: Int) {
+  require @is_complete(), 0 <= at < @list.size
+  claim every earlier in @list[..at] { earlier.slot != @list[at].slot }
+
+  prove @list == @list[..at] + [@list[at]] + @list[at + 1..]
+  prove @count_for(@list[at].slot) <= 1
+  prove @list[..at].count(each => each.slot == @list[at].slot) == 0
+}

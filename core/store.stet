@@ -1,8 +1,9 @@
 // A queue's heap, and the record of what has been done to it.
-import ./answers { Answers }
+import ./answers { Answered, Answers }
 import ./batch { Answer, Batch, Request, serve_one }
 import ./heap { IndexedHeap, Item }
-import ./stats { Stats, count_batch, count_turn }
+import ./model { Model }
+import ./stats { Stats, count_batch, count_turn, requests_in }
 import ./tray { Bundle, Permit }
 
 // The floor is put this many trays' worth of items from the top, or this fraction of the heap if
@@ -36,8 +37,49 @@ pub type Store {
   receipts: List<Receipt>,
   stats: Stats,
 }
+  claim @heap.is_sound() and @batch.requests.is_empty()
+  // The floor is the lowest of the permits' floors.
+  claim if @floor is some(floor) {
+    (every _, permit in @permits { floor <= permit.floor })
+      and any _, permit in @permits { floor == permit.floor }
+  } else {
+    @permits.is_empty()
+  }
+  // Each permit has cells of its own.
+  claim every slot, permit in @permits {
+    @heap.reservations().get(permit.cells.first_serial) == permit.cells
+      and every other_slot, other in @permits {
+        other_slot == slot or other.cells.first_serial != permit.cells.first_serial
+      }
+  }
+  // Only serving a request or accepting a tray changes the items or the counts.
+  claim every method except [serve_solo, remove_solo, serve, accept] {
+    identical(@model(), (old self).model())
+      and @solo_calls == old @solo_calls
+      and @stats == old @stats
+  }
+  // A permit lasts until its tray is accepted.
+  claim every method except [grant_permit, accept] { identical(@permits, old @permits) }
+
+// The items that are in the queue, apart from those in trays.
+spec fn Store.model(self) -> Model { @heap.model() }
+
+spec fn Store.requests_counted(self) -> Int { @solo_calls + requests_in(@stats.batch_sizes) }
+
+// Whether a request would get this answer, whatever the trays hold at or behind their floors.
+spec fn Store.trays_allow(self, request: Request, answer: Answer) -> Bool {
+  every _, permit in @permits {
+    match request {
+      :insert(_) => true
+      :remove => answer is :removed(some(item)) and item.priority <= permit.floor
+      :change(ticket, _) => not permit.cells.has(ticket.tag)
+    }
+  }
+}
 
 pub fn Store.new() -> Store {
+  claim identical(result.model(), Model {}) and result.requests_counted() == 0
+
   Store {
     heap: IndexedHeap.new(),
     batch: Batch.new(),
@@ -49,16 +91,30 @@ pub fn Store.new() -> Store {
 
 // These two return none until the trays have been recalled.
 pub fn Store.size(self) -> Size? {
+  claim if @permits.is_empty() { result == @model().priorities.size() } else { result is none }
+
   if @permits.is_empty() { @heap.size() } else { none }
 }
 
 pub fn Store.counts(self) -> Stats? {
+  claim (result is not none) == @permits.is_empty()
+  claim if result is some(counts) { counts == Stats { ..@stats, solo_calls: @solo_calls } }
+
   if @permits.is_empty() { Stats { ..@stats, solo_calls: @solo_calls } } else { none }
 }
 
 // Serves a request that's in no slot. Returns none, and changes nothing, if the answer could depend
 // on what's in a tray.
 pub fn Store.serve_solo(edit self, request: Request) -> Answer? {
+  claim if result is some(answer) {
+    (old self).model().may_answer(request, answer, @model())
+      and @trays_allow(request, answer)
+      and @solo_calls == old @solo_calls + 1
+      and @stats == old @stats
+  } else {
+    identical(self, old self) and not @permits.is_empty()
+  }
+
   if @needs_trays(request, 0) { return none }
   @solo_calls += 1
   serve_one(edit @heap, request)
@@ -66,6 +122,15 @@ pub fn Store.serve_solo(edit self, request: Request) -> Answer? {
 
 // Serves the usual solo removal more quickly. Returns none, and changes nothing, for any other.
 pub inline fn Store.remove_solo(edit self) -> Item? {
+  claim if result is some(item) {
+    (old self).model().may_remove(item, @model())
+      and @trays_allow(:remove, :removed(item))
+      and @solo_calls == old @solo_calls + 1
+      and @stats == old @stats
+  } else {
+    identical(self, old self)
+  }
+
   item = try @heap.pop_up_to(@floor else Int.max_value())
   @solo_calls += 1
   item
@@ -73,6 +138,16 @@ pub inline fn Store.remove_solo(edit self) -> Item? {
 
 // `earlier_removals` counts those that come before this request in its batch.
 fn Store.needs_trays(self, request: Request, earlier_removals: Size) -> Bool {
+  claim if @floor is some(floor) {
+    result or match request {
+      :insert(_) => true
+      :remove => @heap.can_give(earlier_removals + 1, floor)
+      :change(ticket, _) => every _, permit in @permits { not permit.cells.has(ticket.tag) }
+    }
+  } else {
+    not result
+  }
+
   floor = @floor else return false
   match request {
     :insert(_) => false
@@ -85,6 +160,16 @@ fn Store.needs_trays(self, request: Request, earlier_removals: Size) -> Bool {
 // its way here.
 pub fn Store.grant_permit(edit self, slot: Int, capacity: Size) -> Permit? {
   require capacity > 0
+  claim (result is not none) == ((old @recalls).is_empty() and not (old @permits).has(slot))
+  claim if result is some(permit) {
+    @permits.get(slot) == permit
+  } else {
+    identical(self, old self)
+  }
+
+  claim every other: Int {
+    other == slot or @permits.get(other) == (old @permits).get(other)
+  }
 
   if not @recalls.is_empty() or @permits.has(slot) { return none }
   rank = min(capacity * trays_above_floor, @heap.size() / heap_fraction_above_floor)
@@ -99,6 +184,19 @@ pub fn Store.permit_number(self, slot: Int) -> Int? { @permits.get(slot)?.cells.
 
 // Adds a closed tray's items to the heap, and ends its permit. Does nothing if that has been done.
 pub fn Store.accept(edit self, slot: Int, bundle: Bundle) {
+  claim if (old @permits).get(slot) is some(permit) and permit.cells.first_serial == bundle.number {
+    (old self).model().may_insert_held(permit.cells, bundle.items, @model())
+      and not @permits.has(slot)
+      and @solo_calls == old @solo_calls + bundle.items.size + bundle.changes
+      and @stats == old @stats
+  } else {
+    identical(self, old self)
+  }
+
+  claim every other: Int {
+    other == slot or @permits.get(other) == (old @permits).get(other)
+  }
+
   if @permit_number(slot) != bundle.number { return }
   permit = @permits.swap_remove(slot) else panic("the slot has a permit")
   @heap.push_reserved(permit.cells, bundle.items)
@@ -123,47 +221,228 @@ pub fn Store.new_recall_id(edit self) -> Int {
 
 // Grants no more permits until the recall ends. Returns the slot and number of each that's out.
 pub fn Store.begin_recall(edit self, id: Int) -> List<(Int, Int)> {
+  claim @recalls.has(id)
+  claim every slot, permit in @permits { result.has((slot, permit.cells.first_serial)) }
+
   @recalls.add(id)
   @permits.map((slot, permit) => (slot, permit.cells.first_serial))
 }
 
-pub fn Store.end_recall(edit self, id: Int) { _ = @recalls.swap_remove(id) }
+pub fn Store.end_recall(edit self, id: Int) {
+  claim every other: Int {
+    @recalls.has(other) == (other != id and (old @recalls).has(other))
+  }
+
+  _ = @recalls.swap_remove(id)
+}
 
 // Serves the postings as the given batch of a turn, counting from 1. One that has been served
 // before gets the same reply again, and changes nothing. It may refuse, as `serve_solo` does.
 pub fn Store.serve(edit self, number_in_turn: Size, postings: [Posting]) -> List<Reply>? {
-  var removals: Size = 0
-  for posting in postings {
-    if @needs_trays(posting.request, removals) { return none }
-    removals += Int(posting.request is :remove)
+  // A batch that's refused changes nothing, and none is refused unless a tray is out.
+  claim if result is none { identical(self, old self) and not @permits.is_empty() }
+
+  // Each new posting takes effect once, in an order that a one-at-a-time queue could have had.
+  claim if result is not none {
+    are_the_new_ones(@answers.requests, postings, old @receipts)
+      and @answers.is_complete()
+      and identical(@answers.start, (old self).model())
+      and identical(@answers.end(), @model())
   }
 
+  // No held item could have changed an answer.
+  claim if result is not none {
+    every answered in @answers.list {
+      postings.get(answered.slot) is some(posting)
+        and @trays_allow(posting.request, answered.answer)
+    }
+  }
+
+  // Each reply is its slot's receipt, and the receipts have the answers.
+  claim if result is some(replies) {
+    are_filed(@answers.list, postings, old @receipts, @receipts)
+      and replies.size == postings.size
+      and every at, reply in replies {
+        reply.slot == postings[at].slot
+          and reply.serial >= postings[at].serial
+          and receipt_of(@receipts, reply.slot)
+            == Receipt { serial: reply.serial, answer: reply.answer }
+      }
+  }
+
+  // The batch is counted once, with just its new postings.
+  claim if result is not none {
+    size = @answers.requests.size()
+    @requests_counted() == (old self).requests_counted() + size
+      and @stats.batch_sizes.sum() == (old @stats.batch_sizes).sum() + Int(size > 0)
+      and @stats.turns == old @stats.turns + Int(number_in_turn == 1)
+      and @stats.longest_turn == max(old @stats.longest_turn, number_in_turn)
+  }
+
+  if @must_refuse(postings) { return none }
+
   count_turn(edit @stats, number_in_turn)
-  for at, posting in postings {
-    if posting.slot >= @receipts.size { @receipts.grow_to(posting.slot + 1, Receipt {}) }
-    if posting.serial <= @receipts[posting.slot].serial { continue }
-    @receipts[posting.slot] = Receipt { serial: posting.serial }
-    @batch.add(at, posting.request)
+  add_new_postings(postings, edit @batch, edit @receipts)
+  proof if @floor is some(floor) {
+    @heap.can_give_fewer(removals_in(postings), @batch.removals(), floor)
   }
 
   size = @batch.size()
-  if size > 0 {
-    work = @batch.serve(edit @heap, edit @answers)
-    for answered in @answers.list {
-      // A stopped caller's request can share a batch with the next one in its slot.
-      posting = postings[answered.slot]
-      edit receipt = @receipts[posting.slot]
-      if receipt.serial == posting.serial { receipt.answer = answered.answer }
-    }
+  work = @batch.serve(edit @heap, edit @answers)
+  if size > 0 { count_batch(edit @stats, size, work) }
 
-    count_batch(edit @stats, size, work)
-  }
-
-  postings.map(posting => @latest_reply(posting.slot))
+  proof @answers.are_of_the_right_kinds()
+  file_answers(@answers, postings, edit @receipts, proof_only(old @receipts))
+  postings.map(posting => latest_reply(@receipts, posting.slot))
 }
 
-fn Store.latest_reply(self, slot: Int) -> Reply {
-  receipt = @receipts[slot]
+fn Store.must_refuse(self, postings: [Posting]) -> Bool {
+  claim if @floor is some(floor) {
+    result or (@heap.can_give(removals_in(postings), floor) and @changes_no_held_item(postings))
+  } else {
+    not result
+  }
+
+  var removals: Size = 0
+  for at, posting in postings {
+    invariant removals == removals_in(postings[..at]) and @changes_no_held_item(postings[..at])
+    invariant if @floor is some(floor) { @heap.can_give(removals, floor) }
+
+    if @needs_trays(posting.request, removals) { return true }
+    removals += Int(posting.request is :remove)
+  }
+
+  false
+}
+
+// Puts each posting that's new in the batch, by its position, and gives its slot a blank receipt.
+fn add_new_postings(postings: [Posting], edit batch: Batch, edit receipts: List<Receipt>) {
+  proved require batch.requests.is_empty()
+  claim are_the_new_ones(batch.requests, postings, old receipts)
+  claim has_opened(receipts, old receipts, postings)
+  claim batch.removals() <= removals_in(postings)
+
+  for at, posting in postings {
+    invariant are_the_new_ones(batch.requests, postings[..at], old receipts)
+    invariant has_opened(receipts, old receipts, postings[..at])
+    invariant batch.removals() <= removals_in(postings[..at])
+
+    if posting.slot >= receipts.size { receipts.grow_to(posting.slot + 1, Receipt {}) }
+    prove is_new(postings, at, old receipts)
+      == (posting.serial > receipt_of(receipts, posting.slot).serial)
+    prove every earlier in 0..=at {
+      is_new(postings[..at + 1], earlier, old receipts) == is_new(postings, earlier, old receipts)
+    }
+
+    prove every earlier in 0..at {
+      is_new(postings[..at], earlier, old receipts) == is_new(postings, earlier, old receipts)
+    }
+
+    if posting.serial <= receipts[posting.slot].serial { continue }
+    receipts[posting.slot] = Receipt { serial: posting.serial }
+    batch.add(at, posting.request)
+  }
+}
+
+fn file_answers(
+  answers: Answers,
+  postings: [Posting],
+  edit receipts: List<Receipt>,
+  before: ProofOnly<List<Receipt>>,
+) {
+  proved require answers.is_complete() and are_the_new_ones(answers.requests, postings, before)
+  proved require has_opened(receipts, before, postings)
+  claim are_filed(answers.list, postings, before, receipts)
+  claim every slot: Int {
+    receipt_of(receipts, slot).serial == receipt_of(old receipts, slot).serial
+  }
+
+  for done, answered in answers.list {
+    invariant are_filed(answers.list[..done], postings, before, receipts)
+    invariant every slot: Int {
+      receipt_of(receipts, slot).serial == receipt_of(old receipts, slot).serial
+    }
+
+    // A stopped caller's request can share a batch with the next one in its slot.
+    posting = postings[answered.slot]
+    proof answers.has_no_repeats(done)
+    prove is_new(postings, answered.slot, before)
+    prove every earlier in answers.list[..done] {
+      is_new(postings, earlier.slot, before)
+        and (postings[earlier.slot].slot != posting.slot
+          or postings[earlier.slot].serial != posting.serial)
+    }
+
+    edit receipt = receipts[posting.slot]
+    if receipt.serial == posting.serial { receipt.answer = answered.answer }
+  }
+}
+
+fn latest_reply(receipts: [Receipt], slot: Int) -> Reply {
+  receipt = receipts[slot]
   answer = receipt.answer else panic("a batch answers every request")
   Reply { slot, serial: receipt.serial, answer }
+}
+
+spec fn receipt_of(receipts: [Receipt], slot: Int) -> Receipt { receipts.get(slot) else Receipt {} }
+
+spec fn removals_in(postings: [Posting]) -> Int {
+  postings.count(posting => posting.request is :remove)
+}
+
+spec fn Store.changes_no_held_item(self, postings: [Posting]) -> Bool {
+  every posting in postings {
+    if posting.request is :change(ticket, _) {
+      every _, permit in @permits { not permit.cells.has(ticket.tag) }
+    }
+  }
+}
+
+// Whether a posting is later than any other that its slot has had served, or has ahead of it here.
+spec fn is_new(postings: [Posting], at: Int, receipts: [Receipt]) -> Bool {
+  posting = postings.get(at) else return false
+  posting.serial > receipt_of(receipts, posting.slot).serial and every earlier in 0..at {
+    postings[earlier].slot != posting.slot or postings[earlier].serial < posting.serial
+  }
+}
+
+spec fn are_the_new_ones(
+  requests: SpecMap<Int, Request>,
+  postings: [Posting],
+  receipts: [Receipt],
+) -> Bool {
+  every at: Int {
+    requests.get(at) == if is_new(postings, at, receipts) { postings[at].request } else { none }
+  }
+}
+
+// Whether each slot's receipt is for its latest posting, and is as it was if none of those is new.
+spec fn has_opened(receipts: [Receipt], before: [Receipt], postings: [Posting]) -> Bool {
+  (every posting in postings { receipt_of(receipts, posting.slot).serial >= posting.serial })
+    and every slot: Int {
+      receipt = receipt_of(receipts, slot)
+      receipt == receipt_of(before, slot)
+        or (receipt.serial > receipt_of(before, slot).serial
+          and any posting in postings { posting.slot == slot and posting.serial == receipt.serial })
+    }
+}
+
+// Whether each answer is in its slot's receipt, unless that's for a later posting, and no receipt
+// has changed but for a later one.
+spec fn are_filed(
+  answers: [Answered],
+  postings: [Posting],
+  before: [Receipt],
+  receipts: [Receipt],
+) -> Bool {
+  (every answered in answers {
+    postings.get(answered.slot) is some(posting)
+      and (receipt_of(receipts, posting.slot).serial > posting.serial
+        or receipt_of(receipts, posting.slot)
+          == Receipt { serial: posting.serial, answer: answered.answer })
+  })
+    and every slot: Int {
+      receipt_of(receipts, slot) == receipt_of(before, slot)
+        or receipt_of(receipts, slot).serial > receipt_of(before, slot).serial
+    }
 }

@@ -106,3 +106,8 @@ pub proof fn IndexedHeap.removals_are_in_order(self, best: Int) {
 
   @top_is_best()
 }
+
+pub proof fn IndexedHeap.can_give_fewer(self, count: Int, fewer: Int, floor: Int) {
+  require @is_sound(), @can_give(count, floor), fewer <= count
+  claim @can_give(fewer, floor)
+}
