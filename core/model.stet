@@ -94,3 +94,69 @@ pub spec fn Model.with_item(self, ticket: Ticket, priority: Int) -> Model {
 pub spec fn Model.without(self, ticket: Ticket) -> Model {
   Model { priorities: @priorities.without(ticket), gone: @gone.with_key(ticket) }
 }
+
+// The lemmas below check the rules above against the harms that they're meant to rule out.
+
+// Whether no item is both in the queue and gone from it.
+pub spec fn Model.is_consistent(self) -> Bool {
+  every ticket: Ticket { not (@priorities.has(ticket) and @gone.has(ticket)) }
+}
+
+// Whether a request is one that a caller can make, with no ticket but one that it was given.
+pub spec fn Model.could_get(self, request: Request) -> Bool {
+  if request is :change(ticket, _) { @has_issued(ticket) }
+}
+
+// An item stays as it is, until a change names it or a remover is handed it.
+pub proof fn no_item_is_lost(
+  before: Model,
+  request: Request,
+  answer: Answer,
+  after: Model,
+  ticket: Ticket,
+  item: Item,
+) {
+  require before.may_answer(request, answer, after), before.could_get(request)
+  require before.holds(ticket, item)
+  claim after.holds(ticket, item)
+    or answer == :removed(item)
+    or (request is :change(named, priority)
+      and named == ticket
+      and after.priorities.get(ticket) == priority)
+}
+
+// A remover is handed an item that was in the queue, and that one alone is then gone.
+pub proof fn a_removal_uses_up_its_item(before: Model, item: Item, after: Model) {
+  require before.may_answer(:remove, :removed(item), after)
+  claim after.priorities.size() == before.priorities.size() - 1
+  claim any ticket: Ticket {
+    before.holds(ticket, item) and after.gone.has(ticket) and not after.priorities.has(ticket)
+  }
+}
+
+// So no item is handed out twice, and an old handle reaches nothing.
+pub proof fn no_item_comes_back(before: Model, request: Request, answer: Answer, after: Model) {
+  require before.may_answer(request, answer, after),
+    before.could_get(request),
+    before.is_consistent()
+  claim after.is_consistent()
+  claim every ticket: Ticket {
+    if before.gone.has(ticket) { after.gone.has(ticket) }
+  }
+
+  claim if request is :change(ticket, _) and before.gone.has(ticket) {
+    answer == :changed(false) and identical(after, before)
+  }
+}
+
+// A remover is never turned away, or handed a worse item, while a better one waits.
+pub proof fn no_item_is_passed_over(
+  before: Model,
+  answer: Answer,
+  after: Model,
+  ticket: Ticket,
+  item: Item,
+) {
+  require before.may_answer(:remove, answer, after), before.holds(ticket, item)
+  claim answer is :removed(some(got)) and got.priority <= item.priority
+}
