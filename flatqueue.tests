@@ -235,6 +235,25 @@ test "a run of solo calls shows at the desk that the queue is busy" {
   expect Pool.look(queue.desk, watcher.slot, 0, :none_yet).beats == before + 1
 }
 
+test "a waiting caller leaves the role with a combiner that has been busy since it last looked" {
+  queue = Queue.new()
+  var busy = queue.join()
+  waiter = queue.join()
+  busy.insert(0, 0)
+  seen = Pool.look(queue.desk, waiter.slot, 0, :none_yet).beats
+  busy.insert(0, 0)
+  sighting = Pool.look(queue.desk, waiter.slot, seen, :long)
+  expect sighting.duty is none
+  expect Pool.look(queue.desk, waiter.slot, sighting.beats, :long).duty is not none
+}
+
+test "a caller that has woken doesn't make others' naps longer" {
+  queue = Queue.new()
+  (first, second) = (queue.join(), queue.join())
+  first.nap()
+  expect Pool.begin_nap(queue.desk, second.slot) == 1
+}
+
 test "a caller serves itself if another stops partway through a run of solo calls" {
   queue = Queue.new(Options { max_polls: each(0, 100) })
   var first = queue.join(), second = queue.join()
@@ -425,6 +444,32 @@ test "a tray that was closed and never accepted isn't replaced" {
   _ = Pool.close_tray(caller.slot, queue.key, number)
   for value in 3..=5 { caller.insert(10 * value, value) }
   for value in 1..=5 { expect caller.remove()?.value == value }
+}
+
+test "each handle in a full tray changes its own item, whoever uses it" {
+  queue = Queue.new()
+  var owner = queue.join(), other = queue.join()
+  handles = List.filled_by(1 + 32 + 1024, value => owner.insert(value, value))
+  expect owner.permit is not none and owner.inserts_since_permit == 1024
+
+  edit changer = if each(false, true) { owner } else { other }
+  for value, handle in reverse handles { expect changer.change_priority(handle, 5000 - value) }
+  for value in reverse 0..handles.size {
+    expect other.remove() == Item { priority: 5000 - value, value }
+  }
+
+  expect other.remove() is none and queue.stats().requests() == 3 * handles.size + 1
+}
+
+fn slot_of_caller_that_leaves(queue: Queue) -> Int { queue.join().slot }
+
+test "a collector that's late leaves the tray of another queue's caller alone" {
+  (queue, other) = (Queue.new(), Queue.new(small_trays))
+  slot = slot_of_caller_that_leaves(queue)
+  var (successor, _) = holder(other)
+  collect_tray(queue.store, queue.key, slot, 1_000_000)
+  expect successor.slot == slot and successor.remove()?.value == 1
+  expect successor.remove() == held_item
 }
 
 // A change's number picks one of the latest inserts, by any caller.

@@ -79,6 +79,12 @@ internal fn Locker.end_lease(edit self, _number: Int, lease_id: Key) {
 }
 
 internal fn Locker.occupy(edit self, _number: Int, key: Key, purpose: Purpose) {
+  claim if purpose is :desk(options) {
+    @contents is :desk(made)
+      and made.max_batches == options.max_batches
+      and made.max_solo_calls == options.max_solo_calls
+  }
+
   @owner = key
   @contents = match purpose {
     :desk(options) => :desk(Desk.new(options.max_batches, options.max_solo_calls))
@@ -147,6 +153,8 @@ internal fn Locker.change_held(edit self, _number: Int, key: Key, at: Size, prio
 
 // The tray's caller may have left, as with `posting`.
 internal fn Locker.close_tray(edit self, _number: Int, key: Key, permit: Int) -> Bundle? {
+  claim if old @owner != key { result is none and identical(self, old self) }
+
   if @owner == key and edit @contents is :slot(slot) { slot.tray.close(permit) } else { none }
 }
 

@@ -29,6 +29,12 @@ pub fn Reservation.tag(self, index: Size) -> Tag {
 }
 
 pub fn Reservation.index_of(self, tag: Tag) -> Size? {
+  claim if @first_serial <= tag.serial < @end() {
+    result == tag.serial - @first_serial
+  } else {
+    result is none
+  }
+
   index = tag.serial - @first_serial
   if 0 <= index < @pages.size * cells_per_page { index } else { none }
 }

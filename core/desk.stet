@@ -17,8 +17,8 @@ type Role =
   | in_batch(Int)
 
 pub type Desk {
-  max_batches: Limit,
-  max_solo_calls: Size,
+  pub readonly max_batches: Limit,
+  pub readonly max_solo_calls: Size,
   role: Role,
   // The slots that have been announced, oldest first. They stay here until their batch is over, so
   // none is forgotten if the combiner is stopped.
