@@ -87,6 +87,7 @@ pub fn Buckets.add_all(edit self, entries: [Entry]) {
 inline fn Buckets.append(edit self, number: Size, entry: Entry) {
   proved require @is_intact()
   claim @is_intact() and @size == old @size + 1
+  claim @blocks.size == old @blocks.size or @blocks.size == @blocks_in_use() * block_size
   claim @differs_only_in(old self, number, (old @buckets)[number].entries + [entry])
   claim every other: Entry {
     @count_of(other) == (old self).count_of(other) + Int(other == entry)
@@ -577,6 +578,8 @@ fn Buckets.free_newest_block(edit self, bucket: Bucket, owner: ProofOnly<Int>) -
     and owner != vacant_owner
   claim @stores(result, owner) and result.entries == bucket.entries[..bucket.older_size()]
   claim @size == old @size - bucket.size + result.size and @places.size == old @places.size
+  claim result.chain.size == bucket.chain.size - 1
+    and @vacant_blocks.size == old @vacant_blocks.size + 1
   claim owner == loose_owner or @stores(@loose, loose_owner)
   claim every other, kept in @buckets { other == owner or @stores(kept, other) }
   claim every depth, block in @vacant_blocks {

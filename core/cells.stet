@@ -77,7 +77,7 @@ pub fn Cells.new() -> Cells {
 // Returns the tag of a live cell that nothing else has.
 pub fn Cells.issue(edit self) -> Tag {
   proved require @is_sound() and @blanks.is_empty()
-  claim @is_sound() and @blanks == [result]
+  claim @is_sound() and @blanks == [result] and @grew_only_if_full(old self)
   claim every serial: Int {
     if (old self).is_spent(serial) { @is_spent(serial) }
   }
@@ -150,6 +150,7 @@ pub fn Cells.reserve(edit self, count: Size) -> Reservation {
 fn Cells.reserve_page(edit self) -> Size {
   proved require @is_sound()
   claim @is_sound() and @next_serial == old @next_serial + cells_per_page
+  claim @grew_only_if_full(old self)
   claim @reserved.get(result) == true and @first_serials.get(result) == old @next_serial
   claim every page: Size {
     if (old @reserved).get(page) == true {
@@ -502,7 +503,12 @@ fn Cells.sweep_moves(edit self) {
     if (old self).is_spent(serial) { @is_spent(serial) }
   }
 
-  for _ in 0..min(moves_swept_per_move, @moves.size) {
+  // However many moves there are, the sweep gains on the one that's about to be added.
+  spec unswept = old @moves.size - old @next_to_sweep
+  claim if unswept >= 3 { @moves.size - @next_to_sweep <= unswept - 3 }
+
+  for looked_at in 0..min(moves_swept_per_move, @moves.size) {
+    invariant if unswept >= looked_at { @moves.size - @next_to_sweep == unswept - looked_at }
     invariant every serial: Int {
       @moves.get(serial) == (old @moves).get(serial)
         or (not @moves.has(serial)

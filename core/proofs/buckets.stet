@@ -117,6 +117,7 @@ spec fn Buckets.is_intact(self) -> Bool {
     and @occupied.size * 64 == @buckets.size
     and @blocks.size == @places.size * block_size
     and @earlier_ends.size == @places.size
+    and @places.size == @blocks_in_use() + @vacant_blocks.size
     and @size == @buckets.sum(bucket => bucket.size) + @loose.size
     and (every number, bucket in @buckets { @is_marked(number) == (bucket.size > 0) })
     and (every number, bucket in @buckets { @stores(bucket, number) })
@@ -124,6 +125,10 @@ spec fn Buckets.is_intact(self) -> Bool {
     and every depth, block in @vacant_blocks {
       @places.get(block) == Place { owner: vacant_owner, depth }
     }
+}
+
+spec fn Buckets.blocks_in_use(self) -> Int {
+  @buckets.sum(bucket => bucket.chain.size) + @loose.chain.size
 }
 
 spec fn Buckets.is_marked(self, number: Int) -> Bool {

@@ -52,7 +52,7 @@ pub spec fn Cells.is_sound(self) -> Bool {
     and @matches_model()
 }
 
-// A vacant page is listed once, and has no cell that's in use.
+// A page is listed as vacant, once, exactly when it has no cell that's in use.
 spec fn Cells.has_sound_pages(self) -> Bool {
   @stale_counts.size == @live.size
     and @first_serials.size == @live.size
@@ -62,9 +62,19 @@ spec fn Cells.has_sound_pages(self) -> Bool {
     and (every page in @vacant_pages {
       page < @live.size and @live[page] == 0 and @stale_counts[page] == 0
     })
+    and (every page in 0..@live.size { @is_in_use(page) or @vacant_pages.has(page) })
     and every j in 0..@vacant_pages.size {
       every i in 0..j { @vacant_pages[i] != @vacant_pages[j] }
     }
+}
+
+spec fn Cells.is_in_use(self, page: Int) -> Bool {
+  @live.get(page) != 0 or @stale_counts.get(page) != 0
+}
+
+// Whether there's a new page only if all of the others were in use.
+spec fn Cells.grew_only_if_full(self, before: Cells) -> Bool {
+  @live.size == before.live.size or every page in 0..before.live.size { before.is_in_use(page) }
 }
 
 // No two cells have the same serial number, and no live cell has one that's retired.
