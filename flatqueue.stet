@@ -123,6 +123,12 @@ pub fn Queue.stats(self) -> Stats uses Pool {
 
 pub inline fn Caller.insert(edit self, priority: Int, value: Int) -> ignorable Handle
     uses Pool, tasks {
+  claim before Caller.call(_, request) {
+    request == :insert(Item { priority, value }) and Caller.call never called
+  }
+
+  claim result.queue == old @key and Caller.call returned :inserted(result.ticket)
+
   :inserted(ticket) = @call(:insert(Item { priority, value })) else panic(wrong_answer)
   Handle { queue: @key, ticket }
 }
@@ -130,6 +136,9 @@ pub inline fn Caller.insert(edit self, priority: Int, value: Int) -> ignorable H
 // Removes an item that no other outranks. If the queue is empty, it returns none without waiting
 // for one.
 pub inline fn Caller.remove(edit self) -> Item? uses Pool, tasks {
+  claim before Caller.call(_, request) { request is :remove and Caller.call never called }
+  claim Caller.call returned :removed(result)
+
   :removed(item) = @call(:remove) else panic(wrong_answer)
   item
 }
@@ -139,10 +148,12 @@ pub inline fn Caller.remove(edit self) -> Item? uses Pool, tasks {
 pub inline fn Caller.change_priority(edit self, handle: Handle, priority: Int) -> Bool
     uses Pool, tasks {
   claim before Caller.call(_, request) {
-    handle.queue == old @key and request == :change(handle.ticket, priority)
+    handle.queue == old @key
+      and request == :change(handle.ticket, priority)
+      and Caller.call never called
   }
 
-  claim if handle.queue != old @key { not result }
+  claim if handle.queue == old @key { Caller.call returned :changed(result) } else { not result }
 
   if handle.queue != @key { return false }
   :changed(was_found) = @call(:change(handle.ticket, priority)) else panic(wrong_answer)

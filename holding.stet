@@ -24,7 +24,8 @@ inline fn Caller.hold(edit self, item: Item) -> Ticket? {
 
   // Its ticket has the next of that permit's tags.
   claim if result is some(ticket) {
-    ticket.value == item.value
+    Pool.hold returned true
+      and ticket.value == item.value
       and @permit is some(permit)
       and permit.cells.has(ticket.tag)
       and ticket.tag.serial == permit.cells.first_serial + @inserts_since_permit - 1

@@ -95,6 +95,8 @@ pub fn Batch.add(edit self, slot: Int, request: Request) {
 pub fn Batch.serve(edit self, edit heap: IndexedHeap, edit answers: Answers) -> Work {
   proved require heap.is_sound()
   claim heap.is_sound() and @requests.is_empty()
+  claim result.matched == hand_over.calls.size
+  claim result.has_rebuilt == (IndexedHeap.rebuild called)
 
   // Each request is answered once, and between them they make all of the change to the heap.
   claim identical(answers.requests, old @requests) and answers.is_complete()
@@ -133,6 +135,7 @@ fn serve_removers(
     and answers.list.is_empty()
   proved require are_removers(removers, answers.requests) and are_inserts(inserts, answers.requests)
   claim heap.is_sound() and identical(answers.end(), heap.model()) and result <= inserts.size
+  claim result == hand_over.calls.size
   claim every slot: Int {
     answers.count_for(slot)
       == removers.count_of(slot) + inserts[..result].count(insert => insert.slot == slot)
@@ -145,6 +148,7 @@ fn serve_removers(
   var matched: Size = 0
   for at, remover in removers {
     invariant heap.is_sound() and identical(answers.end(), heap.model()) and matched <= inserts.size
+    invariant matched == hand_over.calls.size
     invariant every slot: Int {
       answers.count_for(slot)
         == removers[..at].count_of(slot) + inserts[..matched].count(insert => insert.slot == slot)

@@ -94,8 +94,7 @@ pub inline fn Cells.note_insert(edit self, item: ProofOnly<Item>) {
   spec ticket = Ticket { tag: (old @blanks)[0], value: item.value }
   spec entry = Entry { priority: item.priority, value: item.value, cell: ticket.tag.cell }
   claim @is_sound() and @blanks == (old @blanks)[1..]
-  claim not (old @model).has_issued(ticket)
-  claim identical(@model, (old @model).with_item(ticket, item.priority))
+  claim (old @model).may_insert(item, ticket, @model)
   claim (old self).state_of(entry) is none and @differs_only_in(old self, entry, :queued)
   claim @ticket_at(entry.cell) == ticket
 

@@ -279,6 +279,12 @@ pub fn Store.serve(edit self, number_in_turn: Size, postings: [Posting]) -> List
       and @stats.longest_turn == max(old @stats.longest_turn, number_in_turn)
   }
 
+  claim if result is not none and @answers.requests.size() > 0 {
+    last Batch.serve returned work
+      and @stats.matched == old @stats.matched + work.matched
+      and @stats.rebuilds == old @stats.rebuilds + Int(work.has_rebuilt)
+  }
+
   if @must_refuse(postings) { return none }
 
   count_turn(edit @stats, number_in_turn)
