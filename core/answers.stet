@@ -78,12 +78,3 @@ pub proof fn Answers.are_of_the_right_kinds(self) {
       and (request is :remove) == (each.answer is :removed(_))
   }
 }
-
-pub proof fn Answers.has_no_repeats(self, at: Int) {
-  require @is_complete(), 0 <= at < @list.size
-  claim every earlier in @list[..at] { earlier.slot != @list[at].slot }
-
-  prove @list == @list[..at] + [@list[at]] + @list[at + 1..]
-  prove @count_for(@list[at].slot) <= 1
-  prove @list[..at].count(each => each.slot == @list[at].slot) == 0
-}

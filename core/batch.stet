@@ -109,7 +109,6 @@ pub fn Batch.serve(edit self, edit heap: IndexedHeap, edit answers: Answers) -> 
   if @removers.size > 0 and @inserts.size > 1 { @inserts.sort_by(insert => insert.item.priority) }
   matched = serve_removers(@removers, @inserts, edit heap, edit answers)
   unmatched = @inserts[matched..]
-  prove @inserts == @inserts[..matched] + unmatched
   has_rebuilt = is_worth_rebuilding(unmatched.size + @changes.size, heap.size() + unmatched.size)
   serve_inserts(unmatched, has_rebuilt, edit heap, edit answers)
   serve_changes(@changes, has_rebuilt, edit heap, edit answers)
@@ -206,7 +205,6 @@ fn serve_from_heap(remover: Int, edit heap: IndexedHeap, edit answers: Answers) 
   claim keeps_to_floors(old heap, old answers, heap, answers)
 
   top = heap.top()
-  proof heap.removals_are_in_order(top?.priority else Int.max_value())
   if top is not none { heap.drop_top() }
   answers.add(remover, :removed(top), proof_only(heap.model()))
 }
@@ -257,13 +255,7 @@ fn serve_inserts(
       == (old answers).count_for(slot) + inserts.count(insert => insert.slot == slot)
   }
 
-  for at, insert in inserts {
-    invariant has_only_edited(heap, will_rebuild, old answers, answers)
-    invariant every slot: Int {
-      answers.count_for(slot)
-        == (old answers).count_for(slot) + inserts[..at].count(each => each.slot == slot)
-    }
-
+  for insert in inserts {
     ticket = if will_rebuild { heap.push_unordered(insert.item) } else { heap.push(insert.item) }
     answers.add(insert.slot, :inserted(ticket), proof_only(heap.model()))
   }
@@ -283,12 +275,8 @@ fn serve_changes(
       == (old answers).count_for(slot) + changes.count(change => change.slot == slot)
   }
 
-  for at, change in changes {
+  for change in changes {
     invariant has_only_edited(heap, will_rebuild, old answers, answers)
-    invariant every slot: Int {
-      answers.count_for(slot)
-        == (old answers).count_for(slot) + changes[..at].count(each => each.slot == slot)
-    }
 
     was_found = if will_rebuild {
       heap.change_unordered(change.ticket, change.priority)

@@ -74,14 +74,7 @@ pub fn Buckets.add_all(edit self, entries: [Entry]) {
     @count_of(entry) == (old self).count_of(entry) + entries.count_of(entry)
   }
 
-  for at, entry in entries {
-    invariant @is_sound() and @size == old @size + at
-    invariant every other: Entry {
-      @count_of(other) == (old self).count_of(other) + entries[..at].count_of(other)
-    }
-
-    @add(entry)
-  }
+  for entry in entries { @add(entry) }
 }
 
 inline fn Buckets.append(edit self, number: Size, entry: Entry) {
@@ -107,9 +100,6 @@ inline fn Buckets.append(edit self, number: Size, entry: Entry) {
   prove @places.get((added.end - 1) / block_size)
     == Place { owner: number, depth: (added.size - 1) / block_size }
   prove @stores(added, number)
-  prove @stores(@loose, loose_owner)
-  prove every other, kept in @buckets { other == number or @stores(kept, other) }
-  prove every other, kept in @buckets { @is_marked(other) == (kept.size > 0) }
 }
 
 pub fn Buckets.lower_base(edit self, base: Int) {
@@ -125,7 +115,6 @@ pub fn Buckets.lower_base(edit self, base: Int) {
   first_unaffected = bucket_of(@base, base) / 256 * 256
   @base = base
   prove every number in first_unaffected..@buckets.size { @is_filed(number) } by {
-    before.counts_are_true()
     prove every entry in @buckets[number].entries {
       bucket_for(entry.priority, base) == number
     } by {
@@ -134,14 +123,11 @@ pub fn Buckets.lower_base(edit self, base: Int) {
   }
 
   while @next_occupied(0) is some(number) and number < first_unaffected {
-    invariant @is_intact() and @loose.size == 0 and @size == old @size
     invariant every entry: Entry { @count_of(entry) == (old self).count_of(entry) }
     invariant every later in first_unaffected..@buckets.size { @is_filed(later) }
 
     @redistribute(number)
   }
-
-  proof @sizes_are_true()
 }
 
 fn Buckets.make_buckets(edit self) {
@@ -173,25 +159,19 @@ pub fn Buckets.take_run(edit self, edit run: List<Entry>, preview: fn(Entry)) {
       @count_of(entry) + @unsorted.count_of(entry) == (old self).count_of(entry)
     }
 
-    invariant every entry in @unsorted { @may_rise_to(entry.priority) }
-
     if @buckets[number].size <= longest_bucket_in_run {
       @take_bucket(number)
     } else if number < 256 {
       // These all have the same priority, so any of them will do.
       proof @sizes_are_true()
       @take_block(number)
-      proof @sizes_are_true()
     } else {
       @split(number)
     }
   }
 
   var lowest = Int.max_value(), highest = @base
-  for at, entry in @unsorted {
-    invariant highest >= @base and @may_rise_to(highest)
-    invariant every seen in @unsorted[..at] { lowest <= seen.priority <= highest }
-
+  for entry in @unsorted {
     preview(entry)
     lowest = min(lowest, entry.priority)
     highest = max(highest, entry.priority)
@@ -219,7 +199,6 @@ fn Buckets.raise_base(edit self, base: Int) {
         entry.priority >= @base and bucket_for(entry.priority, @base) == number
       }
     } by {
-      prove (old self).is_filed(number)
       if base > old @base {
         if entry.priority < base { buckets_are_in_order(old @base, entry.priority, base) }
         raising_moves_nothing(old @base, base, entry.priority)
@@ -256,7 +235,6 @@ fn Buckets.split(edit self, number: Size) {
         entry.priority >= @base and (other == number or bucket_for(entry.priority, @base) == other)
       }
     } by {
-      prove (old self).is_filed(other)
       lowest_is_lowest(old @base, entry.priority)
       if other > number {
         if entry.priority < @base { buckets_are_in_order(old @base, entry.priority, @base) }
@@ -265,7 +243,6 @@ fn Buckets.split(edit self, number: Size) {
     }
 
     prove @has_none_below_base()
-    prove every other in 0..@buckets.size { other == number or @is_filed(other) }
   }
 
   @redistribute(number)
@@ -285,18 +262,10 @@ pub fn Buckets.drop_stale(edit self, edit cells: Cells) {
 
   var from: Size = 0
   while @next_occupied(from) is some(number) {
-    invariant @is_sound() and cells.has_only_lost_stale(old cells)
-    invariant @size - cells.stale_count == old @size - old cells.stale_count
-    invariant every entry: Entry {
-      @count_of(entry) - cells.count_of(entry)
-        == (old self).count_of(entry) - (old cells).count_of(entry)
-    }
-
     @loosen(number)
     while @loose.size > 0 {
       invariant @is_intact() and cells.has_only_lost_stale(old cells)
       invariant every other in 0..@buckets.size { @is_filed(other) }
-      invariant @size - cells.stale_count == old @size - old cells.stale_count
       invariant every entry: Entry {
         @count_with_loose(entry) - cells.count_of(entry)
           == (old self).count_of(entry) - (old cells).count_of(entry)
@@ -386,15 +355,8 @@ fn Buckets.take_bucket(edit self, number: Size) {
   claim every entry in @unsorted { @may_rise_to(entry.priority) }
 
   while @buckets[number].size > 0 {
-    invariant @is_sound() and @size + @unsorted.size == old @size + old @unsorted.size
-    invariant @buckets.size == old @buckets.size
     invariant every other in 0..@buckets.size {
       other == number or @buckets[other].size == (old @buckets)[other].size
-    }
-
-    invariant every entry: Entry {
-      @count_of(entry) + @unsorted.count_of(entry)
-        == (old self).count_of(entry) + (old @unsorted).count_of(entry)
     }
 
     invariant every entry in @unsorted {
@@ -425,12 +387,8 @@ fn Buckets.take_block(edit self, number: Size) {
 
   bucket = @buckets[number]
   proof @newest_block_is_stored(bucket, number)
-  prove @is_filed(number)
   @unsorted.extend(@blocks[bucket.block_start()..bucket.end])
   @shorten(number)
-  prove bucket.entries
-    == bucket.entries[..bucket.older_size()] + bucket.entries[bucket.older_size()..]
-  prove every other in 0..@buckets.size { (old self).is_filed(other) and @is_filed(other) }
 }
 
 // Frees a bucket's newest block.
@@ -451,7 +409,6 @@ inline fn Buckets.shorten(edit self, number: Size) {
   rest = @free_newest_block(@buckets[number], proof_only(number))
   @buckets[number] = rest
   @mark(number, rest.size > 0)
-  prove before.entries == rest.entries + before.entries[before.older_size()..]
 }
 
 // Empties a bucket, and adds its entries again.
@@ -463,14 +420,10 @@ fn Buckets.redistribute(edit self, number: Size) {
 
   @loosen(number)
   while @loose.size > 0 {
-    invariant @is_intact() and @size == old @size
-    invariant @is_as_well_filed(old self) and @is_filed(number)
     invariant every entry: Entry { @count_with_loose(entry) == (old self).count_of(entry) }
 
     @refile_block()
   }
-
-  proof @sizes_are_true()
 }
 
 // Makes a bucket the loose one, and leaves an empty one in its place.
@@ -486,10 +439,6 @@ fn Buckets.loosen(edit self, number: Size) {
       if place.owner == number { Place { ..place, owner: loose_owner } } else { place }
     })
   )
-
-  prove (old self).stores(@loose, number)
-  prove @stores(@loose, loose_owner)
-  prove every other, kept in @buckets { other == number or @stores(kept, other) }
 }
 
 // Adds the entries of the loose bucket's newest block again, and frees it.
@@ -501,18 +450,13 @@ inline fn Buckets.refile_block(edit self) {
   }
 
   start = @loose.block_start()
-  spec block = @loose.entries[@loose.older_size()..]
   proof @newest_block_is_stored(@loose, loose_owner)
   next_start = @earlier_ends[start / block_size] - block_size
   for at in start..@loose.end {
     invariant @is_intact() and @is_as_well_filed(old self) and @size == old @size + at - start
-    invariant every entry: Entry {
-      @count_of(entry) == (old self).count_of(entry) + block[..at - start].count_of(entry)
-    }
 
     @blocks.prefetch(next_start + at - start)
     proof @newest_block_is_stored(@loose, loose_owner)
-    prove @blocks[at] == block[at - start]
     @add(@blocks[at])
   }
 
@@ -533,10 +477,8 @@ inline fn Buckets.refile_live_in_block(edit self, edit cells: Cells) {
   start = @loose.block_start()
   spec block = @loose.entries[@loose.older_size()..]
   proof @newest_block_is_stored(@loose, loose_owner)
-  prove @loose.entries == @loose.entries[..@loose.older_size()] + block
   next_start = @earlier_ends[start / block_size] - block_size
   for at in start..@loose.end {
-    invariant @is_intact() and @is_as_well_filed(old self) and cells.has_only_lost_stale(old cells)
     invariant @size - cells.stale_count == old @size - old cells.stale_count + at - start
     invariant every entry: Entry {
       @count_of(entry) - cells.count_of(entry)
@@ -567,7 +509,6 @@ inline fn Buckets.shorten_loose(edit self) {
   }
 
   @loose = @free_newest_block(@loose, proof_only(loose_owner))
-  prove before.entries == @loose.entries + before.entries[before.older_size()..]
 }
 
 // Returns the rest of the bucket.
@@ -586,7 +527,6 @@ fn Buckets.free_newest_block(edit self, bucket: Bucket, owner: ProofOnly<Int>) -
     @places.get(block) == Place { owner: vacant_owner, depth }
   }
 
-  proof @newest_block_is_stored(bucket, owner)
   start = bucket.block_start()
   @places = proof_only(
     @places.with_item_at(start / block_size, Place {
@@ -682,7 +622,6 @@ fn sort_into(
   prove in_place.map(key => entries.get(key % 512) else Entry { priority: 0, value: 0, cell: 0 })
     == entries
   prove keys.map(key => entries.get(key % 512) else Entry { priority: 0, value: 0, cell: 0 }) == run
-  prove is_permutation(run, entries)
   if dropped_bits > 0 and not run.is_sorted_by(entry => entry.priority) {
     run.sort_by(entry => entry.priority)
   }

@@ -198,6 +198,7 @@ pub fn Cells.release_unused(edit self, reservation: Reservation, used: Size) {
   }
 }
 
+// Ends the reservation of one page, and keeps its first `used` cells.
 fn Cells.release_page(edit self, page: Size, used: Size) {
   proved require @is_sound() and @reserved.get(page) == true and used <= cells_per_page
   proved require every _, reservation in @reservations { not reservation.pages.has(page) }
@@ -232,12 +233,7 @@ fn Cells.release_page(edit self, page: Size, used: Size) {
     if cell / cells_per_page == page { (old self).is_set(cell) and not @uses.has(cell) }
   }
 
-  prove @has_sound_pages()
-  prove @has_sound_serials()
   prove @has_sound_uses()
-  prove @has_sound_spares()
-  prove @has_sound_reservations()
-  prove @has_sound_moves()
   prove @matches_model()
 }
 
@@ -261,18 +257,10 @@ pub fn Cells.release(edit self, cell: Size) {
       == if (old self).cell_of(first) == cell { none } else { (old self).cell_of(first) }
   }
 
-  prove every first: Tag {
-    if (old self).cell_of(first) == cell or (old self).is_spent(first.serial) {
-      @is_spent(first.serial)
-    }
-  }
-
   prove @has_sound_pages()
   prove @has_sound_serials()
   prove @has_sound_uses()
   prove @has_sound_spares()
-  prove @has_sound_reservations()
-  prove @has_sound_moves()
   prove @matches_model()
 }
 
@@ -288,6 +276,7 @@ pub fn Cells.release_stale(edit self, cell: Size) {
   @free(cell)
 }
 
+// Makes a cell no longer live.
 inline fn Cells.retire(edit self, cell: Size) {
   proved require @is_sound() and @uses.has(cell)
   claim @live.size == old @live.size and cell / cells_per_page < @live.size
@@ -305,6 +294,7 @@ inline fn Cells.retire(edit self, cell: Size) {
   @retired = proof_only(@retired.with_key(@serial_of(cell)))
 }
 
+// Lets the page of a retired cell be used again, if this was the last of its cells.
 inline fn Cells.free(edit self, cell: Size) {
   page = page_of(cell)
   if @live[page] == 0 and @stale_counts[page] == 0 { @vacant_pages.push(page) }
@@ -342,7 +332,6 @@ pub fn Cells.drop_stale(edit self, edit entries: List<Entry>) {
     invariant kept <= at
       and entries.size == old entries.size
       and entries[at..] == (old entries)[at..]
-    invariant @has_only_lost_stale(old self) and kept - @stale_count == at - old @stale_count
     invariant entries[..kept] == seen.filter(entry => (old self).state_of(entry) == :queued)
     invariant every entry: Entry {
       entries[..kept].count_of(entry) - @count_of(entry)
@@ -399,12 +388,9 @@ pub fn Cells.move(edit self, ticket: Ticket, cell: Size, priority: ProofOnly<Int
     identical(@model, (old @model).with_item(ticket, priority))
   }
 
-  prove @is_set(cell)
-  prove @uses.has(cell)
   spec replaced_use = @uses[cell]
   prove @state_of(Entry { priority: replaced_use.priority, value: replaced_use.ticket.value, cell })
     == replaced_use.state
-  prove replaced_use.state is :queued
   prove @model.priorities.has(replaced_use.ticket)
   prove if @model.has_issued(ticket) { replaced_use.ticket == ticket }
   @make_stale(cell)
@@ -454,8 +440,6 @@ inline fn Cells.make_stale(edit self, cell: Size) {
   prove @has_sound_serials()
   prove @has_sound_uses()
   prove @has_sound_spares()
-  prove @has_sound_reservations()
-  prove @has_sound_moves()
   prove @matches_model()
 }
 

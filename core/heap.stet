@@ -44,7 +44,6 @@ pub fn IndexedHeap.new() -> IndexedHeap {
     and result.reservations().is_empty()
 
   heap = IndexedHeap { far: Buckets.new(), cells: Cells.new() }
-  proof heap.far.empty_has_nothing()
   heap
 }
 
@@ -149,7 +148,6 @@ pub fn IndexedHeap.push_reserved(edit self, reservation: Reservation, items: [It
   spec tags = @cells.blanks
   for index, item in items {
     invariant @lacks_only([]) and @is_in_order() and @cells.blanks == tags[index..]
-    invariant (old self).model().may_insert_held(reservation, items[..index], @model())
 
     @add(@note_insert(item, reservation.tag(index)))
   }
@@ -190,7 +188,6 @@ pub inline fn IndexedHeap.drop_top(edit self) {
     }
   }
 
-  proof @top_is_best()
   if @is_top_in_run() {
     @take_from_run()
     @run.prefetch(@taken + 6)
@@ -310,7 +307,6 @@ inline fn IndexedHeap.take_from_run(edit self) {
 
   spec entry = @run[@taken]
   prove @run[@taken..] == [entry] + @run[@taken + 1..]
-  prove @run[@released..@taken + 1] == @run[@released..@taken] + [entry]
   prove not @run[@taken + 1..].has(entry) and not @near.has(entry)
   @cells.note_removal(proof_only(entry))
   @taken += 1
@@ -370,17 +366,10 @@ fn IndexedHeap.release_taken(edit self) {
   claim every entry: Entry { @cells.state_of(entry) != :taken }
 
   for at in @released..@taken {
-    invariant @cells.is_sound()
-    invariant every entry: Entry {
-      @cells.state_of(entry) == (old @cells).state_of(entry)
-        or (@cells.state_of(entry) is none and (old @cells).state_of(entry) == :taken)
-    }
-
     invariant every entry: Entry {
       @run[at..@taken].count_of(entry) == Int(@cells.state_of(entry) == :taken)
     }
 
-    prove @run[at..@taken] == [@run[at]] + @run[at + 1..@taken]
     prove @cells.state_of(@run[at]) == :taken
     @cells.release(@run[at].cell)
   }
@@ -400,21 +389,16 @@ fn IndexedHeap.supersede(edit self, ticket: Ticket, priority: Int) -> Entry? {
   }
 
   @release_taken()
-  proof @cells.tickets_are_true(ticket)
   old_cell = try @cells.find(ticket.tag)
   spec before = @cells
   cell = @cells.move(ticket, old_cell, proof_only(priority))
   entry = Entry { priority, value: ticket.value, cell }
   spec replaced = before.entry_at(old_cell) else entry
   spec rest = @run[@taken..]
-  prove every other in rest {
-    other == replaced or (other.cell != old_cell and @cells.state_of(other) == :queued)
-  }
 
   if @run[@taken..].find_where(other => other.cell == old_cell) is some(at) {
     prove rest[at] == replaced and rest.count_of(replaced) == 1
     @run.remove(@taken + at)
-    prove @run[@taken..] == rest.without(at)
     prove every other: Entry {
       @run[@taken..].count_of(other) == rest.count_of(other) - Int(other == replaced)
     }

@@ -39,13 +39,6 @@ pub fn push(edit entries: List<Entry>, entry: Entry) {
   var at = entries.size
   entries.push(entry)
   while at > 0 {
-    invariant at < entries.size and entries.size == old entries.size + 1
-    invariant entries.size == 1 or entries[0] == (old entries)[0]
-    invariant every other: Entry {
-      entries.count_of(other) - Int(other == entries[at]) == (old entries).count_of(other)
-    }
-
-    invariant entry.priority <= entries[at].priority
     invariant if is_heap(old entries) {
       every child in 1..entries.size {
         entries[parent_of(child)].priority <= entries[child].priority
@@ -79,12 +72,7 @@ pub fn rebuild(edit entries: [Entry]) {
   claim every other: Entry { entries.count_of(other) == (old entries).count_of(other) }
 
   parents = (entries.size + arity - 2) / arity
-  for at in reverse 0..parents {
-    invariant is_heap_from(entries, at)
-    invariant every other: Entry { entries.count_of(other) == (old entries).count_of(other) }
-
-    sift_down(edit entries, at, entries[at])
-  }
+  for at in reverse 0..parents { sift_down(edit entries, at, entries[at]) }
 }
 
 // Puts `entry` at `start` or below it, in place of the entry that was at `start`.
@@ -99,6 +87,7 @@ fn sift_down(edit entries: [Entry], start: Size, entry: Entry) {
 
   var at = start
   while at * arity + 1 < entries.size {
+    // What's at `at` is a spare copy, which `entry` will replace.
     invariant start <= at < entries.size
     invariant every other: Entry {
       entries.count_of(other) + Int(other == (old entries)[start])

@@ -34,11 +34,7 @@ pub fn Stats.batched_requests(self) -> Int {
   claim result == requests_in(@batch_sizes)
 
   var total = 0
-  for size, batches in @batch_sizes {
-    invariant total == requests_in(@batch_sizes[..size])
-
-    total += size * batches
-  }
+  for size, batches in @batch_sizes { total += size * batches }
 
   total
 }
@@ -107,9 +103,5 @@ proof fn one_batch_adds_its_size(before: [Size], after: [Size], size: Int) {
   claim requests_in(after) == requests_in(before) + size
 
   last = before.size - 1
-  if size < last {
-    one_batch_adds_its_size(before[..last], after[..last], size)
-  } else {
-    prove after[..last] == before[..last]
-  }
+  if size < last { one_batch_adds_its_size(before[..last], after[..last], size) }
 }

@@ -334,15 +334,6 @@ fn add_new_postings(postings: [Posting], edit batch: Batch, edit receipts: List<
     invariant batch.removals() <= removals_in(postings[..at])
 
     if posting.slot >= receipts.size { receipts.grow_to(posting.slot + 1, Receipt {}) }
-    prove is_new(postings, at, old receipts)
-      == (posting.serial > receipt_of(receipts, posting.slot).serial)
-    prove every earlier in 0..=at {
-      is_new(postings[..at + 1], earlier, old receipts) == is_new(postings, earlier, old receipts)
-    }
-
-    prove every earlier in 0..at {
-      is_new(postings[..at], earlier, old receipts) == is_new(postings, earlier, old receipts)
-    }
 
     if posting.serial <= receipts[posting.slot].serial { continue }
     receipts[posting.slot] = Receipt { serial: posting.serial }
@@ -363,21 +354,9 @@ fn file_answers(
     receipt_of(receipts, slot).serial == receipt_of(old receipts, slot).serial
   }
 
-  for done, answered in answers.list {
-    invariant are_filed(answers.list[..done], postings, before, receipts)
-    invariant every slot: Int {
-      receipt_of(receipts, slot).serial == receipt_of(old receipts, slot).serial
-    }
-
+  for answered in answers.list {
     // A stopped caller's request can share a batch with the next one in its slot.
     posting = postings[answered.slot]
-    proof answers.has_no_repeats(done)
-    prove is_new(postings, answered.slot, before)
-    prove every earlier in answers.list[..done] {
-      is_new(postings, earlier.slot, before)
-        and (postings[earlier.slot].slot != posting.slot
-          or postings[earlier.slot].serial != posting.serial)
-    }
 
     edit receipt = receipts[posting.slot]
     if receipt.serial == posting.serial { receipt.answer = answered.answer }

@@ -84,16 +84,6 @@ proof fn Buckets.counts_are_true(self) {
   }
 }
 
-pub proof fn Buckets.empty_has_nothing(self) {
-  require @is_sound()
-  claim if @size == 0 {
-    every entry: Entry { @count_of(entry) == 0 }
-  }
-
-  @sizes_are_true()
-  @counts_are_true()
-}
-
 proof fn Buckets.newest_block_is_stored(self, bucket: Bucket, owner: Int) {
   require @stores(bucket, owner), bucket.size > 0
 
@@ -102,12 +92,6 @@ proof fn Buckets.newest_block_is_stored(self, bucket: Bucket, owner: Int) {
   claim bucket.end - start == bucket.size - bucket.older_size()
   claim start / block_size == bucket.chain[bucket.chain.size - 1]
   claim @blocks[start..bucket.end] == bucket.entries[bucket.older_size()..]
-
-  prove @blocks.get(bucket.position_of(bucket.size - 1)) == bucket.entries[bucket.size - 1]
-  prove every at in start..bucket.end {
-    bucket.position_of(bucket.older_size() + at - start) == at
-      and @blocks[at] == bucket.entries[bucket.older_size() + at - start]
-  }
 }
 
 // The blocks, the sizes and the bits all agree with each bucket's list of entries.

@@ -219,28 +219,10 @@ pub spec fn Reservation.has(self, tag: Tag) -> Bool {
     and tag.cell == @pages[index / cells_per_page] * cells_per_page + index % cells_per_page
 }
 
-pub proof fn Cells.queued_is_in_model(self, entry: Entry) {
-  require @is_sound(), @state_of(entry) == :queued
-  claim @ticket_at(entry.cell) is some(ticket)
-    and @model.holds(ticket, Item { priority: entry.priority, value: entry.value })
-}
-
 pub proof fn Cells.model_is_queued(self) {
   require @is_sound()
   claim every ticket, priority in @model.priorities {
     @cell_of(ticket.tag) is some(cell)
       and @state_of(Entry { priority, value: ticket.value, cell }) == :queued
-  }
-}
-
-// Once no entry is waiting to be released, a ticket leads to a cell just if its item is queued.
-pub proof fn Cells.tickets_are_true(self, ticket: Ticket) {
-  require @is_sound(), every entry: Entry { @state_of(entry) != :taken }
-  claim if @model.has_issued(ticket) {
-    (@cell_of(ticket.tag) is not none) == @model.priorities.has(ticket)
-  }
-
-  if @cell_of(ticket.tag) is some(cell) and @entry_at(cell) is some(entry) {
-    prove @state_of(entry) != :taken
   }
 }

@@ -72,22 +72,18 @@ proof fn IndexedHeap.top_is_best(self) {
     @model().priorities.is_empty()
   }
 
-  @far.empty_has_nothing()
   if @top_entry() is some(top) {
     prove every at, entry in @near { entry.priority >= top.priority } by {
       first_is_best(@near, at)
     }
 
+    // The run is sorted, and nothing in the buckets is below their base.
     prove every entry in @run[@taken..] { entry.priority >= top.priority }
     prove top.priority <= @far.base
     prove every entry: Entry {
       if @cells.state_of(entry) == :queued { entry.priority >= top.priority }
     }
 
-    @cells.queued_is_in_model(top)
-    @cells.model_is_queued()
-  } else {
-    prove every entry: Entry { @cells.count_of(entry) == 0 }
     @cells.model_is_queued()
   }
 }
