@@ -14,6 +14,7 @@
 5. Nobody is kept serving others: a combiner gives up its role after a bounded number of batches.
 6. Nobody is left waiting: a posted request gets its answer, even if no other call ever comes.
 7. The statistics count every request and every batch exactly once.
+8. A queue's memory doesn't grow with the number of calls made, only with the most items and callers that it has had.
 
 ## Other rules
 - A call that's canceled or past its deadline still waits for its answer.

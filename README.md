@@ -53,8 +53,35 @@ Changing an item that has left its caller's slot costs two or three times what o
 `Queue.new(Options { max_solo_calls: 0, max_polls: 1024 })` is the textbook algorithm. Most contended calls are then in a batch, but on 4 cores it makes under a million a second.
 
 ## What's checked
-**Proved:** a call serves at most one batch. When the desk, which gives out the combiner's role, is asked for a batch, it refuses if one is under way, and otherwise includes every slot that's waiting. If the combiner has served `max_batches` and another caller is waiting, it hands the role over instead.
+Each proof is about one step under one lock, or about one caller's own call. **That the steps of many threads add up to a one-at-a-time order is only tested.** core/model.stet says what a one-at-a-time queue may do, and is the place to start reading.
 
-**Only tested:** that callers do as the desk says, that answers agree with a one-at-a-time order, that no item is lost or repeated, matching, handles, held inserts, the heap and its buckets, the limit on solo calls, that waiters get answers, callers that are stopped partway, and the statistics. The tests use plain models, simulated races and real threads, with up to ten million items.
+**Proved of the store,** which has the heap and its buckets:
+- A removal gets an item that nothing in the store outranks, and gets none only if there are none. No item is lost or handed out twice.
+- A handle's ticket changes its own item and no other, and does nothing once that item has left. This takes it as given that the ticket came from this queue.
+- A batch answers each new request once, just as some one-at-a-time order would. A request that's brought again isn't served again.
+- An insert goes straight to a remover only when nothing in the heap outranks it. That every such chance is taken is only tested.
+- While a tray is out, the store answers no removal with an item behind its floor, or with none, and answers no change to an item in it. A refusal changes nothing, and with no tray out it refuses no batch. A tray's items are added once.
+- Each request that's served, each batch, match and rebuild, and each tray that's accepted is counted once. `size()` is the number of items.
+- Memory for cells or for the buckets' blocks is added only when all that's there is in use.
 
-**Checked at run time:** some indexes and counters, and that a queue is used in its own pool.
+**Proved of the desk,** which gives out the combiner's role:
+- It gives out one batch at a time, with every slot that's waiting. If the combiner has served `max_batches` and another caller is waiting, it hands the role over instead.
+- It allows at most 32 solo calls at a time. While someone is waiting, it allows only the combiner any, and only what's left of its `max_solo_calls`.
+
+**Proved of a call:**
+- It serves at most one batch, and only one that the desk has just given it. It reads every slot in that batch, and delivers every reply before it ends the batch.
+- It makes a solo call only if the desk has allowed one, and stops asking for spare ones once it has been allowed 4,096 since its last batch.
+- It never hands in its request again once that has been accepted, and it returns the answer that it got. A reply reaches only the request that it's for.
+- It holds no item, and changes no held item, so as to outrank its permit's floor. A tray that's closed takes nothing more.
+- A handle from another queue changes nothing.
+
+**Only tested:**
+- How those fit together: that the pool passes each call to the right desk, store or slot, that a tray's items line up with their handles, and that a caller collects the trays that the store needs.
+- That every waiter gets its answer, and that any call ends.
+- Callers that are stopped partway, and joining and leaving.
+- That memory as a whole doesn't grow with the number of calls, including stale entries and the record of changed items.
+- The choice between sifting and rebuilding, and the mean and largest batch.
+
+The tests use plain models, simulated races and real threads, with up to ten million items. test/soak.stet watches the memory of a process through 16 million calls.
+
+**Checked at run time:** indexes and counters that aren't proved to fit, that nothing is put below the buckets' base, that the heap isn't asked to change an item that's still in a tray, that the store refuses nothing during a recall, and that a queue is used in its own pool. A check that fails panics, and the proofs don't rule that out.
