@@ -53,16 +53,16 @@ Changing an item that has left its caller's slot costs two or three times what o
 `Queue.new(Options { max_solo_calls: 0, max_polls: 1024 })` is the textbook algorithm. Most contended calls are then in a batch, but on 4 cores it makes under a million a second.
 
 ## What's checked
-Each proof is about one step under one lock, or about one caller's own call. **That the steps of many threads add up to a one-at-a-time order is only tested.** core/model.stet says what a one-at-a-time queue may do, and is the place to start reading.
+Each proof is about one step under one lock, or about one caller's own call. **That the steps of many threads add up to a one-at-a-time order is only tested.** core/model.stet says what a one-at-a-time queue may do, and is the place to start reading. A caller's held inserts are in its *tray*, which needs a *permit* from the store, and a permit's *floor* is the best priority that may be held.
 
 **Proved of the store,** which has the heap and its buckets:
 - A removal gets an item that nothing in the store outranks, and gets none only if there are none. No item is lost or handed out twice.
 - A handle's ticket changes its own item and no other, and does nothing once that item has left. This takes it as given that the ticket came from this queue.
 - A batch answers each new request once, just as some one-at-a-time order would. A request that's brought again isn't served again.
 - An insert goes straight to a remover only when nothing in the heap outranks it. That every such chance is taken is only tested.
-- While a tray is out, the store answers no removal with an item behind its floor, or with none, and answers no change to an item in it. A refusal changes nothing, and with no tray out it refuses no batch. A tray's items are added once.
+- While a tray is out, the store answers no removal with an item behind its floor, or with none, and answers no change to an item in it. A refusal changes nothing, and with no tray out it refuses no batch. Accepting a tray adds just its items and ends its permit, and does nothing without that permit.
 - Each request that's served, each batch, match and rebuild, and each tray that's accepted is counted once. `size()` is the number of items.
-- Memory for cells or for the buckets' blocks is added only when all that's there is in use.
+- The buckets take a new block only when none is empty, and the cells that handles point to take a new page only when none is.
 
 **Proved of the desk,** which gives out the combiner's role:
 - It gives out one batch at a time, with every slot that's waiting. If the combiner has served `max_batches` and another caller is waiting, it hands the role over instead.
@@ -76,7 +76,7 @@ Each proof is about one step under one lock, or about one caller's own call. **T
 - A handle from another queue changes nothing.
 
 **Only tested:**
-- How those fit together: that the pool passes each call to the right desk, store or slot, that a tray's items line up with their handles, and that a caller collects the trays that the store needs.
+- How those fit together: that the pool passes each call to the right desk, store or slot, that a tray's items line up with their handles, that each permit has a higher number than the last, and that a caller collects the trays that the store needs.
 - That every waiter gets its answer, and that any call ends.
 - Callers that are stopped partway, and joining and leaving.
 - That memory as a whole doesn't grow with the number of calls, including stale entries and the record of changed items.

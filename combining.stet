@@ -24,6 +24,10 @@ inline fn Caller.call(edit self, request: Request) -> Answer {
   claim before Pool.serve { Pool.serve never returned some(_) }
 
   // That's the batch that its own desk has just given it, so the desk's count of a turn is true.
+  claim before Caller.serve_batch(_, duty) {
+    last Pool.look returned sighting and sighting.duty == duty
+  }
+
   claim before Pool.serve(store, number, _) {
     store == old @store
       and Pool.end_batch never called

@@ -117,6 +117,12 @@ internal fn Locker.post(edit self, _number: Int, key: Key, request: Request) -> 
 // Reads the request in a slot, where it stays until it's answered. The caller that announced the
 // slot may have left since, so the locker could hold anything.
 internal fn Locker.posting(self, number: Int, key: Key) -> Posting? {
+  claim if @owner == key and @contents is :slot(slot) and slot.mail is :posted(request) {
+    result == Posting { slot: number, serial: @posts, request }
+  } else {
+    result is none
+  }
+
   :slot(slot) = @contents else return none
   :posted(request) = slot.mail else return none
   if @owner == key { Posting { slot: number, serial: @posts, request } } else { none }

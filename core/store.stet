@@ -58,6 +58,7 @@ pub type Store {
       and @solo_calls == old @solo_calls
       and @stats == old @stats
   }
+  claim every method except [serve] { @receipts == old @receipts }
   // A permit lasts until its tray is accepted.
   claim every method except [grant_permit, accept] { identical(@permits, old @permits) }
 

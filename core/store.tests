@@ -60,6 +60,21 @@ test "a removal is refused once the heap has nothing up to the floor" {
   expect state.serve_solo(:remove) == Answer.removed(held) and state.size() == 1
 }
 
+test "a tray that comes late isn't taken for the slot's next one" {
+  var state = Store.new(), late = List<Bundle>()
+  for _ in 0..3 {
+    number = state.grant_permit(7, 4)?.cells.first_serial else panic("there's no recall")
+    for bundle in late {
+      state.accept(7, bundle)
+      expect bundle.number < number and state.permit_number(7) == number
+    }
+
+    late.push(Bundle { number, items: Frozen.of([Item { priority: 1, value: 10 }]) })
+    state.accept(7, late[late.size - 1])
+    expect state.remove_solo() is not none and state.size() == 0
+  }
+}
+
 test "there are no permits until every recall has ended" {
   var state = Store.new()
   ids = [state.new_recall_id(), state.new_recall_id()]
