@@ -142,10 +142,14 @@ type Outcome = answer(Answer) | duty(Duty)
 // Polls and naps by turns, and looks at the desk in between.
 fn Caller.await_answer_or_duty(edit self) -> Outcome {
   claim (result is :duty(_)) == was_given_duty()
+  claim if result is :duty(duty) {
+    last Pool.look(old @desk, old @slot, _, _) returned sighting and sighting.duty == duty
+  }
 
   var sighting = Pool.look(@desk, @slot, 0, :none_yet), polls = 0, is_quiet = false
   loop {
     invariant (sighting.duty is not none) == was_given_duty()
+    invariant last Pool.look(old @desk, old @slot, _, _) returned latest and latest == sighting
 
     if sighting.duty is some(duty) { return :duty(duty) }
 

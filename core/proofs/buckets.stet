@@ -145,6 +145,49 @@ spec fn bucket_for(priority: Int, base: Int) -> Int {
   bucket_of(priority, base)
 }
 
+// The bytes of a priority's key, from this one up.
+spec fn prefix_of(priority: Int, byte: Int) -> Int {
+  opaque
+
+  require Int.min_value() <= priority <= Int.max_value(), 0 <= byte
+
+  if byte < 8 { key_of(priority) >> (8 * byte) } else { 0 }
+}
+
+// This and the next two are the only facts about bits. The lemmas after them use just these.
+proof fn prefixes_are_in_order(low: Int, high: Int, byte: Int) {
+  require Int.min_value() <= low <= high <= Int.max_value(), 0 <= byte <= 8
+  claim prefix_of(low, byte) <= prefix_of(high, byte)
+  claim byte == 0
+    or (prefix_of(low, byte) == prefix_of(high, byte)) == (highest_differing_byte(high, low) < byte)
+
+  prove prefix_of(low, byte) <= prefix_of(high, byte) by { cases byte }
+
+  if 0 < byte < 8 {
+    prove (key_of(low) >> (8 * byte) == key_of(high) >> (8 * byte))
+      == (highest_differing_byte(high, low) < byte) by bits
+  }
+}
+
+proof fn bucket_is_a_digit(base: Int, priority: Int) {
+  require Int.min_value() <= base <= priority <= Int.max_value()
+
+  spec byte = highest_differing_byte(priority, base)
+  claim 0 <= byte < 8
+  claim bucket_for(priority, base) == 256 * byte + prefix_of(priority, byte) % 256
+  claim prefix_of(priority, byte) >= 0
+    and prefix_of(priority, byte) / 256 == prefix_of(priority, byte + 1)
+  claim prefix_of(base, byte) >= 0 and prefix_of(base, byte) / 256 == prefix_of(base, byte + 1)
+}
+
+proof fn lowest_has_the_prefix(base: Int, byte: Int, digit: Int) {
+  require Int.min_value() <= base <= Int.max_value(), 0 <= byte < 8, 0 <= digit < 256
+
+  spec lowest = lowest_in(256 * byte + digit, base)
+  claim prefix_of(lowest, byte) == prefix_of(base, byte) / 256 * 256 + digit by { cases byte }
+  claim key_of(lowest) == prefix_of(lowest, byte) << (8 * byte) by { cases byte }
+}
+
 // An entry outranks every one in a later bucket.
 proof fn buckets_are_in_order(base: Int, better: Int, worse: Int) {
   require Int.min_value() <= base <= better <= worse <= Int.max_value()
@@ -153,10 +196,12 @@ proof fn buckets_are_in_order(base: Int, better: Int, worse: Int) {
     better == worse
   }
 
-  prove bucket_of(better, base) <= bucket_of(worse, base) by bits
-  prove if bucket_of(better, base) == bucket_of(worse, base) and bucket_of(worse, base) < 256 {
-    better == worse
-  } by bits
+  spec byte = highest_differing_byte(worse, base)
+  bucket_is_a_digit(base, better)
+  bucket_is_a_digit(base, worse)
+  bytes_differ_in_order(base, better, worse)
+  prefixes_are_in_order(better, worse, byte)
+  prefixes_are_in_order(better, worse, byte + 1)
 }
 
 // Raising the base as far as some bucket moves no entry in a later one.
@@ -165,9 +210,11 @@ proof fn raising_moves_nothing(low: Int, high: Int, priority: Int) {
   require bucket_for(high, low) < bucket_for(priority, low) or bucket_for(priority, low) < 256
   claim bucket_for(priority, high) == bucket_for(priority, low)
 
-  spec byte = highest_differing_byte(priority, low)
+  bucket_is_a_digit(low, high)
+  bucket_is_a_digit(low, priority)
+  bucket_is_a_digit(high, priority)
   bytes_differ_in_order(low, high, priority)
-  if highest_differing_byte(priority, high) < byte { share_higher_bytes(priority, high, byte) }
+  prefixes_are_in_order(high, priority, highest_differing_byte(priority, low))
 }
 
 proof fn lowering_moves_nothing(low: Int, high: Int, priority: Int) {
@@ -175,6 +222,9 @@ proof fn lowering_moves_nothing(low: Int, high: Int, priority: Int) {
   require bucket_for(priority, high) >= bucket_for(high, low) / 256 * 256
   claim bucket_for(priority, low) == bucket_for(priority, high)
 
+  bucket_is_a_digit(low, high)
+  bucket_is_a_digit(low, priority)
+  bucket_is_a_digit(high, priority)
   bytes_differ_in_order(low, high, priority)
 }
 
@@ -182,27 +232,35 @@ proof fn bytes_differ_in_order(low: Int, middle: Int, high: Int) {
   require Int.min_value() <= low <= middle <= high <= Int.max_value()
 
   spec whole = highest_differing_byte(high, low)
-  claim highest_differing_byte(middle, low) <= whole by bits
-  claim highest_differing_byte(high, middle) <= whole by bits
-  claim whole <= highest_differing_byte(middle, low)
-    or whole <= highest_differing_byte(high, middle) by bits
-}
+  claim whole == max(highest_differing_byte(middle, low), highest_differing_byte(high, middle))
 
-proof fn share_higher_bytes(one: Int, other: Int, byte: Int) {
-  require Int.min_value() <= one <= Int.max_value(), Int.min_value() <= other <= Int.max_value()
-  require highest_differing_byte(one, other) < byte < 8
-  claim key_of(one) >> (8 * byte) == key_of(other) >> (8 * byte) by bits
+  prefixes_are_in_order(low, high, whole + 1)
+  prefixes_are_in_order(low, middle, whole + 1)
+  prefixes_are_in_order(middle, high, whole + 1)
+  prefixes_are_in_order(low, high, whole)
+  prefixes_are_in_order(low, middle, whole)
+  prefixes_are_in_order(middle, high, whole)
 }
 
 proof fn lowest_is_lowest(base: Int, priority: Int) {
   require Int.min_value() <= base <= priority <= Int.max_value()
 
-  spec number = bucket_of(priority, base)
-  claim base <= lowest_in(number, base) <= priority
-  claim bucket_for(lowest_in(number, base), base) == bucket_for(priority, base)
+  spec lowest = lowest_in(bucket_of(priority, base), base)
+  claim base <= lowest <= priority and bucket_for(lowest, base) == bucket_for(priority, base)
 
-  prove base <= lowest_in(number, base) <= priority by bits
-  prove bucket_of(lowest_in(number, base), base) == number by bits
+  spec byte = highest_differing_byte(priority, base)
+  bucket_is_a_digit(base, priority)
+  prove bucket_of(priority, base) == 256 * byte + prefix_of(priority, byte) % 256
+  lowest_has_the_prefix(base, byte, prefix_of(priority, byte) % 256)
+  prefixes_are_in_order(base, priority, byte)
+  prefixes_are_in_order(base, priority, byte + 1)
+  prove prefix_of(lowest, byte) == prefix_of(priority, byte)
+  prove lowest <= priority by { cases byte }
+  if lowest < base { prefixes_are_in_order(lowest, base, byte) }
+  prove base <= lowest
+  bytes_differ_in_order(base, lowest, priority)
+  prefixes_are_in_order(lowest, priority, byte)
+  bucket_is_a_digit(base, lowest)
 }
 
 pub spec fn is_sorted(entries: [Entry]) -> Bool {
