@@ -219,11 +219,9 @@ fn Buckets.split(edit self, number: Size) {
 
   @base = lowest_in(number, @base)
   proof {
-    (old self).sizes_are_true()
     (old self).counts_are_true()
     prove (old self).is_filed(number)
     lowest_is_lowest(old @base, @buckets[number].entries[0].priority)
-    prove @base >= old @base and bucket_for(@base, old @base) == number
     prove every priority: Int {
       if (old self).may_rise_to(priority) { priority <= @base }
     } by {
@@ -274,7 +272,6 @@ pub fn Buckets.drop_stale(edit self, edit cells: Cells) {
       @refile_live_in_block(edit cells)
     }
 
-    proof @sizes_are_true()
     from = number + 1
   }
 
@@ -355,10 +352,6 @@ fn Buckets.take_bucket(edit self, number: Size) {
   claim every entry in @unsorted { @may_rise_to(entry.priority) }
 
   while @buckets[number].size > 0 {
-    invariant every other in 0..@buckets.size {
-      other == number or @buckets[other].size == (old @buckets)[other].size
-    }
-
     invariant every entry in @unsorted {
       (old self).may_rise_to(entry.priority) or bucket_for(entry.priority, @base) == number
     }
@@ -476,7 +469,6 @@ inline fn Buckets.refile_live_in_block(edit self, edit cells: Cells) {
 
   start = @loose.block_start()
   spec block = @loose.entries[@loose.older_size()..]
-  proof @newest_block_is_stored(@loose, loose_owner)
   next_start = @earlier_ends[start / block_size] - block_size
   for at in start..@loose.end {
     invariant @size - cells.stale_count == old @size - old cells.stale_count + at - start
@@ -490,7 +482,6 @@ inline fn Buckets.refile_live_in_block(edit self, edit cells: Cells) {
     @blocks.prefetch(next_start + at - start)
     proof @newest_block_is_stored(@loose, loose_owner)
     entry = @blocks[at]
-    prove entry == block[at - start]
     prove block[..at - start].count_of(entry) < block.count_of(entry)
     prove cells.count_of(entry) == 1
     if cells.keep_if_live(entry.cell) { @add(entry) }

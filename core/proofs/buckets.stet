@@ -160,13 +160,6 @@ proof fn prefixes_are_in_order(low: Int, high: Int, byte: Int) {
   claim prefix_of(low, byte) <= prefix_of(high, byte)
   claim byte == 0
     or (prefix_of(low, byte) == prefix_of(high, byte)) == (highest_differing_byte(high, low) < byte)
-
-  prove prefix_of(low, byte) <= prefix_of(high, byte) by { cases byte }
-
-  if 0 < byte < 8 {
-    prove (key_of(low) >> (8 * byte) == key_of(high) >> (8 * byte))
-      == (highest_differing_byte(high, low) < byte) by bits
-  }
 }
 
 proof fn bucket_is_a_digit(base: Int, priority: Int) {
@@ -184,8 +177,8 @@ proof fn lowest_has_the_prefix(base: Int, byte: Int, digit: Int) {
   require Int.min_value() <= base <= Int.max_value(), 0 <= byte < 8, 0 <= digit < 256
 
   spec lowest = lowest_in(256 * byte + digit, base)
-  claim prefix_of(lowest, byte) == prefix_of(base, byte) / 256 * 256 + digit by { cases byte }
-  claim key_of(lowest) == prefix_of(lowest, byte) << (8 * byte) by { cases byte }
+  claim prefix_of(lowest, byte) == prefix_of(base, byte) / 256 * 256 + digit
+  claim key_of(lowest) == prefix_of(lowest, byte) << (8 * byte)
 }
 
 // An entry outranks every one in a later bucket.
@@ -210,9 +203,6 @@ proof fn raising_moves_nothing(low: Int, high: Int, priority: Int) {
   require bucket_for(high, low) < bucket_for(priority, low) or bucket_for(priority, low) < 256
   claim bucket_for(priority, high) == bucket_for(priority, low)
 
-  bucket_is_a_digit(low, high)
-  bucket_is_a_digit(low, priority)
-  bucket_is_a_digit(high, priority)
   bytes_differ_in_order(low, high, priority)
   prefixes_are_in_order(high, priority, highest_differing_byte(priority, low))
 }
@@ -222,9 +212,6 @@ proof fn lowering_moves_nothing(low: Int, high: Int, priority: Int) {
   require bucket_for(priority, high) >= bucket_for(high, low) / 256 * 256
   claim bucket_for(priority, low) == bucket_for(priority, high)
 
-  bucket_is_a_digit(low, high)
-  bucket_is_a_digit(low, priority)
-  bucket_is_a_digit(high, priority)
   bytes_differ_in_order(low, high, priority)
 }
 
@@ -254,13 +241,9 @@ proof fn lowest_is_lowest(base: Int, priority: Int) {
   lowest_has_the_prefix(base, byte, prefix_of(priority, byte) % 256)
   prefixes_are_in_order(base, priority, byte)
   prefixes_are_in_order(base, priority, byte + 1)
-  prove prefix_of(lowest, byte) == prefix_of(priority, byte)
-  prove lowest <= priority by { cases byte }
   if lowest < base { prefixes_are_in_order(lowest, base, byte) }
-  prove base <= lowest
   bytes_differ_in_order(base, lowest, priority)
   prefixes_are_in_order(lowest, priority, byte)
-  bucket_is_a_digit(base, lowest)
 }
 
 pub spec fn is_sorted(entries: [Entry]) -> Bool {
