@@ -58,7 +58,7 @@ Each proof is about one step under one lock, or about one caller's own call. **T
 **Proved of the store,** which has the heap and its buckets:
 - A removal gets an item that nothing in the store outranks, and gets none only if there are none. No item is lost or handed out twice.
 - A handle's ticket changes its own item and no other, and does nothing once that item has left. This takes it as given that the ticket came from this queue.
-- A batch answers each new request once, just as some one-at-a-time order would. A request that's brought again isn't served again.
+- A batch answers each new request once, just as some one-at-a-time order would. A request that the next batch brings again isn't served again, and no earlier batch's answers are kept.
 - An insert goes straight to a remover only when nothing in the heap outranks it. That every such chance is taken is only tested.
 - While a tray is out, the store answers no removal with an item behind its floor, or with none, and answers no change to an item in it. A refusal changes nothing, and with no tray out it refuses no batch. Accepting a tray adds just its items and ends its permit, and does nothing without that permit.
 - Each request that's served, each batch, match and rebuild, and each tray that's accepted is counted once. `size()` is the number of items.

@@ -324,6 +324,31 @@ test "a batch takes effect once, wherever its combiner is stopped" {
     and [one, other, last].filter_map(item => item?.value).sorted() == [1, 2, 3]
 }
 
+// Serves a batch, and leaves as a stopped combiner does, having delivered only its last few
+// replies.
+fn abandon_batch(queue: Queue, deliveries: Size) {
+  doomed = queue.join()
+  duty = doomed.begin_batch() else panic("the role is vacant")
+  postings = duty.slots.filter_map(slot => Pool.posting(slot, queue.key))
+  replies = in_pool(Pool.serve(queue.store, duty.number, postings))
+  for reply in replies.last_items(deliveries) { Pool.deliver(reply.slot, reply) }
+}
+
+test "a request takes effect once, however many combiners in a row are stopped" (
+  deliveries: [u8; 4],
+) {
+  queue = Queue.new()
+  waiters = List.filled_by(2 * deliveries.size, _ => queue.join())
+  for at, waiter in waiters {
+    waiter.post(:insert(Item { priority: at, value: at }))
+    if at % 2 == 1 { abandon_batch(queue, deliveries[at / 2] % 4) }
+  }
+
+  var caller = queue.join()
+  for at in 0..waiters.size { expect caller.remove()?.value == at }
+  expect caller.remove() is none and waiters.all(waiter => Pool.answer(waiter.slot) is not none)
+}
+
 fn posting_of_caller_that_leaves(queue: Queue) -> Posting {
   caller = queue.join()
   caller.post(:remove)

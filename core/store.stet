@@ -19,6 +19,9 @@ pub data Reply { slot: Int, serial: Int, answer: Answer }
 // The latest request that a slot has had served.
 type Receipt { serial: Int = 0, answer: Answer? = none }
 
+// By slot.
+type Receipts = Map<Int, Receipt>
+
 pub type Store {
   // The lowest floor of any permit, so no item in a tray outranks it.
   floor: Int? = none,
@@ -32,9 +35,9 @@ pub type Store {
   batch: Batch,
   // What the latest batch did.
   answers: Answers,
-  // One for each slot. A combiner may be stopped before it has delivered its replies, and then the
-  // next one brings the same requests again.
-  receipts: List<Receipt>,
+  // One for each slot in the latest batch. Its combiner may be stopped before it has delivered its
+  // replies, and then each batch brings the same requests again, until one has.
+  receipts: Receipts = Map(),
   stats: Stats,
 }
   claim @heap.is_sound() and @batch.requests.is_empty()
@@ -58,7 +61,7 @@ pub type Store {
       and @solo_calls == old @solo_calls
       and @stats == old @stats
   }
-  claim every method except [serve] { @receipts == old @receipts }
+  claim every method except [serve] { identical(@receipts, old @receipts) }
   // A permit lasts until its tray is accepted.
   claim every method except [grant_permit, accept] { identical(@permits, old @permits) }
 
@@ -81,13 +84,7 @@ spec fn Store.trays_allow(self, request: Request, answer: Answer) -> Bool {
 pub fn Store.new() -> Store {
   claim identical(result.model(), Model {}) and result.requests_counted() == 0
 
-  Store {
-    heap: IndexedHeap.new(),
-    batch: Batch.new(),
-    answers: Answers.new(),
-    receipts: [],
-    stats: Stats {},
-  }
+  Store { heap: IndexedHeap.new(), batch: Batch.new(), answers: Answers.new(), stats: Stats {} }
 }
 
 // These two return none until the trays have been recalled.
@@ -237,8 +234,8 @@ pub fn Store.end_recall(edit self, id: Int) {
   _ = @recalls.swap_remove(id)
 }
 
-// Serves the postings as the given batch of a turn, counting from 1. One that has been served
-// before gets the same reply again, and changes nothing. It may refuse, as `serve_solo` does.
+// Serves the postings as the given batch of a turn, counting from 1. One that was in the last batch
+// too gets the same reply again, and changes nothing. It may refuse, as `serve_solo` does.
 pub fn Store.serve(edit self, number_in_turn: Size, postings: [Posting]) -> List<Reply>? {
   // A batch that's refused changes nothing, and none is refused unless a tray is out.
   claim if result is none { identical(self, old self) and not @permits.is_empty() }
@@ -271,6 +268,9 @@ pub fn Store.serve(edit self, number_in_turn: Size, postings: [Posting]) -> List
       }
   }
 
+  // Slots are numbered across the whole pool, so nothing is kept for one that isn't in the batch.
+  claim if result is not none { @receipts.size <= postings.size }
+
   // The batch is counted once, with just its new postings.
   claim if result is not none {
     size = @answers.requests.size()
@@ -289,7 +289,7 @@ pub fn Store.serve(edit self, number_in_turn: Size, postings: [Posting]) -> List
   if @must_refuse(postings) { return none }
 
   count_turn(edit @stats, number_in_turn)
-  add_new_postings(postings, edit @batch, edit @receipts)
+  @receipts = add_new_postings(postings, @receipts, edit @batch)
   proof if @floor is some(floor) {
     @heap.can_give_fewer(removals_in(postings), @batch.removals(), floor)
   }
@@ -322,35 +322,38 @@ fn Store.must_refuse(self, postings: [Posting]) -> Bool {
   false
 }
 
-// Puts each posting that's new in the batch, by its position, and gives its slot a blank receipt.
-fn add_new_postings(postings: [Posting], edit batch: Batch, edit receipts: List<Receipt>) {
+// Puts each posting that's new in the batch, by its position. Returns a receipt for each posting's
+// slot, which is blank if it has a new one.
+fn add_new_postings(postings: [Posting], before: Receipts, edit batch: Batch) -> Receipts {
   proved require batch.requests.is_empty()
-  claim are_the_new_ones(batch.requests, postings, old receipts)
-  claim has_opened(receipts, old receipts, postings)
+  claim are_the_new_ones(batch.requests, postings, before)
+  claim has_opened(result, before, postings) and result.size <= postings.size
   claim batch.removals() <= removals_in(postings)
 
+  var receipts: Receipts = Map()
   for at, posting in postings {
-    invariant are_the_new_ones(batch.requests, postings[..at], old receipts)
-    invariant has_opened(receipts, old receipts, postings[..at])
+    invariant are_the_new_ones(batch.requests, postings[..at], before)
+    invariant has_opened(receipts, before, postings[..at]) and receipts.size <= at
     invariant batch.removals() <= removals_in(postings[..at])
 
-    if posting.slot >= receipts.size { receipts.grow_to(posting.slot + 1, Receipt {}) }
-
-    if posting.serial <= receipts[posting.slot].serial { continue }
-    receipts[posting.slot] = Receipt { serial: posting.serial }
+    edit receipt = receipts.get_or_insert(posting.slot, before.get(posting.slot) else Receipt {})
+    if posting.serial <= receipt.serial { continue }
+    receipt = Receipt { serial: posting.serial }
     batch.add(at, posting.request)
   }
+
+  receipts
 }
 
 fn file_answers(
   answers: Answers,
   postings: [Posting],
-  edit receipts: List<Receipt>,
-  before: ProofOnly<List<Receipt>>,
+  edit receipts: Receipts,
+  before: ProofOnly<Receipts>,
 ) {
   proved require answers.is_complete() and are_the_new_ones(answers.requests, postings, before)
   proved require has_opened(receipts, before, postings)
-  claim are_filed(answers.list, postings, before, receipts)
+  claim are_filed(answers.list, postings, before, receipts) and receipts.size == old receipts.size
   claim every slot: Int {
     receipt_of(receipts, slot).serial == receipt_of(old receipts, slot).serial
   }
@@ -364,13 +367,13 @@ fn file_answers(
   }
 }
 
-fn latest_reply(receipts: [Receipt], slot: Int) -> Reply {
+fn latest_reply(receipts: Receipts, slot: Int) -> Reply {
   receipt = receipts[slot]
   answer = receipt.answer else panic("a batch answers every request")
   Reply { slot, serial: receipt.serial, answer }
 }
 
-spec fn receipt_of(receipts: [Receipt], slot: Int) -> Receipt { receipts.get(slot) else Receipt {} }
+spec fn receipt_of(receipts: Receipts, slot: Int) -> Receipt { receipts.get(slot) else Receipt {} }
 
 spec fn removals_in(postings: [Posting]) -> Int {
   postings.count(posting => posting.request is :remove)
@@ -384,8 +387,8 @@ spec fn Store.changes_no_held_item(self, postings: [Posting]) -> Bool {
   }
 }
 
-// Whether a posting is later than any other that its slot has had served, or has ahead of it here.
-spec fn is_new(postings: [Posting], at: Int, receipts: [Receipt]) -> Bool {
+// Whether a posting is later than its slot's receipt, and than any that it has ahead of it here.
+spec fn is_new(postings: [Posting], at: Int, receipts: Receipts) -> Bool {
   posting = postings.get(at) else return false
   posting.serial > receipt_of(receipts, posting.slot).serial and every earlier in 0..at {
     postings[earlier].slot != posting.slot or postings[earlier].serial < posting.serial
@@ -395,7 +398,7 @@ spec fn is_new(postings: [Posting], at: Int, receipts: [Receipt]) -> Bool {
 spec fn are_the_new_ones(
   requests: SpecMap<Int, Request>,
   postings: [Posting],
-  receipts: [Receipt],
+  receipts: Receipts,
 ) -> Bool {
   every at: Int {
     requests.get(at) == if is_new(postings, at, receipts) { postings[at].request } else { none }
@@ -403,10 +406,11 @@ spec fn are_the_new_ones(
 }
 
 // Whether each slot's receipt is for its latest posting, and is as it was if none of those is new.
-spec fn has_opened(receipts: [Receipt], before: [Receipt], postings: [Posting]) -> Bool {
-  (every posting in postings { receipt_of(receipts, posting.slot).serial >= posting.serial })
-    and every slot: Int {
-      receipt = receipt_of(receipts, slot)
+spec fn has_opened(receipts: Receipts, before: Receipts, postings: [Posting]) -> Bool {
+  (every posting in postings {
+    receipts.get(posting.slot) is some(receipt) and receipt.serial >= posting.serial
+  })
+    and every slot, receipt in receipts {
       receipt == receipt_of(before, slot)
         or (receipt.serial > receipt_of(before, slot).serial
           and any posting in postings { posting.slot == slot and posting.serial == receipt.serial })
@@ -414,12 +418,12 @@ spec fn has_opened(receipts: [Receipt], before: [Receipt], postings: [Posting]) 
 }
 
 // Whether each answer is in its slot's receipt, unless that's for a later posting, and no receipt
-// has changed but for a later one.
+// that's kept has changed but for a later one.
 spec fn are_filed(
   answers: [Answered],
   postings: [Posting],
-  before: [Receipt],
-  receipts: [Receipt],
+  before: Receipts,
+  receipts: Receipts,
 ) -> Bool {
   (every answered in answers {
     postings.get(answered.slot) is some(posting)
@@ -427,8 +431,7 @@ spec fn are_filed(
         or receipt_of(receipts, posting.slot)
           == Receipt { serial: posting.serial, answer: answered.answer })
   })
-    and every slot: Int {
-      receipt_of(receipts, slot) == receipt_of(before, slot)
-        or receipt_of(receipts, slot).serial > receipt_of(before, slot).serial
+    and every slot, receipt in receipts {
+      receipt == receipt_of(before, slot) or receipt.serial > receipt_of(before, slot).serial
     }
 }
