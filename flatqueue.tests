@@ -299,6 +299,31 @@ test "a combiner that's stopped gives back its role and its slot" with Pool = ne
   expect Pool.answer(waiter.slot) is not none
 }
 
+fn stop_in_batch(queue: Queue) {
+  tasks.isolated(() => {
+    doomed = queue.join()
+    _ = tasks.sleep(0s)
+    if doomed.begin_batch() is not none { panic("on purpose") }
+  }) catch tasks.StopReport(_) {}
+}
+
+fn remove_as_new_caller(queue: Queue) -> Item? {
+  var caller = queue.join()
+  _ = tasks.sleep(0s)
+  caller.remove()
+}
+
+test "a caller that never naps outlasts a combiner that's stopped on its own core" {
+  queue = Queue.new(Options { max_polls: Size.largest() })
+  insert_as_new_caller(queue, 1)
+  sim.allow_panics(1)
+  (_, item) = simulate(
+    only: [],
+    () => tasks.all(() => stop_in_batch(queue), () => remove_as_new_caller(queue)),
+  )
+  expect item?.value == 1
+}
+
 test "a batch takes effect once, wherever its combiner is stopped" {
   sim.allow_panics(1)
   queue = Queue.new()
