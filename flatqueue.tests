@@ -324,6 +324,55 @@ test "a caller that never naps outlasts a combiner that's stopped on its own cor
   expect item?.value == 1
 }
 
+type Patience = no_polls | few_polls | many_polls | endless
+
+fn options_with(patience: Patience, max_solo_calls: u8) -> Options {
+  max_polls = match patience {
+    :no_polls => 0
+    :few_polls => 32
+    :many_polls => 5000
+    :endless => Size.largest()
+  }
+
+  Options { max_polls, max_solo_calls, max_batches: 2 }
+}
+
+// Inserts and removes twice, and lets the core's other tasks run in between. Returns what it got.
+fn pass_two_items(queue: Queue, first_value: Int) -> List<Int> {
+  var caller = queue.join()
+  List.filled_by(2, n => {
+    caller.insert(n, first_value + n)
+    _ = tasks.sleep(0s)
+    caller.remove()?.value else panic("the queue can't be empty")
+  })
+}
+
+// A stopped combiner is in its batch until its cleanup has had a turn on the core. This acts as one
+// whose cleanup comes after every other task.
+fn linger_in_batch(queue: Queue) {
+  doomed = queue.join()
+  beats = Pool.look(queue.desk, doomed.slot, 0, :none_yet).beats
+  _ = Pool.look(queue.desk, doomed.slot, beats, :long)
+  _ = tasks.sleep(1ms)
+}
+
+test "whatever the options, tasks on one core get their answers when others there are stopped" (
+  patience: Patience,
+  max_solo_calls: u8,
+  are_stopped: [Bool; 4],
+) {
+  queue = Queue.new(options_with(patience, max_solo_calls))
+  received = simulate(only: [], () => tasks.map_index(are_stopped.size, task => {
+    if not are_stopped[task] { return pass_two_items(queue, 2 * task) }
+    linger_in_batch(queue)
+    List<Int>()
+  }))
+
+  expect received.flatten().sorted() == List
+    .filled_by(2 * are_stopped.size, value => value)
+    .filter(value => not are_stopped[value / 2])
+}
+
 test "a batch takes effect once, wherever its combiner is stopped" {
   sim.allow_panics(1)
   queue = Queue.new()
