@@ -146,21 +146,25 @@ fn Caller.await_answer_or_duty(edit self) -> Outcome {
     last Pool.look(old @desk, old @slot, _, _) returned sighting and sighting.duty == duty
   }
 
-  var sighting = Pool.look(@desk, @slot, 0, :none_yet), polls = 0, is_quiet = false
+  // These count the polls since the last nap, and since the last beat.
+  var polls = 0, quiet_polls = 0
+  var sighting = Pool.look(@desk, @slot, 0, :none_yet)
   loop {
     invariant (sighting.duty is not none) == was_given_duty()
     invariant last Pool.look(old @desk, old @slot, _, _) returned latest and latest == sighting
 
     if sighting.duty is some(duty) { return :duty(duty) }
 
-    is_tired = polls >= @queue.options.max_polls
+    // If a batch isn't ending, its combiner may have been stopped, and need this core to clean up.
+    is_tired = polls >= @queue.options.max_polls or quiet_polls >= polls_per_long_wait
     if is_tired { @nap() }
-    if @poll(if is_tired { 1 } else { polls_per_look }) is some(answer) { return :answer(answer) }
+    times = if is_tired { 1 } else { polls_per_look }
+    if @poll(times) is some(answer) { return :answer(answer) }
 
-    polls = if is_tired { 0 } else { polls + polls_per_look }
+    polls = if is_tired { 0 } else { polls + times }
     wait: Wait = if is_tired or polls >= polls_per_long_wait {
       :long
-    } else if is_quiet {
+    } else if quiet_polls > 0 {
       :short
     } else {
       :none_yet
@@ -168,10 +172,10 @@ fn Caller.await_answer_or_duty(edit self) -> Outcome {
 
     beats_before = sighting.beats
     sighting = Pool.look(@desk, @slot, beats_before, wait)
-    is_quiet = sighting.beats == beats_before
+    quiet_polls = if sighting.beats == beats_before { quiet_polls + times } else { 0 }
 
     // The combiner may only be in a long call of the store, so this waits for the store's lock.
-    if is_quiet { _ = Pool.belongs_to(@store, @key) }
+    if quiet_polls > 0 { _ = Pool.belongs_to(@store, @key) }
   }
 }
 

@@ -313,7 +313,7 @@ fn remove_as_new_caller(queue: Queue) -> Item? {
   caller.remove()
 }
 
-test "a caller that never naps outlasts a combiner that's stopped on its own core" {
+test "a caller with endless polls outlasts a combiner that's stopped on its own core" {
   queue = Queue.new(Options { max_polls: Size.largest() })
   insert_as_new_caller(queue, 1)
   sim.allow_panics(1)
@@ -458,7 +458,7 @@ test "a caller naps until the role is free, and then serves itself" {
   expect queue.size() == 1
 }
 
-test "a caller that never naps takes the role from an idle combiner" {
+test "a caller with endless polls takes the role from an idle combiner" {
   queue = Queue.new(Options { max_polls: Size.largest() })
   var idle = queue.join(), caller = queue.join()
   idle.insert(2, 20)
