@@ -474,6 +474,25 @@ test "a caller that's past its deadline still gets its answer" {
   expect idle.remove() is none
 }
 
+// Two callers take turns, so that every call has to wait for the role. Returns what was removed.
+fn take_turns(queue: Queue, rounds: Size) -> List<Int> {
+  var inserter = queue.join(), remover = queue.join()
+  List.filled_by(rounds, value => {
+    inserter.insert(0, value)
+    remover.remove()?.value else panic("the queue can't be empty")
+  })
+}
+
+test "a unit of work that's long past its deadline still gets its answers" {
+  queue = Queue.new(Options { max_solo_calls: 0, max_polls: 0 })
+  received = tasks.isolated(() => tasks.limit_waits(0s, () => {
+    tasks.uncanceled(forever, () => _ = tasks.sleep(6s))
+    take_turns(queue, 1000)
+  }))
+
+  expect received == List.filled_by(1000, value => value)
+}
+
 // Returns a caller whose tray holds an item of priority 20, behind one of 10 that's in the heap.
 fn holder(queue: Queue) -> (Caller, Handle) {
   var caller = queue.join()
