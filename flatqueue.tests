@@ -493,6 +493,48 @@ test "a unit of work that's long past its deadline still gets its answers" {
   expect received == List.filled_by(1000, value => value)
 }
 
+// Runs `work` as a unit that was canceled, or passed its deadline, this long ago.
+fn when_late(
+  is_canceled: Bool,
+  by: Duration,
+  work: concurrent fn() -> List<Int> fails PoolFull,
+) -> List<Int> {
+  tasks.isolated(() => {
+    if is_canceled {
+      tasks.cancel_when(() => after_delay(by, work), () => {})
+    } else {
+      tasks.limit_waits(0s, () => after_delay(by, work))
+    }
+  })
+}
+
+fn after_delay(delay: Duration, work: fn() -> List<Int> fails PoolFull) -> List<Int> {
+  _ = tasks.sleep(forever)
+  tasks.uncanceled(forever, () => _ = tasks.sleep(delay))
+  work()
+}
+
+// A late task can sleep for 5 s, and is then stopped at its thousandth try.
+test "however late a caller is, and whatever the options, every call gets its answer" {
+  queue = Queue.new(options_with(each(Patience.all), 0))
+  received = when_late(each(false, true), each(0s, 4950ms, 5s, 1h), () => take_turns(queue, 600))
+  expect received == List.filled_by(600, value => value)
+}
+
+test "however late a caller is, it outlasts a combiner that's stopped on its own core" {
+  queue = Queue.new(options_with(each(Patience.no_polls, Patience.endless), 0))
+  (is_canceled, by) = (each(false, true), each(0s, 1h))
+  (received, _) = tasks.all(
+    () => when_late(is_canceled, by + 500us, () => take_turns(queue, 1)),
+    () => {
+      _ = tasks.sleep(by)
+      linger_in_batch(queue)
+    },
+  )
+
+  expect received == [0]
+}
+
 // Returns a caller whose tray holds an item of priority 20, behind one of 10 that's in the heap.
 fn holder(queue: Queue) -> (Caller, Handle) {
   var caller = queue.join()
