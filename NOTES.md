@@ -17,7 +17,7 @@
 8. A queue's memory doesn't grow with the number of calls made, only with the most items and callers that it has had.
 
 ## Other rules
-- A call that's canceled or past its deadline still waits for its answer.
+- A call that's canceled or past its deadline still waits for its answer. From 5 s after that, Stet won't let it sleep, so it polls instead of napping, may take back a role that it has just handed over, and has Stet log "cleanup failed" once a second.
 - A call whose task is stopped, as by a limit on its CPU time, may or may not take effect. If it was a removal, its item may go with it. No other call is affected.
 - Once someone is waiting, a combiner that has been replaced may finish up to 31 calls of its own alone. While nobody is, it may go on for about 4,096 calls after its last batch.
 - An insert that's held in its caller's slot counts as a solo call, and so does a change that's made to it there.

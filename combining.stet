@@ -9,6 +9,9 @@ const polls_per_look = 16
 // This many polls take about as long as a short nap.
 const polls_per_long_wait = 1024
 
+// This many take longer than the system usually keeps a thread from its core.
+const polls_per_stall = 65_536
+
 // A nap is this long for each caller that's napping. Otherwise a crowd would wake so often that the
 // combiner never got a core.
 const nap_per_caller = 100us
@@ -157,7 +160,8 @@ fn Caller.await_answer_or_duty(edit self) -> Outcome {
 
     // If a batch isn't ending, its combiner may have been stopped, and need this core to clean up.
     is_tired = polls >= @queue.options.max_polls or quiet_polls >= polls_per_long_wait
-    if is_tired { @nap() }
+    is_stalled = quiet_polls > 0 and quiet_polls % polls_per_stall == 0
+    if is_tired { @nap(is_stalled) }
     times = if is_tired { 1 } else { polls_per_look }
     if @poll(times) is some(answer) { return :answer(answer) }
 
@@ -190,9 +194,15 @@ fn Caller.poll(edit self, times: Size) -> Answer? {
 
 // Frees this core, since the combiner is probably waiting for one. A canceled caller naps too: its
 // request may take effect at any moment, so it has to stay for the answer.
-fn Caller.nap(self) {
+//
+// From 5 s after the cancel it can't sleep, and its thousandth try would stop its task. So then it
+// goes on polling, and spends a try only to let the core's other tasks run during a stall.
+fn Caller.nap(self, is_stalled: Bool = false) {
   time = nap_per_caller * Pool.begin_nap(@desk, @slot)
-  as_cleanup(() => if tasks.may_wait() { _ = tasks.sleep(time) })
+  as_cleanup(() => {
+    if not tasks.is_canceled() { _ = tasks.sleep(time) } else if is_stalled { _ = tasks.may_wait() }
+  })
+
   Pool.end_nap(@desk, @slot)
 }
 
