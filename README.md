@@ -58,14 +58,14 @@ Each proof is about one step under one lock, or about one caller's own call. **T
 **Proved of the store,** which has the heap and its buckets:
 - A removal gets an item that nothing in the store outranks, and gets none only if there are none. No item is lost or handed out twice.
 - A handle's ticket changes its own item and no other, and does nothing once that item has left. This takes it as given that the ticket came from this queue.
-- A batch answers each new request once, just as some one-at-a-time order would. A request that the next batch brings again isn't served again, and no earlier batch's answers are kept.
+- A batch answers each new request once, just as some one-at-a-time order would. A request that the next batch brings again isn't served again. The store remembers no more replies than its latest batch had requests.
 - An insert goes straight to a remover only when nothing in the heap outranks it. That every such chance is taken is only tested.
 - While a tray is out, the store answers no removal with an item behind its floor, or with none, and answers no change to an item in it. A refusal changes nothing, and with no tray out it refuses no batch. Accepting a tray adds just its items and ends its permit, and does nothing without that permit.
 - Each request that's served, each batch, match and rebuild, and each tray that's accepted is counted once. `size()` is the number of items.
 - The buckets take a new block only when none is empty, and the cells that handles point to take a new page only when none is.
 
 **Proved of the desk,** which gives out the combiner's role:
-- It gives out one batch at a time, with every slot that's waiting. If the combiner has served `max_batches` and another caller is waiting, it hands the role over instead.
+- It gives out one batch at a time, with every slot that's waiting. If the combiner has served `max_batches` and another caller is waiting, it hands the role over instead. It can take the role back after a long wait, so that another caller ever serves is only tested.
 - It allows at most 32 solo calls at a time. While someone is waiting, it allows only the combiner any, and only what's left of its `max_solo_calls`.
 
 **Proved of a call:**
@@ -76,10 +76,10 @@ Each proof is about one step under one lock, or about one caller's own call. **T
 - A handle from another queue changes nothing.
 
 **Only tested:**
-- How those fit together: that the pool passes each call to the right desk, store or slot, that a tray's items line up with their handles, that each permit has a higher number than the last, and that a caller collects the trays that the store needs.
+- How those fit together: that the pool passes each call to the right desk, store or slot, that a tray's items line up with their handles, that each permit has a higher number than the last, that a request is in every batch until its reply is delivered, and that a caller collects the trays that the store needs.
 - That every waiter gets its answer, and that any call ends.
-- Callers that are stopped partway, and joining and leaving.
-- That memory as a whole doesn't grow with the number of calls, including stale entries and the record of changed items.
+- Callers that are stopped partway, canceled or late, and joining and leaving.
+- That memory as a whole doesn't grow with the number of calls or with the rest of the pool, including stale entries and the record of changed items.
 - The choice between sifting and rebuilding, and the mean and largest batch.
 
 The tests use plain models, simulated races and real threads, with up to ten million items. test/soak.stet watches the memory of a process through 16 million calls.
