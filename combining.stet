@@ -154,7 +154,6 @@ fn Caller.await_answer_or_duty(edit self) -> Outcome {
   var sighting = Pool.look(@desk, @slot, 0, :none_yet)
   loop {
     invariant (sighting.duty is not none) == was_given_duty()
-    invariant last Pool.look(old @desk, old @slot, _, _) returned latest and latest == sighting
 
     if sighting.duty is some(duty) { return :duty(duty) }
 

@@ -87,8 +87,9 @@ fn sift_down(edit entries: [Entry], start: Size, entry: Entry) {
 
   var at = start
   while at * arity + 1 < entries.size {
-    // What's at `at` is a spare copy, which `entry` will replace.
     invariant start <= at < entries.size
+
+    // What's at `at` is a spare copy, which `entry` will replace.
     invariant every other: Entry {
       entries.count_of(other) + Int(other == (old entries)[start])
         == (old entries).count_of(other) + Int(other == entries[at])

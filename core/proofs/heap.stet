@@ -77,8 +77,10 @@ proof fn IndexedHeap.top_is_best(self) {
       first_is_best(@near, at)
     }
 
-    // The run is sorted, and nothing in the buckets is below their base.
+    // The run is sorted.
     prove every entry in @run[@taken..] { entry.priority >= top.priority }
+
+    // Nothing in the buckets is below their base.
     prove top.priority <= @far.base
     prove every entry: Entry {
       if @cells.state_of(entry) == :queued { entry.priority >= top.priority }
