@@ -1,25 +1,33 @@
 # Notes
 
 ## Open questions
-- **Which end is the top?** The spec doesn't say. Here a smaller number outranks a larger one.
-- **What is handing over?** Here a combiner keeps its role from call to call, for up to 64 batches. Then, if anyone is waiting, it has to wait like the rest, and the first to look takes the role. It takes the role back only if nobody has after a nap, since otherwise a thread that isn't running would stall the queue.
-- **Must a combiner serve everyone on every call?** The spec puts throughput first, so here it needn't. Between two batches it serves up to 256 of its own calls alone. That's several times faster, but it's less fair, and most calls are in no batch. The statistics count those apart. `max_solo_calls: 0` gives the textbook behavior.
-- **Must every item be in the heap?** Here only those of a small queue, or that arrive near the top of a large one, are sifted or rebuilt. The rest wait in buckets or in their callers' slots, which changes no answer.
-- **May a stopped removal lose its item?** Here it may, if its task is stopped after the item was taken for it, as by a limit on its CPU time. Keeping the item would need callers to confirm each removal, which would slow them all.
+- **How does `insert` show a refusal?** If it could fail, or return none, some programs that never close a queue would stop building. So it returns a handle whose `is_refused()` is true, which a caller is free to ignore. `insert_or_fail` fails with `Closed` instead, and is the one to use on a queue that may close.
 
 ## Rules that must always hold
-1. Every answer agrees with some one-at-a-time order of the calls, in which a call that had finished comes before any that began later.
-2. No item is lost, and none is handed out twice.
+1. Every answer agrees with some one-at-a-time order of the calls, in which a call that had finished comes before any that began later. That includes waiting and closing.
+2. No item is lost, and none is handed out twice. An item that's taken for a removal whose task is then stopped counts as handed out.
 3. An insert goes straight to a remover only when nothing in the heap outranks it.
 4. A handle changes its own item and no other, and does nothing once that item has left.
 5. Nobody is kept serving others: a combiner gives up its role after a bounded number of batches.
 6. Nobody is left waiting: a posted request gets its answer, even if no other call ever comes.
-7. The statistics count every request and every batch exactly once.
+7. The statistics count every request and every batch exactly once. A waiting removal is one request, however it ends and however often it wakes. So is a refused insert, and closing is none.
 8. A queue's memory doesn't grow with the number of calls made, or with the rest of its pool, only with the most items and callers that it has had.
+9. No request takes effect twice, whichever later batch brings it again.
+10. No worker stays asleep while the queue has an item or is closed.
+11. A queue that's closed stays closed, and refuses every insert. Once anyone is told *finished*, no item ever comes out, and every accepted item has been handed out exactly once.
+12. A queue never closes itself while it has an item, or while fewer than its number of workers are waiting.
 
 ## Other rules
-- A call that's canceled or past its deadline still waits for its answer. From 5 s after that, Stet won't let it sleep, so it polls instead of napping, may take back a role that it has just handed over, and has Stet log "cleanup failed" once a second.
+- A smaller number outranks a larger one.
+- A combiner keeps its role from call to call, for up to 64 batches. Then, if anyone is waiting for an answer, it has to wait like the rest, and the first to look takes the role. It takes the role back only if nobody has after a nap.
+- Between two batches a combiner serves up to 256 of its own calls alone, and the statistics count those apart. With `max_solo_calls: 0` it serves everyone on every call.
+- Only the items of a small queue, or that arrive near the top of a large one, are sifted or rebuilt. The rest wait in buckets or in their callers' slots, which changes no answer.
+- Once someone has posted a request, a combiner that has been replaced may finish at most 7 calls of its own alone. While nobody has, it may go on for about 4,096 calls after its last batch.
+- A call that's canceled or past its deadline still waits for the answer to a request that it has posted. From 5 s after that, Stet won't let it sleep, so it polls instead of napping, may take back a role that it has just handed over, and has Stet log "cleanup failed" once a second.
 - A call whose task is stopped may or may not take effect, and may do so just after the stop is reported. No other call is affected.
-- Once someone is waiting, a combiner that has been replaced may finish up to 31 calls of its own alone. While nobody is, it may go on for about 4,096 calls after its last batch.
+- A waiting removal gives an item or *finished* if it can, even when it's canceled or out of time. Otherwise *canceled* comes before *timed out*.
+- A waiting removal only looks once if its limit is zero or less, or its task is already canceled or past its deadline. Then it never counts as a waiting worker.
+- A waiter counts as a waiting worker until it's given an item, gives up or is stopped, even while it's awake and looking.
+- A waiter that gives up or is stopped takes no later item. Waiters are served in no set order, and a plain removal may get there first.
 - An insert that's held in its caller's slot counts as a solo call, and so does a change that's made to it there.
-- A handle from another queue changes nothing.
+- A handle from another queue, or from a refused insert, changes nothing and counts as no request.
