@@ -66,7 +66,7 @@ Each proof is about one step under one lock, or about one caller's own call. **T
 
 **Proved of the desk,** which gives out the combiner's role:
 - It gives out one batch at a time, with every slot that's waiting. If the combiner has served `max_batches` and another caller is waiting, it hands the role over instead. It may take the role back if nobody else has after a long wait. That a running caller gets there first is only tested.
-- It allows at most 32 solo calls at a time. While someone is waiting, it allows only the combiner any, and only what's left of its `max_solo_calls`.
+- It allows at most 7 solo calls at a time. While someone is waiting, it allows only the combiner any, and only what's left of its `max_solo_calls`.
 
 **Proved of a call:**
 - It serves at most one batch, and only one that the desk has just given it. It reads every slot in that batch, and delivers every reply before it ends the batch.

@@ -128,7 +128,9 @@ fn Caller.post_and_wait(edit self, request: Request) -> Answer {
   Pool.announce(@desk, @slot)
   match @await_answer_or_duty() {
     :answer(answer) => {
-      @was_combiner = false
+      // A takeover shows that calls are far apart, so this caller keeps its spare ones. Otherwise
+      // it would have to post again, and each post would cut short the others' spare calls.
+      @was_combiner = @was_combiner and Pool.was_taken_over(@desk)
       answer
     }
     :duty(duty) => {

@@ -69,7 +69,8 @@ pub unique type Caller {
   store: Int,
   slot: Int,
   lease: Lease,
-  // Whether this caller served its own last request. If not, it needn't ask for solo calls.
+  // Whether this caller has served a batch, and since then has had answers only from takeovers. If
+  // not, it needn't ask for solo calls.
   was_combiner: Bool = false,
   solo_calls_left: Size = 0,
   // How many it has been allowed since the last batch that it served.

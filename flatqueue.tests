@@ -135,14 +135,14 @@ test "a caller that keeps calling passes a posted request over only so many time
 }
 
 // These tests write out the limits that NOTES.md gives, so that they can't follow the code's own.
-test "a replaced combiner passes a waiting request 31 times at most" {
+test "a replaced combiner passes a waiting request 7 times at most" {
   queue = Queue.new()
   var first = queue.join(), second = queue.join()
   waiter = queue.join()
   for _ in 0..2 { first.insert(3, 30) }
   second.insert(2, 20)
   waiter.post(:insert(Item { priority: 1, value: 10 }))
-  for _ in 0..31 { first.insert(3, 30) }
+  for _ in 0..7 { first.insert(3, 30) }
   expect first.remove() == Item { priority: 1, value: 10 }
 }
 
@@ -154,8 +154,43 @@ test "that holds wherever it is in its spare calls" {
   second.insert(2, 20)
   for _ in 0..each(0..66) { first.insert(3, 30) }
   waiter.post(:remove)
-  for _ in 0..=31 { first.insert(3, 30) }
+  for _ in 0..=7 { first.insert(3, 30) }
   expect Pool.answer(waiter.slot) is not none
+}
+
+test "that holds if it's replaced just as the desk allows its solo calls" {
+  queue = Queue.new()
+  var first = queue.join()
+  (second, waiter) = (queue.join(), queue.join())
+  first.insert(3, 30)
+  expect first.ask_for_solo_calls()
+  beats = Pool.look(queue.desk, second.slot, 0, :none_yet).beats
+  second.serve_batch(Pool.look(queue.desk, second.slot, beats, :long).duty else panic("it's idle"))
+  waiter.post(:remove)
+  for _ in 0..=7 { first.insert(3, 30) }
+  expect Pool.answer(waiter.slot) is not none
+}
+
+test "a replaced combiner keeps its spare calls if a takeover answers its request" {
+  queue = Queue.new(Options { max_polls: 0 })
+  var first = queue.join(), second = queue.join()
+  third = queue.join()
+  first.insert(1, 10)
+  second.insert(2, 20)
+  third.post(:remove)
+  _ = tasks.all(
+    () => first.insert(3, 30),
+    () => {
+      _ = tasks.sleep(1us)
+      beats = Pool.look(queue.desk, third.slot, 0, :none_yet).beats
+      if Pool.look(queue.desk, third.slot, beats, :long).duty is some(duty) {
+        third.serve_batch(duty)
+      }
+    },
+  )
+
+  for _ in 0..100 { first.insert(3, 30) }
+  expect queue.stats().batches() == 3
 }
 
 test "while nobody waits, a replaced combiner goes on for about 4,096 calls" {
@@ -241,7 +276,7 @@ test "a waiting caller leaves the role with a combiner that has been busy since 
   waiter = queue.join()
   busy.insert(0, 0)
   seen = Pool.look(queue.desk, waiter.slot, 0, :none_yet).beats
-  busy.insert(0, 0)
+  for _ in 0..32 { busy.insert(0, 0) }
   sighting = Pool.look(queue.desk, waiter.slot, seen, :long)
   expect sighting.duty is none
   expect Pool.look(queue.desk, waiter.slot, sighting.beats, :long).duty is not none

@@ -172,7 +172,7 @@ internal fn Locker.allow_solo_calls(
   has_spare_calls: Bool,
 ) -> Size? {
   claim if result is some(allowed) {
-    allowed <= 32 and Desk.allow_solo_calls(_, slot, has_spare_calls) returned allowed
+    allowed <= 7 and Desk.allow_solo_calls(_, slot, has_spare_calls) returned allowed
   }
 
   if @owner == key { @desk().allow_solo_calls(slot, has_spare_calls) } else { none }
@@ -198,6 +198,8 @@ internal fn Locker.look(
   duty = desk.begin_batch(slot, if desk.beats == beats_seen { wait } else { :none_yet })
   Sighting { beats: desk.beats, duty }
 }
+
+internal fn Locker.was_taken_over(self, _number: Int) -> Bool { @desk().was_taken_over }
 
 internal fn Locker.begin_nap(edit self, _number: Int, slot: Int) -> Size { @desk().begin_nap(slot) }
 

@@ -6,8 +6,12 @@
 
 pub type Limit = Int where it >= 1
 
-// A combiner comes back to the desk after this many solo calls, which shows that it's still busy.
-pub const solo_calls_per_beat = 32
+// A caller comes back to the desk after this many solo calls, in case it has been replaced.
+const solo_calls_at_a_time = 7
+
+// A combiner shows that it's still busy once in this many solo calls. With fewer, one whose calls
+// are a microsecond apart would seem busy, and everyone else would nap while it worked.
+const solo_calls_per_beat = 32
 
 type Role =
   | vacant
@@ -31,6 +35,9 @@ pub type Desk {
   napping: Set<Int>,
   // Goes up while the combiner is busy. Waiting callers watch this, and stay away from the store.
   pub readonly beats: Size,
+  solo_calls_since_beat: Size,
+  // Whether the latest batch's combiner had just taken the role from an idle one.
+  pub readonly was_taken_over: Bool,
 } where in_batch <= waiting.size
   claim @batches_in_turn <= @max_batches
   claim @solo_calls_left <= max(@max_solo_calls, 1)
@@ -58,6 +65,8 @@ pub fn Desk.new(max_batches: Limit, max_solo_calls: Size) -> Desk {
     solo_calls_left: 0,
     napping: Set(),
     beats: 0,
+    solo_calls_since_beat: 0,
+    was_taken_over: false,
   }
 }
 
@@ -81,8 +90,8 @@ pub fn Desk.announce(edit self, slot: Int) {
 pub fn Desk.allow_solo_calls(edit self, slot: Int, has_spare_calls: Bool = false) -> Size {
   claim @role == old @role and @waiting == old @waiting and @batches_in_turn == old @batches_in_turn
 
-  // A caller that's replaced just after this makes one call, and then the 31 that NOTES.md allows.
-  claim result <= 32
+  // These are all that a caller can finish alone if it's replaced just after this.
+  claim result <= 7
   claim if @role != :between_batches(slot) and result > 0 {
     has_spare_calls and @waiting.is_empty()
   }
@@ -92,17 +101,22 @@ pub fn Desk.allow_solo_calls(edit self, slot: Int, has_spare_calls: Bool = false
 
   if @role != :between_batches(slot) {
     return if has_spare_calls and @waiting.is_empty() {
-      min(@max_solo_calls, solo_calls_per_beat)
+      min(@max_solo_calls, solo_calls_at_a_time)
     } else {
       0
     }
   }
 
-  @beats += 1
   if @solo_calls_left == 0 and @waiting.is_empty() { @solo_calls_left = max(@max_solo_calls, 1) }
 
-  allowed = min(@solo_calls_left, solo_calls_per_beat)
+  allowed = min(@solo_calls_left, solo_calls_at_a_time)
   @solo_calls_left -= allowed
+  @solo_calls_since_beat += allowed
+  if @solo_calls_since_beat >= solo_calls_per_beat {
+    @solo_calls_since_beat -= solo_calls_per_beat
+    @beats += 1
+  }
+
   allowed
 }
 
@@ -149,6 +163,7 @@ pub fn Desk.begin_batch(edit self, slot: Int, wait: Wait) -> Duty? {
     return none
   }
 
+  @was_taken_over = @role is :between_batches(_) and not is_same_turn
   @role = :in_batch(slot)
   @batches_in_turn = if has_batches_left { @batches_in_turn + 1 } else { 1 }
   @in_batch = @waiting.size
