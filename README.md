@@ -58,7 +58,7 @@ Each proof is about one step under one lock, or about one caller's own call. **T
 **Proved of the store,** which has the heap and its buckets:
 - A removal gets an item that nothing in the store outranks, and gets none only if there are none. No item is lost or handed out twice.
 - A handle's ticket changes its own item and no other, and does nothing once that item has left. This takes it as given that the ticket came from this queue.
-- A batch answers each new request once, just as some one-at-a-time order would. A request that the next batch brings again isn't served again. The store remembers no more replies than its latest batch had requests.
+- A batch answers each new request once, just as some one-at-a-time order would. A request that any later batch brings again isn't served again, even after its caller has left. The store keeps a caller's latest reply only until it's told that the caller has left.
 - An insert goes straight to a remover only when nothing in the heap outranks it. That every such chance is taken is only tested.
 - While a tray is out, the store answers no removal with an item behind its floor, or with none, and answers no change to an item in it. A refusal changes nothing, and with no tray out it refuses no batch. Accepting a tray adds just its items and ends its permit, and does nothing without that permit.
 - Each request that's served, each batch, match and rebuild, and each tray that's accepted is counted once. `size()` is the number of items.
@@ -76,7 +76,7 @@ Each proof is about one step under one lock, or about one caller's own call. **T
 - A handle from another queue changes nothing.
 
 **Only tested:**
-- How those fit together: that the pool passes each call to the right desk, store or slot, that a tray's items line up with their handles, that each permit has a higher number than the last, that a request is in every batch until its reply is delivered, and that a caller collects the trays that the store needs.
+- How those fit together: that the pool passes each call to the right desk, store or slot, that a tray's items line up with their handles, that each permit has a higher number than the last, that a caller's requests are numbered so that the store takes them as new, and that a caller collects the trays that the store needs.
 - That every waiter gets its answer, and that any call ends.
 - Callers that are stopped partway, canceled or late, and joining and leaving.
 - That memory as a whole doesn't grow with the number of calls or with the rest of the pool, including stale entries and the record of changed items.

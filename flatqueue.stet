@@ -108,7 +108,11 @@ pub fn Queue.join(self) -> Caller fails PoolFull uses Pool, tasks {
   if not Pool.belongs_to(@desk, @key) { panic(wrong_pool) }
   (lease, slot) = rent_locker(@key, :slot)
   renew_at = inserts_per_permit(@options)
-  Caller { queue: self, key: @key, desk: @desk, store: @store, slot, lease, renew_at }
+  caller = Caller { queue: self, key: @key, desk: @desk, store: @store, slot, lease, renew_at }
+
+  // The Caller comes first, so that its cleanup retires the slot if this task is stopped.
+  Pool.skip_serials(slot, Pool.enroll(@store, slot))
+  caller
 }
 
 // Returns the number of items. It holds up the combiner, so keep it out of a busy loop.

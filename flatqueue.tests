@@ -458,17 +458,38 @@ test "a request takes effect once, however many combiners in a row are stopped" 
   expect caller.remove() is none and waiters.all(waiter => Pool.answer(waiter.slot) is not none)
 }
 
-fn posting_of_caller_that_leaves(queue: Queue) -> Posting {
+// Returns its posting, and the reply that was never delivered.
+fn serve_caller_that_leaves(queue: Queue, request: Request) -> (Posting, Reply) {
   caller = queue.join()
-  caller.post(:remove)
-  Pool.posting(caller.slot, queue.key) else panic("it has just been posted")
+  caller.post(request)
+  posting = Pool.posting(caller.slot, queue.key) else panic("it has just been posted")
+  (posting, in_pool(Pool.serve(queue.store, 1, [posting]))[0])
+}
+
+test "a request takes effect once, whoever comes and goes before it's brought again" {
+  queue = Queue.new()
+  (posting, _) = serve_caller_that_leaves(queue, :insert(Item { priority: 1, value: 10 }))
+  successors = List.filled_by(each(0, 1, 2), _ => queue.join())
+  for value in 0..3 { insert_as_new_caller(queue, value) }
+  _ = Pool.serve(queue.store, 1, [posting])
+  expect queue.size() == 4 and successors.all(caller => Pool.answer(caller.slot) is none)
+}
+
+test "a caller is served, however many requests were posted by those that have left" {
+  queue = Queue.new(Options { max_solo_calls: 0 })
+  var early = queue.join()
+  _ = take_turns(queue, 20)
+  late = List.filled_by(3, _ => queue.join())
+  for caller in late { caller.post(:remove) }
+  expect early.remove() is none and late.all(caller => Pool.answer(caller.slot) is not none)
 }
 
 test "a reply to a caller that has left doesn't reach the next one in its slot" {
   queue = Queue.new()
-  posting = posting_of_caller_that_leaves(queue)
+  (posting, late_reply) = serve_caller_that_leaves(queue, :remove)
   successor = queue.join()
   successor.post(:insert(Item { priority: 2, value: 2 }))
+  Pool.deliver(late_reply.slot, late_reply)
   for reply in in_pool(Pool.serve(queue.store, 1, [posting])) { Pool.deliver(reply.slot, reply) }
   expect successor.slot == posting.slot and Pool.answer(successor.slot) is none
 }

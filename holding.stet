@@ -124,6 +124,7 @@ fn retry_with_trays<T: Owned>(store: Int, key: Key, call: fn() -> T?) -> T {
 }
 
 fn leave(desk: Int, store: Int, key: Key, slot: Int) {
+  Pool.retire(store, key, slot, Pool.last_serial(slot))
   collect_own_tray(store, key, slot)
   Pool.leave(desk, key, slot)
 }

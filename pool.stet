@@ -33,9 +33,12 @@ type Contents = vacant | listing(Listing) | desk(Desk) | store(Box<Store>) | slo
 type Mail = empty | posted(Request) | answered(Answer)
 type Slot { tray: Tray, mail: Mail }
 
-// `posts` counts the requests of all the locker's owners, so a serial number is never used twice.
+// `posts` goes up with the requests of all the locker's owners, so a serial number is never used
+// twice.
 pub port type Locker { owner: Key?, contents: Contents, posts: Int, padding: [u8; 64] }
-  claim every method except [post, listing, desk, store, slot] { @posts == old @posts }
+  claim every method except [post, skip_serials, listing, desk, store, slot] {
+    @posts == old @posts
+  }
 
 // The padding keeps two threads' slots out of one cache line.
 fn Locker.new(take contents: Contents) -> Locker {
@@ -113,6 +116,14 @@ internal fn Locker.post(edit self, _number: Int, key: Key, request: Request) -> 
   @slot().mail = :posted(request)
   true
 }
+
+internal fn Locker.skip_serials(edit self, _number: Int, up_to: Int) {
+  claim @posts == max(old @posts, up_to)
+
+  @posts = max(@posts, up_to)
+}
+
+internal fn Locker.last_serial(self, _number: Int) -> Int { @posts }
 
 // Reads the request in a slot, where it stays until it's answered. The caller that announced the
 // slot may have left since, so the locker could hold anything.
@@ -209,6 +220,12 @@ internal fn Locker.end_batch(edit self, _number: Int, slot: Int) { @desk().end_b
 
 internal fn Locker.leave(edit self, _number: Int, key: Key, slot: Int) {
   if @owner == key { @desk().leave(slot) }
+}
+
+internal fn Locker.enroll(edit self, _number: Int, slot: Int) -> Int { @store().enroll(slot) }
+
+internal fn Locker.retire(edit self, _number: Int, key: Key, slot: Int, last_serial: Int) {
+  if @owner == key { @store().retire(slot, last_serial) }
 }
 
 internal fn Locker.serve(

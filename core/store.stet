@@ -16,11 +16,13 @@ const heap_fraction_above_floor = 4
 pub data Posting { slot: Int, serial: Int, request: Request }
 pub data Reply { slot: Int, serial: Int, answer: Answer }
 
-// The latest request that a slot has had served.
-type Receipt { serial: Int = 0, answer: Answer? = none }
+// No request from this slot with this serial number or a lower one will be served from now on. The
+// answer is that of the latest, if it was served and its caller is still here.
+type Receipt { serial: Int, answer: Answer? = none }
 
-// By slot.
-type Receipts = Map<Int, Receipt>
+// Slots are numbered across the whole pool, so only those with a caller have receipts of their own.
+// The rest share one, whose serial number is `retired`.
+type Receipts { by_slot: Map<Int, Receipt> = Map(), retired: Int = 0 }
 
 pub type Store {
   // The lowest floor of any permit, so no item in a tray outranks it.
@@ -35,9 +37,9 @@ pub type Store {
   batch: Batch,
   // What the latest batch did.
   answers: Answers,
-  // One for each slot in the latest batch. Its combiner may be stopped before it has delivered its
-  // replies, and then each batch brings the same requests again, until one has.
-  receipts: Receipts = Map(),
+  // A combiner may be stopped before it has delivered its replies, and then later ones bring the
+  // same requests again.
+  receipts: Receipts = Receipts {},
   stats: Stats,
 }
   claim @heap.is_sound() and @batch.requests.is_empty()
@@ -61,7 +63,13 @@ pub type Store {
       and @solo_calls == old @solo_calls
       and @stats == old @stats
   }
-  claim every method except [serve] { identical(@receipts, old @receipts) }
+  // A request that has been served is never new again, whoever has come and gone since.
+  claim every method {
+    every slot: Int {
+      receipt_of(@receipts, slot).serial >= receipt_of(old @receipts, slot).serial
+    }
+  }
+  claim every method except [serve, enroll, retire] { identical(@receipts, old @receipts) }
   // A permit lasts until its tray is accepted.
   claim every method except [grant_permit, accept] { identical(@permits, old @permits) }
 
@@ -234,8 +242,30 @@ pub fn Store.end_recall(edit self, id: Int) {
   _ = @recalls.swap_remove(id)
 }
 
-// Serves the postings as the given batch of a turn, counting from 1. One that was in the last batch
-// too gets the same reply again, and changes nothing. It may refuse, as `serve_solo` does.
+// Gives a new caller's slot a receipt. Returns the serial number that its postings have to exceed.
+pub fn Store.enroll(edit self, slot: Int) -> Int {
+  claim @receipts.by_slot.get(slot)?.serial == result
+  claim every other: Int {
+    receipt_of(@receipts, other) == receipt_of(old @receipts, other)
+  }
+
+  @receipts.by_slot.get_or_insert(slot, Receipt { serial: @receipts.retired }).serial
+}
+
+// Forgets a caller that's leaving. A combiner may still bring its postings, up to `last_serial`.
+pub fn Store.retire(edit self, slot: Int, last_serial: Int) {
+  claim not @receipts.by_slot.has(slot) and receipt_of(@receipts, slot).serial >= last_serial
+  claim every other: Int {
+    other == slot or @receipts.by_slot.get(other) == (old @receipts).by_slot.get(other)
+  }
+
+  served = @receipts.by_slot.swap_remove(slot)?.serial else last_serial
+  @receipts.retired = max(@receipts.retired, max(served, last_serial))
+}
+
+// Serves the postings as the given batch of a turn, counting from 1. One that has been served
+// before changes nothing, and gets the same reply again unless its caller has left. It may refuse,
+// as `serve_solo` does.
 pub fn Store.serve(edit self, number_in_turn: Size, postings: [Posting]) -> List<Reply>? {
   // A batch that's refused changes nothing, and none is refused unless a tray is out.
   claim if result is none { identical(self, old self) and not @permits.is_empty() }
@@ -259,17 +289,14 @@ pub fn Store.serve(edit self, number_in_turn: Size, postings: [Posting]) -> List
   // Each reply is its slot's receipt, and the receipts have the answers.
   claim if result is some(replies) {
     are_filed(@answers.list, postings, old @receipts, @receipts)
-      and replies.size == postings.size
-      and every at, reply in replies {
-        reply.slot == postings[at].slot
-          and reply.serial >= postings[at].serial
-          and receipt_of(@receipts, reply.slot)
-            == Receipt { serial: reply.serial, answer: reply.answer }
-      }
+      and replies == postings.filter_map(posting => latest_reply(@receipts, posting.slot))
   }
 
-  // Slots are numbered across the whole pool, so nothing is kept for one that isn't in the batch.
-  claim if result is not none { @receipts.size <= postings.size }
+  // None of these postings is new any more, and only a new one has given its slot a receipt.
+  claim if result is not none {
+    (every posting in postings { receipt_of(@receipts, posting.slot).serial >= posting.serial })
+      and adds_only_for_new(@receipts, old @receipts, postings)
+  }
 
   // The batch is counted once, with just its new postings.
   claim if result is not none {
@@ -289,7 +316,7 @@ pub fn Store.serve(edit self, number_in_turn: Size, postings: [Posting]) -> List
   if @must_refuse(postings) { return none }
 
   count_turn(edit @stats, number_in_turn)
-  @receipts = add_new_postings(postings, @receipts, edit @batch)
+  add_new_postings(postings, edit @batch, edit @receipts)
   proof if @floor is some(floor) {
     @heap.can_give_fewer(removals_in(postings), @batch.removals(), floor)
   }
@@ -300,7 +327,7 @@ pub fn Store.serve(edit self, number_in_turn: Size, postings: [Posting]) -> List
 
   proof @answers.are_of_the_right_kinds()
   file_answers(@answers, postings, edit @receipts, proof_only(old @receipts))
-  postings.map(posting => latest_reply(@receipts, posting.slot))
+  postings.filter_map(posting => latest_reply(@receipts, posting.slot))
 }
 
 fn Store.must_refuse(self, postings: [Posting]) -> Bool {
@@ -322,27 +349,23 @@ fn Store.must_refuse(self, postings: [Posting]) -> Bool {
   false
 }
 
-// Puts each posting that's new in the batch, by its position. Returns a receipt for each posting's
-// slot, which is blank if it has a new one.
-fn add_new_postings(postings: [Posting], before: Receipts, edit batch: Batch) -> Receipts {
+// Puts each posting that's new in the batch, by its position, and gives its slot a blank receipt.
+fn add_new_postings(postings: [Posting], edit batch: Batch, edit receipts: Receipts) {
   proved require batch.requests.is_empty()
-  claim are_the_new_ones(batch.requests, postings, before)
-  claim has_opened(result, before, postings) and result.size <= postings.size
+  claim are_the_new_ones(batch.requests, postings, old receipts)
+  claim has_opened(receipts, old receipts, postings)
   claim batch.removals() <= removals_in(postings)
 
-  var receipts: Receipts = Map()
   for at, posting in postings {
-    invariant are_the_new_ones(batch.requests, postings[..at], before)
-    invariant has_opened(receipts, before, postings[..at]) and receipts.size <= at
+    invariant are_the_new_ones(batch.requests, postings[..at], old receipts)
+    invariant has_opened(receipts, old receipts, postings[..at])
     invariant batch.removals() <= removals_in(postings[..at])
 
-    edit receipt = receipts.get_or_insert(posting.slot, before.get(posting.slot) else Receipt {})
-    if posting.serial <= receipt.serial { continue }
-    receipt = Receipt { serial: posting.serial }
+    latest = receipts.by_slot.get(posting.slot)?.serial else receipts.retired
+    if posting.serial <= latest { continue }
+    receipts.by_slot[posting.slot] = Receipt { serial: posting.serial }
     batch.add(at, posting.request)
   }
-
-  receipts
 }
 
 fn file_answers(
@@ -353,27 +376,43 @@ fn file_answers(
 ) {
   proved require answers.is_complete() and are_the_new_ones(answers.requests, postings, before)
   proved require has_opened(receipts, before, postings)
-  claim are_filed(answers.list, postings, before, receipts) and receipts.size == old receipts.size
+  claim are_filed(answers.list, postings, before, receipts)
   claim every slot: Int {
     receipt_of(receipts, slot).serial == receipt_of(old receipts, slot).serial
+      and receipts.by_slot.has(slot) == (old receipts).by_slot.has(slot)
   }
 
   for answered in answers.list {
     // A stopped caller's request can share a batch with the next one in its slot.
     posting = postings[answered.slot]
 
-    edit receipt = receipts[posting.slot]
+    edit receipt = receipts.by_slot[posting.slot]
     if receipt.serial == posting.serial { receipt.answer = answered.answer }
   }
 }
 
-fn latest_reply(receipts: Receipts, slot: Int) -> Reply {
-  receipt = receipts[slot]
-  answer = receipt.answer else panic("a batch answers every request")
-  Reply { slot, serial: receipt.serial, answer }
+fn latest_reply(receipts: Receipts, slot: Int) -> Reply? {
+  claim if receipt_of(receipts, slot).answer is some(answer) {
+    result == Reply { slot, serial: receipt_of(receipts, slot).serial, answer }
+  } else {
+    result is none
+  }
+
+  receipt = try receipts.by_slot.get(slot)
+  Reply { slot, serial: receipt.serial, answer: try receipt.answer }
 }
 
-spec fn receipt_of(receipts: Receipts, slot: Int) -> Receipt { receipts.get(slot) else Receipt {} }
+spec fn receipt_of(receipts: Receipts, slot: Int) -> Receipt {
+  receipts.by_slot.get(slot) else Receipt { serial: receipts.retired }
+}
+
+// Whether each receipt that has been added is for a posting that hadn't been served or retired.
+spec fn adds_only_for_new(receipts: Receipts, before: Receipts, postings: [Posting]) -> Bool {
+  every slot, _ in receipts.by_slot {
+    before.by_slot.has(slot)
+      or any posting in postings { posting.slot == slot and posting.serial > before.retired }
+  }
+}
 
 spec fn removals_in(postings: [Posting]) -> Int {
   postings.count(posting => posting.request is :remove)
@@ -387,7 +426,8 @@ spec fn Store.changes_no_held_item(self, postings: [Posting]) -> Bool {
   }
 }
 
-// Whether a posting is later than its slot's receipt, and than any that it has ahead of it here.
+// Whether a posting is later than any that its slot has had served or retired, or has ahead of it
+// here.
 spec fn is_new(postings: [Posting], at: Int, receipts: Receipts) -> Bool {
   posting = postings.get(at) else return false
   posting.serial > receipt_of(receipts, posting.slot).serial and every earlier in 0..at {
@@ -407,10 +447,11 @@ spec fn are_the_new_ones(
 
 // Whether each slot's receipt is for its latest posting, and is as it was if none of those is new.
 spec fn has_opened(receipts: Receipts, before: Receipts, postings: [Posting]) -> Bool {
-  (every posting in postings {
-    receipts.get(posting.slot) is some(receipt) and receipt.serial >= posting.serial
-  })
-    and every slot, receipt in receipts {
+  (every posting in postings { receipt_of(receipts, posting.slot).serial >= posting.serial })
+    and receipts.retired == before.retired
+    and adds_only_for_new(receipts, before, postings)
+    and every slot: Int {
+      receipt = receipt_of(receipts, slot)
       receipt == receipt_of(before, slot)
         or (receipt.serial > receipt_of(before, slot).serial
           and any posting in postings { posting.slot == slot and posting.serial == receipt.serial })
@@ -418,7 +459,7 @@ spec fn has_opened(receipts: Receipts, before: Receipts, postings: [Posting]) ->
 }
 
 // Whether each answer is in its slot's receipt, unless that's for a later posting, and no receipt
-// that's kept has changed but for a later one.
+// has changed but for a later one.
 spec fn are_filed(
   answers: [Answered],
   postings: [Posting],
@@ -431,7 +472,8 @@ spec fn are_filed(
         or receipt_of(receipts, posting.slot)
           == Receipt { serial: posting.serial, answer: answered.answer })
   })
-    and every slot, receipt in receipts {
-      receipt == receipt_of(before, slot) or receipt.serial > receipt_of(before, slot).serial
+    and every slot: Int {
+      receipt_of(receipts, slot) == receipt_of(before, slot)
+        or receipt_of(receipts, slot).serial > receipt_of(before, slot).serial
     }
 }

@@ -35,6 +35,32 @@ test "a posting that's brought again gets the same reply, and takes effect once"
   expect state.size() == 1 and state.stats.batch_sizes == [0, 0, 0, 1]
 }
 
+test "that holds for every later batch" {
+  var state = Store.new()
+  replies = state.must_serve(1, [insert(0, 1, 1)])
+  for serial in 1..=each(1, 5) {
+    _ = state.must_serve(1, [insert(1, serial, 2), remove(2, serial)])
+  }
+
+  expect state.serve(1, [insert(0, 1, 1)]) == replies and state.size() == 1
+}
+
+test "a posting is never served once its caller has left, and leaves nothing behind" {
+  var state = Store.new()
+  _ = state.enroll(0)
+  _ = state.enroll(1)
+  was_served = each(false, true)
+  if was_served { _ = state.must_serve(1, [insert(0, 5, 1)]) }
+  state.retire(0, 5)
+  expect state.must_serve(1, [insert(0, 5, 1)]).is_empty() and state.size() == Int(was_served)
+  expect state.receipts.by_slot.keys() == [1]
+
+  // The callers that were here, and those that come, are still served.
+  expect state.enroll(0) == 5
+  replies = state.must_serve(1, [insert(0, 5, 1), insert(1, 1, 2), insert(0, 6, 3)])
+  expect replies.map(reply => reply.serial) == [6, 1, 6] and state.size() == Int(was_served) + 2
+}
+
 test "two postings from one slot both take effect, and only the later is answered" {
   var state = Store.new()
   replies = state.must_serve(1, [insert(0, 1, 1), insert(1, 1, 2), remove(1, 2)])

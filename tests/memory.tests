@@ -15,6 +15,26 @@ test "the thousandth queue in a pool costs no more than the first"
   expect sim.bytes_allocated(use_new_queue) <= first and others.size == 999
 }
 
+fn post_as_new_caller(queue: Queue) {
+  var caller = queue.join()
+  _ = caller.remove()
+}
+
+test "a queue keeps nothing for callers that have left, though each had another slot"
+    with Pool = flatqueue.new_pool() {
+  (queue, other) = (Queue.new(), Queue.new())
+
+  // The pool's own record of its places grows to its full size here.
+  _ = List.filled_by(110, _ => other.join())
+  post_as_new_caller(queue)
+  first = sim.bytes_allocated(() => post_as_new_caller(queue))
+  var crowd = List<Caller>()
+  for _ in 0..100 {
+    crowd.push(other.join())
+    expect sim.bytes_allocated(() => post_as_new_caller(queue)) <= first
+  }
+}
+
 const places = 300
 
 // Before a `rejoin`, one caller joins another queue, and then this many more do.
