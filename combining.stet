@@ -79,6 +79,7 @@ inline fn Caller.call(edit self, request: Request) -> Answer {
   // The answer is the one that it was given there.
   claim match result {
     :inserted(ticket) => Caller.hold returned some(ticket)
+    :refused => false
     :removed(item) => item is not none and Pool.remove_solo returned item
     :changed(was_found) => was_found and Pool.change_held returned true
   }

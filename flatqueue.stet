@@ -86,9 +86,18 @@ pub unique type Caller {
 } cleanup leave(desk, store, key, slot)
 
 // Names an inserted item. Any caller of the same queue may use it.
-pub type Handle { queue: Key, ticket: Ticket }
+pub type Handle { queue: Key, ticket: Ticket? }
 
 pub Handle is Equal
+
+// Whether the insert added nothing, since the queue was closed.
+pub fn Handle.is_refused(self) -> Bool { @ticket is none }
+
+pub data Closed {}
+
+pub Closed is Shown {
+  fn text(self) -> Text { "the queue is closed" }
+}
 
 pub data PoolFull {}
 
@@ -126,16 +135,43 @@ pub fn Queue.stats(self) -> Stats uses Pool {
   Pool.stats(@store, @key) else retry_with_trays(@store, @key, () => Pool.stats(@store, @key))
 }
 
+// Refuses every later insert, for good. The items that are in the queue stay. Closing it again does
+// nothing.
+pub fn Queue.close(self) uses Pool, tasks {
+  claim Pool.close(@store, @key) returned some(_)
+
+  _ = Pool.close(@store, @key) else retry_with_trays(@store, @key, () => Pool.close(@store, @key))
+}
+
+// If the queue may be closed, ask the handle whether it `is_refused`, or use `insert_or_fail`.
 pub inline fn Caller.insert(edit self, priority: Int, value: Int) -> ignorable Handle
     uses Pool, tasks {
   claim before Caller.call(_, request) {
     request == :insert(Item { priority, value }) and Caller.call never called
   }
 
-  claim result.queue == old @key and Caller.call returned :inserted(result.ticket)
+  claim result.queue == old @key
+  claim if result.ticket is some(ticket) {
+    Caller.call returned :inserted(ticket)
+  } else {
+    Caller.call returned :refused
+  }
 
-  :inserted(ticket) = @call(:insert(Item { priority, value })) else panic(wrong_answer)
-  Handle { queue: @key, ticket }
+  match @call(:insert(Item { priority, value })) {
+    :inserted(ticket) => Handle { queue: @key, ticket }
+    :refused => Handle { queue: @key, ticket: none }
+    :removed(_) | :changed(_) => panic(wrong_answer)
+  }
+}
+
+// Like `insert`, but it fails if the queue is closed, so a refusal can't go unnoticed.
+pub inline fn Caller.insert_or_fail(edit self, priority: Int, value: Int) -> ignorable Handle
+    fails Closed uses Pool, tasks {
+  claim fails == (Caller.call returned :refused)
+
+  handle = @insert(priority, value)
+  if handle.is_refused() { fail Closed {} }
+  handle
 }
 
 // Removes an item that no other outranks. If the queue is empty, it returns none without waiting
@@ -154,14 +190,20 @@ pub inline fn Caller.change_priority(edit self, handle: Handle, priority: Int) -
     uses Pool, tasks {
   claim before Caller.call(_, request) {
     handle.queue == old @key
-      and request == :change(handle.ticket, priority)
+      and handle.ticket is some(ticket)
+      and request == :change(ticket, priority)
       and Caller.call never called
   }
 
-  claim if handle.queue == old @key { Caller.call returned :changed(result) } else { not result }
+  claim if handle.queue == old @key and not handle.is_refused() {
+    Caller.call returned :changed(result)
+  } else {
+    not result
+  }
 
   if handle.queue != @key { return false }
-  :changed(was_found) = @call(:change(handle.ticket, priority)) else panic(wrong_answer)
+  ticket = handle.ticket else return false
+  :changed(was_found) = @call(:change(ticket, priority)) else panic(wrong_answer)
   was_found
 }
 

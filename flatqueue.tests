@@ -688,6 +688,56 @@ test "a collector that's late leaves the tray of another queue's caller alone" {
   expect successor.remove() == held_item
 }
 
+test "closing keeps a held insert, and its caller can hold no more" {
+  queue = Queue.new(small_trays)
+  var (caller, handle) = holder(queue)
+  queue.close()
+  for _ in 0..10 { expect caller.insert(30, 3).is_refused() }
+  expect caller.change_priority(handle, 5) and queue.size() == 2
+  expect caller.remove()?.value == 2 and caller.remove()?.value == 1 and caller.remove() is none
+}
+
+test "an insert that was posted before a close is refused, and goes to no remover" {
+  queue = Queue.new()
+  inserter = queue.join()
+  inserter.post(:insert(Item { priority: 1, value: 10 }))
+  queue.close()
+  var remover = queue.join()
+  expect remover.remove() is none and Pool.answer(inserter.slot) == Answer.refused
+  expect queue.stats() == Stats { batch_sizes: [0, 0, 1], turns: 1, longest_turn: 1 }
+}
+
+test "an insert that was served before a close is accepted, though its reply comes after" {
+  queue = Queue.new()
+  inserter = queue.join()
+  inserter.post(:insert(Item { priority: 1, value: 10 }))
+  abandon_batch(queue, 0)
+  queue.close()
+  var remover = queue.join()
+  expect remover.remove()?.value == 10 and Pool.answer(inserter.slot) is some(:inserted(_))
+}
+
+test "a refused insert can be caught, and its handle changes nothing" {
+  queue = Queue.new()
+  var caller = queue.join()
+  expect not caller.insert_or_fail(1, 10).is_refused()
+  queue.close()
+  expect caller.insert_or_fail(2, 20) fails Closed {}
+  expect not caller.change_priority(caller.insert(3, 30), 0)
+  expect queue.stats().requests() == 3 and caller.remove() == Item { priority: 1, value: 10 }
+}
+
+test "closing can't reach into another pool" {
+  sim.allow_panics(1)
+  queue = Queue.new()
+  with Pool = new_pool() {
+    other = Queue.new()
+    expect tasks.isolated(() => queue.close()) fails tasks.StopReport { .. }
+    insert_as_new_caller(other, 1)
+    expect other.store == queue.store and other.size() == 1
+  }
+}
+
 // A change's number picks one of the latest inserts, by any caller.
 type Step = insert(i8) | remove | change(u8, i8) | rejoin | size
 
@@ -732,3 +782,4 @@ test "callers that take turns agree with a plain list" (steps: List<(Bool, Step)
 }
 
 expect "{PoolFull {}}" == "the pool is full, so give new_pool more places"
+expect "{Closed {}}" == "the queue is closed"

@@ -278,6 +278,12 @@ internal fn Locker.begin_recall(edit self, _number: Int, id: Int) -> List<(Int, 
 
 internal fn Locker.end_recall(edit self, _number: Int, id: Int) { @store().end_recall(id) }
 
+internal fn Locker.close(edit self, _number: Int, key: Key) -> Bool? {
+  claim if result is not none { Store.close returned true }
+
+  if @owner == key and @store().close() { true } else { none }
+}
+
 internal fn Locker.size(self, _number: Int, key: Key) -> Size? {
   if @owner == key { @store().size() } else { none }
 }

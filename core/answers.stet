@@ -7,6 +7,7 @@ pub data Answered { slot: Int, answer: Answer }
 pub type Answers {
   pub readonly list: List<Answered> = [],
   pub readonly start: ProofOnly<Model> = proof_only(Model {}),
+  pub readonly is_closed: ProofOnly<Bool> = proof_only(false),
   // The queue at the start, and then after each answer.
   models: ProofOnly<List<Model>> = proof_only([Model {}]),
   // The request in each slot.
@@ -16,7 +17,7 @@ pub type Answers {
   // A queue that took the requests one at a time, in this order, could have given these answers.
   claim every at, answered in @list {
     @requests.get(answered.slot) is some(request)
-      and @models[at].may_answer(request, answered.answer, @models[at + 1])
+      and @models[at].may_answer(@is_closed, request, answered.answer, @models[at + 1])
   }
 
 pub spec fn Answers.end(self) -> Model { @models[@list.size] }
@@ -41,21 +42,25 @@ pub fn Answers.new() -> Answers { Answers {} }
 pub fn Answers.begin(
   edit self,
   start: ProofOnly<Model>,
+  is_closed: ProofOnly<Bool>,
   requests: ProofOnly<SpecMap<Int, Request>>,
 ) {
   claim @list.is_empty()
     and identical(@start, start)
     and identical(@end(), start)
+    and @is_closed == is_closed
     and identical(@requests, requests)
 
   @list.clear()
   @start = start
+  @is_closed = is_closed
   @models = proof_only([start])
   @requests = requests
 }
 
 pub fn Answers.add(edit self, slot: Int, answer: Answer, after: ProofOnly<Model>) {
-  proved require @requests.get(slot) is some(request) and @end().may_answer(request, answer, after)
+  proved require @requests.get(slot) is some(request)
+    and @end().may_answer(@is_closed, request, answer, after)
   claim identical(@end(), after)
   claim every other: Int {
     @count_for(other) == (old self).count_for(other) + Int(other == slot)

@@ -2,21 +2,21 @@
 //
 // Every caller in a batch is still waiting, so the requests may take effect in any order. The order
 // here is the removals, each just after any insert that it's matched with, then the other inserts,
-// and then the changes of priority.
+// and then the changes of priority. A closed queue refuses all of the inserts first.
 import ./answers { Answers }
 import ./heap { IndexedHeap, Item, Ticket, is_worth_rebuilding }
 
 pub type Request = insert(Item) | remove | change(Ticket, Int)
-pub type Answer = inserted(Ticket) | removed(Item?) | changed(Bool)
+pub type Answer = inserted(Ticket) | refused | removed(Item?) | changed(Bool)
 
 // Answers one request, without the cost of sorting it into a batch.
-pub fn serve_one(edit heap: IndexedHeap, request: Request) -> Answer {
+pub fn serve_one(edit heap: IndexedHeap, is_closed: Bool, request: Request) -> Answer {
   proved require heap.is_sound()
-  claim heap.is_sound() and (old heap).model().may_answer(request, result, heap.model())
+  claim heap.is_sound() and (old heap).model().may_answer(is_closed, request, result, heap.model())
   claim if request is :remove { result == :removed((old heap).top()) }
 
   match request {
-    :insert(item) => :inserted(heap.push(item))
+    :insert(item) => if is_closed { :refused } else { :inserted(heap.push(item)) }
     :remove => {
       top = heap.top()
       if top is not none { heap.drop_top() }
@@ -92,7 +92,12 @@ pub fn Batch.add(edit self, slot: Int, request: Request) {
 }
 
 // Applies the requests to the heap, and replaces `answers` with theirs.
-pub fn Batch.serve(edit self, edit heap: IndexedHeap, edit answers: Answers) -> Work {
+pub fn Batch.serve(
+  edit self,
+  edit heap: IndexedHeap,
+  edit answers: Answers,
+  is_closed: Bool = false,
+) -> Work {
   proved require heap.is_sound()
   claim heap.is_sound() and @requests.is_empty()
   claim result.matched == hand_over.calls.size
@@ -100,15 +105,19 @@ pub fn Batch.serve(edit self, edit heap: IndexedHeap, edit answers: Answers) -> 
 
   // Each request is answered once, and between them they make all of the change to the heap.
   claim identical(answers.requests, old @requests) and answers.is_complete()
+  claim answers.is_closed == is_closed
   claim identical(answers.start, (old heap).model()) and identical(answers.end(), heap.model())
   claim every floor: Int {
     if (old heap).can_give((old self).removals(), floor) { answers.removed_only_up_to(floor) }
   }
 
-  answers.begin(proof_only(heap.model()), @requests)
+  answers.begin(proof_only(heap.model()), proof_only(is_closed), @requests)
   if @removers.size > 0 and @inserts.size > 1 { @inserts.sort_by(insert => insert.item.priority) }
-  matched = serve_removers(@removers, @inserts, edit heap, edit answers)
-  unmatched = @inserts[matched..]
+  refused = if is_closed { @inserts.size } else { 0 }
+  refuse(@inserts[..refused], edit answers)
+  accepted = @inserts[refused..]
+  matched = serve_removers(@removers, accepted, edit heap, edit answers)
+  unmatched = accepted[matched..]
   has_rebuilt = is_worth_rebuilding(unmatched.size + @changes.size, heap.size() + unmatched.size)
   serve_inserts(unmatched, has_rebuilt, edit heap, edit answers)
   serve_changes(@changes, has_rebuilt, edit heap, edit answers)
@@ -121,6 +130,24 @@ pub fn Batch.serve(edit self, edit heap: IndexedHeap, edit answers: Answers) -> 
   Work { matched, has_rebuilt }
 }
 
+fn refuse(inserts: [Insert], edit answers: Answers) {
+  proved require answers.list.is_empty() and (answers.is_closed or inserts.is_empty())
+  proved require are_inserts(inserts, answers.requests)
+  claim identical(answers.end(), (old answers).end())
+  claim every floor: Int { answers.removed_only_up_to(floor) }
+  claim every slot: Int {
+    answers.count_for(slot) == inserts.count(insert => insert.slot == slot)
+  }
+
+  for insert in inserts {
+    answers.add(insert.slot, :refused, proof_only(answers.end()))
+  }
+}
+
+spec fn are_accepted(inserts: [Insert], answers: Answers) -> Bool {
+  are_inserts(inserts, answers.requests) and (inserts.is_empty() or not answers.is_closed)
+}
+
 // Gives each remover the best item that's left, whether that's in the heap or among the inserts.
 // Returns the number that came from the inserts. Those after that many are still to be answered.
 fn serve_removers(
@@ -131,13 +158,15 @@ fn serve_removers(
 ) -> Size {
   proved require heap.is_sound()
     and identical(answers.end(), heap.model())
-    and answers.list.is_empty()
-  proved require are_removers(removers, answers.requests) and are_inserts(inserts, answers.requests)
+    and every floor: Int { answers.removed_only_up_to(floor) }
+  proved require are_removers(removers, answers.requests) and are_accepted(inserts, answers)
   claim heap.is_sound() and identical(answers.end(), heap.model()) and result <= inserts.size
   claim result == hand_over.calls.size
   claim every slot: Int {
     answers.count_for(slot)
-      == removers.count_of(slot) + inserts[..result].count(insert => insert.slot == slot)
+      == (old answers).count_for(slot)
+        + removers.count_of(slot)
+        + inserts[..result].count(insert => insert.slot == slot)
   }
 
   claim every floor: Int {
@@ -150,7 +179,9 @@ fn serve_removers(
     invariant matched == hand_over.calls.size
     invariant every slot: Int {
       answers.count_for(slot)
-        == removers[..at].count_of(slot) + inserts[..matched].count(insert => insert.slot == slot)
+        == (old answers).count_for(slot)
+          + removers[..at].count_of(slot)
+          + inserts[..matched].count(insert => insert.slot == slot)
     }
 
     invariant every floor: Int {
@@ -175,8 +206,7 @@ fn hand_over(insert: Insert, remover: Int, edit heap: IndexedHeap, edit answers:
   // This is the spec's rule for matching.
   proved require heap.model().has_none_above(insert.item.priority)
   proved require heap.is_sound() and identical(answers.end(), heap.model())
-  proved require are_inserts([insert], answers.requests)
-    and are_removers([remover], answers.requests)
+  proved require are_accepted([insert], answers) and are_removers([remover], answers.requests)
   claim heap.is_sound() and identical(answers.end(), heap.model())
   claim every slot: Int {
     answers.count_for(slot)
@@ -248,7 +278,7 @@ fn serve_inserts(
   edit answers: Answers,
 ) {
   proved require has_only_edited(heap, will_rebuild, answers, answers)
-  proved require are_inserts(inserts, answers.requests)
+  proved require are_accepted(inserts, answers)
   claim has_only_edited(heap, will_rebuild, old answers, answers)
   claim every slot: Int {
     answers.count_for(slot)

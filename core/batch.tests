@@ -80,7 +80,7 @@ test "a request that's served alone does what a batch of one would" (start: List
 
   var batched = copy alone
   (answers, _) = serve_all(edit batched, [request])
-  expect answers == [serve_one(edit alone, request)]
+  expect answers == [serve_one(edit alone, is_closed: false, request: request)]
   expect is_sound(alone) and contents(alone) == contents(batched)
 }
 

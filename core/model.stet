@@ -13,10 +13,17 @@ pub spec data Model {
 }
 
 // Whether this queue could give this answer to this request, and be left as `after`.
-pub spec fn Model.may_answer(self, request: Request, answer: Answer, after: Model) -> Bool {
+pub spec fn Model.may_answer(
+  self,
+  is_closed: Bool,
+  request: Request,
+  answer: Answer,
+  after: Model,
+) -> Bool {
   opaque
   match (request, answer) {
-    (:insert(item), :inserted(ticket)) => @may_insert(item, ticket, after)
+    (:insert(item), :inserted(ticket)) => not is_closed and @may_insert(item, ticket, after)
+    (:insert(_), :refused) => is_closed and identical(after, self)
     (:remove, :removed(item)) => @may_remove(item, after)
     (:change(ticket, priority), :changed(was_found)) =>
       @may_change(ticket, priority, was_found, after)
@@ -110,13 +117,14 @@ pub spec fn Model.could_get(self, request: Request) -> Bool {
 // An item stays as it is, until a change names it or a remover is handed it.
 pub proof fn no_item_is_lost(
   before: Model,
+  is_closed: Bool,
   request: Request,
   answer: Answer,
   after: Model,
   ticket: Ticket,
   item: Item,
 ) {
-  require before.may_answer(request, answer, after), before.could_get(request)
+  require before.may_answer(is_closed, request, answer, after), before.could_get(request)
   require before.holds(ticket, item)
   claim after.holds(ticket, item)
     or answer == :removed(item)
@@ -126,8 +134,8 @@ pub proof fn no_item_is_lost(
 }
 
 // A remover is handed an item that was in the queue, and that one alone is then gone.
-pub proof fn a_removal_uses_up_its_item(before: Model, item: Item, after: Model) {
-  require before.may_answer(:remove, :removed(item), after)
+pub proof fn a_removal_uses_up_its_item(before: Model, is_closed: Bool, item: Item, after: Model) {
+  require before.may_answer(is_closed, :remove, :removed(item), after)
   claim after.priorities.size() == before.priorities.size() - 1
   claim any ticket: Ticket {
     before.holds(ticket, item) and after.gone.has(ticket) and not after.priorities.has(ticket)
@@ -135,8 +143,14 @@ pub proof fn a_removal_uses_up_its_item(before: Model, item: Item, after: Model)
 }
 
 // So no item is handed out twice, and an old handle reaches nothing.
-pub proof fn no_item_comes_back(before: Model, request: Request, answer: Answer, after: Model) {
-  require before.may_answer(request, answer, after),
+pub proof fn no_item_comes_back(
+  before: Model,
+  is_closed: Bool,
+  request: Request,
+  answer: Answer,
+  after: Model,
+) {
+  require before.may_answer(is_closed, request, answer, after),
     before.could_get(request),
     before.is_consistent()
   claim after.is_consistent()
@@ -152,11 +166,25 @@ pub proof fn no_item_comes_back(before: Model, request: Request, answer: Answer,
 // A remover is never turned away, or handed a worse item, while a better one waits.
 pub proof fn no_item_is_passed_over(
   before: Model,
+  is_closed: Bool,
   answer: Answer,
   after: Model,
   ticket: Ticket,
   item: Item,
 ) {
-  require before.may_answer(:remove, answer, after), before.holds(ticket, item)
+  require before.may_answer(is_closed, :remove, answer, after), before.holds(ticket, item)
   claim answer is :removed(some(got)) and got.priority <= item.priority
+}
+
+// Once a closed queue is empty, nothing goes in or comes out.
+pub proof fn a_finished_queue_stays_so(
+  before: Model,
+  request: Request,
+  answer: Answer,
+  after: Model,
+) {
+  require before.may_answer(true, request, answer, after), before.could_get(request)
+  require before.priorities.is_empty()
+  claim identical(after, before)
+  claim answer is :refused | :removed(none) | :changed(false)
 }

@@ -29,6 +29,7 @@ pub type Store {
   floor: Int? = none,
   // This is apart from `stats` so that a removal writes to only one cache line.
   solo_calls: Size = 0,
+  is_closed: Bool = false,
   heap: IndexedHeap,
   // Each slot's permit, until its tray has been accepted.
   permits: Map<Int, Permit> = Map(),
@@ -70,6 +71,9 @@ pub type Store {
     }
   }
   claim every method except [serve, enroll, retire] { identical(@receipts, old @receipts) }
+  // Closing is for good, and then no insert can be held either.
+  claim every method except [close] { @is_closed == old @is_closed }
+  claim if @is_closed { @permits.is_empty() }
   // A permit lasts until its tray is accepted.
   claim every method except [grant_permit, accept] { identical(@permits, old @permits) }
 
@@ -91,6 +95,7 @@ spec fn Store.trays_allow(self, request: Request, answer: Answer) -> Bool {
 
 pub fn Store.new() -> Store {
   claim identical(result.model(), Model {}) and result.requests_counted() == 0
+  claim not result.is_closed
 
   Store { heap: IndexedHeap.new(), batch: Batch.new(), answers: Answers.new(), stats: Stats {} }
 }
@@ -109,11 +114,21 @@ pub fn Store.counts(self) -> Stats? {
   if @permits.is_empty() { Stats { ..@stats, solo_calls: @solo_calls } } else { none }
 }
 
+// Returns false, and changes nothing, until the trays have been recalled.
+pub fn Store.close(edit self) -> Bool {
+  claim result == @permits.is_empty()
+  claim if result { @is_closed } else { identical(self, old self) }
+
+  if not @permits.is_empty() { return false }
+  @is_closed = true
+  true
+}
+
 // Serves a request that's in no slot. Returns none, and changes nothing, if the answer could depend
 // on what's in a tray.
 pub fn Store.serve_solo(edit self, request: Request) -> Answer? {
   claim if result is some(answer) {
-    (old self).model().may_answer(request, answer, @model())
+    (old self).model().may_answer(@is_closed, request, answer, @model())
       and @trays_allow(request, answer)
       and @solo_calls == old @solo_calls + 1
       and @stats == old @stats
@@ -123,7 +138,7 @@ pub fn Store.serve_solo(edit self, request: Request) -> Answer? {
 
   if @needs_trays(request, 0) { return none }
   @solo_calls += 1
-  serve_one(edit @heap, request)
+  serve_one(edit @heap, @is_closed, request)
 }
 
 // Serves the usual solo removal more quickly. Returns none, and changes nothing, for any other.
@@ -162,11 +177,12 @@ fn Store.needs_trays(self, request: Request, earlier_removals: Size) -> Bool {
   }
 }
 
-// Lets a slot hold up to `capacity` inserts, unless there's a recall, or its last tray is still on
-// its way here.
+// Lets a slot hold up to `capacity` inserts, unless the queue is closed, there's a recall, or its
+// last tray is still on its way here.
 pub fn Store.grant_permit(edit self, slot: Int, capacity: Size) -> Permit? {
   require capacity > 0
-  claim (result is not none) == ((old @recalls).is_empty() and not (old @permits).has(slot))
+  claim (result is not none)
+    == (not @is_closed and (old @recalls).is_empty() and not (old @permits).has(slot))
   claim if result is some(permit) {
     @permits.get(slot) == permit
   } else {
@@ -177,7 +193,7 @@ pub fn Store.grant_permit(edit self, slot: Int, capacity: Size) -> Permit? {
     other == slot or @permits.get(other) == (old @permits).get(other)
   }
 
-  if not @recalls.is_empty() or @permits.has(slot) { return none }
+  if @is_closed or not @recalls.is_empty() or @permits.has(slot) { return none }
   rank = min(capacity * trays_above_floor, @heap.size() / heap_fraction_above_floor)
   floor = @heap.priority_at_rank(rank) else Int.min_value()
   permit = Permit { floor, cells: @heap.reserve(capacity) }
@@ -274,6 +290,7 @@ pub fn Store.serve(edit self, number_in_turn: Size, postings: [Posting]) -> List
   claim if result is not none {
     are_the_new_ones(@answers.requests, postings, old @receipts)
       and @answers.is_complete()
+      and @answers.is_closed == @is_closed
       and identical(@answers.start, (old self).model())
       and identical(@answers.end(), @model())
   }
@@ -322,7 +339,7 @@ pub fn Store.serve(edit self, number_in_turn: Size, postings: [Posting]) -> List
   }
 
   size = @batch.size()
-  work = @batch.serve(edit @heap, edit @answers)
+  work = @batch.serve(edit @heap, edit @answers, @is_closed)
   if size > 0 { count_batch(edit @stats, size, work) }
 
   proof @answers.are_of_the_right_kinds()

@@ -199,6 +199,31 @@ fn check_runs(threads: [List<Step>], options: Options) {
   expect has_order(first_items, history)
 }
 
+// Returns the values that were accepted. Nothing is accepted after a refusal.
+fn insert_some(queue: Queue, first_value: Int) -> List<Int> {
+  var caller = joined(queue), accepted = List<Int>()
+  for value in first_value..first_value + 4 {
+    if caller.insert(value, value).is_refused() { continue }
+    expect value == first_value + accepted.size
+    accepted.push(value)
+  }
+
+  accepted
+}
+
+test "an insert that races with a close is either accepted or refused" {
+  queue = Queue.new(Options { max_held_inserts: each(0, 2), max_solo_calls: each(0, 256) })
+  accepted = simulate(only: [], () => cores.map([0, 10, 20], first => {
+    if first < 20 { return insert_some(queue, first) }
+    queue.close()
+    insert_some(queue, first)
+  }))
+
+  expect accepted[2].is_empty() and queue.stats().requests() == 12
+  var caller = joined(queue)
+  expect List.filled_by(queue.size(), _ => caller.remove()?.value else -1) == accepted.flatten()
+}
+
 test "the search lets a remover miss an insert only if their calls overlap" {
   insert = TimedCall {
     step: :insert(0),
