@@ -6,7 +6,7 @@
 
 pub module
 
-part combining, holding, pool
+part combining, holding, pool, waiting
 
 import tasks
 import ./core/batch
@@ -23,6 +23,9 @@ claim never uses Pool.serve_solo except [Caller.call]
 claim never uses Pool.remove_solo except [Caller.call]
 claim never uses Pool.hold except [Caller.hold]
 claim never uses Pool.change_held except [Caller.change_held]
+
+// So those on `Caller.await_item` cover every look that a waiter makes.
+claim never uses Pool.look_for_item except [Caller.await_item]
 
 // A smaller priority outranks a larger one. The value is the caller's own, such as an id.
 pub type Item = heap.Item
@@ -92,6 +95,15 @@ pub Handle is Equal
 
 // Whether the insert added nothing, since the queue was closed.
 pub fn Handle.is_refused(self) -> Bool { @ticket is none }
+
+// How a waiting removal ended.
+pub type Removal =
+  | item(Item)
+  // The queue is closed and empty, so no item will ever come out.
+  | finished
+  // With these two, the queue is open and empty. If both apply, it's `canceled`.
+  | timed_out
+  | canceled
 
 pub data Closed {}
 
@@ -182,6 +194,19 @@ pub inline fn Caller.remove(edit self) -> Item? uses Pool, tasks {
 
   :removed(item) = @call(:remove) else panic(wrong_answer)
   item
+}
+
+// Like `remove`, but it sleeps while the queue is open and empty, until `limit` has passed or the
+// task is canceled or past its deadline. With a limit of zero or less, it looks once.
+pub inline fn Caller.remove_or_wait(edit self, limit: Duration = forever) -> Removal
+    uses Pool, tasks {
+  // It makes one request, and looks further only if that got nothing.
+  claim Caller.call.calls.size == 1
+  claim before Caller.await_item { Caller.remove returned none }
+  claim (result is :item(item) and Caller.remove returned some(item))
+    or Caller.await_item returned result
+
+  if @remove() is some(item) { :item(item) } else { @await_item(limit) }
 }
 
 // Raises or lowers an item's priority. Returns false, and changes nothing, if the item isn't in

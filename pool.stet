@@ -13,6 +13,7 @@ pub type Request = batch.Request
 pub type Answer = batch.Answer
 pub type Posting = store.Posting
 pub type Reply = store.Reply
+pub type Found = store.Found
 pub type Reservation = cells.Reservation
 pub type Permit = tray.Permit
 pub type Bundle = tray.Bundle
@@ -81,7 +82,7 @@ internal fn Locker.end_lease(edit self, _number: Int, lease_id: Key) {
   if listing.leased.swap_remove(lease_id) is some(number) { listing.vacant.push(number) }
 }
 
-internal fn Locker.occupy(edit self, _number: Int, key: Key, purpose: Purpose) {
+internal fn Locker.occupy(edit self, _number: Int, key: Key, purpose: Purpose) uses tasks {
   claim if purpose is :desk(options) {
     @contents is :desk(made)
       and made.max_batches == options.max_batches
@@ -233,7 +234,7 @@ internal fn Locker.serve(
   _number: Int,
   number_in_turn: Size,
   postings: [Posting],
-) -> List<Reply>? {
+) -> List<Reply>? uses tasks {
   // `Caller.call` counts on a refused batch changing nothing.
   claim if result is none { identical(self, old self) }
 
@@ -244,7 +245,8 @@ internal fn Locker.remove_solo(edit self, _number: Int, key: Key) -> Item? {
   if @owner == key { @store().remove_solo() } else { none }
 }
 
-internal fn Locker.serve_solo(edit self, _number: Int, key: Key, request: Request) -> Answer? {
+internal fn Locker.serve_solo(edit self, _number: Int, key: Key, request: Request) -> Answer?
+    uses tasks {
   if @owner == key { @store().serve_solo(request) } else { none }
 }
 
@@ -278,10 +280,22 @@ internal fn Locker.begin_recall(edit self, _number: Int, id: Int) -> List<(Int, 
 
 internal fn Locker.end_recall(edit self, _number: Int, id: Int) { @store().end_recall(id) }
 
-internal fn Locker.close(edit self, _number: Int, key: Key) -> Bool? {
+internal fn Locker.close(edit self, _number: Int, key: Key) -> Bool? uses tasks {
   claim if result is not none { Store.close returned true }
 
   if @owner == key and @store().close() { true } else { none }
+}
+
+internal fn Locker.bell(self, _number: Int) -> tasks.Notify { @store().bell() }
+
+internal fn Locker.look_for_item(
+  edit self,
+  _number: Int,
+  key: Key,
+  slot: Int,
+  will_wait: Bool,
+) -> Found? {
+  if @owner == key { @store().look_for_item(slot, will_wait) } else { none }
 }
 
 internal fn Locker.size(self, _number: Int, key: Key) -> Size? {

@@ -3,6 +3,7 @@
 import ./batch { Answer, Request }
 import ./cells { Reservation }
 import ./heap { Item, Ticket }
+import ./store { Found }
 
 // Each insert has a ticket of its own, which tells its item from any that's equal to it.
 pub spec data Model {
@@ -43,6 +44,15 @@ pub spec fn Model.may_remove(self, removed: Item?, after: Model) -> Bool {
   item = removed else return @priorities.is_empty() and identical(after, self)
   @has_none_above(item.priority)
     and any ticket: Ticket { @holds(ticket, item) and identical(after, @without(ticket)) }
+}
+
+// A waiter finds what a removal would, and learns whether an empty queue is closed.
+pub spec fn Model.may_find(self, is_closed: Bool, found: Found, after: Model) -> Bool {
+  match found {
+    :item(item) => @may_remove(item, after)
+    :finished => @may_remove(none, after) and is_closed
+    :nothing => @may_remove(none, after) and not is_closed
+  }
 }
 
 // A change moves its own item and no other, and does nothing once that has left. This says nothing
@@ -187,4 +197,19 @@ pub proof fn a_finished_queue_stays_so(
   require before.priorities.is_empty()
   claim identical(after, before)
   claim answer is :refused | :removed(none) | :changed(false)
+}
+
+// A waiter isn't sent to sleep, or sent home, while there's work. It doesn't sleep on a closed
+// queue either.
+pub proof fn no_waiter_misses_work(
+  before: Model,
+  is_closed: Bool,
+  found: Found,
+  after: Model,
+  ticket: Ticket,
+  item: Item,
+) {
+  require before.may_find(is_closed, found, after)
+  claim if before.holds(ticket, item) { found is :item(got) and got.priority <= item.priority }
+  claim if is_closed { found is not :nothing }
 }

@@ -1,10 +1,12 @@
 // A queue's heap, and the record of what has been done to it.
+import tasks
 import ./answers { Answered, Answers }
 import ./batch { Answer, Batch, Request, serve_one }
 import ./heap { IndexedHeap, Item }
 import ./model { Model }
 import ./stats { Stats, count_batch, count_turn, requests_in }
 import ./tray { Bundle, Permit }
+import ./waiters { Waiters }
 
 // The floor is put this many trays' worth of items from the top, or this fraction of the heap if
 // that's less. Nearer, removals would soon reach it, and further, more inserts would fall below it.
@@ -15,6 +17,9 @@ const heap_fraction_above_floor = 4
 // last, starting from 1.
 pub data Posting { slot: Int, serial: Int, request: Request }
 pub data Reply { slot: Int, serial: Int, answer: Answer }
+
+// What a waiting removal finds when it looks.
+pub type Found = item(Item) | finished | nothing
 
 // No request from this slot with this serial number or a lower one will be served from now on. The
 // answer is that of the latest, if it was served and its caller is still here.
@@ -30,6 +35,7 @@ pub type Store {
   // This is apart from `stats` so that a removal writes to only one cache line.
   solo_calls: Size = 0,
   is_closed: Bool = false,
+  waiters: Waiters,
   heap: IndexedHeap,
   // Each slot's permit, until its tray has been accepted.
   permits: Map<Int, Permit> = Map(),
@@ -58,11 +64,13 @@ pub type Store {
         other_slot == slot or other.cells.first_serial != permit.cells.first_serial
       }
   }
-  // Only serving a request or accepting a tray changes the items or the counts.
-  claim every method except [serve_solo, remove_solo, serve, accept] {
+  // Only serving a request or accepting a tray changes the items or the counts. A waiter's look may
+  // take an item too, but isn't counted.
+  claim every method except [serve_solo, remove_solo, serve, accept, look_for_item] {
     identical(@model(), (old self).model())
-      and @solo_calls == old @solo_calls
-      and @stats == old @stats
+  }
+  claim every method except [serve_solo, remove_solo, serve, accept] {
+    @solo_calls == old @solo_calls and @stats == old @stats
   }
   // A request that has been served is never new again, whoever has come and gone since.
   claim every method {
@@ -74,6 +82,19 @@ pub type Store {
   // Closing is for good, and then no insert can be held either.
   claim every method except [close] { @is_closed == old @is_closed }
   claim if @is_closed { @permits.is_empty() }
+  // Nobody is asleep beside an item, even a held one, or on a closed queue.
+  claim if @waiters.has_sleepers { @model().priorities.is_empty() and not @is_closed }
+  claim if not @waiters.slots.is_empty() { @permits.is_empty() }
+  // That's since they're woken, and not since they're forgotten.
+  claim every method {
+    @waiters.bell == old @waiters.bell
+      and if old @waiters.has_sleepers and not @waiters.has_sleepers {
+        @waiters.slots.is_empty() or waiters.ring(@waiters.bell) called
+      }
+  }
+  claim every method except [look_for_item, retire] {
+    identical(@waiters.slots, old @waiters.slots)
+  }
   // A permit lasts until its tray is accepted.
   claim every method except [grant_permit, accept] { identical(@permits, old @permits) }
 
@@ -95,9 +116,15 @@ spec fn Store.trays_allow(self, request: Request, answer: Answer) -> Bool {
 
 pub fn Store.new() -> Store {
   claim identical(result.model(), Model {}) and result.requests_counted() == 0
-  claim not result.is_closed
+  claim not result.is_closed and result.waiters.slots.is_empty()
 
-  Store { heap: IndexedHeap.new(), batch: Batch.new(), answers: Answers.new(), stats: Stats {} }
+  Store {
+    waiters: Waiters.new(),
+    heap: IndexedHeap.new(),
+    batch: Batch.new(),
+    answers: Answers.new(),
+    stats: Stats {},
+  }
 }
 
 // These two return none until the trays have been recalled.
@@ -121,7 +148,47 @@ pub fn Store.close(edit self) -> Bool {
 
   if not @permits.is_empty() { return false }
   @is_closed = true
+  @waiters.wake()
   true
+}
+
+pub fn Store.bell(self) -> tasks.Notify { @waiters.bell }
+
+// Takes an item for a waiting removal. If there's nothing and the caller will wait, it's a waiter
+// until its next look. It may refuse, as `serve_solo` does.
+pub fn Store.look_for_item(edit self, slot: Int, will_wait: Bool) -> Found? {
+  claim if result is some(found) {
+    (old self).model().may_find(@is_closed, found, @model())
+      and if found is :item(item) {
+        @trays_allow(:remove, :removed(item))
+      } else {
+        @permits.is_empty()
+      }
+  } else {
+    identical(self, old self) and not @permits.is_empty()
+  }
+
+  claim if result is some(found) {
+    is_waiting = will_wait and found is :nothing
+    @waiters.slots.has(slot) == is_waiting and if is_waiting { @waiters.has_sleepers }
+  }
+
+  claim every other: Int {
+    other == slot or @waiters.slots.has(other) == (old @waiters.slots).has(other)
+  }
+
+  if @heap.pop_up_to(@floor else Int.max_value()) is some(item) {
+    @waiters.remove(slot)
+    return :item(item)
+  }
+
+  if not @permits.is_empty() { return none }
+  if will_wait and not @is_closed { @waiters.add(slot) } else { @waiters.remove(slot) }
+  if @is_closed { :finished } else { :nothing }
+}
+
+inline fn wake_for_items(edit waiters: Waiters, heap: IndexedHeap) {
+  if waiters.has_sleepers and heap.size() > 0 { waiters.wake() }
 }
 
 // Serves a request that's in no slot. Returns none, and changes nothing, if the answer could depend
@@ -138,7 +205,9 @@ pub fn Store.serve_solo(edit self, request: Request) -> Answer? {
 
   if @needs_trays(request, 0) { return none }
   @solo_calls += 1
-  serve_one(edit @heap, @is_closed, request)
+  answer = serve_one(edit @heap, @is_closed, request)
+  wake_for_items(edit @waiters, @heap)
+  answer
 }
 
 // Serves the usual solo removal more quickly. Returns none, and changes nothing, for any other.
@@ -177,12 +246,16 @@ fn Store.needs_trays(self, request: Request, earlier_removals: Size) -> Bool {
   }
 }
 
-// Lets a slot hold up to `capacity` inserts, unless the queue is closed, there's a recall, or its
-// last tray is still on its way here.
+// Lets a slot hold up to `capacity` inserts, unless there's a recall, or its last tray is still on
+// its way here. A held insert can't be refused or wake anyone, so there are no permits either once
+// the queue is closed, or while it has waiters.
 pub fn Store.grant_permit(edit self, slot: Int, capacity: Size) -> Permit? {
   require capacity > 0
   claim (result is not none)
-    == (not @is_closed and (old @recalls).is_empty() and not (old @permits).has(slot))
+    == (not @is_closed
+      and @waiters.slots.is_empty()
+      and (old @recalls).is_empty()
+      and not (old @permits).has(slot))
   claim if result is some(permit) {
     @permits.get(slot) == permit
   } else {
@@ -193,7 +266,8 @@ pub fn Store.grant_permit(edit self, slot: Int, capacity: Size) -> Permit? {
     other == slot or @permits.get(other) == (old @permits).get(other)
   }
 
-  if @is_closed or not @recalls.is_empty() or @permits.has(slot) { return none }
+  if @is_closed or not @waiters.slots.is_empty() { return none }
+  if not @recalls.is_empty() or @permits.has(slot) { return none }
   rank = min(capacity * trays_above_floor, @heap.size() / heap_fraction_above_floor)
   floor = @heap.priority_at_rank(rank) else Int.min_value()
   permit = Permit { floor, cells: @heap.reserve(capacity) }
@@ -272,9 +346,14 @@ pub fn Store.enroll(edit self, slot: Int) -> Int {
 pub fn Store.retire(edit self, slot: Int, last_serial: Int) {
   claim not @receipts.by_slot.has(slot) and receipt_of(@receipts, slot).serial >= last_serial
   claim every other: Int {
+    @waiters.slots.has(other) == (other != slot and (old @waiters.slots).has(other))
+  }
+
+  claim every other: Int {
     other == slot or @receipts.by_slot.get(other) == (old @receipts).by_slot.get(other)
   }
 
+  @waiters.remove(slot)
   served = @receipts.by_slot.swap_remove(slot)?.serial else last_serial
   @receipts.retired = max(@receipts.retired, max(served, last_serial))
 }
@@ -341,6 +420,7 @@ pub fn Store.serve(edit self, number_in_turn: Size, postings: [Posting]) -> List
   size = @batch.size()
   work = @batch.serve(edit @heap, edit @answers, @is_closed)
   if size > 0 { count_batch(edit @stats, size, work) }
+  wake_for_items(edit @waiters, @heap)
 
   proof @answers.are_of_the_right_kinds()
   file_answers(@answers, postings, edit @receipts, proof_only(old @receipts))

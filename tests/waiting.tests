@@ -1,0 +1,240 @@
+// Waiting for items, and being told that there will be no more.
+import cores
+import flatqueue { Item, Options, Pool, Queue, Removal }
+import sim
+import tasks
+
+with Pool = flatqueue.new_pool()
+
+fn item(priority: Int, value: Int) -> Removal { :item(Item { priority, value }) }
+
+fn wait_once(queue: Queue, limit: Duration = forever) -> Removal {
+  var caller = queue.join()
+  caller.remove_or_wait(limit)
+}
+
+// Returns the values that it got before the queue finished.
+fn work(queue: Queue) -> List<Int> {
+  var caller = queue.join(), values = List<Int>()
+  loop {
+    match caller.remove_or_wait() {
+      :item(got) => values.push(got.value)
+      :finished => return values
+      :timed_out | :canceled => panic("it had no limit")
+    }
+  }
+}
+
+fn insert_after(queue: Queue, delay: Duration, priority: Int, value: Int) {
+  _ = tasks.sleep(delay)
+  var caller = queue.join()
+  caller.insert_or_fail(priority, value)
+}
+
+test "a waiting removal gives the best item, or times out no sooner than its limit" {
+  sim.set_max_delay(0ms)
+  queue = Queue.new()
+  var caller = queue.join()
+  start = Clock.monotonic()
+  expect caller.remove_or_wait(each(0s, -1s)) == :timed_out and Clock.monotonic() == start
+  expect caller.remove_or_wait(50ms) == :timed_out and Clock.monotonic() - start == 50ms
+  caller.insert(4, 40)
+  caller.insert(2, 20)
+  expect List.filled_by(3, _ => caller.remove_or_wait(0s)) == [item(2, 20), item(4, 40), :timed_out]
+  expect queue.stats().requests() == 7
+}
+
+test "waiters sleep until an inserter wakes them, though it never calls again" {
+  queue = Queue.new(Options { max_held_inserts: each(0, 4, 1024), max_solo_calls: each(0, 256) })
+  var inserter = queue.join()
+  (_, removals) = tasks.all(
+    () => {
+      _ = tasks.sleep(1s)
+      looks = Pool.look_for_item.calls.size
+      _ = tasks.sleep(1h)
+      expect Pool.look_for_item.calls.size == looks
+      for n in 1..=8 { inserter.insert(n, n) }
+    },
+    () => tasks.map_index(8, _ => wait_once(queue)),
+  )
+
+  expect every n in 1..=8 { removals.has(item(n, n)) } and queue.stats().requests() == 16
+}
+
+test "a closed queue refuses inserts, gives out what it has, and then is finished" {
+  queue = Queue.new()
+  var caller = queue.join()
+  caller.insert(5, 50)
+  caller.insert(3, 30)
+  last = caller.insert(9, 90)
+  for _ in 0..2 { queue.close() }
+  expect caller.insert(1, 10).is_refused() and queue.size() == 3
+  expect caller.change_priority(last, 0)
+  limit = each(0s, 1s, forever)
+  expect List.filled_by(5, _ => caller.remove_or_wait(limit))
+    == [item(0, 90), item(3, 30), item(5, 50), :finished, :finished]
+  expect caller.remove() is none and queue.stats().requests() == 11
+}
+
+test "closing wakes every waiter" {
+  queue = Queue.new()
+  (removals, _) = tasks.all(
+    () => tasks.map_index(3, _ => wait_once(queue)),
+    () => {
+      _ = tasks.sleep(1s)
+      queue.close()
+    },
+  )
+
+  expect removals == List.filled(3, Removal.finished) and queue.stats().requests() == 3
+}
+
+test "a waiter that's canceled leaves the next item to another" {
+  queue = Queue.new()
+  (_, second) = tasks.all(
+    () => {
+      expect tasks.cancel_when(() => wait_once(queue), () => _ = tasks.sleep(1s)) == :canceled
+      insert_after(queue, 0s, 7, 70)
+    },
+    () => wait_once(queue),
+  )
+
+  expect second == item(7, 70) and queue.size() == 0
+}
+
+test "a deadline cancels a waiter promptly, even if its limit ends then too" {
+  sim.set_max_delay(0ms)
+  queue = Queue.new()
+  (deadline, limit) = each((0s, 0s), (0s, forever), (1s, 1s), (1s, 2s), (1s, forever))
+  start = Clock.monotonic()
+  expect tasks.limit_waits(deadline, () => wait_once(queue, limit)) == :canceled
+  expect Clock.monotonic() - start == deadline
+  expect tasks.limit_waits(2s, () => wait_once(queue, 1s)) == :timed_out
+}
+
+test "a canceled caller is still given an item, or told that the queue is finished" {
+  queue = Queue.new()
+  insert_after(queue, 0s, 1, 10)
+  queue.close()
+  expect tasks.limit_waits(0s, () => [wait_once(queue), wait_once(queue)])
+    == [item(1, 10), :finished]
+}
+
+test "a unit of work that's long past its deadline is told so every time" {
+  queue = Queue.new()
+  expect tasks.isolated(() => tasks.limit_waits(0s, () => {
+    tasks.uncanceled(forever, () => _ = tasks.sleep(6s))
+    var caller = queue.join()
+    List.filled_by(2000, _ => caller.remove_or_wait()).all(removal => removal == :canceled)
+  }))
+}
+
+test "wakes that find nothing neither put off a waiter's limit nor count as requests" {
+  sim.set_max_delay(0ms)
+  queue = Queue.new()
+  var thief = queue.join()
+  start = Clock.monotonic()
+  (_, removal) = tasks.all(
+    () => for _ in 0..3 {
+      _ = tasks.sleep(300ms)
+      thief.insert(1, 10)
+      expect thief.remove() is not none
+    },
+    () => wait_once(queue, 1s),
+  )
+
+  expect removal == :timed_out and Clock.monotonic() - start == 1s
+  expect queue.stats().requests() == 7
+}
+
+test "a combiner that goes to sleep leaves its role free" {
+  sim.set_max_delay(0ms)
+  queue = Queue.new(Options { max_polls: 0 })
+  start = Clock.monotonic()
+  (removal, _) = tasks.all(() => wait_once(queue), () => insert_after(queue, 1s, 1, 10))
+  expect removal == item(1, 10) and Clock.monotonic() - start == 1s
+}
+
+// The waiter's unit is stopped after a second, by a panic in another of its tasks.
+fn stop_in_sleep(queue: Queue) {
+  tasks.isolated(
+    () => _ = tasks.all(
+      () => wait_once(queue),
+      () => {
+        _ = tasks.sleep(1s)
+        panic("on purpose")
+      },
+    )
+  ) catch tasks.StopReport(_) {}
+}
+
+test "a waiter that's stopped in its sleep leaves the next item to another" {
+  sim.allow_panics(1)
+  queue = Queue.new()
+  (_, second) = simulate(
+    only: [],
+    () => tasks.all(
+      () => {
+        stop_in_sleep(queue)
+        insert_after(queue, 0s, 7, 70)
+      },
+      () => wait_once(queue),
+    ),
+  )
+
+  expect second == item(7, 70) and queue.size() == 0
+}
+
+// Returns the values that were accepted.
+fn produce(queue: Queue, first_value: Int, count: Int) -> List<Int> {
+  var caller = queue.join()
+  List
+    .filled_by(count, n => first_value + n)
+    .filter(value => not caller.insert(value, value).is_refused())
+}
+
+type Small = Int where 0 <= it <= 3
+
+test "workers get just the items that were accepted, wherever a close falls" (
+  max_solo_calls: Small,
+  max_held_inserts: Small,
+  max_polls: u8,
+  before_close: Small,
+) {
+  queue = Queue.new(Options { max_solo_calls, max_polls, max_held_inserts: u16(max_held_inserts) })
+  values = simulate(only: [], () => cores.map([0, 1, 2, 3], thread => match thread {
+    0 | 1 => work(queue)
+    2 => produce(queue, 0, 4)
+    else => {
+      accepted = produce(queue, 10, before_close)
+      queue.close()
+      accepted
+    }
+  }))
+
+  received = values[0] + values[1]
+  expect received.sorted() == values[2] + values[3] and queue.size() == 0
+  expect queue.stats().requests() == 4 + before_close + received.size + 2
+}
+
+test "no waiter sleeps beside an item, whoever gives up as it comes" {
+  queue = Queue.new(Options { max_held_inserts: each(0, 2) })
+  var inserter = queue.join()
+  (_, removals) = simulate(
+    only: [],
+    () => tasks.all(
+      () => {
+        _ = tasks.sleep(each(0s, 10ms))
+        for value in 0..3 { inserter.insert(value, value) }
+      },
+      () => cores.map([0, 1, 2], thread => match thread {
+        0 => wait_once(queue, 10ms)
+        1 => tasks.limit_waits(10ms, () => wait_once(queue))
+        else => wait_once(queue)
+      }),
+    ),
+  )
+
+  expect removals[0] is :item(_) | :timed_out and removals[1] is :item(_) | :canceled
+  expect removals[2] is :item(_) and queue.size() == removals.count(each => each is not :item(_))
+}
