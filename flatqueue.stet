@@ -46,6 +46,9 @@ pub data Options {
   // How many solo inserts a caller may leave in its own slot, to be added to the heap in bulk. They
   // count as in the queue at once. With 0, each goes straight to the heap.
   max_held_inserts: u16 = 1024,
+  // If this is given, the queue closes itself when it's empty and this many callers are waiting in
+  // `remove_or_wait`. Insert the first items before the workers start.
+  workers: Limit? = none,
 }
 
 // Holds what the threads share. One `with Pool = new_pool()` around all of them serves any number
@@ -120,7 +123,7 @@ pub PoolFull is Shown {
 pub fn Queue.new(options: Options = Options {}) -> Queue fails PoolFull uses Pool, tasks {
   key = tasks.Notify.new()
   (desk_lease, desk_number) = rent_locker(key, :desk(options))
-  (store_lease, store_number) = rent_locker(key, :store)
+  (store_lease, store_number) = rent_locker(key, :store(options))
   Queue { key, desk: desk_number, store: store_number, options, leases: [desk_lease, store_lease] }
 }
 

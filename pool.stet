@@ -27,7 +27,7 @@ const directory = 0
 
 type Listing { vacant: List<Int>, leased: Map<Key, Int> }
 
-internal type Purpose = desk(Options) | store | slot
+internal type Purpose = desk(Options) | store(Options) | slot
 
 type Contents = vacant | listing(Listing) | desk(Desk) | store(Box<Store>) | slot(Slot)
 
@@ -92,7 +92,7 @@ internal fn Locker.occupy(edit self, _number: Int, key: Key, purpose: Purpose) u
   @owner = key
   @contents = match purpose {
     :desk(options) => :desk(Desk.new(options.max_batches, options.max_solo_calls))
-    :store => :store(Box.of(Store.new()))
+    :store(options) => :store(Box.of(Store.new(options.workers)))
     :slot => :slot(Slot { tray: Tray.new(), mail: :empty })
   }
 }
@@ -294,7 +294,7 @@ internal fn Locker.look_for_item(
   key: Key,
   slot: Int,
   will_wait: Bool,
-) -> Found? {
+) -> Found? uses tasks {
   if @owner == key { @store().look_for_item(slot, will_wait) } else { none }
 }
 

@@ -36,6 +36,8 @@ pub type Store {
   solo_calls: Size = 0,
   is_closed: Bool = false,
   waiters: Waiters,
+  // The queue closes itself when it's empty and has this many waiters.
+  workers: Int?,
   heap: IndexedHeap,
   // Each slot's permit, until its tray has been accepted.
   permits: Map<Int, Permit> = Map(),
@@ -80,7 +82,10 @@ pub type Store {
   }
   claim every method except [serve, enroll, retire] { identical(@receipts, old @receipts) }
   // Closing is for good, and then no insert can be held either.
-  claim every method except [close] { @is_closed == old @is_closed }
+  claim every method {
+    @workers == old @workers and if old @is_closed { @is_closed }
+  }
+  claim every method except [close, look_for_item] { @is_closed == old @is_closed }
   claim if @is_closed { @permits.is_empty() }
   // Nobody is asleep beside an item, even a held one, or on a closed queue.
   claim if @waiters.has_sleepers { @model().priorities.is_empty() and not @is_closed }
@@ -114,12 +119,13 @@ spec fn Store.trays_allow(self, request: Request, answer: Answer) -> Bool {
   }
 }
 
-pub fn Store.new() -> Store {
+pub fn Store.new(workers: Int? = none) -> Store {
   claim identical(result.model(), Model {}) and result.requests_counted() == 0
-  claim not result.is_closed and result.waiters.slots.is_empty()
+  claim not result.is_closed and result.waiters.slots.is_empty() and result.workers == workers
 
   Store {
     waiters: Waiters.new(),
+    workers,
     heap: IndexedHeap.new(),
     batch: Batch.new(),
     answers: Answers.new(),
@@ -177,13 +183,34 @@ pub fn Store.look_for_item(edit self, slot: Int, will_wait: Bool) -> Found? {
     other == slot or @waiters.slots.has(other) == (old @waiters.slots).has(other)
   }
 
+  // It closes only when it's empty, and this caller makes up its number of waiting workers.
+  claim if @is_closed and not old @is_closed {
+    result is some(:finished)
+      and will_wait
+      and @workers is some(workers)
+      and @waiters.slots.size + 1 >= workers
+      and Waiters.are_at_least(_, workers) returned true
+  }
+
+  // The last worker isn't left to sleep.
+  claim if result is some(:nothing) and will_wait and @workers is some(workers) {
+    Waiters.are_at_least(_, workers) returned false
+  }
+
   if @heap.pop_up_to(@floor else Int.max_value()) is some(item) {
     @waiters.remove(slot)
     return :item(item)
   }
 
   if not @permits.is_empty() { return none }
-  if will_wait and not @is_closed { @waiters.add(slot) } else { @waiters.remove(slot) }
+  if will_wait and not @is_closed {
+    @waiters.add(slot)
+    is_last = @workers is some(workers) and @waiters.are_at_least(workers)
+    if not is_last { return :nothing }
+    _ = @close()
+  }
+
+  @waiters.remove(slot)
   if @is_closed { :finished } else { :nothing }
 }
 

@@ -7,7 +7,8 @@ import tasks
 pub type Waiters {
   // What they sleep on.
   pub readonly bell: tasks.Notify,
-  pub readonly slots: Set<Int> = Set(),
+  // The unit of work that each one is in.
+  pub readonly slots: Map<Int, tasks.UnitId> = Map(),
   // Whether any may have gone to sleep since the bell last rang.
   pub readonly has_sleepers: Bool = false,
 }
@@ -27,7 +28,7 @@ pub fn Waiters.add(edit self, slot: Int) {
     @slots.has(other) == (other == slot or (old @slots).has(other))
   }
 
-  @slots.add(slot)
+  @slots[slot] = tasks.current_unit()
   @has_sleepers = true
 }
 
@@ -39,6 +40,14 @@ pub fn Waiters.remove(edit self, slot: Int) {
 
   _ = @slots.swap_remove(slot)
   if @slots.is_empty() { @has_sleepers = false }
+}
+
+// Whether this many are waiting. One that's stopped is only removed by its cleanup, which may run
+// after the stop has been reported, so this asks whether each is still there.
+pub fn Waiters.are_at_least(self, count: Int) -> Bool {
+  claim if result { @slots.size >= count }
+
+  @slots.size >= count and @slots.count((_, unit) => not unit.has_ended()) >= count
 }
 
 pub fn Waiters.wake(edit self) {

@@ -238,3 +238,105 @@ test "no waiter sleeps beside an item, whoever gives up as it comes" {
   expect removals[0] is :item(_) | :timed_out and removals[1] is :item(_) | :canceled
   expect removals[2] is :item(_) and queue.size() == removals.count(each => each is not :item(_))
 }
+
+// Each value below `leaves` leads to two more. Returns the values that this worker got.
+fn search(queue: Queue, leaves: Int, first_takes: Duration) -> List<Int> {
+  var caller = queue.join(), values = List<Int>()
+  loop {
+    removal = caller.remove_or_wait()
+    :item(Item { priority, value }) = removal else {
+      expect removal == :finished
+      return values
+    }
+
+    values.push(value)
+    if value == 1 { _ = tasks.sleep(first_takes) }
+    if value < leaves {
+      for child in [2 * value, 2 * value + 1] { caller.insert_or_fail(priority + 1, child) }
+    }
+  }
+}
+
+test "a search finishes by itself, once all of its work is done" (
+  extra_workers: Small,
+  max_solo_calls: Small,
+  max_held_inserts: Small,
+  is_first_slow: Bool,
+) {
+  workers = 1 + extra_workers
+  queue = Queue.new(Options { workers, max_solo_calls, max_held_inserts: u16(max_held_inserts) })
+  insert_after(queue, 0s, 0, 1)
+  values = simulate(only: [], () => cores.map(List.filled(workers, 0), _ => {
+    search(queue, 4, if is_first_slow { 100ms } else { 0s })
+  }))
+
+  expect values.flatten().sorted() == [1, 2, 3, 4, 5, 6, 7]
+  expect queue.stats().requests() == 7 + 7 + workers
+  expect insert_after(queue, 0s, 1, 1) fails flatqueue.Closed {}
+}
+
+test "workers that have timed out or been given an item no longer count" {
+  queue = Queue.new(Options { workers: 2 })
+  var a = queue.join(), b = queue.join()
+  expect a.remove_or_wait(20ms) == :timed_out and b.remove_or_wait(20ms) == :timed_out
+  (removal, _) = tasks.all(() => a.remove_or_wait(), () => insert_after(queue, 1s, 1, 10))
+  expect removal == item(1, 10) and b.remove_or_wait(20ms) == :timed_out
+  expect tasks.all(() => a.remove_or_wait(), () => wait_once(queue)) == (:finished, :finished)
+}
+
+test "a caller that only looks once never counts" {
+  queue = Queue.new(Options { workers: 1 })
+  var caller = queue.join()
+  expect caller.remove() is none and caller.remove_or_wait(each(0s, -1s)) == :timed_out
+  expect tasks.limit_waits(0s, () => caller.remove_or_wait()) == :canceled
+  caller.insert_or_fail(1, 10)
+  expect caller.remove_or_wait() == item(1, 10) and caller.remove_or_wait(1us) == :finished
+}
+
+test "a worker that was canceled no longer counts" {
+  queue = Queue.new(Options { workers: 2 })
+  var canceled = queue.join()
+  expect tasks.cancel_when(() => canceled.remove_or_wait(), () => _ = tasks.sleep(1s)) == :canceled
+  expect wait_once(queue, 1s) == :timed_out and not canceled.insert(1, 10).is_refused()
+}
+
+test "a worker that was stopped no longer counts, even before its cleanup has run" {
+  sim.allow_panics(1)
+  queue = Queue.new(Options { workers: 2 })
+  var caller = queue.join()
+  for _ in 0..2 { expect caller.remove() is none }
+  simulate(only: [], () => {
+    stop_in_sleep(queue)
+    expect caller.remove_or_wait(1s) == :timed_out
+  })
+
+  expect tasks.map_index(2, _ => wait_once(queue)) == [:finished, :finished]
+}
+
+test "a worker that has been woken for nothing counts once, and all the time" {
+  sim.set_max_delay(0ms)
+  queue = Queue.new(Options { workers: 2 })
+  var thief = queue.join()
+  removals = tasks.all(
+    () => {
+      for _ in 0..3 {
+        _ = tasks.sleep(1s)
+        thief.insert_or_fail(1, 10)
+        expect thief.remove() is not none
+      }
+
+      thief.remove_or_wait(1us)
+    },
+    () => wait_once(queue),
+  )
+
+  expect removals == (:finished, :finished)
+}
+
+test "a queue doesn't close itself over an item that's held in a slot" {
+  queue = Queue.new(Options { workers: 1, max_held_inserts: 4 })
+  var inserter = queue.join()
+  for value in 1..=3 { inserter.insert(value, value) }
+  expect Pool.hold returned true
+  expect work(queue) == [1, 2, 3] and inserter.insert(4, 4).is_refused()
+}
