@@ -268,3 +268,96 @@ fn insert_and_remove_twice(queue: Queue, first_value: Int) -> List<Int> {
     caller.remove()?.value else panic("the queue can't be empty")
   })
 }
+
+// The calls below may wait or close. A wait is for this long, unless it only looks once.
+const wait_limit = 5ms
+
+type Act = insert(Priority) | remove | look | wait | close
+type Acts = List<Act> where it.size <= 3
+type Seen = accepted(Item) | refused | item(Item) | empty | timed_out | finished | closed
+
+data TimedAct { seen: Seen, start: Int, end: Int }
+data Plain { items: List<Item> = [], is_closed: Bool = false }
+
+// The model: whether a queue that takes one call at a time could have given this answer.
+fn Plain.could_show(edit self, seen: Seen) -> Bool {
+  match seen {
+    :accepted(item) => {
+      @items.push(item)
+      not @is_closed
+    }
+    :refused => @is_closed
+    :item(item) => could_give(edit @items, :remove, :removed(item))
+    :empty => @items.is_empty()
+    :timed_out => @items.is_empty() and not @is_closed
+    :finished => @items.is_empty() and @is_closed
+    :closed => {
+      @is_closed = true
+      true
+    }
+  }
+}
+
+fn act(queue: Queue, edit caller: Caller, what: Act, value: Int) -> Seen {
+  match what {
+    :insert(priority) => if caller.insert(priority, value).is_refused() {
+      :refused
+    } else {
+      :accepted(Item { priority, value })
+    }
+    :remove => if caller.remove() is some(item) { :item(item) } else { :empty }
+    :look | :wait => match caller.remove_or_wait(if what is :look { 0s } else { wait_limit }) {
+      :item(item) => :item(item)
+      :finished => :finished
+      :timed_out => :timed_out
+      :canceled => panic("nothing cancels it")
+    }
+    :close => {
+      queue.close()
+      :closed
+    }
+  }
+}
+
+fn timed_acts(queue: Queue, acts: [Act], first_value: Int) -> List<TimedAct> {
+  var caller = joined(queue)
+  List.filled_by(acts.size, n => {
+    start = Ticks.next()
+    seen = act(queue, edit caller, acts[n], first_value + n)
+    TimedAct { seen, start, end: Ticks.next() }
+  })
+}
+
+fn Plain.has_order(self, acts: List<TimedAct>) -> Bool {
+  for at, first in acts {
+    if acts.any(other => other.end < first.start) { continue }
+    var after = copy self, rest = copy acts
+    _ = rest.remove(at)
+    if after.could_show(first.seen) and after.has_order(rest) { return true }
+  }
+
+  acts.is_empty()
+}
+
+test "waiting and closing fit the same one-at-a-time order as the other calls" (
+  threads: [Acts; 3],
+  max_polls: u8,
+  max_solo_calls: ShortRun,
+  max_held_inserts: ShortRun,
+) with Ticks = Counter {} {
+  queue = Queue.new(Options { max_solo_calls, max_polls, max_held_inserts: u16(max_held_inserts) })
+  var acts = simulate(only: [], () => cores.map([0, 1, 2], thread => {
+    timed_acts(queue, threads[thread], 100 * thread)
+  }))
+
+  acts.push(timed_acts(queue, List.filled(queue.size() + 1, :look), 0))
+  history = acts.flatten()
+  expect queue.stats().requests() == history.count(each => each.seen is not :closed)
+  expect Plain {}.has_order(history)
+}
+
+test "that model refuses an insert that's accepted after someone was told finished" {
+  in_turn: List<Seen> = [:closed, :finished, :accepted(Item { priority: 0, value: 0 })]
+  acts = List.filled_by(3, n => TimedAct { seen: in_turn[n], start: 2 * n, end: 2 * n + 1 })
+  expect Plain {}.has_order(copy acts[..2]) and not Plain {}.has_order(acts)
+}

@@ -155,27 +155,33 @@ test "a combiner that goes to sleep leaves its role free" {
   expect removal == item(1, 10) and Clock.monotonic() - start == 1s
 }
 
+// After a stop, this holds up the cleanups of older values.
+unique type SlowCleanup { time: Duration } cleanup tasks.sleep(time)
+
 // The waiter's unit is stopped after a second, by a panic in another of its tasks.
-fn stop_in_sleep(queue: Queue) {
-  tasks.isolated(
-    () => _ = tasks.all(
-      () => wait_once(queue),
+fn stop_in_sleep(queue: Queue, cleanup_delay: Duration) {
+  tasks.isolated(() => {
+    var caller = queue.join()
+    _slow = SlowCleanup { time: cleanup_delay }
+    _ = tasks.all(
+      () => caller.remove_or_wait(),
       () => {
         _ = tasks.sleep(1s)
         panic("on purpose")
       },
     )
-  ) catch tasks.StopReport(_) {}
+  }) catch tasks.StopReport(_) {}
 }
 
 test "a waiter that's stopped in its sleep leaves the next item to another" {
   sim.allow_panics(1)
   queue = Queue.new()
+  cleanup_delay = each(0s, 2s)
   (_, second) = simulate(
     only: [],
     () => tasks.all(
       () => {
-        stop_in_sleep(queue)
+        stop_in_sleep(queue, cleanup_delay)
         insert_after(queue, 0s, 7, 70)
       },
       () => wait_once(queue),
@@ -303,12 +309,13 @@ test "a worker that was canceled no longer counts" {
 test "a worker that was stopped no longer counts, even before its cleanup has run" {
   sim.allow_panics(1)
   queue = Queue.new(Options { workers: 2 })
-  var caller = queue.join()
-  for _ in 0..2 { expect caller.remove() is none }
-  simulate(only: [], () => {
-    stop_in_sleep(queue)
-    expect caller.remove_or_wait(1s) == :timed_out
-  })
+  _ = tasks.all(
+    () => stop_in_sleep(queue, 2s),
+    () => {
+      _ = tasks.sleep(1500ms)
+      expect Pool.retire never called and wait_once(queue, 100ms) == :timed_out
+    },
+  )
 
   expect tasks.map_index(2, _ => wait_once(queue)) == [:finished, :finished]
 }
