@@ -16,6 +16,7 @@ import ./core/heap
 import ./core/stats
 import ./core/store { Store }
 import ./core/tray { Tray }
+import ./core/waiters
 
 // So the claims on `Caller.call` cover every request and every batch.
 claim never uses Pool.serve except [Caller.call]
@@ -152,7 +153,7 @@ pub fn Queue.stats(self) -> Stats uses Pool {
 
 // Refuses every later insert, for good. The items that are in the queue stay. Closing it again does
 // nothing.
-pub fn Queue.close(self) uses Pool, tasks {
+pub fn Queue.close(self) uses Pool {
   claim Pool.close(@store, @key) returned some(_)
 
   _ = Pool.close(@store, @key) else retry_with_trays(@store, @key, () => Pool.close(@store, @key))

@@ -738,6 +738,42 @@ test "closing can't reach into another pool" {
   }
 }
 
+fn wait_as_new_caller(queue: Queue) -> Removal {
+  var caller = queue.join()
+  caller.remove_or_wait()
+}
+
+test "a waiter that's woken and never runs keeps another from an item for 50 ms at most" {
+  sim.set_max_delay(0ms)
+  queue = Queue.new()
+  var inserter = queue.join()
+  (is_dozing, does_leave) = (each(false, true), each(false, true))
+  var stuck: Caller? = queue.join()
+  (inserted_at, removal) = tasks.all(
+    () => {
+      _ = tasks.sleep(1s)
+      if is_dozing {
+        inserter.insert(0, 0)
+        expect inserter.remove() is not none
+        _ = tasks.sleep(1ms)
+      }
+
+      if stuck is some(caller) {
+        expect caller.look_for_item(if is_dozing { :doze(caller.lease.id) } else { :sleep })
+          == :nothing
+      }
+
+      inserter.insert(1, 10)
+      if does_leave { stuck = none }
+      Clock.monotonic()
+    },
+    () => wait_as_new_caller(queue),
+  )
+
+  expect removal == :item(Item { priority: 1, value: 10 })
+  expect Clock.monotonic() - inserted_at == if is_dozing and not does_leave { 49ms } else { 0ms }
+}
+
 // A change's number picks one of the latest inserts, by any caller.
 type Step = insert(i8) | remove | change(u8, i8) | rejoin | size
 

@@ -18,8 +18,9 @@ pub type Reservation = cells.Reservation
 pub type Permit = tray.Permit
 pub type Bundle = tray.Bundle
 pub type Wait = desk.Wait
+pub type Rest = waiters.Rest
 
-// A Notify is never waited on here. It's a key that no other queue or lease can have, in any pool.
+// A key that no other queue or lease can have, in any pool. A waiter also dozes on its lease's.
 type Key = tasks.Notify
 
 // The locker that lists the others.
@@ -225,7 +226,8 @@ internal fn Locker.leave(edit self, _number: Int, key: Key, slot: Int) {
 
 internal fn Locker.enroll(edit self, _number: Int, slot: Int) -> Int { @store().enroll(slot) }
 
-internal fn Locker.retire(edit self, _number: Int, key: Key, slot: Int, last_serial: Int) {
+internal fn Locker.retire(edit self, _number: Int, key: Key, slot: Int, last_serial: Int)
+    uses tasks {
   if @owner == key { @store().retire(slot, last_serial) }
 }
 
@@ -293,9 +295,9 @@ internal fn Locker.look_for_item(
   _number: Int,
   key: Key,
   slot: Int,
-  will_wait: Bool,
+  rest: Rest?,
 ) -> Found? uses tasks {
-  if @owner == key { @store().look_for_item(slot, will_wait) } else { none }
+  if @owner == key { @store().look_for_item(slot, rest) } else { none }
 }
 
 internal fn Locker.size(self, _number: Int, key: Key) -> Size? {

@@ -2,14 +2,18 @@
 
 part of flatqueue
 
+// If a dozer is called on a core that's busy, the others are this late at most. With a shorter
+// time, a crowd of waiters would be woken all together more often.
+const doze_time = 50ms
+
 // The request has been counted by now, so these looks go straight to the store.
 fn Caller.await_item(self, limit: Duration) -> Removal {
   // It never looks again once it has taken an item, and is never a waiter if it has no time to
   // wait.
-  claim before Pool.look_for_item(store, _, slot, will_wait) {
+  claim before Pool.look_for_item(store, _, slot, rest) {
     store == @store
       and slot == @slot
-      and (limit > 0s or not will_wait)
+      and (limit > 0s or rest is none)
       and not Pool.look_for_item returned some(:item(_))
   }
 
@@ -17,7 +21,7 @@ fn Caller.await_item(self, limit: Duration) -> Removal {
   claim match result {
     :item(item) => last Pool.look_for_item returned some(:item(item))
     :finished => last Pool.look_for_item returned some(:finished)
-    :timed_out | :canceled => last Pool.look_for_item(will_wait: false) returned some(:nothing)
+    :timed_out | :canceled => last Pool.look_for_item(rest: none) returned some(:nothing)
   }
 
   // Yielding lets a cancel arrive, even if this caller never sleeps. But a task that kept yielding
@@ -26,21 +30,34 @@ fn Caller.await_item(self, limit: Duration) -> Removal {
     // If this is the combiner, the next caller needn't wait to see that it's idle.
     Pool.leave(@desk, @key, @slot)
 
-    var found: Found = :nothing
-    _ = Pool.bell(@store).wait_until(limit, () => {
-      found = @look_for_item(will_wait: true)
-      found is not :nothing
-    })
-
+    found = tasks.limit_waits(limit, () => @rest_until_found())
     if found is not :nothing { return removal_of(found) }
   }
 
-  removal_of(@look_for_item(will_wait: false))
+  removal_of(@look_for_item(rest: none))
 }
 
-fn Caller.look_for_item(self, will_wait: Bool) -> Found {
-  Pool.look_for_item(@store, @key, @slot, will_wait)
-    else retry_with_trays(@store, @key, () => Pool.look_for_item(@store, @key, @slot, will_wait))
+// Finds nothing only if the wait is interrupted, and then this caller is still a waiter.
+fn Caller.rest_until_found(self) -> Found {
+  bell = Pool.bell(@store)
+  var rest: Rest = :sleep
+  loop {
+    // No wake is missed, so long as nothing waits between the look and the rest.
+    found = @look_for_item(rest)
+    if found is not :nothing { return found }
+    end = match rest {
+      :sleep => bell.wait()
+      :doze(key) => key.wait(doze_time)
+    }
+
+    if tasks.is_canceled() { return :nothing }
+    rest = if end is :woke { :doze(@lease.id) } else { :sleep }
+  }
+}
+
+fn Caller.look_for_item(self, rest: Rest?) -> Found {
+  Pool.look_for_item(@store, @key, @slot, rest)
+    else retry_with_trays(@store, @key, () => Pool.look_for_item(@store, @key, @slot, rest))
 }
 
 fn removal_of(last_look: Found) -> Removal {

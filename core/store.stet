@@ -6,7 +6,7 @@ import ./heap { IndexedHeap, Item }
 import ./model { Model }
 import ./stats { Stats, count_batch, count_turn, requests_in }
 import ./tray { Bundle, Permit }
-import ./waiters { Waiters }
+import ./waiters { Rest, Waiters }
 
 // The floor is put this many trays' worth of items from the top, or this fraction of the heap if
 // that's less. Nearer, removals would soon reach it, and further, more inserts would fall below it.
@@ -87,8 +87,10 @@ pub type Store {
   }
   claim every method except [close, look_for_item] { @is_closed == old @is_closed }
   claim if @is_closed { @permits.is_empty() }
-  // Nobody is asleep beside an item, even a held one, or on a closed queue.
-  claim if @waiters.has_sleepers { @model().priorities.is_empty() and not @is_closed }
+  // Nobody is asleep beside an item, or on a closed queue. No item is held where it couldn't wake
+  // them.
+  claim @model().priorities.is_empty() or @waiters.are_alerted()
+  claim if @is_closed { not @waiters.has_sleepers and @waiters.dozers.is_empty() }
   claim if not @waiters.slots.is_empty() { @permits.is_empty() }
   // That's since they're woken, and not since they're forgotten.
   claim every method {
@@ -154,15 +156,15 @@ pub fn Store.close(edit self) -> Bool {
 
   if not @permits.is_empty() { return false }
   @is_closed = true
-  @waiters.wake()
+  @waiters.wake_all()
   true
 }
 
 pub fn Store.bell(self) -> tasks.Notify { @waiters.bell }
 
-// Takes an item for a waiting removal. If there's nothing and the caller will wait, it's a waiter
+// Takes an item for a waiting removal. If there's nothing and the caller will rest, it's a waiter
 // until its next look. It may refuse, as `serve_solo` does.
-pub fn Store.look_for_item(edit self, slot: Int, will_wait: Bool) -> Found? {
+pub fn Store.look_for_item(edit self, slot: Int, rest: Rest?) -> Found? {
   claim if result is some(found) {
     (old self).model().may_find(@is_closed, found, @model())
       and if found is :item(item) {
@@ -175,8 +177,11 @@ pub fn Store.look_for_item(edit self, slot: Int, will_wait: Bool) -> Found? {
   }
 
   claim if result is some(found) {
-    is_waiting = will_wait and found is :nothing
-    @waiters.slots.has(slot) == is_waiting and if is_waiting { @waiters.has_sleepers }
+    if found is :nothing and rest is some(how) {
+      Waiters.add(_, slot, how) called and @waiters.slots.has(slot)
+    } else {
+      not @waiters.slots.has(slot)
+    }
   }
 
   claim every other: Int {
@@ -186,25 +191,26 @@ pub fn Store.look_for_item(edit self, slot: Int, will_wait: Bool) -> Found? {
   // It closes only when it's empty, and this caller makes up its number of waiting workers.
   claim if @is_closed and not old @is_closed {
     result is some(:finished)
-      and will_wait
+      and rest is not none
       and @workers is some(workers)
       and @waiters.slots.size + 1 >= workers
       and Waiters.are_at_least(_, workers) returned true
   }
 
   // The last worker isn't left to sleep.
-  claim if result is some(:nothing) and will_wait and @workers is some(workers) {
+  claim if result is some(:nothing) and rest is not none and @workers is some(workers) {
     Waiters.are_at_least(_, workers) returned false
   }
 
   if @heap.pop_up_to(@floor else Int.max_value()) is some(item) {
     @waiters.remove(slot)
+    wake_for_items(edit @waiters, @heap)
     return :item(item)
   }
 
   if not @permits.is_empty() { return none }
-  if will_wait and not @is_closed {
-    @waiters.add(slot)
+  if rest is some(how) and not @is_closed {
+    @waiters.add(slot, how)
     is_last = @workers is some(workers) and @waiters.are_at_least(workers)
     if not is_last { return :nothing }
     _ = @close()
@@ -215,7 +221,7 @@ pub fn Store.look_for_item(edit self, slot: Int, will_wait: Bool) -> Found? {
 }
 
 inline fn wake_for_items(edit waiters: Waiters, heap: IndexedHeap) {
-  if waiters.has_sleepers and heap.size() > 0 { waiters.wake() }
+  if not waiters.slots.is_empty() and heap.size() > 0 { waiters.alert() }
 }
 
 // Serves a request that's in no slot. Returns none, and changes nothing, if the answer could depend
@@ -381,6 +387,7 @@ pub fn Store.retire(edit self, slot: Int, last_serial: Int) {
   }
 
   @waiters.remove(slot)
+  wake_for_items(edit @waiters, @heap)
   served = @receipts.by_slot.swap_remove(slot)?.serial else last_serial
   @receipts.retired = max(@receipts.retired, max(served, last_serial))
 }

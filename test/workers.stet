@@ -117,6 +117,47 @@ fn close_races_with_inserts(options: Options, delay: Duration) {
   check(queue.stats().requests() == values.size + 16, "each call is one request")
 }
 
+// This took minutes when every item woke every waiter.
+fn one_thread_feeds_a_crowd() {
+  start = Clock.monotonic()
+  queue = Queue.new()
+  cores.each(256, thread => {
+    if thread > 0 { return work(queue) }
+    var caller = queue.join()
+    for value in 1..=1_000_000 { caller.insert_or_fail(value, value) }
+    queue.close()
+  })
+
+  check(Results.take_sorted() == numbers(1, 1_000_000), "a crowd gets each item once")
+  Console.print("1 inserter and 255 workers, {Clock.monotonic() - start}: {queue.stats()}")
+}
+
+// The inserter never lets the waiters on its own core run, so another core's has to take each item.
+fn a_busy_core_holds_up_no_item() {
+  queue = Queue.new()
+  cores.each(2, thread => {
+    if thread == 1 { return work(queue) }
+    _ = tasks.all(
+      () => tasks.each_index(4, _ => work(queue)),
+      () => {
+        var caller = queue.join()
+        for value in 1..=10 {
+          _ = tasks.sleep(1ms)
+          caller.insert_or_fail(0, value)
+          start = Clock.monotonic()
+          while queue.size() > 0 {
+            check(Clock.monotonic() - start < 10s, "an item wakes a waiter")
+          }
+        }
+
+        queue.close()
+      },
+    )
+  })
+
+  check(Results.take_sorted() == numbers(1, 10), "each item comes out once")
+}
+
 fn search(threads: Int, tasks_per_thread: Int, leaves: Int) {
   start = Clock.monotonic()
   queue = Queue.new(Options { workers: threads * tasks_per_thread })
@@ -133,6 +174,10 @@ fn search(threads: Int, tasks_per_thread: Int, leaves: Int) {
 fn waiters_that_give_up_do_not_count() {
   queue = Queue.new(Options { workers: 2 })
   var a = queue.join(), b = queue.join()
+
+  // Time that passes without a wait mustn't come off the limit.
+  busy_since = Clock.monotonic()
+  while Clock.monotonic() - busy_since < 500us {}
   start = Clock.monotonic()
   check(a.remove_or_wait(20ms) == :timed_out, "A times out")
   check(b.remove_or_wait(20ms) == :timed_out, "B times out")
@@ -184,6 +229,8 @@ fn main() {
       close_races_with_inserts(Options { max_solo_calls: 0, max_held_inserts: 4 }, 1ms * round)
     }
 
+    one_thread_feeds_a_crowd()
+    a_busy_core_holds_up_no_item()
     waiters_that_give_up_do_not_count()
     stopped_waiters_do_not_count()
     search(8, 1, 16_384)

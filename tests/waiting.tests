@@ -155,6 +155,57 @@ test "a combiner that goes to sleep leaves its role free" {
   expect removal == item(1, 10) and Clock.monotonic() - start == 1s
 }
 
+// Wakes the waiters for an item that's gone when they look, so that they doze.
+fn wake_for_nothing(queue: Queue) {
+  _ = tasks.sleep(1s)
+  var thief = queue.join()
+  thief.insert(0, 0)
+  expect thief.remove() is not none
+  _ = tasks.sleep(1ms)
+}
+
+test "waiters that were woken for nothing are woken one for each item, and all for a close" {
+  sim.set_max_delay(0ms)
+  queue = Queue.new()
+  items = each(0, 1, 3)
+  (closed_at, removals) = tasks.all(
+    () => {
+      wake_for_nothing(queue)
+      looks = Pool.look_for_item.calls.size
+      _ = produce(queue, 0, items)
+      _ = tasks.sleep(1ms)
+      expect queue.size() == 0 and Pool.look_for_item.calls.size == looks + items
+      queue.close()
+      Clock.monotonic()
+    },
+    () => tasks.map_index(8, _ => wait_once(queue)),
+  )
+
+  expect Clock.monotonic() == closed_at and removals.count(each => each is :finished) == 8 - items
+}
+
+test "waiters that were woken for nothing soon go back to sleep for good" {
+  queue = Queue.new()
+  (_, removal) = tasks.all(
+    () => {
+      wake_for_nothing(queue)
+      _ = tasks.sleep(100ms)
+      looks = Pool.look_for_item.calls.size
+      _ = tasks.sleep(1h)
+      expect Pool.look_for_item.calls.size == looks
+      insert_after(queue, 0s, 1, 10)
+    },
+    () => wait_once(queue),
+  )
+
+  expect removal == item(1, 10)
+}
+
+test "a waiter's own limit doesn't cut short the work around it" {
+  queue = Queue.new()
+  expect tasks.within(2s, () => wait_once(queue, 1s)) is :whole(:timed_out)
+}
+
 // After a stop, this holds up the cleanups of older values.
 unique type SlowCleanup { time: Duration } cleanup tasks.sleep(time)
 
@@ -243,6 +294,23 @@ test "no waiter sleeps beside an item, whoever gives up as it comes" {
 
   expect removals[0] is :item(_) | :timed_out and removals[1] is :item(_) | :canceled
   expect removals[2] is :item(_) and queue.size() == removals.count(each => each is not :item(_))
+}
+
+test "every waiter gets an item, however the items are spaced" (gaps: [Small; 3]) {
+  queue = Queue.new()
+  var inserter = queue.join()
+  (_, removals) = simulate(
+    only: [],
+    () => tasks.all(
+      () => for value, gap in gaps {
+        _ = tasks.sleep(25ms * gap)
+        inserter.insert(0, value)
+      },
+      () => cores.map([0, 1, 2], _ => wait_once(queue)),
+    ),
+  )
+
+  expect every value in 0..3 { removals.has(item(0, value)) }
 }
 
 // Each value below `leaves` leads to two more. Returns the values that this worker got.
