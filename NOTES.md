@@ -28,6 +28,7 @@
 - A waiting removal gives an item or *finished* if it can, even when it's canceled or out of time. Otherwise *canceled* comes before *timed out*.
 - A waiting removal only looks once if its limit is zero or less, or its task is already canceled or past its deadline. Then it never counts as a waiting worker.
 - A waiter counts as a waiting worker until it's given an item, gives up or is stopped, even while it's awake and looking.
+- A waiter that's woken and finds nothing dozes for 50 ms, then looks once more and sleeps. An item wakes one dozer at a time. If that one's core is busy, or it's stopped, the others come for the item when their dozes end.
 - A waiter that gives up or is stopped takes no later item. Waiters are served in no set order, and a plain removal may get there first.
 - An insert that's held in its caller's slot counts as a solo call, and so does a change that's made to it there.
 - A handle from another queue, or from a refused insert, changes nothing and counts as no request.

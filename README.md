@@ -27,6 +27,43 @@ fn main() {
 - Priorities and values are `Int`s. The smallest priority leaves first, and ties leave in no set order. `remove()` returns none if the queue is empty.
 - `queue.stats()` gives the batch sizes, matches, rebuilds and turns. demo/main.stet prints them.
 
+## A worker pool
+`remove_or_wait()` sleeps until there's an item. `close()` refuses every later insert, and the workers are told *finished* once they've taken what's left.
+
+```stet
+import acme/flatqueue { Pool, Queue }
+import cores
+
+fn submit_jobs(queue: Queue) {
+  var caller = queue.join()
+  for job in 0..200 { caller.insert_or_fail(priority: job % 10, value: job) }
+  queue.close()
+}
+
+fn work(queue: Queue) {
+  var caller = queue.join()
+  while caller.remove_or_wait() is :item(job) { Console.print("doing {job.value}") }
+}
+
+fn main() {
+  with Pool = flatqueue.new_pool() {
+    queue = Queue.new()
+    cores.each(9, thread => if thread == 0 { submit_jobs(queue) } else { work(queue) })
+  }
+}
+```
+
+| `remove_or_wait(limit)` gives | When |
+|---|---|
+| `:item(item)` | It took an item that nothing outranked |
+| `:finished` | The queue is closed and empty |
+| `:canceled` | It's open and empty, and the task is canceled or past its deadline |
+| `:timed_out` | It's open and empty, the task isn't canceled, and `limit` has passed. There's no limit by default, and with zero or less it looks once |
+
+- **On a queue that may close, use `insert_or_fail`,** which fails with `Closed`. Plain `insert` is refused too, but only says so by its handle's `is_refused()`.
+- **If the workers make the work,** as in a search, use `Queue.new(Options { workers: 8 })`. That queue closes itself when it's empty and 8 callers are waiting. Insert the first items before they start, and run all 8 at once, as `cores.each` does. If one leaves early, the rest wait until someone calls `close()`.
+- An idle waiter uses no CPU. The first item after a quiet time wakes them all, and later ones wake one at a time. If that one's core is busy with another task, another waiter takes the item within 50 ms.
+
 ## How it's fast
 - **The combiner keeps the heap in one core's cache.** Between batches it serves up to 256 of its own calls alone, while the others nap. So 1% of calls or fewer are in a batch, and the mean batch is 2 to 3. A call that naps takes about 0.1 ms for each thread that's napping. If calls are far apart and nobody is waiting, callers serve themselves.
 - **Most inserts stay in the caller's own slot,** up to `max_held_inserts` (1,024), and go to the heap in bulk. They're in the queue at once, since any call whose answer could depend on them collects them first. That takes 16 KB for each busy caller.
@@ -35,18 +72,18 @@ fn main() {
 ## Speed
 These are from 4 cores of a noisy machine, and more haven't been measured.
 
-bench/simulation.stet has 32 threads share a million items, for 20 million calls with no break and 5 million with about a microsecond of work after each. It takes about 3.5 s and 34 MB, and over a second of that is the threads' own work.
+bench/simulation.stet has 32 threads share a million items, for 20 million calls with no break and 5 million with about a microsecond of work after each. It takes about 4 s and 35 MB, and over a second of that is the threads' own work. With `remove_or_wait` for every removal, it takes about 3% longer. In test/workers.stet, one thread feeds a million items to 255 waiting workers in about 0.7 s.
 
 bench/main.stet gives millions of calls a second, for the queue and, in brackets, the same heap behind a plain lock.
 
 | Workload | Items | 1 thread | 4 | 32 | 256 |
 |---|---|---|---|---|---|
-| Event simulation | 10,000 | 13.1 (15.2) | 8.4 (5.3) | 7.6 (5.2) | 4.2 (4.8) |
-| | 1,000,000 | 17.0 (11.4) | 10.4 (4.4) | 9.1 (4.6) | 4.6 (4.3) |
-| Uniform priorities | 10,000 | 11.0 (13.8) | 7.4 (6.9) | 9.7 (6.5) | 5.7 (8.4) |
-| | 1,000,000 | 11.4 (17.7) | 6.9 (6.2) | 6.1 (5.7) | 3.7 (5.6) |
-| 1 µs between calls | 10,000 | 1.3 (1.3) | 2.2 (1.6) | 2.1 (1.5) | 1.6 (1.5) |
-| | 1,000,000 | 1.3 (1.3) | 3.2 (1.6) | 3.0 (1.6) | 2.5 (1.6) |
+| Event simulation | 10,000 | 17.1 (18.2) | 8.1 (4.5) | 6.3 (4.2) | 3.3 (3.7) |
+| | 1,000,000 | 13.4 (8.5) | 8.6 (3.4) | 7.4 (3.3) | 3.8 (3.1) |
+| Uniform priorities | 10,000 | 10.7 (14.1) | 6.3 (5.7) | 5.5 (5.2) | 2.9 (5.1) |
+| | 1,000,000 | 8.0 (10.3) | 4.9 (4.6) | 3.8 (3.9) | 2.0 (3.2) |
+| 1 µs between calls | 10,000 | 1.1 (1.2) | 1.6 (1.3) | 1.5 (1.2) | 0.7 (1.1) |
+| | 1,000,000 | 1.2 (1.1) | 2.2 (1.2) | 2.3 (1.3) | 0.8 (1.1) |
 
 Changing an item that has left its caller's slot costs two or three times what other calls do, and that item then takes about three times the memory.
 
@@ -61,6 +98,10 @@ Each proof is about one step under one lock, or about one caller's own call. **T
 - A batch answers each new request once, just as some one-at-a-time order would. A request that any later batch brings again isn't served again, even after its caller has left. The store keeps a caller's latest reply only until it's told that the caller has left.
 - An insert goes straight to a remover only when nothing in the heap outranks it. That every such chance is taken is only tested.
 - While a tray is out, the store answers no removal with an item behind its floor, or with none, and answers no change to an item in it. A refusal changes nothing, and with no tray out it refuses no batch. Accepting a tray adds just its items and ends its permit, and does nothing without that permit.
+- A closed queue stays closed and refuses every insert, and an open one refuses none. A refused insert changes no item. No tray is out once the queue is closed, or while it has a waiter.
+- A waiter's look takes an item that nothing outranks, or else finds the queue empty, and says *finished* just if it's closed. A look isn't counted as a request.
+- Whenever there's an item, the sleeping waiters have been sent a wake. So has one of those that are *dozing*, which they do for 50 ms after a wake that found nothing. Closing sends all of them one.
+- A queue closes itself only when it's empty and has at least its number of waiters on record. A look that doesn't wait takes its caller off the record, and so does getting an item. That a stopped waiter doesn't count, and that the last worker does close it, are only tested.
 - Each request that's served, each batch, match and rebuild, and each tray that's accepted is counted once. `size()` is the number of items.
 - The buckets take a new block only when none is empty, and the cells that handles point to take a new page only when none is.
 
@@ -73,11 +114,14 @@ Each proof is about one step under one lock, or about one caller's own call. **T
 - It makes a solo call only if the desk has allowed one, and stops asking for spare ones once it has been allowed 4,096 since its last batch.
 - It never hands in its request again once that has been accepted, and it returns the answer that it got. A reply reaches only the request that it's for.
 - It holds no item, and changes no held item, so as to outrank its permit's floor. A tray that's closed takes nothing more.
-- A handle from another queue changes nothing.
+- A handle from another queue, or from a refused insert, changes nothing. A handle says that it was refused, and `insert_or_fail` fails, just if that was the answer.
+- A waiting removal makes one request. If that gets nothing, it looks in the store directly, never again once it has an item, and gives the item or *finished* that it last found. It gives up only on a last look that found the queue open and empty.
 
 **Only tested:**
-- How those fit together: that the pool passes each call to the right desk, store or slot, that a tray's items line up with their handles, that each permit has a higher number than the last, that a caller's requests are numbered so that the store takes them as new, and that a caller collects the trays that the store needs.
-- That every waiter gets its answer, and that any call ends.
+- How those fit together: that the pool passes each call to the right desk, store or slot, that a tray's items line up with their handles, that each permit has a higher number than the last, that a caller's requests are numbered so that the store takes them as new, that the store is told of each caller that leaves, and that a caller collects the trays that the store needs.
+- That every posted request gets its answer, that a wake reaches its waiter, and that any call ends.
+- When a waiter gives up, and whether it says *timed out* or *canceled*.
+- That a replaced combiner finishes at most 7 calls alone, which takes the desk's limit and the call's together.
 - Callers that are stopped partway, canceled or late, and joining and leaving.
 - That memory as a whole doesn't grow with the number of calls or with the rest of the pool, including stale entries and the record of changed items.
 - The choice between sifting and rebuilding, and the mean and largest batch.
