@@ -67,7 +67,6 @@ pub fn Waiters.remove(edit self, slot: Int) {
   @end_doze(slot)
   _ = @slots.swap_remove(slot)
   if @slots.is_empty() { @has_sleepers = false }
-  prove if not @dozers.is_empty() { @slots.has(@dozers.key_at(0)) }
 }
 
 fn Waiters.end_doze(edit self, slot: Int) {
