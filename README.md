@@ -1,7 +1,7 @@
 # flatqueue
 A priority queue that many threads share by flat combining. Each thread posts requests in its own slot. One of them, the combiner, answers the whole batch: it matches inserts with removals, and sifts or rebuilds the heap.
 
-Add it with `stet add PATH acme/flatqueue`, where `acme` is any scope you like. A waiting caller naps, so put `  may use tasks` below the package's line in your package.stet. Your first `stet prove` also checks the proofs of its heap, which takes about half a minute on 4 cores.
+Add it with `stet add PATH acme/flatqueue`, where `acme` is any scope you like. A waiting caller naps, so put `  may use tasks` below the package's line in your package.stet. Your first `stet prove` also checks the proofs of its heap, which takes about a minute on 4 cores.
 
 ```stet
 import acme/flatqueue { Pool, Queue }
@@ -78,12 +78,12 @@ bench/main.stet gives millions of calls a second, for the queue and, in brackets
 
 | Workload | Items | 1 thread | 4 | 32 | 256 |
 |---|---|---|---|---|---|
-| Event simulation | 10,000 | 17.1 (18.2) | 8.1 (4.5) | 6.3 (4.2) | 3.3 (3.7) |
-| | 1,000,000 | 13.4 (8.5) | 8.6 (3.4) | 7.4 (3.3) | 3.8 (3.1) |
-| Uniform priorities | 10,000 | 10.7 (14.1) | 6.3 (5.7) | 5.5 (5.2) | 2.9 (5.1) |
-| | 1,000,000 | 8.0 (10.3) | 4.9 (4.6) | 3.8 (3.9) | 2.0 (3.2) |
-| 1 µs between calls | 10,000 | 1.1 (1.2) | 1.6 (1.3) | 1.5 (1.2) | 0.7 (1.1) |
-| | 1,000,000 | 1.2 (1.1) | 2.2 (1.2) | 2.3 (1.3) | 0.8 (1.1) |
+| Event simulation | 10,000 | 19.6 (21.8) | 12.0 (6.7) | 11.1 (6.3) | 5.8 (6.2) |
+| | 1,000,000 | 27.1 (17.9) | 14.3 (5.7) | 12.7 (5.7) | 6.3 (5.8) |
+| Uniform priorities | 10,000 | 15.0 (19.2) | 11.0 (8.6) | 10.4 (8.6) | 5.4 (8.1) |
+| | 1,000,000 | 14.0 (20.7) | 9.4 (7.2) | 8.0 (7.5) | 4.6 (6.6) |
+| 1 µs between calls | 10,000 | 1.5 (1.4) | 2.4 (1.9) | 2.3 (1.8) | 1.4 (1.7) |
+| | 1,000,000 | 1.4 (1.4) | 3.5 (1.9) | 3.2 (1.9) | 1.8 (1.8) |
 
 Changing an item that has left its caller's slot costs two or three times what other calls do, and that item then takes about three times the memory.
 
