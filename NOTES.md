@@ -1,16 +1,16 @@
 # Notes
 
 ## Open questions
-- **How does `insert` show a refusal?** If it could fail, or return none, some programs that never close a queue would stop building. So it returns a handle whose `is_refused()` is true, which a caller is free to ignore. `insert_or_fail` fails with `Closed` instead, and is the one to use on a queue that may close.
+None.
 
 ## Rules that must always hold
-1. Every answer agrees with some one-at-a-time order of the calls, in which a call that had finished comes before any that began later. That includes waiting and closing.
-2. No item is lost, and none is handed out twice. An item that's taken for a removal whose task is then stopped counts as handed out.
+1. Every answer agrees with some one-at-a-time order of the calls, in which a call that had finished comes before any that began later. That includes waiting, closing and withdrawing.
+2. No item is lost, and none is handed out twice. An item that's taken for a removal or a withdrawal whose task is then stopped counts as handed out.
 3. An insert goes straight to a remover only when nothing in the heap outranks it.
-4. A handle changes its own item and no other, and does nothing once that item has left.
+4. A handle changes or withdraws its own item and no other, and does nothing once that item has left. A withdrawn item never comes out again.
 5. Nobody is kept serving others: a combiner gives up its role after a bounded number of batches.
 6. Nobody is left waiting: a posted request gets its answer, even if no other call ever comes.
-7. The statistics count every request and every batch exactly once. A waiting removal is one request, however it ends and however often it wakes. So is a refused insert, and closing is none.
+7. The statistics count every request and every batch exactly once. A waiting removal is one request, however it ends and however often it wakes. So is a refused insert, and so is a withdrawal, whether or not it finds its item. Closing is none.
 8. A queue's memory doesn't grow with the number of calls made, or with the rest of its pool, only with the most items and callers that it has had.
 9. No request takes effect twice, whichever later batch brings it again.
 10. No worker stays asleep while the queue has an item or is closed.
@@ -19,6 +19,8 @@
 
 ## Other rules
 - A smaller number outranks a larger one.
+- On a closed queue, a plain `insert` shows the refusal in its handle, and `insert_or_fail` fails with `Closed`.
+- A withdrawal hands out its item with the priority that it has at that moment, wherever it stands. Any caller of the queue may make one, even once it's closed. It takes about as long as a priority change, however large the queue is.
 - A combiner keeps its role from call to call, for up to 64 batches. Then, if anyone is waiting for an answer, it has to wait like the rest, and the first to look takes the role. It takes the role back only if nobody has after a nap.
 - Between two batches a combiner serves up to 256 of its own calls alone, and the statistics count those apart. With `max_solo_calls: 0` it serves everyone on every call.
 - Only the items of a small queue, or that arrive near the top of a large one, are sifted or rebuilt. The rest wait in buckets or in their callers' slots, which changes no answer.
@@ -31,4 +33,4 @@
 - A waiter that's woken and finds nothing dozes for 50 ms, then looks once more and sleeps. An item wakes one dozer at a time. If that one's core is busy, or it's stopped, the others come for the item when their dozes end.
 - A waiter that gives up or is stopped takes no later item. Waiters are served in no set order, and a plain removal may get there first.
 - An insert that's held in its caller's slot counts as a solo call, and so does a change that's made to it there.
-- A handle from another queue, or from a refused insert, changes nothing and counts as no request.
+- A handle from another queue, or from a refused insert, changes nothing, withdraws nothing and counts as no request.
