@@ -26,6 +26,7 @@ inline fn Caller.hold(edit self, item: Item) -> Ticket? {
   claim if result is some(ticket) {
     Pool.hold returned true
       and ticket.value == item.value
+      and ticket.first_priority == item.priority
       and @permit is some(permit)
       and permit.cells.has(ticket.tag)
       and ticket.tag.serial == permit.cells.first_serial + @inserts_since_permit - 1
@@ -45,7 +46,7 @@ inline fn Caller.hold(edit self, item: Item) -> Ticket? {
   }
 
   @inserts_since_permit += 1
-  Ticket { tag, value: item.value }
+  Arrival.of(item).ticket(tag)
 }
 
 // Returns false if the change has to go to the store.

@@ -9,6 +9,7 @@ part of flatqueue
 // Pool is public, so the types that its operations pass have to be. A program has no use for them.
 pub type Tag = cells.Tag
 pub type Ticket = heap.Ticket
+pub type Arrival = heap.Arrival
 pub type Request = batch.Request
 pub type Answer = batch.Answer
 pub type Posting = store.Posting

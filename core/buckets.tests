@@ -84,7 +84,7 @@ test "just the stale entries are dropped" (priorities: List<Int>) {
     tag = cells.issue()
     buckets.add_priority(priority, tag.cell)
     if priority % 2 != 0 {
-      _ = cells.move(Ticket { tag, value: 0 }, tag.cell, proof_only(0))
+      _ = cells.move(Ticket { tag, value: 0, first_priority: 0 }, tag.cell, 0)
     }
   }
 

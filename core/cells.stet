@@ -3,11 +3,14 @@
 //
 // Nothing records where an entry is. To change an item's priority, the heap adds a second entry and
 // marks the first one's cell as *stale*. It drops a stale entry when it next comes across it.
+//
+// So an item's priority can't be read from its entry. It's in its ticket, unless it has changed.
 
 part proofs/cells
 
-import ./heap { Item, Ticket }
+import ./heap { Arrival, Item, Ticket }
 import ./model { Model }
+import ./revisions { Revisions }
 import ./sifting { Entry }
 
 // Cells are given out and reused a page at a time.
@@ -17,6 +20,9 @@ const moves_swept_per_move = 3
 
 // Names one use of a cell. Cells are reused, but serial numbers never are.
 pub data Tag { cell: Size, serial: Int }
+
+// The cell and the priority that an item has had since its latest change.
+type Move { tag: Tag, priority: Int }
 
 // Cells that are set aside for inserts that the heap hasn't seen yet.
 pub data Reservation { first_serial: Int, pages: List<Size> }
@@ -50,9 +56,10 @@ pub type Cells {
   next_serial: Int = 1,
   // The tag that `issue` returns next, unless it would be the first of a page.
   next: Tag = Tag { cell: 0, serial: 0 },
-  // The latest tag of each item that has changed, by the serial number of its first.
-  moves: Map<Int, Tag> = Map(),
+  // For each item that has changed in the heap, by the serial number of its first tag.
+  moves: Map<Int, Move> = Map(),
   next_to_sweep: Size = 0,
+  revisions: Revisions,
   pub readonly stale_count: Size = 0,
   // The rest are only for proofs.
   pub readonly model: ProofOnly<Model> = proof_only(Model {}),
@@ -71,13 +78,14 @@ pub fn Cells.new() -> Cells {
   claim identical(result.model, Model {}) and result.stale_count == 0
   claim every entry: Entry { result.state_of(entry) is none }
 
-  Cells {}
+  Cells { revisions: Revisions.new() }
 }
 
 // Returns the tag of a live cell that nothing else has.
 pub fn Cells.issue(edit self) -> Tag {
   proved require @is_sound() and @blanks.is_empty()
   claim @is_sound() and @blanks == [result] and @grew_only_if_full(old self)
+  claim @revisions.get(result.cell) is none
   claim every serial: Int {
     if (old self).is_spent(serial) { @is_spent(serial) }
   }
@@ -89,9 +97,10 @@ pub fn Cells.issue(edit self) -> Tag {
 }
 
 // Tells the proofs which item the first blank tag is for.
-pub inline fn Cells.note_insert(edit self, item: ProofOnly<Item>) {
-  proved require @is_sound() and not @blanks.is_empty()
-  spec ticket = Ticket { tag: (old @blanks)[0], value: item.value }
+pub inline fn Cells.note_insert(edit self, arrival: ProofOnly<Arrival>) {
+  proved require @is_sound() and not @blanks.is_empty() and @is_ready_for(arrival, @blanks[0].cell)
+  spec item = arrival.item
+  spec ticket = arrival.ticket((old @blanks)[0])
   spec entry = Entry { priority: item.priority, value: item.value, cell: ticket.tag.cell }
   claim @is_sound() and @blanks == (old @blanks)[1..]
   claim (old @model).may_insert(item, ticket, @model)
@@ -169,6 +178,19 @@ pub fn Cells.is_reserved(self, tag: Tag) -> Bool {
   }
 
   @reserved[page_of(tag.cell)] and @is_current(tag)
+}
+
+// Notes the changes that were made to a reservation's items. Call it just before that ends.
+pub fn Cells.note_changes(edit self, reservation: Reservation, items: [Arrival]) {
+  proved require @is_sound() and @reservations.get(reservation.first_serial) == reservation
+  claim @is_sound()
+  claim every index, arrival in items { @is_ready_for(arrival, reservation.tag(index).cell) }
+
+  @revisions.sweep_if_due(@live)
+  for at in 0..items.size.ceil_div(cells_per_page) {
+    on_page = items[at * cells_per_page..].first_items(cells_per_page)
+    @revisions.set_page(reservation.pages[at], on_page)
+  }
 }
 
 // Ends a reservation, and frees all but the first `used` of its cells.
@@ -357,12 +379,21 @@ pub fn Cells.find(self, first: Tag) -> Size? {
   claim result == @cell_of(first)
 
   if @is_current(first) { return first.cell }
-  latest = try @moves.get(first.serial)
+  latest = try @moves.get(first.serial)?.tag
   if @is_current(latest) { latest.cell } else { none }
 }
 
+// Returns the priority that an item has now. Call it only if `find` returns a cell for that item.
+pub fn Cells.priority_of(self, ticket: Ticket) -> Int {
+  proved require @is_sound() and @cell_of(ticket.tag) is not none
+  claim if @model.priorities.has(ticket) { result == @model.priorities.get(ticket) }
+
+  if not @is_current(ticket.tag) { return @moves[ticket.tag.serial].priority }
+  @revisions.get(ticket.tag.cell) else ticket.first_priority
+}
+
 // Makes the cell that `find` returned for an item stale, and returns a new one for it.
-pub fn Cells.move(edit self, ticket: Ticket, cell: Size, priority: ProofOnly<Int>) -> Size {
+pub fn Cells.move(edit self, ticket: Ticket, cell: Size, priority: Int) -> Size {
   // The ticket isn't that of an item that the heap has yet to see.
   require not @is_unissued(cell) and not @reserved[page_of(cell)]
   proved require @is_sound() and @blanks.is_empty() and @cell_of(ticket.tag) == cell
@@ -444,7 +475,7 @@ inline fn Cells.make_stale(edit self, cell: Size) {
 }
 
 // Has the ticket of an item whose entry is stale lead to a blank cell.
-inline fn Cells.redirect(edit self, ticket: Ticket, tag: Tag, priority: ProofOnly<Int>) {
+inline fn Cells.redirect(edit self, ticket: Ticket, tag: Tag, priority: Int) {
   proved require @is_sound() and @blanks == [tag] and @is_spent(ticket.tag.serial)
   proved require every other: Ticket {
     if @model.gone.has(other) { other.tag.serial != ticket.tag.serial }
@@ -455,7 +486,7 @@ inline fn Cells.redirect(edit self, ticket: Ticket, tag: Tag, priority: ProofOnl
   claim identical(@uses, (old @uses).with_entry(tag.cell, Use { ticket, priority, state: :queued }))
   claim identical(@model, (old @model).with_item(ticket, priority))
 
-  @moves[ticket.tag.serial] = tag
+  @moves[ticket.tag.serial] = Move { tag, priority }
   @blanks = proof_only([])
   @uses = proof_only(@uses.with_entry(tag.cell, Use { ticket, priority, state: :queued }))
   @model = proof_only(@model.with_item(ticket, priority))
@@ -495,12 +526,12 @@ fn Cells.sweep_moves(edit self) {
     invariant every serial: Int {
       @moves.get(serial) == (old @moves).get(serial)
         or (not @moves.has(serial)
-          and (old @moves).get(serial) is some(tag)
-          and not @is_set_for(tag))
+          and (old @moves).get(serial) is some(latest)
+          and not @is_set_for(latest.tag))
     }
 
     if @next_to_sweep >= @moves.size { @next_to_sweep = 0 }
-    if @is_current(@moves.value_at(@next_to_sweep)) {
+    if @is_current(@moves.value_at(@next_to_sweep).tag) {
       @next_to_sweep += 1
     } else {
       @moves.swap_remove(@moves.key_at(@next_to_sweep))
@@ -530,11 +561,12 @@ fn Cells.open_page(edit self) -> Tag {
   }
 
   @live[page] = u64.max_value()
+  @revisions.forget_page(page)
   @first_serials[page] = replace(edit @next_serial, @next_serial + cells_per_page)
   Tag { cell: page * cells_per_page, serial: @first_serials[page] }
 }
 
-fn page_of(cell: Size) -> Size { cell / cells_per_page }
+pub fn page_of(cell: Size) -> Size { cell / cells_per_page }
 
 fn bit_of(cell: Size) -> u64 { u64(1) << (cell % cells_per_page) }
 

@@ -1,4 +1,5 @@
 import random
+import ./revisions { room_of_revisions }
 
 // Returns how many of the cells that were given out are live, and how many are stale.
 pub fn counts(cells: Cells) -> (Int, Int) {
@@ -9,11 +10,14 @@ pub fn counts(cells: Cells) -> (Int, Int) {
 
 // Returns how many items all of the lists and the map have.
 pub fn room_of_cells(cells: Cells) -> Int {
-  4 * cells.live.size + cells.vacant_pages.size + cells.moves.size
+  4 * cells.live.size
+    + cells.vacant_pages.size
+    + cells.moves.size
+    + room_of_revisions(cells.revisions)
 }
 
 fn Cells.move_tag(edit self, first: Tag, cell: Size) -> Size {
-  @move(Ticket { tag: first, value: 0 }, cell, proof_only(0))
+  @move(Ticket { tag: first, value: 0, first_priority: 0 }, cell, 0)
 }
 
 test "an item is found by its first tag through any number of moves, until it leaves" {

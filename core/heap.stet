@@ -17,8 +17,19 @@ const small_heap = 256
 // A smaller priority outranks a larger one.
 pub data Item { priority: Int, value: Int }
 
-// Names one insert. It has the item's value so that a change needn't find the item's entry.
-pub data Ticket { tag: Tag, value: Int }
+// Names one insert. It has the item as it was inserted, so that nothing has to find its entry.
+pub data Ticket { tag: Tag, value: Int, first_priority: Int }
+
+// An item on its way to the heap, whose priority may have changed since its ticket was made.
+pub data Arrival { item: Item, first_priority: Int }
+
+pub fn Arrival.of(item: Item) -> Arrival { Arrival { item, first_priority: item.priority } }
+
+pub fn Arrival.is_changed(self) -> Bool { @item.priority != @first_priority }
+
+pub fn Arrival.ticket(self, tag: Tag) -> Ticket {
+  Ticket { tag, value: @item.value, first_priority: @first_priority }
+}
 
 // Nothing in the buckets outranks an entry in the run, which is used up only if they're empty. The
 // run has no stale entries, and the first of `near` isn't one, so the top is in one of two places.
@@ -100,11 +111,11 @@ pub fn IndexedHeap.spent_ticket(edit self, item: Item) -> Ticket {
   }
 
   tag = @cells.issue()
-  @cells.note_insert(proof_only(item))
+  @cells.note_insert(proof_only(Arrival.of(item)))
   @cells.note_removal(proof_only(entry_of(item, tag.cell)))
   @cells.release(tag.cell)
   prove every entry: Entry { @cells.state_of(entry) == (old @cells).state_of(entry) }
-  Ticket { tag, value: item.value }
+  Arrival.of(item).ticket(tag)
 }
 
 pub fn IndexedHeap.push(edit self, item: Item) -> Ticket {
@@ -112,8 +123,8 @@ pub fn IndexedHeap.push(edit self, item: Item) -> Ticket {
   claim @is_sound() and (old self).model().may_insert(item, result, @model())
 
   tag = @cells.issue()
-  @add(@note_insert(item, tag))
-  Ticket { tag, value: item.value }
+  @add(@note_insert(Arrival.of(item), tag))
+  Arrival.of(item).ticket(tag)
 }
 
 // Sets aside tags, from which someone else can make the tickets for up to `count` inserts.
@@ -139,17 +150,18 @@ pub fn IndexedHeap.is_reserved(self, ticket: Ticket) -> Bool {
 
 // Ends a reservation, and adds the items that got its first tags. Until then, `change` mustn't be
 // given their tickets.
-pub fn IndexedHeap.push_reserved(edit self, reservation: Reservation, items: [Item]) {
+pub fn IndexedHeap.push_reserved(edit self, reservation: Reservation, items: [Arrival]) {
   proved require @is_sound() and @reservations().get(reservation.first_serial) == reservation
   claim @is_sound() and (old self).model().may_insert_held(reservation, items, @model())
   claim identical(@reservations(), (old self).reservations().without(reservation.first_serial))
 
+  @cells.note_changes(reservation, items)
   @cells.release_unused(reservation, items.size)
   spec tags = @cells.blanks
-  for index, item in items {
+  for index, arrival in items {
     invariant @lacks_only([]) and @is_in_order() and @cells.blanks == tags[index..]
 
-    @add(@note_insert(item, reservation.tag(index)))
+    @add(@note_insert(arrival, reservation.tag(index)))
   }
 }
 
@@ -214,8 +226,8 @@ pub fn IndexedHeap.push_unordered(edit self, item: Item) -> Ticket {
   claim @is_complete() and (old self).model().may_insert(item, result, @model())
 
   tag = @cells.issue()
-  @add_unordered(@note_insert(item, tag))
-  Ticket { tag, value: item.value }
+  @add_unordered(@note_insert(Arrival.of(item), tag))
+  Arrival.of(item).ticket(tag)
 }
 
 // Like `change`, but the heap is out of order until `rebuild` is called.
@@ -248,14 +260,15 @@ fn IndexedHeap.is_top_in_run(self) -> Bool {
 }
 
 // Returns the entry for a new item, whose tag has just been given out.
-inline fn IndexedHeap.note_insert(edit self, item: Item, tag: Tag) -> Entry {
+inline fn IndexedHeap.note_insert(edit self, arrival: Arrival, tag: Tag) -> Entry {
   proved require @lacks_only([]) and @cells.blanks.first() == tag
+  proved require @cells.is_ready_for(arrival, tag.cell)
   claim @lacks_only([result]) and @cells.blanks == (old @cells.blanks)[1..]
   claim @cells.state_of(result) == :queued and @keeps_queued(old self)
-  claim (old self).model().may_insert(item, Ticket { tag, value: item.value }, @model())
+  claim (old self).model().may_insert(arrival.item, arrival.ticket(tag), @model())
 
-  @cells.note_insert(proof_only(item))
-  entry_of(item, tag.cell)
+  @cells.note_insert(proof_only(arrival))
+  entry_of(arrival.item, tag.cell)
 }
 
 inline fn IndexedHeap.add(edit self, entry: Entry) {
@@ -391,7 +404,7 @@ fn IndexedHeap.supersede(edit self, ticket: Ticket, priority: Int) -> Entry? {
   @release_taken()
   old_cell = try @cells.find(ticket.tag)
   spec before = @cells
-  cell = @cells.move(ticket, old_cell, proof_only(priority))
+  cell = @cells.move(ticket, old_cell, priority)
   entry = Entry { priority, value: ticket.value, cell }
   spec replaced = before.entry_at(old_cell) else entry
   spec rest = @run[@taken..]

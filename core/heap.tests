@@ -85,6 +85,35 @@ test "an old ticket doesn't reach the item that reuses its cell" {
   expect heap.top() == Item { priority: 2, value: 20 }
 }
 
+// Adds items as a tray does, in which every third has been changed from 0. Returns their tickets.
+fn IndexedHeap.push_tray(edit self, items: [Item]) -> List<Ticket> {
+  reservation = @reserve(items.size)
+  arrivals = items.map(item => {
+    Arrival { item, first_priority: if item.value % 3 == 0 { 0 } else { item.priority } }
+  })
+
+  @push_reserved(reservation, arrivals)
+  List.filled_by(items.size, index => arrivals[index].ticket(reservation.tag(index)))
+}
+
+test "an item's priority is known from its ticket, wherever it was changed" {
+  var heap = IndexedHeap.new()
+  size = each(1, 64, 200)
+
+  // Later rounds reuse the pages, with other cells changed.
+  for round in 0..4 {
+    var items = List.filled_by(2 * size, n => Item { priority: 1 + round + n, value: round + n })
+    tickets = heap.push_tray(items[..size]) + items[size..].map(item => heap.push(item))
+    for at in 0..items.size by 5 {
+      items[at].priority = -at
+      expect heap.change(tickets[at], -at)
+    }
+
+    expect tickets.map(ticket => heap.cells.priority_of(ticket)) == items.map(item => item.priority)
+    while heap.top() is not none { heap.drop_top() }
+  }
+}
+
 // How a run of calls picks its priorities.
 type Pattern = simulation | uniform | ties | falling | extremes | any_scale
 

@@ -2,7 +2,7 @@
 // and the store are in these terms, and none of this is compiled.
 import ./batch { Answer, Request }
 import ./cells { Reservation }
-import ./heap { Item, Ticket }
+import ./heap { Arrival, Item, Ticket }
 import ./store { Found }
 
 // Each insert has a ticket of its own, which tells its item from any that's equal to it.
@@ -74,16 +74,16 @@ pub spec fn Model.may_change(
 pub spec fn Model.may_insert_held(
   self,
   reservation: Reservation,
-  items: [Item],
+  items: [Arrival],
   after: Model,
 ) -> Bool {
   identical(after.gone, @gone)
     and after.priorities.size() == @priorities.size() + items.size
     and every ticket: Ticket {
       if reservation.has(ticket.tag)
-          and items.get(ticket.tag.serial - reservation.first_serial) is some(item)
-          and item.value == ticket.value {
-        not @has_issued(ticket) and after.holds(ticket, item)
+          and items.get(ticket.tag.serial - reservation.first_serial) is some(arrival)
+          and arrival.ticket(ticket.tag) == ticket {
+        not @has_issued(ticket) and after.holds(ticket, arrival.item)
       } else {
         after.priorities.get(ticket) == @priorities.get(ticket)
       }

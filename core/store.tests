@@ -1,5 +1,5 @@
 import random
-import ./heap { Item, Ticket }
+import ./heap { Arrival, Item, Ticket }
 
 fn insert(slot: Int, serial: Int, priority: Int) -> Posting {
   Posting { slot, serial, request: :insert(Item { priority, value: priority * 10 }) }
@@ -80,7 +80,10 @@ test "a removal is refused once the heap has nothing up to the floor" {
 
   held = Item { priority: 2, value: 20 }
   for _ in 0..2 {
-    state.accept(7, Bundle { number: permit.cells.first_serial, items: Frozen.of([held]) })
+    state.accept(7, Bundle {
+      number: permit.cells.first_serial,
+      items: Frozen.of([Arrival.of(held)]),
+    })
   }
 
   expect state.serve_solo(:remove) == Answer.removed(held) and state.size() == 1
@@ -95,7 +98,7 @@ test "a tray that comes late isn't taken for the slot's next one" {
       expect bundle.number < number and state.permit_number(7) == number
     }
 
-    late.push(Bundle { number, items: Frozen.of([Item { priority: 1, value: 10 }]) })
+    late.push(Bundle { number, items: Frozen.of([Arrival.of(Item { priority: 1, value: 10 })]) })
     state.accept(7, late[late.size - 1])
     expect state.remove_solo() is not none and state.size() == 0
   }
@@ -165,7 +168,7 @@ test "the floor is that of the lowest permit that's still out" {
   expect state.remove_solo() is none and state.serve_solo(:remove) is none
 }
 
-type Held { permit: Permit, items: List<Item> }
+type Held { permit: Permit, items: List<Arrival> }
 
 // A store, the trays of its permits, and a plain list of the items in all of them. An item's value
 // is the position of its ticket.
@@ -184,8 +187,8 @@ fn Trial.hold(edit self, slot: Int, behind_floor: Int) {
   edit tray = @trays.get(slot) else panic("a permit is refused only if there's one out")
   if tray.items.size == 64 { return }
   item = Item { priority: max(tray.permit.floor, 0) + behind_floor, value: @tickets.size }
-  @tickets.push(Ticket { tag: tray.permit.cells.tag(tray.items.size), value: item.value })
-  tray.items.push(item)
+  @tickets.push(Arrival.of(item).ticket(tray.permit.cells.tag(tray.items.size)))
+  tray.items.push(Arrival.of(item))
   @items.push(item)
   @requests += 1
 }

@@ -4,7 +4,7 @@
 // They're in the queue from when they're *held* here. None may outrank the permit's floor, so the
 // store can hand out anything up to that floor without looking at them.
 import ./cells { Reservation }
-import ./heap { Item }
+import ./heap { Arrival, Item }
 
 // The right to fill one tray. Its reservation's first serial number is its *number*, and a later
 // permit has a higher one.
@@ -12,15 +12,15 @@ pub data Permit { floor: Int, cells: Reservation }
 
 // What a tray had when it was closed. `changes` counts the changes of priority that were made
 // there.
-pub data Bundle { number: Int, items: Frozen<List<Item>>, changes: Size = 0 }
+pub data Bundle { number: Int, items: Frozen<List<Arrival>>, changes: Size = 0 }
 
 pub type Tray {
   number: Int,
-  items: List<Item> = [],
+  items: List<Arrival> = [],
   changes: Size = 0,
   // Closing the tray moves the items here. They stay, since whoever collects them may be stopped on
   // the way to the store.
-  closed: Frozen<List<Item>>? = none,
+  closed: Frozen<List<Arrival>>? = none,
 }
   claim @closed is none or @items.is_empty()
   // A tray that's closed stays as it is, until a later permit's replaces it.
@@ -29,7 +29,7 @@ pub type Tray {
   }
 
 // The items that have been held under the current permit, whether or not the tray is closed.
-spec fn Tray.held(self) -> [Item] {
+spec fn Tray.held(self) -> [Arrival] {
   if @closed is some(items) { items[..] } else { @items }
 }
 
@@ -50,11 +50,12 @@ pub fn Tray.open(edit self, number: Int, capacity: Size) {
 pub fn Tray.hold(edit self, item: Item) -> Bool {
   claim result == (old @closed is none)
   claim if result {
-    self == Tray { ..old self, items: @items } and @items == old @items + [item]
+    self == Tray { ..old self, items: @items }
+      and @items == old @items + [Arrival { item, first_priority: item.priority }]
   }
 
   if @closed is not none { return false }
-  @items.push(item)
+  @items.push(Arrival.of(item))
   true
 }
 
@@ -62,12 +63,15 @@ pub fn Tray.hold(edit self, item: Item) -> Bool {
 pub fn Tray.change(edit self, at: Size, priority: Int) -> Bool {
   claim result == (old @closed is none) and @number == old @number and @closed == old @closed
   claim if result {
-    @items == (old @items).with_item_at(at, Item { priority, value: (old @items)[at].value })
-      and @changes == old @changes + 1
+    before = (old @items)[at]
+    @items == (old @items).with_item_at(at, Arrival {
+      ..before,
+      item: Item { ..before.item, priority },
+    }) and @changes == old @changes + 1
   }
 
   if @closed is not none { return false }
-  @items[at].priority = priority
+  @items[at].item.priority = priority
   @changes += 1
   true
 }

@@ -4,7 +4,8 @@ test "a closed tray takes nothing more, and gives the same bundle again" {
   var tray = Tray.new()
   tray.open(1, 4)
   expect tray.hold(item) and tray.change(0, 6)
-  bundle = Bundle { number: 1, items: Frozen.of([Item { priority: 6, value: 50 }]), changes: 1 }
+  changed = Arrival { item: Item { priority: 6, value: 50 }, first_priority: 5 }
+  bundle = Bundle { number: 1, items: Frozen.of([changed]), changes: 1 }
   expect tray.close(1) == bundle
   expect not tray.hold(item) and not tray.change(0, 7) and tray.close(1) == bundle
 }

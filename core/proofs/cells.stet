@@ -49,6 +49,7 @@ pub spec fn Cells.is_sound(self) -> Bool {
     and @has_sound_spares()
     and @has_sound_reservations()
     and @has_sound_moves()
+    and @has_sound_revisions()
     and @matches_model()
 }
 
@@ -155,13 +156,30 @@ spec fn Cells.has_pages_for(self, reservation: Reservation) -> Bool {
   }
 }
 
-// A move never leads to a cell that has been given out again.
+// A move never leads to a cell that has been given out again, and it has its entry's priority.
 spec fn Cells.has_sound_moves(self) -> Bool {
-  every serial, tag in @moves {
+  every serial, move in @moves {
     @retired.has(serial)
-      and tag.serial < @next_serial
-      and (not @is_set_for(tag) or @uses.has(tag.cell))
+      and move.tag.serial < @next_serial
+      and (not @is_set_for(move.tag) or @uses.get(move.tag.cell)?.priority == move.priority)
   }
+}
+
+// An item that hasn't moved has its ticket's priority, unless its cell has a revision.
+spec fn Cells.has_sound_revisions(self) -> Bool {
+  (every cell, use in @uses {
+    if use.state is :queued and @is_set_for(use.ticket.tag) {
+      use.priority == (@revisions.get(cell) else use.ticket.first_priority)
+    }
+  })
+    and every cell: Size {
+      if @is_unissued(cell) { @revisions.get(cell) is none }
+    }
+}
+
+// Whether this item's priority could be found, if it were given this cell.
+pub spec fn Cells.is_ready_for(self, arrival: Arrival, cell: Size) -> Bool {
+  arrival.item.priority == (@revisions.get(cell) else arrival.first_priority)
 }
 
 // Each ticket in the queue leads to its own entry, and one that's gone leads to none in the queue.
@@ -189,13 +207,13 @@ spec fn Cells.matches_model(self) -> Bool {
 // The cell that a first tag leads to.
 pub spec fn Cells.cell_of(self, first: Tag) -> Size? {
   if @is_set_for(first) { return first.cell }
-  latest = try @moves.get(first.serial)
+  latest = try @moves.get(first.serial)?.tag
   if @is_set_for(latest) { latest.cell } else { none }
 }
 
 // Whether no tag with this serial number leads anywhere.
 spec fn Cells.is_spent(self, serial: Int) -> Bool {
-  @retired.has(serial) and if @moves.get(serial) is some(latest) { not @is_set_for(latest) }
+  @retired.has(serial) and if @moves.get(serial) is some(latest) { not @is_set_for(latest.tag) }
 }
 
 spec fn Cells.is_set(self, cell: Size) -> Bool {
