@@ -431,6 +431,26 @@ pub fn Cells.move(edit self, ticket: Ticket, cell: Size, priority: Int) -> Size 
   tag.cell
 }
 
+// Makes the cell that `find` returned for an item stale, and has that item leave.
+pub fn Cells.withdraw(edit self, ticket: Ticket, cell: Size) -> Item {
+  // As with `move`.
+  require not @is_unissued(cell) and not @reserved[page_of(cell)]
+  proved require @is_sound() and @blanks.is_empty() and @cell_of(ticket.tag) == cell
+  proved require every entry: Entry { @state_of(entry) != :taken }
+  claim @is_sound() and @blanks.is_empty() and @stale_count == old @stale_count + 1
+  claim (old self).entry_at(cell) is some(withdrawn)
+    and (old self).state_of(withdrawn) == :queued
+    and @differs_only_in(old self, withdrawn, :stale)
+  claim @model.priorities.size() == (old @model).priorities.size() - 1
+  claim (old @model).may_withdraw(ticket, result, @model)
+
+  spec use = @uses[cell]
+  item = Item { priority: @priority_of(ticket), value: ticket.value }
+  @make_stale(cell)
+  @model = proof_only(@model.without(use.ticket))
+  item
+}
+
 inline fn Cells.make_stale(edit self, cell: Size) {
   proved require @is_sound() and @uses.get(cell)?.state == :queued
   spec use = (old @uses)[cell]

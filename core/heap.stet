@@ -1,4 +1,5 @@
-// A priority queue whose items can be changed by a ticket. One thread uses it at a time.
+// A priority queue whose items can be changed or withdrawn by a ticket. One thread uses it at a
+// time.
 //
 // Sifting a large heap misses the cache at every level. So once there are many items, most of them
 // wait unsorted in buckets, from which they come out in short sorted *runs*. The heap proper, which
@@ -148,8 +149,8 @@ pub fn IndexedHeap.is_reserved(self, ticket: Ticket) -> Bool {
   @cells.is_reserved(ticket.tag)
 }
 
-// Ends a reservation, and adds the items that got its first tags. Until then, `change` mustn't be
-// given their tickets.
+// Ends a reservation, and adds the items that got its first tags. Until then, `change` and
+// `withdraw` mustn't be given their tickets.
 pub fn IndexedHeap.push_reserved(edit self, reservation: Reservation, items: [Arrival]) {
   proved require @is_sound() and @reservations().get(reservation.first_serial) == reservation
   claim @is_sound() and (old self).model().may_insert_held(reservation, items, @model())
@@ -218,6 +219,19 @@ pub fn IndexedHeap.change(edit self, ticket: Ticket, priority: Int) -> Bool {
   @add(@supersede(ticket, priority) else return false)
   @drop_stale_entries()
   true
+}
+
+// Takes a ticket's item out, wherever it stands. Returns none, and changes nothing, if it has left.
+pub fn IndexedHeap.withdraw(edit self, ticket: Ticket) -> Item? {
+  proved require @is_sound()
+  claim @is_sound() and (old self).model().may_withdraw(ticket, result, @model())
+
+  @release_taken()
+  cell = try @cells.find(ticket.tag)
+  item = @cells.withdraw(ticket, cell)
+  @drop_from_run(cell)
+  @drop_stale_entries()
+  item
 }
 
 // Like `push`, but the heap is out of order until `rebuild` is called.
@@ -403,24 +417,18 @@ fn IndexedHeap.supersede(edit self, ticket: Ticket, priority: Int) -> Entry? {
 
   @release_taken()
   old_cell = try @cells.find(ticket.tag)
-  spec before = @cells
   cell = @cells.move(ticket, old_cell, priority)
   entry = Entry { priority, value: ticket.value, cell }
-  spec replaced = before.entry_at(old_cell) else entry
-  spec rest = @run[@taken..]
-
-  if @run[@taken..].find_where(other => other.cell == old_cell) is some(at) {
-    prove rest[at] == replaced and rest.count_of(replaced) == 1
-    @run.remove(@taken + at)
-    prove every other: Entry {
-      @run[@taken..].count_of(other) == rest.count_of(other) - Int(other == replaced)
-    }
-
-    prove every other in @run[@taken..] { other != replaced and rest.has(other) }
-    @cells.release_stale(old_cell)
-  }
-
+  @drop_from_run(old_cell)
   entry
+}
+
+// Drops the entry of a cell that has just gone stale, if it's in the run.
+inline fn IndexedHeap.drop_from_run(edit self, cell: Size) {
+  if @run[@taken..].find_where(other => other.cell == cell) is some(at) {
+    @run.remove(@taken + at)
+    @cells.release_stale(cell)
+  }
 }
 
 // Keeps stale entries off the top, and from piling up.

@@ -30,8 +30,8 @@ pub fn contents(heap: IndexedHeap) -> List<Item> {
     .sorted_by(item => item.value)
 }
 
-// A change's number picks one of the tickets so far, whether or not its item is still there.
-type Step = push(Int) | pop | change(u8, Int)
+// A u8 picks one of the tickets so far, whether or not its item is still there.
+type Step = push(Int) | pop | change(u8, Int) | withdraw(u8)
 
 test "a heap agrees with a plain list" (start: List<i8>, steps: List<Step>) {
   // An item's value is the position of its ticket in `tickets`.
@@ -52,6 +52,11 @@ test "a heap agrees with a plain list" (start: List<i8>, steps: List<Step>) {
         found = model.find_where(item => item.value == value)
         expect heap.change(tickets[value], priority) == (found is not none)
         if found is some(at) { model[at].priority = priority }
+      }
+      :withdraw(pick) => if tickets.size > 0 {
+        value = Int(pick) % tickets.size
+        expect heap.withdraw(tickets[value]) == model.first_where(item => item.value == value)
+        model.retain(item => item.value != value)
       }
     }
 
@@ -81,7 +86,7 @@ test "an old ticket doesn't reach the item that reuses its cell" {
   gone = heap.push(Item { priority: 1, value: 10 })
   heap.drop_top()
   while heap.push(Item { priority: 2, value: 20 }).tag.cell != gone.tag.cell { heap.drop_top() }
-  expect not heap.change(gone, 0)
+  expect not heap.change(gone, 0) and heap.withdraw(gone) is none
   expect heap.top() == Item { priority: 2, value: 20 }
 }
 
@@ -129,7 +134,13 @@ fn pick_priority(pattern: Pattern, edit rng: random.Rng, call: Int, latest: Int)
 }
 
 // Fills both heaps, makes a mix of calls, and then empties them.
-fn compare_with_plain_heap(pattern: Pattern, size: Size, changes_in_16: Int, seed: u64) {
+fn compare_with_plain_heap(
+  pattern: Pattern,
+  size: Size,
+  changes_in_16: Int,
+  withdrawals_in_16: Int,
+  seed: u64,
+) {
   var heap = IndexedHeap.new(), plain = PlainHeap.new(), rng = random.new(seed)
   var tickets = List<(Ticket, plain_heap.Ticket)>(), call = 0, latest = 0
   while call < 4 * size or plain.size() > 0 {
@@ -137,6 +148,9 @@ fn compare_with_plain_heap(pattern: Pattern, size: Size, changes_in_16: Int, see
     if size <= call < 4 * size and rng.below(16) < changes_in_16 {
       (ticket, plain_ticket) = tickets[rng.below(tickets.size)]
       expect heap.change(ticket, priority) == plain.change(plain_ticket, priority)
+    } else if call >= size and rng.below(16) < withdrawals_in_16 {
+      (ticket, plain_ticket) = tickets[rng.below(tickets.size)]
+      expect heap.withdraw(ticket) == plain.remove(plain_ticket)
     } else if call < size or (call < 4 * size and rng.below(2) == 0) {
       item = Item { priority, value: tickets.size }
       tickets.push((heap.push(item), plain.push(item)))
@@ -161,16 +175,21 @@ fn compare_with_plain_heap(pattern: Pattern, size: Size, changes_in_16: Int, see
 }
 
 test "a large heap agrees with the plain one" {
-  compare_with_plain_heap(each(Pattern.all), 3000, each(2, 14), 1)
+  compare_with_plain_heap(each(Pattern.all), 3000, each(2, 14), 0, 1)
+}
+
+test "so does one whose items are withdrawn" {
+  compare_with_plain_heap(each(Pattern.all), 3000, 2, each(3, 12), 1)
 }
 
 test "generated calls agree with the plain heap" (
   pattern: Pattern,
   size: u8,
   changes: u8,
+  withdrawals: u8?,
   seed: u64,
 ) {
-  compare_with_plain_heap(pattern, 2 * Int(size), changes % 16, seed)
+  compare_with_plain_heap(pattern, 2 * Int(size), changes % 16, (withdrawals else 0) % 12, seed)
 }
 
 test "changing the same items for ever takes no more room" {
@@ -204,6 +223,19 @@ test "a heap whose items come, change and go takes room only for those that it h
     // Just after a bucket is split, up to 256 others each have a block that's mostly empty.
     expect room_of_buckets(heap.far) <= 2 * size + 256 * 64
   }
+}
+
+test "items that are withdrawn leave nothing behind, though none ever reaches the top" {
+  var heap = IndexedHeap.new()
+  size = each(10, 2000)
+  for value in 0..size { _ = heap.push(Item { priority: value, value }) }
+  for round in 0..200 {
+    items = List.filled_by(100, value => Item { priority: 1_000_000 + round + value, value })
+    for at, ticket in heap.push_tray(items) { expect heap.withdraw(ticket) == items[at] }
+    expect heap.entries().size + room_of_cells(heap.cells) <= 2 * size + 300
+  }
+
+  expect is_sound(heap) and heap.size() == size
 }
 
 test "a rebuild puts any nodes in order" (priorities: List<Int>) {

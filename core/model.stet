@@ -70,6 +70,18 @@ pub spec fn Model.may_change(
   }
 }
 
+// A withdrawal takes its own item and no other, at the priority that it has, and does nothing once
+// that has left. This too says nothing about a ticket that no insert returned.
+pub spec fn Model.may_withdraw(self, ticket: Ticket, withdrawn: Item?, after: Model) -> Bool {
+  if @has_issued(ticket) {
+    if withdrawn is some(item) {
+      @holds(ticket, item) and identical(after, @without(ticket))
+    } else {
+      not @priorities.has(ticket) and identical(after, self)
+    }
+  }
+}
+
 // Adding a tray's items is like inserting each, under the ticket that its caller made for it.
 pub spec fn Model.may_insert_held(
   self,
