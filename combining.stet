@@ -79,7 +79,7 @@ inline fn Caller.call(edit self, request: Request) -> Answer {
   // The answer is the one that it was given there.
   claim match result {
     :inserted(ticket) => Caller.hold returned some(ticket)
-    :refused => false
+    :refused | :withdrawn(_) => false
     :removed(item) => item is not none and Pool.remove_solo returned item
     :changed(was_found) => was_found and Pool.change_held returned true
   }
@@ -92,6 +92,7 @@ inline fn Caller.call(edit self, request: Request) -> Answer {
     :insert(item) => if @hold(item) is some(ticket) { return :inserted(ticket) }
     :change(ticket, priority) => if @change_held(ticket, priority) { return :changed(true) }
     :remove => if Pool.remove_solo(@store, @key) is some(item) { return :removed(item) }
+    :withdraw(ticket) => @hand_in_tray_if_it_has(ticket)
   }
 
   Pool.serve_solo(@store, @key, request) else @retry_solo(request)
@@ -124,7 +125,7 @@ fn Caller.retry_solo(self, request: Request) -> Answer {
 }
 
 fn Caller.post_and_wait(edit self, request: Request) -> Answer {
-  if request is :change(ticket, _) and @place_in_tray(ticket) is not none { @hand_in_tray() }
+  if request is :change(ticket, _) | :withdraw(ticket) { @hand_in_tray_if_it_has(ticket) }
   _ = in_pool(Pool.post(@slot, @key, request))
   Pool.announce(@desk, @slot)
   match @await_answer_or_duty() {

@@ -176,7 +176,7 @@ pub inline fn Caller.insert(edit self, priority: Int, value: Int) -> ignorable H
   match @call(:insert(Item { priority, value })) {
     :inserted(ticket) => Handle { queue: @key, ticket }
     :refused => Handle { queue: @key, ticket: none }
-    :removed(_) | :changed(_) => panic(wrong_answer)
+    :removed(_) | :changed(_) | :withdrawn(_) => panic(wrong_answer)
   }
 }
 

@@ -66,6 +66,11 @@ inline fn Caller.change_held(edit self, ticket: Ticket, priority: Int) -> Bool {
 
 fn Caller.place_in_tray(self, ticket: Ticket) -> Size? { (try @permit).cells.index_of(ticket.tag) }
 
+// Otherwise a request for this item would have the store recall everyone's trays.
+fn Caller.hand_in_tray_if_it_has(edit self, ticket: Ticket) {
+  if @place_in_tray(ticket) is not none { @hand_in_tray() }
+}
+
 fn Caller.renew_permit(edit self) {
   @hand_in_tray()
   @inserts_since_permit = 0

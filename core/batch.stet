@@ -2,12 +2,12 @@
 //
 // Every caller in a batch is still waiting, so the requests may take effect in any order. The order
 // here is the removals, each just after any insert that it's matched with, then the other inserts,
-// and then the changes of priority. A closed queue refuses all of the inserts first.
+// the changes of priority and the withdrawals. A closed queue refuses all of the inserts first.
 import ./answers { Answers }
 import ./heap { IndexedHeap, Item, Ticket, is_worth_rebuilding }
 
-pub type Request = insert(Item) | remove | change(Ticket, Int)
-pub type Answer = inserted(Ticket) | refused | removed(Item?) | changed(Bool)
+pub type Request = insert(Item) | remove | change(Ticket, Int) | withdraw(Ticket)
+pub type Answer = inserted(Ticket) | refused | removed(Item?) | changed(Bool) | withdrawn(Item?)
 
 // Answers one request, without the cost of sorting it into a batch.
 pub fn serve_one(edit heap: IndexedHeap, is_closed: Bool, request: Request) -> Answer {
@@ -23,6 +23,7 @@ pub fn serve_one(edit heap: IndexedHeap, is_closed: Bool, request: Request) -> A
       :removed(top)
     }
     :change(ticket, priority) => :changed(heap.change(ticket, priority))
+    :withdraw(ticket) => :withdrawn(heap.withdraw(ticket))
   }
 }
 
@@ -31,22 +32,25 @@ pub data Work { matched: Size, has_rebuilt: Bool }
 
 type Insert { slot: Int, item: Item }
 type Change { slot: Int, ticket: Ticket, priority: Int }
+type Withdrawal { slot: Int, ticket: Ticket }
 
 // Serving a batch empties it and keeps its memory, so one can be used again without allocating.
 pub type Batch {
   inserts: List<Insert> = [],
   removers: List<Int> = [],
   changes: List<Change> = [],
+  withdrawals: List<Withdrawal> = [],
   // The request in each slot.
   pub readonly requests: ProofOnly<SpecMap<Int, Request>> = proof_only(SpecMap()),
 }
-  claim @inserts.size + @removers.size + @changes.size == @requests.size()
+  claim @inserts.size + @removers.size + @changes.size + @withdrawals.size == @requests.size()
   claim are_inserts(@inserts, @requests) and are_removers(@removers, @requests)
-  claim are_changes(@changes, @requests)
+  claim are_changes(@changes, @requests) and are_withdrawals(@withdrawals, @requests)
   claim every slot: Int {
     @inserts.count(insert => insert.slot == slot)
         + @removers.count_of(slot)
         + @changes.count(change => change.slot == slot)
+        + @withdrawals.count(withdrawal => withdrawal.slot == slot)
       == Int(@requests.has(slot))
   }
 
@@ -64,6 +68,12 @@ spec fn are_changes(changes: [Change], requests: SpecMap<Int, Request>) -> Bool 
   }
 }
 
+spec fn are_withdrawals(withdrawals: [Withdrawal], requests: SpecMap<Int, Request>) -> Bool {
+  every withdrawal in withdrawals {
+    requests.get(withdrawal.slot) == Request.withdraw(withdrawal.ticket)
+  }
+}
+
 pub spec fn Batch.removals(self) -> Int { @removers.size }
 
 pub fn Batch.new() -> Batch {
@@ -75,7 +85,7 @@ pub fn Batch.new() -> Batch {
 pub fn Batch.size(self) -> Int {
   claim result == @requests.size()
 
-  @inserts.size + @removers.size + @changes.size
+  @inserts.size + @removers.size + @changes.size + @withdrawals.size
 }
 
 pub fn Batch.add(edit self, slot: Int, request: Request) {
@@ -88,6 +98,7 @@ pub fn Batch.add(edit self, slot: Int, request: Request) {
     :insert(item) => @inserts.push(Insert { slot, item })
     :remove => @removers.push(slot)
     :change(ticket, priority) => @changes.push(Change { slot, ticket, priority })
+    :withdraw(ticket) => @withdrawals.push(Withdrawal { slot, ticket })
   }
 }
 
@@ -122,10 +133,12 @@ pub fn Batch.serve(
   serve_inserts(unmatched, has_rebuilt, edit heap, edit answers)
   serve_changes(@changes, has_rebuilt, edit heap, edit answers)
   if has_rebuilt { heap.rebuild() }
+  serve_withdrawals(@withdrawals, edit heap, edit answers)
 
   @inserts.clear()
   @removers.clear()
   @changes.clear()
+  @withdrawals.clear()
   @requests = proof_only(SpecMap())
   Work { matched, has_rebuilt }
 }
@@ -315,5 +328,23 @@ fn serve_changes(
     }
 
     answers.add(change.slot, :changed(was_found), proof_only(heap.model()))
+  }
+}
+
+// These come after the removals, which the store has let in by counting on the items that it had.
+fn serve_withdrawals(withdrawals: [Withdrawal], edit heap: IndexedHeap, edit answers: Answers) {
+  proved require has_only_edited(heap, false, answers, answers)
+  proved require are_withdrawals(withdrawals, answers.requests)
+  claim has_only_edited(heap, false, old answers, answers)
+  claim every slot: Int {
+    answers.count_for(slot)
+      == (old answers).count_for(slot) + withdrawals.count(withdrawal => withdrawal.slot == slot)
+  }
+
+  for withdrawal in withdrawals {
+    invariant has_only_edited(heap, false, old answers, answers)
+
+    item = heap.withdraw(withdrawal.ticket)
+    answers.add(withdrawal.slot, :withdrawn(item), proof_only(heap.model()))
   }
 }

@@ -47,6 +47,7 @@ test "the ticket of a matched insert changes nothing" {
   var queue = heap_of([5])
   (answers, _) = serve_all(edit queue, [:insert(item(1)), :remove])
   expect answers[0] is :inserted(ticket) and not queue.change(ticket, 0)
+  expect answers[0] is :inserted(ticket) and queue.withdraw(ticket) is none
   expect queue.top() == item(5)
 }
 
@@ -68,6 +69,15 @@ test "many changes rebuild the heap, and one whose item was just removed is refu
   expect contents(queue) == List.filled_by(19, n => item(-n - 1, n + 1))
 }
 
+test "an item goes to just one of a batch's removers and withdrawers" {
+  var queue = IndexedHeap.new()
+  (top, next) = (queue.push(item(1, 10)), queue.push(item(2, 20)))
+  (answers, _) = serve_all(edit queue, [:withdraw(top), :withdraw(next), :withdraw(next), :remove])
+  expect answers
+    == [:withdrawn(none), :withdrawn(item(2, 20)), :withdrawn(none), :removed(item(1, 10))]
+  expect is_sound(queue) and queue.size() == 0
+}
+
 test "a request that's served alone does what a batch of one would" (start: List<i8>, step: Step) {
   var alone = IndexedHeap.new()
   tickets =
@@ -76,6 +86,7 @@ test "a request that's served alone does what a batch of one would" (start: List
     :insert(priority) => :insert(item(priority))
     :remove => :remove
     :change(pick, priority) => :change(tickets[Int(pick) % tickets.size], priority)
+    :withdraw(pick) => :withdraw(tickets[Int(pick) % tickets.size])
   }
 
   var batched = copy alone
@@ -84,8 +95,8 @@ test "a request that's served alone does what a batch of one would" (start: List
   expect is_sound(alone) and contents(alone) == contents(batched)
 }
 
-// A change's number picks one of the tickets from earlier batches.
-type Step = insert(i8) | remove | change(u8, i8)
+// A u8 picks one of the tickets from earlier batches.
+type Step = insert(i8) | remove | change(u8, i8) | withdraw(u8)
 
 test "batches agree with a plain list that takes one request at a time" (
   start: List<i8>,
@@ -104,6 +115,9 @@ test "batches agree with a plain list that takes one request at a time" (
         :remove => requests.push(:remove)
         :change(pick, priority) => if tickets.size > 0 {
           requests.push(:change(tickets[Int(pick) % tickets.size].1, priority))
+        }
+        :withdraw(pick) => if tickets.size > 0 {
+          requests.push(:withdraw(tickets[Int(pick) % tickets.size].1))
         }
       }
     }
@@ -135,6 +149,13 @@ test "batches agree with a plain list that takes one request at a time" (
       found = model.find_where(held => held.value == value)
       expect answers[at] == :changed(found is not none)
       if found is some(index) { model[index].priority = priority }
+    }
+
+    for at, request in requests {
+      :withdraw(ticket) = request else continue
+      value = tickets.first_where(known => known.1 == ticket)?.0
+      expect answers[at] == :withdrawn(model.first_where(held => held.value == value))
+      model.retain(held => held.value != value)
     }
 
     // No item went into the heap only to come out in the same batch.

@@ -28,6 +28,7 @@ pub spec fn Model.may_answer(
     (:remove, :removed(item)) => @may_remove(item, after)
     (:change(ticket, priority), :changed(was_found)) =>
       @may_change(ticket, priority, was_found, after)
+    (:withdraw(ticket), :withdrawn(item)) => @may_withdraw(ticket, item, after)
     else => false
   }
 }
@@ -133,10 +134,10 @@ pub spec fn Model.is_consistent(self) -> Bool {
 
 // Whether a request is one that a caller can make, with no ticket but one that it was given.
 pub spec fn Model.could_get(self, request: Request) -> Bool {
-  if request is :change(ticket, _) { @has_issued(ticket) }
+  if request is :change(ticket, _) | :withdraw(ticket) { @has_issued(ticket) }
 }
 
-// An item stays as it is, until a change names it or a remover is handed it.
+// An item stays as it is, until a change or a withdrawal names it, or a remover is handed it.
 pub proof fn no_item_is_lost(
   before: Model,
   is_closed: Bool,
@@ -150,6 +151,7 @@ pub proof fn no_item_is_lost(
   require before.holds(ticket, item)
   claim after.holds(ticket, item)
     or answer == :removed(item)
+    or (request == :withdraw(ticket) and answer == :withdrawn(item))
     or (request is :change(named, priority)
       and named == ticket
       and after.priorities.get(ticket) == priority)
@@ -161,6 +163,23 @@ pub proof fn a_removal_uses_up_its_item(before: Model, is_closed: Bool, item: It
   claim after.priorities.size() == before.priorities.size() - 1
   claim any ticket: Ticket {
     before.holds(ticket, item) and after.gone.has(ticket) and not after.priorities.has(ticket)
+  }
+}
+
+// A withdrawal gets its own item if that's there, which is then gone. Every other item stays, even
+// one that's equal to it.
+pub proof fn a_withdrawal_takes_only_its_item(
+  before: Model,
+  is_closed: Bool,
+  ticket: Ticket,
+  answer: Answer,
+  after: Model,
+) {
+  require before.may_answer(is_closed, :withdraw(ticket), answer, after), before.has_issued(ticket)
+  claim every item: Item { before.holds(ticket, item) == (answer == :withdrawn(item)) }
+  claim after.gone.has(ticket) and not after.priorities.has(ticket)
+  claim every other: Ticket {
+    other == ticket or after.priorities.get(other) == before.priorities.get(other)
   }
 }
 
@@ -182,6 +201,10 @@ pub proof fn no_item_comes_back(
 
   claim if request is :change(ticket, _) and before.gone.has(ticket) {
     answer == :changed(false) and identical(after, before)
+  }
+
+  claim if request is :withdraw(ticket) and before.gone.has(ticket) {
+    answer == :withdrawn(none) and identical(after, before)
   }
 }
 
@@ -208,7 +231,7 @@ pub proof fn a_finished_queue_stays_so(
   require before.may_answer(true, request, answer, after), before.could_get(request)
   require before.priorities.is_empty()
   claim identical(after, before)
-  claim answer is :refused | :removed(none) | :changed(false)
+  claim answer is :refused | :removed(none) | :changed(false) | :withdrawn(none)
 }
 
 // A waiter isn't sent to sleep, or sent home, while there's work. It doesn't sleep on a closed

@@ -116,7 +116,7 @@ spec fn Store.trays_allow(self, request: Request, answer: Answer) -> Bool {
     match request {
       :insert(_) => true
       :remove => answer is :removed(some(item)) and item.priority <= permit.floor
-      :change(ticket, _) => not permit.cells.has(ticket.tag)
+      :change(ticket, _) | :withdraw(ticket) => not permit.cells.has(ticket.tag)
     }
   }
 }
@@ -265,7 +265,9 @@ fn Store.needs_trays(self, request: Request, earlier_removals: Size) -> Bool {
     result or match request {
       :insert(_) => true
       :remove => @heap.can_give(earlier_removals + 1, floor)
-      :change(ticket, _) => every _, permit in @permits { not permit.cells.has(ticket.tag) }
+      :change(ticket, _) | :withdraw(ticket) => every _, permit in @permits {
+        not permit.cells.has(ticket.tag)
+      }
     }
   } else {
     not result
@@ -275,7 +277,7 @@ fn Store.needs_trays(self, request: Request, earlier_removals: Size) -> Bool {
   match request {
     :insert(_) => false
     :remove => not @heap.surely_has(earlier_removals + 1, floor)
-    :change(ticket, _) => @heap.is_reserved(ticket)
+    :change(ticket, _) | :withdraw(ticket) => @heap.is_reserved(ticket)
   }
 }
 
@@ -463,14 +465,14 @@ pub fn Store.serve(edit self, number_in_turn: Size, postings: [Posting]) -> List
 
 fn Store.must_refuse(self, postings: [Posting]) -> Bool {
   claim if @floor is some(floor) {
-    result or (@heap.can_give(removals_in(postings), floor) and @changes_no_held_item(postings))
+    result or (@heap.can_give(removals_in(postings), floor) and @names_no_held_item(postings))
   } else {
     not result
   }
 
   var removals: Size = 0
   for at, posting in postings {
-    invariant removals == removals_in(postings[..at]) and @changes_no_held_item(postings[..at])
+    invariant removals == removals_in(postings[..at]) and @names_no_held_item(postings[..at])
     invariant if @floor is some(floor) { @heap.can_give(removals, floor) }
 
     if @needs_trays(posting.request, removals) { return true }
@@ -549,9 +551,9 @@ spec fn removals_in(postings: [Posting]) -> Int {
   postings.count(posting => posting.request is :remove)
 }
 
-spec fn Store.changes_no_held_item(self, postings: [Posting]) -> Bool {
+spec fn Store.names_no_held_item(self, postings: [Posting]) -> Bool {
   every posting in postings {
-    if posting.request is :change(ticket, _) {
+    if posting.request is :change(ticket, _) | :withdraw(ticket) {
       every _, permit in @permits { not permit.cells.has(ticket.tag) }
     }
   }

@@ -89,6 +89,21 @@ test "a removal is refused once the heap has nothing up to the floor" {
   expect state.serve_solo(:remove) == Answer.removed(held) and state.size() == 1
 }
 
+test "a withdrawal is refused while its item is in a tray, and takes effect once" {
+  var state = Store.new()
+  permit = state.grant_permit(7, 4) else panic("there's no recall")
+  held = Arrival { item: Item { priority: 2, value: 20 }, first_priority: 8 }
+  posting = Posting { slot: 0, serial: 1, request: :withdraw(held.ticket(permit.cells.tag(0))) }
+  expect state.serve_solo(posting.request) is none and state.serve(1, [posting]) is none
+
+  state.accept(7, Bundle { number: permit.cells.first_serial, items: Frozen.of([held]) })
+  for _ in 0..2 {
+    expect state.must_serve(1, [posting])[0].answer == :withdrawn(held.item)
+  }
+
+  expect state.size() == 0 and state.stats.batched_requests() == 1
+}
+
 test "a tray that comes late isn't taken for the slot's next one" {
   var state = Store.new(), late = List<Bundle>()
   for _ in 0..3 {
@@ -239,6 +254,13 @@ fn Trial.serve(edit self, requests: [Request], edit rng: random.Rng) {
     expect answers[at] == :changed(found is not none)
     if found is some(index) { @items[index].priority = priority }
   }
+
+  for at, request in requests {
+    :withdraw(ticket) = request else continue
+    value = @tickets.find(ticket)
+    expect answers[at] == :withdrawn(@items.first_where(item => item.value == value))
+    @items.retain(item => item.value != value)
+  }
 }
 
 test "batches agree with a plain list that has the held items too" (seed: u64, is_large: Bool) {
@@ -260,6 +282,15 @@ test "batches agree with a plain list that has the held items too" (seed: u64, i
     if rng.below(8) == 0 {
       ticket = trial.tickets[trial.tickets.size - 1 - rng.below(20)]
       requests.push(:change(ticket, rng.below(1600)))
+    }
+
+    // One of the best items is the likeliest to leave a removal short.
+    if rng.below(8) == 0 {
+      best = trial.items.min_by(item => item.priority)?.value
+      recent = trial.tickets.size - 1 - rng.below(20)
+      requests.push(
+        :withdraw(trial.tickets[if rng.below(2) == 0 { best else recent } else { recent }])
+      )
     }
 
     trial.serve(requests, edit rng)
