@@ -27,6 +27,28 @@ fn main() {
 - Priorities and values are `Int`s. The smallest priority leaves first, and ties leave in no set order. `remove()` returns none if the queue is empty.
 - `queue.stats()` gives the batch sizes, matches, rebuilds and turns. demo/main.stet prints them.
 
+## Taking an item back
+`withdraw(handle)` takes an item out, wherever it stands, and returns it with the priority that it has then. It returns none if the item has already left, so either a worker gets an item or you do, and never both.
+
+```stet
+import acme/flatqueue { Pool, Queue }
+
+fn main() {
+  with Pool = flatqueue.new_pool() {
+    queue = Queue.new()
+    var caller = queue.join()
+    timeout = caller.insert(priority: 500, value: 7)
+    caller.insert(priority: 100, value: 8)
+
+    // The reply has come, so its timeout isn't wanted.
+    if caller.withdraw(timeout) is some(item) { Console.print("took back {item.value}") }  // 7
+    Console.print("{queue.size()} left")  // 1
+  }
+}
+```
+
+Any caller of the queue may use the handle, even once the queue is closed. A handle from another queue, or from a refused insert, gives none.
+
 ## A worker pool
 `remove_or_wait()` sleeps until there's an item. `close()` refuses every later insert, and the workers are told *finished* once they've taken what's left.
 

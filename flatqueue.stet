@@ -236,6 +236,27 @@ pub inline fn Caller.change_priority(edit self, handle: Handle, priority: Int) -
   was_found
 }
 
+// Takes an item back, wherever it stands, and returns it with the priority that it has now. Returns
+// none, and changes nothing, if the item isn't in this queue.
+pub inline fn Caller.withdraw(edit self, handle: Handle) -> Item? uses Pool, tasks {
+  claim before Caller.call(_, request) {
+    handle.queue == old @key
+      and handle.ticket is some(ticket)
+      and request == :withdraw(ticket)
+      and Caller.call never called
+  }
+
+  claim if handle.queue == old @key and not handle.is_refused() {
+    Caller.call returned :withdrawn(result)
+  } else {
+    result is none
+  }
+
+  if handle.queue != @key { return none }
+  :withdrawn(item) = @call(:withdraw(try handle.ticket)) else panic(wrong_answer)
+  item
+}
+
 const wrong_answer = "a request got another kind of answer"
 const wrong_pool = "a queue was used outside the `with Pool` that it was made in"
 

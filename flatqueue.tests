@@ -631,6 +631,43 @@ test "a held insert can be changed to either side of the floor, whether or not i
   expect not caller.change_priority(handle, 30) and caller.remove() is none
 }
 
+test "a held insert is withdrawn at its latest priority by anyone, alone or in a batch" {
+  queue = Queue.new(small_trays)
+  var other = queue.join()
+  if each(false, true) {
+    for _ in 0..2 { expect other.remove() is none }
+  }
+
+  var (caller, handle) = holder(queue)
+  priorities = each([20, 20], [30, 11], [30, 20], [30, 9], [9, 20])
+  for priority in priorities { expect caller.change_priority(handle, priority) }
+  edit withdrawer = if each(false, true) { caller } else { other }
+  expect withdrawer.withdraw(handle) == Item { priority: priorities[1], value: 2 }
+  expect caller.withdraw(handle) is none and caller.remove()?.value == 1 and caller.remove() is none
+}
+
+test "withdrawing a caller's own held insert recalls no other tray" {
+  queue = Queue.new(small_trays)
+  var (caller, handle) = holder(queue)
+
+  // With no solo calls, it has to post its request.
+  if each(false, true) { (caller.was_combiner, caller.solo_calls_left) = (false, 0) }
+  expect caller.withdraw(handle) == held_item and Pool.overdue_permits never called
+}
+
+test "a withdrawal takes effect once, and keeps its answer, if its combiner is stopped" {
+  queue = Queue.new()
+  var caller = queue.join()
+  ticket = caller.insert(1, 10).ticket else panic("the queue is open")
+  Pool.leave(queue.desk, queue.key, caller.slot)
+  withdrawer = queue.join()
+  withdrawer.post(:withdraw(ticket))
+  for _ in 0..2 { abandon_batch(queue, 0) }
+  insert_as_new_caller(queue, 2)
+  expect Pool.answer(withdrawer.slot) == Answer.withdrawn(Item { priority: 1, value: 10 })
+  expect queue.size() == 1 and queue.stats().requests() == 3
+}
+
 test "a held insert comes out once, wherever its caller is stopped in a recall" {
   sim.allow_panics(1)
   queue = Queue.new(small_trays)
@@ -774,8 +811,8 @@ test "a waiter that's woken and never runs keeps another from an item for 50 ms 
   expect Clock.monotonic() - inserted_at == if is_dozing and not does_leave { 49ms } else { 0ms }
 }
 
-// A change's number picks one of the latest inserts, by any caller.
-type Step = insert(i8) | remove | change(u8, i8) | rejoin | size
+// A u8 picks one of the latest inserts, by any caller.
+type Step = insert(i8) | remove | change(u8, i8) | withdraw(u8) | rejoin | size
 
 test "callers that take turns agree with a plain list" (steps: List<(Bool, Step)>, capacity: u8) {
   queue = Queue.new(Options { max_held_inserts: capacity % 20, max_polls: 0 })
@@ -808,6 +845,16 @@ test "callers that take turns agree with a plain list" (steps: List<(Bool, Step)
         found = model.find_where(item => item.value == value)
         expect caller.change_priority(handles[value], priority) == (found is not none)
         if found is some(at) { model[at].priority = priority }
+      }
+      :withdraw(pick) => {
+        value = handles.size - 1 - Int(pick) % 8
+        if value < 0 {
+          calls -= 1
+          continue
+        }
+
+        expect caller.withdraw(handles[value]) == model.first_where(item => item.value == value)
+        model.retain(item => item.value != value)
       }
       :rejoin => caller = queue.join()
       :size => expect queue.size() == model.size
