@@ -9,7 +9,7 @@ const threads = 4
 const items = 20_000
 const longest_delay = 1 << 30
 
-// The measured rounds make 16 million calls, so this is about a quarter of a byte for each.
+// The measured rounds make over 16 million calls, so this is at most a quarter of a byte for each.
 const warm_up_rounds = 4
 const measured_rounds = 20
 const allowed_growth_in_kb = 4096
@@ -23,11 +23,17 @@ fn peak_kb() -> Int? {
   (try line.words().get(1)).to_int()
 }
 
-// Each of a caller's passes makes four calls, and leaves the queue the same size.
+// Each of a caller's passes makes four calls or more, and leaves the queue the same size.
 fn call(queue: Queue, passes: Int, edit rng: random.Rng) {
   var caller = queue.join()
-  for _ in 0..passes {
+  for pass in 0..passes {
     now = caller.remove()?.priority else 0
+
+    // These never reach the top, where a stale entry would be dropped.
+    if pass % 100 >= 75 and caller.withdraw(caller.insert(Int.max_value(), 0)) is none {
+      panic("only its own caller could have taken it")
+    }
+
     handle = caller.insert(now + rng.below(longest_delay), 0)
     for _ in 0..2 {
       _ = caller.change_priority(handle, now + rng.below(longest_delay))

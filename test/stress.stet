@@ -14,14 +14,19 @@ data Life {
   // Its priority after the last change that succeeded, and the worst that it ever had.
   priority: Int,
   worst_priority: Int,
-  // When the first change that failed had ended.
+  // When the first change or withdrawal that failed had ended.
   found_gone: Int? = none,
 }
 
 data Removal { span: Span, item: Item? }
 
 // Each item has a value of its own, which is its key in `lives`.
-data History { lives: Map<Int, Life> = Map(), removals: List<Removal> = [], calls: Int = 0 }
+data History {
+  lives: Map<Int, Life> = Map(),
+  removals: List<Removal> = [],
+  withdrawals: List<Removal> = [],
+  calls: Int = 0,
+}
 
 fn check(holds: Bool, rule: Str) {
   if holds { return }
@@ -44,8 +49,23 @@ fn History.remove(edit self, edit caller: Caller) {
   @calls += 1
 }
 
+fn History.withdraw(edit self, edit caller: Caller, value: Int, handle: Handle) {
+  start = Ticks.next()
+  item = caller.withdraw(handle)
+  end = Ticks.next()
+  edit life = @lives.get(value) else panic("every handle has a life")
+  if item is some(got) {
+    check(got.value == value, "a withdrawal takes its own item")
+    @withdrawals.push(Removal { span: Span { start, end }, item })
+  } else if life.found_gone is none {
+    life.found_gone = end
+  }
+
+  @calls += 1
+}
+
 // A thread changes only its own items, so it knows what priority each must leave with.
-fn run_thread(queue: Queue, thread: Int, calls: Int, tide: Int) -> History {
+fn run_thread(queue: Queue, thread: Int, calls: Int, tide: Int, withdraws: Bool) -> History {
   var caller = queue.join(), rng = random.new(u64(thread)), history = History {}
   var handles = List<(Int, Handle)>()
   for call in 0..calls {
@@ -76,6 +96,11 @@ fn run_thread(queue: Queue, thread: Int, calls: Int, tide: Int) -> History {
 
       history.calls += 1
     }
+
+    if withdraws and rng.below(16) == 0 {
+      (value, handle) = handles[handles.size - 1 - rng.below(min(handles.size, 50))]
+      history.withdraw(edit caller, value, handle)
+    }
   }
 
   history
@@ -86,14 +111,14 @@ data Stay { from: Int, to: Int, priority: Int }
 
 fn check_each_item_left_once(history: History) -> List<Stay> {
   var stays = List<Stay>(), removed = Set<Int>()
-  for removal in history.removals {
+  for removal in history.removals + history.withdrawals {
     item = removal.item else continue
     life = history.lives.get(item.value) else panic("broken: only inserted items come out")
     check(not removed.has(item.value), "no item is handed out twice")
     check(life.inserted.start < removal.span.end, "no item leaves before its insert begins")
     check(item.priority == life.priority, "an item leaves with its latest priority")
     if life.found_gone is some(time) {
-      check(removal.span.start < time, "a change fails only if its item has left")
+      check(removal.span.start < time, "a handle fails only if its item has left")
     }
 
     removed.add(item.value)
@@ -139,12 +164,13 @@ type Merged { all: History }
 fn Merged.add(edit self, take history: History) {
   for value, life in history.lives { @all.lives[value] = life }
   @all.removals.extend(history.removals)
+  @all.withdrawals.extend(history.withdrawals)
   @all.calls += history.calls
 }
 
 fn Merged.take_all(edit self) -> History { replace(edit @all, History {}) }
 
-fn stress(threads: Int, options: Options, tide: Int = 500) {
+fn stress(threads: Int, options: Options, tide: Int = 500, withdraws: Bool = false) {
   queue = Queue.new(options)
   var history = with Histories = Merged { all: History {} } {
     cores.each(threads, thread => {
@@ -153,9 +179,9 @@ fn stress(threads: Int, options: Options, tide: Int = 500) {
       // Half of the threads call from a unit of work, as a server's request would.
       Histories.add(
         if thread % 2 == 0 {
-          run_thread(queue, thread, calls, tide)
+          run_thread(queue, thread, calls, tide, withdraws)
         } else {
-          tasks.isolated(() => run_thread(queue, thread, calls, tide))
+          tasks.isolated(() => run_thread(queue, thread, calls, tide, withdraws))
         }
       )
     })
@@ -186,5 +212,10 @@ fn main() {
 
     // This queue gets large enough to keep most of its items in buckets.
     stress(8, Options {}, tide: 60_000)
+
+    // These are apart, since a withdrawal often hands in a tray before it's full.
+    stress(4, Options { max_polls: 1024, max_solo_calls: 0 }, withdraws: true)
+    stress(32, Options { max_held_inserts: 40 }, withdraws: true)
+    stress(8, Options {}, tide: 60_000, withdraws: true)
   }
 }

@@ -9,11 +9,11 @@ with Pool = flatqueue.new_pool()
 // With few priorities there are many ties.
 type Priority = Int where 0 <= it <= 3
 
-// The queue starts with two items, whose values are 0 and 1. A change names one of them.
+// The queue starts with two items, whose values are 0 and 1. A change or a withdrawal names one.
 type Target = Int where 0 <= it <= 1
-type Step = insert(Priority) | remove | change(Target, Priority)
+type Step = insert(Priority) | remove | change(Target, Priority) | withdraw(Target)
 type Steps = List<Step> where it.size <= 4
-type Outcome = inserted(Item) | removed(Item?) | changed(Bool)
+type Outcome = inserted(Item) | removed(Item?) | changed(Bool) | withdrawn(Item?)
 
 const first_items: List<Item> = [Item { priority: 1, value: 0 }, Item { priority: 2, value: 1 }]
 
@@ -40,6 +40,10 @@ fn could_give(edit items: List<Item>, step: Step, outcome: Outcome?) -> Bool {
       items[at].priority = priority
       was_found
     }
+    (:withdraw(value), some(:withdrawn(got))) => {
+      at = items.find_where(held => held.value == value) else return got is none
+      got == items.remove(at)
+    }
     else => false
   }
 }
@@ -63,6 +67,7 @@ fn outcome_of(edit caller: Caller, handles: [Handle], step: Step, value: Int) ->
     }
     :remove => :removed(caller.remove())
     :change(target, priority) => :changed(caller.change_priority(handles[target], priority))
+    :withdraw(target) => :withdrawn(caller.withdraw(handles[target]))
   }
 }
 
@@ -186,16 +191,34 @@ test "held inserts agree with some one-at-a-time order" with Ticks = Counter {} 
   check_runs(threads, Options { max_held_inserts: each(1, 4), max_polls: each(0, 16) })
 }
 
+test "withdrawals of a held item agree with some one-at-a-time order" with Ticks = Counter {} {
+  threads: List<List<Step>> = [
+    [:withdraw(1), :insert(2), :withdraw(0)],
+    [:change(1, 3), :withdraw(1), :remove],
+    [:remove, :change(1, 0), :remove],
+  ]
+
+  // The second item is changed in its tray, and stays there until someone needs it.
+  queue = Queue.new(Options { max_held_inserts: 4, max_solo_calls: each(3, 256) })
+  var owner = joined(queue)
+  handles = [owner.insert(1, 0), owner.insert(3, 1)]
+  expect owner.change_priority(handles[1], 2) and Pool.change_held returned true
+  check_runs_on(queue, handles, threads, earlier_calls: 3)
+}
+
 fn check_runs(threads: [List<Step>], options: Options) {
   queue = Queue.new(options)
-  handles = insert_first_items(queue)
+  check_runs_on(queue, insert_first_items(queue), threads, earlier_calls: first_items.size)
+}
+
+fn check_runs_on(queue: Queue, handles: [Handle], threads: [List<Step>], earlier_calls: Int) {
   var calls = simulate(only: [], () => cores.map([0, 1, 2], thread => {
     timed_calls(queue, handles, threads[thread], 100 * (thread + 1))
   }))
 
   calls.push(timed_calls(queue, handles, List.filled(queue.size() + 1, :remove), 0))
   history = calls.flatten()
-  expect queue.stats().requests() == first_items.size + history.size
+  expect queue.stats().requests() == earlier_calls + history.size
   expect has_order(first_items, history)
 }
 
@@ -269,12 +292,22 @@ fn insert_and_remove_twice(queue: Queue, first_value: Int) -> List<Int> {
   })
 }
 
-// The calls below may wait or close. A wait is for this long, unless it only looks once.
+// The calls below may wait or close. A wait is for this long, unless it only looks once. A
+// withdrawal is of its own thread's latest insert, and if there's none, it makes one instead.
 const wait_limit = 5ms
 
-type Act = insert(Priority) | remove | look | wait | close
+type Act = insert(Priority) | remove | look | wait | close | withdraw
 type Acts = List<Act> where it.size <= 3
-type Seen = accepted(Item) | refused | item(Item) | empty | timed_out | finished | closed
+
+type Seen =
+  | accepted(Item)
+  | refused
+  | item(Item)
+  | empty
+  | timed_out
+  | finished
+  | closed
+  | withdrawn(Int, Item?)
 
 data TimedAct { seen: Seen, start: Int, end: Int }
 data Plain { items: List<Item> = [], is_closed: Bool = false }
@@ -291,6 +324,10 @@ fn Plain.could_show(edit self, seen: Seen) -> Bool {
     :empty => @items.is_empty()
     :timed_out => @items.is_empty() and not @is_closed
     :finished => @items.is_empty() and @is_closed
+    :withdrawn(value, got) => {
+      at = @items.find_where(held => held.value == value) else return got is none
+      got == @items.remove(at)
+    }
     :closed => {
       @is_closed = true
       true
@@ -298,12 +335,25 @@ fn Plain.could_show(edit self, seen: Seen) -> Bool {
   }
 }
 
-fn act(queue: Queue, edit caller: Caller, what: Act, value: Int) -> Seen {
+// `latest` is the value and the handle of this thread's latest insert that was accepted.
+fn act(
+  queue: Queue,
+  edit caller: Caller,
+  edit latest: (Int, Handle)?,
+  what: Act,
+  value: Int,
+) -> Seen {
   match what {
-    :insert(priority) => if caller.insert(priority, value).is_refused() {
-      :refused
-    } else {
+    :insert(priority) => {
+      handle = caller.insert(priority, value)
+      if handle.is_refused() { return :refused }
+      latest = (value, handle)
       :accepted(Item { priority, value })
+    }
+    :withdraw => {
+      (inserted, handle) =
+        latest else return act(queue, edit caller, edit latest, :insert(0), value)
+      :withdrawn(inserted, caller.withdraw(handle))
     }
     :remove => if caller.remove() is some(item) { :item(item) } else { :empty }
     :look | :wait => match caller.remove_or_wait(if what is :look { 0s } else { wait_limit }) {
@@ -320,10 +370,10 @@ fn act(queue: Queue, edit caller: Caller, what: Act, value: Int) -> Seen {
 }
 
 fn timed_acts(queue: Queue, acts: [Act], first_value: Int) -> List<TimedAct> {
-  var caller = joined(queue)
+  var caller = joined(queue), latest: (Int, Handle)? = none
   List.filled_by(acts.size, n => {
     start = Ticks.next()
-    seen = act(queue, edit caller, acts[n], first_value + n)
+    seen = act(queue, edit caller, edit latest, acts[n], first_value + n)
     TimedAct { seen, start, end: Ticks.next() }
   })
 }
