@@ -85,7 +85,7 @@ pub fn Cells.new() -> Cells {
 pub fn Cells.issue(edit self) -> Tag {
   proved require @is_sound() and @blanks.is_empty()
   claim @is_sound() and @blanks == [result] and @grew_only_if_full(old self)
-  claim @revisions.get(result.cell) is none
+  claim @revisions.priority_at(result.cell) is none
   claim every serial: Int {
     if (old self).is_spent(serial) { @is_spent(serial) }
   }
@@ -445,9 +445,12 @@ pub fn Cells.withdraw(edit self, ticket: Ticket, cell: Size) -> Item {
   claim (old @model).may_withdraw(ticket, result, @model)
 
   spec use = @uses[cell]
+  prove @state_of(Entry { priority: use.priority, value: use.ticket.value, cell }) == use.state
+  prove @model.priorities.has(use.ticket) and @cell_of(use.ticket.tag) == cell
+  prove if @model.has_issued(ticket) { use.ticket == ticket }
   item = Item { priority: @priority_of(ticket), value: ticket.value }
   @make_stale(cell)
-  @model = proof_only(@model.without(use.ticket))
+  @note_withdrawal(proof_only(use.ticket))
   item
 }
 
@@ -491,6 +494,18 @@ inline fn Cells.make_stale(edit self, cell: Size) {
   prove @has_sound_serials()
   prove @has_sound_uses()
   prove @has_sound_spares()
+  prove @matches_model()
+}
+
+// Tells the proofs that an item whose entry is stale has left.
+inline fn Cells.note_withdrawal(edit self, ticket: ProofOnly<Ticket>) {
+  proved require @is_sound() and @is_spent(ticket.tag.serial) and not @model.priorities.has(ticket)
+  claim @is_sound()
+  claim identical(@model, Model { ..old @model, gone: (old @model).gone.with_key(ticket) })
+
+  @model = proof_only(Model { ..@model, gone: @model.gone.with_key(ticket) })
+  prove every first: Tag { @cell_of(first) == (old self).cell_of(first) }
+  prove @cell_of(ticket.tag) is none
   prove @matches_model()
 }
 

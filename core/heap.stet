@@ -229,7 +229,7 @@ pub fn IndexedHeap.withdraw(edit self, ticket: Ticket) -> Item? {
   @release_taken()
   cell = try @cells.find(ticket.tag)
   item = @cells.withdraw(ticket, cell)
-  @drop_from_run(cell)
+  @drop_from_run(cell, proof_only([]))
   @drop_stale_entries()
   item
 }
@@ -334,6 +334,8 @@ inline fn IndexedHeap.take_from_run(edit self) {
 
   spec entry = @run[@taken]
   prove @run[@taken..] == [entry] + @run[@taken + 1..]
+  prove @run[@taken..].count_of(entry) == 1 and @near.count_of(entry) == 0
+  prove @run[@taken + 1..].count_of(entry) == 0
   prove not @run[@taken + 1..].has(entry) and not @near.has(entry)
   @cells.note_removal(proof_only(entry))
   @taken += 1
@@ -345,7 +347,8 @@ fn IndexedHeap.drop_nearest(edit self) {
   claim (old @cells).ticket_at((old @near)[0].cell) is some(ticket)
     and identical(@model(), (old self).model().without(ticket))
 
-  prove @near.count_of(@near[0]) > 0 and not @run[@taken..].has(@near[0])
+  prove @near.count_of(@near[0]) > 0 and @run[@taken..].count_of(@near[0]) == 0
+  prove not @run[@taken..].has(@near[0])
   @cells.note_removal(proof_only(@near[0]))
   @cells.release(@near[0].cell)
   sifting.drop_first(edit @near)
@@ -360,6 +363,7 @@ fn IndexedHeap.skip_stale_near(edit self) {
     invariant @lacks_only([]) and is_heap(@near)
 
     prove @near.count_of(@near[0]) > 0
+    prove @near.count_of(@near[0]) == 1 and @cells.entry_at(@near[0].cell) == @near[0]
     if @cells.keep_if_live(@near[0].cell) { return }
     sifting.drop_first(edit @near)
   }
@@ -419,14 +423,32 @@ fn IndexedHeap.supersede(edit self, ticket: Ticket, priority: Int) -> Entry? {
   old_cell = try @cells.find(ticket.tag)
   cell = @cells.move(ticket, old_cell, priority)
   entry = Entry { priority, value: ticket.value, cell }
-  @drop_from_run(old_cell)
+  @drop_from_run(old_cell, proof_only([entry]))
   entry
 }
 
 // Drops the entry of a cell that has just gone stale, if it's in the run.
-inline fn IndexedHeap.drop_from_run(edit self, cell: Size) {
+inline fn IndexedHeap.drop_from_run(edit self, cell: Size, missing: ProofOnly<List<Entry>>) {
+  proved require @accounts_for(missing)
+  proved require @cells.entry_at(cell) is some(entry) and @cells.state_of(entry) == :stale
+  proved require every entry in @run[@taken..] {
+    entry.cell == cell or @cells.state_of(entry) == :queued
+  }
+
+  claim @lacks_only(missing) and @keeps_queued(old self)
+
+  spec rest = @run[@taken..]
   if @run[@taken..].find_where(other => other.cell == cell) is some(at) {
+    spec stale = rest[at]
+    prove rest.count_of(stale) > 0
+    prove @cells.entry_at(cell) == stale and rest.count_of(stale) == 1
     @run.remove(@taken + at)
+    prove every other: Entry {
+      @run[@taken..].count_of(other) == rest.count_of(other) - Int(other == stale)
+    }
+
+    prove every other in @run[@taken..] { other != stale and rest.has(other) }
+    prove every other in @run[@taken..] { @cells.count_of(other) == 1 and other.cell != cell }
     @cells.release_stale(cell)
   }
 }

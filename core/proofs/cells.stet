@@ -169,17 +169,17 @@ spec fn Cells.has_sound_moves(self) -> Bool {
 spec fn Cells.has_sound_revisions(self) -> Bool {
   (every cell, use in @uses {
     if use.state is :queued and @is_set_for(use.ticket.tag) {
-      use.priority == (@revisions.get(cell) else use.ticket.first_priority)
+      use.priority == (@revisions.priority_at(cell) else use.ticket.first_priority)
     }
   })
     and every cell: Size {
-      if @is_unissued(cell) { @revisions.get(cell) is none }
+      if @is_unissued(cell) { @revisions.priority_at(cell) is none }
     }
 }
 
 // Whether this item's priority could be found, if it were given this cell.
 pub spec fn Cells.is_ready_for(self, arrival: Arrival, cell: Size) -> Bool {
-  arrival.item.priority == (@revisions.get(cell) else arrival.first_priority)
+  arrival.item.priority == (@revisions.priority_at(cell) else arrival.first_priority)
 }
 
 // Each ticket in the queue leads to its own entry, and one that's gone leads to none in the queue.

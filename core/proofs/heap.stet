@@ -9,6 +9,11 @@ pub spec fn IndexedHeap.is_complete(self) -> Bool { @lacks_only([]) and @cells.b
 
 // Each entry that has a cell is in one place, apart from these, which are in none yet.
 spec fn IndexedHeap.lacks_only(self, missing: [Entry]) -> Bool {
+  @accounts_for(missing) and every entry in @run[@taken..] { @cells.state_of(entry) == :queued }
+}
+
+// The same, but the run may have a stale entry.
+spec fn IndexedHeap.accounts_for(self, missing: [Entry]) -> Bool {
   @cells.is_sound()
     and @far.is_sound()
     and (@far.size > 0 or @far.base == Int.max_value())
@@ -27,9 +32,7 @@ spec fn IndexedHeap.lacks_only(self, missing: [Entry]) -> Bool {
       == @model().priorities.size()
     and (every entry in @near { entry.priority <= @far.base })
     and is_sorted(@run[@taken..])
-    and every entry in @run[@taken..] {
-      entry.priority <= @far.base and @cells.state_of(entry) == :queued
-    }
+    and every entry in @run[@taken..] { entry.priority <= @far.base }
 }
 
 spec fn IndexedHeap.is_in_order(self) -> Bool {
