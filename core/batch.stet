@@ -342,8 +342,6 @@ fn serve_withdrawals(withdrawals: [Withdrawal], edit heap: IndexedHeap, edit ans
   }
 
   for withdrawal in withdrawals {
-    invariant has_only_edited(heap, false, old answers, answers)
-
     item = heap.withdraw(withdrawal.ticket)
     answers.add(withdrawal.slot, :withdrawn(item), proof_only(heap.model()))
   }

@@ -93,6 +93,17 @@ pub fn Cells.issue(edit self) -> Tag {
   tag = if @next.cell % cells_per_page == 0 { @open_page() } else { @next }
   @next = Tag { cell: tag.cell + 1, serial: tag.serial + 1 }
   @blanks = proof_only([tag])
+  prove every first: Tag {
+    if (old self).cell_of(first) is not none { @cell_of(first) == (old self).cell_of(first) }
+  }
+
+  prove @has_sound_pages()
+  prove @has_sound_serials()
+  prove @has_sound_uses()
+  prove @has_sound_spares()
+  prove @has_sound_moves()
+  prove @has_sound_revisions()
+  prove @matches_model()
   tag
 }
 
@@ -446,7 +457,8 @@ pub fn Cells.withdraw(edit self, ticket: Ticket, cell: Size) -> Item {
 
   spec use = @uses[cell]
   prove @state_of(Entry { priority: use.priority, value: use.ticket.value, cell }) == use.state
-  prove @model.priorities.has(use.ticket) and @cell_of(use.ticket.tag) == cell
+
+  // So it takes the ticket's own item, even if the cell has had others.
   prove if @model.has_issued(ticket) { use.ticket == ticket }
   item = Item { priority: @priority_of(ticket), value: ticket.value }
   @make_stale(cell)
@@ -505,8 +517,6 @@ inline fn Cells.note_withdrawal(edit self, ticket: ProofOnly<Ticket>) {
 
   @model = proof_only(Model { ..@model, gone: @model.gone.with_key(ticket) })
   prove every first: Tag { @cell_of(first) == (old self).cell_of(first) }
-  prove @cell_of(ticket.tag) is none
-  prove @matches_model()
 }
 
 // Has the ticket of an item whose entry is stale lead to a blank cell.

@@ -362,7 +362,6 @@ fn IndexedHeap.skip_stale_near(edit self) {
   while @near.size > 0 {
     invariant @lacks_only([]) and is_heap(@near)
 
-    prove @near.count_of(@near[0]) > 0
     prove @near.count_of(@near[0]) == 1 and @cells.entry_at(@near[0].cell) == @near[0]
     if @cells.keep_if_live(@near[0].cell) { return }
     sifting.drop_first(edit @near)
@@ -440,7 +439,6 @@ inline fn IndexedHeap.drop_from_run(edit self, cell: Size, missing: ProofOnly<Li
   spec rest = @run[@taken..]
   if @run[@taken..].find_where(other => other.cell == cell) is some(at) {
     spec stale = rest[at]
-    prove rest.count_of(stale) > 0
     prove @cells.entry_at(cell) == stale and rest.count_of(stale) == 1
     @run.remove(@taken + at)
     prove every other: Entry {

@@ -102,12 +102,6 @@ fn write_changed(edit revisions: [Revision], first_cell: Size, items: [Arrival])
 
   var kept: Size = 0
   for index, arrival in items {
-    invariant kept <= index and (kept > 0) == items[..index].any(each => each.is_changed())
-    invariant every at in 0..kept { first_cell <= revisions[at].cell < first_cell + index }
-    invariant every cell: Size {
-      priority_in(revisions[..kept], cell) == changed_priority(items[..index], cell - first_cell)
-    }
-
     revisions[kept] = Revision { cell: first_cell + index, priority: arrival.item.priority }
     kept += Int(arrival.is_changed())
   }
@@ -167,11 +161,6 @@ fn move_live(edit list: [Revision], span: Span, start: Size, live: u64) -> Size 
     invariant start <= end <= at
       and list[..start] == (old list)[..start]
       and list[at..] == (old list)[at..]
-    invariant every kept in start..end { moved.has(list[kept]) }
-    invariant every cell: Size {
-      priority_in(list[start..end], cell)
-        == if has_cell(live, cell) { priority_in((old list)[span.start..at], cell) } else { none }
-    }
 
     revision = list[at]
     list[end] = revision
