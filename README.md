@@ -88,13 +88,13 @@ fn main() {
 
 ## How it's fast
 - **The combiner keeps the heap in one core's cache.** Between batches it serves up to 256 of its own calls alone, while the others nap. So 1% of calls or fewer are in a batch, and the mean batch is 2 to 3. A call that naps takes about 0.1 ms for each thread that's napping. If calls are far apart and nobody is waiting, callers serve themselves.
-- **Most inserts stay in the caller's own slot,** up to `max_held_inserts` (1,024), and go to the heap in bulk. They're in the queue at once, since any call whose answer could depend on them collects them first. That takes 16 KB for each busy caller.
+- **Most inserts stay in the caller's own slot,** up to `max_held_inserts` (1,024), and go to the heap in bulk. They're in the queue at once, since any call whose answer could depend on them collects them first. That takes 24 KB for each busy caller.
 - **Most of a large queue isn't sifted.** Items wait in radix buckets, at 24 bytes each, and are sorted as they come due. Now and then one call moves many of them, which can take milliseconds with a million items.
 
 ## Speed
 These are from 4 cores of a noisy machine, and more haven't been measured.
 
-bench/simulation.stet has 32 threads share a million items, for 20 million calls with no break and 5 million with about a microsecond of work after each. It takes about 4 s and 35 MB, and over a second of that is the threads' own work. With `remove_or_wait` for every removal, it takes about 3% longer. In test/workers.stet, one thread feeds a million items to 255 waiting workers in about 0.7 s.
+bench/simulation.stet has 32 threads share a million items, for 20 million calls with no break and 5 million with about a microsecond of work after each. It takes about 4 s and 42 MB, and over a second of that is the threads' own work. With `remove_or_wait` for every removal, it takes about 3% longer. In test/workers.stet, one thread feeds a million items to 255 waiting workers in about 0.7 s.
 
 bench/main.stet gives millions of calls a second, for the queue and, in brackets, the same heap behind a plain lock.
 
@@ -107,7 +107,9 @@ bench/main.stet gives millions of calls a second, for the queue and, in brackets
 | 1 µs between calls | 10,000 | 1.5 (1.4) | 2.4 (1.9) | 2.3 (1.8) | 1.4 (1.7) |
 | | 1,000,000 | 1.4 (1.4) | 3.5 (1.9) | 3.2 (1.9) | 1.8 (1.8) |
 
-Changing an item that has left its caller's slot costs two or three times what other calls do, and that item then takes about three times the memory.
+Changing an item that has left its caller's slot costs two or three times what other calls do, and that item then takes about three times the memory. One that's changed in the slot takes about 30 bytes more.
+
+A withdrawal costs about what that first kind of change does. In bench/withdrawal.stet, one thread inserts an item and withdraws another in 100 to 180 ns, with anything from a hundred items to ten million. If it picks them at random from a million or more, cache misses make that about 300 ns.
 
 `Queue.new(Options { max_solo_calls: 0, max_polls: 1024 })` is the textbook algorithm. Most contended calls are then in a batch, but on 4 cores it makes under a million a second.
 
@@ -116,10 +118,10 @@ Each proof is about one step under one lock, or about one caller's own call. **T
 
 **Proved of the store,** which has the heap and its buckets:
 - A removal gets an item that nothing in the store outranks, and gets none only if there are none. No item is lost or handed out twice.
-- A handle's ticket changes its own item and no other, and does nothing once that item has left. This takes it as given that the ticket came from this queue.
+- A handle's ticket changes or withdraws its own item and no other, and does nothing once that item has left. A withdrawal gets its item whenever that's there, at its latest priority, and the item never comes out again. This takes it as given that the ticket came from this queue.
 - A batch answers each new request once, just as some one-at-a-time order would. A request that any later batch brings again isn't served again, even after its caller has left. The store keeps a caller's latest reply only until it's told that the caller has left.
 - An insert goes straight to a remover only when nothing in the heap outranks it. That every such chance is taken is only tested.
-- While a tray is out, the store answers no removal with an item behind its floor, or with none, and answers no change to an item in it. A refusal changes nothing, and with no tray out it refuses no batch. Accepting a tray adds just its items and ends its permit, and does nothing without that permit.
+- While a tray is out, the store answers no removal with an item behind its floor, or with none, and answers no change or withdrawal of an item in it. A refusal changes nothing, and with no tray out it refuses no batch. Accepting a tray adds just its items and ends its permit, and does nothing without that permit.
 - A closed queue stays closed and refuses every insert, and an open one refuses none. A refused insert changes no item. No tray is out once the queue is closed, or while it has a waiter.
 - A waiter's look takes an item that nothing outranks, or else finds the queue empty, and says *finished* just if it's closed. A look isn't counted as a request.
 - Whenever there's an item, the sleeping waiters have been sent a wake. So has one of those that are *dozing*, which they do for 50 ms after a wake that found nothing. Closing sends all of them one.
@@ -136,7 +138,7 @@ Each proof is about one step under one lock, or about one caller's own call. **T
 - It makes a solo call only if the desk has allowed one, and stops asking for spare ones once it has been allowed 4,096 since its last batch.
 - It never hands in its request again once that has been accepted, and it returns the answer that it got. A reply reaches only the request that it's for.
 - It holds no item, and changes no held item, so as to outrank its permit's floor. A tray that's closed takes nothing more.
-- A handle from another queue, or from a refused insert, changes nothing. A handle says that it was refused, and `insert_or_fail` fails, just if that was the answer.
+- A handle from another queue, or from a refused insert, changes nothing, withdraws nothing and makes no request. A handle says that it was refused, and `insert_or_fail` fails, just if that was the answer.
 - A waiting removal makes one request. If that gets nothing, it looks in the store directly, never again once it has an item, and gives the item or *finished* that it last found. It gives up only on a last look that found the queue open and empty.
 
 **Only tested:**
@@ -146,8 +148,9 @@ Each proof is about one step under one lock, or about one caller's own call. **T
 - That a replaced combiner finishes at most 7 calls alone, which takes the desk's limit and the call's together.
 - Callers that are stopped partway, canceled or late, and joining and leaving.
 - That memory as a whole doesn't grow with the number of calls or with the rest of the pool, including stale entries and the record of changed items.
+- That a withdrawal's time doesn't grow with the queue.
 - The choice between sifting and rebuilding, and the mean and largest batch.
 
-The tests use plain models, simulated races and real threads, with up to ten million items. test/soak.stet watches the memory of a process through 16 million calls.
+The tests use plain models, simulated races and real threads, with up to ten million items. test/soak.stet watches the memory of a process through over 16 million calls.
 
-**Checked at run time:** indexes and counters that aren't proved to fit, that nothing is put below the buckets' base, that the heap isn't asked to change an item that's still in a tray, that the store refuses nothing during a recall, and that a queue is used in its own pool. A check that fails panics, and the proofs don't rule that out.
+**Checked at run time:** indexes and counters that aren't proved to fit, that nothing is put below the buckets' base, that the heap isn't asked to change or withdraw an item that's still in a tray, that the store refuses nothing during a recall, and that a queue is used in its own pool. A check that fails panics, and the proofs don't rule that out.
