@@ -1,7 +1,7 @@
 # flatqueue
 A priority queue that many threads share by flat combining. Each thread posts requests in its own slot. One of them, the combiner, answers the whole batch: it matches inserts with removals, and sifts or rebuilds the heap.
 
-Add it with `stet add PATH acme/flatqueue`, where `acme` is any scope you like. A waiting caller naps, so put `  may use tasks` below the package's line in your package.stet. Your first `stet prove` also checks the proofs of its heap, which takes about a minute on 4 cores.
+Add it with `stet add PATH acme/flatqueue`, where `acme` is any scope you like. A waiting caller naps, so put `  may use tasks` below the package's line in your package.stet. Your first `stet prove` also checks the proofs of its heap, which takes a minute or two on 4 cores.
 
 ```stet
 import acme/flatqueue { Pool, Queue }
