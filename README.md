@@ -114,43 +114,59 @@ A withdrawal costs about what that first kind of change does. In bench/withdrawa
 `Queue.new(Options { max_solo_calls: 0, max_polls: 1024 })` is the textbook algorithm. Most contended calls are then in a batch, but on 4 cores it makes under a million a second.
 
 ## What's checked
-Each proof is about one step under one lock, or about one caller's own call. **That the steps of many threads add up to a one-at-a-time order is only tested.** core/model.stet says what a one-at-a-time queue may do, and is the place to start reading. A caller's held inserts are in its *tray*, which needs a *permit* from the store, and a permit's *floor* is the best priority that may be held.
+Each proof is about one step under one lock, or about one caller's own call. **That the steps of many threads add up to a one-at-a-time order is only tested.** So a rule that's proved of the store below is only tested of the queue as a whole. core/model.stet says what a one-at-a-time queue may do, and is the place to start reading.
 
-**Proved of the store,** which has the heap and its buckets:
+A queue has three parts:
+- The *store* has the items, in the heap and its buckets.
+- The *desk* gives out the combiner's role. A *solo call* is one that a caller serves alone, outside any batch.
+- Each caller's *slot* has its request, and a *tray* for the inserts that it holds. A tray needs a *permit* from the store, whose *floor* is the best priority that may be held. The tray is *out* until the store has collected it.
+
+**Proved of the store:**
 - A removal gets an item that nothing in the store outranks, and gets none only if there are none. No item is lost or handed out twice.
-- A handle's ticket changes or withdraws its own item and no other, and does nothing once that item has left. A withdrawal gets its item whenever that's there, at its latest priority, and the item never comes out again. This takes it as given that the ticket came from this queue.
-- A batch answers each new request once, just as some one-at-a-time order would. A request that any later batch brings again isn't served again, even after its caller has left. The store keeps a caller's latest reply only until it's told that the caller has left.
+- A handle that this queue gave out changes or withdraws its own item and no other, and does nothing once that item has left. A withdrawal gets its item whenever that's there, at its latest priority, and the item never comes out again.
+- A batch answers each new request once, just as some one-at-a-time order would. No later batch serves that request again, even after its caller has left.
 - An insert goes straight to a remover only when nothing in the heap outranks it. That every such chance is taken is only tested.
-- While a tray is out, the store answers no removal with an item behind its floor, or with none, and answers no change or withdrawal of an item in it. A refusal changes nothing, and with no tray out it refuses no batch. Accepting a tray adds just its items and ends its permit, and does nothing without that permit.
+- The store puts off a request whose answer could depend on a tray that's out, and changes nothing. With no tray out, it puts off no batch. Collecting a tray adds just its items, and only once.
 - A closed queue stays closed and refuses every insert, and an open one refuses none. A refused insert changes no item. No tray is out once the queue is closed, or while it has a waiter.
-- A waiter's look takes an item that nothing outranks, or else finds the queue empty, and says *finished* just if it's closed. A look isn't counted as a request.
-- Whenever there's an item, the sleeping waiters have been sent a wake. So has one of those that are *dozing*, which they do for 50 ms after a wake that found nothing. Closing sends all of them one.
-- A queue closes itself only when it's empty and has at least its number of waiters on record. A look that doesn't wait takes its caller off the record, and so does getting an item. That a stopped waiter doesn't count, and that the last worker does close it, are only tested.
-- Each request that's served, each batch, match and rebuild, and each tray that's accepted is counted once. `size()` is the number of items.
-- The buckets take a new block only when none is empty, and the cells that handles point to take a new page only when none is.
+- When a waiter looks, it takes an item that nothing outranks, or else finds the queue empty. It's told *finished* just if the queue is also closed. A look isn't counted as a request.
+- Whenever there's an item, the sleeping waiters have been sent a wake. A waiter that wakes and finds nothing *dozes* for 50 ms, and that an item wakes a dozer is only tested. Closing sends a wake to both kinds.
+- A queue closes itself only when it's empty and at least `workers` callers are on record as waiting. One that gives up or gets an item comes off the record. That a stopped waiter doesn't count, and that the last worker does close it, are only tested.
+- Each request that's served, each held insert, and each batch, match and rebuild is counted once. The size is the number of items.
+- The buckets, and the records that handles point to, reuse an empty block of memory before they take a new one. A caller's last reply is dropped once the store is told that it has left.
 
-**Proved of the desk,** which gives out the combiner's role:
-- It gives out one batch at a time, with every slot that's waiting. If the combiner has served `max_batches` and another caller is waiting, it hands the role over instead. It may take the role back if nobody else has after a long wait. That a running caller gets there first is only tested.
-- It allows at most 7 solo calls at a time. While someone is waiting, it allows only the combiner any, and only what's left of its `max_solo_calls`.
+**Proved of the desk:**
+- It gives out one batch at a time, with every slot that's waiting. If the combiner has served `max_batches` and another caller is waiting, the role is handed over instead. The old combiner may take it back after a long wait, and that a running caller gets there first is only tested.
+- It allows at most 7 solo calls at a time. While someone is waiting, only the combiner is allowed any, and only what's left of its `max_solo_calls`.
 
 **Proved of a call:**
-- It serves at most one batch, and only one that the desk has just given it. It reads every slot in that batch, and delivers every reply before it ends the batch.
-- It makes a solo call only if the desk has allowed one, and stops asking for spare ones once it has been allowed 4,096 since its last batch.
-- It never hands in its request again once that has been accepted, and it returns the answer that it got. A reply reaches only the request that it's for.
-- It holds no item, and changes no held item, so as to outrank its permit's floor. A tray that's closed takes nothing more.
-- A handle from another queue, or from a refused insert, changes nothing, withdraws nothing and makes no request. A handle says that it was refused, and `insert_or_fail` fails, just if that was the answer.
-- A waiting removal makes one request. If that gets nothing, it looks in the store directly, never again once it has an item, and gives the item or *finished* that it last found. It gives up only on a last look that found the queue open and empty.
+- It serves at most one batch, and only one that the desk has just given it. It reads every slot in that batch, and delivers every reply before it ends the batch. A reply reaches only the request that it's for.
+- It makes a solo call only if the desk has allowed one. After 4,096 of those since its last batch, it asks for more only as the combiner.
+- It never hands in its request again once that has been accepted, and it returns an answer from the store or its own slot. That this is never an earlier call's answer is only tested.
+- No item that it holds in its tray outranks the floor, even after a change. A tray takes nothing more once it's being collected.
+- A handle from another queue, or from a refused insert, changes nothing, withdraws nothing and makes no request. Queues are told apart by a key, and that each caller has its own queue's key is only tested.
+- A handle says that it was refused, and `insert_or_fail` fails, just if that was the answer.
+- A waiting removal makes one request. If that gets nothing, it looks in the store until it has an item, is told *finished* or gives up. It never drops an item that it found, and it gives up only if its last look found the queue open and empty.
 
 **Only tested:**
-- How those fit together: that the pool passes each call to the right desk, store or slot, that a tray's items line up with their handles, that each permit has a higher number than the last, that a caller's requests are numbered so that the store takes them as new, that the store is told of each caller that leaves, and that a caller collects the trays that the store needs.
+- How the parts fit together:
+  - The pool passes each request, answer and option on unchanged, and to the right desk, store or slot.
+  - A tray's items line up with their handles. This matters for any change or withdrawal of an insert that was held, and most are.
+  - Permits and requests are numbered so that a new one is never taken for an old one.
+  - A caller collects the trays that the store needs, and tells the store when it leaves.
 - That every posted request gets its answer, that a wake reaches its waiter, and that any call ends.
 - When a waiter gives up, and whether it says *timed out* or *canceled*.
-- That a replaced combiner finishes at most 7 calls alone, which takes the desk's limit and the call's together.
+- That a replaced combiner finishes at most 7 calls alone.
 - Callers that are stopped partway, canceled or late, and joining and leaving.
-- That memory as a whole doesn't grow with the number of calls or with the rest of the pool, including stale entries and the record of changed items.
-- That a withdrawal's time doesn't grow with the queue.
+- That memory as a whole doesn't grow with the number of calls, or with the rest of the pool.
+- That a withdrawal's average time doesn't grow with the queue. An occasional one is slower in a large queue, and took about 150 ms with ten million items.
 - The choice between sifting and rebuilding, and the mean and largest batch.
 
 The tests use plain models, simulated races and real threads, with up to ten million items. test/soak.stet watches the memory of a process through over 16 million calls.
 
-**Checked at run time:** indexes and counters that aren't proved to fit, that nothing is put below the buckets' base, that the heap isn't asked to change or withdraw an item that's still in a tray, that the store refuses nothing during a recall, and that a queue is used in its own pool. A check that fails panics, and the proofs don't rule that out.
+**Checked at run time:**
+- That a queue is used in its own pool.
+- That indexes and counters fit, where that isn't proved.
+- That no item is filed ahead of the first bucket, and that the heap isn't asked for one that's still in a tray.
+- That the store puts nothing off once every tray has been collected.
+
+A check that fails panics, and the proofs don't rule that out. If that's during a change to the store, the desk or a slot, it ends the whole process.
