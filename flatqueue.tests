@@ -334,6 +334,28 @@ test "a combiner that's stopped gives back its role and its slot" with Pool = ne
   expect Pool.answer(waiter.slot) is not none
 }
 
+// After a stop, this holds up the cleanups of older values.
+unique type SlowCleanup { time: Duration } cleanup tasks.sleep(time)
+
+test "a combiner that's stopped in a batch holds up nobody, though its cleanups are slow" {
+  sim.set_max_delay(0ms)
+  sim.allow_panics(1)
+  queue = Queue.new()
+  _ = tasks.all(
+    () => {
+      _ = tasks.sleep(1s)
+      start = Clock.monotonic()
+      insert_as_new_caller(queue, 1)
+      expect Clock.monotonic() - start <= 1ms and queue.size() == 1
+    },
+    () => tasks.isolated(() => {
+      doomed = queue.join()
+      _slow = SlowCleanup { time: 2s }
+      if doomed.begin_batch() is not none { panic("on purpose") }
+    }) catch tasks.StopReport(_) {},
+  )
+}
+
 fn stop_in_batch(queue: Queue) {
   tasks.isolated(() => {
     doomed = queue.join()
