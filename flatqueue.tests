@@ -356,6 +356,68 @@ test "a combiner that's stopped in a batch holds up nobody, though its cleanups 
   )
 }
 
+// Each of these leaves something in the queue that only its caller would undo.
+type Stage = posted | napping | given_batch | served_batch | recalling | asleep | dozing
+
+// Does the first part of a removal, and is then stopped. Its cleanups take 2 s.
+fn stop_at(queue: Queue, stage: Stage) {
+  tasks.isolated(() => {
+    doomed = queue.join()
+    recall = Recall { store: queue.store, id: Pool.new_recall_id(queue.store) }
+    _slow = SlowCleanup { time: 2s }
+    if stage is not :asleep | :dozing { doomed.post(:remove) }
+    match stage {
+      :posted => {}
+      :napping => _ = Pool.begin_nap(queue.desk, doomed.slot)
+      :given_batch | :served_batch => {
+        first = Pool.look(queue.desk, doomed.slot, 0, :none_yet)
+        duty =
+          first.duty else Pool.look(queue.desk, doomed.slot, first.beats, :long).duty else return
+        postings = duty.slots.filter_map(slot => Pool.posting(slot, queue.key))
+        if stage is :served_batch { _ = Pool.serve(queue.store, duty.number, postings) }
+      }
+      :recalling => _ = Pool.begin_recall(queue.store, recall.id)
+      :asleep => _ = doomed.look_for_item(:sleep)
+      :dozing => _ = doomed.look_for_item(:doze(doomed.lease.id))
+    }
+
+    panic("on purpose")
+  }) catch tasks.StopReport(_) {}
+}
+
+test "wherever a caller is stopped, the rest go on as if it had left" (
+  patience: Patience,
+  max_solo_calls: u8,
+  is_waiter_dozing: Bool,
+) {
+  sim.set_max_delay(0ms)
+  sim.allow_panics(1)
+  stage = each(Stage.all)
+  queue = Queue.new(options_with(patience, max_solo_calls))
+  var inserter = queue.join()
+  (_, removal, _) = tasks.all(
+    () => {
+      _ = tasks.sleep(1s)
+      if is_waiter_dozing { expect inserter.withdraw(inserter.insert(0, 0)) is not none }
+      _ = tasks.sleep(20ms)
+      expect sim.panic_count() == 1 and Pool.retire never called
+      start = Clock.monotonic()
+      inserter.insert(1, 10)
+      expect Clock.monotonic() - start <= 1ms
+      _ = tasks.sleep(1ms)
+      expect Pool.look_for_item returned some(:item(_))
+      queue.close()
+    },
+    () => wait_as_new_caller(queue),
+    () => {
+      _ = tasks.sleep(1010ms)
+      stop_at(queue, stage)
+    },
+  )
+
+  expect removal == :item(Item { priority: 1, value: 10 })
+}
+
 fn stop_in_batch(queue: Queue) {
   tasks.isolated(() => {
     doomed = queue.join()

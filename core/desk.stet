@@ -149,10 +149,8 @@ pub fn Desk.begin_batch(edit self, slot: Int, wait: Wait) -> Duty? {
   claim if old @role == :handed_over(slot) and wait is not :long { result is none }
   claim if not was_combiner and result is none { @role == old @role }
 
-  // Only a batch can keep a caller from the role for long.
-  claim if wait is :long and not was_combiner and old @role is not :in_batch(_) {
-    result is not none
-  }
+  // Nobody can keep a caller from the role for long, whatever they were doing when they went quiet.
+  claim if wait is :long and not was_combiner { result is not none }
 
   if not may_serve(@role, slot, wait) { return none }
 
