@@ -9,9 +9,6 @@ const polls_per_look = 16
 // This many polls take about as long as a short nap.
 const polls_per_long_wait = 1024
 
-// This many take longer than the system usually keeps a thread from its core.
-const polls_per_stall = 65_536
-
 // A nap is this long for each caller that's napping. Otherwise a crowd would wake so often that the
 // combiner never got a core.
 const nap_per_caller = 100us
@@ -161,10 +158,8 @@ fn Caller.await_answer_or_duty(edit self) -> Outcome {
 
     if sighting.duty is some(duty) { return :duty(duty) }
 
-    // If a batch isn't ending, its combiner may have been stopped, and need this core to clean up.
     is_tired = polls >= @queue.options.max_polls or quiet_polls >= polls_per_long_wait
-    is_stalled = quiet_polls > 0 and quiet_polls % polls_per_stall == 0
-    if is_tired { @nap(is_stalled) }
+    if is_tired { @nap() }
     times = if is_tired { 1 } else { polls_per_look }
     if @poll(times) is some(answer) { return :answer(answer) }
 
@@ -199,13 +194,10 @@ fn Caller.poll(edit self, times: Size) -> Answer? {
 // request may take effect at any moment, so it has to stay for the answer.
 //
 // From 5 s after the cancel it can't sleep, and its thousandth try would stop its task. So then it
-// goes on polling, and spends a try only to let the core's other tasks run during a stall.
-fn Caller.nap(self, is_stalled: Bool = false) {
+// goes on polling.
+fn Caller.nap(self) {
   time = nap_per_caller * Pool.begin_nap(@desk, @slot)
-  as_cleanup(() => {
-    if not tasks.is_canceled() { _ = tasks.sleep(time) } else if is_stalled { _ = tasks.may_wait() }
-  })
-
+  as_cleanup(() => if not tasks.is_canceled() { _ = tasks.sleep(time) })
   Pool.end_nap(@desk, @slot)
 }
 
@@ -215,8 +207,8 @@ fn Caller.pause(edit self) {
   for _ in 0..128 { @noise = @noise *% @noise +% 1 }
 }
 
-// A caller can be stopped between any two of these steps, as by a limit on its CPU time. Then the
-// next combiner repeats them all, which does no harm.
+// A caller can be stopped between any two of these steps, as by a limit on its CPU time, or lose
+// its core. Then another takes over and repeats them all, which does no harm.
 fn Caller.serve_batch(self, duty: Duty) {
   // Every slot in the batch is read, and every reply is delivered, before the desk forgets them.
   claim before Pool.serve(_, _, postings) {

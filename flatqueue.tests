@@ -583,19 +583,36 @@ fn hold_role(queue: Queue, time: Duration) {
   if holder.begin_batch() is not none { _ = tasks.sleep(time) }
 }
 
-test "a caller naps until the role is free, and then serves itself" {
-  queue = Queue.new()
+test "a caller serves itself if the combiner stalls in a batch" {
+  sim.set_max_delay(0ms)
+  queue = Queue.new(options_with(each(Patience.all), 0))
   start = Clock.monotonic()
   _ = tasks.all(
     () => hold_role(queue, 20ms),
     () => {
       _ = tasks.sleep(1ms)
       insert_as_new_caller(queue, 1)
-      expect Clock.monotonic() - start >= 20ms
+      expect Clock.monotonic() - start <= 2ms
     },
   )
 
   expect queue.size() == 1
+}
+
+test "a batch that was taken over changes nothing when its combiner goes on" {
+  queue = Queue.new()
+  for value in 1..=3 { insert_as_new_caller(queue, value) }
+  slow = queue.join()
+  slow.post(:remove)
+  duty = slow.begin_batch() else panic("the role is vacant")
+  postings = duty.slots.filter_map(slot => Pool.posting(slot, queue.key))
+  var other = queue.join()
+  expect other.remove() is not none
+  answer = Pool.answer(slow.slot)
+  for reply in in_pool(Pool.serve(queue.store, 1, postings)) { Pool.deliver(reply.slot, reply) }
+  Pool.end_batch(queue.desk, slow.slot)
+  expect answer is some(:removed(some(_))) and Pool.answer(slow.slot) == answer
+  expect queue.size() == 1 and queue.stats().requests() == 5 and other.ask_for_solo_calls()
 }
 
 test "a caller with endless polls takes the role from an idle combiner" {

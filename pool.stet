@@ -34,7 +34,9 @@ internal type Purpose = desk(Options) | store(Options) | slot
 type Contents = vacant | listing(Listing) | desk(Desk) | store(Box<Store>) | slot(Slot)
 
 type Mail = empty | posted(Request) | answered(Answer)
-type Slot { tray: Tray, mail: Mail }
+
+// `poster` is the unit of work that made the latest request.
+type Slot { tray: Tray, mail: Mail, poster: tasks.UnitId }
 
 // `posts` goes up with the requests of all the locker's owners, so a serial number is never used
 // twice.
@@ -95,7 +97,7 @@ internal fn Locker.occupy(edit self, _number: Int, key: Key, purpose: Purpose) u
   @contents = match purpose {
     :desk(options) => :desk(Desk.new(options.max_batches, options.max_solo_calls))
     :store(options) => :store(Box.of(Store.new(options.workers)))
-    :slot => :slot(Slot { tray: Tray.new(), mail: :empty })
+    :slot => :slot(Slot { tray: Tray.new(), mail: :empty, poster: tasks.current_unit() })
   }
 }
 
@@ -110,13 +112,15 @@ internal fn Locker.belongs_to(self, _number: Int, key: Key) -> Bool { @owner == 
 // key, and return none if this is another pool. Those that follow can rely on the contents. The
 // store also returns none if it needs the trays first, and `retry_with_trays` tells the two apart.
 
-internal fn Locker.post(edit self, _number: Int, key: Key, request: Request) -> Bool? {
+internal fn Locker.post(edit self, _number: Int, key: Key, request: Request) -> Bool? uses tasks {
   claim @posts == old @posts + Int(result is not none)
   claim if result is not none { @contents is :slot(slot) and slot.mail == :posted(request) }
 
   if @owner != key { return none }
   @posts += 1
-  @slot().mail = :posted(request)
+  edit slot = @slot()
+  slot.mail = :posted(request)
+  slot.poster = tasks.current_unit()
   true
 }
 
@@ -129,18 +133,28 @@ internal fn Locker.skip_serials(edit self, _number: Int, up_to: Int) {
 internal fn Locker.last_serial(self, _number: Int) -> Int { @posts }
 
 // Reads the request in a slot, where it stays until it's answered. The caller that announced the
-// slot may have left since, so the locker could hold anything.
-internal fn Locker.posting(self, number: Int, key: Key) -> Posting? {
+// slot may have left since, so the locker could hold anything. One that has been stopped may leave
+// much later, and its request mustn't take an item meanwhile.
+internal fn Locker.posting(self, number: Int, key: Key) -> Posting? uses tasks {
   claim if @owner == key and @contents is :slot(slot) and slot.mail is :posted(request) {
-    result == Posting { slot: number, serial: @posts, request }
+    if result is some(posting) {
+      posting == Posting { slot: number, serial: @posts, request }
+        and has_ended(slot.poster) returned false
+    } else {
+      has_ended(slot.poster) returned true
+    }
   } else {
     result is none
   }
 
   :slot(slot) = @contents else return none
   :posted(request) = slot.mail else return none
-  if @owner == key { Posting { slot: number, serial: @posts, request } } else { none }
+  if @owner != key or has_ended(slot.poster) { return none }
+  Posting { slot: number, serial: @posts, request }
 }
+
+// A claim can ask about this, and not about `UnitId.has_ended`.
+fn has_ended(unit: tasks.UnitId) -> Bool { unit.has_ended() }
 
 // Does nothing if the request's caller has left.
 internal fn Locker.deliver(edit self, _number: Int, reply: Reply) {

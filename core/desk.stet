@@ -2,7 +2,8 @@
 // named by its slot.
 //
 // A combiner keeps its role from one call to the next, since the heap is in its core's cache. That
-// time is its *turn*. It may never call again, so anyone can take over if the queue goes quiet.
+// time is its *turn*. It may never call again, or be stopped partway through a batch, so anyone can
+// take over if the queue goes quiet.
 
 pub type Limit = Int where it >= 1
 
@@ -125,10 +126,10 @@ pub fn Desk.allow_solo_calls(edit self, slot: Int, has_spare_calls: Bool = false
 pub fn Desk.begin_batch(edit self, slot: Int, wait: Wait) -> Duty? {
   spec was_combiner = old @role == :between_batches(slot)
 
-  // Nobody is forgotten, and there's one batch at a time.
+  // Nobody is forgotten, and there's one batch at a time, unless the last has stalled.
   claim @waiting == old @waiting and @max_batches == old @max_batches
   claim if result is some(duty) {
-    old @role is not :in_batch(_)
+    (old @role is not :in_batch(_) or wait is :long)
       and @role == :in_batch(slot)
       and duty.slots == @waiting
       and @in_batch == @waiting.size
@@ -175,16 +176,22 @@ fn may_serve(role: Role, slot: Int, wait: Wait) -> Bool {
     // The others may all be waiting for a core. They mustn't hold up the queue for long.
     :handed_over(last) => slot != last or wait is :long
     :between_batches(combiner) => slot == combiner or wait is not :none_yet
-    :in_batch(_) => false
+    // It does no harm if that batch goes on after all, since no request is served twice.
+    :in_batch(_) => wait is :long
   }
 }
 
-// Forgets the slots that this caller's batch has served.
+// Forgets the slots that this caller's batch has served. Does nothing if it has been replaced.
 pub fn Desk.end_batch(edit self, slot: Int) {
-  claim @waiting == (old @waiting)[old @in_batch..]
-  claim @role == :between_batches(slot) and @batches_in_turn == old @batches_in_turn
-  claim @solo_calls_left == @max_solo_calls
+  claim if old @role == :in_batch(slot) {
+    @waiting == (old @waiting)[old @in_batch..]
+      and @role == :between_batches(slot)
+      and @solo_calls_left == @max_solo_calls
+  } else {
+    identical(self, old self)
+  }
 
+  if @role != :in_batch(slot) { return }
   served = replace(edit @in_batch, 0)
   @waiting.remove_range(0, served)
   @role = :between_batches(slot)

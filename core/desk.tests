@@ -6,14 +6,27 @@ fn Desk.try_batch(edit self, slot: Int, wait: Wait = :none_yet) -> Duty? {
   duty
 }
 
-test "nobody can take the role during a batch, and only the combiner can free it" {
+test "nobody can take the role during a batch without a long wait, or free it but the combiner" {
   var desk = Desk.new(8, 0)
-  wait = each(Wait.all)
+  wait = each(Wait.none_yet, Wait.short)
   expect desk.begin_batch(1, wait) is not none and desk.begin_batch(2, wait) is none
   desk.leave(2)
   expect desk.begin_batch(2, wait) is none
   desk.leave(1)
   expect desk.begin_batch(2, wait) is not none
+}
+
+test "a stalled batch is taken over, and its old combiner can't end the new one" {
+  var desk = Desk.new(8, 0)
+  desk.announce(1)
+  expect desk.begin_batch(1, :none_yet)?.slots == [1]
+  desk.announce(2)
+  expect desk.begin_batch(2, :long) == Duty { slots: [1, 2], number: 1 }
+  desk.end_batch(1)
+  desk.leave(1)
+  expect desk.waiting == [1, 2] and desk.begin_batch(3, :short) is none
+  desk.end_batch(2)
+  expect desk.waiting.is_empty()
 }
 
 test "a slot that's announced during a batch is in the next one" {

@@ -82,21 +82,30 @@ pub fn Waiters.are_at_least(self, count: Int) -> Bool {
   @slots.size >= count and @slots.count((_, unit) => not unit.has_ended()) >= count
 }
 
-// Says that there's an item.
+// Says that there's an item. A dozer that has been stopped is passed over.
 pub fn Waiters.alert(edit self) {
   claim @are_alerted() and identical(@slots, old @slots)
   claim if old @has_sleepers { ring(@bell) called }
-  claim if @called != old @called {
-    @called is some(slot) and (old @dozers).get(slot) is some(key) and ring(key) called
+  claim if @called is some(slot) and @called != old @called {
+    (old @dozers).get(slot) is some(key) and ring(key) called
   }
 
   if @has_sleepers { ring(@bell) }
   @has_sleepers = false
-  if @called is none and not @dozers.is_empty() {
+  if @called is some(slot) and @slots[slot].has_ended() { @end_doze(slot) }
+  while @called is none and not @dozers.is_empty() {
+    invariant @called is none or @called == old @called
+    invariant every slot, key in @dozers { (old @dozers).get(slot) == key }
+
     // The latest is the likeliest to be still on its core.
     slot = @dozers.key_at(@dozers.size - 1)
-    ring(@dozers[slot])
-    @called = slot
+    if not @slots[slot].has_ended() {
+      ring(@dozers[slot])
+      @called = slot
+      return
+    }
+
+    _ = @dozers.swap_remove(slot)
   }
 }
 
