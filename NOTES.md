@@ -17,17 +17,19 @@ None.
 11. A queue that's closed stays closed, and refuses every insert. Once anyone is told *finished*, no item ever comes out, and every accepted item has been handed out exactly once.
 12. A queue never closes itself while it has an item, or while fewer than its number of workers are waiting.
 13. A stopped caller holds up no other call, whatever its cleanups do, and a call made in one of them gets its answer.
+14. No item is kept for a removal or a withdrawal whose core is busy with another task.
 
 ## Other rules
 - A smaller number outranks a larger one.
 - On a closed queue, a plain `insert` shows the refusal in its handle, and `insert_or_fail` fails with `Closed`.
 - A withdrawal hands out its item with the priority that it has at that moment, wherever it stands. Any caller of the queue may make one, even once it's closed. It takes about as long as a priority change, however large the queue is.
-- A combiner keeps its role from call to call, for up to 64 batches. Then, if anyone is waiting for an answer, it has to wait like the rest, and the first to look takes the role. It takes the role back only if nobody has after a nap.
+- A combiner keeps its role from call to call, for up to 64 batches. Then, if anyone is waiting for an answer, it has to wait like the rest, and the first to look takes the role. It takes the role back only if nobody has after a nap, or about 0.2 ms.
+- A call naps once at most, and other tasks may have its core meanwhile. An insert or a change can take effect during the nap, but a removal or a withdrawal can't.
 - If a combiner does nothing for about 0.2 ms in the middle of a batch, a caller that's waiting takes over its role and its batch.
 - Between two batches a combiner serves up to 256 of its own calls alone, and the statistics count those apart. With `max_solo_calls: 0` it serves everyone on every call.
 - Only the items of a small queue, or that arrive near the top of a large one, are sifted or rebuilt. The rest wait in buckets or in their callers' slots, which changes no answer.
 - Once someone has posted a request, a combiner that has been replaced may finish at most 7 calls of its own alone. While nobody has, it may go on for about 4,096 calls after its last batch.
-- A call that's canceled or past its deadline still waits for the answer to a request that it has posted. From 5 s after that, Stet won't let it sleep, so it polls instead of napping, may take back a role that it has just handed over, and has Stet log "cleanup failed" once a second.
+- A call that's canceled or past its deadline still waits for the answer to a request that it has posted. From 5 s after that, Stet won't let it sleep, so it polls instead of napping, may take a role sooner than others would, and has Stet log "cleanup failed" once a second.
 - A call whose task is stopped may or may not take effect, and may do so just after the stop is reported, if a combiner had already read it. No other call is affected.
 - A waiting removal gives an item or *finished* if it can, even when it's canceled or out of time. Otherwise *canceled* comes before *timed out*.
 - A waiting removal only looks once if its limit is zero or less, or its task is already canceled or past its deadline. Then it never counts as a waiting worker.

@@ -73,6 +73,12 @@ inline fn Caller.call(edit self, request: Request) -> Answer {
   claim before Pool.serve_solo(_, _, asked) { asked == request and not was_accepted() }
   claim before Pool.post(_, _, asked) { asked == request and not was_accepted() }
 
+  // It lets go of its core only in a nap, while its slot can't be given an item.
+  claim never uses tasks except [Caller.nap, Pool]
+  claim before Caller.nap {
+    last Pool.step_away(old @slot) returned true and Pool.come_back never called
+  }
+
   // The answer is the one that it was given there.
   claim match result {
     :inserted(ticket) => Caller.hold returned some(ticket)
@@ -143,28 +149,30 @@ fn Caller.post_and_wait(edit self, request: Request) -> Answer {
 
 type Outcome = answer(Answer) | duty(Duty)
 
-// Polls and naps by turns, and looks at the desk in between.
+// Polls, and looks at the desk in between. It naps once at most, since a removal that kept setting
+// its request aside might never be served.
 fn Caller.await_answer_or_duty(edit self) -> Outcome {
   claim (result is :duty(_)) == was_given_duty()
   claim if result is :duty(duty) {
     last Pool.look(old @desk, old @slot, _, _) returned sighting and sighting.duty == duty
   }
 
-  // These count the polls since the last nap, and since the last beat.
-  var polls = 0, quiet_polls = 0
+  // The second of these counts the polls since the last beat.
+  var polls = 0, quiet_polls = 0, may_nap = true
   var sighting = Pool.look(@desk, @slot, 0, :none_yet)
   loop {
     invariant (sighting.duty is not none) == was_given_duty()
+    invariant if may_nap { Pool.come_back never called }
 
     if sighting.duty is some(duty) { return :duty(duty) }
-
-    is_tired = polls >= @queue.options.max_polls or quiet_polls >= polls_per_long_wait
-    if is_tired { @nap() }
-    times = if is_tired { 1 } else { polls_per_look }
+    is_tired = may_nap and polls >= @queue.options.max_polls
+    if is_tired { may_nap = false }
+    has_napped = is_tired and @try_to_nap()
+    times = if has_napped { 1 } else { polls_per_look }
     if @poll(times) is some(answer) { return :answer(answer) }
 
-    polls = if is_tired { 0 } else { polls + times }
-    wait: Wait = if is_tired or polls >= polls_per_long_wait {
+    polls += times
+    wait: Wait = if has_napped or quiet_polls >= polls_per_long_wait {
       :long
     } else if quiet_polls > 0 {
       :short
@@ -190,8 +198,17 @@ fn Caller.poll(edit self, times: Size) -> Answer? {
   none
 }
 
-// Frees this core, since the combiner is probably waiting for one. A canceled caller naps too: its
-// request may take effect at any moment, so it has to stay for the answer.
+// Another task may take this core during a nap, and keep it for any length of time. So a request
+// that could be given an item is set aside until the nap is over.
+fn Caller.try_to_nap(self) -> Bool {
+  if not Pool.step_away(@slot) { return false }
+  @nap()
+  if Pool.come_back(@slot) { Pool.announce(@desk, @slot) }
+  true
+}
+
+// Frees this core, since the combiner is probably waiting for one. A canceled caller naps too, as
+// it has to stay for its answer.
 //
 // From 5 s after the cancel it can't sleep, and its thousandth try would stop its task. So then it
 // goes on polling.

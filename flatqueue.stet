@@ -42,7 +42,7 @@ pub data Options {
   // serves all that are posted, which is fairer and several times slower.
   max_solo_calls: Size = 256,
   // How many times a caller looks for its answer, about 200 ns apart, before it naps. It's rounded
-  // up to a multiple of 16. A caller also naps if the combiner does nothing for 1,024 looks.
+  // up to a multiple of 16. A call naps once at most.
   max_polls: Size = 32,
   // How many solo inserts a caller may leave in its own slot, to be added to the heap in bulk. They
   // count as in the queue at once. With 0, each goes straight to the heap.

@@ -282,6 +282,35 @@ test "a waiting caller leaves the role with a combiner that has been busy since 
   expect Pool.look(queue.desk, waiter.slot, sighting.beats, :long).duty is not none
 }
 
+test "a request that could take an item isn't served during its caller's nap, but is after it" {
+  queue = Queue.new(Options { max_solo_calls: 0 })
+  var other = queue.join()
+  ticket = other.insert(1, 10).ticket else panic("the queue is open")
+  napper = queue.join()
+  napper.post(each(Request.remove, Request.withdraw(ticket)))
+  _ = tasks.all(
+    () => {
+      other.insert(2, 20)
+      expect Pool.answer(napper.slot) is none and queue.size() == 2
+    },
+    () => napper.try_to_nap(),
+  )
+
+  other.insert(3, 30)
+  expect Pool.answer(napper.slot) is some(:removed(item) | :withdrawn(item)) and item?.value == 10
+  expect queue.size() == 2 and queue.stats().requests() == 4
+}
+
+test "a remover doesn't nap once a combiner has read its request, and an inserter may" {
+  queue = Queue.new()
+  caller = queue.join()
+  request = each(Request.remove, Request.insert(Item { priority: 1, value: 10 }))
+  caller.post(request)
+  expect Pool.posting(caller.slot, queue.key)?.request == request
+  expect caller.try_to_nap() == (request is :insert(_))
+  expect Pool.posting(caller.slot, queue.key)?.request == request
+}
+
 test "a caller that has woken doesn't make others' naps longer" {
   queue = Queue.new()
   (first, second) = (queue.join(), queue.join())

@@ -33,10 +33,17 @@ internal type Purpose = desk(Options) | store(Options) | slot
 
 type Contents = vacant | listing(Listing) | desk(Desk) | store(Box<Store>) | slot(Slot)
 
-type Mail = empty | posted(Request) | answered(Answer)
+// No combiner can see a request that's set aside.
+type Mail = empty | posted(Request) | set_aside(Request) | answered(Answer)
 
-// `poster` is the unit of work that made the latest request.
-type Slot { tray: Tray, mail: Mail, poster: tasks.UnitId }
+type Slot {
+  tray: Tray,
+  mail: Mail = :empty,
+  // The unit of work that made the latest request.
+  poster: tasks.UnitId,
+  // Whether a combiner has read that request, so that it may be served at any moment.
+  is_read: Bool = false,
+}
 
 // `posts` goes up with the requests of all the locker's owners, so a serial number is never used
 // twice.
@@ -97,7 +104,7 @@ internal fn Locker.occupy(edit self, _number: Int, key: Key, purpose: Purpose) u
   @contents = match purpose {
     :desk(options) => :desk(Desk.new(options.max_batches, options.max_solo_calls))
     :store(options) => :store(Box.of(Store.new(options.workers)))
-    :slot => :slot(Slot { tray: Tray.new(), mail: :empty, poster: tasks.current_unit() })
+    :slot => :slot(Slot { tray: Tray.new(), poster: tasks.current_unit() })
   }
 }
 
@@ -121,6 +128,41 @@ internal fn Locker.post(edit self, _number: Int, key: Key, request: Request) -> 
   edit slot = @slot()
   slot.mail = :posted(request)
   slot.poster = tasks.current_unit()
+  slot.is_read = false
+  true
+}
+
+// Returns whether the slot's caller may nap, which it can't if it has an answer or may get an item.
+internal fn Locker.step_away(edit self, _number: Int) -> Bool {
+  claim old @contents is :slot(before)
+    and @contents is :slot(after)
+    and if result {
+      before.mail is :posted(request) and match request {
+        :insert(_) | :change(_, _) => after.mail == before.mail
+        :remove | :withdraw(_) => not before.is_read and after.mail == :set_aside(request)
+      }
+    } else {
+      after.mail == before.mail
+    }
+
+  edit slot = @slot()
+  :posted(request) = slot.mail else return false
+  if request is :insert(_) | :change(_, _) { return true }
+  if slot.is_read { return false }
+  slot.mail = :set_aside(request)
+  true
+}
+
+// Returns whether the request was set aside, and so has to be announced again.
+internal fn Locker.come_back(edit self, _number: Int) -> Bool {
+  claim old @contents is :slot(before) and @contents is :slot(after) and match before.mail {
+    :set_aside(request) => result and after.mail == :posted(request)
+    else => after.mail == before.mail
+  }
+
+  edit slot = @slot()
+  :set_aside(request) = slot.mail else return false
+  slot.mail = :posted(request)
   true
 }
 
@@ -135,10 +177,11 @@ internal fn Locker.last_serial(self, _number: Int) -> Int { @posts }
 // Reads the request in a slot, where it stays until it's answered. The caller that announced the
 // slot may have left since, so the locker could hold anything. One that has been stopped may leave
 // much later, and its request mustn't take an item meanwhile.
-internal fn Locker.posting(self, number: Int, key: Key) -> Posting? uses tasks {
+internal fn Locker.posting(edit self, number: Int, key: Key) -> Posting? uses tasks {
   claim if @owner == key and @contents is :slot(slot) and slot.mail is :posted(request) {
     if result is some(posting) {
       posting == Posting { slot: number, serial: @posts, request }
+        and slot.is_read
         and has_ended(slot.poster) returned false
     } else {
       has_ended(slot.poster) returned true
@@ -147,10 +190,17 @@ internal fn Locker.posting(self, number: Int, key: Key) -> Posting? uses tasks {
     result is none
   }
 
-  :slot(slot) = @contents else return none
+  claim if old @contents is :slot(before) {
+    @contents is :slot(after) and after.mail == before.mail
+  }
+
+  if @owner != key or @contents is not :slot(_) { return none }
+  serial = @posts
+  edit slot = @slot()
   :posted(request) = slot.mail else return none
-  if @owner != key or has_ended(slot.poster) { return none }
-  Posting { slot: number, serial: @posts, request }
+  if has_ended(slot.poster) { return none }
+  slot.is_read = true
+  Posting { slot: number, serial, request }
 }
 
 // A claim can ask about this, and not about `UnitId.has_ended`.
