@@ -74,10 +74,13 @@ inline fn Caller.call(edit self, request: Request) -> Answer {
   claim before Pool.post(_, _, asked) { asked == request and not was_accepted() }
 
   // It lets go of its core only in a nap, while its slot can't be given an item.
-  claim never uses tasks except [Caller.nap, Pool]
-  claim before Caller.nap {
+  claim never uses tasks except [nap, Pool]
+  claim before nap {
     last Pool.step_away(old @slot) returned true and Pool.come_back never called
   }
+
+  // However many other callers there are, that's for 26 ms in all at most.
+  claim before nap(time) { time <= 26ms and nap never called }
 
   // The answer is the one that it was given there.
   claim match result {
@@ -162,7 +165,7 @@ fn Caller.await_answer_or_duty(edit self) -> Outcome {
   var sighting = Pool.look(@desk, @slot, 0, :none_yet)
   loop {
     invariant (sighting.duty is not none) == was_given_duty()
-    invariant if may_nap { Pool.come_back never called }
+    invariant if may_nap { nap never called and Pool.come_back never called }
 
     if sighting.duty is some(duty) { return :duty(duty) }
     is_tired = may_nap and polls >= @queue.options.max_polls
@@ -202,7 +205,8 @@ fn Caller.poll(edit self, times: Size) -> Answer? {
 // that could be given an item is set aside until the nap is over.
 fn Caller.try_to_nap(self) -> Bool {
   if not Pool.step_away(@slot) { return false }
-  @nap()
+  nap(nap_per_caller * Pool.begin_nap(@desk, @slot))
+  Pool.end_nap(@desk, @slot)
   if Pool.come_back(@slot) { Pool.announce(@desk, @slot) }
   true
 }
@@ -212,10 +216,8 @@ fn Caller.try_to_nap(self) -> Bool {
 //
 // From 5 s after the cancel it can't sleep, and its thousandth try would stop its task. So then it
 // goes on polling.
-fn Caller.nap(self) {
-  time = nap_per_caller * Pool.begin_nap(@desk, @slot)
+fn nap(time: Duration) {
   as_cleanup(() => if not tasks.is_canceled() { _ = tasks.sleep(time) })
-  Pool.end_nap(@desk, @slot)
 }
 
 // Passes about 200 ns without touching shared memory. A poll takes the slot's lock, so polling

@@ -314,8 +314,32 @@ test "a remover doesn't nap once a combiner has read its request, and an inserte
 test "a caller that has woken doesn't make others' naps longer" {
   queue = Queue.new()
   (first, second) = (queue.join(), queue.join())
-  first.nap()
-  expect Pool.begin_nap(queue.desk, second.slot) == 1
+  first.post(:remove)
+  expect first.try_to_nap() and Pool.begin_nap(queue.desk, second.slot) == 1
+}
+
+type Crowd = Int where 0 <= it <= 1000
+
+// Returns how long a call takes beside this many nappers, if its caller has been away for a number
+// of another's calls.
+fn time_call_in_crowd(request: Request, nappers: Crowd, calls_away: Size) -> Duration {
+  queue = Queue.new(Options { max_polls: 0 })
+  var caller = queue.join(), other = queue.join()
+  for _ in 0..=calls_away { _ = other.remove() }
+  for n in 0..nappers { _ = Pool.begin_nap(queue.desk, 1000 + n) }
+  start = Clock.monotonic()
+  _ = caller.call(request)
+  Clock.monotonic() - start
+}
+
+test "a crowd adds little to a busy caller's wait, and nothing to an occasional one's" (
+  nappers: Crowd,
+  inserts: Bool,
+) {
+  sim.set_max_delay(0ms)
+  request: Request = if inserts { :insert(Item { priority: 1, value: 10 }) } else { :remove }
+  expect time_call_in_crowd(request, nappers, calls_away: 0) <= 26ms
+  expect time_call_in_crowd(request, nappers, calls_away: 1000) == 0s
 }
 
 test "a caller serves itself if another stops partway through a run of solo calls" {
