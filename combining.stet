@@ -13,6 +13,15 @@ const polls_per_long_wait = 1024
 // combiner never got a core.
 const nap_per_caller = 100us
 
+// It's threads that compete for cores, and a program has at most this many. Any more nappers are
+// tasks that share them, and don't make a nap longer.
+const most_threads = 256
+
+// Only a *busy* caller naps, which is one that has made a call for about every this many beats. A
+// nap would hardly keep any other out of the combiner's way, and a crowd of them would only
+// lengthen each other's.
+const beats_per_busy_call = 16
+
 // A combiner is replaced when its calls are far apart, and such callers seldom get in each other's
 // way. So while nobody is waiting, it may make this many solo calls before it posts one again.
 const spare_calls = 4096
@@ -123,6 +132,7 @@ fn Caller.ask_for_solo_calls(edit self) -> Bool {
   has_spare_calls = @solo_calls_allowed < spare_calls
   @solo_calls_left = in_pool(Pool.allow_solo_calls(@desk, @key, @slot, has_spare_calls))
   @solo_calls_allowed += @solo_calls_left
+  @busy_until += beats_per_busy_call * @solo_calls_left
   @solo_calls_left > 0
 }
 
@@ -161,16 +171,19 @@ fn Caller.await_answer_or_duty(edit self) -> Outcome {
   }
 
   // The second of these counts the polls since the last beat.
-  var polls = 0, quiet_polls = 0, may_nap = true
+  var polls = 0, quiet_polls = 0
   var sighting = Pool.look(@desk, @slot, 0, :none_yet)
+  var may_nap = sighting.beats <= @busy_until
   loop {
     invariant (sighting.duty is not none) == was_given_duty()
     invariant if may_nap { nap never called and Pool.come_back never called }
 
+    @busy_until = sighting.beats + beats_per_busy_call
     if sighting.duty is some(duty) { return :duty(duty) }
     is_tired = may_nap and polls >= @queue.options.max_polls
     if is_tired { may_nap = false }
     has_napped = is_tired and @try_to_nap()
+    if has_napped { @busy_until = Pool.beats(@desk) + beats_per_busy_call }
     times = if has_napped { 1 } else { polls_per_look }
     if @poll(times) is some(answer) { return :answer(answer) }
 
@@ -205,7 +218,7 @@ fn Caller.poll(edit self, times: Size) -> Answer? {
 // that could be given an item is set aside until the nap is over.
 fn Caller.try_to_nap(self) -> Bool {
   if not Pool.step_away(@slot) { return false }
-  nap(nap_per_caller * Pool.begin_nap(@desk, @slot))
+  nap(nap_per_caller * min(Pool.begin_nap(@desk, @slot), most_threads))
   Pool.end_nap(@desk, @slot)
   if Pool.come_back(@slot) { Pool.announce(@desk, @slot) }
   true

@@ -42,7 +42,8 @@ pub data Options {
   // serves all that are posted, which is fairer and several times slower.
   max_solo_calls: Size = 256,
   // How many times a caller looks for its answer, about 200 ns apart, before it naps. It's rounded
-  // up to a multiple of 16. A call naps once at most.
+  // up to a multiple of 16. A call naps once at most, and only if its caller has been calling
+  // often.
   max_polls: Size = 32,
   // How many solo inserts a caller may leave in its own slot, to be added to the heap in bulk. They
   // count as in the queue at once. With 0, each goes straight to the heap.
@@ -82,6 +83,8 @@ pub unique type Caller {
   solo_calls_left: Size = 0,
   // How many it has been allowed since the last batch that it served.
   solo_calls_allowed: Size = 0,
+  // A request counts as a busy caller's if the desk's beats haven't passed this.
+  busy_until: Int = 0,
   // Its tray may have been closed since.
   permit: Permit? = none,
   // While there's a permit, this counts only the inserts that were held.

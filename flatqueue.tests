@@ -325,7 +325,9 @@ type Crowd = Int where 0 <= it <= 1000
 fn time_call_in_crowd(request: Request, nappers: Crowd, calls_away: Size) -> Duration {
   queue = Queue.new(Options { max_polls: 0 })
   var caller = queue.join(), other = queue.join()
+  _ = caller.remove()
   for _ in 0..=calls_away { _ = other.remove() }
+  (caller.was_combiner, caller.solo_calls_left) = (false, 0)
   for n in 0..nappers { _ = Pool.begin_nap(queue.desk, 1000 + n) }
   start = Clock.monotonic()
   _ = caller.call(request)
@@ -338,7 +340,7 @@ test "a crowd adds little to a busy caller's wait, and nothing to an occasional 
 ) {
   sim.set_max_delay(0ms)
   request: Request = if inserts { :insert(Item { priority: 1, value: 10 }) } else { :remove }
-  expect time_call_in_crowd(request, nappers, calls_away: 0) <= 26ms
+  expect 100us * min(nappers, 256) < time_call_in_crowd(request, nappers, calls_away: 0) <= 26ms
   expect time_call_in_crowd(request, nappers, calls_away: 1000) == 0s
 }
 

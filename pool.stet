@@ -277,6 +277,8 @@ internal fn Locker.look(
   Sighting { beats: desk.beats, duty }
 }
 
+internal fn Locker.beats(self, _number: Int) -> Size { @desk().beats }
+
 internal fn Locker.was_taken_over(self, _number: Int) -> Bool { @desk().was_taken_over }
 
 internal fn Locker.begin_nap(edit self, _number: Int, slot: Int) -> Size { @desk().begin_nap(slot) }

@@ -7,9 +7,8 @@ with Pool = flatqueue.new_pool()
 
 test "an item isn't kept for a removal whose core has gone on to another task" {
   sim.set_max_delay(0ms)
-  queue = Queue.new(Options { max_polls: 0 })
+  queue = Queue.new(Options { max_polls: 0, max_solo_calls: 0 })
   var inserter = queue.join()
-  expect inserter.remove() is none
   (taken, late) = tasks.all(
     () => {
       inserter.insert(7, 70)
@@ -17,7 +16,9 @@ test "an item isn't kept for a removal whose core has gone on to another task" {
       inserter.remove()
     },
     () => {
-      var caller = queue.join()
+      // Two callers take turns, so that the second call is a busy caller's, and naps.
+      var caller = queue.join(), rival = queue.join()
+      expect caller.remove() is none and rival.remove() is none
       caller.remove()
     },
   )
