@@ -26,7 +26,7 @@ None.
 - A withdrawal hands out its item with the priority that it has at that moment, wherever it stands. Any caller of the queue may make one, even once it's closed. It takes about as long as a priority change, however large the queue is.
 - A combiner keeps its role from call to call, for up to 64 batches. Then, if anyone is waiting for an answer, it has to wait like the rest, and the first to look takes the role. It takes the role back only if nobody has after a nap, or about 0.2 ms.
 - Only a caller that calls often naps, which is about once or more for every 8 batches or 512 of the combiner's solo calls. Any other keeps its core until it has its answer.
-- A call naps once at most, and other tasks may have its core meanwhile. An insert or a change can take effect during the nap, but a removal or a withdrawal can't.
+- A call naps once at most, and other tasks may have its core meanwhile. An insert or a change can take effect during the nap, but a removal or a withdrawal can't. One of those that a combiner has already read doesn't nap, and its caller's next request naps without polling.
 - If a combiner does nothing for about 0.2 ms in the middle of a batch, a caller that's waiting takes over its role and its batch.
 - Between two batches a combiner serves up to 256 of its own calls alone, and the statistics count those apart. With `max_solo_calls: 0` it serves everyone on every call.
 - Only the items of a small queue, or that arrive near the top of a large one, are sifted or rebuilt. The rest wait in buckets or in their callers' slots, which changes no answer.

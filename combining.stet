@@ -180,9 +180,9 @@ fn Caller.await_answer_or_duty(edit self) -> Outcome {
 
     @busy_until = sighting.beats + beats_per_busy_call
     if sighting.duty is some(duty) { return :duty(duty) }
-    is_tired = may_nap and polls >= @queue.options.max_polls
-    if is_tired { may_nap = false }
+    is_tired = may_nap and (polls >= @queue.options.max_polls or @owes_nap)
     has_napped = is_tired and @try_to_nap()
+    if is_tired { (may_nap, @owes_nap) = (false, not has_napped) }
     if has_napped { @busy_until = Pool.beats(@desk) + beats_per_busy_call }
     times = if has_napped { 1 } else { polls_per_look }
     if @poll(times) is some(answer) { return :answer(answer) }

@@ -311,6 +311,16 @@ test "a remover doesn't nap once a combiner has read its request, and an inserte
   expect Pool.posting(caller.slot, queue.key)?.request == request
 }
 
+test "a busy caller that was too late for a nap takes it in its next call, once" {
+  queue = Queue.new(Options { max_polls: 0, max_solo_calls: 0 })
+  var caller = queue.join(), rival = queue.join()
+  expect caller.remove() is none and rival.remove() is none
+  naps = Pool.begin_nap.calls.size
+  Pool.step_away.answer_next(false)
+  expect caller.remove() is none and caller.owes_nap and Pool.begin_nap.calls.size == naps
+  expect rival.remove() is none and caller.remove() is none and not caller.owes_nap
+}
+
 test "a caller that has woken doesn't make others' naps longer" {
   queue = Queue.new()
   (first, second) = (queue.join(), queue.join())
