@@ -1,6 +1,7 @@
 // Has ten thousand real tasks share a queue, as in a server with a task for each connection.
 import cores
 import flatqueue { Pool, Queue }
+import io
 import random
 import tasks
 
@@ -13,15 +14,15 @@ fn check(holds: Bool, rule: Str) {
   if not holds { fail Broken { rule } }
 }
 
-locked port Tally = Count { add, take_total }
+locked port Results = Values { add, take_sorted }
 
-type Count { total: Int = 0 }
+type Values { all: List<Int> = [] }
 
-fn Count.add(edit self, more: Int) { @total += more }
+fn Values.add(edit self, value: Int) { @all.push(value) }
 
-fn Count.take_total(edit self) -> Int { replace(edit @total, 0) }
+fn Values.take_sorted(edit self) -> List<Int> { @all.take().sorted() }
 
-// Tallies the calls that were slow.
+// Adds each call that was slow to the results.
 fn call_now_and_then(queue: Queue, seed: Int) {
   var caller = queue.join(), rng = random.new(u64(seed))
   for call in 0..100 {
@@ -33,7 +34,7 @@ fn call_now_and_then(queue: Queue, seed: Int) {
       check(caller.remove() is not none, "every removal gets an item")
     }
 
-    if Clock.monotonic() - start > 100ms { Tally.add(1) }
+    if Clock.monotonic() - start > 100ms { Results.add(call) }
   }
 }
 
@@ -43,15 +44,53 @@ fn calls_stay_quick() {
     call_now_and_then(queue, thread * tasks_per_thread + task)
   }))
 
-  slow_calls = Tally.take_total()
+  slow_calls = Results.take_sorted().size
   Console.print("{slow_calls} calls took over 100 ms: {queue.stats()}")
   check(slow_calls <= 100, "a call's wait doesn't grow with the tasks")
   check(queue.size() == 0, "each item comes out")
   check(queue.stats().requests() == 1_000_000, "each call is one request")
 }
 
+// Returns the CPU time that the process has used, or none if this system doesn't say.
+fn cpu_time() -> Duration? {
+  stat = io.read_text("/proc/self/stat") catch io.Error { reason: :missing, .. } { return none }
+  fields = (try stat.cut_last(')').1).words().list()
+  10ms * ((try fields[11].to_int()) + (try fields[12].to_int()))
+}
+
+fn work(queue: Queue) {
+  var caller = queue.join()
+  loop {
+    removal = caller.remove_or_wait()
+    :item(item) = removal else return check(removal == :finished, "every task is told to end")
+    Results.add(item.value)
+  }
+}
+
+fn a_trickle_leaves_waiters_idle() {
+  before = cpu_time()
+  queue = Queue.new()
+  cores.each(threads + 1, thread => {
+    if thread < threads { return tasks.each_index(tasks_per_thread, _ => work(queue)) }
+    var caller = queue.join()
+    for value in 0..250 {
+      _ = tasks.sleep(20ms)
+      caller.insert_or_fail(0, value)
+    }
+
+    queue.close()
+  })
+
+  check(Results.take_sorted() == List.filled_by(250, value => value), "each item comes out once")
+  if (before, cpu_time()) is (some(start), some(end)) {
+    Console.print("a trickle took {end - start} of CPU time")
+    check(end - start < 1s, "idle waiters cost next to nothing")
+  }
+}
+
 fn main() {
-  with Pool = flatqueue.new_pool(threads * tasks_per_thread + 3), Tally = Count {} {
+  with Pool = flatqueue.new_pool(threads * tasks_per_thread + 3), Results = Values {} {
+    a_trickle_leaves_waiters_idle()
     calls_stay_quick()
   }
 }
