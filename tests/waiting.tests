@@ -201,6 +201,38 @@ test "waiters that were woken for nothing soon go back to sleep for good" {
   expect removal == item(1, 10)
 }
 
+type Crowd = Int where 1 <= it <= 40
+
+// An item that isn't taken is withdrawn before any waiter can look.
+data Drip { gap_in_ms: u8, is_taken: Bool }
+
+type Drips = List<Drip> where it.size <= 8
+
+test "an item costs a core a few looks, however many waiters it has" (
+  waiters: Crowd,
+  drips: Drips,
+) {
+  queue = Queue.new()
+  _ = tasks.all(
+    () => {
+      var inserter = queue.join()
+      _ = tasks.sleep(1s)
+      looks = Pool.look_for_item.calls.size
+      for drip in drips {
+        _ = tasks.sleep(1ms * drip.gap_in_ms)
+        handle = inserter.insert(0, 0)
+        if not drip.is_taken { _ = inserter.withdraw(handle) }
+      }
+
+      // A sleeper and a dozer may each look when they're woken, and again after a doze.
+      _ = tasks.sleep(1s)
+      expect queue.size() == 0 and Pool.look_for_item.calls.size - looks <= 4 * drips.size
+      queue.close()
+    },
+    () => tasks.map_index(waiters, _ => work(queue)),
+  )
+}
+
 test "a waiter's own limit doesn't cut short the work around it" {
   queue = Queue.new()
   expect tasks.within(2s, () => wait_once(queue, 1s)) is :whole(:timed_out)
