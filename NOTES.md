@@ -13,7 +13,7 @@ None.
 7. The statistics count every request and every batch exactly once. A waiting removal is one request, however it ends and however often it wakes. So is a refused insert, and so is a withdrawal, whether or not it finds its item. Closing is none.
 8. A queue's memory doesn't grow with the number of calls made, or with the rest of its pool, only with the most items and callers that it has had.
 9. No request takes effect twice, whichever later batch brings it again.
-10. No worker stays asleep while the queue has an item or is closed.
+10. While the queue has an item, no free core leaves all of its waiters asleep. No worker stays asleep once the queue is closed.
 11. A queue that's closed stays closed, and refuses every insert. Once anyone is told *finished*, no item ever comes out, and every accepted item has been handed out exactly once.
 12. A queue never closes itself while it has an item, or while fewer than its number of workers are waiting.
 13. A stopped caller holds up no other call, whatever its cleanups do, and a call made in one of them gets its answer.
@@ -36,7 +36,8 @@ None.
 - A waiting removal gives an item or *finished* if it can, even when it's canceled or out of time. Otherwise *canceled* comes before *timed out*.
 - A waiting removal only looks once if its limit is zero or less, or its task is already canceled or past its deadline. Then it never counts as a waiting worker.
 - A waiter counts as a waiting worker until it's given an item, gives up or is stopped, even while it's awake and looking.
-- A waiter that's woken and finds nothing dozes for 50 ms, then looks once more and sleeps. An item wakes one dozer at a time. If that one's core is busy, or it's stopped, the others come for the item when their dozes end.
+- An item wakes one sleeping waiter on each core, unless that has been done since a waiter last left or went to sleep. One that takes an item wakes the next, if there are more. In a rush, when the items and the sleepers woken that way in the last 50 ms add up to 200, all are woken.
+- A waiter that's woken and finds nothing dozes for 50 ms, then looks once more and sleeps. An item wakes one dozer at a time. If that one's core is busy, or it's stopped before it looks, the others come for the item when their dozes end.
 - A waiter that gives up or is stopped takes no later item. Waiters are served in no set order, and a plain removal may get there first.
 - An insert that's held in its caller's slot counts as a solo call, and so does a change that's made to it there.
 - A handle from another queue, or from a refused insert, changes nothing, withdraws nothing and counts as no request.

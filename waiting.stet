@@ -26,20 +26,23 @@ fn Caller.await_item(self, limit: Duration) -> Removal {
 
   // Yielding lets a cancel arrive, even if this caller never sleeps. But a task that kept yielding
   // after one would be stopped.
-  if not tasks.is_canceled() and tasks.yield_now() and limit > 0s {
-    // If this is the combiner, the next caller needn't wait to see that it's idle.
-    Pool.leave(@desk, @key, @slot)
+  may_wait = not tasks.is_canceled() and tasks.yield_now() and limit > 0s
+  if not may_wait { return removal_of(@look_for_item(rest: none)) }
 
-    found = tasks.limit_waits(limit, () => @rest_until_found())
-    if found is not :nothing { return removal_of(found) }
-  }
+  // If this is the combiner, the next caller needn't wait to see that it's idle.
+  Pool.leave(@desk, @key, @slot)
 
-  removal_of(@look_for_item(rest: none))
+  // Others on this core may be relying on it, and if it's stopped, they can't wait for its cleanup.
+  bell = Pool.bell(@store)
+  wake_if_stopped = bell.wake_one_at_end()
+  var found = tasks.limit_waits(limit, () => @rest_until_found(bell))
+  if found is :nothing { found = @look_for_item(rest: none) }
+  wake_if_stopped.cancel()
+  removal_of(found)
 }
 
 // Finds nothing only if the wait is interrupted, and then this caller is still a waiter.
-fn Caller.rest_until_found(self) -> Found {
-  bell = Pool.bell(@store)
+fn Caller.rest_until_found(self, bell: tasks.Notify) -> Found {
   var rest: Rest = :sleep
   loop {
     // No wake is missed, so long as nothing waits between the look and the rest.

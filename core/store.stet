@@ -90,14 +90,21 @@ pub type Store {
   // Nobody is asleep beside an item, or on a closed queue. No item is held where it couldn't wake
   // them.
   claim @model().priorities.is_empty() or @waiters.are_alerted()
-  claim if @is_closed { not @waiters.has_sleepers and @waiters.dozers.is_empty() }
+  claim if @is_closed { @waiters.sleepers.is_empty() and @waiters.dozers.is_empty() }
   claim if not @waiters.slots.is_empty() { @permits.is_empty() }
   // That's since they're woken, and not since they're forgotten.
+  claim every method { @waiters.bell == old @waiters.bell }
+  claim every method except [look_for_item, retire] {
+    identical(@waiters.sleepers, old @waiters.sleepers) or waiters.ring(@waiters.bell) called
+  }
+  // A wake that was sent before a waiter left or went to sleep doesn't count.
   claim every method {
-    @waiters.bell == old @waiters.bell
-      and if old @waiters.has_sleepers and not @waiters.has_sleepers {
-        @waiters.slots.is_empty() or waiters.ring(@waiters.bell) called
-      }
+    if @waiters.has_rung {
+      waiters.ring_once_a_core(@waiters.bell) called
+        or (old @waiters.has_rung
+          and waiters.Waiters.add(rest: :sleep) never called
+          and every slot, _ in old @waiters.slots { @waiters.slots.has(slot) })
+    }
   }
   claim every method except [look_for_item, retire] {
     identical(@waiters.slots, old @waiters.slots)
@@ -119,6 +126,11 @@ spec fn Store.trays_allow(self, request: Request, answer: Answer) -> Bool {
       :change(ticket, _) | :withdraw(ticket) => not permit.cells.has(ticket.tag)
     }
   }
+}
+
+spec fn Store.forgets_no_other_sleeper(self, before: Store, slot: Int) -> Bool {
+  waiters.ring(@waiters.bell) called
+    or every other in before.waiters.sleepers { other == slot or @waiters.sleepers.has(other) }
 }
 
 pub fn Store.new(workers: Int? = none) -> Store {
@@ -188,6 +200,8 @@ pub fn Store.look_for_item(edit self, slot: Int, rest: Rest?) -> Found? {
     other == slot or @waiters.slots.has(other) == (old @waiters.slots).has(other)
   }
 
+  claim @forgets_no_other_sleeper(old self, slot)
+
   // It closes only when it's empty, and this caller makes up its number of waiting workers.
   claim if @is_closed and not old @is_closed {
     result is some(:finished)
@@ -221,7 +235,7 @@ pub fn Store.look_for_item(edit self, slot: Int, rest: Rest?) -> Found? {
 }
 
 inline fn wake_for_items(edit waiters: Waiters, heap: IndexedHeap) {
-  if not waiters.slots.is_empty() and heap.size() > 0 { waiters.alert() }
+  if not waiters.slots.is_empty() and heap.size() > 0 { waiters.alert(heap.size()) }
 }
 
 // Serves a request that's in no slot. Returns none, and changes nothing, if the answer could depend
@@ -383,6 +397,8 @@ pub fn Store.retire(edit self, slot: Int, last_serial: Int) {
   claim every other: Int {
     @waiters.slots.has(other) == (other != slot and (old @waiters.slots).has(other))
   }
+
+  claim @forgets_no_other_sleeper(old self, slot)
 
   claim every other: Int {
     other == slot or @receipts.by_slot.get(other) == (old @receipts).by_slot.get(other)

@@ -123,10 +123,45 @@ fn a_new_item_goes_to_the_free_core() {
   })
 }
 
+// Each of the free core's waiters leaves with one item, so the next needs another to be woken. The
+// inserter keeps its own core's waiters from running until then.
+fn each_item_wakes_the_free_core(gap: Duration) {
+  queue = Queue.new()
+  cores.each(2, thread => {
+    if thread == 1 {
+      return tasks.each_index(20, _ => {
+        var caller = queue.join()
+        check(wait_for_job(edit caller, forever) is not none, "each free waiter gets an item")
+      })
+    }
+
+    _ = tasks.all(
+      () => {
+        var caller = queue.join()
+        for value in 0..20 {
+          _ = tasks.sleep(gap)
+          caller.insert(0, value)
+          start = Clock.monotonic()
+          while queue.size() > 0 {
+            check(Clock.monotonic() - start < 1s, "an item wakes a waiter")
+          }
+        }
+
+        queue.close()
+      },
+      () => tasks.each_index(20, _ => {
+        var caller = queue.join()
+        check(wait_for_job(edit caller, forever) is none, "no busy waiter gets an item")
+      }),
+    )
+  })
+}
+
 fn main() {
   with Pool = flatqueue.new_pool() {
     for do_wait in [true, false] { urgent_jobs_begin_first(do_wait) }
     for tasks_per_thread in [2, 8] { a_long_job_holds_up_no_other(tasks_per_thread) }
     a_new_item_goes_to_the_free_core()
+    for gap in [1ms, 30ms] { each_item_wakes_the_free_core(gap) }
   }
 }

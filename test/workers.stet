@@ -117,19 +117,21 @@ fn close_races_with_inserts(options: Options, delay: Duration) {
   check(queue.stats().requests() == values.size + 16, "each call is one request")
 }
 
-// This took minutes when every item woke every waiter.
-fn one_thread_feeds_a_crowd() {
+// This would take minutes if every item woke every waiter, or one on every thread.
+fn one_thread_feeds_a_crowd(tasks_per_thread: Int) {
   start = Clock.monotonic()
   queue = Queue.new()
   cores.each(256, thread => {
-    if thread > 0 { return work(queue) }
+    if thread > 0 { return tasks.each_index(tasks_per_thread, _ => work(queue)) }
     var caller = queue.join()
     for value in 1..=1_000_000 { caller.insert_or_fail(value, value) }
     queue.close()
   })
 
   check(Results.take_sorted() == numbers(1, 1_000_000), "a crowd gets each item once")
-  Console.print("1 inserter and 255 workers, {Clock.monotonic() - start}: {queue.stats()}")
+  Console.print(
+    "1 inserter and {255 * tasks_per_thread} workers, {Clock.monotonic() - start}: {queue.stats()}"
+  )
 }
 
 // The inserter never lets the waiters on its own core run, so another core's has to take each item.
@@ -229,7 +231,7 @@ fn main() {
       close_races_with_inserts(Options { max_solo_calls: 0, max_held_inserts: 4 }, 1ms * round)
     }
 
-    one_thread_feeds_a_crowd()
+    for tasks_per_thread in [1, 15] { one_thread_feeds_a_crowd(tasks_per_thread) }
     a_busy_core_holds_up_no_item()
     waiters_that_give_up_do_not_count()
     stopped_waiters_do_not_count()

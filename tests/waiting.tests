@@ -233,6 +233,28 @@ test "an item costs a core a few looks, however many waiters it has" (
   )
 }
 
+test "a rush of items wakes every sleeper, and afterward an item wakes just one again" {
+  sim.set_max_delay(0ms)
+  queue = Queue.new()
+  _ = tasks.all(
+    () => {
+      _ = tasks.sleep(1s)
+      var looks = Pool.look_for_item.calls.size
+      _ = produce(queue, 0, 250)
+      _ = tasks.sleep(1ms)
+      expect queue.size() == 0 and Pool.look_for_item.calls.size - looks == 300
+
+      _ = tasks.sleep(1s)
+      looks = Pool.look_for_item.calls.size
+      _ = produce(queue, 250, 1)
+      _ = tasks.sleep(1s)
+      expect queue.size() == 0 and Pool.look_for_item.calls.size - looks == 1
+      queue.close()
+    },
+    () => tasks.map_index(300, _ => wait_once(queue)),
+  )
+}
+
 test "a waiter's own limit doesn't cut short the work around it" {
   queue = Queue.new()
   expect tasks.within(2s, () => wait_once(queue, 1s)) is :whole(:timed_out)
@@ -272,6 +294,37 @@ test "a waiter that's stopped in its sleep leaves the next item to another" {
   )
 
   expect second == item(7, 70) and queue.size() == 0
+}
+
+test "a sleeper isn't left relying on a waiter that was woken in its place and then stopped" {
+  sim.set_max_delay(0ms)
+  sim.allow_panics(1)
+  queue = Queue.new()
+  start = Clock.monotonic()
+  (is_first, has_looked) = (each(false, true), each(false, true))
+  _ = tasks.all(
+    () => {
+      _ = tasks.sleep(if is_first { 0s } else { 500ms })
+      expect wait_once(queue) == item(7, 70) and Clock.monotonic() - start <= 1011ms
+    },
+    () => insert_after(queue, 1010ms, 7, 70),
+    () => tasks.isolated(() => {
+      _ = tasks.all(
+        () => {
+          _ = tasks.sleep(1s)
+          var thief = queue.join()
+          _slow = SlowCleanup { time: 2s }
+          expect thief.withdraw(thief.insert(0, 0)) is not none
+          if has_looked { _ = tasks.sleep(1ms) }
+          panic("on purpose")
+        },
+        () => {
+          _ = tasks.sleep(250ms)
+          wait_once(queue)
+        },
+      )
+    }) catch tasks.StopReport(_) {},
+  )
 }
 
 // Returns the values that were accepted.
