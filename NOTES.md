@@ -36,7 +36,7 @@ None.
 - A waiting removal gives an item or *finished* if it can, even when it's canceled or out of time. Otherwise *canceled* comes before *timed out*.
 - A waiting removal only looks once if its limit is zero or less, or its task is already canceled or past its deadline. Then it never counts as a waiting worker.
 - A waiter counts as a waiting worker until it's given an item, gives up or is stopped, even while it's awake and looking.
-- An item wakes one sleeping waiter on each core, unless that has been done since a waiter last left or went to sleep. One that takes an item wakes the next, if there are more. In a rush, when the items and the sleepers woken that way in the last 50 ms add up to 200, all are woken.
+- An item wakes one sleeping waiter on each core, unless that has been done since a waiter last left or went to sleep. One that takes an item wakes the next, if there are more. In a rush, when the items and the sleepers woken that way in the last 50 ms add up to 200, all are woken. While 200 or more are dozing and at least 4 items come in a doze, they doze again instead of sleeping.
 - A waiter that's woken and finds nothing dozes for 50 ms, then looks once more and sleeps. An item wakes one dozer at a time. If that one's core is busy, or it's stopped before it looks, the others come for the item when their dozes end.
 - A waiter that gives up or is stopped takes no later item. Waiters are served in no set order, and a plain removal may get there first.
 - An insert that's held in its caller's slot counts as a solo call, and so does a change that's made to it there.

@@ -3,8 +3,12 @@
 part of flatqueue
 
 // If a dozer is called on a core that's busy, the others are this late at most. With a shorter
-// time, a crowd of waiters would be woken all together more often.
+// time, idle waiters would be woken more often.
 const doze_time = 50ms
+
+// A rush is still on if there are this many items in a doze. If a crowd went back to sleep during
+// one, each item would have hundreds of cores to wake, and more would be asleep by the next.
+const alerts_per_doze_in_a_rush = 4
 
 // The request has been counted by now, so these looks go straight to the store.
 fn Caller.await_item(self, limit: Duration) -> Removal {
@@ -43,7 +47,7 @@ fn Caller.await_item(self, limit: Duration) -> Removal {
 
 // Finds nothing only if the wait is interrupted, and then this caller is still a waiter.
 fn Caller.rest_until_found(self, bell: tasks.Notify) -> Found {
-  var rest: Rest = :sleep
+  var rest: Rest = :sleep, alerts = 0
   loop {
     // No wake is missed, so long as nothing waits between the look and the rest.
     found = @look_for_item(rest)
@@ -54,7 +58,9 @@ fn Caller.rest_until_found(self, bell: tasks.Notify) -> Found {
     }
 
     if tasks.is_canceled() { return :nothing }
-    rest = if end is :woke { :doze(@lease.id) } else { :sleep }
+    alerts_before = replace(edit alerts, Pool.alerts_in_rushes(@store))
+    is_rush_on = alerts - alerts_before >= alerts_per_doze_in_a_rush
+    rest = if end is :woke or is_rush_on { :doze(@lease.id) } else { :sleep }
   }
 }
 

@@ -174,6 +174,8 @@ pub fn Store.close(edit self) -> Bool {
 
 pub fn Store.bell(self) -> tasks.Notify { @waiters.bell }
 
+pub fn Store.alerts_in_rushes(self) -> Size { @waiters.alerts_in_rushes }
+
 // Takes an item for a waiting removal. If there's nothing and the caller will rest, it's a waiter
 // until its next look. It may refuse, as `serve_solo` does.
 pub fn Store.look_for_item(edit self, slot: Int, rest: Rest?) -> Found? {

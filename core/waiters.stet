@@ -9,7 +9,7 @@
 //
 // So each core's sleepers rely on one waiter there that's awake or dozing. Nothing says which core
 // a waiter is on, so once any has left or gone to sleep, the next item rings on every core again.
-// In a rush of items that would never end, so then all are woken, and doze.
+// In a rush of items that would never end, so then all are woken, and doze until it's over.
 import tasks
 
 // Waking a core for one sleeper costs many times what a further one there does. So all are woken at
@@ -33,6 +33,8 @@ pub type Waiters {
   lookouts: Set<Int> = Set(),
   // The dozer that has been woken, and is yet to look.
   pub readonly called: Int? = none,
+  // Goes up with each alert that finds a rush's worth of dozers.
+  pub readonly alerts_in_rushes: Size = 0,
 }
   claim if @slots.is_empty() { @sleepers.is_empty() and @dozers.is_empty() }
   claim every slot in @sleepers { @slots.has(slot) }
@@ -111,6 +113,7 @@ pub fn Waiters.alert(edit self, items: Size) {
   claim if (old @sleepers).is_empty() { @sleepers.is_empty() }
   claim if (old @dozers).is_empty() { @dozers.is_empty() }
 
+  if @dozers.size >= fewest_in_a_rush { @alerts_in_rushes += 1 }
   @alert_sleepers(items)
   @call_dozer()
 }

@@ -255,6 +255,39 @@ test "a rush of items wakes every sleeper, and afterward an item wakes just one 
   )
 }
 
+fn insert_at_intervals(queue: Queue, gap: Duration, count: Int) {
+  var caller = queue.join()
+  for value in 0..count {
+    _ = tasks.sleep(gap)
+    caller.insert(0, value)
+  }
+}
+
+test "a crowd dozes for as long as a rush lasts, and sleeps once it's down to a trickle" {
+  sim.set_max_delay(0ms)
+  queue = Queue.new()
+  _ = tasks.all(
+    () => {
+      _ = tasks.sleep(1s)
+      _ = produce(queue, 0, 201)
+
+      // About 300 are left to doze, and each looks once in 50 ms.
+      _ = tasks.sleep(1ms)
+      var looks = Pool.look_for_item.calls.size
+      insert_at_intervals(queue, 5ms, 22)
+      expect Pool.look_for_item.calls.size - looks <= 2 * 300 + 22
+      expect Pool.look_for_item(rest: :sleep).calls.size == 500
+
+      insert_at_intervals(queue, 20ms, 8)
+      looks = Pool.look_for_item.calls.size
+      insert_at_intervals(queue, 20ms, 10)
+      expect Pool.look_for_item.calls.size - looks <= 4 * 10
+      queue.close()
+    },
+    () => tasks.map_index(500, _ => wait_once(queue)),
+  )
+}
+
 test "a waiter's own limit doesn't cut short the work around it" {
   queue = Queue.new()
   expect tasks.within(2s, () => wait_once(queue, 1s)) is :whole(:timed_out)
