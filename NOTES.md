@@ -18,7 +18,7 @@ None.
 12. A queue never closes itself while it has an item, or while fewer than its number of workers are waiting.
 13. A stopped caller holds up no other call, whatever its cleanups do, and a call made in one of them gets its answer.
 14. No item is kept for a removal or a withdrawal whose core is busy with another task.
-15. While the cores have time to spare, a call's wait doesn't grow with the number of tasks.
+15. While the cores have time to spare, a call's wait doesn't grow with the number of tasks. A nap is 26 ms at most, however many there are.
 
 ## Other rules
 - A smaller number outranks a larger one.
@@ -32,7 +32,7 @@ None.
 - Only the items of a small queue, or that arrive near the top of a large one, are sifted or rebuilt. The rest wait in buckets or in their callers' slots, which changes no answer.
 - Once someone has posted a request, a combiner that has been replaced may finish at most 7 calls of its own alone. While nobody has, it may go on for about 4,096 calls after its last batch.
 - A call that's canceled or past its deadline still waits for the answer to a request that it has posted. From 5 s after that, Stet won't let it sleep, so it polls instead of napping, may take a role sooner than others would, and has Stet log "cleanup failed" once a second.
-- A call whose task is stopped may or may not take effect, and may do so just after the stop is reported, if a combiner had already read it. No other call is affected.
+- A call whose task is stopped may or may not take effect, and may do so just after the stop is reported, if a combiner had already read it. No other call waits for its cleanups, though until they've run it may count as napping, or keep inserts from being held.
 - A waiting removal gives an item or *finished* if it can, even when it's canceled or out of time. Otherwise *canceled* comes before *timed out*.
 - A waiting removal only looks once if its limit is zero or less, or its task is already canceled or past its deadline. Then it never counts as a waiting worker.
 - A waiter counts as a waiting worker until it's given an item, gives up or is stopped, even while it's awake and looking.

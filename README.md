@@ -84,17 +84,36 @@ fn main() {
 
 - **On a queue that may close, use `insert_or_fail`,** which fails with `Closed`. Plain `insert` is refused too, but only says so by its handle's `is_refused()`.
 - **If the workers make the work,** as in a search, use `Queue.new(Options { workers: 8 })`. That queue closes itself when it's empty and 8 callers are waiting. Insert the first items before they start, and run all 8 at once, as `cores.each` does. If one leaves early, the rest wait until someone calls `close()`.
-- An idle waiter uses no CPU. The first item after a quiet time wakes them all, and later ones wake one at a time. If that one's core is busy with another task, another waiter takes the item within 50 ms.
+- **A deadline or a cancel doesn't end a worker while there are items,** since `remove_or_wait` gives an item whenever it can. To stop sooner, test `tasks.is_canceled()` in the loop.
+- **A removal that's stopped may take its item with it,** as when a panic or a limit ends its request, and nobody is told which item that was. If jobs mustn't be lost, keep a record of each until it's done.
+- A stopped caller holds up no other call, and its cleanups may use the queue.
+- Several workers may share a core. No item is kept for one whose core is busy with another task, and a waiter on a free core takes it within 50 ms.
+- Waiters use no CPU while no items come. An item may wake one on each thread, which looks again 50 ms later. "Speed" gives the cost.
 
 ## How it's fast
-- **The combiner keeps the heap in one core's cache.** Between batches it serves up to 256 of its own calls alone, while the others nap. So 1% of calls or fewer are in a batch, and the mean batch is 2 to 3. A call that naps takes about 0.1 ms for each thread that's napping. If calls are far apart and nobody is waiting, callers serve themselves.
+- **The combiner keeps the heap in one core's cache.** Between batches it serves up to 256 of its own calls alone, while the others nap. So 1% of calls or fewer are in a batch, and the mean batch is 2 to 3. Only a caller that calls often naps, once in a call, for about 0.1 ms for each that's napping and 26 ms at most. If another task takes its core meanwhile, the call waits for that too. If calls are far apart and nobody is waiting, callers serve themselves.
 - **Most inserts stay in the caller's own slot,** up to `max_held_inserts` (1,024), and go to the heap in bulk. They're in the queue at once, since any call whose answer could depend on them collects them first. That takes 24 KB for each busy caller.
-- **Most of a large queue isn't sifted.** Items wait in radix buckets, at 24 bytes each, and are sorted as they come due. Now and then one call moves many of them, which can take milliseconds with a million items.
+- **Most of a large queue isn't sifted.** Items wait in radix buckets, at 24 bytes each, and are sorted as they come due. Now and then one call moves many of them, which can take milliseconds with a million items, or 30 ms if it collects the slots of 40,000 callers.
 
 ## Speed
 These are from 4 cores of a noisy machine, and more haven't been measured.
 
 bench/simulation.stet has 32 threads share a million items, for 20 million calls with no break and 5 million with about a microsecond of work after each. It takes about 4 s and 42 MB, and over a second of that is the threads' own work. With `remove_or_wait` for every removal, it takes about 3% longer. In test/workers.stet, one thread feeds a million items to 255 waiting workers in about 0.7 s.
+
+In test/crowds.stet, 10,000 tasks on 4 threads make a million calls between sleeps. The slowest takes about 2 ms, and so it does with 40,000 tasks.
+
+This is what waiters cost, as a share of one core, while items come at a steady rate. It includes about 20 µs for each task to start and end, over 5 s.
+
+| Threads | Waiting tasks | 50 items a second | 1,000 |
+|---|---|---|---|
+| 4 | 4 | 1% | 7% |
+| 4 | 10,000 | 6% | 17% |
+| 4 | 40,000 | 17% | 29% |
+| 32 | 32 | 4% | 11% |
+| 32 | 9,600 | 14% | 75% |
+| 255 | 255 | 39% | 21% |
+
+The cost goes by threads, and hardly by tasks, until the items a second times the threads is about 4,000. Beyond that, every waiting task looks once or twice in 50 ms. With over about 20,000 of them on 255 threads, that overloads 4 cores, and inserts slow to a crawl.
 
 bench/main.stet gives millions of calls a second, for the queue and, in brackets, the same heap behind a plain lock.
 
@@ -129,17 +148,20 @@ A queue has three parts:
 - The store puts off a request whose answer could depend on a tray that's out, and changes nothing. With no tray out, it puts off no batch. Collecting a tray adds just its items, and only once.
 - A closed queue stays closed and refuses every insert, and an open one refuses none. A refused insert changes no item. No tray is out once the queue is closed, or while it has a waiter.
 - When a waiter looks, it takes an item that nothing outranks, or else finds the queue empty. It's told *finished* just if the queue is also closed. A look isn't counted as a request.
-- Whenever there's an item, the sleeping waiters have been sent a wake. A waiter that wakes and finds nothing *dozes* for 50 ms, and that an item wakes a dozer is only tested. Closing sends a wake to both kinds.
+- Whenever there's an item, a wake has been sent to all of the sleeping waiters, or to one on each core since any waiter last left or went to sleep. A waiter that wakes and finds nothing *dozes* for 50 ms, and that an item wakes a dozer is only tested. Closing sends a wake to both kinds.
 - A queue closes itself only when it's empty and at least `workers` callers are on record as waiting. One that gives up or gets an item comes off the record. That a stopped waiter doesn't count, and that the last worker does close it, are only tested.
 - Each request that's served, each held insert, and each batch, match and rebuild is counted once. The size is the number of items.
 - The buckets, and the records that handles point to, reuse an empty block of memory before they take a new one. A caller's last reply is dropped once the store is told that it has left.
 
 **Proved of the desk:**
-- It gives out one batch at a time, with every slot that's waiting. If the combiner has served `max_batches` and another caller is waiting, the role is handed over instead. The old combiner may take it back after a long wait, and that a running caller gets there first is only tested.
+- It gives out one batch at a time, with every slot that's waiting, unless a caller has waited long with no sign of the combiner. That caller gets the role whatever its holder was doing, and the old combiner can't end the new batch.
+- If the combiner has served `max_batches` and another caller is waiting, the role is handed over instead. The old combiner may take it back after a long wait, and that a running caller gets there first is only tested.
 - It allows at most 7 solo calls at a time. While someone is waiting, only the combiner is allowed any, and only what's left of its `max_solo_calls`.
 
 **Proved of a call:**
 - It serves at most one batch, and only one that the desk has just given it. It reads every slot in that batch, and delivers every reply before it ends the batch. A reply reaches only the request that it's for.
+- It gives up its core only for a nap, once at most, and asks for 26 ms at most. That covers the request, and not a waiting removal's wait for an item.
+- A removal or a withdrawal naps only if its slot shows that no combiner has read its request, and none can read it during the nap. That no item is ever kept for a caller whose core is busy is only tested.
 - It makes a solo call only if the desk has allowed one. After 4,096 of those since its last batch, it asks for more only as the combiner.
 - It never hands in its request again once that has been accepted, and it returns an answer from the store or its own slot. That this is never an earlier call's answer is only tested.
 - No item that it holds in its tray outranks the floor, even after a change. A tray takes nothing more once it's being collected.
@@ -154,6 +176,9 @@ A queue has three parts:
   - Permits and requests are numbered so that a new one is never taken for an old one.
   - A caller collects the trays that the store needs, and tells the store when it leaves.
 - That every posted request gets its answer, that a wake reaches its waiter, and that any call ends.
+- That a stopped caller holds up no other call or waiter, and that a call in a cleanup gets its answer. That a stopped caller's request takes no later item.
+- That a waiter on a free core gets an item within 50 ms, and what idle waiters cost.
+- That a caller that calls seldom doesn't nap.
 - When a waiter gives up, and whether it says *timed out* or *canceled*.
 - That a replaced combiner finishes at most 7 calls alone.
 - Callers that are stopped partway, canceled or late, and joining and leaving.

@@ -1,4 +1,5 @@
 # Reviews
+Both of the bugs below have since been fixed, and the owner has settled the questions. README.md and NOTES.md say what holds today.
 
 ## 2027-01-07, of a948cfd
 One bug was found. No call gave a wrong answer.
