@@ -190,8 +190,13 @@ internal fn Locker.posting(edit self, number: Int, key: Key) -> Posting? uses ta
     result is none
   }
 
+  // It changes nothing but that mark, which it never takes off.
   claim if old @contents is :slot(before) {
-    @contents is :slot(after) and after.mail == before.mail
+    @owner == old @owner
+      and @contents is :slot(after)
+      and identical(after, Slot { ..before, is_read: before.is_read or result is not none })
+  } else {
+    identical(self, old self)
   }
 
   if @owner != key or @contents is not :slot(_) { return none }
