@@ -89,6 +89,21 @@ test "closing wakes every waiter" {
   expect removals == List.filled(3, Removal.finished) and queue.stats().requests() == 3
 }
 
+test "closing a queue leaves the waiter of another in its pool waiting" {
+  sim.set_max_delay(0ms)
+  (closing, other) = (Queue.new(), Queue.new())
+  start = Clock.monotonic()
+  _ = tasks.all(
+    () => expect wait_once(closing) == :finished and Clock.monotonic() - start == 100ms,
+    () => expect wait_once(other) == item(2, 20) and Clock.monotonic() - start == 200ms,
+    () => {
+      _ = tasks.sleep(100ms)
+      closing.close()
+      insert_after(other, 100ms, 2, 20)
+    },
+  )
+}
+
 test "a waiter that's canceled leaves the next item to another" {
   queue = Queue.new()
   (_, second) = tasks.all(

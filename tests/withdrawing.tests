@@ -38,6 +38,30 @@ test "a handle withdraws its own item, and none that's equal to it" {
   expect caller.withdraw(a) is none and caller.withdraw(b) is none and queue.size() == 1
 }
 
+test "handles are equal only if they're from the same insert, whatever becomes of its item" {
+  (queue, other) = (Queue.new(), Queue.new())
+  var caller = queue.join(), stranger = other.join()
+  (a, b, c) = (caller.insert(7, 70), caller.insert(7, 70), stranger.insert(7, 70))
+  expect a != b and a != c and b != c
+  copy_of_a = copy a
+  expect caller.change_priority(a, 1)
+  expect caller.withdraw(copy_of_a) == item(1, 70) and copy_of_a == a
+  expect caller.withdraw(a) is none and queue.size() == 1
+}
+
+test "priorities and values may be at either end of the integers" {
+  (least, most) = (Int.min_value(), Int.max_value())
+  queue = Queue.new()
+  var caller = queue.join()
+  (first, second) = (caller.insert(least, most), caller.insert(most, least))
+  caller.insert(0, 0)
+  expect caller.change_priority(first, most) and caller.change_priority(second, least)
+  expect caller.withdraw(first) == item(most, most)
+  expect caller.remove_or_wait() == :item(item(least, least))
+  expect caller.remove_or_wait() == :item(item(0, 0))
+  expect caller.remove_or_wait(0s) == :timed_out
+}
+
 test "a closed queue gives back its own items, and counts no request for other handles" {
   (queue, other) = (Queue.new(), Queue.new())
   var caller = queue.join(), stranger = other.join()
@@ -64,6 +88,16 @@ test "items are withdrawn from a caller that keeps its slot, and the rest stay i
   }
 
   expect other.remove() is none
+}
+
+test "the largest trays lose nothing, and another caller withdraws from one" {
+  queue = Queue.new(Options { max_held_inserts: 65_535 })
+  var owner = queue.join(), other = queue.join()
+  for n in 1..200_000 { owner.insert(n, n) }
+  last = owner.insert(200_000, 200_000)
+  expect other.withdraw(last) == item(200_000, 200_000) and queue.size() == 199_999
+  for n in 1..200_000 { expect other.remove() == item(n, n) }
+  expect other.remove() is none and queue.stats().requests() == 400_001
 }
 
 test "each handle of many trays withdraws its own item, at its latest priority" {
