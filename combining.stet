@@ -9,19 +9,6 @@ const polls_per_look = 16
 // This many polls take about as long as a short nap.
 const polls_per_long_wait = 1024
 
-// A nap is this long for each caller that's napping. Otherwise a crowd would wake so often that the
-// combiner never got a core.
-const nap_per_caller = 100us
-
-// It's threads that compete for cores, and a program has at most this many. Any more nappers are
-// tasks that share them, and don't make a nap longer.
-const most_threads = 256
-
-// Only a *busy* caller naps, which is one that has made a call for about every this many beats. A
-// nap would hardly keep any other out of the combiner's way, and a crowd of them would only
-// lengthen each other's.
-const beats_per_busy_call = 16
-
 // A combiner is replaced when its calls are far apart, and such callers seldom get in each other's
 // way. So while nobody is waiting, it may make this many solo calls before it posts one again.
 const spare_calls = 4096
@@ -132,7 +119,7 @@ fn Caller.ask_for_solo_calls(edit self) -> Bool {
   has_spare_calls = @solo_calls_allowed < spare_calls
   @solo_calls_left = in_pool(Pool.allow_solo_calls(@desk, @key, @slot, has_spare_calls))
   @solo_calls_allowed += @solo_calls_left
-  @busy_until += beats_per_busy_call * @solo_calls_left
+  @pace.note_solo_calls(@solo_calls_left)
   @solo_calls_left > 0
 }
 
@@ -170,39 +157,53 @@ fn Caller.await_answer_or_duty(edit self) -> Outcome {
     last Pool.look(old @desk, old @slot, _, _) returned sighting and sighting.duty == duty
   }
 
-  // The second of these counts the polls since the last beat.
-  var polls = 0, quiet_polls = 0
-  var sighting = Pool.look(@desk, @slot, 0, :none_yet)
-  var may_nap = sighting.beats <= @busy_until
-  loop {
-    invariant (sighting.duty is not none) == was_given_duty()
-    invariant if may_nap { nap never called and Pool.come_back never called }
+  first = Pool.look(@desk, @slot, 0, :none_yet)
+  polls_before_nap = @pace.polls_before_nap(first.beats, @queue.options.max_polls)
+  @pace.note_call_at(first.beats)
+  if first.duty is some(duty) { return :duty(duty) }
 
-    @busy_until = sighting.beats + beats_per_busy_call
-    if sighting.duty is some(duty) { return :duty(duty) }
-    is_tired = may_nap and (polls >= @queue.options.max_polls or @owes_nap)
-    has_napped = is_tired and @try_to_nap()
-    if is_tired { (may_nap, @owes_nap) = (false, not has_napped) }
-    if has_napped { @busy_until = Pool.beats(@desk) + beats_per_busy_call }
-    times = if has_napped { 1 } else { polls_per_look }
-    if @poll(times) is some(answer) { return :answer(answer) }
-
-    polls += times
-    wait: Wait = if has_napped or quiet_polls >= polls_per_long_wait {
-      :long
-    } else if quiet_polls > 0 {
-      :short
-    } else {
-      :none_yet
+  var silence = Silence { beats: first.beats }
+  if polls_before_nap is some(polls) {
+    for _ in 0..polls.ceil_div(polls_per_look) {
+      if @wait_a_round(edit silence) is some(outcome) { return outcome }
     }
 
-    beats_before = sighting.beats
-    sighting = Pool.look(@desk, @slot, beats_before, wait)
-    quiet_polls = if sighting.beats == beats_before { quiet_polls + times } else { 0 }
-
-    // The combiner may only be in a long call of the store, so this waits for the store's lock.
-    if quiet_polls > 0 { _ = Pool.belongs_to(@store, @key) }
+    if @nap_or_owe_one() and @wait_a_round(edit silence, has_napped: true) is some(outcome) {
+      return outcome
+    }
   }
+
+  loop {
+    if @wait_a_round(edit silence) is some(outcome) { return outcome }
+  }
+}
+
+// Polls for the answer, and then looks at the desk. A nap is a long wait already, so after one it
+// polls only once.
+fn Caller.wait_a_round(edit self, edit silence: Silence, has_napped: Bool = false) -> Outcome? {
+  (polls, wait) = if has_napped { (1, Wait.long) } else { (polls_per_look, silence.wait()) }
+  if @poll(polls) is some(answer) { return :answer(answer) }
+
+  sighting = Pool.look(@desk, @slot, silence.beats, wait)
+  silence.note(sighting.beats, polls)
+
+  // The combiner may only seem silent because it's in a long call of the store.
+  if silence.polls > 0 { Pool.wait_for_lock(@store) }
+  @pace.note_call_at(sighting.beats)
+  :duty(try sighting.duty)
+}
+
+// How long the combiner has been silent: the beats that a waiting caller last saw at the desk, and
+// how many times it has polled since they changed.
+type Silence { beats: Size, polls: Size = 0 }
+
+fn Silence.note(edit self, beats: Size, new_polls: Size) {
+  @polls = if beats == @beats { @polls + new_polls } else { 0 }
+  @beats = beats
+}
+
+fn Silence.wait(self) -> Wait {
+  if @polls >= polls_per_long_wait { :long } else if @polls > 0 { :short } else { :none_yet }
 }
 
 fn Caller.poll(edit self, times: Size) -> Answer? {
@@ -212,25 +213,6 @@ fn Caller.poll(edit self, times: Size) -> Answer? {
   }
 
   none
-}
-
-// Another task may take this core during a nap, and keep it for any length of time. So a request
-// that could be given an item is set aside until the nap is over.
-fn Caller.try_to_nap(self) -> Bool {
-  if not Pool.step_away(@slot) { return false }
-  nap(nap_per_caller * min(Pool.begin_nap(@desk, @slot), most_threads))
-  Pool.end_nap(@desk, @slot)
-  if Pool.come_back(@slot) { Pool.announce(@desk, @slot) }
-  true
-}
-
-// Frees this core, since the combiner is probably waiting for one. A canceled caller naps too, as
-// it has to stay for its answer.
-//
-// From 5 s after the cancel it can't sleep, and its thousandth try would stop its task. So then it
-// goes on polling.
-fn nap(time: Duration) {
-  as_cleanup(() => if not tasks.is_canceled() { _ = tasks.sleep(time) })
 }
 
 // Passes about 200 ns without touching shared memory. A poll takes the slot's lock, so polling

@@ -6,7 +6,7 @@
 
 pub module
 
-part combining, holding, pool, waiting
+part combining, holding, napping, pool, waiting
 
 import tasks
 import ./core/batch
@@ -83,11 +83,7 @@ pub unique type Caller {
   solo_calls_left: Size = 0,
   // How many it has been allowed since the last batch that it served.
   solo_calls_allowed: Size = 0,
-  // A request counts as a busy caller's if the desk's beats haven't passed this.
-  busy_until: Int = 0,
-  // Whether it was too late for its last nap. It then takes the next without polling, or short runs
-  // of solo calls would seldom be left alone.
-  owes_nap: Bool = false,
+  pace: Pace = Pace {},
   // Its tray may have been closed since.
   permit: Permit? = none,
   // While there's a permit, this counts only the inserts that were held.

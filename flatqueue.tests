@@ -317,8 +317,8 @@ test "a busy caller that was too late for a nap takes it in its next call, once"
   expect caller.remove() is none and rival.remove() is none
   naps = Pool.begin_nap.calls.size
   Pool.step_away.answer_next(false)
-  expect caller.remove() is none and caller.owes_nap and Pool.begin_nap.calls.size == naps
-  expect rival.remove() is none and caller.remove() is none and not caller.owes_nap
+  expect caller.remove() is none and caller.pace.owes_nap and Pool.begin_nap.calls.size == naps
+  expect rival.remove() is none and caller.remove() is none and not caller.pace.owes_nap
 }
 
 test "a caller that has woken doesn't make others' naps longer" {

@@ -115,6 +115,9 @@ internal fn Locker.vacate(edit self, _number: Int) {
 
 internal fn Locker.belongs_to(self, _number: Int, key: Key) -> Bool { @owner == key }
 
+// Returns once whoever has the locker's lock has let go of it.
+internal fn Locker.wait_for_lock(self, _number: Int) {}
+
 // A panic in a locker would end the process. So the methods that can begin a call take the queue's
 // key, and return none if this is another pool. Those that follow can rely on the contents. The
 // store also returns none if it needs the trays first, and `retry_with_trays` tells the two apart.
