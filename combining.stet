@@ -13,6 +13,17 @@ const polls_per_long_wait = 1024
 // way. So while nobody is waiting, it may make this many solo calls before it posts one again.
 const spare_calls = 4096
 
+// A caller's right to serve its own calls alone, outside any batch.
+type SoloCalls {
+  // Whether the caller has served a batch, and since then has had answers only from takeovers. If
+  // not, it needn't ask for solo calls.
+  was_combiner: Bool = false,
+  // How many it may make before it asks the desk again.
+  left: Size = 0,
+  // How many it has been allowed since the last batch that it served.
+  allowed: Size = 0,
+}
+
 // A function that may wait costs more to call, so this one is inlined, and only its rare half
 // waits.
 inline fn Caller.call(edit self, request: Request) -> Answer {
@@ -43,21 +54,21 @@ inline fn Caller.call(edit self, request: Request) -> Answer {
   claim before Pool.allow_solo_calls(desk, _, slot, has_spare_calls) {
     desk == old @desk
       and slot == old @slot
-      and old @solo_calls_left == 0
-      and has_spare_calls == (old @solo_calls_allowed < 4096)
+      and old @solo.left == 0
+      and has_spare_calls == (old @solo.allowed < 4096)
   }
 
-  claim if old @solo_calls_left > 0 {
-    @solo_calls_left == old @solo_calls_left - 1 and @solo_calls_allowed == old @solo_calls_allowed
+  claim if old @solo.left > 0 {
+    @solo.left == old @solo.left - 1 and @solo.allowed == old @solo.allowed
   } else if Pool.post called {
-    @solo_calls_left == 0
+    @solo.left == 0
   } else {
     last Pool.allow_solo_calls returned some(allowed)
-      and @solo_calls_left == allowed - 1
-      and @solo_calls_allowed == old @solo_calls_allowed + allowed
+      and @solo.left == allowed - 1
+      and @solo.allowed == old @solo.allowed + allowed
   }
 
-  claim @solo_calls_allowed >= old @solo_calls_allowed or was_given_duty()
+  claim @solo.allowed >= old @solo.allowed or was_given_duty()
 
   // The request is handed in as it was given, and never again once it has been accepted.
   claim before Pool.hold(_, _, item) { request == :insert(item) and not was_accepted() }
@@ -88,8 +99,8 @@ inline fn Caller.call(edit self, request: Request) -> Answer {
     or Pool.serve_solo returned some(result)
     or Pool.answer(old @slot) returned some(result)
 
-  if @solo_calls_left == 0 and not @ask_for_solo_calls() { return @post_and_wait(request) }
-  @solo_calls_left -= 1
+  if @solo.left == 0 and not @ask_for_solo_calls() { return @post_and_wait(request) }
+  @solo.left -= 1
   match request {
     :insert(item) => if @hold(item) is some(ticket) { return :inserted(ticket) }
     :change(ticket, priority) => if @change_held(ticket, priority) { return :changed(true) }
@@ -115,12 +126,12 @@ spec fn was_accepted() -> Bool {
 // Fetching requests from other cores costs as much as serving dozens. So the combiner serves a run
 // of its own calls alone, while the next batch fills up.
 fn Caller.ask_for_solo_calls(edit self) -> Bool {
-  if not @was_combiner { return false }
-  has_spare_calls = @solo_calls_allowed < spare_calls
-  @solo_calls_left = in_pool(Pool.allow_solo_calls(@desk, @key, @slot, has_spare_calls))
-  @solo_calls_allowed += @solo_calls_left
-  @pace.note_solo_calls(@solo_calls_left)
-  @solo_calls_left > 0
+  if not @solo.was_combiner { return false }
+  has_spare_calls = @solo.allowed < spare_calls
+  @solo.left = in_pool(Pool.allow_solo_calls(@desk, @key, @slot, has_spare_calls))
+  @solo.allowed += @solo.left
+  @pace.note_solo_calls(@solo.left)
+  @solo.left > 0
 }
 
 fn Caller.retry_solo(self, request: Request) -> Answer {
@@ -135,12 +146,12 @@ fn Caller.post_and_wait(edit self, request: Request) -> Answer {
     :answer(answer) => {
       // A takeover shows that calls are far apart, so this caller keeps its spare ones. Otherwise
       // it would have to post again, and each post would cut short the others' spare calls.
-      @was_combiner = @was_combiner and Pool.was_taken_over(@desk)
+      @solo.was_combiner = @solo.was_combiner and Pool.was_taken_over(@desk)
       answer
     }
     :duty(duty) => {
-      @was_combiner = true
-      @solo_calls_allowed = 0
+      @solo.was_combiner = true
+      @solo.allowed = 0
       @serve_batch(duty)
       Pool.answer(@slot) else panic("a combiner's request is in its batch, or in an earlier one")
     }

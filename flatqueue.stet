@@ -77,19 +77,9 @@ pub unique type Caller {
   store: Int,
   slot: Int,
   lease: Lease,
-  // Whether this caller has served a batch, and since then has had answers only from takeovers. If
-  // not, it needn't ask for solo calls.
-  was_combiner: Bool = false,
-  solo_calls_left: Size = 0,
-  // How many it has been allowed since the last batch that it served.
-  solo_calls_allowed: Size = 0,
+  solo: SoloCalls = SoloCalls {},
   pace: Pace = Pace {},
-  // Its tray may have been closed since.
-  permit: Permit? = none,
-  // While there's a permit, this counts only the inserts that were held.
-  inserts_since_permit: Size = 0,
-  // The count at which to ask for the next permit.
-  renew_at: Size,
+  holding: Holding,
   // What `pause` computes. It's kept so that the compiler doesn't skip the work.
   noise: u64 = 3,
 } cleanup leave(desk, store, key, slot)
@@ -134,8 +124,8 @@ pub fn Queue.new(options: Options = Options {}) -> Queue fails PoolFull uses Poo
 pub fn Queue.join(self) -> Caller fails PoolFull uses Pool, tasks {
   if not Pool.belongs_to(@desk, @key) { panic(wrong_pool) }
   (lease, slot) = rent_locker(@key, :slot)
-  renew_at = inserts_per_permit(@options)
-  caller = Caller { queue: self, key: @key, desk: @desk, store: @store, slot, lease, renew_at }
+  holding = Holding { renew_at: inserts_per_permit(@options) }
+  caller = Caller { queue: self, key: @key, desk: @desk, store: @store, slot, lease, holding }
 
   // The Caller comes first, so that its cleanup retires the slot if this task is stopped.
   Pool.skip_serials(slot, Pool.enroll(@store, slot))

@@ -240,7 +240,7 @@ test "a busy combiner hands its role to a caller that's waiting, once its turn i
   waiter.post(:remove)
   _ = tasks.all(() => busy.insert(5, 50), () => wake_and_serve(waiter))
   expect Pool.answer(waiter.slot) == Answer.removed(Item { priority: 1, value: 10 })
-  expect not busy.was_combiner and queue.stats().turns == 2 and queue.stats().longest_turn == 2
+  expect not busy.solo.was_combiner and queue.stats().turns == 2 and queue.stats().longest_turn == 2
 }
 
 // Acts as a waiting caller does after a nap that ends sooner than the old combiner's.
@@ -337,7 +337,7 @@ fn time_call_in_crowd(request: Request, nappers: Crowd, calls_away: Size) -> Dur
   var caller = queue.join(), other = queue.join()
   _ = caller.remove()
   for _ in 0..=calls_away { _ = other.remove() }
-  (caller.was_combiner, caller.solo_calls_left) = (false, 0)
+  (caller.solo.was_combiner, caller.solo.left) = (false, 0)
   for n in 0..nappers { _ = Pool.begin_nap(queue.desk, 1000 + n) }
   start = Clock.monotonic()
   _ = caller.call(request)
@@ -685,7 +685,7 @@ test "a caller with endless polls takes the role from an idle combiner" {
   var idle = queue.join(), caller = queue.join()
   idle.insert(2, 20)
   caller.insert(1, 10)
-  expect caller.was_combiner and idle.remove() == Item { priority: 1, value: 10 }
+  expect caller.solo.was_combiner and idle.remove() == Item { priority: 1, value: 10 }
 }
 
 test "a caller that's past its deadline still gets its answer" {
@@ -762,7 +762,7 @@ fn holder(queue: Queue) -> (Caller, Handle) {
   var caller = queue.join()
   caller.insert(10, 1)
   handle = caller.insert(20, 2)
-  expect caller.permit?.floor == 10 and caller.inserts_since_permit == 1
+  expect caller.holding.permit?.floor == 10 and caller.holding.inserts_since_permit == 1
   (caller, handle)
 }
 
@@ -817,7 +817,7 @@ test "withdrawing a caller's own held insert recalls no other tray" {
   var (caller, handle) = holder(queue)
 
   // With no solo calls, it has to post its request.
-  if each(false, true) { (caller.was_combiner, caller.solo_calls_left) = (false, 0) }
+  if each(false, true) { (caller.solo.was_combiner, caller.solo.left) = (false, 0) }
   expect caller.withdraw(handle) == held_item and Pool.overdue_permits never called
 }
 
@@ -840,7 +840,7 @@ test "a held insert comes out once, wherever its caller is stopped in a recall" 
   steps = each(0..4)
   tasks.isolated(() => {
     (doomed, _) = holder(queue)
-    number = doomed.permit?.cells.first_serial else return
+    number = doomed.holding.permit?.cells.first_serial else return
     recall = Recall { store: queue.store, id: Pool.new_recall_id(queue.store) }
     if steps > 0 { _ = Pool.begin_recall(queue.store, recall.id) }
     if steps > 1 { _ = Pool.close_tray(doomed.slot, queue.key, number) }
@@ -859,7 +859,7 @@ test "a held insert comes out once, wherever its caller is stopped in a recall" 
 test "a tray that was closed and never accepted isn't replaced" {
   queue = Queue.new(small_trays)
   var (caller, _) = holder(queue)
-  number = caller.permit?.cells.first_serial else panic("it has a permit")
+  number = caller.holding.permit?.cells.first_serial else panic("it has a permit")
   _ = Pool.close_tray(caller.slot, queue.key, number)
   for value in 3..=5 { caller.insert(10 * value, value) }
   for value in 1..=5 { expect caller.remove()?.value == value }
@@ -869,7 +869,7 @@ test "each handle in a full tray changes its own item, whoever uses it" {
   queue = Queue.new()
   var owner = queue.join(), other = queue.join()
   handles = List.filled_by(1 + 32 + 1024, value => owner.insert(value, value))
-  expect owner.permit is not none and owner.inserts_since_permit == 1024
+  expect owner.holding.permit is not none and owner.holding.inserts_since_permit == 1024
 
   edit changer = if each(false, true) { owner } else { other }
   for value, handle in reverse handles { expect changer.change_priority(handle, 5000 - value) }

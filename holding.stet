@@ -9,6 +9,16 @@ const tray_fraction_per_permit = 32
 // Other callers' removals may reach the next floor while one tray is being collected.
 const tries_before_recall = 3
 
+// What a caller knows of its own tray.
+type Holding {
+  // The tray may have been closed since this was granted.
+  permit: Permit? = none,
+  // While there's a permit, this counts only the inserts that were held.
+  inserts_since_permit: Size = 0,
+  // The count at which to ask for the next permit.
+  renew_at: Size,
+}
+
 // Returns none if the item has to go to the store.
 inline fn Caller.hold(edit self, item: Item) -> Ticket? {
   // No held item outranks the floor of the caller's latest permit.
@@ -18,7 +28,7 @@ inline fn Caller.hold(edit self, item: Item) -> Ticket? {
       and if Pool.grant_permit called {
         last Pool.grant_permit returned some(permit) and item.priority >= permit.floor
       } else {
-        old @permit is some(permit) and item.priority >= permit.floor
+        old @holding.permit is some(permit) and item.priority >= permit.floor
       }
   }
 
@@ -27,36 +37,36 @@ inline fn Caller.hold(edit self, item: Item) -> Ticket? {
     Pool.hold returned true
       and ticket.value == item.value
       and ticket.first_priority == item.priority
-      and @permit is some(permit)
+      and @holding.permit is some(permit)
       and permit.cells.has(ticket.tag)
-      and ticket.tag.serial == permit.cells.first_serial + @inserts_since_permit - 1
+      and ticket.tag.serial == permit.cells.first_serial + @holding.inserts_since_permit - 1
   }
 
-  if @inserts_since_permit >= @renew_at { @renew_permit() }
-  permit = @permit else {
-    @inserts_since_permit += 1
+  if @holding.inserts_since_permit >= @holding.renew_at { @renew_permit() }
+  permit = @holding.permit else {
+    @holding.inserts_since_permit += 1
     return none
   }
 
   if item.priority < permit.floor { return none }
-  tag = permit.cells.tag(@inserts_since_permit)
+  tag = permit.cells.tag(@holding.inserts_since_permit)
   if not Pool.hold(@slot, @key, item) {
     @hand_in_tray()
     return none
   }
 
-  @inserts_since_permit += 1
+  @holding.inserts_since_permit += 1
   Arrival.of(item).ticket(tag)
 }
 
 // Returns false if the change has to go to the store.
 inline fn Caller.change_held(edit self, ticket: Ticket, priority: Int) -> Bool {
   claim before Pool.change_held(_, _, _, changed) {
-    old @permit is some(permit) and changed >= permit.floor
+    old @holding.permit is some(permit) and changed >= permit.floor
   }
 
   at = @place_in_tray(ticket) else return false
-  may_stay = @permit is some(permit) and priority >= permit.floor
+  may_stay = @holding.permit is some(permit) and priority >= permit.floor
   if may_stay and Pool.change_held(@slot, @key, at, priority) { return true }
 
   // Otherwise the store would have everyone's trays recalled.
@@ -64,7 +74,9 @@ inline fn Caller.change_held(edit self, ticket: Ticket, priority: Int) -> Bool {
   false
 }
 
-fn Caller.place_in_tray(self, ticket: Ticket) -> Size? { (try @permit).cells.index_of(ticket.tag) }
+fn Caller.place_in_tray(self, ticket: Ticket) -> Size? {
+  (try @holding.permit).cells.index_of(ticket.tag)
+}
 
 // Otherwise a request for this item would have the store recall everyone's trays.
 fn Caller.hand_in_tray_if_it_has(edit self, ticket: Ticket) {
@@ -73,19 +85,19 @@ fn Caller.hand_in_tray_if_it_has(edit self, ticket: Ticket) {
 
 fn Caller.renew_permit(edit self) {
   @hand_in_tray()
-  @inserts_since_permit = 0
+  @holding.inserts_since_permit = 0
   capacity = @queue.options.max_held_inserts
   if capacity == 0 { return }
   permit = Pool.grant_permit(@store, @key, @slot, capacity) else return
   Pool.open_tray(@slot, permit.cells.first_serial, capacity)
-  @permit = permit
-  @renew_at = capacity
+  @holding.permit = permit
+  @holding.renew_at = capacity
 }
 
 fn Caller.hand_in_tray(edit self) {
-  if @permit is not none { collect_own_tray(@store, @key, @slot) }
-  @permit = none
-  @renew_at = inserts_per_permit(@queue.options)
+  if @holding.permit is not none { collect_own_tray(@store, @key, @slot) }
+  @holding.permit = none
+  @holding.renew_at = inserts_per_permit(@queue.options)
 }
 
 fn inserts_per_permit(options: Options) -> Size {
