@@ -6,7 +6,7 @@
 
 pub module
 
-part combining, holding, napping, pool, waiting
+part combining, forwarding, holding, leases, napping, pool, slots, waiting
 
 import tasks
 import ./core/batch
