@@ -2,9 +2,9 @@
 
 part of flatqueue
 
-// A waiting caller looks at the desk only this often, because each look holds up the combiner. If
-// there's a beat between two looks, then waiting is cheaper than moving the heap.
-const polls_per_look = 16
+// A waiting caller asks the desk for duty only once in this many polls, because that holds up the
+// combiner. If there's a beat in between, then waiting is cheaper than moving the heap.
+const polls_per_round = 16
 
 // This many polls take about as long as a short nap.
 const polls_per_long_wait = 1024
@@ -32,18 +32,18 @@ inline fn Caller.call(edit self, request: Request) -> Answer {
 
   // That's the batch that its own desk has just given it, so the desk's count of a turn is true.
   claim before Caller.serve_batch(_, duty) {
-    last Pool.look returned sighting and sighting.duty == duty
+    last Pool.ask_for_duty returned sighting and sighting.duty == duty
   }
 
   claim before Pool.serve(store, number, _) {
     store == old @store
       and Pool.end_batch never called
-      and last Pool.look(old @desk, old @slot, _, _) returned sighting
+      and last Pool.ask_for_duty(old @desk, old @slot, _, _) returned sighting
       and sighting.duty?.number == number
   }
 
   // If it's given a batch, it serves that and ends it before it asks for another or returns.
-  claim before Pool.look { not was_given_duty() }
+  claim before Pool.ask_for_duty { not was_given_duty() }
   claim before Pool.end_batch(desk, slot) {
     desk == old @desk and slot == old @slot and Pool.serve returned some(_)
   }
@@ -112,7 +112,7 @@ inline fn Caller.call(edit self, request: Request) -> Answer {
 }
 
 spec fn was_given_duty() -> Bool {
-  any Pool.look returned sighting { sighting.duty is not none }
+  any Pool.ask_for_duty returned sighting { sighting.duty is not none }
 }
 
 spec fn was_accepted() -> Bool {
@@ -140,7 +140,7 @@ fn Caller.retry_solo(self, request: Request) -> Answer {
 
 fn Caller.post_and_wait(edit self, request: Request) -> Answer {
   if request is :change(ticket, _) | :withdraw(ticket) { @hand_in_tray_if_it_has(ticket) }
-  _ = in_pool(Pool.post(@slot, @key, request))
+  if not Pool.post(@slot, @key, request) { panic(wrong_pool) }
   Pool.announce(@desk, @slot)
   match @await_answer_or_duty() {
     :answer(answer) => {
@@ -160,22 +160,22 @@ fn Caller.post_and_wait(edit self, request: Request) -> Answer {
 
 type Outcome = answer(Answer) | duty(Duty)
 
-// Polls, and looks at the desk in between. It naps once at most, since a removal that kept setting
-// its request aside might never be served.
+// Waits in rounds, with a nap between two of them if this caller is busy. There's only one, since a
+// removal that kept setting its request aside might never be served.
 fn Caller.await_answer_or_duty(edit self) -> Outcome {
   claim (result is :duty(_)) == was_given_duty()
   claim if result is :duty(duty) {
-    last Pool.look(old @desk, old @slot, _, _) returned sighting and sighting.duty == duty
+    last Pool.ask_for_duty(old @desk, old @slot, _, _) returned sighting and sighting.duty == duty
   }
 
-  first = Pool.look(@desk, @slot, 0, :none_yet)
+  first = Pool.ask_for_duty(@desk, @slot, 0, :none_yet)
   polls_before_nap = @pace.polls_before_nap(first.beats, @queue.options.max_polls)
   @pace.note_call_at(first.beats)
   if first.duty is some(duty) { return :duty(duty) }
 
   var silence = Silence { beats: first.beats }
   if polls_before_nap is some(polls) {
-    for _ in 0..polls.ceil_div(polls_per_look) {
+    for _ in 0..polls.ceil_div(polls_per_round) {
       if @wait_a_round(edit silence) is some(outcome) { return outcome }
     }
 
@@ -189,13 +189,13 @@ fn Caller.await_answer_or_duty(edit self) -> Outcome {
   }
 }
 
-// Polls for the answer, and then looks at the desk. A nap is a long wait already, so after one it
-// polls only once.
+// Polls for the answer, and then asks the desk for duty. A nap is a long wait already, so after one
+// it polls only once.
 fn Caller.wait_a_round(edit self, edit silence: Silence, has_napped: Bool = false) -> Outcome? {
-  (polls, wait) = if has_napped { (1, Wait.long) } else { (polls_per_look, silence.wait()) }
+  (polls, wait) = if has_napped { (1, Wait.long) } else { (polls_per_round, silence.wait()) }
   if @poll(polls) is some(answer) { return :answer(answer) }
 
-  sighting = Pool.look(@desk, @slot, silence.beats, wait)
+  sighting = Pool.ask_for_duty(@desk, @slot, silence.beats, wait)
   silence.note(sighting.beats, polls)
 
   // The combiner may only seem silent because it's in a long call of the store.

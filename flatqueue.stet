@@ -41,7 +41,7 @@ pub data Options {
   // How many of its own calls the combiner may serve alone between two batches. With 0, each call
   // serves all that are posted, which is fairer and several times slower.
   max_solo_calls: Size = 256,
-  // How many times a caller looks for its answer, about 200 ns apart, before it naps. It's rounded
+  // How many times a caller polls for its answer, about 200 ns apart, before it naps. It's rounded
   // up to a multiple of 16. A call naps once at most, and only if its caller has been calling
   // often.
   max_polls: Size = 32,
@@ -148,7 +148,7 @@ pub fn Queue.stats(self) -> Stats uses Pool {
 pub fn Queue.close(self) uses Pool {
   claim Pool.close(@store, @key) returned some(_)
 
-  _ = Pool.close(@store, @key) else retry_with_trays(@store, @key, () => Pool.close(@store, @key))
+  Pool.close(@store, @key) else retry_with_trays(@store, @key, () => Pool.close(@store, @key))
 }
 
 // If the queue may be closed, ask the handle whether it `is_refused`, or use `insert_or_fail`.

@@ -95,12 +95,12 @@ test "a combiner can't reach into another pool either" {
 
 // Posts and announces a request as a waiting caller does, without waiting.
 fn Caller.post(self, request: Request) {
-  _ = Pool.post(@slot, @key, request)
+  expect Pool.post(@slot, @key, request)
   Pool.announce(@desk, @slot)
 }
 
 // Begins a batch if the role is vacant or this caller's.
-fn Caller.begin_batch(self) -> Duty? { Pool.look(@desk, @slot, 0, :none_yet).duty }
+fn Caller.begin_batch(self) -> Duty? { Pool.ask_for_duty(@desk, @slot, 0, :none_yet).duty }
 
 test "one batch answers everyone who has posted, even with more callers than locks" {
   queue = Queue.new()
@@ -164,8 +164,10 @@ test "that holds if it's replaced just as the desk allows its solo calls" {
   (second, waiter) = (queue.join(), queue.join())
   first.insert(3, 30)
   expect first.ask_for_solo_calls()
-  beats = Pool.look(queue.desk, second.slot, 0, :none_yet).beats
-  second.serve_batch(Pool.look(queue.desk, second.slot, beats, :long).duty else panic("it's idle"))
+  beats = Pool.ask_for_duty(queue.desk, second.slot, 0, :none_yet).beats
+  second.serve_batch(
+    Pool.ask_for_duty(queue.desk, second.slot, beats, :long).duty else panic("it's idle")
+  )
   waiter.post(:remove)
   for _ in 0..=7 { first.insert(3, 30) }
   expect Pool.answer(waiter.slot) is not none
@@ -182,8 +184,8 @@ test "a replaced combiner keeps its spare calls if a takeover answers its reques
     () => first.insert(3, 30),
     () => {
       _ = tasks.sleep(1us)
-      beats = Pool.look(queue.desk, third.slot, 0, :none_yet).beats
-      if Pool.look(queue.desk, third.slot, beats, :long).duty is some(duty) {
+      beats = Pool.ask_for_duty(queue.desk, third.slot, 0, :none_yet).beats
+      if Pool.ask_for_duty(queue.desk, third.slot, beats, :long).duty is some(duty) {
         third.serve_batch(duty)
       }
     },
@@ -265,9 +267,9 @@ test "a run of solo calls shows at the desk that the queue is busy" {
   var caller = queue.join()
   watcher = queue.join()
   caller.insert(0, 0)
-  before = Pool.look(queue.desk, watcher.slot, 0, :none_yet).beats
+  before = Pool.ask_for_duty(queue.desk, watcher.slot, 0, :none_yet).beats
   for n in 0..32 { caller.insert(n, n) }
-  expect Pool.look(queue.desk, watcher.slot, 0, :none_yet).beats == before + 1
+  expect Pool.ask_for_duty(queue.desk, watcher.slot, 0, :none_yet).beats == before + 1
 }
 
 test "a waiting caller leaves the role with a combiner that has been busy since it last looked" {
@@ -275,11 +277,11 @@ test "a waiting caller leaves the role with a combiner that has been busy since 
   var busy = queue.join()
   waiter = queue.join()
   busy.insert(0, 0)
-  seen = Pool.look(queue.desk, waiter.slot, 0, :none_yet).beats
+  seen = Pool.ask_for_duty(queue.desk, waiter.slot, 0, :none_yet).beats
   for _ in 0..32 { busy.insert(0, 0) }
-  sighting = Pool.look(queue.desk, waiter.slot, seen, :long)
+  sighting = Pool.ask_for_duty(queue.desk, waiter.slot, seen, :long)
   expect sighting.duty is none
-  expect Pool.look(queue.desk, waiter.slot, sighting.beats, :long).duty is not none
+  expect Pool.ask_for_duty(queue.desk, waiter.slot, sighting.beats, :long).duty is not none
 }
 
 test "a request that could take an item isn't served during its caller's nap, but is after it" {
@@ -435,9 +437,10 @@ fn stop_at(queue: Queue, stage: Stage) {
       :posted => {}
       :napping => _ = Pool.begin_nap(queue.desk, doomed.slot)
       :given_batch | :served_batch => {
-        first = Pool.look(queue.desk, doomed.slot, 0, :none_yet)
-        duty =
-          first.duty else Pool.look(queue.desk, doomed.slot, first.beats, :long).duty else return
+        first = Pool.ask_for_duty(queue.desk, doomed.slot, 0, :none_yet)
+        duty = first.duty
+          else Pool.ask_for_duty(queue.desk, doomed.slot, first.beats, :long).duty
+          else return
         postings = duty.slots.filter_map(slot => Pool.posting(slot, queue.key))
         if stage is :served_batch { _ = Pool.serve(queue.store, duty.number, postings) }
       }
@@ -535,8 +538,8 @@ fn pass_two_items(queue: Queue, first_value: Int) -> List<Int> {
 // whose cleanup comes after every other task.
 fn linger_in_batch(queue: Queue) {
   doomed = queue.join()
-  beats = Pool.look(queue.desk, doomed.slot, 0, :none_yet).beats
-  _ = Pool.look(queue.desk, doomed.slot, beats, :long)
+  beats = Pool.ask_for_duty(queue.desk, doomed.slot, 0, :none_yet).beats
+  _ = Pool.ask_for_duty(queue.desk, doomed.slot, beats, :long)
   _ = tasks.sleep(1ms)
 }
 
@@ -825,7 +828,7 @@ test "a withdrawal takes effect once, and keeps its answer, if its combiner is s
   queue = Queue.new()
   var caller = queue.join()
   ticket = caller.insert(1, 10).ticket else panic("the queue is open")
-  Pool.leave(queue.desk, queue.key, caller.slot)
+  Pool.give_up_role(queue.desk, caller.slot)
   withdrawer = queue.join()
   withdrawer.post(:withdraw(ticket))
   for _ in 0..2 { abandon_batch(queue, 0) }

@@ -45,7 +45,7 @@ internal fn Locker.announce(edit self, _number: Int, slot: Int) { @desk().announ
 internal type Sighting { beats: Size, duty: Duty? }
 
 // `wait` is the time since this caller saw `beats_seen`.
-internal fn Locker.look(
+internal fn Locker.ask_for_duty(
   edit self,
   _number: Int,
   slot: Int,
@@ -69,6 +69,8 @@ internal fn Locker.begin_nap(edit self, _number: Int, slot: Int) -> Size { @desk
 internal fn Locker.end_nap(edit self, _number: Int, slot: Int) { @desk().end_nap(slot) }
 
 internal fn Locker.end_batch(edit self, _number: Int, slot: Int) { @desk().end_batch(slot) }
+
+internal fn Locker.give_up_role(edit self, _number: Int, slot: Int) { @desk().give_up_role(slot) }
 
 internal fn Locker.leave(edit self, _number: Int, key: Key, slot: Int) {
   if @owner == key { @desk().leave(slot) }
@@ -134,10 +136,11 @@ internal fn Locker.begin_recall(edit self, _number: Int, id: Int) -> List<(Int, 
 
 internal fn Locker.end_recall(edit self, _number: Int, id: Int) { @store().end_recall(id) }
 
-internal fn Locker.close(edit self, _number: Int, key: Key) -> Bool? uses tasks {
+// It has nothing to return, but it may refuse like the store's other calls.
+internal fn Locker.close(edit self, _number: Int, key: Key) -> ()? uses tasks {
   claim if result is not none { Store.close returned true }
 
-  if @owner == key and @store().close() { true } else { none }
+  if @owner == key and @store().close() { some(()) } else { none }
 }
 
 internal fn Locker.bell(self, _number: Int) -> tasks.Notify { @store().bell() }

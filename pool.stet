@@ -7,8 +7,8 @@
 // and the rest are in forwarding.stet.
 //
 // A panic in a locker would end the process. So the methods that can begin a call take the queue's
-// key, and return none if this is another pool. Those that follow can rely on the contents. The
-// store also returns none if it needs the trays first, and `retry_with_trays` tells the two apart.
+// key, and refuse if this is another pool. Those that follow can rely on the contents. The store
+// also refuses a call if it needs the trays first, and `retry_with_trays` tells the two apart.
 
 part of flatqueue
 

@@ -22,11 +22,12 @@ type Slot {
   is_read: Bool = false,
 }
 
-internal fn Locker.post(edit self, _number: Int, key: Key, request: Request) -> Bool? uses tasks {
-  claim @posts == old @posts + Int(result is not none)
-  claim if result is not none { @contents is :slot(slot) and slot.mail == :posted(request) }
+// Returns false if this is another pool.
+internal fn Locker.post(edit self, _number: Int, key: Key, request: Request) -> Bool uses tasks {
+  claim @posts == old @posts + Int(result)
+  claim if result { @contents is :slot(slot) and slot.mail == :posted(request) }
 
-  if @owner != key { return none }
+  if @owner != key { return false }
   @posts += 1
   edit slot = @slot()
   slot.mail = :posted(request)

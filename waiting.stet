@@ -34,7 +34,7 @@ fn Caller.await_item(self, limit: Duration) -> Removal {
   if not may_wait { return removal_of(@look_for_item(rest: none)) }
 
   // If this is the combiner, the next caller needn't wait to see that it's idle.
-  Pool.leave(@desk, @key, @slot)
+  Pool.give_up_role(@desk, @slot)
 
   // Others on this core may be relying on it, and if it's stopped, they can't wait for its cleanup.
   bell = Pool.bell(@store)

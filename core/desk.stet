@@ -200,13 +200,12 @@ pub fn Desk.end_batch(edit self, slot: Int) {
 }
 
 // Frees the role if this caller has it. The slots of a batch that it didn't end are still waiting.
-pub fn Desk.leave(edit self, slot: Int) {
+pub fn Desk.give_up_role(edit self, slot: Int) {
   claim @waiting == old @waiting
   claim if old @role is :in_batch(combiner) {
     @role == if combiner == slot { :vacant } else { old @role }
   }
 
-  @end_nap(slot)
   match @role {
     :vacant => {}
     :handed_over(caller) | :between_batches(caller) | :in_batch(caller) => if caller == slot {
@@ -214,4 +213,15 @@ pub fn Desk.leave(edit self, slot: Int) {
       @in_batch = 0
     }
   }
+}
+
+// Forgets a caller that's leaving, which may have been stopped during a nap.
+pub fn Desk.leave(edit self, slot: Int) {
+  claim @waiting == old @waiting
+  claim if old @role is :in_batch(combiner) {
+    @role == if combiner == slot { :vacant } else { old @role }
+  }
+
+  @end_nap(slot)
+  @give_up_role(slot)
 }
