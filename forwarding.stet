@@ -162,5 +162,5 @@ internal fn Locker.size(self, _number: Int, key: Key) -> Size? {
 }
 
 internal fn Locker.stats(self, _number: Int, key: Key) -> Stats? {
-  if @owner == key { @store().counts() } else { none }
+  if @owner == key { @store().stats() } else { none }
 }

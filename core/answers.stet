@@ -1,8 +1,9 @@
-// The answers to a batch's requests, in the order that they took effect.
+// The answers to a batch's requests, in the order that they took effect. Each names its request by
+// its position in the batch.
 import ./batch { Answer, Request }
 import ./model { Model }
 
-pub data Answered { slot: Int, answer: Answer }
+pub data Answered { position: Int, answer: Answer }
 
 pub type Answers {
   pub readonly list: List<Answered> = [],
@@ -10,23 +11,25 @@ pub type Answers {
   pub readonly is_closed: ProofOnly<Bool> = proof_only(false),
   // The queue at the start, and then after each answer.
   models: ProofOnly<List<Model>> = proof_only([Model {}]),
-  // The request in each slot.
+  // The request at each position.
   pub readonly requests: ProofOnly<SpecMap<Int, Request>> = proof_only(SpecMap()),
 }
   claim @models.size == @list.size + 1 and identical(@models[0], @start)
   // A queue that took the requests one at a time, in this order, could have given these answers.
   claim every at, answered in @list {
-    @requests.get(answered.slot) is some(request)
+    @requests.get(answered.position) is some(request)
       and @models[at].may_answer(@is_closed, request, answered.answer, @models[at + 1])
   }
 
 pub spec fn Answers.end(self) -> Model { @models[@list.size] }
 
-pub spec fn Answers.count_for(self, slot: Int) -> Int { @list.count(each => each.slot == slot) }
+pub spec fn Answers.count_for(self, position: Int) -> Int {
+  @list.count(each => each.position == position)
+}
 
 // Whether every request has one answer, and there are no others.
 pub spec fn Answers.is_complete(self) -> Bool {
-  every slot: Int { @count_for(slot) == Int(@requests.has(slot)) }
+  every position: Int { @count_for(position) == Int(@requests.has(position)) }
 }
 
 // Whether every removal got an item with this priority or a better one.
@@ -58,12 +61,12 @@ pub fn Answers.begin(
   @requests = requests
 }
 
-pub fn Answers.add(edit self, slot: Int, answer: Answer, after: ProofOnly<Model>) {
-  proved require @requests.get(slot) is some(request)
+pub fn Answers.add(edit self, position: Int, answer: Answer, after: ProofOnly<Model>) {
+  proved require @requests.get(position) is some(request)
     and @end().may_answer(@is_closed, request, answer, after)
   claim identical(@end(), after)
   claim every other: Int {
-    @count_for(other) == (old self).count_for(other) + Int(other == slot)
+    @count_for(other) == (old self).count_for(other) + Int(other == position)
   }
 
   claim every priority: Int {
@@ -73,13 +76,13 @@ pub fn Answers.add(edit self, slot: Int, answer: Answer, after: ProofOnly<Model>
     }
   }
 
-  @list.push(Answered { slot, answer })
+  @list.push(Answered { position, answer })
   @models = proof_only(@models + [after])
 }
 
 pub proof fn Answers.are_of_the_right_kinds(self) {
   claim every each in @list {
-    @requests.get(each.slot) is some(request)
+    @requests.get(each.position) is some(request)
       and (request is :remove) == (each.answer is :removed(_))
   }
 }

@@ -1,4 +1,4 @@
-// Answers several requests at once.
+// Answers several requests at once. Each is named by its position in the batch.
 //
 // Every caller in a batch is still waiting, so the requests may take effect in any order. The order
 // here is the removals, each just after any insert that it's matched with, then the other inserts,
@@ -30,9 +30,9 @@ pub fn serve_one(edit heap: IndexedHeap, is_closed: Bool, request: Request) -> A
 // What it took to serve a batch. `matched` counts the inserts that went straight to a remover.
 pub data Work { matched: Size, has_rebuilt: Bool }
 
-type Insert { slot: Int, item: Item }
-type Change { slot: Int, ticket: Ticket, priority: Int }
-type Withdrawal { slot: Int, ticket: Ticket }
+type Insert { position: Int, item: Item }
+type Change { position: Int, ticket: Ticket, priority: Int }
+type Withdrawal { position: Int, ticket: Ticket }
 
 // Serving a batch empties it and keeps its memory, so one can be used again without allocating.
 pub type Batch {
@@ -40,37 +40,37 @@ pub type Batch {
   removers: List<Int> = [],
   changes: List<Change> = [],
   withdrawals: List<Withdrawal> = [],
-  // The request in each slot.
+  // The request at each position.
   pub readonly requests: ProofOnly<SpecMap<Int, Request>> = proof_only(SpecMap()),
 }
   claim @inserts.size + @removers.size + @changes.size + @withdrawals.size == @requests.size()
   claim are_inserts(@inserts, @requests) and are_removers(@removers, @requests)
   claim are_changes(@changes, @requests) and are_withdrawals(@withdrawals, @requests)
-  claim every slot: Int {
-    @inserts.count(insert => insert.slot == slot)
-        + @removers.count_of(slot)
-        + @changes.count(change => change.slot == slot)
-        + @withdrawals.count(withdrawal => withdrawal.slot == slot)
-      == Int(@requests.has(slot))
+  claim every position: Int {
+    @inserts.count(insert => insert.position == position)
+        + @removers.count_of(position)
+        + @changes.count(change => change.position == position)
+        + @withdrawals.count(withdrawal => withdrawal.position == position)
+      == Int(@requests.has(position))
   }
 
 spec fn are_inserts(inserts: [Insert], requests: SpecMap<Int, Request>) -> Bool {
-  every insert in inserts { requests.get(insert.slot) == Request.insert(insert.item) }
+  every insert in inserts { requests.get(insert.position) == Request.insert(insert.item) }
 }
 
 spec fn are_removers(removers: [Int], requests: SpecMap<Int, Request>) -> Bool {
-  every slot in removers { requests.get(slot) == Request.remove }
+  every position in removers { requests.get(position) == Request.remove }
 }
 
 spec fn are_changes(changes: [Change], requests: SpecMap<Int, Request>) -> Bool {
   every change in changes {
-    requests.get(change.slot) == Request.change(change.ticket, change.priority)
+    requests.get(change.position) == Request.change(change.ticket, change.priority)
   }
 }
 
 spec fn are_withdrawals(withdrawals: [Withdrawal], requests: SpecMap<Int, Request>) -> Bool {
   every withdrawal in withdrawals {
-    requests.get(withdrawal.slot) == Request.withdraw(withdrawal.ticket)
+    requests.get(withdrawal.position) == Request.withdraw(withdrawal.ticket)
   }
 }
 
@@ -88,17 +88,17 @@ pub fn Batch.size(self) -> Int {
   @inserts.size + @removers.size + @changes.size + @withdrawals.size
 }
 
-pub fn Batch.add(edit self, slot: Int, request: Request) {
-  proved require not @requests.has(slot)
-  claim identical(@requests, (old @requests).with_entry(slot, request))
+pub fn Batch.add(edit self, position: Int, request: Request) {
+  proved require not @requests.has(position)
+  claim identical(@requests, (old @requests).with_entry(position, request))
   claim @removals() == (old self).removals() + Int(request is :remove)
 
-  @requests = proof_only(@requests.with_entry(slot, request))
+  @requests = proof_only(@requests.with_entry(position, request))
   match request {
-    :insert(item) => @inserts.push(Insert { slot, item })
-    :remove => @removers.push(slot)
-    :change(ticket, priority) => @changes.push(Change { slot, ticket, priority })
-    :withdraw(ticket) => @withdrawals.push(Withdrawal { slot, ticket })
+    :insert(item) => @inserts.push(Insert { position, item })
+    :remove => @removers.push(position)
+    :change(ticket, priority) => @changes.push(Change { position, ticket, priority })
+    :withdraw(ticket) => @withdrawals.push(Withdrawal { position, ticket })
   }
 }
 
@@ -148,12 +148,12 @@ fn refuse(inserts: [Insert], edit answers: Answers) {
   proved require are_inserts(inserts, answers.requests)
   claim identical(answers.end(), (old answers).end())
   claim every floor: Int { answers.removed_only_up_to(floor) }
-  claim every slot: Int {
-    answers.count_for(slot) == inserts.count(insert => insert.slot == slot)
+  claim every position: Int {
+    answers.count_for(position) == inserts.count(insert => insert.position == position)
   }
 
   for insert in inserts {
-    answers.add(insert.slot, :refused, proof_only(answers.end()))
+    answers.add(insert.position, :refused, proof_only(answers.end()))
   }
 }
 
@@ -175,11 +175,11 @@ fn serve_removers(
   proved require are_removers(removers, answers.requests) and are_accepted(inserts, answers)
   claim heap.is_sound() and identical(answers.end(), heap.model()) and result <= inserts.size
   claim result == hand_over.calls.size
-  claim every slot: Int {
-    answers.count_for(slot)
-      == (old answers).count_for(slot)
-        + removers.count_of(slot)
-        + inserts[..result].count(insert => insert.slot == slot)
+  claim every position: Int {
+    answers.count_for(position)
+      == (old answers).count_for(position)
+        + removers.count_of(position)
+        + inserts[..result].count(insert => insert.position == position)
   }
 
   claim every floor: Int {
@@ -190,11 +190,11 @@ fn serve_removers(
   for at, remover in removers {
     invariant heap.is_sound() and identical(answers.end(), heap.model()) and matched <= inserts.size
     invariant matched == hand_over.calls.size
-    invariant every slot: Int {
-      answers.count_for(slot)
-        == (old answers).count_for(slot)
-          + removers[..at].count_of(slot)
-          + inserts[..matched].count(insert => insert.slot == slot)
+    invariant every position: Int {
+      answers.count_for(position)
+        == (old answers).count_for(position)
+          + removers[..at].count_of(position)
+          + inserts[..matched].count(insert => insert.position == position)
     }
 
     invariant every floor: Int {
@@ -221,9 +221,11 @@ fn hand_over(insert: Insert, remover: Int, edit heap: IndexedHeap, edit answers:
   proved require heap.is_sound() and identical(answers.end(), heap.model())
   proved require are_accepted([insert], answers) and are_removers([remover], answers.requests)
   claim heap.is_sound() and identical(answers.end(), heap.model())
-  claim every slot: Int {
-    answers.count_for(slot)
-      == (old answers).count_for(slot) + Int(slot == remover) + Int(slot == insert.slot)
+  claim every position: Int {
+    answers.count_for(position)
+      == (old answers).count_for(position)
+        + Int(position == remover)
+        + Int(position == insert.position)
   }
 
   claim keeps_to_floors(old heap, old answers, heap, answers)
@@ -232,7 +234,7 @@ fn hand_over(insert: Insert, remover: Int, edit heap: IndexedHeap, edit answers:
   spec before = heap.model()
   ticket = heap.spent_ticket(insert.item)
   spec between = before.with_item(ticket, insert.item.priority)
-  answers.add(insert.slot, :inserted(ticket), proof_only(between))
+  answers.add(insert.position, :inserted(ticket), proof_only(between))
   prove between.holds(ticket, insert.item) and between.has_none_above(insert.item.priority)
   answers.add(remover, :removed(insert.item), proof_only(heap.model()))
 }
@@ -241,8 +243,8 @@ fn serve_from_heap(remover: Int, edit heap: IndexedHeap, edit answers: Answers) 
   proved require heap.is_sound() and identical(answers.end(), heap.model())
   proved require are_removers([remover], answers.requests)
   claim heap.is_sound() and identical(answers.end(), heap.model())
-  claim every slot: Int {
-    answers.count_for(slot) == (old answers).count_for(slot) + Int(slot == remover)
+  claim every position: Int {
+    answers.count_for(position) == (old answers).count_for(position) + Int(position == remover)
   }
 
   claim keeps_to_floors(old heap, old answers, heap, answers)
@@ -293,14 +295,14 @@ fn serve_inserts(
   proved require has_only_edited(heap, will_rebuild, answers, answers)
   proved require are_accepted(inserts, answers)
   claim has_only_edited(heap, will_rebuild, old answers, answers)
-  claim every slot: Int {
-    answers.count_for(slot)
-      == (old answers).count_for(slot) + inserts.count(insert => insert.slot == slot)
+  claim every position: Int {
+    answers.count_for(position)
+      == (old answers).count_for(position) + inserts.count(insert => insert.position == position)
   }
 
   for insert in inserts {
     ticket = if will_rebuild { heap.push_unordered(insert.item) } else { heap.push(insert.item) }
-    answers.add(insert.slot, :inserted(ticket), proof_only(heap.model()))
+    answers.add(insert.position, :inserted(ticket), proof_only(heap.model()))
   }
 }
 
@@ -313,9 +315,9 @@ fn serve_changes(
   proved require has_only_edited(heap, will_rebuild, answers, answers)
   proved require are_changes(changes, answers.requests)
   claim has_only_edited(heap, will_rebuild, old answers, answers)
-  claim every slot: Int {
-    answers.count_for(slot)
-      == (old answers).count_for(slot) + changes.count(change => change.slot == slot)
+  claim every position: Int {
+    answers.count_for(position)
+      == (old answers).count_for(position) + changes.count(change => change.position == position)
   }
 
   for change in changes {
@@ -327,7 +329,7 @@ fn serve_changes(
       heap.change(change.ticket, change.priority)
     }
 
-    answers.add(change.slot, :changed(was_found), proof_only(heap.model()))
+    answers.add(change.position, :changed(was_found), proof_only(heap.model()))
   }
 }
 
@@ -336,13 +338,14 @@ fn serve_withdrawals(withdrawals: [Withdrawal], edit heap: IndexedHeap, edit ans
   proved require has_only_edited(heap, false, answers, answers)
   proved require are_withdrawals(withdrawals, answers.requests)
   claim has_only_edited(heap, false, old answers, answers)
-  claim every slot: Int {
-    answers.count_for(slot)
-      == (old answers).count_for(slot) + withdrawals.count(withdrawal => withdrawal.slot == slot)
+  claim every position: Int {
+    answers.count_for(position)
+      == (old answers).count_for(position)
+        + withdrawals.count(withdrawal => withdrawal.position == position)
   }
 
   for withdrawal in withdrawals {
     item = heap.withdraw(withdrawal.ticket)
-    answers.add(withdrawal.slot, :withdrawn(item), proof_only(heap.model()))
+    answers.add(withdrawal.position, :withdrawn(item), proof_only(heap.model()))
   }
 }

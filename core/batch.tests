@@ -3,12 +3,12 @@ import ./heap { contents, is_sound }
 // Serves the requests as one batch, and returns their answers in the same order.
 fn serve_all(edit queue: IndexedHeap, requests: [Request]) -> (List<Answer>, Work) {
   var batch = Batch.new(), answers = List<Answer?>.filled(requests.size, none)
-  for slot, request in requests { batch.add(slot, request) }
+  for position, request in requests { batch.add(position, request) }
   var served = Answers.new()
   work = batch.serve(edit queue, edit served)
   for answered in served.list {
-    if answers[answered.slot] is not none { panic("a request was answered twice") }
-    answers[answered.slot] = answered.answer
+    if answers[answered.position] is not none { panic("a request was answered twice") }
+    answers[answered.position] = answered.answer
   }
 
   if batch.size() > 0 { panic("a request was left in the batch") }

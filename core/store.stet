@@ -32,7 +32,7 @@ type Receipts { by_slot: Map<Int, Receipt> = Map(), retired: Int = 0 }
 pub type Store {
   // The lowest floor of any permit, so no item in a tray outranks it.
   floor: Int? = none,
-  // This is apart from `stats` so that a removal writes to only one cache line.
+  // This is apart from `batch_stats` so that a removal writes to only one cache line.
   solo_calls: Size = 0,
   is_closed: Bool = false,
   waiters: Waiters,
@@ -49,7 +49,7 @@ pub type Store {
   // A combiner may be stopped before it has delivered its replies, and then later ones bring the
   // same requests again.
   receipts: Receipts = Receipts {},
-  stats: Stats,
+  batch_stats: Stats,
 }
   claim @heap.is_sound() and @batch.requests.is_empty()
   // The floor is the lowest of the permits' floors.
@@ -72,7 +72,7 @@ pub type Store {
     identical(@model(), (old self).model())
   }
   claim every method except [serve_solo, remove_solo, serve, accept] {
-    @solo_calls == old @solo_calls and @stats == old @stats
+    @solo_calls == old @solo_calls and @batch_stats == old @batch_stats
   }
   // A request that has been served is never new again, whoever has come and gone since.
   claim every method {
@@ -115,7 +115,7 @@ pub type Store {
 // The items that are in the queue, apart from those in trays.
 spec fn Store.model(self) -> Model { @heap.model() }
 
-spec fn Store.requests_counted(self) -> Int { @solo_calls + requests_in(@stats.batch_sizes) }
+spec fn Store.requests_counted(self) -> Int { @solo_calls + requests_in(@batch_stats.batch_sizes) }
 
 // Whether a request would get this answer, whatever the trays hold at or behind their floors.
 spec fn Store.trays_allow(self, request: Request, answer: Answer) -> Bool {
@@ -143,7 +143,7 @@ pub fn Store.new(workers: Int? = none) -> Store {
     heap: IndexedHeap.new(),
     batch: Batch.new(),
     answers: Answers.new(),
-    stats: Stats {},
+    batch_stats: Stats {},
   }
 }
 
@@ -154,11 +154,11 @@ pub fn Store.size(self) -> Size? {
   if @permits.is_empty() { @heap.size() } else { none }
 }
 
-pub fn Store.counts(self) -> Stats? {
+pub fn Store.stats(self) -> Stats? {
   claim (result is not none) == @permits.is_empty()
-  claim if result is some(counts) { counts == Stats { ..@stats, solo_calls: @solo_calls } }
+  claim if result is some(given) { given == Stats { ..@batch_stats, solo_calls: @solo_calls } }
 
-  if @permits.is_empty() { Stats { ..@stats, solo_calls: @solo_calls } } else { none }
+  if @permits.is_empty() { Stats { ..@batch_stats, solo_calls: @solo_calls } } else { none }
 }
 
 // Returns false, and changes nothing, until the trays have been recalled.
@@ -247,7 +247,7 @@ pub fn Store.serve_solo(edit self, request: Request) -> Answer? {
     (old self).model().may_answer(@is_closed, request, answer, @model())
       and @trays_allow(request, answer)
       and @solo_calls == old @solo_calls + 1
-      and @stats == old @stats
+      and @batch_stats == old @batch_stats
   } else {
     identical(self, old self) and not @permits.is_empty()
   }
@@ -265,7 +265,7 @@ pub inline fn Store.remove_solo(edit self) -> Item? {
     (old self).model().may_remove(item, @model())
       and @trays_allow(:remove, :removed(item))
       and @solo_calls == old @solo_calls + 1
-      and @stats == old @stats
+      and @batch_stats == old @batch_stats
   } else {
     identical(self, old self)
   }
@@ -335,7 +335,7 @@ pub fn Store.accept(edit self, slot: Int, bundle: Bundle) {
     (old self).model().may_insert_held(permit.cells, bundle.items, @model())
       and not @permits.has(slot)
       and @solo_calls == old @solo_calls + bundle.items.size + bundle.changes
-      and @stats == old @stats
+      and @batch_stats == old @batch_stats
   } else {
     identical(self, old self)
   }
@@ -431,7 +431,7 @@ pub fn Store.serve(edit self, number_in_turn: Size, postings: [Posting]) -> List
   // No held item could have changed an answer.
   claim if result is not none {
     every answered in @answers.list {
-      postings.get(answered.slot) is some(posting)
+      postings.get(answered.position) is some(posting)
         and @trays_allow(posting.request, answered.answer)
     }
   }
@@ -452,20 +452,20 @@ pub fn Store.serve(edit self, number_in_turn: Size, postings: [Posting]) -> List
   claim if result is not none {
     size = @answers.requests.size()
     @requests_counted() == (old self).requests_counted() + size
-      and @stats.batch_sizes.sum() == (old @stats.batch_sizes).sum() + Int(size > 0)
-      and @stats.turns == old @stats.turns + Int(number_in_turn == 1)
-      and @stats.longest_turn == max(old @stats.longest_turn, number_in_turn)
+      and @batch_stats.batch_sizes.sum() == (old @batch_stats.batch_sizes).sum() + Int(size > 0)
+      and @batch_stats.turns == old @batch_stats.turns + Int(number_in_turn == 1)
+      and @batch_stats.longest_turn == max(old @batch_stats.longest_turn, number_in_turn)
   }
 
   claim if result is not none and @answers.requests.size() > 0 {
     last Batch.serve returned work
-      and @stats.matched == old @stats.matched + work.matched
-      and @stats.rebuilds == old @stats.rebuilds + Int(work.has_rebuilt)
+      and @batch_stats.matched == old @batch_stats.matched + work.matched
+      and @batch_stats.rebuilds == old @batch_stats.rebuilds + Int(work.has_rebuilt)
   }
 
   if @must_refuse(postings) { return none }
 
-  count_turn(edit @stats, number_in_turn)
+  count_turn(edit @batch_stats, number_in_turn)
   add_new_postings(postings, edit @batch, edit @receipts)
   proof if @floor is some(floor) {
     @heap.can_give_fewer(removals_in(postings), @batch.removals(), floor)
@@ -473,7 +473,7 @@ pub fn Store.serve(edit self, number_in_turn: Size, postings: [Posting]) -> List
 
   size = @batch.size()
   work = @batch.serve(edit @heap, edit @answers, @is_closed)
-  if size > 0 { count_batch(edit @stats, size, work) }
+  if size > 0 { count_batch(edit @batch_stats, size, work) }
   wake_for_items(edit @waiters, @heap)
 
   proof @answers.are_of_the_right_kinds()
@@ -535,7 +535,7 @@ fn file_answers(
 
   for answered in answers.list {
     // A stopped caller's request can share a batch with the next one in its slot.
-    posting = postings[answered.slot]
+    posting = postings[answered.position]
 
     edit receipt = receipts.by_slot[posting.slot]
     if receipt.serial == posting.serial { receipt.answer = answered.answer }
@@ -618,7 +618,7 @@ spec fn are_filed(
   receipts: Receipts,
 ) -> Bool {
   (every answered in answers {
-    postings.get(answered.slot) is some(posting)
+    postings.get(answered.position) is some(posting)
       and (receipt_of(receipts, posting.slot).serial > posting.serial
         or receipt_of(receipts, posting.slot)
           == Receipt { serial: posting.serial, answer: answered.answer })

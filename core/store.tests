@@ -17,14 +17,13 @@ test "one batch answers every request, and is counted" {
   expect replies.map(reply => reply.slot) == [0, 1, 3] and state.size() == 1
   expect replies[0].answer == :removed(Item { priority: 3, value: 30 })
   expect replies[1].answer is :inserted(_) and replies[2].answer is :inserted(_)
-  expect state.counts()
-    == Stats { batch_sizes: [0, 0, 0, 1], matched: 1, turns: 1, longest_turn: 1 }
+  expect state.stats() == Stats { batch_sizes: [0, 0, 0, 1], matched: 1, turns: 1, longest_turn: 1 }
 }
 
 test "a batch that rebuilds the heap is counted as one" {
   var state = Store.new()
   _ = state.serve(1, List.filled_by(16, n => insert(n, 1, -n)))
-  expect state.stats.rebuilds == 1 and state.stats.largest_batch() == 16
+  expect state.batch_stats.rebuilds == 1 and state.batch_stats.largest_batch() == 16
 }
 
 test "a posting that's brought again gets the same reply, and takes effect once" {
@@ -32,7 +31,7 @@ test "a posting that's brought again gets the same reply, and takes effect once"
   postings = [insert(0, 1, 1), insert(1, 1, 2), remove(2, 1), remove(2, 1)]
   replies = state.must_serve(1, postings)
   expect replies[2] == replies[3] and state.serve(1, postings) == replies
-  expect state.size() == 1 and state.stats.batch_sizes == [0, 0, 0, 1]
+  expect state.size() == 1 and state.batch_stats.batch_sizes == [0, 0, 0, 1]
 }
 
 test "that holds for every later batch" {
@@ -101,7 +100,7 @@ test "a withdrawal is refused while its item is in a tray, and takes effect once
     expect state.must_serve(1, [posting])[0].answer == :withdrawn(held.item)
   }
 
-  expect state.size() == 0 and state.stats.batched_requests() == 1
+  expect state.size() == 0 and state.batch_stats.batched_requests() == 1
 }
 
 test "a tray that comes late isn't taken for the slot's next one" {
@@ -298,5 +297,5 @@ test "batches agree with a plain list that has the held items too" (seed: u64, i
 
   for slot in 0..4 { trial.collect(slot) }
   expect trial.state.size() == trial.items.size
-  expect trial.state.counts()?.requests() == trial.requests
+  expect trial.state.stats()?.requests() == trial.requests
 }
