@@ -13,6 +13,7 @@ import ./core/batch
 import ./core/cells
 import ./core/desk { Desk, Duty }
 import ./core/heap
+import ./core/receipts
 import ./core/stats
 import ./core/store { Store }
 import ./core/tray { Tray }

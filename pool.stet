@@ -18,8 +18,8 @@ pub type Ticket = heap.Ticket
 pub type Arrival = heap.Arrival
 pub type Request = batch.Request
 pub type Answer = batch.Answer
-pub type Posting = store.Posting
-pub type Reply = store.Reply
+pub type Posting = receipts.Posting
+pub type Reply = receipts.Reply
 pub type Found = store.Found
 pub type Reservation = cells.Reservation
 pub type Permit = tray.Permit

@@ -1,9 +1,13 @@
 // A queue's heap, and the record of what has been done to it.
 import tasks
-import ./answers { Answered, Answers }
+import ./answers { Answers }
 import ./batch { Answer, Batch, Request, serve_one }
 import ./heap { IndexedHeap, Item }
 import ./model { Model }
+import ./receipts {
+  Posting, Receipts, Reply, add_new_postings, adds_only_for_new, are_filed, are_the_new_ones,
+  file_answers, latest_reply, receipt_of, removals_in,
+}
 import ./stats { Stats, count_batch, count_turn, requests_in }
 import ./tray { Bundle, Permit }
 import ./waiters { Rest, Waiters }
@@ -13,21 +17,8 @@ import ./waiters { Rest, Waiters }
 const trays_above_floor = 8
 const heap_fraction_above_floor = 4
 
-// A request, and the slot that it's in. Each post to a slot has a higher serial number than the
-// last, starting from 1.
-pub data Posting { slot: Int, serial: Int, request: Request }
-pub data Reply { slot: Int, serial: Int, answer: Answer }
-
 // What a waiting removal finds when it looks.
 pub type Found = item(Item) | finished | nothing
-
-// No request from this slot with this serial number or a lower one will be served from now on. The
-// answer is that of the latest, if it was served and its caller is still here.
-type Receipt { serial: Int, answer: Answer? = none }
-
-// Slots are numbered across the whole pool, so only those with a caller have receipts of their own.
-// The rest share one, whose serial number is `retired`.
-type Receipts { by_slot: Map<Int, Receipt> = Map(), retired: Int = 0 }
 
 pub type Store {
   // The lowest floor of any permit, so no item in a tray outranks it.
@@ -46,9 +37,7 @@ pub type Store {
   batch: Batch,
   // What the latest batch did.
   answers: Answers,
-  // A combiner may be stopped before it has delivered its replies, and then later ones bring the
-  // same requests again.
-  receipts: Receipts = Receipts {},
+  receipts: Receipts,
   batch_stats: Stats,
 }
   claim @heap.is_sound() and @batch.requests.is_empty()
@@ -143,6 +132,7 @@ pub fn Store.new(workers: Int? = none) -> Store {
     heap: IndexedHeap.new(),
     batch: Batch.new(),
     answers: Answers.new(),
+    receipts: Receipts.new(),
     batch_stats: Stats {},
   }
 }
@@ -390,7 +380,7 @@ pub fn Store.enroll(edit self, slot: Int) -> Int {
     receipt_of(@receipts, other) == receipt_of(old @receipts, other)
   }
 
-  @receipts.by_slot.get_or_insert(slot, Receipt { serial: @receipts.retired }).serial
+  @receipts.enroll(slot)
 }
 
 // Forgets a caller that's leaving. A combiner may still bring its postings, up to `last_serial`.
@@ -408,8 +398,7 @@ pub fn Store.retire(edit self, slot: Int, last_serial: Int) {
 
   @waiters.remove(slot)
   wake_for_items(edit @waiters, @heap)
-  served = @receipts.by_slot.swap_remove(slot)?.serial else last_serial
-  @receipts.retired = max(@receipts.retired, max(served, last_serial))
+  @receipts.retire(slot, last_serial)
 }
 
 // Serves the postings as the given batch of a turn, counting from 1. One that has been served
@@ -500,131 +489,10 @@ fn Store.must_refuse(self, postings: [Posting]) -> Bool {
   false
 }
 
-// Puts each posting that's new in the batch, by its position, and gives its slot a blank receipt.
-fn add_new_postings(postings: [Posting], edit batch: Batch, edit receipts: Receipts) {
-  proved require batch.requests.is_empty()
-  claim are_the_new_ones(batch.requests, postings, old receipts)
-  claim has_opened(receipts, old receipts, postings)
-  claim batch.removals() <= removals_in(postings)
-
-  for at, posting in postings {
-    invariant are_the_new_ones(batch.requests, postings[..at], old receipts)
-    invariant has_opened(receipts, old receipts, postings[..at])
-    invariant batch.removals() <= removals_in(postings[..at])
-
-    latest = receipts.by_slot.get(posting.slot)?.serial else receipts.retired
-    if posting.serial <= latest { continue }
-    receipts.by_slot[posting.slot] = Receipt { serial: posting.serial }
-    batch.add(at, posting.request)
-  }
-}
-
-fn file_answers(
-  answers: Answers,
-  postings: [Posting],
-  edit receipts: Receipts,
-  before: ProofOnly<Receipts>,
-) {
-  proved require answers.is_complete() and are_the_new_ones(answers.requests, postings, before)
-  proved require has_opened(receipts, before, postings)
-  claim are_filed(answers.list, postings, before, receipts)
-  claim every slot: Int {
-    receipt_of(receipts, slot).serial == receipt_of(old receipts, slot).serial
-      and receipts.by_slot.has(slot) == (old receipts).by_slot.has(slot)
-  }
-
-  for answered in answers.list {
-    // A stopped caller's request can share a batch with the next one in its slot.
-    posting = postings[answered.position]
-
-    edit receipt = receipts.by_slot[posting.slot]
-    if receipt.serial == posting.serial { receipt.answer = answered.answer }
-  }
-}
-
-fn latest_reply(receipts: Receipts, slot: Int) -> Reply? {
-  claim if receipt_of(receipts, slot).answer is some(answer) {
-    result == Reply { slot, serial: receipt_of(receipts, slot).serial, answer }
-  } else {
-    result is none
-  }
-
-  receipt = try receipts.by_slot.get(slot)
-  Reply { slot, serial: receipt.serial, answer: try receipt.answer }
-}
-
-spec fn receipt_of(receipts: Receipts, slot: Int) -> Receipt {
-  receipts.by_slot.get(slot) else Receipt { serial: receipts.retired }
-}
-
-// Whether each receipt that has been added is for a posting that hadn't been served or retired.
-spec fn adds_only_for_new(receipts: Receipts, before: Receipts, postings: [Posting]) -> Bool {
-  every slot, _ in receipts.by_slot {
-    before.by_slot.has(slot)
-      or any posting in postings { posting.slot == slot and posting.serial > before.retired }
-  }
-}
-
-spec fn removals_in(postings: [Posting]) -> Int {
-  postings.count(posting => posting.request is :remove)
-}
-
 spec fn Store.names_no_held_item(self, postings: [Posting]) -> Bool {
   every posting in postings {
     if posting.request is :change(ticket, _) | :withdraw(ticket) {
       every _, permit in @permits { not permit.cells.has(ticket.tag) }
     }
   }
-}
-
-// Whether a posting is later than any that its slot has had served or retired, or has ahead of it
-// here.
-spec fn is_new(postings: [Posting], at: Int, receipts: Receipts) -> Bool {
-  posting = postings.get(at) else return false
-  posting.serial > receipt_of(receipts, posting.slot).serial and every earlier in 0..at {
-    postings[earlier].slot != posting.slot or postings[earlier].serial < posting.serial
-  }
-}
-
-spec fn are_the_new_ones(
-  requests: SpecMap<Int, Request>,
-  postings: [Posting],
-  receipts: Receipts,
-) -> Bool {
-  every at: Int {
-    requests.get(at) == if is_new(postings, at, receipts) { postings[at].request } else { none }
-  }
-}
-
-// Whether each slot's receipt is for its latest posting, and is as it was if none of those is new.
-spec fn has_opened(receipts: Receipts, before: Receipts, postings: [Posting]) -> Bool {
-  (every posting in postings { receipt_of(receipts, posting.slot).serial >= posting.serial })
-    and receipts.retired == before.retired
-    and adds_only_for_new(receipts, before, postings)
-    and every slot: Int {
-      receipt = receipt_of(receipts, slot)
-      receipt == receipt_of(before, slot)
-        or (receipt.serial > receipt_of(before, slot).serial
-          and any posting in postings { posting.slot == slot and posting.serial == receipt.serial })
-    }
-}
-
-// Whether each answer is in its slot's receipt, unless that's for a later posting, and no receipt
-// has changed but for a later one.
-spec fn are_filed(
-  answers: [Answered],
-  postings: [Posting],
-  before: Receipts,
-  receipts: Receipts,
-) -> Bool {
-  (every answered in answers {
-    postings.get(answered.position) is some(posting)
-      and (receipt_of(receipts, posting.slot).serial > posting.serial
-        or receipt_of(receipts, posting.slot)
-          == Receipt { serial: posting.serial, answer: answered.answer })
-  })
-    and every slot: Int {
-      receipt_of(receipts, slot) == receipt_of(before, slot)
-        or receipt_of(receipts, slot).serial > receipt_of(before, slot).serial
-    }
 }
