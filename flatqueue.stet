@@ -14,6 +14,7 @@ import ./core/cells
 import ./core/desk { Desk, Duty }
 import ./core/heap
 import ./core/receipts
+import ./core/rush
 import ./core/stats
 import ./core/store { Store }
 import ./core/tray { Tray }

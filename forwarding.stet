@@ -145,7 +145,7 @@ internal fn Locker.close(edit self, _number: Int, key: Key) -> ()? uses tasks {
 
 internal fn Locker.bell(self, _number: Int) -> tasks.Notify { @store().bell() }
 
-internal fn Locker.alerts_in_rushes(self, _number: Int) -> Size { @store().alerts_in_rushes() }
+internal fn Locker.rush_gauge(self, _number: Int) -> RushGauge { @store().rush_gauge() }
 
 internal fn Locker.look_for_item(
   edit self,

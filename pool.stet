@@ -26,6 +26,7 @@ pub type Permit = tray.Permit
 pub type Bundle = tray.Bundle
 pub type Wait = desk.Wait
 pub type Rest = waiters.Rest
+pub type RushGauge = rush.Gauge
 
 // A key that no other queue or lease can have, in any pool. A waiter also dozes on its lease's.
 type Key = tasks.Notify

@@ -6,10 +6,6 @@ part of flatqueue
 // time, idle waiters would be woken more often.
 const doze_time = 50ms
 
-// A rush is still on if there are this many items in a doze. If a crowd went back to sleep during
-// one, each item would have hundreds of cores to wake, and more would be asleep by the next.
-const alerts_per_doze_in_a_rush = 4
-
 // The request has been counted by now, so these looks go straight to the store.
 fn Caller.await_item(self, limit: Duration) -> Removal {
   // It never looks again once it has taken an item, and is never a waiter if it has no time to
@@ -47,7 +43,7 @@ fn Caller.await_item(self, limit: Duration) -> Removal {
 
 // Finds nothing only if the wait is interrupted, and then this caller is still a waiter.
 fn Caller.rest_until_found(self, bell: tasks.Notify) -> Found {
-  var rest: Rest = :sleep, alerts = 0
+  var rest: Rest = :sleep, gauge = RushGauge.new()
   loop {
     // No wake is missed, so long as nothing waits between the look and the rest.
     found = @look_for_item(rest)
@@ -58,9 +54,9 @@ fn Caller.rest_until_found(self, bell: tasks.Notify) -> Found {
     }
 
     if tasks.is_canceled() { return :nothing }
-    alerts_before = replace(edit alerts, Pool.alerts_in_rushes(@store))
-    is_rush_on = alerts - alerts_before >= alerts_per_doze_in_a_rush
-    rest = if end is :woke or is_rush_on { :doze(@lease.id) } else { :sleep }
+    gauge_before = replace(edit gauge, Pool.rush_gauge(@store))
+    will_doze = end is :woke or gauge.shows_rush_since(gauge_before)
+    rest = if will_doze { :doze(@lease.id) } else { :sleep }
   }
 }
 

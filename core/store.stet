@@ -14,6 +14,7 @@ import ./receipts {
   Posting, Receipts, Reply, add_new_postings, adds_only_for_new, are_filed, are_the_new_ones,
   file_answers, latest_reply, receipt_of, removals_in,
 }
+import ./rush
 import ./stats { Stats, count_batch, count_turn, requests_in }
 import ./tray { Bundle, Permit }
 import ./waiters { Rest, Waiters }

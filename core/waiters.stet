@@ -9,12 +9,9 @@
 //
 // So each core's sleepers rely on one waiter there that's awake or dozing. Nothing says which core
 // a waiter is on, so once any has left or gone to sleep, the next item rings on every core again.
-// In a rush of items that would never end, so then all are woken, and doze until it's over.
+// In a rush of items that would never end, so rush.stet has another rule for those.
 import tasks
-
-// Waking a core for one sleeper costs many times what a further one there does. So all are woken at
-// once if the items and the lookouts add up to this many.
-const fewest_in_a_rush = 200
+import ./rush { Gauge }
 
 // A dozer waits on a key of its own.
 pub type Rest = sleep | doze(tasks.Notify)
@@ -33,8 +30,7 @@ pub type Waiters {
   lookouts: Set<Int> = Set(),
   // The dozer that has been woken, and is yet to look.
   pub readonly called: Int? = none,
-  // Goes up with each alert that finds a rush's worth of dozers.
-  pub readonly alerts_in_rushes: Size = 0,
+  pub readonly rush_gauge: Gauge,
 }
   claim if @slots.is_empty() { @sleepers.is_empty() and @dozers.is_empty() }
   claim every slot in @sleepers { @slots.has(slot) }
@@ -51,7 +47,7 @@ pub spec fn Waiters.are_alerted(self) -> Bool {
 pub fn Waiters.new() -> Waiters {
   claim result.slots.is_empty()
 
-  Waiters { bell: tasks.Notify.new() }
+  Waiters { bell: tasks.Notify.new(), rush_gauge: Gauge.new() }
 }
 
 // Notes that this caller has looked, and is going to rest. It may have been waiting already.
@@ -113,7 +109,7 @@ pub fn Waiters.alert(edit self, items: Size) {
   claim if (old @sleepers).is_empty() { @sleepers.is_empty() }
   claim if (old @dozers).is_empty() { @dozers.is_empty() }
 
-  if @dozers.size >= fewest_in_a_rush { @alerts_in_rushes += 1 }
+  @rush_gauge.note_item(@dozers.size)
   @alert_sleepers(items)
   @call_dozer()
 }
@@ -124,7 +120,7 @@ fn Waiters.alert_sleepers(edit self, items: Size) {
   claim identical(@sleepers, old @sleepers) or ring(@bell) called
 
   if @sleepers.is_empty() or @has_rung { return }
-  if items + @lookouts.size >= fewest_in_a_rush {
+  if rush.is_beginning(items, @lookouts.size) {
     ring(@bell)
     @sleepers.clear()
   } else {

@@ -7,7 +7,7 @@ pub type Found = item(Item) | finished | nothing
 
 pub fn Store.bell(self) -> tasks.Notify { @waiters.bell }
 
-pub fn Store.alerts_in_rushes(self) -> Size { @waiters.alerts_in_rushes }
+pub fn Store.rush_gauge(self) -> rush.Gauge { @waiters.rush_gauge }
 
 // Takes an item for a waiting removal. If there's nothing and the caller will rest, it's a waiter
 // until its next look. It may refuse, as `serve_solo` does.
