@@ -143,7 +143,7 @@ internal fn Locker.close(edit self, _number: Int, key: Key) -> ()? uses tasks {
   if @owner == key and @store().close() { some(()) } else { none }
 }
 
-internal fn Locker.bell(self, _number: Int) -> tasks.Notify { @store().bell() }
+internal fn Locker.signal(self, _number: Int) -> tasks.Notify { @store().signal() }
 
 internal fn Locker.rush_gauge(self, _number: Int) -> RushGauge { @store().rush_gauge() }
 

@@ -2,7 +2,7 @@
 
 part of flatqueue
 
-// If a dozer is called on a core that's busy, the others are this late at most. With a shorter
+// If a dozer is woken on a core that's busy, the others are this late at most. With a shorter
 // time, idle waiters would be woken more often.
 const doze_time = 50ms
 
@@ -33,24 +33,24 @@ fn Caller.await_item(self, limit: Duration) -> Removal {
   Pool.give_up_role(@desk, @slot)
 
   // Others on this core may be relying on it, and if it's stopped, they can't wait for its cleanup.
-  bell = Pool.bell(@store)
-  wake_if_stopped = bell.wake_one_at_end()
-  var found = tasks.limit_waits(limit, () => @rest_until_found(bell))
+  signal = Pool.signal(@store)
+  wake_if_stopped = signal.wake_one_at_end()
+  var found = tasks.limit_waits(limit, () => @rest_until_found(signal))
   if found is :nothing { found = @look_for_item(rest: none) }
   wake_if_stopped.cancel()
   removal_of(found)
 }
 
 // Finds nothing only if the wait is interrupted, and then this caller is still a waiter.
-fn Caller.rest_until_found(self, bell: tasks.Notify) -> Found {
+fn Caller.rest_until_found(self, signal: tasks.Notify) -> Found {
   var rest: Rest = :sleep, gauge = RushGauge.new()
   loop {
     // No wake is missed, so long as nothing waits between the look and the rest.
     found = @look_for_item(rest)
     if found is not :nothing { return found }
     end = match rest {
-      :sleep => bell.wait()
-      :doze(key) => key.wait(doze_time)
+      :sleep => signal.wait()
+      :doze(own_signal) => own_signal.wait(doze_time)
     }
 
     if tasks.is_canceled() { return :nothing }

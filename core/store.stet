@@ -75,21 +75,21 @@ pub type Store {
   }
   claim every method except [close, look_for_item] { @is_closed == old @is_closed }
   claim if @is_closed { @permits.is_empty() }
-  // Nobody is asleep beside an item, or on a closed queue. No item is held where it couldn't wake
-  // them.
-  claim @model().priorities.is_empty() or @waiters.are_alerted()
+  // While there's an item, a sleeper on each core and one dozer have been sent a wake. Nobody rests
+  // on a closed queue, and no item is held where it couldn't wake a waiter.
+  claim @model().priorities.is_empty() or @waiters.have_been_woken()
   claim if @is_closed { @waiters.sleepers.is_empty() and @waiters.dozers.is_empty() }
   claim if not @waiters.slots.is_empty() { @permits.is_empty() }
-  // That's since they're woken, and not since they're forgotten.
-  claim every method { @waiters.bell == old @waiters.bell }
+  // A sleeper stops counting as one because it's woken, and not because it's forgotten.
+  claim every method { @waiters.signal == old @waiters.signal }
   claim every method except [look_for_item, retire] {
-    identical(@waiters.sleepers, old @waiters.sleepers) or waiters.ring(@waiters.bell) called
+    identical(@waiters.sleepers, old @waiters.sleepers) or waiters.wake(@waiters.signal) called
   }
   // A wake that was sent before a waiter left or went to sleep doesn't count.
   claim every method {
-    if @waiters.has_rung {
-      waiters.ring_once_a_core(@waiters.bell) called
-        or (old @waiters.has_rung
+    if @waiters.has_woken_each_core {
+      waiters.wake_one_on_each_core(@waiters.signal) called
+        or (old @waiters.has_woken_each_core
           and waiters.Waiters.add(rest: :sleep) never called
           and every slot, _ in old @waiters.slots { @waiters.slots.has(slot) })
     }

@@ -5,7 +5,7 @@ part of store
 // What a waiting removal finds when it looks.
 pub type Found = item(Item) | finished | nothing
 
-pub fn Store.bell(self) -> tasks.Notify { @waiters.bell }
+pub fn Store.signal(self) -> tasks.Notify { @waiters.signal }
 
 pub fn Store.rush_gauge(self) -> rush.Gauge { @waiters.rush_gauge }
 
@@ -70,10 +70,10 @@ pub fn Store.look_for_item(edit self, slot: Int, rest: Rest?) -> Found? {
 }
 
 inline fn wake_for_items(edit waiters: Waiters, heap: IndexedHeap) {
-  if not waiters.slots.is_empty() and heap.size() > 0 { waiters.alert(heap.size()) }
+  if not waiters.slots.is_empty() and heap.size() > 0 { waiters.wake_for_items(heap.size()) }
 }
 
 spec fn Store.forgets_no_other_sleeper(self, before: Store, slot: Int) -> Bool {
-  waiters.ring(@waiters.bell) called
+  waiters.wake(@waiters.signal) called
     or every other in before.waiters.sleepers { other == slot or @waiters.sleepers.has(other) }
 }
