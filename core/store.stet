@@ -78,12 +78,12 @@ pub type Store {
   // While there's an item, a sleeper on each core and one dozer have been sent a wake. Nobody rests
   // on a closed queue, and no item is held where it couldn't wake a waiter.
   claim @model().priorities.is_empty() or @waiters.have_been_woken()
-  claim if @is_closed { @waiters.sleepers.is_empty() and @waiters.dozers.is_empty() }
-  claim if not @waiters.slots.is_empty() { @permits.is_empty() }
+  claim if @is_closed { @waiters.sleepers == 0 and @waiters.dozers.is_empty() }
+  claim if not @waiters.by_slot.is_empty() { @permits.is_empty() }
   // A sleeper stops counting as one because it's woken, and not because it's forgotten.
   claim every method { @waiters.signal == old @waiters.signal }
   claim every method except [look_for_item, retire] {
-    identical(@waiters.sleepers, old @waiters.sleepers) or waiters.wake(@waiters.signal) called
+    @waiters.has_same_sleepers_as(old @waiters) or waiters.wake(@waiters.signal) called
   }
   // A wake that was sent before a waiter left or went to sleep doesn't count.
   claim every method {
@@ -91,12 +91,10 @@ pub type Store {
       waiters.wake_one_on_each_core(@waiters.signal) called
         or (old @waiters.has_woken_each_core
           and waiters.Waiters.add(rest: :sleep) never called
-          and every slot, _ in old @waiters.slots { @waiters.slots.has(slot) })
+          and every slot, _ in old @waiters.by_slot { @waiters.by_slot.has(slot) })
     }
   }
-  claim every method except [look_for_item, retire] {
-    identical(@waiters.slots, old @waiters.slots)
-  }
+  claim every method except [look_for_item, retire] { @waiters.are_same_as(old @waiters) }
   // A permit lasts until its tray is accepted.
   claim every method except [grant_permit, accept] { identical(@permits, old @permits) }
 
@@ -107,7 +105,7 @@ spec fn Store.requests_counted(self) -> Int { @solo_calls + requests_in(@batch_s
 
 pub fn Store.new(workers: Int? = none) -> Store {
   claim identical(result.model(), Model {}) and result.requests_counted() == 0
-  claim not result.is_closed and result.waiters.slots.is_empty() and result.workers == workers
+  claim not result.is_closed and result.waiters.by_slot.is_empty() and result.workers == workers
 
   Store {
     waiters: Waiters.new(),
@@ -159,7 +157,7 @@ pub fn Store.enroll(edit self, slot: Int) -> Int {
 pub fn Store.retire(edit self, slot: Int, last_serial: Int) {
   claim not @receipts.by_slot.has(slot) and receipt_of(@receipts, slot).serial >= last_serial
   claim every other: Int {
-    @waiters.slots.has(other) == (other != slot and (old @waiters.slots).has(other))
+    @waiters.by_slot.has(other) == (other != slot and (old @waiters.by_slot).has(other))
   }
 
   claim @forgets_no_other_sleeper(old self, slot)

@@ -14,7 +14,7 @@ pub fn Store.grant_permit(edit self, slot: Int, capacity: Size) -> Permit? {
   require capacity > 0
   claim (result is not none)
     == (not @is_closed
-      and @waiters.slots.is_empty()
+      and @waiters.by_slot.is_empty()
       and (old @recalls).is_empty()
       and not (old @permits).has(slot))
   claim if result is some(permit) {
@@ -27,7 +27,7 @@ pub fn Store.grant_permit(edit self, slot: Int, capacity: Size) -> Permit? {
     other == slot or @permits.get(other) == (old @permits).get(other)
   }
 
-  if @is_closed or not @waiters.slots.is_empty() { return none }
+  if @is_closed or not @waiters.by_slot.is_empty() { return none }
   if not @recalls.is_empty() or @permits.has(slot) { return none }
   rank = min(capacity * trays_above_floor, @heap.size() / heap_fraction_above_floor)
   floor = @heap.priority_at_rank(rank) else Int.min_value()

@@ -25,14 +25,14 @@ pub fn Store.look_for_item(edit self, slot: Int, rest: Rest?) -> Found? {
 
   claim if result is some(found) {
     if found is :nothing and rest is some(how) {
-      Waiters.add(_, slot, how) called and @waiters.slots.has(slot)
+      Waiters.add(_, slot, how) called and @waiters.by_slot.has(slot)
     } else {
-      not @waiters.slots.has(slot)
+      not @waiters.by_slot.has(slot)
     }
   }
 
   claim every other: Int {
-    other == slot or @waiters.slots.has(other) == (old @waiters.slots).has(other)
+    other == slot or @waiters.by_slot.has(other) == (old @waiters.by_slot).has(other)
   }
 
   claim @forgets_no_other_sleeper(old self, slot)
@@ -42,7 +42,7 @@ pub fn Store.look_for_item(edit self, slot: Int, rest: Rest?) -> Found? {
     result is some(:finished)
       and rest is not none
       and @workers is some(workers)
-      and @waiters.slots.size + 1 >= workers
+      and @waiters.by_slot.size + 1 >= workers
       and Waiters.are_at_least(_, workers) returned true
   }
 
@@ -70,10 +70,11 @@ pub fn Store.look_for_item(edit self, slot: Int, rest: Rest?) -> Found? {
 }
 
 inline fn wake_for_items(edit waiters: Waiters, heap: IndexedHeap) {
-  if not waiters.slots.is_empty() and heap.size() > 0 { waiters.wake_for_items(heap.size()) }
+  if not waiters.by_slot.is_empty() and heap.size() > 0 { waiters.wake_for_items(heap.size()) }
 }
 
 spec fn Store.forgets_no_other_sleeper(self, before: Store, slot: Int) -> Bool {
-  waiters.wake(@waiters.signal) called
-    or every other in before.waiters.sleepers { other == slot or @waiters.sleepers.has(other) }
+  waiters.wake(@waiters.signal) called or every other: Int {
+    if before.waiters.is_asleep(other) { other == slot or @waiters.is_asleep(other) }
+  }
 }
