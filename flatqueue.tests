@@ -1,4 +1,5 @@
 import sim
+import /test/support { SlowCleanup, wait_once }
 
 with Pool = new_pool()
 
@@ -401,9 +402,6 @@ test "a combiner that's stopped gives back its role and its slot" with Pool = ne
   expect Pool.answer(waiter.slot) is not none
 }
 
-// After a stop, this holds up the cleanups of older values.
-unique type SlowCleanup { time: Duration } cleanup tasks.sleep(time)
-
 test "a combiner that's stopped in a batch holds up nobody, though its cleanups are slow" {
   sim.set_max_delay(0ms)
   sim.allow_panics(1)
@@ -417,7 +415,7 @@ test "a combiner that's stopped in a batch holds up nobody, though its cleanups 
     },
     () => tasks.isolated(() => {
       doomed = queue.join()
-      _slow = SlowCleanup { time: 2s }
+      _slow = SlowCleanup.new(2s)
       if doomed.begin_batch() is not none { panic("on purpose") }
     }) catch tasks.StopReport(_) {},
   )
@@ -431,7 +429,7 @@ fn stop_at(queue: Queue, stage: Stage) {
   tasks.isolated(() => {
     doomed = queue.join()
     recall = Recall { store: queue.store, id: Pool.new_recall_id(queue.store) }
-    _slow = SlowCleanup { time: 2s }
+    _slow = SlowCleanup.new(2s)
     if stage is not :asleep | :dozing { doomed.post(:remove) }
     match stage {
       :posted => {}
@@ -476,7 +474,7 @@ test "wherever a caller is stopped, the rest go on as if it had left" (
       expect Pool.look_for_item returned some(:item(_))
       queue.close()
     },
-    () => wait_as_new_caller(queue),
+    () => wait_once(queue),
     () => {
       _ = tasks.sleep(1010ms)
       stop_at(queue, stage)
@@ -944,11 +942,6 @@ test "closing can't reach into another pool" {
   }
 }
 
-fn wait_as_new_caller(queue: Queue) -> Removal {
-  var caller = queue.join()
-  caller.remove_or_wait()
-}
-
 test "a waiter that's woken and never runs keeps another from an item for 50 ms at most" {
   sim.set_max_delay(0ms)
   queue = Queue.new()
@@ -973,7 +966,7 @@ test "a waiter that's woken and never runs keeps another from an item for 50 ms 
       if does_leave { stuck = none }
       Clock.monotonic()
     },
-    () => wait_as_new_caller(queue),
+    () => wait_once(queue),
   )
 
   expect removal == :item(Item { priority: 1, value: 10 })

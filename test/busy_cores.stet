@@ -2,14 +2,9 @@
 import cores
 import flatqueue { Caller, Item, Options, Pool, Queue }
 import tasks
+import ./support { check }
 
 const threads = 4
-
-data Broken { rule: Text }
-
-fn check(holds: Bool, rule: Str) {
-  if not holds { fail Broken { rule } }
-}
 
 fn compute_until(end: MonotonicTime) {
   while Clock.monotonic() < end {}

@@ -3,16 +3,11 @@
 import cores
 import flatqueue { Handle, Options, Pool, Queue }
 import tasks
+import ./support { check }
 
 const threads = 4
 const rounds = 50
 const textbook = Options { max_solo_calls: 0, max_polls: 1024 }
-
-data Broken { rule: Text }
-
-fn check(holds: Bool, rule: Str) {
-  if not holds { fail Broken { rule } }
-}
 
 port Timeouts {
   cancel(handle: Handle) within forever -> done

@@ -1,26 +1,12 @@
 // Has ten thousand real tasks share a queue, as in a server with a task for each connection.
 import cores
 import flatqueue { Pool, Queue }
-import io
 import random
 import tasks
+import ./support { Results, Values, check, cpu_time }
 
 const threads = 4
 const tasks_per_thread = 2500
-
-data Broken { rule: Text }
-
-fn check(holds: Bool, rule: Str) {
-  if not holds { fail Broken { rule } }
-}
-
-locked port Results = Values { add, take_sorted }
-
-type Values { all: List<Int> = [] }
-
-fn Values.add(edit self, value: Int) { @all.push(value) }
-
-fn Values.take_sorted(edit self) -> List<Int> { @all.take().sorted() }
 
 // Adds each call that was slow to the results.
 fn call_now_and_then(queue: Queue, seed: Int) {
@@ -34,7 +20,7 @@ fn call_now_and_then(queue: Queue, seed: Int) {
       check(caller.remove() is not none, "every removal gets an item")
     }
 
-    if Clock.monotonic() - start > 100ms { Results.add(call) }
+    if Clock.monotonic() - start > 100ms { Results.add([call]) }
   }
 }
 
@@ -51,19 +37,12 @@ fn calls_stay_quick() {
   check(queue.stats().requests() == 1_000_000, "each call is one request")
 }
 
-// Returns the CPU time that the process has used, or none if this system doesn't say.
-fn cpu_time() -> Duration? {
-  stat = io.read_text("/proc/self/stat") catch io.Error { reason: :missing, .. } { return none }
-  fields = (try stat.cut_last(')').1).words().list()
-  10ms * ((try fields[11].to_int()) + (try fields[12].to_int()))
-}
-
 fn work(queue: Queue) {
   var caller = queue.join()
   loop {
     removal = caller.remove_or_wait()
     :item(item) = removal else return check(removal == :finished, "every task is told to end")
-    Results.add(item.value)
+    Results.add([item.value])
   }
 }
 

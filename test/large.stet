@@ -3,11 +3,10 @@
 import cores
 import flatqueue { Pool, Queue }
 import tasks
+import ./support { Taken, Tally, check }
 
 const most_threads = 256
 const items_per_thread = 40_000
-
-data Broken { rule: Text }
 
 // An item's priority follows from its value, so a remover can check it. Odd values have theirs
 // changed, to either end of the range.
@@ -25,8 +24,8 @@ fn fill(queue: Queue, first_value: Int, count: Int) {
   var caller = queue.join()
   for value in first_value..first_value + count {
     handle = caller.insert(first_priority(value), value)
-    if value % 2 == 1 and not caller.change_priority(handle, final_priority(value)) {
-      fail Broken { rule: "a handle finds its item" }
+    if value % 2 == 1 {
+      check(caller.change_priority(handle, final_priority(value)), "a handle finds its item")
     }
   }
 }
@@ -35,27 +34,14 @@ fn fill(queue: Queue, first_value: Int, count: Int) {
 fn drain(queue: Queue) -> List<Int> {
   var caller = queue.join(), values = List<Int>(), latest = Int.min_value()
   while caller.remove() is some(item) {
-    if item.priority < latest { fail Broken { rule: "the best item leaves first" } }
-    if item.priority != final_priority(item.value) {
-      fail Broken { rule: "an item leaves with its latest priority" }
-    }
-
+    check(item.priority >= latest, "the best item leaves first")
+    check(item.priority == final_priority(item.value), "an item leaves with its latest priority")
     latest = item.priority
     values.push(item.value)
   }
 
   values
 }
-
-locked port Removed = Tally { add, has_each_once }
-
-type Tally { times: List<u8> }
-
-fn Tally.add(edit self, values: [Int]) {
-  for value in values { @times[value] += 1 }
-}
-
-fn Tally.has_each_once(self) -> Bool { @times.all(times => times == 1) }
 
 fn run(threads: Int, tasks_per_thread: Int, items_per_task: Int) {
   callers = threads * tasks_per_thread
@@ -67,10 +53,10 @@ fn run(threads: Int, tasks_per_thread: Int, items_per_task: Int) {
     }))
 
     size = callers * items_per_task
-    if queue.size() != size { fail Broken { rule: "every insert adds an item" } }
-    with Removed = Tally { times: List.filled(size, 0) } {
-      cores.each(threads, _ => tasks.each_index(tasks_per_thread, _ => Removed.add(drain(queue))))
-      if not Removed.has_each_once() { fail Broken { rule: "each item leaves once" } }
+    check(queue.size() == size, "every insert adds an item")
+    with Taken = Tally.new(first: 0, count: size) {
+      cores.each(threads, _ => tasks.each_index(tasks_per_thread, _ => Taken.add(drain(queue))))
+      check(Taken.has_each_once(), "each item leaves once")
     }
 
     Console.print("{callers} callers, {size} items, {Clock.monotonic() - start}: {queue.stats()}")

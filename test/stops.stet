@@ -3,6 +3,7 @@
 import cores
 import flatqueue { Options, Pool, Queue }
 import tasks
+import ./support { check }
 
 const threads = 4
 const stops_per_thread = 200
@@ -35,8 +36,6 @@ fn call_until_stopped(queue: Queue, rounds_per_join: Int) {
   }
 }
 
-data Broken { rule: Text }
-
 fn run(options: Options) {
   with Pool = flatqueue.new_pool(threads + 3), Ledger = Counts {} {
     // The pool has no room to spare, so it fills up if a stopped caller keeps its place.
@@ -47,7 +46,7 @@ fn run(options: Options) {
           tasks.Limits { cpu: :total(1ms) },
           f: () => call_until_stopped(queue, stop % 4 * 10),
         ) catch tasks.StopReport(report) {
-          if report.reason is not :cpu { fail Broken { rule: "no caller panics" } }
+          check(report.reason is :cpu, "no caller panics")
         }
       }
     })
@@ -56,8 +55,8 @@ fn run(options: Options) {
     while caller.remove() is some(item) { Ledger.count_removal(item.value) }
     (lost, repeated) = Ledger.totals()
     Console.print("{lost} items went with stopped callers; {queue.stats()}")
-    if repeated > 0 { fail Broken { rule: "no item is handed out twice" } }
-    if lost > threads * stops_per_thread { fail Broken { rule: "a stop loses at most one item" } }
+    check(repeated == 0, "no item is handed out twice")
+    check(lost <= threads * stops_per_thread, "a stop loses at most one item")
   }
 }
 

@@ -4,6 +4,7 @@ import cores
 import flatqueue { Caller, Handle, Pool, Item, Options, Queue }
 import random
 import tasks
+import ./support { Counter, Ticks, check }
 
 // When a call began and ended, by a counter that all the threads share.
 data Span { start: Int, end: Int }
@@ -27,20 +28,6 @@ data History {
   withdrawals: List<Removal> = [],
   calls: Int = 0,
 }
-
-fn check(holds: Bool, rule: Str) {
-  if holds { return }
-
-  // An optimized build doesn't print the values in a panic's message.
-  Log.line("broken: {rule}")
-  panic("a rule was broken")
-}
-
-locked port Ticks = Counter { next }
-
-type Counter { count: Int = 0 }
-
-fn Counter.next(edit self) -> Int { replace(edit @count, @count + 1) }
 
 fn History.remove(edit self, edit caller: Caller) {
   start = Ticks.next()

@@ -2,22 +2,7 @@
 // queue. That would take hours if a withdrawal had to search it.
 import cores
 import flatqueue { Caller, Handle, Item, Options, Pool, Queue }
-
-data Broken { rule: Text }
-
-fn check(holds: Bool, rule: Str) {
-  if not holds { fail Broken { rule } }
-}
-
-locked port Taken = Tally { add, has_each_once }
-
-type Tally { times: List<u8> }
-
-fn Tally.add(edit self, values: [Int]) {
-  for value in values { @times[value - 1] += 1 }
-}
-
-fn Tally.has_each_once(self) -> Bool { @times.all(times => times == 1) }
+import ./support { Taken, Tally, check }
 
 // Inserts (n, n) for n from 1. Every third item starts with another priority, and is changed.
 fn fill(edit caller: Caller, size: Size, has_changes: Bool) -> List<Handle> {
@@ -56,7 +41,7 @@ fn race(options: Options, size: Size, has_changes: Bool) {
   var owner = queue.join()
   handles = fill(edit owner, size, has_changes)
   strides = [1, size - 1, 7919, 104_729]
-  with Taken = Tally { times: List.filled(size, 0) } {
+  with Taken = Tally.new(first: 1, count: size) {
     cores.each(8, thread => {
       Taken.add(
         if thread < 4 { withdraw_all(queue, handles, strides[thread]) } else { remove_all(queue) }

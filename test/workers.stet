@@ -1,31 +1,10 @@
 // Has real threads wait for work, while the queue is filled and closed, or closes itself.
 import cores
-import flatqueue { Item, Options, Pool, Queue, Removal }
-import io
+import flatqueue { Item, Options, Pool, Queue }
 import tasks
-
-data Broken { rule: Text }
-
-fn check(holds: Bool, rule: Str) {
-  if not holds { fail Broken { rule } }
-}
-
-// Each thread leaves its values here. `cores.map` would run only as many at once as there are
-// cores.
-locked port Results = Values { add, take_sorted }
-
-type Values { all: List<Int> = [] }
-
-fn Values.add(edit self, values: [Int]) { @all.extend(values) }
-
-fn Values.take_sorted(edit self) -> List<Int> { @all.take().sorted() }
+import ./support { Broken, Results, SlowCleanup, Values, check, cpu_time, wait_once }
 
 fn numbers(first: Int, last: Int) -> List<Int> { List.filled_by(last + 1 - first, n => first + n) }
-
-fn wait_once(queue: Queue, limit: Duration = forever) -> Removal {
-  var caller = queue.join()
-  caller.remove_or_wait(limit)
-}
 
 // Each value below `leaves` leads to two more.
 fn work(queue: Queue, leaves: Int = 0) {
@@ -43,13 +22,6 @@ fn work(queue: Queue, leaves: Int = 0) {
       for child in [2 * value, 2 * value + 1] { caller.insert_or_fail(priority + 1, child) }
     }
   }
-}
-
-// Returns the CPU time that the process has used, or none if this system doesn't say.
-fn cpu_time() -> Duration? {
-  stat = io.read_text("/proc/self/stat") catch io.Error { reason: :missing, .. } { return none }
-  fields = (try stat.cut_last(')').1).words().list()
-  10ms * ((try fields[11].to_int()) + (try fields[12].to_int()))
 }
 
 fn sleepers_are_woken() {
@@ -190,18 +162,16 @@ fn waiters_that_give_up_do_not_count() {
   cores.each(2, _ => check(wait_once(queue) == :finished, "the last waiter closes the queue"))
 }
 
-// After a stop, this says so in the results, and holds up the cleanups of older values.
-unique type SlowCleanup { time: Duration } cleanup report_stop(time)
+// After a stop, this says so in the results.
+unique type StopNotice {} cleanup report_stop()
 
-fn report_stop(time: Duration) {
-  Results.add([0])
-  _ = tasks.sleep(time)
-}
+fn report_stop() { Results.add([0]) }
 
 fn stop_in_sleep(queue: Queue) {
   tasks.isolated(tasks.Limits { cpu: :total(50ms) }, f: () => {
     var caller = queue.join()
-    _slow = SlowCleanup { time: 300ms }
+    _slow = SlowCleanup.new(300ms)
+    _notice = StopNotice {}
     _ = tasks.all(
       () => caller.remove_or_wait(),
       () => {

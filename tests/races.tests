@@ -3,6 +3,7 @@ import concurrency_check { Call, Timing }
 import cores
 import flatqueue { Caller, Handle, Pool, Item, Options, Queue }
 import tasks
+import /test/support { Counter, Ticks }
 
 with Pool = flatqueue.new_pool()
 
@@ -127,11 +128,6 @@ test "the model refuses a remover that passes over an item whose insert had fini
 
 // Only a caller that keeps its slot makes solo calls, and `concurrency_check.call` can't borrow
 // one. So these calls are timed by a counter, and have a search of their own.
-locked port Ticks = Counter { next }
-
-type Counter { count: Int = 0 }
-
-fn Counter.next(edit self) -> Int { replace(edit @count, @count + 1) }
 
 type ShortRun = Int where 0 <= it <= 3
 

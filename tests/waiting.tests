@@ -3,15 +3,11 @@ import cores
 import flatqueue { Item, Options, Pool, Queue, Removal }
 import sim
 import tasks
+import /test/support { SlowCleanup, wait_once }
 
 with Pool = flatqueue.new_pool()
 
 fn item(priority: Int, value: Int) -> Removal { :item(Item { priority, value }) }
-
-fn wait_once(queue: Queue, limit: Duration = forever) -> Removal {
-  var caller = queue.join()
-  caller.remove_or_wait(limit)
-}
 
 // Returns the values that it got before the queue finished.
 fn work(queue: Queue) -> List<Int> {
@@ -308,14 +304,11 @@ test "a waiter's own limit doesn't cut short the work around it" {
   expect tasks.within(2s, () => wait_once(queue, 1s)) is :whole(:timed_out)
 }
 
-// After a stop, this holds up the cleanups of older values.
-unique type SlowCleanup { time: Duration } cleanup tasks.sleep(time)
-
 // The waiter's unit is stopped after a second, by a panic in another of its tasks.
 fn stop_in_sleep(queue: Queue, cleanup_delay: Duration) {
   tasks.isolated(() => {
     var caller = queue.join()
-    _slow = SlowCleanup { time: cleanup_delay }
+    _slow = SlowCleanup.new(cleanup_delay)
     _ = tasks.all(
       () => caller.remove_or_wait(),
       () => {
@@ -361,7 +354,7 @@ test "a sleeper isn't left relying on a waiter that was woken in its place and t
         () => {
           _ = tasks.sleep(1s)
           var thief = queue.join()
-          _slow = SlowCleanup { time: 2s }
+          _slow = SlowCleanup.new(2s)
           expect thief.withdraw(thief.insert(0, 0)) is not none
           if has_looked { _ = tasks.sleep(1ms) }
           panic("on purpose")

@@ -1,7 +1,8 @@
 // Taking an item back by its handle.
-import flatqueue { Handle, Item, Options, Pool, Queue, Removal }
+import flatqueue { Handle, Item, Options, Pool, Queue }
 import sim
 import tasks
+import /test/support { wait_once }
 
 with Pool = flatqueue.new_pool()
 
@@ -118,11 +119,6 @@ test "each handle of many trays withdraws its own item, at its latest priority" 
   edit withdrawer = if each(false, true) { owner } else { other }
   for value, handle in reverse handles { expect withdrawer.withdraw(handle) == items[value] }
   expect other.remove() is none and queue.stats().requests() == 4 * 2500 + 1
-}
-
-fn wait_once(queue: Queue) -> Removal {
-  var caller = queue.join()
-  caller.remove_or_wait()
 }
 
 test "a worker that's woken for an item that's then withdrawn goes on waiting" {
