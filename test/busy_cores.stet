@@ -2,7 +2,7 @@
 import cores
 import flatqueue { Caller, Item, Options, Pool, Queue }
 import tasks
-import ./support { check }
+import ./support { Broken, Results, Values, check, wait_once }
 
 const threads = 4
 
@@ -118,45 +118,59 @@ fn a_new_item_goes_to_the_free_core() {
   })
 }
 
-// Each of the free core's waiters leaves with one item, so the next needs another to be woken. The
-// inserter keeps its own core's waiters from running until then.
-fn each_item_wakes_the_free_core(gap: Duration) {
+fn take_items(queue: Queue, count: Int) {
+  var caller = queue.join()
+  for _ in 0..count {
+    job = wait_for_job(edit caller, forever) else fail Broken { rule: "a free waiter gets an item" }
+    Results.add([job.value])
+  }
+}
+
+// Keeps this core's other tasks from running until each item has been taken.
+fn insert_without_yielding(queue: Queue, count: Int, gap: Duration) {
+  var caller = queue.join()
+  for value in 0..count {
+    _ = tasks.sleep(gap)
+    caller.insert_or_fail(0, value)
+    start = Clock.monotonic()
+    while queue.size() > 0 {
+      check(Clock.monotonic() - start < 1s, "an item wakes a waiter")
+    }
+  }
+
+  queue.close()
+}
+
+// The free core's waiters share the items. If there's one, it has to be woken for each. If there's
+// one for each item, they leave as they get them, so each item needs another to be woken.
+fn each_item_wakes_the_free_core(free_waiters: Int, busy_waiters: Int, gap: Duration) {
+  items = 20
   queue = Queue.new()
   cores.each(2, thread => {
     if thread == 1 {
-      return tasks.each_index(20, _ => {
-        var caller = queue.join()
-        check(wait_for_job(edit caller, forever) is not none, "each free waiter gets an item")
-      })
+      tasks.each_index(free_waiters, _ => take_items(queue, items / free_waiters))
+      return check(wait_once(queue) == :finished, "the free core is told when there are no more")
     }
 
     _ = tasks.all(
-      () => {
-        var caller = queue.join()
-        for value in 0..20 {
-          _ = tasks.sleep(gap)
-          caller.insert(0, value)
-          start = Clock.monotonic()
-          while queue.size() > 0 {
-            check(Clock.monotonic() - start < 1s, "an item wakes a waiter")
-          }
-        }
-
-        queue.close()
-      },
-      () => tasks.each_index(20, _ => {
-        var caller = queue.join()
-        check(wait_for_job(edit caller, forever) is none, "no busy waiter gets an item")
+      () => insert_without_yielding(queue, items, gap),
+      () => tasks.each_index(busy_waiters, _ => {
+        check(wait_once(queue) == :finished, "no busy waiter gets an item")
       }),
     )
   })
+
+  check(Results.take_sorted() == List.filled_by(items, value => value), "each item comes out once")
 }
 
 fn main() {
-  with Pool = flatqueue.new_pool() {
+  with Pool = flatqueue.new_pool(), Results = Values {} {
     for do_wait in [true, false] { urgent_jobs_begin_first(do_wait) }
     for tasks_per_thread in [2, 8] { a_long_job_holds_up_no_other(tasks_per_thread) }
     a_new_item_goes_to_the_free_core()
-    for gap in [1ms, 30ms] { each_item_wakes_the_free_core(gap) }
+    for gap in [1ms, 30ms] {
+      each_item_wakes_the_free_core(free_waiters: 1, busy_waiters: 4, gap)
+      each_item_wakes_the_free_core(free_waiters: 20, busy_waiters: 20, gap)
+    }
   }
 }

@@ -106,32 +106,6 @@ fn one_thread_feeds_a_crowd(tasks_per_thread: Int) {
   )
 }
 
-// The inserter never lets the waiters on its own core run, so another core's has to take each item.
-fn a_busy_core_holds_up_no_item() {
-  queue = Queue.new()
-  cores.each(2, thread => {
-    if thread == 1 { return work(queue) }
-    _ = tasks.all(
-      () => tasks.each_index(4, _ => work(queue)),
-      () => {
-        var caller = queue.join()
-        for value in 1..=10 {
-          _ = tasks.sleep(1ms)
-          caller.insert_or_fail(0, value)
-          start = Clock.monotonic()
-          while queue.size() > 0 {
-            check(Clock.monotonic() - start < 10s, "an item wakes a waiter")
-          }
-        }
-
-        queue.close()
-      },
-    )
-  })
-
-  check(Results.take_sorted() == numbers(1, 10), "each item comes out once")
-}
-
 fn search(threads: Int, tasks_per_thread: Int, leaves: Int) {
   start = Clock.monotonic()
   queue = Queue.new(Options { workers: threads * tasks_per_thread })
@@ -202,7 +176,6 @@ fn main() {
     }
 
     for tasks_per_thread in [1, 15] { one_thread_feeds_a_crowd(tasks_per_thread) }
-    a_busy_core_holds_up_no_item()
     waiters_that_give_up_do_not_count()
     stopped_waiters_do_not_count()
     search(8, 1, 16_384)
