@@ -81,7 +81,7 @@ test "a queue can't reach into another pool" {
   }
 }
 
-test "a combiner can't reach into another pool either" {
+test "a combiner's solo calls can't reach into another pool" {
   queue = Queue.new()
   var caller = queue.join()
   caller.insert(1, 1)
@@ -102,6 +102,36 @@ fn Caller.post(self, request: Request) {
 
 // Begins a batch if the role is vacant or this caller's.
 fn Caller.begin_batch(self) -> Duty? { Pool.ask_for_duty(@desk, @slot, 0, :none_yet).duty }
+
+// Begins a batch as a caller does after a long wait, whoever has the role.
+fn Caller.take_over(self) -> Duty {
+  first = Pool.ask_for_duty(@desk, @slot, 0, :none_yet)
+  first.duty
+    else Pool.ask_for_duty(@desk, @slot, first.beats, :long).duty
+    else panic("a long wait gets the role")
+}
+
+// These three are the steps of `serve_batch`, for a test that stops or stalls between them.
+fn Caller.read_slots(self, duty: Duty) -> List<Posting> {
+  duty.slots.filter_map(slot => Pool.posting(slot, @key))
+}
+
+fn Queue.serve(self, postings: [Posting], number_in_turn: Size = 1) -> List<Reply> {
+  Pool.serve(@store, number_in_turn, postings) else panic("no tray is out")
+}
+
+fn deliver(replies: [Reply]) {
+  for reply in replies { Pool.deliver(reply.slot, reply) }
+}
+
+// Takes the role, and serves a batch without delivering its replies.
+fn Caller.serve_undelivered(self) -> List<Reply> {
+  duty = @take_over()
+  @queue.serve(@read_slots(duty), duty.number)
+}
+
+// Makes this caller post its next request.
+fn Caller.forgo_solo_calls(edit self) { (@solo.was_combiner, @solo.left) = (false, 0) }
 
 test "one batch answers everyone who has posted, even with more callers than locks" {
   queue = Queue.new()
@@ -147,7 +177,7 @@ test "a replaced combiner passes a waiting request 7 times at most" {
   expect first.remove() == Item { priority: 1, value: 10 }
 }
 
-test "that holds wherever it is in its spare calls" {
+test "a replaced combiner passes a request 7 times at most, wherever it is in its spare calls" {
   queue = Queue.new()
   var first = queue.join(), second = queue.join()
   waiter = queue.join()
@@ -159,16 +189,13 @@ test "that holds wherever it is in its spare calls" {
   expect Pool.answer(waiter.slot) is not none
 }
 
-test "that holds if it's replaced just as the desk allows its solo calls" {
+test "a combiner that's replaced just as it's allowed solo calls passes a request 7 times at most" {
   queue = Queue.new()
   var first = queue.join()
   (second, waiter) = (queue.join(), queue.join())
   first.insert(3, 30)
   expect first.ask_for_solo_calls()
-  beats = Pool.ask_for_duty(queue.desk, second.slot, 0, :none_yet).beats
-  second.serve_batch(
-    Pool.ask_for_duty(queue.desk, second.slot, beats, :long).duty else panic("it's idle")
-  )
+  second.serve_batch(second.take_over())
   waiter.post(:remove)
   for _ in 0..=7 { first.insert(3, 30) }
   expect Pool.answer(waiter.slot) is not none
@@ -185,10 +212,7 @@ test "a replaced combiner keeps its spare calls if a takeover answers its reques
     () => first.insert(3, 30),
     () => {
       _ = tasks.sleep(1us)
-      beats = Pool.ask_for_duty(queue.desk, third.slot, 0, :none_yet).beats
-      if Pool.ask_for_duty(queue.desk, third.slot, beats, :long).duty is some(duty) {
-        third.serve_batch(duty)
-      }
+      third.serve_batch(third.take_over())
     },
   )
 
@@ -340,7 +364,7 @@ fn time_call_in_crowd(request: Request, nappers: Crowd, calls_away: Size) -> Dur
   var caller = queue.join(), other = queue.join()
   _ = caller.remove()
   for _ in 0..=calls_away { _ = other.remove() }
-  (caller.solo.was_combiner, caller.solo.left) = (false, 0)
+  caller.forgo_solo_calls()
   for n in 0..nappers { _ = Pool.begin_nap(queue.desk, 1000 + n) }
   start = Clock.monotonic()
   _ = caller.call(request)
@@ -434,14 +458,8 @@ fn stop_at(queue: Queue, stage: Stage) {
     match stage {
       :posted => {}
       :napping => _ = Pool.begin_nap(queue.desk, doomed.slot)
-      :given_batch | :served_batch => {
-        first = Pool.ask_for_duty(queue.desk, doomed.slot, 0, :none_yet)
-        duty = first.duty
-          else Pool.ask_for_duty(queue.desk, doomed.slot, first.beats, :long).duty
-          else return
-        postings = duty.slots.filter_map(slot => Pool.posting(slot, queue.key))
-        if stage is :served_batch { _ = Pool.serve(queue.store, duty.number, postings) }
-      }
+      :given_batch => _ = doomed.read_slots(doomed.take_over())
+      :served_batch => _ = doomed.serve_undelivered()
       :recalling => _ = Pool.begin_recall(queue.store, recall.id)
       :asleep => _ = doomed.look_for_item(:sleep)
       :dozing => _ = doomed.look_for_item(:doze(doomed.lease.id))
@@ -536,8 +554,7 @@ fn pass_two_items(queue: Queue, first_value: Int) -> List<Int> {
 // whose cleanup comes after every other task.
 fn linger_in_batch(queue: Queue) {
   doomed = queue.join()
-  beats = Pool.ask_for_duty(queue.desk, doomed.slot, 0, :none_yet).beats
-  _ = Pool.ask_for_duty(queue.desk, doomed.slot, beats, :long)
+  _ = doomed.take_over()
   _ = tasks.sleep(1ms)
 }
 
@@ -568,10 +585,7 @@ test "a batch takes effect once, wherever its combiner is stopped" {
   deliveries = each(0, 1, 2)
   tasks.isolated(() => {
     doomed = queue.join()
-    slots = doomed.begin_batch()?.slots else return
-    postings = slots.filter_map(slot => Pool.posting(slot, queue.key))
-    replies = in_pool(Pool.serve(queue.store, 1, postings))
-    for reply in replies[..deliveries] { Pool.deliver(reply.slot, reply) }
+    deliver(doomed.serve_undelivered()[..deliveries])
     panic("on purpose")
   }) catch tasks.StopReport(_) {}
 
@@ -587,10 +601,7 @@ test "a batch takes effect once, wherever its combiner is stopped" {
 // replies.
 fn abandon_batch(queue: Queue, deliveries: Size) {
   doomed = queue.join()
-  duty = doomed.begin_batch() else panic("the role is vacant")
-  postings = duty.slots.filter_map(slot => Pool.posting(slot, queue.key))
-  replies = in_pool(Pool.serve(queue.store, duty.number, postings))
-  for reply in replies.last_items(deliveries) { Pool.deliver(reply.slot, reply) }
+  deliver(doomed.serve_undelivered().last_items(deliveries))
 }
 
 test "a request takes effect once, however many combiners in a row are stopped" (
@@ -613,7 +624,7 @@ fn serve_caller_that_leaves(queue: Queue, request: Request) -> (Posting, Reply) 
   caller = queue.join()
   caller.post(request)
   posting = Pool.posting(caller.slot, queue.key) else panic("it has just been posted")
-  (posting, in_pool(Pool.serve(queue.store, 1, [posting]))[0])
+  (posting, queue.serve([posting])[0])
 }
 
 test "a request takes effect once, whoever comes and goes before it's brought again" {
@@ -621,7 +632,7 @@ test "a request takes effect once, whoever comes and goes before it's brought ag
   (posting, _) = serve_caller_that_leaves(queue, :insert(Item { priority: 1, value: 10 }))
   successors = List.filled_by(each(0, 1, 2), _ => queue.join())
   for value in 0..3 { insert_as_new_caller(queue, value) }
-  _ = Pool.serve(queue.store, 1, [posting])
+  _ = queue.serve([posting])
   expect queue.size() == 4 and successors.all(caller => Pool.answer(caller.slot) is none)
 }
 
@@ -639,8 +650,8 @@ test "a reply to a caller that has left doesn't reach the next one in its slot" 
   (posting, late_reply) = serve_caller_that_leaves(queue, :remove)
   successor = queue.join()
   successor.post(:insert(Item { priority: 2, value: 2 }))
-  Pool.deliver(late_reply.slot, late_reply)
-  for reply in in_pool(Pool.serve(queue.store, 1, [posting])) { Pool.deliver(reply.slot, reply) }
+  deliver([late_reply])
+  deliver(queue.serve([posting]))
   expect successor.slot == posting.slot and Pool.answer(successor.slot) is none
 }
 
@@ -671,11 +682,11 @@ test "a batch that was taken over changes nothing when its combiner goes on" {
   slow = queue.join()
   slow.post(:remove)
   duty = slow.begin_batch() else panic("the role is vacant")
-  postings = duty.slots.filter_map(slot => Pool.posting(slot, queue.key))
+  postings = slow.read_slots(duty)
   var other = queue.join()
   expect other.remove() is not none
   answer = Pool.answer(slow.slot)
-  for reply in in_pool(Pool.serve(queue.store, 1, postings)) { Pool.deliver(reply.slot, reply) }
+  deliver(queue.serve(postings))
   Pool.end_batch(queue.desk, slow.slot)
   expect answer is some(:removed(some(_))) and Pool.answer(slow.slot) == answer
   expect queue.size() == 1 and queue.stats().requests() == 5 and other.ask_for_solo_calls()
@@ -816,9 +827,7 @@ test "a held insert is withdrawn at its latest priority by anyone, alone or in a
 test "withdrawing a caller's own held insert recalls no other tray" {
   queue = Queue.new(small_trays)
   var (caller, handle) = holder(queue)
-
-  // With no solo calls, it has to post its request.
-  if each(false, true) { (caller.solo.was_combiner, caller.solo.left) = (false, 0) }
+  if each(false, true) { caller.forgo_solo_calls() }
   expect caller.withdraw(handle) == held_item and Pool.overdue_permits never called
 }
 

@@ -178,7 +178,7 @@ test "a large heap agrees with the plain one" {
   compare_with_plain_heap(each(Pattern.all), 3000, each(2, 14), 0, 1)
 }
 
-test "so does one whose items are withdrawn" {
+test "a large heap whose items are withdrawn agrees with the plain one" {
   compare_with_plain_heap(each(Pattern.all), 3000, 2, each(3, 12), 1)
 }
 

@@ -34,7 +34,7 @@ test "a posting that's brought again gets the same reply, and takes effect once"
   expect state.size() == 1 and state.batch_stats.batch_sizes == [0, 0, 0, 1]
 }
 
-test "that holds for every later batch" {
+test "a posting that's brought again takes effect once, however many batches have come between" {
   var state = Store.new()
   replies = state.must_serve(1, [insert(0, 1, 1)])
   for serial in 1..=each(1, 5) {
