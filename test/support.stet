@@ -10,6 +10,11 @@ pub fn check(holds: Bool, rule: Str) {
   if not holds { fail Broken { rule } }
 }
 
+pub fn insert_as_new_caller(queue: Queue, value: Int) {
+  var caller = queue.join()
+  caller.insert(0, value)
+}
+
 // Makes one waiting removal, as a new caller.
 pub fn wait_once(queue: Queue, limit: Duration = forever) -> Removal {
   var caller = queue.join()

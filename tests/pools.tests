@@ -1,5 +1,6 @@
 // How queues and callers share the places of a pool.
 import flatqueue { Handle, Item, Pool, PoolFull, Queue }
+import /test/support { insert_as_new_caller }
 
 with Pool = flatqueue.new_pool()
 
@@ -24,6 +25,31 @@ test "a pool of two places holds a queue that nobody can join" with Pool = flatq
   expect queue.join() fails PoolFull {}
 }
 
+test "a caller is refused only while every place is taken" with Pool = flatqueue.new_pool(4) {
+  queue = Queue.new()
+  var first = queue.join()
+  for value in 0..5 { insert_as_new_caller(queue, value) }
+  var second = queue.join()
+  expect queue.join() fails PoolFull {}
+  expect first.remove() is not none and second.remove() is not none and queue.size() == 3
+}
+
+test "a queue that doesn't fit takes no place" with Pool = flatqueue.new_pool(3) {
+  queue = Queue.new()
+  expect Queue.new() fails PoolFull {}
+  expect queue.join() succeeds
+}
+
+fn size_of_new_queue_after_insert() -> Size {
+  queue = Queue.new()
+  insert_as_new_caller(queue, 1)
+  queue.size()
+}
+
+test "dropping a queue frees its places and its items" with Pool = flatqueue.new_pool(3) {
+  for _ in 0..3 { expect size_of_new_queue_after_insert() == 1 }
+}
+
 fn handle_from_dropped_queue() -> Handle {
   queue = Queue.new()
   var caller = queue.join()
@@ -40,3 +66,5 @@ test "a dropped queue's handle does nothing to the next queue in its places"
   expect not stale.is_refused() and queue.stats().requests() == 1
   expect caller.remove() == Item { priority: 1, value: 10 }
 }
+
+expect "{PoolFull {}}" == "the pool is full, so give new_pool more places"
