@@ -202,6 +202,7 @@ fn Waiters.wake_dozer(edit self) {
     invariant @woken_dozer is none or @woken_dozer == old @woken_dozer
     invariant every slot, signal in @dozers { (old @dozers).get(slot) == signal }
     invariant @are_same_as(old self) and @has_same_sleepers_as(old self)
+    decreases @dozers.size
 
     // The latest is the likeliest to be still on its core.
     slot = @woken_dozer else @dozers.key_at(@dozers.size - 1)
