@@ -105,13 +105,13 @@ Every answer agrees with some order in which the calls could have been made one 
 
 **A handle reaches only its own item.** It's proved that a handle changes or withdraws its own item and no other, and does nothing once that item has left. A withdrawal gets its item whenever that's there, at its latest priority, and the item never comes out again. A handle from another queue, or from a refused insert, does nothing. Two things that this depends on are only tested: that each caller knows which queue is its own, and that inserts which were kept with their caller for a while, as most are, line up with their handles.
 
-**A call takes effect once.** It's proved that a call hands in its request once, that no request is served twice, even after its caller has left, and that a reply reaches only the request that it's for. That a new request is never taken for an old one, and that a call never returns an earlier call's answer, are only tested.
+**A call takes effect once.** It's proved that a call never hands in its request again once that has been accepted, that no request is served twice, even after its caller has left, and that a reply reaches only the request that it's for. That a new request is never taken for an old one, and that a call never returns an earlier call's answer, are only tested.
 
 **Closing is for good.** It's proved that a closed queue stays closed and refuses every insert, that an open one refuses none, and that the insert's caller is told which happened. A waiter is told *finished* just if the queue is closed and empty. A queue closes itself only when it's empty and at least `workers` callers are on record as waiting. That a stopped waiter doesn't count, and that the last worker does close the queue, are only tested.
 
-**A waiter doesn't miss work.** It's proved that a waiter never drops an item that it found, and gives up only if it has just found the queue open and empty. While there's an item, a wake has been sent to every sleeping waiter, or to one on each core, and closing sends one to every waiter. It's only tested that a wake arrives, that a waiter which was lately woken for nothing is woken again, and that a waiter on a free core gets an item within 50 ms. So are the time at which a waiter gives up, whether it says *timed out* or *canceled*, and what idle waiters cost.
+**A waiter doesn't miss work.** It's proved that a waiter never drops an item that it found, and gives up only if it has just found the queue open and empty. It's also proved that while there's an item, a wake has been sent to every sleeping waiter or to one on each core, and that closing sends one to every waiter that's resting. It's only tested that a wake arrives, that a waiter which was lately woken for nothing is woken again, and that a waiter on a free core gets an item within 50 ms. So are the time at which a waiter gives up, whether it says *timed out* or *canceled*, and what idle waiters cost.
 
-**Nobody is kept serving others, or kept waiting.** It's proved that a call serves at most one batch of other callers' requests, and that a caller hands that job over after `max_batches` batches if another is waiting. It may take the job back after a long wait, and that a running caller gets there first is only tested. A caller that has waited long for a silent one can always take the job. Apart from a wait for an item, a call gives up its core once at most, and asks to sleep for 26 ms at most. That every call ends is only tested, and so are these:
+**Nobody is kept serving others, or kept waiting.** It's proved that a call serves at most one batch of other callers' requests, and that a caller hands that job over after `max_batches` batches if another is waiting. It may take the job back after a long wait, and that a running caller gets there first is only tested. It's also proved that a caller that has waited long for a silent one gets the job. So is the rule that, apart from a wait for an item, a call gives up its core once at most, and asks to sleep for 26 ms at most. That every call ends is only tested, and so are these:
 - A caller that's stopped holds up no other call or waiter, its request takes no later item, and a call in its cleanup gets its answer.
 - A caller that's canceled or late still gets its answer, and callers may join and leave at any time.
 - No item is kept for a caller whose core is busy, and a caller that calls seldom doesn't give up its core.
